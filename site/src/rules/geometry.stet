@@ -1,0 +1,66 @@
+// Rectangles on the floor of the drawer, as seen from above. x runs from left to right, and y from
+// the back to the front.
+import json { Json }
+
+pub type Axis = x | y
+pub Axis is Json
+
+pub fn Axis.other(self) -> Axis {
+  if self == :x { :y } else { :x }
+}
+
+pub table Side | axis: Axis | is_first: Bool {
+  left         | :x         | true
+  right        | :x         | false
+  back         | :y         | true
+  front        | :y         | false
+}
+
+pub data Extent { width: Int, depth: Int }
+
+pub fn Extent.along(self, axis: Axis) -> Int {
+  if axis == :x { @width } else { @depth }
+}
+
+pub data Span { from: Int, to: Int }
+
+pub fn Span.length(self) -> Int { @to - @from }
+pub fn Span.middle(self) -> Int { (@from + @to) / 2 }
+pub fn Span.contains(self, other: Span) -> Bool { @from <= other.from and other.to <= @to }
+pub fn Span.grown(self, by: Int) -> Span { Span { from: @from - by, to: @to + by } }
+
+// Spans that only touch don't overlap.
+pub fn Span.overlaps(self, other: Span) -> Bool { @from < other.to and other.from < @to }
+
+pub data Rect { x: Span, y: Span }
+
+pub fn Rect.at(left: Int, back: Int, size: Extent) -> Rect {
+  Rect {
+    x: Span { from: left, to: left + size.width },
+    y: Span { from: back, to: back + size.depth },
+  }
+}
+
+pub fn Rect.size(self) -> Extent { Extent { width: @x.length(), depth: @y.length() } }
+
+pub fn Rect.span(self, axis: Axis) -> Span {
+  if axis == :x { @x } else { @y }
+}
+
+pub fn Rect.grown(self, by: Int) -> Rect { Rect { x: @x.grown(by), y: @y.grown(by) } }
+pub fn Rect.contains(self, other: Rect) -> Bool { @x.contains(other.x) and @y.contains(other.y) }
+pub fn Rect.overlaps(self, other: Rect) -> Bool { @x.overlaps(other.x) and @y.overlaps(other.y) }
+
+pub fn Rect.with_span(self, axis: Axis, span: Span) -> Rect {
+  if axis == :x { Rect { x: span, y: @y } } else { Rect { x: @x, y: span } }
+}
+
+pub fn Rect.can_hold(self, size: Extent) -> Bool {
+  size.width <= @x.length() and size.depth <= @y.length()
+}
+
+// The other files' claims lean on `overlaps` and `contains`, so this pins down what they mean.
+pub proof fn overlapping_is_sharing_a_point(a: Span, b: Span, point: Int) {
+  claim if a.from <= point < a.to and b.from <= point < b.to { a.overlaps(b) }
+  claim if a.contains(b) and b.from <= point < b.to { a.from <= point < a.to }
+}

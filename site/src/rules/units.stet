@@ -1,0 +1,81 @@
+// Every length in the program is a whole number of tenths of a millimeter, so that sums are exact
+// and two slots either match or don't. This file turns them into words, and words into them.
+import json { Json }
+
+pub const mm = 10
+const inch = 254
+
+pub table Unit | symbol: Str | label: Str {
+  millimeters  | "mm"        | "Millimeters"
+  inches       | "in"        | "Inches"
+}
+
+pub Unit is Json
+
+// A length without its unit, such as "12.5".
+pub fn Unit.number(self, length: Int) -> Text {
+  match self {
+    :millimeters => if length % mm == 0 {
+      "{length / mm}"
+    } else {
+      (F64(length) / 10.0).to_fixed(1)
+    }
+    :inches => (F64(length) / F64(inch)).to_fixed(2)
+  }
+}
+
+pub fn Unit.show(self, length: Int) -> Text { "{@number(length)} {@symbol}" }
+
+pub fn Unit.show_pair(self, first: Int, second: Int) -> Text {
+  "{@number(first)} × {@show(second)}"
+}
+
+// What a field shows. Someone who typed 1/8 of an inch expects to see that again, and not 0.13.
+pub fn Unit.entry(self, length: Int) -> Text {
+  sixteenths = (length * 16 + inch / 2) / inch
+  is_whole_sixteenths = (sixteenths * inch + 8) / 16 == length
+  if self == :inches and is_whole_sixteenths { as_fraction(sixteenths) } else { @number(length) }
+}
+
+fn as_fraction(sixteenths: Int) -> Text {
+  whole = sixteenths / 16
+  var above = sixteenths % 16, below = 16
+  if above == 0 { return "{whole}" }
+  while above % 2 == 0 { (above, below) = (above / 2, below / 2) }
+
+  if whole == 0 { "{above}/{below}" } else { "{whole} {above}/{below}" }
+}
+
+// Reads "12.5", "12,5" or "12 3/8" in this unit, unless the text names another, as in "40 cm".
+pub fn Unit.read(self, text: Str) -> Int? {
+  typed = text.trim().lower_ascii()
+  for (suffix, size) in [("mm", mm), ("cm", 10 * mm), ("in", inch), ("\"", inch)] {
+    if typed.strip_suffix(suffix) is some(amount) { return read_amount(amount.trim(), size) }
+  }
+
+  read_amount(typed, if self == :inches { inch } else { mm })
+}
+
+fn read_amount(text: Str, unit_size: Int) -> Int? {
+  amount = try (if text.has('/') { read_fraction(text) } else { read_decimal(text) })
+  (amount * F64(unit_size)).round().to_int()
+}
+
+fn read_decimal(text: Str) -> F64? {
+  // "1,200" is 1200 to some people and 1.2 to others, and a wrong guess would waste a board.
+  if text.cut(',').1?.size == 3 { return none }
+  if not text.bytes.all(c => c is '0'..='9' | '.' | ',') { return none }
+  text.replace(",", ".").to_float()
+}
+
+fn read_fraction(text: Str) -> F64? {
+  (whole, fraction) = match text.cut(' ') {
+    (before, some(after)) => (try before.parse_digits(10), after.trim())
+    else => (0, text)
+  }
+
+  (above, some(below)) = fraction.cut('/') else return none
+  divisor = try below.parse_digits(10)
+  if divisor == 0 { return none }
+  F64(whole) + F64(try above.parse_digits(10)) / F64(divisor)
+}
