@@ -22,12 +22,16 @@ pub fn Extent.along(self, axis: Axis) -> Int {
   if axis == :x { @width } else { @depth }
 }
 
+pub fn Extent.flipped(self) -> Extent { Extent { width: @depth, depth: @width } }
+
 pub data Span { from: Int, to: Int }
 
 pub fn Span.length(self) -> Int { @to - @from }
 pub fn Span.middle(self) -> Int { (@from + @to) / 2 }
 pub fn Span.contains(self, other: Span) -> Bool { @from <= other.from and other.to <= @to }
 pub fn Span.grown(self, by: Int) -> Span { Span { from: @from - by, to: @to + by } }
+
+pub fn Span.moved(self, by: Int) -> Span { Span { from: @from + by, to: @to + by } }
 
 // Spans that only touch don't overlap.
 pub fn Span.overlaps(self, other: Span) -> Bool { @from < other.to and other.from < @to }
@@ -50,6 +54,12 @@ pub fn Rect.span(self, axis: Axis) -> Span {
 pub fn Rect.grown(self, by: Int) -> Rect { Rect { x: @x.grown(by), y: @y.grown(by) } }
 pub fn Rect.contains(self, other: Rect) -> Bool { @x.contains(other.x) and @y.contains(other.y) }
 pub fn Rect.overlaps(self, other: Rect) -> Bool { @x.overlaps(other.x) and @y.overlaps(other.y) }
+
+pub fn Rect.flipped(self) -> Rect { Rect { x: @y, y: @x } }
+
+pub fn Rect.moved(self, right: Int, forward: Int) -> Rect {
+  Rect { x: @x.moved(right), y: @y.moved(forward) }
+}
 
 pub fn Rect.with_span(self, axis: Axis, span: Span) -> Rect {
   if axis == :x { Rect { x: span, y: @y } } else { Rect { x: @x, y: span } }

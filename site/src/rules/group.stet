@@ -1,0 +1,97 @@
+// The things that share one compartment, and how much floor they need.
+import json { Json }
+import ./geometry { Extent, Rect }
+import ./packing
+import ./thing { Thing }
+import ./units { mm }
+
+// Nothing could be fished out of a narrower compartment than this.
+pub const narrowest_compartment = 20 * mm
+
+// How much of the drawer's spare space a compartment takes.
+pub table Appetite | label: Str | weight: Int {
+  snug             | "Snug"     | 0
+  fair             | "Fair"     | 1
+  roomy            | "Roomy"    | 3
+}
+
+pub data Group {
+  key id: Int,
+  // If this is blank, the group goes by the names of its things.
+  name: Text = "",
+  things: List<Thing> = [],
+  // Things lie from back to front, unless they're turned.
+  is_turned: Bool = false,
+  appetite: Appetite = :fair,
+}
+
+pub Group is Json
+
+pub fn Group.title(self) -> Text {
+  if not @name.is_blank() { return @name }
+  match @things {
+    [] => "Spare"
+    [only] => only.name
+    [first, second] => "{first.name} & {second.name}"
+    [first, ..] => "{first.name} & {@things.size - 1} more"
+  }
+}
+
+// One thing, or one stack of them, where it lies.
+pub data Piece { thing: Thing, area: Rect }
+
+// Each thing, once for every place that it takes on the floor. The longest come first, since that
+// packs best.
+fn Group.piles(self) -> List<Thing> {
+  claim every thing in @things { result.has(thing) }
+  claim result.size == @things.sum(thing => thing.pile_count())
+
+  @things
+    .sorted_by(thing => -thing.length)
+    .flat_map(thing => List.filled(thing.pile_count(), thing))
+}
+
+fn Group.pack(self) -> packing.Packing {
+  packing.pack(@piles().map(thing => Extent { width: thing.width, depth: thing.length }))
+}
+
+// The smallest compartment that holds the group, with `finger_room` on every side.
+pub fn Group.need(self, finger_room: Size) -> Extent {
+  claim result.width >= narrowest_compartment and result.depth >= narrowest_compartment
+
+  packed = @pack().size
+  size = if @is_turned { packed.flipped() } else { packed }
+  Extent {
+    width: max(size.width + 2 * finger_room, narrowest_compartment),
+    depth: max(size.depth + 2 * finger_room, narrowest_compartment),
+  }
+}
+
+// Where the things lie, in the middle of this compartment.
+pub fn Group.pieces_in(self, compartment: Rect) -> List<Piece> {
+  claim result.map(piece => piece.thing) == @piles()
+  claim every piece in result {
+    size = Extent { width: piece.thing.width, depth: piece.thing.length }
+    piece.area.size() == if @is_turned { size.flipped() } else { size }
+  }
+
+  claim every i, piece in result {
+    every earlier in 0..i { not piece.area.overlaps(result[earlier].area) }
+  }
+
+  // If the compartment is as large as `need` asks, fingers can get round every piece.
+  claim every finger_room: Size {
+    if compartment.can_hold(@need(finger_room)) {
+      every piece in result { compartment.contains(piece.area.grown(finger_room)) }
+    }
+  }
+
+  (piles, packed) = (@piles(), @pack())
+  size = if @is_turned { packed.size.flipped() } else { packed.size }
+  left = compartment.x.from + (compartment.x.length() - size.width) / 2
+  back = compartment.y.from + (compartment.y.length() - size.depth) / 2
+  List.filled_by(piles.size, i => {
+    area = if @is_turned { packed.areas[i].flipped() } else { packed.areas[i] }
+    Piece { thing: piles[i], area: area.moved(left, back) }
+  })
+}

@@ -1,0 +1,106 @@
+// An object that belongs in the drawer, or several that are alike, and whether the drawer will
+// close over it.
+import json { Json }
+import ./units { mm }
+
+pub const shortest_side = 1
+pub const longest_side = 1500 * mm
+pub const most_alike = 24
+
+// A drawer sags, and a ruler is never exact, so less room than this is worth a warning.
+pub const safe_headroom = 3 * mm
+
+pub type Measure = Int where shortest_side <= it <= longest_side
+pub type Count = Int where 1 <= it <= most_alike
+
+// Which picture stands for a thing. It has no effect on the plan.
+pub type Shape =
+  | box
+  | fork
+  | knife
+  | spoon
+  | kitchen_knife
+  | spatula
+  | whisk
+  | peeler
+  | rolling_pin
+  | pen
+  | pencil
+  | marker
+  | ruler
+  | scissors
+  | tape
+  | eraser
+  | notes
+  | stapler
+  | screwdriver
+  | pliers
+  | battery
+  | jar
+
+pub data Thing {
+  key id: Int = 0,
+  name: Text,
+  shape: Shape = :box,
+  length: Measure,
+  width: Measure,
+  height: Measure,
+  count: Count = 1,
+  is_stacked: Bool = false,
+  // What each further one adds to a stack, if that's less than its height, as with spoons that
+  // nest.
+  nesting_rise: Measure? = none,
+}
+
+pub Thing is Json
+
+pub fn Thing.pile_count(self) -> Int {
+  if @is_stacked { 1 } else { @count }
+}
+
+pub fn Thing.rise(self) -> Int { @nesting_rise else @height }
+
+pub fn Thing.pile_height(self) -> Int {
+  claim result >= @height
+  claim if @is_stacked and @nesting_rise is none { result == @count * @height }
+
+  if @is_stacked { @height + (@count - 1) * @rise() } else { @height }
+}
+
+pub type Headroom = clear | tight | too_tall
+
+pub fn Thing.headroom(self, drawer_height: Int) -> Headroom {
+  claim (result == :too_tall) == (@pile_height() > drawer_height)
+
+  // However it's stacked, nothing is called clear unless the drawer passes well over it.
+  claim if result == :clear { @height + safe_headroom <= drawer_height }
+
+  spare = drawer_height - @pile_height()
+  if spare < 0 { :too_tall } else if spare < safe_headroom { :tight } else { :clear }
+}
+
+// A way to make a thing lower.
+pub type Remedy = unstack | lay_on_side
+
+pub fn Thing.remedied(self, remedy: Remedy) -> Thing {
+  match remedy {
+    :unstack => Thing { ..self, is_stacked: false }
+    :lay_on_side => Thing {
+      ..self,
+      width: @height,
+      height: @width,
+      is_stacked: false,
+      nesting_rise: none,
+    }
+  }
+}
+
+// A change that would let the drawer close, if there is one.
+pub fn Thing.remedy(self, drawer_height: Int) -> Remedy? {
+  claim if result is some(remedy) { @remedied(remedy).headroom(drawer_height) == :clear }
+
+  if @headroom(drawer_height) == :clear { return none }
+  if @remedied(:unstack).headroom(drawer_height) == :clear { return :unstack }
+  if @remedied(:lay_on_side).headroom(drawer_height) == :clear { return :lay_on_side }
+  none
+}
