@@ -46,9 +46,10 @@ fn Group.piles(self) -> List<Thing> {
   claim every thing in @things { result.has(thing) }
   claim result.size == @things.sum(thing => thing.pile_count())
 
-  @things
-    .sorted_by(thing => -thing.length)
-    .flat_map(thing => List.filled(thing.pile_count(), thing))
+  var piles = List<Thing>()
+  for thing in @things { piles.grow_by(thing.pile_count(), thing) }
+  piles.sort_by(thing => -thing.length)
+  piles
 }
 
 fn Group.pack(self) -> packing.Packing {
