@@ -1,0 +1,132 @@
+// Gives a layout its measurements. Each compartment gets what its group needs, each divider gets
+// its thickness, and what's left is shared out.
+import ./geometry { Axis, Extent, Rect, Span }
+import ./group { Group, narrowest_compartment }
+import ./layout { Layout, groups_in }
+import ./units { mm }
+
+pub data Spacing { thickness: Size, finger_room: Size } where thickness > 0
+
+// `area` is the clear floor between the dividers.
+pub data Compartment { group: Group, area: Rect }
+
+pub data Divider {
+  // This is the id of the first group beyond the divider, which no other divider shares.
+  id: Int,
+  runs: Axis,
+  // It reaches one thickness past each end of the part that it divides, into whatever is there.
+  area: Rect,
+  // The least and the most that `position` could be, with room for the groups on both sides.
+  leeway: Span,
+}
+
+pub fn Divider.position(self) -> Int { @area.span(@runs.other()).from }
+
+pub data Partition { compartments: List<Compartment>, dividers: List<Divider> }
+
+spec fn floor_needed(layout: Layout, spacing: Spacing) -> Extent {
+  match layout {
+    :group(group) => group.need(spacing.finger_room)
+    :split(axis, first, second) =>
+      joined(floor_needed(first, spacing), floor_needed(second, spacing), axis, spacing.thickness)
+  }
+}
+
+// The smallest floor that this layout fits on.
+pub fn need(layout: Layout, spacing: Spacing) -> Extent {
+  claim result == floor_needed(layout, spacing)
+  claim result.width >= narrowest_compartment and result.depth >= narrowest_compartment
+
+  match layout {
+    :group(group) => group.need(spacing.finger_room)
+    :split(axis, first, second) =>
+      joined(need(first, spacing), need(second, spacing), axis, spacing.thickness)
+  }
+}
+
+fn joined(a: Extent, b: Extent, axis: Axis, thickness: Int) -> Extent {
+  match axis {
+    :x => Extent { width: a.width + thickness + b.width, depth: max(a.depth, b.depth) }
+    :y => Extent { width: max(a.width, b.width), depth: a.depth + thickness + b.depth }
+  }
+}
+
+// `wishes` says where some dividers should go, by their ids. A wish is granted only as far as it
+// leaves room for everything, so nothing that's wished for can break these claims.
+pub fn divide(layout: Layout, area: Rect, spacing: Spacing, wishes: Map<Int, Int>) -> Partition {
+  proved require area.can_hold(floor_needed(layout, spacing))
+  claim result.compartments.map(compartment => compartment.group) == groups_in(layout)
+  claim every compartment in result.compartments {
+    area.contains(compartment.area)
+      and compartment.area.can_hold(compartment.group.need(spacing.finger_room))
+  }
+
+  // There's room for a board between any two compartments, and no board stands in one.
+  claim every i, compartment in result.compartments {
+    every earlier in 0..i {
+      not compartment.area.grown(spacing.thickness).overlaps(result.compartments[earlier].area)
+    }
+  }
+
+  claim every divider in result.dividers {
+    every compartment in result.compartments { not divider.area.overlaps(compartment.area) }
+  }
+
+  claim every divider in result.dividers { area.grown(spacing.thickness).contains(divider.area) }
+  claim result.dividers.size == result.compartments.size - 1
+
+  match layout {
+    :group(group) => Partition { compartments: [Compartment { group, area }], dividers: [] }
+    :split(axis, first, second) => {
+      span = area.span(axis)
+      leeway = Span {
+        from: span.from + need(first, spacing).along(axis),
+        to: span.to - need(second, spacing).along(axis) - spacing.thickness,
+      }
+
+      id = first_id(second)
+      wish =
+        wishes.get(id) else fair_position(leeway, appetite(first, axis), appetite(second, axis))
+      position = wish.clamp(leeway.from, leeway.to)
+      board = Span { from: position, to: position + spacing.thickness }
+      divider = Divider {
+        id,
+        runs: axis.other(),
+        area: area.grown(spacing.thickness).with_span(axis, board),
+        leeway,
+      }
+
+      before = divide(first, area.with_span(axis, Span { ..span, to: board.from }), spacing, wishes)
+      beyond =
+        divide(second, area.with_span(axis, Span { ..span, from: board.to }), spacing, wishes)
+      Partition {
+        compartments: before.compartments + beyond.compartments,
+        dividers: [divider] + before.dividers + beyond.dividers,
+      }
+    }
+  }
+}
+
+fn first_id(layout: Layout) -> Int {
+  match layout {
+    :group(group) => group.id
+    :split(_, first, _) => first_id(first)
+  }
+}
+
+// How many shares of the spare space a part takes along this axis.
+fn appetite(layout: Layout, axis: Axis) -> Int {
+  match layout {
+    :group(group) => group.appetite.weight
+    :split(split_axis, first, second) if split_axis == axis =>
+      appetite(first, axis) + appetite(second, axis)
+    :split(_, first, second) => max(appetite(first, axis), appetite(second, axis))
+  }
+}
+
+// Shares are whole millimeters, which are easier to measure.
+fn fair_position(leeway: Span, before: Int, beyond: Int) -> Int {
+  spare = leeway.length()
+  share = if before + beyond == 0 { spare / 2 } else { spare * before / (before + beyond) }
+  leeway.from + share / mm * mm
+}
