@@ -24,7 +24,7 @@ pub fn Divider.position(self) -> Int { @area.span(@runs.other()).from }
 
 pub data Partition { compartments: List<Compartment>, dividers: List<Divider> }
 
-spec fn floor_needed(layout: Layout, spacing: Spacing) -> Extent {
+pub spec fn floor_needed(layout: Layout, spacing: Spacing) -> Extent {
   match layout {
     :group(group) => group.need(spacing.finger_room)
     :split(axis, first, second) =>
