@@ -31,12 +31,12 @@ fn neat_positions(layout: Layout, area: Rect, spacing: Spacing) -> Map<Int, Int>
   // Each round that goes on has made the dividers neater, so there can't be many.
   loop {
     before = neatness(dividers, clearance)
-    better = nudges(dividers, clearance)
-      .map(nudge => nudge.added_to(wishes, dividers))
-      .first_where(
-        tried => neatness(divide(layout, area, spacing, tried).dividers, clearance) > before
-      )
-    wishes = better else return wishes
+    better = nudges(dividers, clearance).first_where(nudge => {
+      tried = divide(layout, area, spacing, nudge.added_to(wishes, dividers))
+      neatness(tried.dividers, clearance) > before
+    }) else return wishes
+
+    wishes = better.added_to(wishes, dividers)
     dividers = divide(layout, area, spacing, wishes).dividers
   }
 }

@@ -33,6 +33,14 @@ pub fn Span.grown(self, by: Int) -> Span { Span { from: @from - by, to: @to + by
 
 pub fn Span.moved(self, by: Int) -> Span { Span { from: @from + by, to: @to + by } }
 
+pub fn Span.shared_with(self, other: Span) -> Span {
+  Span { from: max(@from, other.from), to: min(@to, other.to) }
+}
+
+pub fn Span.joined_with(self, other: Span) -> Span {
+  Span { from: min(@from, other.from), to: max(@to, other.to) }
+}
+
 // Spans that only touch don't overlap.
 pub fn Span.overlaps(self, other: Span) -> Bool { @from < other.to and other.from < @to }
 
@@ -55,6 +63,7 @@ pub fn Rect.grown(self, by: Int) -> Rect { Rect { x: @x.grown(by), y: @y.grown(b
 pub fn Rect.contains(self, other: Rect) -> Bool { @x.contains(other.x) and @y.contains(other.y) }
 pub fn Rect.overlaps(self, other: Rect) -> Bool { @x.overlaps(other.x) and @y.overlaps(other.y) }
 
+pub fn Rect.has_area(self) -> Bool { @x.from < @x.to and @y.from < @y.to }
 pub fn Rect.flipped(self) -> Rect { Rect { x: @y, y: @x } }
 
 pub fn Rect.moved(self, right: Int, forward: Int) -> Rect {
