@@ -32,7 +32,7 @@ fn neat_positions(layout: Layout, area: Rect, spacing: Spacing) -> Map<Int, Int>
   loop {
     before = neatness(dividers, clearance)
     better = nudges(dividers, clearance).first_where(nudge => {
-      tried = divide(layout, area, spacing, nudge.added_to(wishes, dividers))
+      tried = divide(layout, area, spacing, nudge.added_to(copy wishes, dividers))
       neatness(tried.dividers, clearance) > before
     }) else return wishes
 

@@ -63,6 +63,10 @@ pub fn Rect.grown(self, by: Int) -> Rect { Rect { x: @x.grown(by), y: @y.grown(b
 pub fn Rect.contains(self, other: Rect) -> Bool { @x.contains(other.x) and @y.contains(other.y) }
 pub fn Rect.overlaps(self, other: Rect) -> Bool { @x.overlaps(other.x) and @y.overlaps(other.y) }
 
+pub fn Rect.has_point(self, x: Int, y: Int) -> Bool {
+  @x.from <= x < @x.to and @y.from <= y < @y.to
+}
+
 pub fn Rect.has_area(self) -> Bool { @x.from < @x.to and @y.from < @y.to }
 pub fn Rect.flipped(self) -> Rect { Rect { x: @y, y: @x } }
 
@@ -79,7 +83,7 @@ pub fn Rect.can_hold(self, size: Extent) -> Bool {
 }
 
 // The other files' claims lean on `overlaps` and `contains`, so this pins down what they mean.
-pub proof fn overlapping_is_sharing_a_point(a: Span, b: Span, point: Int) {
-  claim if a.from <= point < a.to and b.from <= point < b.to { a.overlaps(b) }
-  claim if a.contains(b) and b.from <= point < b.to { a.from <= point < a.to }
+pub proof fn rectangles_are_their_points(a: Rect, b: Rect, x: Int, y: Int) {
+  claim if a.has_point(x, y) and b.has_point(x, y) { a.overlaps(b) }
+  claim if a.contains(b) and b.has_point(x, y) { a.has_point(x, y) }
 }

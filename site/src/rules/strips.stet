@@ -9,6 +9,14 @@ pub fn Strip.span(self) -> Span { @area.span(@runs) }
 pub fn Strip.edge(self) -> Span { @area.span(@runs.other()) }
 pub fn Strip.length(self) -> Int { @span().length() }
 
+pub fn Strip.joins(self, other: Strip) -> Bool {
+  @runs != other.runs and @area.overlaps(other.area)
+}
+
+pub fn Strip.ends_in(self, other: Strip) -> Bool {
+  @joins(other) and (other.edge().from == @span().from or other.edge().to == @span().to)
+}
+
 pub spec fn stay_out(strips: [Strip], floor: Rect) -> Bool {
   every strip in strips { not strip.area.overlaps(floor) }
 }

@@ -1,0 +1,153 @@
+// Wherever two strips cross or meet, each loses half its height so that they pass through each
+// other. The one that goes in first is slotted from the top, and the later one from the bottom, so
+// every strip can be lowered straight onto those that are already there.
+import ./geometry { Rect, Span }
+import ./strips { Strip }
+
+pub type Edge = top | bottom
+
+pub data Slot {
+  // The other strip's place in the order of assembly.
+  partner: Size,
+  opens: Edge,
+  // Where the other strip passes through, measured in the drawer and not from this strip's end.
+  span: Span,
+  depth: Int,
+}
+
+pub data Part { strip: Strip, slots: List<Slot> }
+
+// The patch of floor that a slot is above.
+pub fn Part.floor_under(self, slot: Slot) -> Rect { @strip.area.with_span(@strip.runs, slot.span) }
+
+// Strips that join have one slot each for the joint, and there are no other slots.
+pub spec fn has_one_slot_per_joint(parts: [Part]) -> Bool {
+  every part in parts {
+    (every slot in part.slots { slot.partner < parts.size })
+      and (every j, other in parts {
+        part.slots.count(slot => slot.partner == j)
+          == (if part.strip.joins(other.strip) { 1 } else { 0 })
+      })
+  }
+}
+
+// The two slots of a joint are above the same patch of floor, which is as wide as both strips. The
+// earlier strip's opens upward and the later one's downward, and together they span the height.
+pub spec fn slots_match(parts: [Part], height: Int) -> Bool {
+  every later, upper in parts {
+    every earlier in 0..later {
+      lower = parts[earlier]
+      every a in lower.slots {
+        every b in upper.slots {
+          if a.partner == later and b.partner == earlier {
+            a.opens == :top
+              and b.opens == :bottom
+              and a.depth + b.depth == height
+              and (a.depth - b.depth).abs() <= 1
+              and lower.floor_under(a) == upper.floor_under(b)
+          }
+        }
+      }
+    }
+  }
+}
+
+// `strips` are in the order of assembly.
+pub fn slotted(strips: [Strip], height: Size) -> List<Part> {
+  claim result.size == strips.size and every i, part in result { part.strip == strips[i] }
+  claim has_one_slot_per_joint(result)
+  claim slots_match(result, height)
+
+  List.filled_by(strips.size, i => Part { strip: strips[i], slots: slots_for(strips, i, height) })
+}
+
+fn slots_for(strips: [Strip], index: Size, height: Size) -> List<Slot> {
+  proved require index < strips.size
+  claim every j, other in strips {
+    result.count(slot => slot.partner == j) == (if strips[index].joins(other) { 1 } else { 0 })
+  }
+
+  claim every slot in result {
+    slot.partner < strips.size
+      and strips[index].joins(strips[slot.partner])
+      and slot == slot_for(index, slot.partner, strips[slot.partner], height)
+  }
+
+  var slots = List<Slot>()
+  for partner, other in strips {
+    if strips[index].joins(other) { slots.push(slot_for(index, partner, other, height)) }
+  }
+
+  slots
+}
+
+fn slot_for(index: Size, partner: Size, other: Strip, height: Size) -> Slot {
+  if index < partner {
+    Slot { partner, opens: :top, span: other.edge(), depth: height / 2 }
+  } else {
+    Slot { partner, opens: :bottom, span: other.edge(), depth: height - height / 2 }
+  }
+}
+
+// Whether a part has wood in the smallest cube at this point, where z is up from the floor.
+spec fn is_solid(part: Part, x: Int, y: Int, z: Int, height: Int) -> Bool {
+  part.strip.area.has_point(x, y) and 0 <= z < height and every slot in part.slots {
+    is_at_that_height = if slot.opens == :top { z >= height - slot.depth } else { z < slot.depth }
+    not (is_at_that_height and part.floor_under(slot).has_point(x, y))
+  }
+}
+
+// What would ruin a set is wood in the way. Where two strips join, all of the later one's wood is
+// above all of the earlier one's, so they don't collide, either in place or on the way down.
+pub proof fn nothing_is_in_the_way(
+  parts: [Part],
+  height: Int,
+  earlier: Size,
+  later: Size,
+  x: Int,
+  y: Int,
+  low: Int,
+  high: Int,
+) {
+  require has_one_slot_per_joint(parts) and slots_match(parts, height)
+  require earlier < later < parts.size and parts[earlier].strip.runs != parts[later].strip.runs
+  claim if is_solid(parts[earlier], x, y, low, height)
+      and is_solid(parts[later], x, y, high, height) {
+    low < high
+  }
+}
+
+// Any order would go together. In this one, a strip goes in after those that its ends rest in, and
+// locks onto something straight away if it can. Among equals, the longest is first.
+pub fn in_assembly_order(strips: [Strip]) -> List<Strip> {
+  claim is_permutation(result, strips)
+
+  var waiting: List<Strip> = strips, placed = List<Strip>()
+  while not waiting.is_empty() {
+    invariant is_permutation(placed + waiting, strips)
+
+    var next = 0
+    for i, strip in waiting {
+      if readiness(strip, waiting, placed) > readiness(waiting[next], waiting, placed) { next = i }
+    }
+
+    placed.push(waiting.remove(next))
+  }
+
+  placed
+}
+
+fn readiness(strip: Strip, waiting: [Strip], placed: [Strip]) -> (Int, Bool, Int) {
+  missing = waiting.count(other => strip.ends_in(other) and not other.ends_in(strip))
+  (-missing, placed.any(other => strip.joins(other)), strip.length())
+}
+
+pub type JointKind = crossing | tee | corner
+
+pub fn joint_kind(a: Strip, b: Strip) -> JointKind {
+  match (a.ends_in(b), b.ends_in(a)) {
+    (false, false) => :crossing
+    (true, true) => :corner
+    else => :tee
+  }
+}

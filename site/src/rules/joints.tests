@@ -1,0 +1,40 @@
+import ./geometry { Extent }
+
+fn across(from: Int, to: Int, y: Int) -> Strip {
+  Strip { runs: :x, area: Rect.at(from, y, Extent { width: to - from, depth: 30 }) }
+}
+
+fn along(from: Int, to: Int, x: Int) -> Strip {
+  Strip { runs: :y, area: across(from, to, x).area.flipped() }
+}
+
+const spine = along(0, 2000, 1000)
+const crosser = across(0, 3000, 500)
+const stub = across(1000, 3000, 1500)
+
+test "the earlier strip is slotted from the top, and the later one from the bottom" {
+  parts = slotted([spine, crosser, stub], 401)
+  expect parts[0].slots == [
+    Slot { partner: 1, opens: :top, span: Span { from: 500, to: 530 }, depth: 200 },
+    Slot { partner: 2, opens: :top, span: Span { from: 1500, to: 1530 }, depth: 200 },
+  ]
+  expect parts[1].slots
+    == [Slot { partner: 0, opens: :bottom, span: Span { from: 1000, to: 1030 }, depth: 201 }]
+  expect parts[2].slots == parts[1].slots
+}
+
+test "a strip that only touches another gets no slot" {
+  expect slotted([spine, stub.butted()], 400).all(part => part.slots.is_empty())
+}
+
+test "a strip goes in after the one that it ends in, even if it's longer" {
+  long_stub = across(1000, 4000, 1500)
+  expect in_assembly_order([long_stub, spine]) == [spine, long_stub]
+  expect in_assembly_order([stub, spine, crosser]) == [crosser, spine, stub]
+}
+
+test "joints are told apart by which strips end there" {
+  expect joint_kind(spine, crosser) == :crossing
+  expect joint_kind(spine, stub) == :tee and joint_kind(stub, spine) == :tee
+  expect joint_kind(spine, across(1000, 3000, 0)) == :corner
+}
