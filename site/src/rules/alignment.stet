@@ -16,13 +16,13 @@ pub const bridge = 5 * mm
 const reach = 30 * mm
 
 pub fn divide_neatly(layout: Layout, area: Rect, spacing: Spacing) -> Partition {
-  proved require area.can_hold(floor_needed(layout, spacing))
+  proved require area.has_area() and area.can_hold(floor_needed(layout, spacing))
 
   divide(layout, area, spacing, neat_positions(layout, area, spacing))
 }
 
 fn neat_positions(layout: Layout, area: Rect, spacing: Spacing) -> Map<Int, Int> {
-  proved require area.can_hold(floor_needed(layout, spacing))
+  proved require area.has_area() and area.can_hold(floor_needed(layout, spacing))
 
   var wishes = Map<Int, Int>()
   var dividers = divide(layout, area, spacing, wishes).dividers

@@ -24,6 +24,13 @@ pub fn Extent.along(self, axis: Axis) -> Int {
 
 pub fn Extent.flipped(self) -> Extent { Extent { width: @depth, depth: @width } }
 
+pub fn Extent.is_nothing(self) -> Bool { @width == 0 and @depth == 0 }
+
+// How far this sticks out past `limit`, each way.
+pub fn Extent.beyond(self, limit: Extent) -> Extent {
+  Extent { width: max(@width - limit.width, 0), depth: max(@depth - limit.depth, 0) }
+}
+
 pub data Span { from: Int, to: Int }
 
 pub fn Span.length(self) -> Int { @to - @from }

@@ -54,12 +54,14 @@ fn joined(a: Extent, b: Extent, axis: Axis, thickness: Int) -> Extent {
 // `wishes` says where some dividers should go, by their ids. A wish is granted only as far as it
 // leaves room for everything, so nothing that's wished for can break these claims.
 pub fn divide(layout: Layout, area: Rect, spacing: Spacing, wishes: Map<Int, Int>) -> Partition {
-  proved require area.can_hold(floor_needed(layout, spacing))
+  proved require area.has_area() and area.can_hold(floor_needed(layout, spacing))
   claim result.compartments.map(compartment => compartment.group) == groups_in(layout)
   claim every compartment in result.compartments {
     area.contains(compartment.area)
       and compartment.area.can_hold(compartment.group.need(spacing.finger_room))
   }
+
+  claim every compartment in result.compartments { compartment.area.has_area() }
 
   // There's room for a board between any two compartments, and no board stands in one.
   claim every i, compartment in result.compartments {

@@ -1,0 +1,93 @@
+// All that the drawer's owner has measured and chosen. This is what's saved, and the plan is worked
+// out from it afresh after each change.
+import json { Json }
+import ./geometry { Extent, Span }
+import ./group { Group }
+import ./layout { Layout, groups_in }
+import ./partition { Spacing }
+import ./thing { Thing, safe_headroom }
+import ./units { Unit, mm }
+
+pub const drawer_sides = Span { from: 50 * mm, to: 1500 * mm }
+pub const drawer_heights = Span { from: 15 * mm, to: 600 * mm }
+pub const thicknesses = Span { from: mm / 2, to: 20 * mm }
+pub const finger_rooms = Span { from: 0, to: 50 * mm }
+
+// The tallest strip's template just fits on a sheet of paper.
+pub const strip_heights = Span { from: 10 * mm, to: 150 * mm }
+
+pub type DrawerSide = Int where drawer_sides.from <= it <= drawer_sides.to
+pub type DrawerHeight = Int where drawer_heights.from <= it <= drawer_heights.to
+pub type Thickness = Int where thicknesses.from <= it <= thicknesses.to
+pub type FingerRoom = Int where finger_rooms.from <= it <= finger_rooms.to
+pub type StripHeight = Int where strip_heights.from <= it <= strip_heights.to
+
+// The set is this much smaller than the drawer each way, or it wouldn't drop in.
+pub const ease = mm
+
+// These are inside measurements, and the height is to whatever the drawer has to pass under.
+pub data Drawer {
+  width: DrawerSide = 400 * mm,
+  depth: DrawerSide = 450 * mm,
+  height: DrawerHeight = 70 * mm,
+}
+
+// `play` is how much wider a slot is than the board, on each side.
+pub table Fit | label: Str                    | play: Int {
+  exact       | "Exact, for foam or card"     | 0
+  easy        | "Easy, for wood or plastic"   | 1
+  loose       | "Loose, for paint or varnish" | 2
+}
+
+pub data Board {
+  thickness: Thickness = 3 * mm,
+  height: StripHeight = 50 * mm,
+  fit: Fit = :easy,
+  // A frame is four more strips round the outside, for the dividers' ends to lock into.
+  has_frame: Bool = false,
+}
+
+pub data Design {
+  name: Text = "My drawer",
+  unit: Unit = :millimeters,
+  drawer: Drawer = Drawer {},
+  board: Board = Board {},
+  finger_room: FingerRoom = 6 * mm,
+  layout: Layout? = none,
+}
+
+pub Design is Json
+
+pub spec fn groups_of(design: Design) -> [Group] {
+  if design.layout is some(layout) { groups_in(layout) } else { [] }
+}
+
+pub fn Design.groups(self) -> List<Group> {
+  claim result == groups_of(self)
+
+  if @layout is some(layout) { layout.groups() } else { [] }
+}
+
+pub fn Design.things(self) -> List<Thing> { @groups().flat_map(group => group.things) }
+
+pub fn Design.spacing(self) -> Spacing {
+  Spacing { thickness: @board.thickness, finger_room: @finger_room }
+}
+
+pub fn Design.frame_thickness(self) -> Size {
+  if @board.has_frame { @board.thickness } else { 0 }
+}
+
+// The floor that's left for compartments and the dividers between them.
+pub fn Design.floor(self) -> Extent {
+  lost = ease + 2 * @frame_thickness()
+  Extent { width: @drawer.width - lost, depth: @drawer.depth - lost }
+}
+
+// The strips are cut down if they would stop the drawer themselves.
+pub fn Design.strip_height(self) -> Size {
+  claim result == @board.height or result == @drawer.height - safe_headroom
+  claim result <= @board.height and result < @drawer.height
+
+  min(@board.height, @drawer.height - safe_headroom)
+}

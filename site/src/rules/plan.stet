@@ -1,0 +1,118 @@
+// Works a design out in full. The claims on `plan_for` are the page's promises.
+import ./alignment { divide_neatly }
+import ./design { Design, ease, groups_of }
+import ./geometry { Extent, Rect }
+import ./joints { Part, has_one_slot_per_joint, in_assembly_order, slots_match, slotted }
+import ./layout { Layout }
+import ./partition { Compartment, floor_needed, need }
+import ./strips { Strip, frame, merged, stay_out }
+import ./thing { Thing }
+
+pub data Plan {
+  // The outside of the whole set. It's larger than the drawer if there's a shortfall.
+  bounds: Rect,
+  shortfall: Extent,
+  compartments: List<Compartment>,
+  // These are in the order of assembly.
+  parts: List<Part>,
+  strip_height: Size,
+  too_tall: List<Thing>,
+}
+
+pub fn Plan.fits(self) -> Bool { @shortfall.is_nothing() }
+
+pub fn plan_for(design: Design) -> Plan {
+  // Every crossing has exactly one upper slot and one lower slot, in matching positions.
+  claim has_one_slot_per_joint(result.parts) and slots_match(result.parts, result.strip_height)
+
+  // Every group has a compartment that holds it, and no strip takes any of that floor.
+  claim result.compartments.map(compartment => compartment.group) == groups_of(design)
+  claim every compartment in result.compartments {
+    compartment.area.can_hold(compartment.group.need(design.finger_room))
+  }
+
+  claim every part in result.parts {
+    every compartment in result.compartments { not part.strip.area.overlaps(compartment.area) }
+  }
+
+  // A plan that's said to fit does go into the drawer, and the drawer closes over its strips.
+  claim every compartment in result.compartments { result.bounds.contains(compartment.area) }
+  claim every part in result.parts { result.bounds.contains(part.strip.area) }
+  claim result.fits()
+    == (result.bounds.x.length() + ease <= design.drawer.width
+      and result.bounds.y.length() + ease <= design.drawer.depth)
+  claim result.strip_height < design.drawer.height
+
+  // An object too tall for the drawer to close is always flagged, and nothing else is.
+  claim every group in groups_of(design) {
+    every thing in group.things {
+      result.too_tall.has(thing) == (thing.pile_height() > design.drawer.height)
+    }
+  }
+
+  shortfall = shortfall_of(design)
+  bounds = Rect.at(0, 0, Extent {
+    width: design.drawer.width - ease + shortfall.width,
+    depth: design.drawer.depth - ease + shortfall.depth,
+  })
+
+  (compartments, strips) = if design.layout is some(layout) {
+    built(design, layout, bounds)
+  } else {
+    ([], [])
+  }
+
+  Plan {
+    bounds,
+    shortfall,
+    compartments,
+    parts: slotted(strips, design.strip_height()),
+    strip_height: design.strip_height(),
+    too_tall: too_tall(design),
+  }
+}
+
+// How much wider and deeper the drawer would have to be.
+pub fn shortfall_of(design: Design) -> Extent {
+  layout = design.layout else return Extent { width: 0, depth: 0 }
+  need(layout, design.spacing()).beyond(design.floor())
+}
+
+fn too_tall(design: Design) -> List<Thing> {
+  claim every group in groups_of(design) {
+    every thing in group.things {
+      result.has(thing) == (thing.pile_height() > design.drawer.height)
+    }
+  }
+
+  design.things().filter(thing => thing.headroom(design.drawer.height) == :too_tall)
+}
+
+fn built(design: Design, layout: Layout, bounds: Rect) -> (List<Compartment>, List<Strip>) {
+  spec floor = bounds.grown(-design.frame_thickness())
+  proved require floor.has_area() and floor.can_hold(floor_needed(layout, design.spacing()))
+  claim every compartment in result.0 { stay_out(result.1, compartment.area) }
+
+  partition = divide_neatly(layout, bounds.grown(-design.frame_thickness()), design.spacing())
+  var pieces = partition.dividers.map(divider => Strip { runs: divider.runs, area: divider.area })
+  if design.board.has_frame { pieces += frame(bounds, design.board.thickness) }
+  prove every compartment in partition.compartments {
+    compartment.area.has_area() and stay_out(pieces, compartment.area)
+  }
+
+  (partition.compartments, strips_from(pieces, bounds))
+}
+
+fn strips_from(pieces: [Strip], bounds: Rect) -> List<Strip> {
+  claim every strip in result { bounds.contains(strip.area) }
+  claim every floor: Rect {
+    if floor.has_area() and stay_out(pieces, floor) { stay_out(result, floor) }
+  }
+
+  whole = merged(pieces.map(piece => piece.within(bounds)), bounds)
+  in_assembly_order(whole.map(strip => if strip.is_crowded(whole) {
+    strip.butted()
+  } else {
+    strip
+  }))
+}

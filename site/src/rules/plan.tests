@@ -1,0 +1,93 @@
+import ./alignment { bridge }
+import ./design { Board, Drawer, Thickness }
+import ./geometry { Side, Span }
+import ./joints { joint_kind }
+import ./samples { Addition, behind, beside, box, built_from }
+
+const four =
+  beside(behind(box(1, 50, 100), box(2, 50, 100)), behind(box(3, 90, 100), box(4, 90, 100)))
+
+const grid = Design { drawer: Drawer { width: 3040, depth: 2640 }, finger_room: 50, layout: four }
+
+fn joint_kinds(plan: Plan) -> List<Text> {
+  plan.parts.flat_map(
+    part => part.slots
+      .filter(slot => slot.opens == :top)
+      .map(slot => Text(joint_kind(part.strip, plan.parts[slot.partner].strip).name))
+  )
+}
+
+test "four compartments need two strips that cross" {
+  plan = plan_for(grid)
+  expect plan.fits()
+  expect plan.compartments.map(it => (it.area.x.length(), it.area.y.length()))
+    == [(1300, 1300), (1300, 1300), (1700, 1300), (1700, 1300)]
+  expect plan.parts.map(part => part.strip.length()) == [3030, 2630]
+  expect joint_kinds(plan) == ["crossing"]
+}
+
+test "a frame adds four corners, and a tee for each end" {
+  kinds = joint_kinds(plan_for(Design { ..grid, board: Board { has_frame: true } }))
+  expect ["corner", "tee", "crossing"].map(kind => kinds.count(it => it == kind)) == [4, 4, 1]
+}
+
+test "a plan stops fitting when the drawer is a tenth of a millimeter too small" {
+  expect plan_for(Design { ..grid, drawer: Drawer { width: 1640, depth: 2240 } }).fits()
+  tight = plan_for(Design { ..grid, drawer: Drawer { width: 1639, depth: 2200 } })
+  expect tight.shortfall == Extent { width: 1, depth: 40 }
+}
+
+test "a strip is butted if there's no room to move its slot clear of another" {
+  layout = beside(behind(box(1, 50, 100), box(2, 50, 100)), behind(box(3, 50, 102), box(4, 50, 98)))
+  plan = plan_for(Design { drawer: Drawer { depth: 2040 }, finger_room: 0, layout })
+  expect plan.parts.map(part => part.slots.size) == [1, 1, 0]
+}
+
+test "an empty drawer has nothing to cut" {
+  plan = plan_for(Design { board: Board { has_frame: true } })
+  expect plan.fits() and plan.parts.is_empty()
+}
+
+// Small drawers are often full or overfull, which is when dividers crowd each other.
+fn generated(additions: [Addition], thickness: Thickness, has_frame: Bool, side: u8) -> Plan {
+  drawer = Drawer { width: 500 + Int(side) * 20, depth: 500 + Int(side) * 15 }
+  plan_for(Design { drawer, board: Board { thickness, has_frame }, layout: built_from(additions) })
+}
+
+test "every set can be cut and put together" (
+  additions: [Addition],
+  thickness: Thickness,
+  has_frame: Bool,
+  side: u8,
+) {
+  parts = generated(additions, thickness, has_frame, side).parts
+  for i, part in parts {
+    expect part.strip.edge().length() == thickness
+    for other in parts[..i] {
+      expect other.strip.runs != part.strip.runs or not other.strip.area.overlaps(part.strip.area)
+    }
+
+    for j, slot in part.slots {
+      expect part.strip.span().contains(slot.span)
+      expect part.slots[..j].all(other => not other.span.grown(bridge).overlaps(slot.span))
+    }
+  }
+}
+
+test "every compartment is walled in" (
+  additions: [Addition],
+  thickness: Thickness,
+  has_frame: Bool,
+  side: u8,
+) {
+  plan = generated(additions, thickness, has_frame, side)
+  for compartment in plan.compartments {
+    for facing in Side.all {
+      span = compartment.area.span(facing.axis)
+      at = if facing.is_first { span.from - 1 } else { span.to }
+      sliver = compartment.area.with_span(facing.axis, Span { from: at, to: at + 1 })
+      is_drawer_wall = not has_frame and not plan.bounds.contains(sliver)
+      expect is_drawer_wall or plan.parts.any(part => part.strip.area.contains(sliver))
+    }
+  }
+}
