@@ -54,6 +54,16 @@ pub fn Layout.replacing(self, id: Int, group: Group) -> Layout {
   }
 }
 
+pub fn Layout.swapping(self, one: Group, other: Group) -> Layout {
+  match self {
+    :group(group) if group.id == one.id => :group(copy other)
+    :group(group) if group.id == other.id => :group(copy one)
+    :group(_) => self
+    :split(axis, first, second) =>
+      :split(axis, first.swapping(one, other), second.swapping(one, other))
+  }
+}
+
 // A place for a new compartment: along one side of the smallest part that has all of `neighbors`.
 // With no neighbors, that's the whole drawer.
 pub data Spot { side: Side, neighbors: List<Int> = [] }
@@ -75,7 +85,7 @@ pub fn Layout.with_group(self, take group: Group, spot: Spot) -> Layout {
 
 fn Layout.has_all(self, ids: [Int]) -> Bool { ids.all(id => @has(id)) }
 
-fn Layout.has(self, id: Int) -> Bool {
+pub fn Layout.has(self, id: Int) -> Bool {
   match self {
     :group(group) => group.id == id
     :split(_, first, second) => first.has(id) or second.has(id)

@@ -1,0 +1,111 @@
+// The changes that someone can make to what's in the drawer. Each gives a new design, so a change
+// can be tried out before it's made. One that names something that has gone changes nothing.
+import ./design { Design }
+import ./group { Group }
+import ./layout { Layout, Spot }
+import ./plan { shortfall_of }
+import ./thing { Thing }
+
+// What's being put somewhere. A fresh group isn't in the drawer yet.
+pub type Cargo = group(id: Int) | thing(id: Int) | fresh(Group)
+
+pub type Target = into(group_id: Int) | beside(Spot)
+
+// Groups and things draw their ids from one series.
+pub fn next_id(design: Design) -> Int {
+  ids = design.groups().map(group => group.id) + design.things().map(thing => thing.id)
+  (ids.max() else 0) + 1
+}
+
+pub fn find_group(design: Design, id: Int) -> Group? {
+  design.groups().first_where(group => group.id == id)
+}
+
+pub fn holder_of(design: Design, thing_id: Int) -> Group? {
+  design.groups().first_where(group => group.things.any(thing => thing.id == thing_id))
+}
+
+pub fn with_group_changed(design: Design, id: Int, change: fn(edit Group)) -> Design {
+  var group = find_group(design, id) else return design
+  change(edit group)
+  Design { ..design, layout: design.layout.map(layout => layout.replacing(id, group)) }
+}
+
+pub fn with_thing_changed(design: Design, id: Int, change: fn(edit Thing)) -> Design {
+  holder = holder_of(design, id) else return design
+  with_group_changed(design, holder.id, group => {
+    for edit thing in group.things {
+      if thing.id == id { change(edit thing) }
+    }
+  })
+}
+
+pub fn without_group(design: Design, id: Int) -> Design {
+  layout = design.layout else return design
+  Design { ..design, layout: layout.without(id) }
+}
+
+// A compartment goes with its last thing.
+pub fn without_thing(design: Design, id: Int) -> Design {
+  holder = holder_of(design, id) else return design
+  if holder.things.size == 1 { return without_group(design, holder.id) }
+  with_group_changed(design, holder.id, group => group.things.retain(thing => thing.id != id))
+}
+
+pub fn swapped(design: Design, first_id: Int, second_id: Int) -> Design {
+  first = find_group(design, first_id) else return design
+  second = find_group(design, second_id) else return design
+  Design { ..design, layout: design.layout.map(layout => layout.swapping(first, second)) }
+}
+
+pub fn moved(design: Design, cargo: Cargo, target: Target) -> Design {
+  (rest, group) = lifted(design, cargo) else return design
+  turned_if_it_helps(placed(rest, group, target) else return design, group.id)
+}
+
+// The design without the cargo, and the cargo as a group of its own.
+pub fn lifted(design: Design, cargo: Cargo) -> (Design, Group)? {
+  match cargo {
+    :group(id) => (without_group(design, id), try find_group(design, id))
+    :thing(id) => {
+      holder = try holder_of(design, id)
+      if holder.things.size == 1 { return lifted(design, :group(holder.id)) }
+      things = holder.things.filter(thing => thing.id == id)
+      (
+        without_thing(design, id),
+        Group { id: next_id(design), things, is_turned: holder.is_turned },
+      )
+    }
+    :fresh(group) => {
+      id = next_id(design)
+      things = List.filled_by(group.things.size, i => Thing { ..group.things[i], id: id + 1 + i })
+      (design, Group { ..group, id, things })
+    }
+  }
+}
+
+fn placed(design: Design, group: Group, target: Target) -> Design? {
+  match target {
+    :into(id) => {
+      if find_group(design, id) is none { return none }
+      with_group_changed(design, id, host => host.things += group.things)
+    }
+    :beside(spot) => {
+      layout = design.layout else return Design { ..design, layout: Layout.group(group) }
+      neighbors = spot.neighbors.filter(id => layout.has(id))
+      if neighbors.is_empty() and not spot.neighbors.is_empty() { return none }
+      Design { ..design, layout: layout.with_group(group, Spot { ..spot, neighbors }) }
+    }
+  }
+}
+
+// A rolling pin that's dropped along the front of the drawer is meant to lie across it.
+fn turned_if_it_helps(take design: Design, id: Int) -> Design {
+  turned = with_group_changed(design, id, group => group.is_turned = not group.is_turned)
+  if excess(turned) < excess(design) { turned } else { design }
+}
+
+pub fn excess(design: Design) -> Int {
+  shortfall = shortfall_of(design)
+  shortfall.width + shortfall.depth
+}

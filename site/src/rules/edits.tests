@@ -1,0 +1,70 @@
+import ./design { Drawer }
+import ./geometry { Side }
+import ./samples { beside, box }
+
+// Box 1 has the thing 101, and so on.
+const row = Design { layout: beside(box(1, 30, 100), beside(box(2, 30, 100), box(3, 30, 420))) }
+
+fn contents(design: Design) -> List<List<Int>> {
+  design.groups().map(group => group.things.map(thing => thing.id))
+}
+
+test "a group that's dropped into another joins it" {
+  expect contents(moved(row, :group(1), :into(3))) == [[102], [103, 101]]
+}
+
+test "a thing can leave its group for a compartment of its own" {
+  joined = moved(row, :group(1), :into(3))
+  expect contents(moved(joined, :thing(103), :beside(Spot { side: :left })))
+    == [[103], [102], [101]]
+}
+
+test "dropping a group on itself, or on one that has gone, changes nothing" {
+  expect moved(row, :group(1), :into(1)) == row
+  expect moved(row, :thing(101), :into(9)) == row
+  expect moved(row, :group(2), :beside(Spot { side: :back, neighbors: [2] })) == row
+  expect moved(row, :group(9), :into(1)) == row
+}
+
+test "a group is turned if that's how it fits" {
+  wide = Design { ..row, drawer: Drawer { width: 5000, depth: 4500 } }
+  expect find_group(moved(wide, :group(3), :beside(Spot { side: :front })), 3)?.is_turned == true
+  expect find_group(moved(wide, :group(3), :beside(Spot { side: :left })), 3)?.is_turned == false
+}
+
+test "a compartment goes with its last thing" {
+  joined = moved(row, :group(1), :into(3))
+  expect contents(without_thing(joined, 103)) == [[102], [101]]
+  expect contents(without_thing(joined, 102)) == [[103, 101]]
+}
+
+test "two groups can change places" { expect contents(swapped(row, 1, 3)) == [[103], [102], [101]] }
+
+data Move { is_whole_group: Bool, is_fresh: Bool, which: u8, to: u8, side: Side? }
+
+test "no series of moves loses a thing, or uses an id twice" (moves: [Move]) {
+  var design = row, count = 3
+  for move in moves[..min(moves.size, 15)] {
+    (groups, things) = (design.groups(), design.things())
+    cargo: Cargo = if move.is_fresh {
+      :fresh(groups[0])
+    } else if move.is_whole_group {
+      :group(groups[Int(move.which) % groups.size].id)
+    } else {
+      :thing(things[Int(move.which) % things.size].id)
+    }
+
+    if move.is_fresh and count > 20 { continue }
+    if move.is_fresh { count += groups[0].things.size }
+    host = groups[Int(move.to) % groups.size].id
+    design = moved(
+      design,
+      cargo,
+      if move.side is some(side) { :beside(Spot { side, neighbors: [host] }) } else { :into(host) },
+    )
+
+    expect design.things().size == count and things.all(thing => design.things().has(thing))
+    ids = design.groups().map(group => group.id) + design.things().map(thing => thing.id)
+    expect Set.of(ids).size == ids.size
+  }
+}
