@@ -22,6 +22,9 @@ pub type Thickness = Int where thicknesses.from <= it <= thicknesses.to
 pub type FingerRoom = Int where finger_rooms.from <= it <= finger_rooms.to
 pub type StripHeight = Int where strip_heights.from <= it <= strip_heights.to
 
+// A layout is saved as nested JSON, and readers limit how deep that may be.
+pub const most_compartments = 40
+
 // The set is this much smaller than the drawer each way, or it wouldn't drop in.
 pub const ease = mm
 

@@ -1,0 +1,15 @@
+// A design as text, for the browser's storage and for files.
+import json
+import ./design { Design, most_compartments }
+
+pub fn write(design: Design) -> Text {
+  json.encode_deep(design) catch _ { panic("a layout is never deeper than it has compartments") }
+}
+
+// The text may have been changed by hand, so this also checks what the edits take for granted.
+pub fn read(text: Str) -> Design? {
+  design = try json.try_decode<Design>(text)
+  ids = design.groups().map(group => group.id) + design.things().map(thing => thing.id)
+  has_sound_ids = Set.of(ids).size == ids.size and ids.all(id => u32.of(id) is not none)
+  if has_sound_ids and design.groups().size <= most_compartments { design } else { none }
+}

@@ -1,0 +1,47 @@
+// The design that's open, which is saved in the browser, and what follows from it.
+import storage
+import extra/undo
+import ./rules/catalog { Example }
+import ./rules/design { Design }
+import ./rules/plan { plan_for }
+import ./rules/saving
+
+var history = undo.History<Design>.new(max_steps: 200)
+
+// Undoing past another tab's change would erase it.
+live saved = storage.slot(
+  "design",
+  Example.kitchen.design(),
+  from_text: saving.read,
+  to_text: saving.write,
+  on.outside_change: @history.clear(),
+)
+
+pub live design = @saved.value
+pub live plan = plan_for(@design)
+pub live unit = @design.unit
+pub live can_undo = @history.can_undo()
+pub live can_redo = @history.can_redo()
+
+// Every change goes through here, as one step that can be undone.
+pub fn adopt(take next: Design) {
+  if next == @design { return }
+  @history.record(@design)
+  @saved.set(next)
+}
+
+pub fn change(make_change: fn(edit Design)) {
+  var next = copy @design
+  make_change(edit next)
+  adopt(next)
+}
+
+pub fn step_back() {
+  var earlier = copy @design
+  if @history.undo(edit earlier) { @saved.set(earlier) }
+}
+
+pub fn step_forward() {
+  var later = copy @design
+  if @history.redo(edit later) { @saved.set(later) }
+}

@@ -1,0 +1,124 @@
+/* The drawer is as large as its bench allows, and keeps its proportions. */
+.stage {
+  --rim: 14px;
+  width: min(100cqw, (100cqh - 84px) * var(--ratio) + 2 * var(--rim));
+  padding: var(--rim) var(--rim) 52px;
+  margin-inline: auto;
+  user-select: none;
+}
+
+#floor {
+  position: relative;
+  aspect-ratio: var(--ratio);
+  isolation: isolate;
+}
+
+[data-placed] {
+  position: absolute;
+  transition-property: left, top, width, height;
+  transition-duration: 350ms;
+  transition-timing-function: cubic-bezier(0.3, 0.8, 0.3, 1);
+}
+
+@media (prefers-reduced-motion: reduce) {
+  [data-placed] { transition: none; }
+}
+
+.carcass {
+  background: var(--felt);
+  border-radius: 1px;
+  box-shadow:
+    0 0 0 1px #0006,
+    0 0 0 var(--rim) var(--oak),
+    0 14px 34px var(--rim) #3b240f45;
+}
+
+.drawer-front {
+  position: absolute;
+  inset: 100% calc(-1 * var(--rim)) auto;
+  height: 24px;
+  border-radius: 0 0 5px 5px;
+  background: linear-gradient(var(--oak), var(--dark-oak));
+}
+
+/* The handle. */
+.drawer-front::after {
+  content: "";
+  position: absolute;
+  inset: 100% 36% auto;
+  height: 20px;
+  border: 6px solid #b99a55;
+  border-top: 0;
+  border-radius: 0 0 14px 14px;
+  filter: drop-shadow(0 4px 3px #0004);
+}
+
+.compartment {
+  background: var(--felt);
+  box-shadow: inset 2px 5px 12px #0007;
+}
+
+.tag {
+  position: absolute;
+  inset: auto 0 0;
+  z-index: 2;
+  container-type: inline-size;
+  display: flex;
+  gap: 4px;
+  padding: 2px 5px;
+  color: #fff;
+  font-size: 0.75rem;
+  line-height: 1.3;
+  white-space: nowrap;
+  text-shadow: 0 0 3px var(--felt), 0 0 3px var(--felt), 0 1px 2px #000;
+}
+
+.tag b { color: var(--birch); }
+
+.tag span {
+  overflow: hidden;
+  text-overflow: ellipsis;
+}
+
+@container (width < 44px) {
+  .tag span { display: none; }
+}
+
+.piece {
+  z-index: 1;
+  display: grid;
+  place-content: center;
+}
+
+.piece :global(svg) {
+  position: absolute;
+  width: 100%;
+  height: 100%;
+  filter: drop-shadow(1px 3px 2px #0008);
+}
+
+.note {
+  position: relative;
+  padding: 0 5px;
+  border-radius: 8px;
+  background: #10201cd0;
+  color: #fff;
+  font-size: 0.7rem;
+  font-weight: 600;
+  white-space: nowrap;
+}
+
+.too-tall {
+  border-radius: 4px;
+  outline: 2px dashed #ff9d8a;
+  background: #e2604a55;
+}
+
+.too-tall .note { background: #c22f18; }
+
+.strip {
+  z-index: 3;
+  background: var(--birch);
+  box-shadow: 0 0 0 0.5px #8a6a3a;
+  pointer-events: none;
+}

@@ -1,0 +1,97 @@
+// The drawer as seen from above, with everything in it to scale.
+import ../rules/geometry { Extent, Rect }
+import ../rules/group { Piece }
+import ../rules/design { ease }
+import ../rules/partition { Compartment }
+import ../state
+import ./pictures { Picture }
+
+pub view DrawerFromAbove() {
+  live bounds = state.plan.bounds
+  live inside = Rect.at(0, 0, Extent {
+    width: state.design.drawer.width - ease,
+    depth: state.design.drawer.depth - ease,
+  })
+
+  <div class="stage" style.--ratio={F64(@bounds.x.length()) / F64(@bounds.y.length())}>
+    <div id="floor" role="group" aria-label="The drawer from above">
+      <Placed class="carcass" area={@inside}><span class="drawer-front"></span></Placed>
+      for i, compartment in state.plan.compartments key compartment.group.id {
+        <CompartmentFloor number={i + 1} compartment={compartment}/>
+      }
+      for lying in lying_pieces(state.plan.compartments) key (lying.piece.thing.id, lying.nth) {
+        <ThingInPlace piece={lying.piece} is_turned={lying.is_turned}/>
+      }
+      <Strips/>
+    </div>
+  </div>
+}
+
+// A box that covers this part of the floor.
+pub view Placed(area: Rect, children: view(), ...div) {
+  live size = state.plan.bounds.size()
+
+  <div
+    data-placed
+    style.left="{percent(area.x.from, @size.width)}%"
+    style.top="{percent(area.y.from, @size.depth)}%"
+    style.width="{percent(area.x.length(), @size.width)}%"
+    style.height="{percent(area.y.length(), @size.depth)}%"
+    ...
+  >
+    children()
+  </div>
+}
+
+fn percent(part: Int, whole: Int) -> F64 { F64(part) * 100.0 / F64(whole) }
+
+view CompartmentFloor(number: Int, compartment: Compartment) {
+  <Placed class="compartment" area={compartment.area}>
+    <span class="tag"><b>"{number}"</b><span>{compartment.group.title()}</span></span>
+  </Placed>
+}
+
+// `nth` tells alike things apart, so that each slides to its own new place.
+data Lying { piece: Piece, nth: Int, is_turned: Bool }
+
+fn lying_pieces(compartments: [Compartment]) -> List<Lying> {
+  var all = List<Lying>(), seen = Map<Int, Int>()
+  for compartment in compartments {
+    for piece in compartment.group.pieces_in(compartment.area) {
+      edit nth = seen.get_or_insert(piece.thing.id, 0)
+      nth += 1
+      all.push(Lying { piece, nth, is_turned: compartment.group.is_turned })
+    }
+  }
+
+  // An element that changes its place in the page loses its transition.
+  all.sorted_by(lying => lying.piece.thing.id)
+}
+
+view ThingInPlace(piece: Piece, is_turned: Bool) {
+  live is_too_tall = state.plan.too_tall.has(piece.thing)
+
+  <Placed
+    class="piece"
+    class.too-tall={@is_too_tall}
+    area={piece.area}
+    data-thing={piece.thing.name}
+  >
+    <Picture shape={piece.thing.shape} is_turned={is_turned}/>
+    if @is_too_tall {
+      <span class="note">"Too tall"</span>
+    } else if piece.thing.is_stacked and piece.thing.count > 1 {
+      <span class="note">"×{piece.thing.count}"</span>
+    }
+  </Placed>
+}
+
+// These are kept by direction and position, so that a strip slides sideways and never swings round.
+view Strips() {
+  for runs in geometry.Axis.all {
+    strips = state.plan.parts.map(part => part.strip).filter(strip => strip.runs == runs)
+    for i, strip in strips.sorted_by(strip => strip.edge().from) key i {
+      <Placed class="strip" area={strip.area}></Placed>
+    }
+  }
+}
