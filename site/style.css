@@ -40,10 +40,85 @@
 
 .top-bar h1 svg { color: var(--primary-text); }
 
-.arrange { display: grid; }
+.top-bar .tools {
+  grid-column: 3;
+  display: flex;
+  justify-content: end;
+  gap: 2px;
+}
+
+.arrange {
+  display: grid;
+  grid-template: minmax(0, 1fr) / 320px minmax(0, 1fr) 320px;
+}
+
+.panel { overflow-y: auto; }
+
+.panel > section {
+  display: grid;
+  grid-template-columns: minmax(0, 1fr);
+  gap: 10px;
+  padding: 14px 16px;
+}
+
+.panel > section + section { border-top: 1px solid var(--border); }
+
+.panel header {
+  display: flex;
+  align-items: center;
+  justify-content: space-between;
+  gap: 8px;
+}
+
+.panel h2 {
+  margin: 0;
+  font-size: 1.1rem;
+}
+
+.panel small:not(.warning) { color: var(--muted-foreground); }
+
+.fields {
+  display: grid;
+  grid-template-columns: repeat(3, minmax(0, 1fr));
+  align-items: end;
+  gap: 8px;
+}
+
+.fields label { font-size: 0.8rem; }
+.fields input { min-width: 0; }
 
 .bench {
-  container-type: size;
+  display: flex;
+  flex-direction: column;
+  gap: 12px;
   padding: 16px 24px;
   background: var(--paper);
+}
+
+.bench-top {
+  container-type: size;
+  flex: 1;
+  display: grid;
+  align-content: center;
+  min-height: 200px;
+}
+
+.warnings {
+  flex: none;
+  display: grid;
+  gap: 6px;
+}
+
+.warnings:empty { display: none; }
+
+.warnings .alert {
+  display: flex;
+  align-items: center;
+  gap: 10px;
+  padding: 6px 12px;
+}
+
+.warnings p {
+  flex: 1;
+  margin: 0;
 }

@@ -1,12 +1,41 @@
 import icons { Icon }
+import widgets/toasts
+import widgets/tooltips
 import ./state
 import ./views/drawer { DrawerFromAbove }
+import ./views/settings { DividerSettings, DrawerSettings }
+import ./views/warnings { Warnings }
 
 view Page() {
   <div class="app">
     <header class="top-bar">
       <h1><Icon name={icons.layout_dashboard}/><span>"Drawer Divider Maker"</span></h1>
+      <div class="tools">
+        <button
+          class="ghost icon"
+          aria-label="Undo"
+          data-tip="Undo"
+          disabled={not state.can_undo}
+          on.click={state.step_back()}
+        >
+          <Icon name={icons.undo_2}/>
+        </button>
+        <button
+          class="ghost icon"
+          aria-label="Redo"
+          data-tip="Redo"
+          disabled={not state.can_redo}
+          on.click={state.step_forward()}
+        >
+          <Icon name={icons.redo_2}/>
+        </button>
+      </div>
     </header>
-    <main class="arrange"><section class="bench"><DrawerFromAbove/></section></main>
+    <main class="arrange">
+      <aside class="panel"><DrawerSettings/><DividerSettings/></aside>
+      <div class="bench"><Warnings/><div class="bench-top"><DrawerFromAbove/></div></div>
+    </main>
+    <toasts.ToastList/>
+    <tooltips.Tooltips/>
   </div>
 }

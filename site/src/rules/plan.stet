@@ -21,6 +21,28 @@ pub data Plan {
 
 pub fn Plan.fits(self) -> Bool { @shortfall.is_nothing() }
 
+// Strips are lettered in the order of assembly: A to Z, and then AA.
+pub fn letter(index: Int) -> Text {
+  last = "{Char(u8('A' + index % 26))}"
+  if index < 26 { last } else { letter(index / 26 - 1) + last }
+}
+
+// Whether a part stops against the face of another, with no slot to hold that end.
+pub fn Plan.is_butted(self, part: Part) -> Bool {
+  start = part.strip.span().from
+  start != @bounds.span(part.strip.runs).from
+    and not part.slots.any(slot => slot.span.from == start)
+}
+
+pub fn Plan.letters_where(self, is_wanted: fn(Part) -> Bool) -> List<Text> {
+  var letters = List<Text>()
+  for i, part in @parts {
+    if is_wanted(part) { letters.push(letter(i)) }
+  }
+
+  letters
+}
+
 pub fn plan_for(design: Design) -> Plan {
   // Every crossing has exactly one upper slot and one lower slot, in matching positions.
   claim has_one_slot_per_joint(result.parts) and slots_match(result.parts, result.strip_height)

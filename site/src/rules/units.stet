@@ -30,10 +30,25 @@ pub fn Unit.show_pair(self, first: Int, second: Int) -> Text {
   "{@number(first)} × {@show(second)}"
 }
 
+// The ends are rounded inward, so that either can be typed just as it's shown.
+pub fn Unit.show_range(self, least: Int, most: Int) -> Text {
+  if self == :millimeters { return "{@number(least)} to {@show(most)}" }
+  (from, to) = ((least * 100).ceil_div(inch), most * 100 / inch)
+  "{(F64(from) / 100.0).to_fixed(2)} to {(F64(to) / 100.0).to_fixed(2)} in"
+}
+
+// A step is a millimeter, or a sixteenth of an inch.
+pub fn Unit.stepped(self, length: Int, steps: Int) -> Int {
+  if self == :inches { from_sixteenths(to_sixteenths(length) + steps) } else { length + steps * mm }
+}
+
+fn to_sixteenths(length: Int) -> Int { (length * 16 + inch / 2) / inch }
+fn from_sixteenths(sixteenths: Int) -> Int { (sixteenths * inch + 8) / 16 }
+
 // What a field shows. Someone who typed 1/8 of an inch expects to see that again, and not 0.13.
 pub fn Unit.entry(self, length: Int) -> Text {
-  sixteenths = (length * 16 + inch / 2) / inch
-  is_whole_sixteenths = (sixteenths * inch + 8) / 16 == length
+  sixteenths = to_sixteenths(length)
+  is_whole_sixteenths = from_sixteenths(sixteenths) == length
   if self == :inches and is_whole_sixteenths { as_fraction(sixteenths) } else { @number(length) }
 }
 
@@ -58,7 +73,7 @@ pub fn Unit.read(self, text: Str) -> Int? {
 
 fn read_amount(text: Str, unit_size: Int) -> Int? {
   amount = try (if text.has('/') { read_fraction(text) } else { read_decimal(text) })
-  (amount * F64(unit_size)).round().to_int()
+  Int(try u32.of(try (amount * F64(unit_size)).round().to_int()))
 }
 
 fn read_decimal(text: Str) -> F64? {

@@ -29,3 +29,8 @@ test "a field shows a fraction of an inch as it was typed" {
   typed = each("1/8", "3/16", "1/4", "15", "12 3/8", "20 15/16")
   expect Unit.inches.entry(Unit.inches.read(typed) else 0) == typed
 }
+
+test "a range is shown by lengths that are inside it" {
+  expect Unit.millimeters.show_range(5, 200) == "0.5 to 20 mm"
+  expect Unit.inches.show_range(500, 15_000) == "1.97 to 59.05 in"
+}

@@ -122,3 +122,10 @@
   box-shadow: 0 0 0 0.5px #8a6a3a;
   pointer-events: none;
 }
+
+.overflow {
+  z-index: 4;
+  outline: 2px solid #e2402a;
+  background: repeating-linear-gradient(135deg, #e2402aaa 0 6px, #e2402a40 6px 12px);
+  pointer-events: none;
+}

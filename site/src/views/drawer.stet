@@ -1,5 +1,5 @@
 // The drawer as seen from above, with everything in it to scale.
-import ../rules/geometry { Extent, Rect }
+import ../rules/geometry { Extent, Rect, Span }
 import ../rules/group { Piece }
 import ../rules/design { ease }
 import ../rules/partition { Compartment }
@@ -23,6 +23,7 @@ pub view DrawerFromAbove() {
         <ThingInPlace piece={lying.piece} is_turned={lying.is_turned}/>
       }
       <Strips/>
+      <Overflow inside={@inside}/>
     </div>
   </div>
 }
@@ -93,5 +94,23 @@ view Strips() {
     for i, strip in strips.sorted_by(strip => strip.edge().from) key i {
       <Placed class="strip" area={strip.area}></Placed>
     }
+  }
+}
+
+// Hatches whatever sticks out past the drawer's walls.
+view Overflow(inside: Rect) {
+  live bounds = state.plan.bounds
+
+  if state.plan.shortfall.width > 0 {
+    <Placed
+      class="overflow"
+      area={Rect { x: Span { from: inside.x.to, to: @bounds.x.to }, y: @bounds.y }}
+    ></Placed>
+  }
+  if state.plan.shortfall.depth > 0 {
+    <Placed
+      class="overflow"
+      area={Rect { x: inside.x, y: Span { from: inside.y.to, to: @bounds.y.to } }}
+    ></Placed>
   }
 }

@@ -1,0 +1,27 @@
+// Helpers for the page's tests.
+import test_tabs { BrowserTab, css, open_tab }
+import ./rules/design { Design, Drawer }
+import ./rules/samples { behind, beside, box }
+import ./rules/saving
+
+// With its finger room of 5 mm and its 3 mm board, this needs 163 × 223 mm of a floor that's 303 ×
+// 263. So each column gets 70 mm more, and each row 20. Boxes 1 and 2 are on the left.
+pub const four_boxes = Design {
+  drawer: Drawer { width: 3040, depth: 2640 },
+  finger_room: 50,
+  layout: beside(behind(box(1, 50, 80), box(2, 50, 120)), behind(box(3, 90, 80), box(4, 90, 120))),
+}
+
+pub fn open_with(design: Design) -> BrowserTab {
+  tab = open_tab("/")
+  tab.store(:local, "design", saving.write(design))
+  tab.reload()
+  tab
+}
+
+pub fn enter(tab: BrowserTab, field: Str, text: Str) {
+  tab.type(field, text)
+  tab.press_in(field, "enter")
+}
+
+pub fn warnings(tab: BrowserTab) -> List<Text> { tab.texts(css(".warnings p")) }

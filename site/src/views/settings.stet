@@ -1,0 +1,98 @@
+// The measurements of the drawer, and of the board that its dividers are cut from.
+import ../rules/design { drawer_heights, drawer_sides, finger_rooms, strip_heights, thicknesses }
+import ../rules/units { Unit }
+import ../state { change }
+import ./fields { LengthField }
+
+pub view DrawerSettings() {
+  live drawer = state.design.drawer
+
+  <section>
+    <header>
+      <h2>"Your drawer"</h2>
+      <div class="segmented" role="group" aria-label="Units">
+        for unit in Unit.all {
+          <button
+            class="small"
+            aria-label={unit.label}
+            aria-pressed={state.unit == unit}
+            on.click={change(it => it.unit = unit)}
+          >
+            {unit.symbol}
+          </button>
+        }
+      </div>
+    </header>
+    <div class="fields">
+      <LengthField
+        label="Width"
+        full_label="Drawer width"
+        length={@drawer.width}
+        limits={drawer_sides}
+        on.change={change(it => it.drawer.width = value)}
+      />
+      <LengthField
+        label="Depth"
+        full_label="Drawer depth"
+        length={@drawer.depth}
+        limits={drawer_sides}
+        on.change={change(it => it.drawer.depth = value)}
+      />
+      <LengthField
+        label="Height"
+        full_label="Drawer height"
+        length={@drawer.height}
+        limits={drawer_heights}
+        on.change={change(it => it.drawer.height = value)}
+      />
+    </div>
+    <small>
+      "Measure inside. The height is from the floor to whatever the drawer slides under."
+    </small>
+  </section>
+}
+
+pub view DividerSettings() {
+  live board = state.design.board
+
+  <section>
+    <h2>"Dividers"</h2>
+    <div class="fields">
+      <LengthField
+        label="Thickness"
+        full_label="Board thickness"
+        length={@board.thickness}
+        limits={thicknesses}
+        on.change={change(it => it.board.thickness = value)}
+      />
+      <LengthField
+        label="Height"
+        full_label="Divider height"
+        length={@board.height}
+        limits={strip_heights}
+        on.change={change(it => it.board.height = value)}
+      />
+      <LengthField
+        label="Finger room"
+        full_label="Finger room"
+        length={state.design.finger_room}
+        limits={finger_rooms}
+        on.change={change(it => it.finger_room = value)}
+      />
+    </div>
+    if state.plan.strip_height < @board.height {
+      <small class="warning">
+        "They're cut down to {state.unit.show(state.plan.strip_height)}, so that the drawer closes."
+      </small>
+    }
+    <label>
+      <input
+        type="checkbox"
+        role="switch"
+        checked={@board.has_frame}
+        on.change={change(it => it.board.has_frame = checked)}
+      />
+      "Frame round the outside"
+    </label>
+  </section>
+}

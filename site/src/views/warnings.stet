@@ -1,0 +1,87 @@
+// What's wrong with the plan, and a way to mend each thing where there is one.
+import icons { Icon }
+import ../rules/edits
+import ../rules/geometry { Extent }
+import ../rules/thing { Thing }
+import ../state
+
+pub view Warnings() {
+  live tight =
+    state.design.things().filter(thing => thing.headroom(state.design.drawer.height) == :tight)
+  live loose =
+    state.plan.letters_where(part => part.slots.is_empty() and not state.plan.is_butted(part))
+  live butted = state.plan.letters_where(part => state.plan.is_butted(part))
+
+  <div class="warnings" aria-live="polite">
+    for thing in state.plan.too_tall {
+      <Warning
+        is_serious={true}
+        text="Too tall: {thing.name}, at {state.unit.show(thing.pile_height())}. The drawer won't close over more than {state.unit.show(state.design.drawer.height)}."
+      >
+        <RemedyButton thing={thing}/>
+      </Warning>
+    }
+    if not state.plan.fits() {
+      <Warning
+        is_serious={true}
+        text="This arrangement is {excess_in_words(state.plan.shortfall)} for the drawer."
+      ></Warning>
+    }
+    for thing in @tight {
+      <Warning text="A close shave: {thing.name}, with {state.unit.show(state.design.drawer.height - thing.pile_height())} to spare overhead.">
+        <RemedyButton thing={thing}/>
+      </Warning>
+    }
+    if state.plan.fits() and not @loose.is_empty() {
+      <Warning text="Nothing holds {strips_in_words(@loose)} upright.">
+        <button class="small" on.click={state.change(it => it.board.has_frame = true)}>
+          "Add a frame"
+        </button>
+      </Warning>
+    }
+    if state.plan.fits() and not @butted.is_empty() {
+      <Warning text="There's no room for a slot at one end of {strips_in_words(@butted)}, so that needs glue."></Warning>
+    }
+  </div>
+}
+
+view Warning(text: Str, is_serious: Bool = false, children: view()) {
+  <div class="alert" class.danger={is_serious} class.warning={not is_serious}>
+    <Icon name={icons.triangle_alert}/>
+    <p>{text}</p>
+    children()
+  </div>
+}
+
+view RemedyButton(thing: Thing) {
+  remedy = thing.remedy(state.design.drawer.height) else return
+
+  <button
+    class="small"
+    on.click={state.adopt(
+      edits.with_thing_changed(state.design, thing.id, it => it = it.remedied(remedy))
+    )}
+  >
+    match remedy {
+      :unstack => "Spread them out"
+      :lay_on_side => "Lay it on its side"
+    }
+  </button>
+}
+
+pub fn excess_in_words(shortfall: Extent) -> Text {
+  var parts = List<Text>()
+  if shortfall.width > 0 { parts.push("{state.unit.show(shortfall.width)} too wide") }
+  if shortfall.depth > 0 { parts.push("{state.unit.show(shortfall.depth)} too deep") }
+  parts.join(" and ")
+}
+
+fn strips_in_words(letters: [Text]) -> Text {
+  "{if letters.size == 1 { "strip" } else { "strips" }} {listed(letters)}"
+}
+
+// As in "A, B and C".
+pub fn listed(words: [Text]) -> Text {
+  if words.size < 2 { return words.join("") }
+  "{words[..words.size - 1].join(", ")} and {words[words.size - 1]}"
+}
