@@ -48,6 +48,7 @@
 }
 
 .arrange {
+  height: 100%;
   display: grid;
   grid-template: minmax(0, 1fr) / 320px minmax(0, 1fr) 320px;
 }
@@ -101,6 +102,13 @@
   display: grid;
   align-content: center;
   min-height: 200px;
+}
+
+.bench > footer {
+  display: flex;
+  align-items: center;
+  justify-content: center;
+  gap: 8px 16px;
 }
 
 .warnings {

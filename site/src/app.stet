@@ -2,9 +2,7 @@ import icons { Icon }
 import widgets/toasts
 import widgets/tooltips
 import ./state
-import ./views/drawer { DrawerFromAbove }
-import ./views/settings { DividerSettings, DrawerSettings }
-import ./views/warnings { Warnings }
+import ./views/arrange_step { ArrangeStep }
 
 view Page() {
   <div class="app">
@@ -31,10 +29,7 @@ view Page() {
         </button>
       </div>
     </header>
-    <main class="arrange">
-      <aside class="panel"><DrawerSettings/><DividerSettings/></aside>
-      <div class="bench"><Warnings/><div class="bench-top"><DrawerFromAbove/></div></div>
-    </main>
+    <main><ArrangeStep/></main>
     <toasts.ToastList/>
     <tooltips.Tooltips/>
   </div>

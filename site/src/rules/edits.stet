@@ -76,12 +76,15 @@ pub fn lifted(design: Design, cargo: Cargo) -> (Design, Group)? {
         Group { id: next_id(design), things, is_turned: holder.is_turned },
       )
     }
-    :fresh(group) => {
-      id = next_id(design)
-      things = List.filled_by(group.things.size, i => Thing { ..group.things[i], id: id + 1 + i })
-      (design, Group { ..group, id, things })
-    }
+    :fresh(group) => (design, numbered(design, group))
   }
+}
+
+// The group and its things, with ids that the design doesn't use yet.
+pub fn numbered(design: Design, group: Group) -> Group {
+  id = next_id(design)
+  things = List.filled_by(group.things.size, i => Thing { ..group.things[i], id: id + 1 + i })
+  Group { ..group, id, things }
 }
 
 fn placed(design: Design, group: Group, target: Target) -> Design? {

@@ -37,6 +37,8 @@ pub fn Group.title(self) -> Text {
   }
 }
 
+pub fn Group.turned(self) -> Group { Group { ..self, is_turned: not @is_turned } }
+
 // One thing, or one stack of them, where it lies.
 pub data Piece { thing: Thing, area: Rect }
 

@@ -92,6 +92,13 @@ pub fn Layout.has(self, id: Int) -> Bool {
   }
 }
 
+pub fn Layout.turned_count(self) -> Int {
+  match self {
+    :group(group) => if group.is_turned { 1 } else { 0 }
+    :split(_, first, second) => first.turned_count() + second.turned_count()
+  }
+}
+
 // Every spot where a new compartment could go.
 pub fn Layout.spots(self) -> List<Spot> {
   around = Side.all.map(side => Spot { side, neighbors: @ids() })

@@ -129,3 +129,16 @@
   background: repeating-linear-gradient(135deg, #e2402aaa 0 6px, #e2402a40 6px 12px);
   pointer-events: none;
 }
+
+.vacant {
+  position: absolute;
+  inset: 0;
+  display: grid;
+  place-content: center;
+  margin: 0;
+  padding: 1rem;
+  color: #dbe8e3;
+  text-align: center;
+}
+
+.vacant b { font: 600 1.4rem var(--font-heading); }

@@ -22,6 +22,11 @@ pub view DrawerFromAbove() {
       for lying in lying_pieces(state.plan.compartments) key (lying.piece.thing.id, lying.nth) {
         <ThingInPlace piece={lying.piece} is_turned={lying.is_turned}/>
       }
+      if state.plan.compartments.is_empty() {
+        <p class="vacant">
+          <b>"An empty drawer"</b>"Add things, and compartments will grow round them."
+        </p>
+      }
       <Strips/>
       <Overflow inside={@inside}/>
     </div>

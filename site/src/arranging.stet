@@ -1,0 +1,57 @@
+// Changes to what's in the drawer, and which compartment is being looked at.
+import widgets/toasts
+import ./rules/arrange
+import ./rules/design { Design, most_compartments }
+import ./rules/edits
+import ./rules/group { Group }
+import ./state
+
+const searches = 6
+
+var selected_id: Int? = none
+
+// This is none if the compartment has gone, as it may after an undo.
+pub live selected = state.plan.compartments.first_where(it => it.group.id == @selected_id)
+
+pub fn select(group_id: Int?) { @selected_id = group_id }
+
+// Adopts a design that may have another compartment. Returns false if there are too many.
+pub fn rearrange(take next: Design) -> ignorable Bool {
+  if next.groups().size > most_compartments {
+    toasts.show("A drawer can have up to {most_compartments} compartments.", kind: :error)
+    return false
+  }
+
+  state.adopt(next)
+  true
+}
+
+pub fn add(fresh: Group) {
+  id = edits.next_id(state.design)
+  if rearrange(arrange.with_group_added(state.design, fresh)) { select(id) }
+}
+
+// The page stays alive between searches. If it's changed meanwhile, the answer is out of date.
+pub action arrange_for_me() {
+  skip if running
+
+  before = copy state.design
+  var found = List<Design>()
+  for _ in 0..searches {
+    await sleep(1ms)
+    if state.design != before { return }
+    found.push(arrange.searched(before, Random.below(1_000_000)))
+  }
+
+  best =
+    found.filter(design => design != before).min_by(design => arrange.rating(design)) else before
+  if edits.excess(best) <= edits.excess(before) { state.adopt(copy best) }
+  if not state.plan.fits() {
+    toasts.show(
+      "No arrangement was found that fits. Try again, or take something out.",
+      kind: :warning,
+    )
+  } else if state.design == before {
+    toasts.show("No other arrangement was found.")
+  }
+}

@@ -1,0 +1,81 @@
+// Searches for layouts that suit the drawer. It only proposes them: whichever it picks is measured
+// and checked by the plan, like one that was made by hand.
+import random
+import ./design { Design }
+import ./edits
+import ./geometry { Side }
+import ./group { Group }
+import ./layout { Layout, Spot }
+import ./partition { need }
+import ./plan { plan_for }
+
+const steps_per_search = 700
+
+// Gives a new group a compartment wherever that suits best, without disturbing the others' order.
+pub fn with_group_added(design: Design, fresh: Group) -> Design {
+  group = edits.numbered(design, fresh)
+  ways = [group, group.turned()]
+  options = match design.layout {
+    some(layout) => layout.spots().flat_map(spot => ways.map(way => layout.with_group(way, spot)))
+    none => ways.map(way => Layout.group(way))
+  }
+
+  Design { ..design, layout: options.min_by(option => cost(option, design)) }
+}
+
+// One search by simulated annealing. Each seed gives another answer.
+pub fn searched(design: Design, seed: Int) -> Design {
+  var current = design.layout else return design
+  var rng = random.new(seed), current_cost = cost(current, design)
+  var best = current, best_cost = Int.max_value()
+  for step in 0..steps_per_search {
+    // Early on, a worse layout is often taken, so that the search leaves where it began.
+    tolerance = 300 * (steps_per_search - step) / steps_per_search
+    tried = varied(current, edit rng)
+    tried_cost = cost(tried, design)
+    if tried_cost > current_cost + rng.below(tolerance + 1) { continue }
+    if tried_cost < best_cost { (best, best_cost) = (copy tried, tried_cost) }
+    (current, current_cost) = (tried, tried_cost)
+  }
+
+  Design { ..design, layout: best }
+}
+
+// Less is better. Fitting comes first, then strips that hold without glue, and then the cost, to
+// which each strip adds a little.
+pub fn rating(design: Design) -> (Int, Int, Int) {
+  layout = design.layout else return (0, 0, 0)
+  plan = plan_for(design)
+  unheld = plan.parts.count(part => part.slots.is_empty() or plan.is_butted(part))
+  (edits.excess(design), unheld, cost(layout, design) + 40 * plan.parts.size)
+}
+
+// Less is better. It's low when a layout is compact and has the drawer's proportions, since the
+// spare space then spreads evenly. Lengths are in thousandths of the floor's.
+fn cost(layout: Layout, design: Design) -> Int {
+  (needed, floor) = (need(layout, design.spacing()), design.floor())
+  (width, depth) = (1000 * needed.width / floor.width, 1000 * needed.depth / floor.depth)
+  overflow = max(width - 1000, 0) + max(depth - 1000, 0)
+  penalty = if needed.beyond(floor).is_nothing() { 0 } else { 100 + 4 * overflow }
+  (width * width + depth * depth) / 1000 + penalty + 15 * layout.turned_count()
+}
+
+fn varied(layout: Layout, edit rng: random.Rng) -> Layout {
+  groups = layout.groups()
+  (one, other) = (groups[rng.below(groups.size)], groups[rng.below(groups.size)])
+  match rng.below(5) {
+    0 => layout.replacing(one.id, one.turned())
+    1 => layout.swapping(one, other)
+    else => {
+      rest = layout.without(one.id) else return layout
+      neighbors: List<Int> = if rng.below(3) == 0 {
+        [other.id, groups[rng.below(groups.size)].id]
+      } else {
+        [other.id]
+      }
+
+      spot = Spot { side: Side.all[rng.below(Side.all.size)], neighbors }
+      rest.with_group(if rng.below(3) == 0 { one.turned() } else { one }, spot)
+    }
+  }
+}

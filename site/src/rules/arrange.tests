@@ -1,0 +1,31 @@
+import ./catalog { Example, Kind }
+import ./design { Drawer }
+import ./samples { beside, box }
+
+test "a thing that's too long to lie straight is added crosswise" {
+  shallow = Design { drawer: Drawer { width: 5000, depth: 3000 } }
+  design = with_group_added(with_group_added(shallow, Kind.forks.group()), Kind.rolling_pin.group())
+  expect edits.excess(design) == 0
+  expect edits.holder_of(design, 4)?.is_turned == true
+}
+
+test "a search fits six boxes into a drawer that's exactly large enough" {
+  var layout = box(0, 100, 150)
+  for id in 1..6 { layout = beside(layout, box(id, 100, 150)) }
+  design = Design { drawer: Drawer { width: 3070, depth: 3040 }, finger_room: 0, layout }
+  expect edits.excess(design) > 0
+  expect any seed in 0..4 { edits.excess(searched(design, seed)) == 0 }
+}
+
+test "a search keeps every group and its things" {
+  design = each(Example.all).design()
+  found = searched(design, 7)
+  expect found.layout != design.layout
+  expect found.things().sorted_by(thing => thing.id) == design.things().sorted_by(thing => thing.id)
+  expect found.groups().map(group => group.title()).sorted()
+    == design.groups().map(group => group.title()).sorted()
+}
+
+test "there's nothing to search for in an empty drawer" {
+  expect searched(Design {}, 1) == Design {}
+}

@@ -1,0 +1,54 @@
+import test_tabs { css, wait }
+import ../pages { enter, four_boxes, open_with, warnings }
+import ../rules/design { Design, most_compartments }
+import ../rules/samples { beside, box }
+
+with test_tabs
+
+test "things are added to an empty drawer, each in a compartment of its own" {
+  tab = open_with(Design {})
+  expect tab.is_visible("An empty drawer") and tab.is_disabled("Arrange for me")
+  tab.click("Add Forks")
+  tab.click("Add Forks")
+  tab.click("Desk")
+  tab.click("Add Pens")
+  tab.click("Empty space")
+  expect tab.texts(css(".tag span")).sorted() == ["Forks", "Forks", "Pens", "Spare"]
+  expect tab.count(css(".piece")) == 6 and not tab.is_visible("An empty drawer")
+}
+
+test "a ladle that's too tall is flagged as soon as it's added" {
+  tab = open_with(Design {})
+  tab.click("Add Ladle")
+  expect warnings(tab)
+    == ["Too tall: Ladle, at 80 mm. The drawer won't close over more than 70 mm."]
+}
+
+test "there's a limit to the compartments" {
+  var layout = box(0, 5, 5)
+  for id in 1..most_compartments { layout = beside(layout, box(id, 5, 5)) }
+  tab = open_with(Design { layout })
+  tab.click("Empty space")
+  expect tab.is_visible("A drawer can have up to 40 compartments.")
+  expect tab.count(css(".compartment")) == 40
+}
+
+test "the page finds an arrangement that fits, as one step to undo" {
+  tab = open_with(four_boxes)
+  enter(tab, "Drawer depth", "140")
+  enter(tab, "Drawer width", "400")
+  expect tab.count(css(".overflow")) == 1
+  tab.click("Arrange for me")
+  wait(1s)
+  expect tab.count(css(".overflow")) == 0 and tab.count(css(".piece")) == 4
+  tab.click("Undo")
+  expect tab.count(css(".overflow")) == 1
+}
+
+test "the page says so if nothing fits" {
+  tab = open_with(four_boxes)
+  enter(tab, "Drawer depth", "60")
+  tab.click("Arrange for me")
+  wait(1s)
+  expect tab.is_visible("No arrangement was found that fits. Try again, or take something out.")
+}
