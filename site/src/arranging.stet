@@ -2,8 +2,9 @@
 import widgets/toasts
 import ./rules/arrange
 import ./rules/design { Design, most_compartments }
-import ./rules/edits
+import ./rules/edits { Cargo, Target }
 import ./rules/group { Group }
+import ./rules/thing { Thing }
 import ./state
 
 const searches = 6
@@ -30,6 +31,31 @@ pub fn add(fresh: Group) {
   id = edits.next_id(state.design)
   if rearrange(arrange.with_group_added(state.design, fresh)) { select(id) }
 }
+
+// Whatever was moved stays selected, wherever it lands.
+pub fn move(cargo: Cargo, target: Target) {
+  (_, group) = edits.lifted(state.design, cargo) else return
+  landed_in = if target is :into(host) { host } else { group.id }
+  if rearrange(edits.moved(state.design, cargo, target)) { select(landed_in) }
+}
+
+pub fn swap(first_id: Int, second_id: Int) {
+  state.adopt(edits.swapped(state.design, first_id, second_id))
+}
+
+pub fn change_group(id: Int, change: fn(edit Group)) {
+  state.adopt(edits.with_group_changed(state.design, id, change))
+}
+
+pub fn change_thing(id: Int, change: fn(edit Thing)) {
+  state.adopt(edits.with_thing_changed(state.design, id, change))
+}
+
+pub fn turn(id: Int) { change_group(id, group => group = group.turned()) }
+
+pub fn remove_group(id: Int) { state.adopt(edits.without_group(state.design, id)) }
+
+pub fn remove_thing(id: Int) { state.adopt(edits.without_thing(state.design, id)) }
 
 // The page stays alive between searches. If it's changed meanwhile, the answer is out of date.
 pub action arrange_for_me() {

@@ -25,3 +25,12 @@ pub fn enter(tab: BrowserTab, field: Str, text: Str) {
 }
 
 pub fn warnings(tab: BrowserTab) -> List<Text> { tab.texts(css(".warnings p")) }
+
+// Each compartment's name and size, as the list gives them.
+pub fn compartments(tab: BrowserTab) -> List<Text> {
+  if tab.is_visible("Done") { tab.click("Done") }
+  (names, sizes) = (tab.texts(css(".compartments span")), tab.texts(css(".compartments small")))
+  List.filled_by(names.size, i => "{names[i]}: {sizes[i]}")
+}
+
+pub fn names(tab: BrowserTab) -> List<Text> { compartments(tab).map(line => Text(line.cut(':').0)) }

@@ -1,17 +1,17 @@
 // An object that belongs in the drawer, or several that are alike, and whether the drawer will
 // close over it.
 import json { Json }
+import ./geometry { Span }
 import ./units { mm }
 
-pub const shortest_side = 1
-pub const longest_side = 1500 * mm
+pub const measures = Span { from: 1, to: 1500 * mm }
 pub const most_alike = 24
 
 // A drawer sags, and a ruler is never exact, so less room than this is worth a warning.
 pub const safe_headroom = 3 * mm
 
-pub type Measure = Int where shortest_side <= it <= longest_side
-pub type Count = Int where 1 <= it <= most_alike
+pub type Measure = Int where measures.from <= it <= measures.to
+pub type Count = Int where 1 <= it <= most_alike, "There can be from 1 to 24."
 
 // Which picture stands for a thing. It has no effect on the plan.
 pub type Shape =
@@ -59,6 +59,11 @@ pub fn Thing.pile_count(self) -> Int {
 }
 
 pub fn Thing.rise(self) -> Int { @nesting_rise else @height }
+
+// Things that don't nest go on adding their whole height, even if that's changed later.
+pub fn Thing.set_rise(edit self, rise: Measure) {
+  @nesting_rise = if rise == @height { none } else { rise }
+}
 
 pub fn Thing.pile_height(self) -> Int {
   claim result >= @height

@@ -1,6 +1,7 @@
 // Every length in the program is a whole number of tenths of a millimeter, so that sums are exact
 // and two slots either match or don't. This file turns them into words, and words into them.
 import json { Json }
+import ./geometry { Extent }
 
 pub const mm = 10
 const inch = 254
@@ -29,6 +30,8 @@ pub fn Unit.show(self, length: Int) -> Text { "{@number(length)} {@symbol}" }
 pub fn Unit.show_pair(self, first: Int, second: Int) -> Text {
   "{@number(first)} × {@show(second)}"
 }
+
+pub fn Unit.show_extent(self, size: Extent) -> Text { @show_pair(size.width, size.depth) }
 
 // The ends are rounded inward, so that either can be typed just as it's shown.
 pub fn Unit.show_range(self, least: Int, most: Int) -> Text {

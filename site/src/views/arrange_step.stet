@@ -3,6 +3,7 @@ import icons { Icon }
 import ../arranging
 import ../state
 import ./drawer { DrawerFromAbove }
+import ./inspector { Inspector }
 import ./settings { DividerSettings, DrawerSettings }
 import ./shelf { ThingShelf }
 import ./warnings { Warnings }
@@ -26,5 +27,6 @@ pub view ArrangeStep() {
         </button>
       </footer>
     </div>
+    <Inspector/>
   </div>
 }

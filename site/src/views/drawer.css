@@ -58,6 +58,14 @@
   box-shadow: inset 2px 5px 12px #0007;
 }
 
+.compartment:hover { background: #2d5c54; }
+
+.compartment.selected {
+  background: #35695f;
+  outline: 2px solid #8fe3c8;
+  outline-offset: -2px;
+}
+
 .tag {
   position: absolute;
   inset: auto 0 0;

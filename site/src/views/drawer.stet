@@ -1,4 +1,5 @@
 // The drawer as seen from above, with everything in it to scale.
+import ../arranging
 import ../rules/geometry { Extent, Rect, Span }
 import ../rules/group { Piece }
 import ../rules/design { ease }
@@ -20,7 +21,7 @@ pub view DrawerFromAbove() {
         <CompartmentFloor number={i + 1} compartment={compartment}/>
       }
       for lying in lying_pieces(state.plan.compartments) key (lying.piece.thing.id, lying.nth) {
-        <ThingInPlace piece={lying.piece} is_turned={lying.is_turned}/>
+        <ThingInPlace piece={lying.piece} group_id={lying.group_id} is_turned={lying.is_turned}/>
       }
       if state.plan.compartments.is_empty() {
         <p class="vacant">
@@ -52,13 +53,18 @@ pub view Placed(area: Rect, children: view(), ...div) {
 fn percent(part: Int, whole: Int) -> F64 { F64(part) * 100.0 / F64(whole) }
 
 view CompartmentFloor(number: Int, compartment: Compartment) {
-  <Placed class="compartment" area={compartment.area}>
+  <Placed
+    class="compartment"
+    class.selected={arranging.selected?.group.id == compartment.group.id}
+    area={compartment.area}
+    on.click={arranging.select(compartment.group.id)}
+  >
     <span class="tag"><b>"{number}"</b><span>{compartment.group.title()}</span></span>
   </Placed>
 }
 
 // `nth` tells alike things apart, so that each slides to its own new place.
-data Lying { piece: Piece, nth: Int, is_turned: Bool }
+data Lying { piece: Piece, nth: Int, group_id: Int, is_turned: Bool }
 
 fn lying_pieces(compartments: [Compartment]) -> List<Lying> {
   var all = List<Lying>(), seen = Map<Int, Int>()
@@ -66,7 +72,12 @@ fn lying_pieces(compartments: [Compartment]) -> List<Lying> {
     for piece in compartment.group.pieces_in(compartment.area) {
       edit nth = seen.get_or_insert(piece.thing.id, 0)
       nth += 1
-      all.push(Lying { piece, nth, is_turned: compartment.group.is_turned })
+      all.push(Lying {
+        piece,
+        nth,
+        group_id: compartment.group.id,
+        is_turned: compartment.group.is_turned,
+      })
     }
   }
 
@@ -74,7 +85,7 @@ fn lying_pieces(compartments: [Compartment]) -> List<Lying> {
   all.sorted_by(lying => lying.piece.thing.id)
 }
 
-view ThingInPlace(piece: Piece, is_turned: Bool) {
+view ThingInPlace(piece: Piece, group_id: Int, is_turned: Bool) {
   live is_too_tall = state.plan.too_tall.has(piece.thing)
 
   <Placed
@@ -82,6 +93,7 @@ view ThingInPlace(piece: Piece, is_turned: Bool) {
     class.too-tall={@is_too_tall}
     area={piece.area}
     data-thing={piece.thing.name}
+    on.click={arranging.select(group_id)}
   >
     <Picture shape={piece.thing.shape} is_turned={is_turned}/>
     if @is_too_tall {

@@ -1,6 +1,6 @@
 // What's wrong with the plan, and a way to mend each thing where there is one.
 import icons { Icon }
-import ../rules/edits
+import ../arranging
 import ../rules/geometry { Extent }
 import ../rules/thing { Thing }
 import ../state
@@ -56,12 +56,7 @@ view Warning(text: Str, is_serious: Bool = false, children: view()) {
 view RemedyButton(thing: Thing) {
   remedy = thing.remedy(state.design.drawer.height) else return
 
-  <button
-    class="small"
-    on.click={state.adopt(
-      edits.with_thing_changed(state.design, thing.id, it => it = it.remedied(remedy))
-    )}
-  >
+  <button class="small" on.click={arranging.change_thing(thing.id, it => it = it.remedied(remedy))}>
     match remedy {
       :unstack => "Spread them out"
       :lay_on_side => "Lay it on its side"

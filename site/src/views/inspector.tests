@@ -1,0 +1,93 @@
+import test_tabs { BrowserTab, css, role }
+import ../pages { compartments, enter, four_boxes, names, open_with, warnings }
+
+with test_tabs
+
+fn pick(tab: BrowserTab, path: [Str]) {
+  tab.click(path[0])
+  for item in path[1..] { tab.click(role(:menuitem, item)) }
+}
+
+test "the list gives each compartment's size between the dividers" {
+  tab = open_with(four_boxes)
+  expect compartments(tab)
+    == ["Box 1: 130 × 110 mm", "Box 2: 130 × 150 mm", "Box 3: 170 × 110 mm", "Box 4: 170 × 150 mm"]
+  enter(tab, "Board thickness", "9")
+  expect compartments(tab)[3] == "Box 4: 167 × 147 mm"
+  tab.click("Inches")
+  expect compartments(tab)[3] == "Box 4: 6.57 × 5.79 in"
+}
+
+test "a compartment grows with its thing, and turns with it" {
+  tab = open_with(four_boxes)
+  tab.click("Edit Box 1")
+  enter(tab, "Width of Box 1", "70")
+  expect tab.texts(css(".sizes dd")) == ["140 × 110 mm", "80 × 90 mm"]
+  enter(tab, "How many Box 1", "2")
+  expect tab.texts(css(".sizes dd")) == ["176 × 110 mm", "152 × 90 mm"]
+  tab.click("Turn")
+  expect tab.texts(css(".sizes dd"))[1] == "90 × 152 mm"
+}
+
+test "snug compartments leave the spare space to the others" {
+  tab = open_with(four_boxes)
+  for name in ["Box 1", "Box 2"] {
+    tab.click("Edit {name}")
+    tab.click("Snug")
+    tab.click("Done")
+  }
+
+  expect compartments(tab)[0] == "Box 1: 60 × 110 mm"
+}
+
+test "a stack is flagged once it's too tall" {
+  tab = open_with(four_boxes)
+  tab.click("Edit Box 1")
+  enter(tab, "How many Box 1", "8")
+  tab.click("Stack Box 1")
+  expect warnings(tab)
+    == ["Too tall: Box 1, at 80 mm. The drawer won't close over more than 70 mm."]
+  enter(tab, "Rise of Box 1", "4")
+  expect tab.is_visible("The stack is 38 mm tall.") and warnings(tab).is_empty()
+}
+
+test "a blank name or an impossible count isn't taken" {
+  tab = open_with(four_boxes)
+  tab.click("Edit Box 1")
+  enter(tab, "Name of Box 1", "  ")
+  enter(tab, "How many Box 1", each("0", "25", ""))
+  tab.click("Done")
+  expect tab.is_disabled("Undo")
+}
+
+test "an entry that's left unfinished goes to the thing that it was typed for" {
+  tab = open_with(four_boxes)
+  tab.click("Edit Box 1")
+  tab.type("Name of Box 1", "Keys")
+  tab.click(css("[data-thing='Box 4']"))
+  expect tab.value("Name of Box 4") == "Box 4"
+  expect names(tab) == ["Keys", "Box 2", "Box 3", "Box 4"]
+}
+
+test "the menu joins, splits, swaps and moves groups" {
+  tab = open_with(four_boxes)
+  tab.click("Edit Box 1")
+  pick(tab, ["Move compartment", "In with", "Box 4"])
+  expect tab.is_visible(role(:heading, "Box 4 & Box 1"))
+  pick(tab, ["Move Box 4", "Behind", "Box 2"])
+  expect names(tab) == ["Box 4", "Box 2", "Box 3", "Box 1"]
+  tab.click("Edit Box 2")
+  pick(tab, ["Move compartment", "Swap with", "Box 3"])
+  pick(tab, ["Move compartment", "Along the left"])
+  expect names(tab) == ["Box 2", "Box 4", "Box 3", "Box 1"]
+}
+
+test "a labeled compartment can be removed and brought back" {
+  tab = open_with(four_boxes)
+  tab.click("Edit Box 3")
+  enter(tab, "Label", "Odds and ends")
+  tab.click("Remove compartment")
+  expect compartments(tab)[2] == "Box 4: 170 × 263 mm"
+  tab.click("Undo")
+  expect names(tab) == ["Box 1", "Box 2", "Odds and ends", "Box 4"]
+}
