@@ -1,11 +1,12 @@
 import icons { Icon }
 import widgets/toasts
 import widgets/tooltips
+import ./carrying
 import ./state
 import ./views/arrange_step { ArrangeStep }
 
 view Page() {
-  <div class="app">
+  <div class="app" on.keydown.escape={carrying.give_up()}>
     <header class="top-bar">
       <h1><Icon name={icons.layout_dashboard}/><span>"Drawer Divider Maker"</span></h1>
       <div class="tools">

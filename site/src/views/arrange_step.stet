@@ -1,7 +1,9 @@
 // The first step, where things are measured and put in their places.
 import icons { Icon }
 import ../arranging
+import ../carrying
 import ../state
+import ./carried { CarriedCard }
 import ./drawer { DrawerFromAbove }
 import ./inspector { Inspector }
 import ./settings { DividerSettings, DrawerSettings }
@@ -9,7 +11,8 @@ import ./shelf { ThingShelf }
 import ./warnings { Warnings }
 
 pub view ArrangeStep() {
-  <div class="arrange">
+  // A finger that has lifted something mustn't scroll the page too.
+  <div class="arrange" on.touchmove={if carrying.cargo is not none { event.prevent_default() }}>
     <aside class="panel" aria-label="Measurements and things">
       <DrawerSettings/><DividerSettings/><ThingShelf/>
     </aside>
@@ -17,6 +20,9 @@ pub view ArrangeStep() {
       <Warnings/>
       <div class="bench-top"><DrawerFromAbove/></div>
       <footer>
+        <small class="muted">
+          "Drag a thing onto another to group them, or to an edge to give it its own compartment."
+        </small>
         <button
           disabled={state.design.layout is none}
           aria-busy={arranging.arrange_for_me.running}
@@ -28,5 +34,6 @@ pub view ArrangeStep() {
       </footer>
     </div>
     <Inspector/>
+    <CarriedCard/>
   </div>
 }

@@ -150,3 +150,17 @@
 }
 
 .vacant b { font: 600 1.4rem var(--font-heading); }
+
+.compartment,
+.piece { cursor: grab; }
+
+.lifted { opacity: 0.3; }
+
+.landing {
+  z-index: 5;
+  border: 2px solid #a5f3d8;
+  border-radius: 4px;
+  background: #a5f3d855;
+  transition-duration: 90ms;
+  pointer-events: none;
+}

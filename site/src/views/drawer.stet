@@ -1,5 +1,6 @@
 // The drawer as seen from above, with everything in it to scale.
 import ../arranging
+import ../carrying
 import ../rules/geometry { Extent, Rect, Span }
 import ../rules/group { Piece }
 import ../rules/design { ease }
@@ -30,6 +31,9 @@ pub view DrawerFromAbove() {
       }
       <Strips/>
       <Overflow inside={@inside}/>
+      if carrying.aim is some(aim) and carrying.outcome != state.design {
+        <Placed class="landing" area={aim.area}></Placed>
+      }
     </div>
   </div>
 }
@@ -58,6 +62,7 @@ view CompartmentFloor(number: Int, compartment: Compartment) {
     class.selected={arranging.selected?.group.id == compartment.group.id}
     area={compartment.area}
     on.click={arranging.select(compartment.group.id)}
+    on.pointerdown={carrying.press(:group(compartment.group.id), event)}
   >
     <span class="tag"><b>"{number}"</b><span>{compartment.group.title()}</span></span>
   </Placed>
@@ -86,6 +91,7 @@ fn lying_pieces(compartments: [Compartment]) -> List<Lying> {
 }
 
 view ThingInPlace(piece: Piece, group_id: Int, is_turned: Bool) {
+  live is_lifted = carrying.carried is some(group) and group.things.has(piece.thing)
   live is_too_tall = state.plan.too_tall.has(piece.thing)
 
   <Placed
@@ -93,7 +99,9 @@ view ThingInPlace(piece: Piece, group_id: Int, is_turned: Bool) {
     class.too-tall={@is_too_tall}
     area={piece.area}
     data-thing={piece.thing.name}
+    class.lifted={@is_lifted}
     on.click={arranging.select(group_id)}
+    on.pointerdown={carrying.press(:thing(piece.thing.id), event)}
   >
     <Picture shape={piece.thing.shape} is_turned={is_turned}/>
     if @is_too_tall {

@@ -2,13 +2,19 @@
 import icons { Icon }
 import widgets/tabs
 import ../arranging
+import ../carrying
 import ../rules/catalog { Kind, Shelf }
 import ../rules/group { Group }
 import ../rules/thing { Thing }
 import ../rules/units { mm }
 import ./pictures { Picture }
 
-const unmeasured = Thing { name: "New thing", length: 100 * mm, width: 40 * mm, height: 20 * mm }
+const empty_space = Group { id: 0 }
+
+const unmeasured = Group {
+  id: 0,
+  things: [Thing { name: "New thing", length: 100 * mm, width: 40 * mm, height: 20 * mm }],
+}
 
 pub view ThingShelf() {
   var shelf = Shelf.kitchen
@@ -16,11 +22,17 @@ pub view ThingShelf() {
   <section>
     <h2>"Add things"</h2>
     <div class="own">
-      <button on.click={arranging.add(Group { id: 0, things: [unmeasured] })}>
+      <button
+        on.click={arranging.add(unmeasured)}
+        on.pointerdown={carrying.press(:fresh(unmeasured), event)}
+      >
         <Icon name={icons.ruler}/>
         "Your own thing"
       </button>
-      <button on.click={arranging.add(Group { id: 0 })}>
+      <button
+        on.click={arranging.add(empty_space)}
+        on.pointerdown={carrying.press(:fresh(empty_space), event)}
+      >
         <Icon name={icons.square_dashed}/>"Empty space"
       </button>
     </div>
@@ -42,7 +54,12 @@ pub view ThingShelf() {
 }
 
 view Tile(kind: Kind) {
-  <button class="plain tile" aria-label="Add {kind.label}" on.click={arranging.add(kind.group())}>
+  <button
+    class="plain tile"
+    aria-label="Add {kind.label}"
+    on.click={arranging.add(kind.group())}
+    on.pointerdown={carrying.press(:fresh(kind.group()), event)}
+  >
     <span class="swatch"><Thumbnail thing={kind.thing()}/></span>
     {kind.label}
   </button>
