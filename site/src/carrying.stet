@@ -3,8 +3,9 @@
 import page
 import extra/sortable/dragging
 import ./arranging
-import ./rules/aiming { Aim, Point, aim_at }
+import ./rules/aiming { Aim, aim_at }
 import ./rules/edits { Cargo }
+import ./rules/geometry { Point }
 import ./state
 
 // How many pixels the pointer may miss a divider by.

@@ -1,13 +1,11 @@
 // Where something would go if it were dropped at a point of the floor.
 import ./edits { Target }
-import ./geometry { Rect, Side, Span }
+import ./geometry { Point, Rect, Side, Span }
 import ./layout { Layout, Spot }
 import ./plan { Plan }
 
 // `area` is what to light up.
 pub data Aim { target: Target, area: Rect }
-
-pub data Point { x: Int, y: Int }
 
 // The middle of a compartment joins it, and near its edge is beside it. On a divider or one of the
 // drawer's walls is along the whole of that. `slack` is how far the pointer may miss one by.

@@ -66,7 +66,6 @@ pub table Example | label: Str {
 pub fn Example.design(self) -> Design {
   match self {
     :kitchen => Design {
-      name: @label,
       drawer: Drawer { width: 560 * mm, depth: 480 * mm, height: 75 * mm },
       layout: column([
         of([:rolling_pin], is_turned: true),
@@ -80,7 +79,6 @@ pub fn Example.design(self) -> Design {
       ]),
     }
     :desk => Design {
-      name: @label,
       drawer: Drawer { width: 380 * mm, depth: 380 * mm, height: 60 * mm },
       board: Board { height: 40 * mm, has_frame: true },
       layout: column([
@@ -93,7 +91,6 @@ pub fn Example.design(self) -> Design {
       ]),
     }
     :workshop => Design {
-      name: @label,
       drawer: Drawer { width: 450 * mm, depth: 400 * mm, height: 65 * mm },
       board: Board { thickness: 6 * mm, height: 45 * mm },
       layout: row([

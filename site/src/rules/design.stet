@@ -51,7 +51,6 @@ pub data Board {
 }
 
 pub data Design {
-  name: Text = "My drawer",
   unit: Unit = :millimeters,
   drawer: Drawer = Drawer {},
   board: Board = Board {},

@@ -76,7 +76,7 @@ pub fn lifted(design: Design, cargo: Cargo) -> (Design, Group)? {
         Group { id: next_id(design), things, is_turned: holder.is_turned },
       )
     }
-    :fresh(group) => (design, numbered(design, group))
+    :fresh(group) => (copy design, numbered(design, group))
   }
 }
 

@@ -16,6 +16,8 @@ pub table Side | axis: Axis | is_first: Bool {
   front        | :y         | false
 }
 
+pub data Point { x: Int, y: Int }
+
 pub data Extent { width: Int, depth: Int }
 
 pub fn Extent.along(self, axis: Axis) -> Int {

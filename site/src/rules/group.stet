@@ -37,7 +37,7 @@ pub fn Group.title(self) -> Text {
   }
 }
 
-pub fn Group.turned(self) -> Group { Group { ..self, is_turned: not @is_turned } }
+pub fn Group.turned(self) -> Group { Group { ..copy self, is_turned: not @is_turned } }
 
 // One thing, or one stack of them, where it lies.
 pub data Piece { thing: Thing, area: Rect }

@@ -44,6 +44,7 @@ pub view Placed(area: Rect, children: view(), ...div) {
 
   <div
     data-placed
+    role="presentation"
     style.left="{percent(area.x.from, @size.width)}%"
     style.top="{percent(area.y.from, @size.depth)}%"
     style.width="{percent(area.x.length(), @size.width)}%"
