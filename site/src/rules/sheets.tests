@@ -1,0 +1,50 @@
+import ./design { StripHeight, strip_heights }
+import ./geometry { Rect }
+
+type Length = Int where 200 <= it <= 15_000
+
+fn plain(length: Int, height: Int) -> Template {
+  Template { letter: "A", runs: :x, length, height, notches: [] }
+}
+
+test "a long strip is printed in pieces that overlap" {
+  expect tiles_of(0, 5000).map(tile => (tile.shown.from, tile.shown.to))
+    == [(0, 2440), (2280, 4800), (4640, 5000)]
+  expect tiles_of(0, 2440).size == 1 and tiles_of(0, 2441).size == 2
+}
+
+test "short pieces share a row, and the tallest strip has a sheet to itself" {
+  [sheet] = sheets_for([plain(3000, 500), plain(1000, 500)]) else panic("it's one sheet")
+  expect sheet.map(tile => (tile.x, tile.y)) == [(10, 290), (10, 880), (790, 880)]
+  expect sheets_for([plain(4000, strip_heights.to)]).size == 2
+}
+
+test "all of every strip is on the paper, and no piece covers another" (
+  lengths: [Length],
+  height: StripHeight,
+) {
+  sheets = sheets_for(lengths.map(length => plain(length, height)))
+  for sheet in sheets {
+    areas = sheet.map(tile => Rect.at(tile.x, tile.y, Extent {
+      width: tile.shown.length(),
+      depth: height,
+    }))
+
+    for i, area in areas {
+      expect Rect.at(0, 0, paper).contains(area)
+        and areas[..i].all(other => not other.overlaps(area))
+    }
+  }
+
+  for index, length in lengths {
+    var reached = 0
+    for tile in sheets
+        .flat_map(sheet => sheet.filter(it => it.template == index))
+        .sorted_by(it => it.number) {
+      expect tile.own.from == reached and tile.shown.contains(tile.own)
+      reached = tile.own.to
+    }
+
+    expect reached == length
+  }
+}
