@@ -10,6 +10,7 @@
   --oak: #b07c48;
   --dark-oak: #8a5a2e;
   --birch: #f2dcae;
+  --highlight: #d9622b;
 }
 
 /* On a wide screen the page fills the window, and each column scrolls by itself. */
@@ -45,6 +46,44 @@
   display: flex;
   justify-content: end;
   gap: 2px;
+}
+
+.top-bar [role="tablist"] {
+  align-self: stretch;
+  gap: 24px;
+  border: 0;
+  box-shadow: none;
+}
+
+.top-bar [role="tab"] {
+  height: auto;
+  font-size: 1.05rem;
+}
+
+.step-number {
+  width: 1.5em;
+  border-radius: 50%;
+  background: var(--muted);
+  font-size: 0.85rem;
+  line-height: 1.5;
+  text-align: center;
+}
+
+[aria-selected="true"] .step-number {
+  background: var(--primary);
+  color: var(--primary-foreground);
+}
+
+main > [role="tabpanel"] {
+  height: 100%;
+  margin: 0;
+  padding: 0;
+}
+
+.making {
+  height: 100%;
+  display: grid;
+  grid-template: minmax(0, 1fr) / 320px minmax(0, 1fr);
 }
 
 .arrange {
@@ -129,4 +168,63 @@
 .warnings p {
   flex: 1;
   margin: 0;
+}
+
+.papers {
+  gap: 28px;
+  overflow-y: auto;
+}
+
+.papers section {
+  flex: none;
+  display: grid;
+  grid-template-columns: minmax(0, 1fr);
+  gap: 12px;
+}
+
+.papers :is(h2, p) { margin: 0; }
+
+.papers .stats > div { border: 0; padding-block: 0; }
+.papers .stats { margin: 0; }
+
+.papers .cut-list {
+  padding-inline: 14px;
+  border-radius: var(--radius);
+  background: var(--background);
+}
+
+.sheets {
+  display: grid;
+  grid-template-columns: repeat(auto-fill, minmax(min(400px, 100%), 1fr));
+  gap: 40px;
+  padding: 10px;
+}
+
+/* On paper, the key and the cut list come first, and then a page for each sheet. */
+@page {
+  size: landscape;
+  margin: 10mm;
+}
+
+@media print {
+  .top-bar,
+  .screen-only,
+  .panel > section:not(.map, .instructions) { display: none; }
+
+  .app,
+  .making,
+  .papers,
+  .papers section,
+  .sheets,
+  .panel,
+  main > [role="tabpanel"] {
+    display: block;
+    height: auto;
+    padding: 0;
+    overflow: visible;
+    background: none;
+  }
+
+  .map { height: 80mm; }
+  .map svg { max-height: 75mm; }
 }

@@ -5,6 +5,14 @@ import ./rules/catalog { Example }
 import ./rules/design { Design }
 import ./rules/plan { plan_for }
 import ./rules/saving
+import ./rules/templates { templates_for }
+
+pub table Step | label: Str {
+  arrange      | "Arrange"
+  cut          | "Cut"
+}
+
+pub var step = Step.arrange
 
 var history = undo.History<Design>.new(max_steps: 200)
 
@@ -19,9 +27,12 @@ live saved = storage.slot(
 
 pub live design = @saved.value
 pub live plan = plan_for(@design)
+pub live templates = templates_for(@plan, @design.board.fit.play)
 pub live unit = @design.unit
 pub live can_undo = @history.can_undo()
 pub live can_redo = @history.can_redo()
+
+pub fn go_to(next: Step) { @step = next }
 
 // Every change goes through here, as one step that can be undone.
 pub fn adopt(take next: Design) {
@@ -36,12 +47,12 @@ pub fn change(make_change: fn(edit Design)) {
   adopt(next)
 }
 
-pub fn step_back() {
+pub fn undo_change() {
   var earlier = copy @design
   if @history.undo(edit earlier) { @saved.set(earlier) }
 }
 
-pub fn step_forward() {
+pub fn redo_change() {
   var later = copy @design
   if @history.redo(edit later) { @saved.set(later) }
 }

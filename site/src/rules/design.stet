@@ -36,7 +36,7 @@ pub data Drawer {
 }
 
 // `play` is how much wider a slot is than the board, on each side.
-pub table Fit | label: Str                    | play: Int {
+pub table Fit | label: Str                    | play: Size {
   exact       | "Exact, for foam or card"     | 0
   easy        | "Easy, for wood or plastic"   | 1
   loose       | "Loose, for paint or varnish" | 2

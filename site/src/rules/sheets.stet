@@ -4,11 +4,11 @@ import ./templates { Template }
 import ./units { mm }
 
 // This fits on A4 and on US Letter, turned sideways, with margins of 10 mm.
-pub const paper = Extent { width: 256 * mm, depth: 186 * mm }
+pub const paper = Extent { width: 256 * mm, depth: 188 * mm }
 
 // The heading and the rulers take the top of each sheet, and a caption goes above each piece.
-pub const heading_height = 20 * mm
-pub const caption_height = 9 * mm
+pub const heading_height = 13 * mm
+pub const caption_height = 8 * mm
 
 // Each piece goes on this far past the line where it's joined to the next.
 const overlap = 8 * mm

@@ -15,7 +15,7 @@ test "a long strip is printed in pieces that overlap" {
 
 test "short pieces share a row, and the tallest strip has a sheet to itself" {
   [sheet] = sheets_for([plain(3000, 500), plain(1000, 500)]) else panic("it's one sheet")
-  expect sheet.map(tile => (tile.x, tile.y)) == [(10, 290), (10, 880), (790, 880)]
+  expect sheet.map(tile => (tile.x, tile.y)) == [(10, 210), (10, 790), (790, 790)]
   expect sheets_for([plain(4000, strip_heights.to)]).size == 2
 }
 

@@ -2,7 +2,7 @@
 import ../rules/design { drawer_heights, drawer_sides, finger_rooms, strip_heights, thicknesses }
 import ../rules/units { Unit }
 import ../state { change }
-import ./fields { LengthField }
+import ./length_field { LengthField }
 
 pub view DrawerSettings() {
   live drawer = state.design.drawer

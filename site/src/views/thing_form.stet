@@ -4,7 +4,7 @@ import ../arranging { change_thing }
 import ../rules/group { Group }
 import ../rules/thing { Shape, Thing, measures }
 import ../state
-import ./fields { LengthField }
+import ./length_field { LengthField }
 import ./move_menu { MoveMenu }
 
 pub view ThingForm(thing: Thing, home: Group) {

@@ -1,4 +1,4 @@
-// Fields that the panels share.
+// A field for a length, in whichever unit is chosen.
 import widgets/toasts
 import ../rules/geometry { Span }
 import ../state

@@ -1,0 +1,92 @@
+// The second step: the cut list, and the templates to print.
+import browser
+import icons { Icon }
+import ../rules/design { Fit }
+import ../rules/sheets { sheets_for }
+import ../rules/templates { as_svg }
+import ../state
+import ./cut_list { CutList }
+import ./key_map { KeyMap }
+import ./settings { DividerSettings }
+import ./sheet { Sheet }
+import ./warnings { NothingToMake, Warnings }
+
+pub view CutStep() {
+  live has_strips = not state.templates.is_empty()
+
+  <div class="making">
+    <aside class="panel" aria-label="The board">
+      <DividerSettings/>
+      <section>
+        <FitChoice/>
+        <button class="primary" disabled={not @has_strips} on.click={Window.print()}>
+          <Icon name={icons.printer}/>"Print the templates"
+        </button>
+        <button
+          disabled={not @has_strips}
+          on.click={Files.download(File([as_svg(state.templates)], "dividers.svg"))}
+        >
+          <Icon name={icons.download}/>"SVG for a laser cutter"
+        </button>
+        <small>
+          "Measure the board itself, since it's seldom just what its label says, and try one joint on a scrap first."
+        </small>
+      </section>
+      if @has_strips { <section class="map"><KeyMap/></section> }
+    </aside>
+    <div class="bench papers">
+      <Warnings/>
+      if @has_strips { <Strips/><Sheets/> } else { <NothingToMake/> }
+    </div>
+  </div>
+}
+
+view FitChoice() {
+  <label>
+    "Slots"
+    <select value={state.design.board.fit} on.change={state.change(it => it.board.fit = value)}>
+      for fit in Fit.all { <option value={fit.name}>{fit.label}</option> }
+    </select>
+  </label>
+}
+
+view Strips() {
+  live board = state.design.board
+  live height = state.plan.strip_height
+
+  <section>
+    <h2>"Cut list"</h2>
+    <dl class="stats">
+      <div><dt>"Strips"</dt><dd>"{state.templates.size}"</dd></div>
+      <div>
+        <dt>"Length in all"</dt><dd>{state.unit.show(state.templates.sum(it => it.length))}</dd>
+      </div>
+      <div><dt>"Strip height"</dt><dd>{state.unit.show(@height)}</dd></div>
+      <div>
+        <dt>"Slot width"</dt><dd>{state.unit.show(@board.thickness + 2 * @board.fit.play)}</dd>
+      </div>
+    </dl>
+    <p class="muted">
+      "Every slot goes halfway through the strip's height. They're measured from its left or back end, and the letter is the strip that goes in."
+    </p>
+    <CutList/>
+  </section>
+}
+
+view Sheets() {
+  live sheets = sheets_for(state.templates)
+
+  <section>
+    <div class="screen-only">
+      <h2>"Full-size templates"</h2>
+      <p class="muted">
+        "{@sheets.size.with_noun("sheet", "sheets")} of A4 or Letter. Where a strip is in parts, lay one dashed line on the other and tape them."
+      </p>
+    </div>
+    <div class="sheets">
+      for i, tiles in @sheets key i {
+        <Sheet tiles={tiles} number={i + 1} count={@sheets.size}/>
+      }
+    </div>
+  </section>
+}

@@ -1,0 +1,86 @@
+import test_tabs { BrowserTab, css, role }
+import ../pages { enter, four_boxes, open_with, warnings }
+import ../rules/design { Design }
+import ../rules/samples { box }
+
+with test_tabs
+
+fn open_cut_list(design: Design) -> BrowserTab {
+  tab = open_with(design)
+  tab.click(role(:tab, "Cut"))
+  tab
+}
+
+fn cells(tab: BrowserTab) -> List<Text> {
+  tab.texts(css(".cut-list td")).filter(text => not text.is_empty())
+}
+
+test "the cut list has one slot from above and one from below for a crossing" {
+  tab = open_cut_list(four_boxes)
+  expect cells(tab)
+    == ["A", "303 mm", "129.9–133.1 (B)", "none", "B", "263 mm", "none", "109.9–113.1 (A)"]
+  expect tab.texts(css(".stats dd")) == ["2", "566 mm", "50 mm", "3.2 mm"]
+  expect tab.attribute(css(".letter", text: "A"), "transform") == "translate(2180 1115)"
+  expect tab.attribute(css(".letter", text: "B"), "transform") == "translate(1315 1880)"
+}
+
+test "the templates follow the board's thickness and the fit" {
+  tab = open_cut_list(four_boxes)
+  enter(tab, "Board thickness", "9")
+  tab.type("Slots", "Exact, for foam or card")
+  expect cells(tab)[2] == "127–136 (B)"
+  expect tab.attribute(css(".sheet:first-child .tile:nth-of-type(3) polygon"), "points")
+    == "0,0 127,0 127,25 136,25 136,0 303,0 303,50 0,50"
+  tab.click("SVG for a laser cutter")
+  expect tab.downloads()[0].text().contains(`"0,0 263,0 263,50 116,50 116,25 107,25 107,50 0,50"`)
+}
+
+test "long strips are in parts, each with a line to join it by" {
+  tab = open_cut_list(four_boxes)
+  expect tab.texts(css(".caption")).sorted() == [
+    "A 303 × 50 mm, part 1 of 2",
+    "A 303 × 50 mm, part 2 of 2",
+    "B 263 × 50 mm, part 1 of 2",
+    "B 263 × 50 mm, part 2 of 2",
+  ]
+  expect tab.count(css(".sheet")) == 1 and tab.count(css(".join[d='M236 0v50']")) == 4
+}
+
+test "on paper, a millimeter is a millimeter" {
+  tab = open_cut_list(four_boxes)
+  tab.set_printing(true)
+  in_mm = 25.4 / 96.0
+  sheet = tab.bounding_box(css(".sheet:first-child"))
+  expect (sheet.width * in_mm).to_fixed(1) == "256.0"
+    and (sheet.height * in_mm).to_fixed(1) == "188.0"
+
+  // The second part of A starts 1 mm in, and its line is after an overlap of 8 mm.
+  joins = tab.bounding_boxes(css(".sheet:first-child .join"))
+  expect joins[..2].map(line => ((line.x + line.width / 2.0 - sheet.x) * in_mm).to_fixed(1))
+    == ["237.0", "9.0"]
+  expect not tab.is_visible("Print the templates")
+}
+
+test "there are no templates until the things fit" {
+  tab = open_cut_list(four_boxes)
+  enter(tab, "Finger room", "40")
+  expect tab.is_visible("The templates are held back until everything fits in the drawer.")
+  expect tab.is_disabled("Print the templates") and tab.count(css(".sheet")) == 0
+  tab.click("Back to arranging")
+  expect tab.is_visible("Arrange for me")
+}
+
+test "one compartment needs no strips" {
+  tab = open_cut_list(Design { layout: box(1, 50, 50) })
+  expect tab.is_visible("Nothing to make yet") and tab.is_disabled("SVG for a laser cutter")
+}
+
+test "a thing that's too tall is flagged beside the templates, and on the printout" {
+  tab = open_with(four_boxes)
+  tab.click("Edit Box 2")
+  enter(tab, "Height of Box 2", "70.1")
+  tab.click(role(:tab, "Cut"))
+  tab.set_printing(each(false, true))
+  expect warnings(tab)
+    == ["Too tall: Box 2, at 70.1 mm. The drawer won't close over more than 70 mm."]
+}

@@ -1,0 +1,84 @@
+// One sheet of templates. It's measured in millimeters, so it prints at full size.
+import ../rules/plan { letter }
+import ../rules/sheets { Tile, paper }
+import ../rules/templates { Notch, Template, in_mm }
+import ../rules/units { mm }
+import ../state
+
+pub view Sheet(tiles: List<Tile>, number: Int, count: Int) {
+  live drawer = state.design.drawer
+
+  <svg
+    class="sheet"
+    role="img"
+    aria-label="Sheet {number} of {count}"
+    width="{in_mm(paper.width)}mm"
+    height="{in_mm(paper.depth)}mm"
+    viewBox="0 0 {in_mm(paper.width)} {in_mm(paper.depth)}"
+  >
+    <text class="heading" x="1" y="5">"Sheet {number} of {count}"</text>
+    <text x="42" y="5">
+      "For a drawer of {state.unit.show_pair(@drawer.width, @drawer.depth)}, in {state.unit.show(state.design.board.thickness)} board"
+    </text>
+    <text x="1" y="10.5">
+      "Print at 100%, and check a ruler against these lines before you cut."
+    </text>
+    <Ruler y={5} length={100 * mm} marks={10} caption="100 mm"/>
+    <Ruler y={11} length={1016} marks={4} caption="4 in"/>
+    for i, tile in tiles key i {
+      if state.templates.get(tile.template) is some(template) {
+        <Piece tile={tile} template={template}/>
+      }
+    }
+  </svg>
+}
+
+view Ruler(y: Int, length: Int, marks: Int, caption: Str) {
+  <g transform="translate(152 {y})">
+    <text x="-2" y="0" text-anchor="end">{caption}</text>
+    <line class="ruler" x2={in_mm(length)}/>
+    for mark in 0..=marks {
+      <path d="M{in_mm(length * mark / marks)} 0v-2.5"/>
+    }
+  </g>
+}
+
+view Piece(tile: Tile, template: Template) {
+  live height = in_mm(template.height)
+
+  <g class="tile" transform="translate({in_mm(tile.x)} {in_mm(tile.y)})">
+    <text class="caption" y="-1.5">
+      <tspan class="heading">{template.letter}</tspan>" {caption(tile, template)}"
+    </text>
+    // The inner picture shows only this piece's stretch, and half a millimeter more for the line.
+    <svg
+      x="-0.5"
+      y="-0.5"
+      width={in_mm(tile.shown.length() + mm)}
+      height={in_mm(template.height + mm)}
+      viewBox="0 0 {in_mm(tile.shown.length() + mm)} {in_mm(template.height + mm)}"
+    >
+      <g transform="translate({0.5 - F64(tile.shown.from) / 10.0} 0.5)">
+        <polygon points={template.points()}/>
+        for notch in template.notches key notch.partner {
+          <NotchLabel notch={notch} template={template}/>
+        }
+        if tile.number > 1 { <path class="join" d="M{in_mm(tile.own.from)} 0v{@height}"/> }
+        if tile.number < tile.count { <path class="join" d="M{in_mm(tile.own.to)} 0v{@height}"/> }
+      </g>
+    </svg>
+  </g>
+}
+
+fn caption(tile: Tile, template: Template) -> Text {
+  size = state.unit.show_pair(template.length, template.height)
+  if tile.count == 1 { size } else { "{size}, part {tile.number} of {tile.count}" }
+}
+
+// The letter of the strip that goes in a slot, on the wood that's left beyond its end.
+view NotchLabel(notch: Notch, template: Template) {
+  x = notch.span.middle().clamp(3 * mm, template.length - 3 * mm)
+  y = if notch.opens == :top { notch.depth + 4 * mm } else { template.height - notch.depth - mm }
+
+  <text x={in_mm(x)} y={in_mm(y)} text-anchor="middle">{letter(notch.partner)}</text>
+}
