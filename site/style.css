@@ -10,7 +10,7 @@
   --oak: #b07c48;
   --dark-oak: #8a5a2e;
   --birch: #f2dcae;
-  --highlight: #d9622b;
+  --highlight: #c9501a;
 }
 
 /* On a wide screen the page fills the window, and each column scrolls by itself. */
@@ -171,6 +171,7 @@ main > [role="tabpanel"] {
 }
 
 .papers {
+  height: 100%;
   gap: 28px;
   overflow-y: auto;
 }

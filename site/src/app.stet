@@ -5,6 +5,7 @@ import widgets/tooltips
 import ./carrying
 import ./state { Step }
 import ./views/arrange_step { ArrangeStep }
+import ./views/assemble_step { AssembleStep }
 import ./views/cut_step { CutStep }
 
 view Page() {
@@ -48,6 +49,7 @@ view Page() {
         match state.step {
           :arrange => <ArrangeStep/>
           :cut => <CutStep/>
+          :assemble => <AssembleStep/>
         }
       </tabs.Panel>
     </main>

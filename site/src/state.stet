@@ -10,6 +10,7 @@ import ./rules/templates { templates_for }
 pub table Step | label: Str {
   arrange      | "Arrange"
   cut          | "Cut"
+  assemble     | "Assemble"
 }
 
 pub var step = Step.arrange

@@ -117,8 +117,9 @@ pub proof fn nothing_is_in_the_way(
   }
 }
 
-// Any order would go together. In this one, a strip goes in after those that its ends rest in, and
-// locks onto something straight away if it can. Among equals, the longest is first.
+// Any order would go together. In this one, a frame is finished first. Then a strip goes in after
+// those that its ends rest in, and locks onto something straight away if it can. Among equals, the
+// longest is first.
 pub fn in_assembly_order(strips: [Strip]) -> List<Strip> {
   claim is_permutation(result, strips)
 
@@ -137,9 +138,11 @@ pub fn in_assembly_order(strips: [Strip]) -> List<Strip> {
   placed
 }
 
-fn readiness(strip: Strip, waiting: [Strip], placed: [Strip]) -> (Int, Bool, Int) {
+fn readiness(strip: Strip, waiting: [Strip], placed: [Strip]) -> (Bool, Int, Bool, Int) {
   missing = waiting.count(other => strip.ends_in(other) and not other.ends_in(strip))
-  (-missing, placed.any(other => strip.joins(other)), strip.length())
+  is_frame = waiting.any(other => joint_kind(strip, other) == :corner)
+    or placed.any(other => joint_kind(strip, other) == :corner)
+  (is_frame, -missing, placed.any(other => strip.joins(other)), strip.length())
 }
 
 pub type JointKind = crossing | tee | corner

@@ -1,0 +1,71 @@
+import test_tabs { BrowserTab, css, open_tab, role, wait }
+import ../pages { enter, four_boxes, open_with }
+import ../rules/design { Board, Design }
+
+with test_tabs
+
+fn open_assembly(design: Design) -> BrowserTab {
+  tab = open_with(design)
+  tab.click(role(:tab, "Assemble"))
+  tab
+}
+
+fn caption(tab: BrowserTab) -> Text { tab.texts(css(".caption")).join("") }
+
+test "the instructions name each joint as it's made" {
+  tab = open_assembly(Design { ..four_boxes, board: Board { has_frame: true } })
+  expect tab.texts(css(".instructions li span")) == [
+    "It runs left to right. Stand it in place, slots up.",
+    "It runs back to front. Lower it so that it makes a corner with A.",
+    "It runs left to right. Lower it so that it makes a corner with B.",
+    "It runs back to front. Lower it so that it makes a corner with A and C.",
+    "It runs left to right. Lower it so that it meets B and D.",
+    "It runs back to front. Lower it so that it crosses E, and meets A and C.",
+  ]
+}
+
+test "the model follows Next and Back, and ends with the things in place" {
+  tab = open_assembly(four_boxes)
+  expect caption(tab) == "Strip A, 303 mm. It runs left to right. Stand it in place, slots up."
+  expect tab.is_disabled("Back") and tab.count(css(".next[data-strip=A]")) == 3
+  tab.click("Next")
+  expect caption(tab) == "Strip B, 263 mm. It runs back to front. Lower it so that it crosses A."
+  expect tab.count(css(".next[data-strip=B]")) == 3 and tab.count(css(".next")) == 3
+  tab.click("Next")
+  wait(2s)
+  expect tab.is_disabled("Next") and tab.count(css(".things > svg")) == 4
+  tab.click("Back")
+  expect tab.count(css(".things > svg")) == 0
+}
+
+test "playing can be paused, stops at the end, and starts over from there" {
+  tab = open_tab("/")
+  tab.click(role(:tab, "Assemble"))
+  tab.click("Play")
+  wait(2s)
+  tab.click("Pause")
+  wait(5s)
+  expect caption(tab).starts_with("Strip C")
+  tab.click("Play")
+  wait(10s)
+  expect caption(tab) == "That's all of them. Everything has its place."
+  tab.click("Play")
+  wait(100ms)
+  expect caption(tab).starts_with("Strip A")
+}
+
+test "undoing partway through starts the new set from its first strip" {
+  tab = open_with(four_boxes)
+  tab.click("Frame round the outside")
+  tab.click(role(:tab, "Assemble"))
+  for _ in 0..5 { tab.click("Next") }
+  tab.click("Undo")
+  expect caption(tab).starts_with("Strip A")
+}
+
+test "there are no instructions for a set that doesn't fit" {
+  tab = open_with(four_boxes)
+  enter(tab, "Drawer width", "100")
+  tab.click(role(:tab, "Assemble"))
+  expect tab.is_visible("Nothing to make yet")
+}
