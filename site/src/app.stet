@@ -1,49 +1,24 @@
-import icons { Icon }
+// Plans compartments round the things in a drawer, and makes templates for the dividers.
+import widgets/shortcuts
 import widgets/tabs
 import widgets/toasts
 import widgets/tooltips
-import ./carrying
-import ./state { Step }
+import ./commands
+import ./state
 import ./views/arrange_step { ArrangeStep }
 import ./views/assemble_step { AssembleStep }
 import ./views/cut_step { CutStep }
+import ./views/help { Help }
+import ./views/top_bar { TopBar }
 
 view Page() {
-  <div class="app" on.keydown.escape={carrying.give_up()}>
-    <header class="top-bar">
-      <h1><Icon name={icons.layout_dashboard}/><span>"Drawer Divider Maker"</span></h1>
-      <tabs.Tabs
-        id="steps"
-        aria-label="Steps"
-        items={Step.all}
-        selected={state.step}
-        on.select={state.go_to(value)}
-      >
-        view label(step) {
-          <span class="step-number" aria-hidden="true">"{Int(step) + 1}"</span>{step.label}
-        }
-      </tabs.Tabs>
-      <div class="tools">
-        <button
-          class="ghost icon"
-          aria-label="Undo"
-          data-tip="Undo"
-          disabled={not state.can_undo}
-          on.click={state.undo_change()}
-        >
-          <Icon name={icons.undo_2}/>
-        </button>
-        <button
-          class="ghost icon"
-          aria-label="Redo"
-          data-tip="Redo"
-          disabled={not state.can_redo}
-          on.click={state.redo_change()}
-        >
-          <Icon name={icons.redo_2}/>
-        </button>
-      </div>
-    </header>
+  var listener = shortcuts.Listener()
+
+  <div
+    class="app"
+    on.keydown={if @listener.press(event, commands.all) is some(pressed) { commands.run(pressed) }}
+  >
+    <TopBar on.help={commands.set_help(true)}/>
     <main>
       <tabs.Panel id="steps">
         match state.step {
@@ -53,6 +28,7 @@ view Page() {
         }
       </tabs.Panel>
     </main>
+    if commands.shows_help { <Help on.close={commands.set_help(false)}/> }
     <toasts.ToastList/>
     <tooltips.Tooltips/>
   </div>

@@ -1,9 +1,80 @@
-import test_tabs { css, open_tab }
+import test_tabs { BrowserTab, css, open_tab, role }
+import ./pages { compartments, four_boxes, names, open_with }
 
 with test_tabs
+
+fn start(tab: BrowserTab, choice: Str) {
+  tab.click("New drawer")
+  tab.click(role(:menuitem, choice))
+}
+
+fn open_file(tab: BrowserTab, contents: Str) {
+  tab.add_file("drawer.json", "application/json", contents.bytes)
+  tab.type(css("input[type=file]"), "drawer.json")
+}
 
 test "the first visit shows a kitchen drawer" {
   tab = open_tab("/")
   expect tab.count(css(".compartment")) == 9
   expect tab.count(css(".piece")) == 11
+}
+
+test "emptying the drawer keeps its measurements, and can be undone" {
+  tab = open_with(four_boxes)
+  start(tab, "Empty drawer")
+  expect names(tab).is_empty() and tab.value("Drawer width") == "304"
+  tab.press("ctrl+z")
+  expect names(tab).size == 4
+}
+
+test "an example opens at the first step, in the units that were chosen" {
+  tab = open_with(four_boxes)
+  tab.click("Inches")
+  tab.click(role(:tab, "Cut"))
+  start(tab, "Desk drawer")
+  expect tab.value("Drawer width") == "14.96" and names(tab)[0] == "Ruler"
+}
+
+test "a drawer that's saved as a file opens just as it was" {
+  tab = open_with(four_boxes)
+  before = compartments(tab)
+  tab.click("Save as a file")
+  start(tab, "Workshop drawer")
+  open_file(tab, tab.downloads()[0].text())
+  expect compartments(tab) == before
+}
+
+test "some other file leaves the drawer alone" {
+  tab = open_with(four_boxes)
+  open_file(tab, each("shopping list", `{"name": "a package"}`, `{}`))
+  expect tab.is_visible("That file isn't a drawer that was saved from this page.")
+  expect names(tab).size == 4
+}
+
+test "keys turn and remove the selected compartment, but not from a field or another step" {
+  tab = open_with(four_boxes)
+  tab.click("Edit Box 1")
+  tab.press_in("Label", "delete")
+  tab.click(role(:tab, "Cut"))
+  tab.press("delete")
+  expect tab.is_disabled("Undo")
+  tab.click(role(:tab, "Arrange"))
+  tab.press("r")
+  expect tab.texts(css(".sizes dd"))[1] == "90 × 60 mm"
+  tab.press("delete")
+  expect names(tab) == ["Box 2", "Box 3", "Box 4"]
+}
+
+test "the help opens and closes" {
+  tab = open_tab("/")
+  tab.click("Help")
+  expect tab.is_visible("Turn the selected compartment")
+  tab.click("Close")
+  expect not tab.is_visible("Turn the selected compartment")
+}
+
+test "clicking and typing at random breaks nothing" {
+  set_time_limit(120s)
+  tab = open_tab("/")
+  tab.run_random_steps(60)
 }
