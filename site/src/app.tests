@@ -78,3 +78,10 @@ test "clicking and typing at random breaks nothing" {
   tab = open_tab("/")
   tab.run_random_steps(60)
 }
+
+test "every step fits a phone" {
+  tab = open_tab("/")
+  tab.resize(360, 740)
+  tab.click(role(:tab, each("Arrange", "Cut", "Assemble")))
+  expect not tab.overflows_horizontally(css("html"))
+}

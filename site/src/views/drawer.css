@@ -72,13 +72,17 @@
   z-index: 2;
   container-type: inline-size;
   display: flex;
-  gap: 4px;
-  padding: 2px 5px;
+  padding: 2px;
   color: #fff;
   font-size: 0.75rem;
   line-height: 1.3;
   white-space: nowrap;
-  text-shadow: 0 0 3px var(--felt), 0 0 3px var(--felt), 0 1px 2px #000;
+  pointer-events: none;
+}
+
+.tag > * {
+  padding-inline: 2px;
+  background: #1c3c36d9;
 }
 
 .tag b { color: var(--birch); }

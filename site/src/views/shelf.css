@@ -37,3 +37,12 @@
   width: 100%;
   height: 100%;
 }
+
+@media (width < 760px) {
+  .tiles {
+    grid-template-columns: none;
+    grid-auto-flow: column;
+    grid-auto-columns: 86px;
+    overflow-x: auto;
+  }
+}
