@@ -273,6 +273,14 @@ main > [role="tabpanel"] {
     background: none;
   }
 
-  .map { height: 80mm; }
-  .map svg { max-height: 75mm; }
+  /* If anything stuck out past the margin, the browser would shrink the templates to fit it. */
+  .app { overflow-x: clip; }
+
+  .papers .cut-list {
+    margin-inline: 0;
+    padding-inline: 0;
+  }
+
+  .panel > .map { padding: 0; }
+  .panel > .map svg { max-height: 65mm; }
 }

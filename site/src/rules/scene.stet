@@ -13,7 +13,7 @@ pub fn blocks_of(plan: Plan) -> List<Block> {
   rows = plan.parts.filter(part => part.strip.runs == :x).map(part => part.strip.edge())
   var blocks = List<Block>()
   for i, part in plan.parts {
-    cuts = if part.strip.runs == :y { rows } else { part.slots.map(slot => slot.span) }
+    cuts = if part.strip.runs == :y { copy rows } else { part.slots.map(slot => slot.span) }
     for stretch in stretches(part.strip.span(), cuts) {
       area = part.strip.area.with_span(part.strip.runs, stretch)
       blocks.push(Block { part: i, area, z: wood_in(part, stretch, plan.strip_height) })

@@ -1,5 +1,6 @@
 import test_tabs { BrowserTab, css, role }
 import ../pages { enter, four_boxes, open_with, warnings }
+import ../rules/catalog { Example }
 import ../rules/design { Design }
 import ../rules/samples { box }
 
@@ -83,4 +84,12 @@ test "a thing that's too tall is flagged beside the templates, and on the printo
   tab.set_printing(each(false, true))
   expect warnings(tab)
     == ["Too tall: Box 2, at 70.1 mm. The drawer won't close over more than 70 mm."]
+}
+
+// If anything sticks out past the margin, a browser quietly shrinks every page to make it fit.
+test "nothing is wider than a sheet of Letter, even with many slots to list" {
+  tab = open_cut_list(Example.desk.design())
+  tab.resize(980, 740)
+  tab.set_printing(true)
+  expect not tab.overflows_horizontally(css("html"))
 }
