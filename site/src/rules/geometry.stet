@@ -26,6 +26,10 @@ pub fn Extent.along(self, axis: Axis) -> Int {
 
 pub fn Extent.flipped(self) -> Extent { Extent { width: @depth, depth: @width } }
 
+pub fn Extent.can_hold(self, other: Extent) -> Bool {
+  other.width <= @width and other.depth <= @depth
+}
+
 pub fn Extent.is_nothing(self) -> Bool { @width == 0 and @depth == 0 }
 
 // How far this sticks out past `limit`, each way.

@@ -57,6 +57,17 @@ pub fn plan_for(design: Design) -> Plan {
     every compartment in result.compartments { not part.strip.area.overlaps(compartment.area) }
   }
 
+  claim every i, compartment in result.compartments {
+    every earlier in 0..i {
+      not compartment.area.grown(design.board.thickness).overlaps(result.compartments[earlier].area)
+    }
+  }
+
+  // A layout is turned down only if it needs more floor than there is.
+  claim if design.layout is some(layout) {
+    result.fits() == design.floor().can_hold(floor_needed(layout, design.spacing()))
+  }
+
   // A plan that's said to fit does go into the drawer, and the drawer closes over its strips.
   claim every compartment in result.compartments { result.bounds.contains(compartment.area) }
   claim every part in result.parts { result.bounds.contains(part.strip.area) }

@@ -67,7 +67,9 @@ pub fn Thing.set_rise(edit self, rise: Measure) {
 
 pub fn Thing.pile_height(self) -> Int {
   claim result >= @height
+  claim if not @is_stacked { result == @height }
   claim if @is_stacked and @nesting_rise is none { result == @count * @height }
+  claim if @is_stacked and @nesting_rise is some(rise) { result + rise == @height + @count * rise }
 
   if @is_stacked { @height + (@count - 1) * @rise() } else { @height }
 }
