@@ -22,10 +22,7 @@ pub view ThingShelf() {
   <section>
     <h2>"Add things"</h2>
     <div class="own">
-      <button
-        on.click={arranging.add(unmeasured)}
-        on.pointerdown={carrying.press(:fresh(unmeasured), event)}
-      >
+      <button on.click={add_own_thing()} on.pointerdown={carrying.press(:fresh(unmeasured), event)}>
         <Icon name={icons.ruler}/>
         "Your own thing"
       </button>
@@ -51,6 +48,13 @@ pub view ThingShelf() {
       </div>
     </tabs.Panel>
   </section>
+}
+
+// It has no real name or size yet, so its form is where to go next.
+fn add_own_thing() {
+  arranging.add(unmeasured)
+  thing = arranging.selected?.group.things.first() else return
+  Window.focus("name-{thing.id}")
 }
 
 view Tile(kind: Kind) {

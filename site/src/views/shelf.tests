@@ -17,6 +17,17 @@ test "things are added to an empty drawer, each in a compartment of its own" {
   expect tab.count(css(".piece")) == 6 and not tab.is_visible("An empty drawer")
 }
 
+test "a thing of her own is ready to be named and measured" {
+  tab = open_with(Design {})
+  tab.click("Your own thing")
+  expect tab.is_focused("Name of New thing")
+  enter(tab, "Name of New thing", "Torch")
+  enter(tab, "Length of Torch", "15 cm")
+  tab.type("Picture of Torch", "marker")
+  expect tab.texts(css(".sizes dd")) == ["399 × 449 mm", "52 × 162 mm"]
+  expect tab.value("Picture of Torch") == "marker"
+}
+
 test "a ladle that's too tall is flagged as soon as it's added" {
   tab = open_with(Design {})
   tab.click("Add Ladle")
@@ -38,7 +49,7 @@ test "the page finds an arrangement that fits, as one step to undo" {
   enter(tab, "Drawer depth", "140")
   enter(tab, "Drawer width", "400")
   expect tab.count(css(".overflow")) == 1
-  tab.click("Arrange for me")
+  tab.click(each("Arrange for me", "Find one that fits"))
   wait(1s)
   expect tab.count(css(".overflow")) == 0 and tab.count(css(".piece")) == 4
   tab.click("Undo")

@@ -17,6 +17,7 @@ pub view ThingForm(thing: Thing, home: Group) {
   <section aria-label={thing.name}>
     <header>
       <input
+        id="name-{@id}"
         class="name"
         aria-label="Name of {thing.name}"
         maxlength="40"

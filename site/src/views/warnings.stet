@@ -25,7 +25,15 @@ pub view Warnings() {
       <Warning
         is_serious={true}
         text="This arrangement is {excess_in_words(state.plan.shortfall)} for the drawer."
-      ></Warning>
+      >
+        <button
+          class="small"
+          aria-busy={arranging.arrange_for_me.running}
+          on.click={arranging.arrange_for_me()}
+        >
+          "Find one that fits"
+        </button>
+      </Warning>
     }
     for thing in @tight {
       <Warning text="A close shave: {thing.name}, with {state.unit.show(state.design.drawer.height - thing.pile_height())} to spare overhead.">
