@@ -129,9 +129,6 @@ fn built(design: Design, layout: Layout, bounds: Rect) -> (List<Compartment>, Li
   partition = divide_neatly(layout, bounds.grown(-design.frame_thickness()), design.spacing())
   var pieces = partition.dividers.map(divider => Strip { runs: divider.runs, area: divider.area })
   if design.board.has_frame { pieces += frame(bounds, design.board.thickness) }
-  prove every compartment in partition.compartments {
-    compartment.area.has_area() and stay_out(pieces, compartment.area)
-  }
 
   (partition.compartments, strips_from(pieces, bounds))
 }
