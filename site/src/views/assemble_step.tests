@@ -28,6 +28,7 @@ test "the model follows Next and Back, and ends with the things in place" {
   tab = open_assembly(four_boxes)
   expect caption(tab) == "Strip A, 303 mm. It runs left to right. Stand it in place, slots up."
   expect tab.is_disabled("Back") and tab.count(css(".next[data-strip=A]")) == 3
+  expect tab.attribute(css(".shadow + [data-strip=B]"), "class") == "block waiting"
   tab.click("Next")
   expect caption(tab) == "Strip B, 263 mm. It runs back to front. Lower it so that it crosses A."
   expect tab.count(css(".next[data-strip=B]")) == 3 and tab.count(css(".next")) == 3

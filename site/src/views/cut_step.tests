@@ -36,6 +36,22 @@ test "the templates follow the board's thickness and the fit" {
   expect tab.downloads()[0].text().contains(`"0,0 263,0 263,50 116,50 116,25 107,25 107,50 0,50"`)
 }
 
+test "each slot is marked with the strip that goes in it" {
+  tab = open_cut_list(four_boxes)
+  marks = [1, 3].map(tile => tab.texts(css(".tile:nth-of-type({tile + 2}) .partner")).join(""))
+  expect marks == ["B", "A"]
+}
+
+test "the key draws each strip where it stands" {
+  tab = open_cut_list(four_boxes)
+  drawn = [2, 3].map(
+    nth => ["x", "y", "width", "height"]
+      .map(name => tab.attribute(css(".key-map rect:nth-of-type({nth})"), name) else "")
+      .join(" ")
+  )
+  expect drawn == ["0 1100 3030 30", "1300 0 30 2630"]
+}
+
 test "long strips are in parts, each with a line to join it by" {
   tab = open_cut_list(four_boxes)
   expect tab.texts(css(".caption")).sorted() == [
@@ -59,6 +75,8 @@ test "on paper, a millimeter is a millimeter" {
   joins = tab.bounding_boxes(css(".sheet:first-child .join"))
   expect joins[..2].map(line => ((line.x + line.width / 2.0 - sheet.x) * in_mm).to_fixed(1))
     == ["237.0", "9.0"]
+  rulers = tab.bounding_boxes(css(".sheet:first-child .ruler"))
+  expect rulers.map(ruler => (ruler.width * in_mm).to_fixed(1)) == ["100.0", "101.6"]
   expect not tab.is_visible("Print the templates")
 }
 

@@ -1,4 +1,4 @@
-import test_tabs { BrowserTab, css, wait }
+import test_tabs { BrowserTab, css, open_tab, wait }
 import ../pages { compartments, four_boxes, names, open_with }
 
 with test_tabs
@@ -38,6 +38,11 @@ test "compartments, things and strips are drawn to scale" {
   expect measured(tab, css(".piece"))
     == ["40 15 50 80", "40 128 50 120", "173 15 90 80", "173 128 90 120"]
   expect measured(tab, css(".strip")) == ["0 110 303 3", "130 0 3 263"]
+}
+
+test "a stack says how many are in it" {
+  tab = open_tab("/")
+  expect tab.texts(thing("Knives")) == ["×6"] and tab.texts(thing("Forks")) == ["×8"]
 }
 
 test "a thing that's dropped on another shares its compartment" {

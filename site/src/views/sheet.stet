@@ -80,5 +80,7 @@ view NotchLabel(notch: Notch, template: Template) {
   x = notch.span.middle().clamp(3 * mm, template.length - 3 * mm)
   y = if notch.opens == :top { notch.depth + 4 * mm } else { template.height - notch.depth - mm }
 
-  <text x={in_mm(x)} y={in_mm(y)} text-anchor="middle">{letter(notch.partner)}</text>
+  <text class="partner" x={in_mm(x)} y={in_mm(y)} text-anchor="middle">
+    {letter(notch.partner)}
+  </text>
 }
