@@ -41,9 +41,10 @@ test "at each joint, the outlines leave wood below in the earlier strip and abov
   additions: [Addition],
   has_frame: Bool,
 ) {
-  roomy = Drawer { width: 13_000, depth: 13_000, height: 600 }
+  roomy = Drawer { width: 15_000, depth: 15_000, height: 600 }
   plan =
     plan_for(Design { drawer: roomy, board: Board { has_frame }, layout: built_from(additions) })
+  expect plan.fits()
   outlines = templates_for(plan, 1).map(template => template.outline())
   for i, part in plan.parts {
     for j, other in plan.parts {
