@@ -2,7 +2,7 @@ import ./alignment { bridge }
 import ./design { Board, Drawer, Thickness }
 import ./geometry { Side, Span }
 import ./joints { joint_kind }
-import ./samples { Addition, behind, beside, box, built_from }
+import ./samples { Addition, behind, beside, box, built_from, random_design }
 
 const four =
   beside(behind(box(1, 50, 100), box(2, 50, 100)), behind(box(3, 90, 100), box(4, 90, 100)))
@@ -52,21 +52,15 @@ test "an empty drawer has nothing to cut" {
 expect [0, 25, 26, 27].map(letter) == ["A", "Z", "AA", "AB"]
 
 // Small drawers are often full or overfull, which is when dividers crowd each other.
-fn generated(additions: [Addition], thickness: Thickness, has_frame: Bool, side: u8) -> Plan {
+fn generated(additions: [Addition], thickness: Thickness, has_frame: Bool, side: u8) -> Design {
   drawer = Drawer { width: 500 + Int(side) * 20, depth: 500 + Int(side) * 15 }
-  plan_for(Design { drawer, board: Board { thickness, has_frame }, layout: built_from(additions) })
+  Design { drawer, board: Board { thickness, has_frame }, layout: built_from(additions) }
 }
 
-test "every set can be cut and put together" (
-  additions: [Addition],
-  thickness: Thickness,
-  has_frame: Bool,
-  side: u8,
-) {
-  parts = generated(additions, thickness, has_frame, side).parts
-  for i, part in parts {
-    expect part.strip.edge().length() == thickness
-    for other in parts[..i] {
+fn expect_to_go_together(plan: Plan, board: Board) {
+  for i, part in plan.parts {
+    expect part.strip.edge().length() == board.thickness
+    for other in plan.parts[..i] {
       expect other.strip.runs != part.strip.runs or not other.strip.area.overlaps(part.strip.area)
     }
 
@@ -77,20 +71,42 @@ test "every set can be cut and put together" (
   }
 }
 
-test "every compartment is walled in" (
-  additions: [Addition],
-  thickness: Thickness,
-  has_frame: Bool,
-  side: u8,
-) {
-  plan = generated(additions, thickness, has_frame, side)
+fn expect_walls(plan: Plan, board: Board) {
   for compartment in plan.compartments {
     for facing in Side.all {
       span = compartment.area.span(facing.axis)
       at = if facing.is_first { span.from - 1 } else { span.to }
       sliver = compartment.area.with_span(facing.axis, Span { from: at, to: at + 1 })
-      is_drawer_wall = not has_frame and not plan.bounds.contains(sliver)
+      is_drawer_wall = not board.has_frame and not plan.bounds.contains(sliver)
       expect is_drawer_wall or plan.parts.any(part => part.strip.area.contains(sliver))
     }
   }
+}
+
+test "every set can be cut and put together, and walls in every compartment" (
+  additions: [Addition],
+  thickness: Thickness,
+  has_frame: Bool,
+  side: u8,
+) {
+  design = generated(additions, thickness, has_frame, side)
+  plan = plan_for(design)
+  expect_to_go_together(plan, design.board)
+  expect_walls(plan, design.board)
+}
+
+test "so can a set for up to 40 compartments of mixed things" (seed: u32) {
+  design = random_design(seed)
+  plan = plan_for(design)
+  expect_to_go_together(plan, design.board)
+  expect_walls(plan, design.board)
+}
+
+// The tests on random designs would show little if these never came up.
+test "random designs include full drawers that fit, and have crossings and glued ends" {
+  plans = List.filled_by(120, seed => plan_for(random_design(u32(seed)))).filter(it => it.fits())
+  full = plans.filter(plan => plan.compartments.size == 40)
+  expect plans.size >= 100 and full.size >= 20
+  expect full.any(plan => joint_kinds(plan).has("crossing"))
+  expect full.any(plan => plan.parts.count(part => plan.is_butted(part)) >= 2)
 }

@@ -1,10 +1,16 @@
-// Layouts for the other tests. Lengths here are in whole millimeters.
+// Layouts and designs for the other tests.
+import random
+import ./design {
+  Board, Design, Drawer, DrawerSide, Fit, drawer_heights, drawer_sides, ease, most_compartments, strip_heights, thicknesses
+}
+import ./geometry { Axis }
 import ./group { Appetite, Group }
 import ./layout { Layout }
+import ./partition { need }
 import ./thing { Thing }
 import ./units { mm }
 
-// A group of one box.
+// A group of one box, measured in whole millimeters.
 pub fn box(id: Int, width: Int, depth: Int, appetite: Appetite = :fair) -> Layout {
   thing = Thing {
     id: 100 + id,
@@ -34,4 +40,63 @@ pub fn built_from(additions: [Addition]) -> Layout {
   }
 
   layout
+}
+
+// A whole design, from a seed. One in four has the most compartments that a drawer may have. Many
+// have no floor to spare along one side or both, which is when dividers crowd each other.
+pub fn random_design(seed: u32) -> Design {
+  var rng = random.new(Int(seed))
+  count = if rng.below(4) == 0 { most_compartments } else { 1 + rng.below(most_compartments) }
+  board = Board {
+    thickness: one_of([thicknesses.from, 3 * mm, 32, 6 * mm, thicknesses.to], edit rng),
+    height: strip_heights.from + rng.below(strip_heights.length() + 1),
+    fit: one_of(Fit.all, edit rng),
+    has_frame: rng.below(2) == 0,
+  }
+
+  // Things that are nearly alike give dividers that are nearly in line.
+  variety = one_of([3, 8 * mm, 40 * mm], edit rng)
+  layout = random_layout(0, count, one_of(Axis.all, edit rng), variety, edit rng)
+  design = Design { board, finger_room: one_of([0, 1, 6 * mm], edit rng), layout }
+  needed = need(layout, design.spacing())
+  lost = ease + 2 * design.frame_thickness()
+  drawer = Drawer {
+    width: random_side(needed.width + lost, edit rng),
+    depth: random_side(needed.depth + lost, edit rng),
+    height: drawer_heights.from + rng.below(150 * mm),
+  }
+
+  Design { ..design, drawer }
+}
+
+fn one_of<T: Copy>(choices: [T], edit rng: random.Rng) -> T { choices[rng.below(choices.size)] }
+
+fn random_side(least: Int, edit rng: random.Rng) -> DrawerSide {
+  spare = one_of([0, rng.below(10 * mm), rng.below(400 * mm)], edit rng)
+  (least + spare).clamp(drawer_sides.from, drawer_sides.to)
+}
+
+fn random_layout(id: Int, count: Int, axis: Axis, variety: Int, edit rng: random.Rng) -> Layout {
+  if count == 1 { return :group(random_group(id, variety, edit rng)) }
+  before = if rng.below(2) == 0 { count / 2 } else { 1 + rng.below(count - 1) }
+  next = if rng.below(4) == 0 { axis } else { axis.other() }
+  first = random_layout(id, before, next, variety, edit rng)
+  :split(axis, first, random_layout(id + before, count - before, next, variety, edit rng))
+}
+
+fn random_group(id: Int, variety: Int, edit rng: random.Rng) -> Group {
+  var things = List<Thing>()
+  for i in 0..one_of([0, 1, 1, 1, 2, 3], edit rng) {
+    things.push(Thing {
+      id: 100 + 10 * id + i,
+      name: "Thing {id}.{i}",
+      length: 20 * mm + rng.below(variety),
+      width: one_of([4 * mm, 20 * mm], edit rng) + rng.below(variety),
+      height: 1 + rng.below(30 * mm),
+      count: one_of([1, 1, 2, 3], edit rng),
+      is_stacked: rng.below(2) == 0,
+    })
+  }
+
+  Group { id, things, is_turned: rng.below(2) == 0, appetite: one_of(Appetite.all, edit rng) }
 }
