@@ -89,7 +89,7 @@ pub fn Design.floor(self) -> Extent {
 // The strips are cut down if they would stop the drawer themselves.
 pub fn Design.strip_height(self) -> Size {
   claim result == @board.height or result == @drawer.height - safe_headroom
-  claim result <= @board.height and result < @drawer.height
+  claim result <= @board.height and result + 3 * mm <= @drawer.height
 
   min(@board.height, @drawer.height - safe_headroom)
 }

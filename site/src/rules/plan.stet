@@ -1,12 +1,13 @@
 // Works a design out in full. The claims on `plan_for` are the page's promises.
 import ./alignment { divide_neatly }
 import ./design { Design, ease, groups_of }
-import ./geometry { Extent, Rect }
+import ./geometry { Extent, Rect, Span }
 import ./joints { Part, has_one_slot_per_joint, in_assembly_order, slots_match, slotted }
 import ./layout { Layout }
 import ./partition { Compartment, floor_needed, need }
 import ./strips { Strip, frame, merged, stay_out }
 import ./thing { Thing }
+import ./units { mm }
 
 pub data Plan {
   // The outside of the whole set. It's larger than the drawer if there's a shortfall.
@@ -68,19 +69,31 @@ pub fn plan_for(design: Design) -> Plan {
     result.fits() == design.floor().can_hold(floor_needed(layout, design.spacing()))
   }
 
-  // A plan that's said to fit does go into the drawer, and the drawer closes over its strips.
+  // A plan that's said to fit does go into the drawer.
   claim every compartment in result.compartments { result.bounds.contains(compartment.area) }
   claim every part in result.parts { result.bounds.contains(part.strip.area) }
   claim result.fits()
     == (result.bounds.x.length() + ease <= design.drawer.width
       and result.bounds.y.length() + ease <= design.drawer.depth)
-  claim result.strip_height < design.drawer.height
+
+  // The set is 1 mm smaller than the drawer each way, and at least 3 mm lower. It's lower than the
+  // height that she chose only if it has to be. The figures are README.md's, and not the code's.
+  claim if result.fits() {
+    result.bounds.x == Span { from: 0, to: design.drawer.width - 1 * mm }
+      and result.bounds.y == Span { from: 0, to: design.drawer.depth - 1 * mm }
+  }
+
+  claim result.strip_height == min(design.board.height, design.drawer.height - 3 * mm)
 
   // An object too tall for the drawer to close is always flagged, and nothing else is.
   claim every group in groups_of(design) {
     every thing in group.things {
       result.too_tall.has(thing) == (thing.pile_height() > design.drawer.height)
     }
+  }
+
+  claim every thing in result.too_tall {
+    any group in groups_of(design) { group.things.has(thing) }
   }
 
   shortfall = shortfall_of(design)
@@ -116,6 +129,10 @@ fn too_tall(design: Design) -> List<Thing> {
     every thing in group.things {
       result.has(thing) == (thing.pile_height() > design.drawer.height)
     }
+  }
+
+  claim every thing in result {
+    any group in groups_of(design) { group.things.has(thing) }
   }
 
   design.things().filter(thing => thing.headroom(design.drawer.height) == :too_tall)

@@ -110,3 +110,14 @@ test "random designs include full drawers that fit, and have crossings and glued
   expect full.any(plan => joint_kinds(plan).has("crossing"))
   expect full.any(plan => plan.parts.count(part => plan.is_butted(part)) >= 2)
 }
+
+test "strips are cut down to leave 3 mm under the top of the drawer" {
+  heights = [669, 670, 671, 690].map(
+    height => plan_for(Design {
+      ..grid,
+      drawer: Drawer { height: 700 },
+      board: Board { height },
+    }).strip_height
+  )
+  expect heights == [669, 670, 670, 670]
+}

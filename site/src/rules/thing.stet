@@ -79,6 +79,9 @@ pub type Headroom = clear | tight | too_tall
 pub fn Thing.headroom(self, drawer_height: Int) -> Headroom {
   claim (result == :too_tall) == (@pile_height() > drawer_height)
 
+  // Less than 3 mm over a thing or a stack gets a warning.
+  claim (result == :clear) == (@pile_height() + 3 * mm <= drawer_height)
+
   // However it's stacked, nothing is called clear unless the drawer passes well over it.
   claim if result == :clear { @height + safe_headroom <= drawer_height }
 
