@@ -95,6 +95,15 @@ pub fn Rect.can_hold(self, size: Extent) -> Bool {
   size.width <= @x.length() and size.depth <= @y.length()
 }
 
+// There's at least `room` between them, one way or the other.
+pub spec fn are_apart(a: Rect, b: Rect, room: Int) -> Bool {
+  spans_are_apart(a.x, b.x, room) or spans_are_apart(a.y, b.y, room)
+}
+
+pub spec fn spans_are_apart(a: Span, b: Span, room: Int) -> Bool {
+  a.to + room <= b.from or b.to + room <= a.from
+}
+
 // The other files' claims lean on `overlaps` and `contains`, so this pins down what they mean.
 pub proof fn rectangles_are_their_points(a: Rect, b: Rect, x: Int, y: Int) {
   claim if a.has_point(x, y) and b.has_point(x, y) { a.overlaps(b) }

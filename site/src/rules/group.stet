@@ -1,6 +1,6 @@
 // The things that share one compartment, and how much floor they need.
 import json { Json }
-import ./geometry { Extent, Rect }
+import ./geometry { Extent, Rect, are_apart }
 import ./packing
 import ./thing { Thing }
 import ./units { mm }
@@ -42,11 +42,19 @@ pub fn Group.turned(self) -> Group { Group { ..copy self, is_turned: not @is_tur
 // One thing, or one stack of them, where it lies.
 pub data Piece { thing: Thing, area: Rect }
 
+// How many places on the floor these things take for `thing`: one for a stack, or else one each.
+pub spec fn places_for(thing: Thing, things: [Thing]) -> Int {
+  things.sum(other => if other != thing { 0 } else if other.is_stacked { 1 } else { other.count })
+}
+
 // Each thing, once for every place that it takes on the floor. The longest come first, since that
 // packs best.
 fn Group.piles(self) -> List<Thing> {
   claim every thing in @things { result.has(thing) }
   claim result.size == @things.sum(thing => thing.pile_count())
+  claim every thing: Thing {
+    result.count(pile => pile == thing) == places_for(thing, @things)
+  }
 
   var piles = List<Thing>()
   for thing in @things { piles.grow_by(thing.pile_count(), thing) }
@@ -61,6 +69,7 @@ fn Group.pack(self) -> packing.Packing {
 // The smallest compartment that holds the group, with `finger_room` on every side.
 pub fn Group.need(self, finger_room: Size) -> Extent {
   claim result.width >= narrowest_compartment and result.depth >= narrowest_compartment
+  claim result.width >= 20 * mm and result.depth >= 20 * mm
 
   packed = @pack().size
   size = if @is_turned { packed.flipped() } else { packed }
@@ -73,6 +82,12 @@ pub fn Group.need(self, finger_room: Size) -> Extent {
 // Where the things lie, in the middle of this compartment.
 pub fn Group.pieces_in(self, compartment: Rect) -> List<Piece> {
   claim result.map(piece => piece.thing) == @piles()
+
+  // Three forks and an eraser get floor for just that, and not for a fork and three erasers.
+  claim every thing: Thing {
+    result.count(piece => piece.thing == thing) == places_for(thing, @things)
+  }
+
   claim every piece in result {
     size = Extent { width: piece.thing.width, depth: piece.thing.length }
     piece.area.size() == if @is_turned { size.flipped() } else { size }
@@ -80,6 +95,11 @@ pub fn Group.pieces_in(self, compartment: Rect) -> List<Piece> {
 
   claim every i, piece in result {
     every earlier in 0..i { not piece.area.overlaps(result[earlier].area) }
+  }
+
+  // Things in a group are at least 2 mm apart.
+  claim every i, piece in result {
+    every earlier in 0..i { are_apart(piece.area, result[earlier].area, 2 * mm) }
   }
 
   // If the compartment is as large as `need` asks, fingers can get round every piece.

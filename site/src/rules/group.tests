@@ -12,6 +12,13 @@ test "a stack takes the floor of one" {
   expect forks.need(0) == Extent { width: 250, depth: 2000 }
 }
 
+test "each thing gets floor as often as its own count" {
+  group = Group { id: 1, things: [Thing { ..eraser, count: 1 }, Thing { ..fork, count: 3 }] }
+  pieces = group.pieces_in(Rect.at(0, 0, group.need(0)))
+  expect pieces.map(piece => (piece.thing.name, piece.area.x.from))
+    == [("Forks", 0), ("Forks", 270), ("Forks", 540), ("Erasers", 810)]
+}
+
 test "short things lie end to end beside a long one" {
   group = Group { id: 1, things: [eraser, fork] }
   expect group.need(0) == Extent { width: 690, depth: 2000 }

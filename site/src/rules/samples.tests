@@ -1,7 +1,8 @@
 // Layouts and designs for the other tests.
 import random
 import ./design {
-  Board, Design, Drawer, DrawerSide, Fit, drawer_heights, drawer_sides, ease, most_compartments, strip_heights, thicknesses
+  Board, Design, Drawer, DrawerSide, Fit, drawer_heights, drawer_sides, ease, most_compartments,
+  strip_heights, thicknesses,
 }
 import ./geometry { Axis }
 import ./group { Appetite, Group }
