@@ -1,9 +1,11 @@
 // Gives a layout its measurements. Each compartment gets what its group needs, each divider gets
 // its thickness, and what's left is shared out.
-import ./geometry { Axis, Extent, Rect, Span }
+import ./geometry { Axis, Extent, Rect, Side, Span }
 import ./group { Group, narrowest_compartment }
 import ./layout { Layout, groups_in }
+import ./strips { Strip }
 import ./units { mm }
+import ./walls { borders_amply, side_of }
 
 pub data Spacing { thickness: Size, finger_room: Size } where thickness > 0
 
@@ -21,6 +23,8 @@ pub data Divider {
 }
 
 pub fn Divider.position(self) -> Int { @area.span(@runs.other()).from }
+
+pub fn Divider.piece(self) -> Strip { Strip { runs: @runs, area: @area } }
 
 pub data Partition { compartments: List<Compartment>, dividers: List<Divider> }
 
@@ -51,6 +55,19 @@ fn joined(a: Extent, b: Extent, axis: Axis, thickness: Int) -> Extent {
   }
 }
 
+// The piece is as thick as the board, and has room for a compartment on each side. Each of its ends
+// is one thickness past the area's side, or else leaves room for a compartment there too.
+pub spec fn divides(piece: Strip, area: Rect, thickness: Int) -> Bool {
+  (edge, across) = (piece.edge(), area.span(piece.runs.other()))
+  (span, along) = (piece.span(), area.span(piece.runs))
+  edge.to - edge.from == thickness
+    and across.from + narrowest_compartment <= edge.from
+    and edge.to + narrowest_compartment <= across.to
+    and span.to - span.from >= narrowest_compartment + 2 * thickness
+    and (span.from == along.from - thickness or span.from >= along.from + narrowest_compartment)
+    and (span.to == along.to + thickness or span.to <= along.to - narrowest_compartment)
+}
+
 // `wishes` says where some dividers should go, by their ids. A wish is granted only as far as it
 // leaves room for everything, so nothing that's wished for can break these claims.
 pub fn divide(layout: Layout, area: Rect, spacing: Spacing, wishes: Map<Int, Int>) -> Partition {
@@ -76,6 +93,16 @@ pub fn divide(layout: Layout, area: Rect, spacing: Spacing, wishes: Map<Int, Int
 
   claim every divider in result.dividers { area.grown(spacing.thickness).contains(divider.area) }
   claim result.dividers.size == result.compartments.size - 1
+  claim every divider in result.dividers { divides(divider.piece(), area, spacing.thickness) }
+
+  // A compartment has a divider along each side that isn't one of the area's own.
+  claim every compartment in result.compartments {
+    every side: Side {
+      side_of(compartment.area, side) == side_of(area, side) or any divider in result.dividers {
+        borders_amply(divider.piece(), compartment.area, side, spacing.thickness)
+      }
+    }
+  }
 
   match layout {
     :group(group) => Partition { compartments: [Compartment { group, area }], dividers: [] }

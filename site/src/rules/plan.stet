@@ -1,13 +1,14 @@
 // Works a design out in full. The claims on `plan_for` are the page's promises.
 import ./alignment { divide_neatly }
 import ./design { Design, ease, groups_of }
-import ./geometry { Extent, Rect, Span }
+import ./geometry { Extent, Rect, Side, Span }
 import ./joints { Part, has_one_slot_per_joint, in_assembly_order, slots_match, slotted }
 import ./layout { Layout }
 import ./partition { Compartment, floor_needed, need }
-import ./strips { Strip, frame, merged, stay_out }
+import ./strips { Strip, frame, is_of_board, merged, stands_for, stay_out, uncrowded }
 import ./thing { Thing }
 import ./units { mm }
+import ./walls { is_walled_in, lines, walled_in }
 
 pub data Plan {
   // The outside of the whole set. It's larger than the drawer if there's a shortfall.
@@ -21,6 +22,8 @@ pub data Plan {
 }
 
 pub fn Plan.fits(self) -> Bool { @shortfall.is_nothing() }
+
+pub spec fn Plan.strips(self) -> [Strip] { @parts.map(part => part.strip) }
 
 // Strips are lettered in the order of assembly: A to Z, and then AA.
 pub fn letter(index: Int) -> Text {
@@ -62,6 +65,15 @@ pub fn plan_for(design: Design) -> Plan {
     every earlier in 0..i {
       not compartment.area.grown(design.board.thickness).overlaps(result.compartments[earlier].area)
     }
+  }
+
+  // Every strip is as thick as the board, and every compartment is walled in.
+  claim every part in result.parts {
+    part.strip.edge().to - part.strip.edge().from == design.board.thickness
+  }
+
+  claim every compartment in result.compartments {
+    is_walled_in(compartment.area, result.strips(), result.bounds, design.board.has_frame)
   }
 
   // A layout is turned down only if it needs more floor than there is.
@@ -140,26 +152,58 @@ fn too_tall(design: Design) -> List<Thing> {
 
 fn built(design: Design, layout: Layout, bounds: Rect) -> (List<Compartment>, List<Strip>) {
   spec floor = bounds.grown(-design.frame_thickness())
+  spec thickness = design.board.thickness
   proved require floor.has_area() and floor.can_hold(floor_needed(layout, design.spacing()))
+  proved require bounds.can_hold(Extent { width: 2 * thickness, depth: 2 * thickness })
   claim every compartment in result.0 { stay_out(result.1, compartment.area) }
+  claim every strip in result.1 { strip.edge().to - strip.edge().from == thickness }
+  claim every compartment in result.0 {
+    is_walled_in(compartment.area, result.1, bounds, design.board.has_frame)
+  }
 
   partition = divide_neatly(layout, bounds.grown(-design.frame_thickness()), design.spacing())
-  var pieces = partition.dividers.map(divider => Strip { runs: divider.runs, area: divider.area })
+  var pieces = partition.dividers.map(divider => divider.piece().within(bounds))
   if design.board.has_frame { pieces += frame(bounds, design.board.thickness) }
 
-  (partition.compartments, strips_from(pieces, bounds))
+  prove every piece in pieces { is_of_board(piece, thickness) }
+  strips = strips_from(pieces, bounds, proof_only(thickness))
+  prove every divider in partition.dividers {
+    any strip in strips {
+      stands_for(strip, divider.piece().within(bounds), bounds, thickness)
+    }
+  }
+
+  prove if design.board.has_frame {
+    every side: Side {
+      any strip in strips { lines(strip, bounds, side, thickness) }
+    }
+  }
+
+  prove every compartment in partition.compartments {
+    is_walled_in(compartment.area, strips, bounds, design.board.has_frame)
+  } by {
+    walled_in(
+      compartment.area, partition.dividers, strips, bounds, thickness, design.board.has_frame,
+    )
+  }
+
+  (partition.compartments, strips)
 }
 
-fn strips_from(pieces: [Strip], bounds: Rect) -> List<Strip> {
+fn strips_from(pieces: [Strip], bounds: Rect, thickness: ProofOnly<Int>) -> List<Strip> {
+  proved require every piece in pieces {
+    bounds.contains(piece.area) and is_of_board(piece, thickness)
+  }
+
   claim every strip in result { bounds.contains(strip.area) }
   claim every floor: Rect {
     if floor.has_area() and stay_out(pieces, floor) { stay_out(result, floor) }
   }
 
-  whole = merged(pieces.map(piece => piece.within(bounds)), bounds)
-  in_assembly_order(whole.map(strip => if strip.is_crowded(whole) {
-    strip.butted()
-  } else {
-    strip
-  }))
+  claim every strip in result { strip.edge().to - strip.edge().from == thickness }
+  claim every piece in pieces {
+    any strip in result { stands_for(strip, piece, bounds, thickness) }
+  }
+
+  in_assembly_order(uncrowded(merged(pieces, bounds)))
 }

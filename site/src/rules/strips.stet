@@ -21,6 +21,23 @@ pub spec fn stay_out(strips: [Strip], floor: Rect) -> Bool {
   every strip in strips { not strip.area.overlaps(floor) }
 }
 
+// The strip is as thick as the board, and long enough to have a slot at each end.
+pub spec fn is_of_board(strip: Strip, thickness: Int) -> Bool {
+  thickness > 0
+    and strip.edge().to - strip.edge().from == thickness
+    and strip.span().to - strip.span().from >= 2 * thickness
+}
+
+pub spec fn share_a_line(a: Strip, b: Strip) -> Bool { a.runs == b.runs and a.edge() == b.edge() }
+
+// The strip has all of the piece, except perhaps for a start that was in another board.
+pub spec fn stands_for(strip: Strip, piece: Strip, bounds: Rect, thickness: Int) -> Bool {
+  is_at_wall = piece.span().from == bounds.span(piece.runs).from
+  share_a_line(strip, piece)
+    and strip.span().from <= piece.span().from + (if is_at_wall { 0 } else { thickness })
+    and strip.span().to >= piece.span().to
+}
+
 // Four strips round the inside of `bounds`.
 pub fn frame(bounds: Rect, thickness: Int) -> List<Strip> {
   (x, y) = (bounds.x, bounds.y)
@@ -48,6 +65,18 @@ pub fn merged(pieces: [Strip], bounds: Rect) -> List<Strip> {
     if floor.has_area() and stay_out(pieces, floor) { stay_out(result, floor) }
   }
 
+  claim every piece in pieces {
+    any strip in result {
+      share_a_line(strip, piece) and strip.span().contains(piece.span())
+    }
+  }
+
+  claim every thickness: Int {
+    if every piece in pieces { is_of_board(piece, thickness) } {
+      every strip in result { is_of_board(strip, thickness) }
+    }
+  }
+
   var strips = List<Strip>()
   for piece in pieces.sorted_by(piece => piece.span().from) {
     if strips.find_where(strip => is_in_line(strip, piece)) is some(i) {
@@ -63,6 +92,11 @@ pub fn merged(pieces: [Strip], bounds: Rect) -> List<Strip> {
 
 fn is_in_line(a: Strip, b: Strip) -> Bool {
   a.runs == b.runs and a.edge() == b.edge() and a.span().overlaps(b.span())
+}
+
+// Butts each strip that's crowded.
+pub fn uncrowded(strips: [Strip]) -> List<Strip> {
+  strips.map(strip => if strip.is_crowded(strips) { strip.butted() } else { strip })
 }
 
 // Whether this strip begins in the same board that another ends in, and so near it that their slots
