@@ -1,7 +1,9 @@
 // Wherever two strips cross or meet, each loses half its height so that they pass through each
 // other. The one that goes in first is slotted from the top, and the later one from the bottom, so
 // every strip can be lowered straight onto those that are already there.
-import ./geometry { Rect, Span }
+import ./alignment { bridge }
+import ./clearance { all_keep_clear }
+import ./geometry { Rect, Span, spans_are_apart }
 import ./strips { Strip }
 
 pub type Edge = top | bottom
@@ -52,11 +54,22 @@ pub spec fn slots_match(parts: [Part], height: Int) -> Bool {
   }
 }
 
+pub spec fn slots_are_apart(slots: [Slot], room: Int) -> Bool {
+  every i, a in slots {
+    every j, b in slots { i == j or spans_are_apart(a.span, b.span, room) }
+  }
+}
+
 // `strips` are in the order of assembly.
 pub fn slotted(strips: [Strip], height: Size) -> List<Part> {
   claim result.size == strips.size and every i, part in result { part.strip == strips[i] }
   claim has_one_slot_per_joint(result)
   claim slots_match(result, height)
+  claim if all_keep_clear(strips) {
+    every part in result {
+      if part.strip.area.has_area() { slots_are_apart(part.slots, bridge) }
+    }
+  }
 
   List.filled_by(strips.size, i => Part { strip: strips[i], slots: slots_for(strips, i, height) })
 }
@@ -71,6 +84,14 @@ fn slots_for(strips: [Strip], index: Size, height: Size) -> List<Slot> {
     slot.partner < strips.size
       and strips[index].joins(strips[slot.partner])
       and slot == slot_for(index, slot.partner, strips[slot.partner], height)
+  }
+
+  claim every i, slot in result {
+    every earlier in 0..i { result[earlier].partner < slot.partner }
+  }
+
+  claim if all_keep_clear(strips) and strips[index].area.has_area() {
+    slots_are_apart(result, bridge)
   }
 
   var slots = List<Slot>()

@@ -1,5 +1,6 @@
 // Gives a layout its measurements. Each compartment gets what its group needs, each divider gets
 // its thickness, and what's left is shared out.
+import ./clearance { can_be_cleared }
 import ./geometry { Axis, Extent, Rect, Side, Span }
 import ./group { Group, narrowest_compartment }
 import ./layout { Layout, groups_in }
@@ -94,6 +95,11 @@ pub fn divide(layout: Layout, area: Rect, spacing: Spacing, wishes: Map<Int, Int
   claim every divider in result.dividers { area.grown(spacing.thickness).contains(divider.area) }
   claim result.dividers.size == result.compartments.size - 1
   claim every divider in result.dividers { divides(divider.piece(), area, spacing.thickness) }
+  claim if spacing.thickness <= narrowest_compartment {
+    every a in result.dividers {
+      every b in result.dividers { can_be_cleared(a.piece(), b.piece(), spacing.thickness) }
+    }
+  }
 
   // A compartment has a divider along each side that isn't one of the area's own.
   claim every compartment in result.compartments {

@@ -1,10 +1,13 @@
 // Works a design out in full. The claims on `plan_for` are the page's promises.
-import ./alignment { divide_neatly }
+import ./alignment { bridge, divide_neatly }
+import ./clearance { all_keep_clear, can_all_be_cleared, can_be_cleared }
 import ./design { Design, ease, groups_of }
 import ./geometry { Extent, Rect, Side, Span }
-import ./joints { Part, has_one_slot_per_joint, in_assembly_order, slots_match, slotted }
+import ./joints {
+  Part, has_one_slot_per_joint, in_assembly_order, slots_are_apart, slots_match, slotted,
+}
 import ./layout { Layout }
-import ./partition { Compartment, floor_needed, need }
+import ./partition { Compartment, Divider, divides, floor_needed, need }
 import ./strips { Strip, frame, is_of_board, merged, stands_for, stay_out, uncrowded }
 import ./thing { Thing }
 import ./units { mm }
@@ -75,6 +78,24 @@ pub fn plan_for(design: Design) -> Plan {
   claim every compartment in result.compartments {
     is_walled_in(compartment.area, result.strips(), result.bounds, design.board.has_frame)
   }
+
+  // Parallel strips never collide.
+  claim every i, part in result.parts {
+    every earlier in 0..i {
+      other = result.parts[earlier].strip
+      other.runs != part.strip.runs or not other.area.overlaps(part.strip.area)
+    }
+  }
+
+  // Each slot is as wide as the board and wholly in its strip, and at least 5 mm from the next.
+  claim every part in result.parts {
+    every slot in part.slots {
+      slot.span.to - slot.span.from == design.board.thickness
+        and part.strip.span().contains(slot.span)
+    }
+  }
+
+  claim every part in result.parts { slots_are_apart(part.slots, 5 * mm) }
 
   // A layout is turned down only if it needs more floor than there is.
   claim if design.layout is some(layout) {
@@ -150,22 +171,24 @@ fn too_tall(design: Design) -> List<Thing> {
   design.things().filter(thing => thing.headroom(design.drawer.height) == :too_tall)
 }
 
+spec fn has_room_for_frame(bounds: Rect, thickness: Int) -> Bool {
+  min(bounds.x.to - bounds.x.from, bounds.y.to - bounds.y.from) >= 2 * thickness + bridge
+}
+
 fn built(design: Design, layout: Layout, bounds: Rect) -> (List<Compartment>, List<Strip>) {
   spec floor = bounds.grown(-design.frame_thickness())
   spec thickness = design.board.thickness
   proved require floor.has_area() and floor.can_hold(floor_needed(layout, design.spacing()))
-  proved require bounds.can_hold(Extent { width: 2 * thickness, depth: 2 * thickness })
+  proved require has_room_for_frame(bounds, thickness)
   claim every compartment in result.0 { stay_out(result.1, compartment.area) }
+  claim all_keep_clear(result.1) and every strip in result.1 { strip.area.has_area() }
   claim every strip in result.1 { strip.edge().to - strip.edge().from == thickness }
   claim every compartment in result.0 {
     is_walled_in(compartment.area, result.1, bounds, design.board.has_frame)
   }
 
   partition = divide_neatly(layout, bounds.grown(-design.frame_thickness()), design.spacing())
-  var pieces = partition.dividers.map(divider => divider.piece().within(bounds))
-  if design.board.has_frame { pieces += frame(bounds, design.board.thickness) }
-
-  prove every piece in pieces { is_of_board(piece, thickness) }
+  pieces = pieces_of(partition.dividers, bounds, design)
   strips = strips_from(pieces, bounds, proof_only(thickness))
   prove every divider in partition.dividers {
     any strip in strips {
@@ -190,11 +213,35 @@ fn built(design: Design, layout: Layout, bounds: Rect) -> (List<Compartment>, Li
   (partition.compartments, strips)
 }
 
+// The dividers, cut off at the drawer's walls, and any frame.
+fn pieces_of(dividers: [Divider], bounds: Rect, design: Design) -> List<Strip> {
+  spec thickness = design.board.thickness
+  spec floor = bounds.grown(-design.frame_thickness())
+  proved require has_room_for_frame(bounds, thickness)
+  proved require floor.has_area()
+  proved require every divider in dividers { divides(divider.piece(), floor, thickness) }
+  proved require every a in dividers {
+    every b in dividers { can_be_cleared(a.piece(), b.piece(), thickness) }
+  }
+
+  claim every piece in result {
+    bounds.contains(piece.area) and is_of_board(piece, thickness)
+  }
+
+  claim can_all_be_cleared(result, thickness)
+
+  var pieces = dividers.map(divider => divider.piece().within(bounds))
+  if design.board.has_frame { pieces += frame(bounds, design.board.thickness) }
+  pieces
+}
+
 fn strips_from(pieces: [Strip], bounds: Rect, thickness: ProofOnly<Int>) -> List<Strip> {
   proved require every piece in pieces {
     bounds.contains(piece.area) and is_of_board(piece, thickness)
   }
 
+  proved require can_all_be_cleared(pieces, thickness)
+  claim all_keep_clear(result) and every strip in result { strip.area.has_area() }
   claim every strip in result { bounds.contains(strip.area) }
   claim every floor: Rect {
     if floor.has_area() and stay_out(pieces, floor) { stay_out(result, floor) }

@@ -1,5 +1,6 @@
 // Turns dividers into the strips that are cut from the board.
 import ./alignment { bridge }
+import ./clearance { all_keep_clear, can_all_be_cleared, can_be_cleared }
 import ./geometry { Axis, Rect, Span }
 
 // `area` is the floor that the strip stands on, including its share of each joint.
@@ -77,8 +78,36 @@ pub fn merged(pieces: [Strip], bounds: Rect) -> List<Strip> {
     }
   }
 
+  claim every thickness: Int {
+    if (every piece in pieces { is_of_board(piece, thickness) })
+        and can_all_be_cleared(pieces, thickness) {
+      can_all_be_cleared(result, thickness)
+    }
+  }
+
+  claim if every piece in pieces { piece.area.has_area() } { none_in_line(result) }
+
+  sorted = pieces.sorted_by(piece => piece.span().from)
   var strips = List<Strip>()
-  for piece in pieces.sorted_by(piece => piece.span().from) {
+  for at, piece in sorted {
+    invariant every strip in strips {
+      every later in sorted[at..] { strip.span().from <= later.span().from }
+    }
+
+    invariant if every it in pieces { it.area.has_area() } {
+      none_in_line(strips) and every strip in strips { strip.area.has_area() }
+    }
+
+    invariant every thickness: Int {
+      if (every it in pieces { is_of_board(it, thickness) })
+          and can_all_be_cleared(pieces, thickness) {
+        can_all_be_cleared(strips, thickness) and every strip in strips {
+          is_of_board(strip, thickness)
+            and every it in pieces { can_be_cleared(strip, it, thickness) }
+        }
+      }
+    }
+
     if strips.find_where(strip => is_in_line(strip, piece)) is some(i) {
       strips[i].area =
         strips[i].area.with_span(piece.runs, strips[i].span().joined_with(piece.span()))
@@ -94,8 +123,22 @@ fn is_in_line(a: Strip, b: Strip) -> Bool {
   a.runs == b.runs and a.edge() == b.edge() and a.span().overlaps(b.span())
 }
 
+pub spec fn none_in_line(strips: [Strip]) -> Bool {
+  every i, a in strips {
+    every j, b in strips { i == j or not is_in_line(a, b) }
+  }
+}
+
 // Butts each strip that's crowded.
 pub fn uncrowded(strips: [Strip]) -> List<Strip> {
+  claim every thickness: Int {
+    if (every strip in strips { is_of_board(strip, thickness) })
+        and can_all_be_cleared(strips, thickness)
+        and none_in_line(strips) {
+      all_keep_clear(result)
+    }
+  }
+
   strips.map(strip => if strip.is_crowded(strips) { strip.butted() } else { strip })
 }
 
