@@ -65,6 +65,22 @@ pub fn slotted(strips: [Strip], height: Size) -> List<Part> {
   claim result.size == strips.size and every i, part in result { part.strip == strips[i] }
   claim has_one_slot_per_joint(result)
   claim slots_match(result, height)
+
+  // Each slot is where a strip passes through, and there's one wherever a strip does.
+  claim every part in result {
+    every slot in part.slots {
+      part.strip.joins(strips[slot.partner]) and slot.span == strips[slot.partner].edge()
+    }
+  }
+
+  claim every part in result {
+    every other in strips {
+      if part.strip.joins(other) {
+        any slot in part.slots { slot.span == other.edge() }
+      }
+    }
+  }
+
   claim if all_keep_clear(strips) {
     every part in result {
       if part.strip.area.has_area() { slots_are_apart(part.slots, bridge) }

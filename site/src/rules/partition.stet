@@ -1,6 +1,7 @@
 // Gives a layout its measurements. Each compartment gets what its group needs, each divider gets
 // its thickness, and what's left is shared out.
 import ./clearance { can_be_cleared }
+import ./ends { is_end, lies_in }
 import ./geometry { Axis, Extent, Rect, Side, Span }
 import ./group { Group, narrowest_compartment }
 import ./layout { Layout, groups_in }
@@ -69,6 +70,23 @@ pub spec fn divides(piece: Strip, area: Rect, thickness: Int) -> Bool {
     and (span.to == along.to + thickness or span.to <= along.to - narrowest_compartment)
 }
 
+pub spec fn reaches_something(
+  piece: Strip,
+  dividers: [Divider],
+  area: Rect,
+  thickness: Int,
+) -> Bool {
+  every end: Side {
+    past_area = side_of(area, end) + if end.is_first { -thickness } else { thickness }
+    if is_end(end, piece) and side_of(piece.area, end) != past_area {
+      any host in dividers {
+        lies_in(piece, end, host.piece())
+          and host.piece().span().from + thickness <= piece.edge().from
+      }
+    }
+  }
+}
+
 // `wishes` says where some dividers should go, by their ids. A wish is granted only as far as it
 // leaves room for everything, so nothing that's wished for can break these claims.
 pub fn divide(layout: Layout, area: Rect, spacing: Spacing, wishes: Map<Int, Int>) -> Partition {
@@ -108,6 +126,11 @@ pub fn divide(layout: Layout, area: Rect, spacing: Spacing, wishes: Map<Int, Int
         borders_amply(divider.piece(), compartment.area, side, spacing.thickness)
       }
     }
+  }
+
+  // Each end of a divider reaches past the area's side, or else lies in another divider.
+  claim every divider in result.dividers {
+    reaches_something(divider.piece(), result.dividers, area, spacing.thickness)
   }
 
   match layout {

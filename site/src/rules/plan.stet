@@ -1,13 +1,17 @@
 // Works a design out in full. The claims on `plan_for` are the page's promises.
 import ./alignment { bridge, divide_neatly }
 import ./clearance { all_keep_clear, can_all_be_cleared, can_be_cleared }
-import ./design { Design, ease, groups_of }
+import ./design { Board, Design, ease, groups_of }
+import ./ends {
+  all_ends_are_held, all_ends_lie_well, are_ends_accounted_for, slots_take_ends, butting_holds_ends,
+  order_holds_ends, ends_at_wall, ends_in_slot, has_to_be_glued, is_end,
+}
 import ./geometry { Extent, Rect, Side, Span }
 import ./joints {
   Part, has_one_slot_per_joint, in_assembly_order, slots_are_apart, slots_match, slotted,
 }
 import ./layout { Layout }
-import ./partition { Compartment, Divider, divides, floor_needed, need }
+import ./partition { Compartment, Divider, divides, floor_needed, need, reaches_something }
 import ./strips { Strip, frame, is_of_board, merged, stands_for, stay_out, uncrowded }
 import ./thing { Thing }
 import ./units { mm }
@@ -97,6 +101,22 @@ pub fn plan_for(design: Design) -> Plan {
 
   claim every part in result.parts { slots_are_apart(part.slots, 5 * mm) }
 
+  // Every end of a strip is at the drawer's wall or in a slot, unless the strip is to be glued.
+  // That's only so where there's a face to glue it to, and no room for a slot.
+  claim every part in result.parts {
+    every end: Side {
+      if is_end(end, part.strip) {
+        is_held = ends_at_wall(part.strip, end, result.bounds, design.board.has_frame)
+          or ends_in_slot(part, end)
+        if end.is_first and result.is_butted(part) {
+          not is_held and has_to_be_glued(part.strip, end, result.strips())
+        } else {
+          is_held
+        }
+      }
+    }
+  }
+
   // A layout is turned down only if it needs more floor than there is.
   claim if design.layout is some(layout) {
     result.fits() == design.floor().can_hold(floor_needed(layout, design.spacing()))
@@ -141,11 +161,19 @@ pub fn plan_for(design: Design) -> Plan {
     ([], [])
   }
 
+  parts = slotted(strips, design.strip_height())
+  prove parts.map(part => part.strip) == strips
+  prove every part in parts {
+    are_ends_accounted_for(part, strips, bounds, design.board.has_frame)
+  } by {
+    slots_take_ends(part, strips, bounds, design.board.has_frame)
+  }
+
   Plan {
     bounds,
     shortfall,
     compartments,
-    parts: slotted(strips, design.strip_height()),
+    parts,
     strip_height: design.strip_height(),
     too_tall: too_tall(design),
   }
@@ -181,6 +209,7 @@ fn built(design: Design, layout: Layout, bounds: Rect) -> (List<Compartment>, Li
   proved require floor.has_area() and floor.can_hold(floor_needed(layout, design.spacing()))
   proved require has_room_for_frame(bounds, thickness)
   claim every compartment in result.0 { stay_out(result.1, compartment.area) }
+  claim all_ends_are_held(result.1, bounds, design.board.has_frame)
   claim all_keep_clear(result.1) and every strip in result.1 { strip.area.has_area() }
   claim every strip in result.1 { strip.edge().to - strip.edge().from == thickness }
   claim every compartment in result.0 {
@@ -189,7 +218,7 @@ fn built(design: Design, layout: Layout, bounds: Rect) -> (List<Compartment>, Li
 
   partition = divide_neatly(layout, bounds.grown(-design.frame_thickness()), design.spacing())
   pieces = pieces_of(partition.dividers, bounds, design)
-  strips = strips_from(pieces, bounds, proof_only(thickness))
+  strips = strips_from(pieces, bounds, proof_only(design.board))
   prove every divider in partition.dividers {
     any strip in strips {
       stands_for(strip, divider.piece().within(bounds), bounds, thickness)
@@ -224,6 +253,11 @@ fn pieces_of(dividers: [Divider], bounds: Rect, design: Design) -> List<Strip> {
     every b in dividers { can_be_cleared(a.piece(), b.piece(), thickness) }
   }
 
+  proved require every divider in dividers {
+    reaches_something(divider.piece(), dividers, floor, thickness)
+  }
+
+  claim all_ends_lie_well(result, bounds, thickness, design.board.has_frame)
   claim every piece in result {
     bounds.contains(piece.area) and is_of_board(piece, thickness)
   }
@@ -235,12 +269,15 @@ fn pieces_of(dividers: [Divider], bounds: Rect, design: Design) -> List<Strip> {
   pieces
 }
 
-fn strips_from(pieces: [Strip], bounds: Rect, thickness: ProofOnly<Int>) -> List<Strip> {
+fn strips_from(pieces: [Strip], bounds: Rect, board: ProofOnly<Board>) -> List<Strip> {
+  spec thickness = board.thickness
   proved require every piece in pieces {
     bounds.contains(piece.area) and is_of_board(piece, thickness)
   }
 
   proved require can_all_be_cleared(pieces, thickness)
+  proved require all_ends_lie_well(pieces, bounds, thickness, board.has_frame)
+  claim all_ends_are_held(result, bounds, board.has_frame)
   claim all_keep_clear(result) and every strip in result { strip.area.has_area() }
   claim every strip in result { bounds.contains(strip.area) }
   claim every floor: Rect {
@@ -252,5 +289,11 @@ fn strips_from(pieces: [Strip], bounds: Rect, thickness: ProofOnly<Int>) -> List
     any strip in result { stands_for(strip, piece, bounds, thickness) }
   }
 
-  in_assembly_order(uncrowded(merged(pieces, bounds)))
+  whole = merged(pieces, bounds)
+  prove all_ends_lie_well(whole, bounds, thickness, board.has_frame)
+  trimmed = uncrowded(whole)
+  proof butting_holds_ends(whole, trimmed, bounds, thickness, board.has_frame)
+  ordered = in_assembly_order(trimmed)
+  proof order_holds_ends(trimmed, ordered, bounds, board.has_frame)
+  ordered
 }

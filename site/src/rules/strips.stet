@@ -1,7 +1,9 @@
 // Turns dividers into the strips that are cut from the board.
 import ./alignment { bridge }
 import ./clearance { all_keep_clear, can_all_be_cleared, can_be_cleared }
-import ./geometry { Axis, Rect, Span }
+import ./ends { is_end }
+import ./geometry { Axis, Rect, Side, Span, spans_are_apart }
+import ./walls { side_of }
 
 // `area` is the floor that the strip stands on, including its share of each joint.
 pub data Strip { runs: Axis, area: Rect }
@@ -72,6 +74,16 @@ pub fn merged(pieces: [Strip], bounds: Rect) -> List<Strip> {
     }
   }
 
+  claim every strip in result {
+    every end: Side {
+      if is_end(end, strip) {
+        any piece in pieces {
+          share_a_line(strip, piece) and side_of(piece.area, end) == side_of(strip.area, end)
+        }
+      }
+    }
+  }
+
   claim every thickness: Int {
     if every piece in pieces { is_of_board(piece, thickness) } {
       every strip in result { is_of_board(strip, thickness) }
@@ -129,8 +141,31 @@ pub spec fn none_in_line(strips: [Strip]) -> Bool {
   }
 }
 
+// `rival` ends at `at`, and less than a bridge to one side of the strip.
+pub spec fn crowds(rival: Strip, strip: Strip, at: Int) -> Bool {
+  rival.runs == strip.runs
+    and rival.span().to == at
+    and not spans_are_apart(rival.edge(), strip.edge(), bridge)
+}
+
+// `trimmed` is `whole`, less one thickness at its start if one of `strips` crowds it.
+pub spec fn is_trimmed(trimmed: Strip, whole: Strip, strips: [Strip], thickness: Int) -> Bool {
+  start = whole.span().from
+  is_crowded = any rival in strips { crowds(rival, whole, start + thickness) }
+  share_a_line(trimmed, whole)
+    and trimmed.span().to == whole.span().to
+    and trimmed.span().from == start + (if is_crowded { thickness } else { 0 })
+}
+
 // Butts each strip that's crowded.
 pub fn uncrowded(strips: [Strip]) -> List<Strip> {
+  claim result.size == strips.size
+  claim every thickness: Int {
+    if every strip in strips { is_of_board(strip, thickness) } {
+      every i, strip in result { is_trimmed(strip, strips[i], strips, thickness) }
+    }
+  }
+
   claim every thickness: Int {
     if (every strip in strips { is_of_board(strip, thickness) })
         and can_all_be_cleared(strips, thickness)

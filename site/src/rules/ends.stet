@@ -1,0 +1,161 @@
+// What it means for the end of a strip to be held. Only claims use this file.
+import ./geometry { Rect, Side }
+import ./joints { Part }
+import ./strips { Strip, crowds, is_of_board, is_trimmed }
+import ./walls { borders, side_of }
+
+// A strip's ends are on the two sides that it runs toward.
+pub spec fn is_end(side: Side, strip: Strip) -> Bool { side.axis == strip.runs }
+
+pub spec fn ends_at_wall(strip: Strip, end: Side, bounds: Rect, has_frame: Bool) -> Bool {
+  not has_frame and side_of(strip.area, end) == side_of(bounds, end)
+}
+
+pub spec fn ends_in_slot(part: Part, end: Side) -> Bool {
+  any slot in part.slots {
+    (if end.is_first { slot.span.from } else { slot.span.to }) == side_of(part.strip.area, end)
+  }
+}
+
+// This end goes into `host`, as far as its far face.
+pub spec fn lies_in(strip: Strip, end: Side, host: Strip) -> Bool {
+  host.runs != strip.runs
+    and side_of(host.area, end) == side_of(strip.area, end)
+    and host.span().contains(strip.edge())
+}
+
+// It lies in `host`, and still would if that were butted. One that starts at a wall never is.
+pub spec fn lies_well_in(
+  strip: Strip,
+  end: Side,
+  host: Strip,
+  bounds: Rect,
+  thickness: Int,
+) -> Bool {
+  lies_in(strip, end, host)
+    and (host.span().from == bounds.span(host.runs).from
+      or host.span().from + thickness <= strip.edge().from)
+}
+
+// This is how the ends are before any strip is butted.
+pub spec fn all_ends_lie_well(
+  strips: [Strip],
+  bounds: Rect,
+  thickness: Int,
+  has_frame: Bool,
+) -> Bool {
+  every strip in strips {
+    every end: Side {
+      if is_end(end, strip) and not ends_at_wall(strip, end, bounds, has_frame) {
+        any host in strips { lies_well_in(strip, end, host, bounds, thickness) }
+      }
+    }
+  }
+}
+
+// The strip starts against the face of another, which it can be glued to. A third ends in that one
+// from the far side, so near that their slots would have been less than a bridge apart.
+pub spec fn has_to_be_glued(strip: Strip, end: Side, strips: [Strip]) -> Bool {
+  end.is_first
+    and (any host in strips { borders(host, strip.area, end) })
+    and (any rival in strips { crowds(rival, strip, strip.span().from) })
+}
+
+// And this is how they are afterward.
+pub spec fn all_ends_are_held(strips: [Strip], bounds: Rect, has_frame: Bool) -> Bool {
+  every strip in strips {
+    every end: Side {
+      if is_end(end, strip) and not ends_at_wall(strip, end, bounds, has_frame) {
+        (any host in strips { lies_in(strip, end, host) }) or has_to_be_glued(strip, end, strips)
+      }
+    }
+  }
+}
+
+pub proof fn butting_holds_ends(
+  whole: [Strip],
+  trimmed: [Strip],
+  bounds: Rect,
+  thickness: Int,
+  has_frame: Bool,
+) {
+  require every strip in whole {
+    bounds.contains(strip.area) and is_of_board(strip, thickness)
+  }
+
+  require all_ends_lie_well(whole, bounds, thickness, has_frame)
+  require trimmed.size == whole.size
+  require every i, strip in trimmed { is_trimmed(strip, whole[i], whole, thickness) }
+  claim all_ends_are_held(trimmed, bounds, has_frame)
+
+  prove every i, strip in whole {
+    if strip.span().from == bounds.span(strip.runs).from {
+      trimmed[i].span().from == strip.span().from
+    }
+  }
+
+  prove every i, strip in trimmed {
+    every end: Side {
+      if is_end(end, strip) and not ends_at_wall(strip, end, bounds, has_frame) {
+        (any host in trimmed { lies_in(strip, end, host) }) or has_to_be_glued(strip, end, trimmed)
+      }
+    }
+  } by {
+    prove not ends_at_wall(whole[i], end, bounds, has_frame)
+    prove every j, host in whole {
+      if lies_well_in(whole[i], end, host, bounds, thickness) {
+        if end.is_first and strip.span().from != whole[i].span().from {
+          borders(trimmed[j], strip.area, end)
+        } else {
+          lies_in(strip, end, trimmed[j])
+        }
+      }
+    }
+
+    prove every j, rival in whole {
+      if crowds(rival, whole[i], strip.span().from) { crowds(trimmed[j], strip, strip.span().from) }
+    }
+  }
+}
+
+pub proof fn order_holds_ends(strips: [Strip], ordered: [Strip], bounds: Rect, has_frame: Bool) {
+  require is_permutation(ordered, strips) and all_ends_are_held(strips, bounds, has_frame)
+  claim all_ends_are_held(ordered, bounds, has_frame)
+
+  permutation_has_same_items(ordered, strips)
+}
+
+// Each end is at the drawer's wall or in a slot, or else it has to be glued and isn't at the wall.
+pub spec fn are_ends_accounted_for(
+  part: Part,
+  strips: [Strip],
+  bounds: Rect,
+  has_frame: Bool,
+) -> Bool {
+  every end: Side {
+    if is_end(end, part.strip) {
+      ends_at_wall(part.strip, end, bounds, has_frame)
+        or ends_in_slot(part, end)
+        or (has_to_be_glued(part.strip, end, strips)
+          and side_of(part.strip.area, end) != side_of(bounds, end))
+    }
+  }
+}
+
+pub proof fn slots_take_ends(part: Part, strips: [Strip], bounds: Rect, has_frame: Bool) {
+  require strips.has(part.strip) and all_ends_are_held(strips, bounds, has_frame)
+  require every strip in strips { strip.area.has_area() and bounds.contains(strip.area) }
+  require every other in strips {
+    if part.strip.joins(other) {
+      any slot in part.slots { slot.span == other.edge() }
+    }
+  }
+
+  claim are_ends_accounted_for(part, strips, bounds, has_frame)
+
+  prove every end: Side {
+    every host in strips {
+      if is_end(end, part.strip) and lies_in(part.strip, end, host) { part.strip.joins(host) }
+    }
+  }
+}
