@@ -1,0 +1,117 @@
+// Takes a layout to its compartments and its strips. The layout is divided, each divider becomes a
+// piece, pieces in line are merged, crowded strips are butted, and they're all put in order.
+import ./alignment { bridge, divide_neatly }
+import ./clearance { all_keep_clear, can_all_be_cleared, can_be_cleared }
+import ./design { Board, Design }
+import ./ends { all_ends_are_held, all_ends_lie_well, butting_holds_ends, order_holds_ends }
+import ./geometry { Rect, Side }
+import ./joints { in_assembly_order }
+import ./layout { Layout }
+import ./partition { Compartment, Divider, divides, floor_needed, reaches_something }
+import ./strips { Strip, frame, is_of_board, merged, stands_for, stay_out, uncrowded }
+import ./walls { is_walled_in, lines, walled_in }
+
+pub spec fn has_room_for_frame(bounds: Rect, thickness: Int) -> Bool {
+  min(bounds.x.to - bounds.x.from, bounds.y.to - bounds.y.from) >= 2 * thickness + bridge
+}
+
+pub fn built(design: Design, layout: Layout, bounds: Rect) -> (List<Compartment>, List<Strip>) {
+  spec floor = bounds.grown(-design.frame_thickness())
+  spec thickness = design.board.thickness
+  proved require floor.has_area() and floor.can_hold(floor_needed(layout, design.spacing()))
+  proved require has_room_for_frame(bounds, thickness)
+  claim every compartment in result.0 { stay_out(result.1, compartment.area) }
+  claim all_ends_are_held(result.1, bounds, design.board.has_frame)
+  claim all_keep_clear(result.1) and every strip in result.1 { strip.area.has_area() }
+  claim every strip in result.1 { strip.edge().to - strip.edge().from == thickness }
+  claim every compartment in result.0 {
+    is_walled_in(compartment.area, result.1, bounds, design.board.has_frame)
+  }
+
+  partition = divide_neatly(layout, bounds.grown(-design.frame_thickness()), design.spacing())
+  pieces = pieces_of(partition.dividers, bounds, design)
+  prove every compartment in partition.compartments { stay_out(pieces, compartment.area) }
+  strips = strips_from(pieces, bounds, proof_only(design.board))
+  prove every divider in partition.dividers {
+    any strip in strips {
+      stands_for(strip, divider.piece().within(bounds), bounds, thickness)
+    }
+  }
+
+  prove if design.board.has_frame {
+    every side: Side {
+      any strip in strips { lines(strip, bounds, side, thickness) }
+    }
+  }
+
+  prove every compartment in partition.compartments {
+    is_walled_in(compartment.area, strips, bounds, design.board.has_frame)
+  } by {
+    walled_in(
+      compartment.area, partition.dividers, strips, bounds, thickness, design.board.has_frame,
+    )
+  }
+
+  (partition.compartments, strips)
+}
+
+// The dividers, cut off at the drawer's walls, and any frame.
+fn pieces_of(dividers: [Divider], bounds: Rect, design: Design) -> List<Strip> {
+  spec thickness = design.board.thickness
+  spec floor = bounds.grown(-design.frame_thickness())
+  proved require has_room_for_frame(bounds, thickness)
+  proved require floor.has_area()
+  proved require every divider in dividers { divides(divider.piece(), floor, thickness) }
+  proved require every a in dividers {
+    every b in dividers { can_be_cleared(a.piece(), b.piece(), thickness) }
+  }
+
+  proved require every divider in dividers {
+    reaches_something(divider.piece(), dividers, floor, thickness)
+  }
+
+  claim all_ends_lie_well(result, bounds, thickness, design.board.has_frame)
+  claim every piece in result {
+    bounds.contains(piece.area) and is_of_board(piece, thickness)
+  }
+
+  claim can_all_be_cleared(result, thickness)
+  claim every area: Rect {
+    if floor.contains(area) and every divider in dividers { not divider.area.overlaps(area) } {
+      stay_out(result, area)
+    }
+  }
+
+  var pieces = dividers.map(divider => divider.piece().within(bounds))
+  if design.board.has_frame { pieces += frame(bounds, design.board.thickness) }
+  pieces
+}
+
+fn strips_from(pieces: [Strip], bounds: Rect, board: ProofOnly<Board>) -> List<Strip> {
+  spec thickness = board.thickness
+  proved require every piece in pieces {
+    bounds.contains(piece.area) and is_of_board(piece, thickness)
+  }
+
+  proved require can_all_be_cleared(pieces, thickness)
+  proved require all_ends_lie_well(pieces, bounds, thickness, board.has_frame)
+  claim all_ends_are_held(result, bounds, board.has_frame)
+  claim all_keep_clear(result) and every strip in result { strip.area.has_area() }
+  claim every strip in result { bounds.contains(strip.area) }
+  claim every floor: Rect {
+    if floor.has_area() and stay_out(pieces, floor) { stay_out(result, floor) }
+  }
+
+  claim every strip in result { strip.edge().to - strip.edge().from == thickness }
+  claim every piece in pieces {
+    any strip in result { stands_for(strip, piece, bounds, thickness) }
+  }
+
+  whole = merged(pieces, bounds)
+  prove all_ends_lie_well(whole, bounds, thickness, board.has_frame)
+  trimmed = uncrowded(whole)
+  proof butting_holds_ends(whole, trimmed, bounds, thickness, board.has_frame)
+  ordered = in_assembly_order(trimmed)
+  proof order_holds_ends(trimmed, ordered, bounds, board.has_frame)
+  ordered
+}
