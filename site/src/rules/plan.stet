@@ -40,13 +40,29 @@ pub fn Plan.is_butted(self, part: Part) -> Bool {
     and not part.slots.any(slot => slot.span.from == start)
 }
 
-pub fn Plan.letters_where(self, is_wanted: fn(Part) -> Bool) -> List<Text> {
-  var letters = List<Text>()
-  for i, part in @parts {
-    if is_wanted(part) { letters.push(letter(i)) }
+// The strips that the warning about glue names, by their places in the order of assembly.
+pub fn Plan.to_glue(self) -> List<Int> {
+  claim every i, part in @parts { result.has(i) == @is_butted(part) }
+
+  @places_where(part => @is_butted(part))
+}
+
+// The strips that neither a slot nor glue holds upright.
+pub fn Plan.loose(self) -> List<Int> {
+  claim every i, part in @parts {
+    result.has(i) == (part.slots.is_empty() and not @is_butted(part))
   }
 
-  letters
+  @places_where(part => part.slots.is_empty() and not @is_butted(part))
+}
+
+fn Plan.places_where(self, is_wanted: fn(Part) -> Bool) -> List<Int> {
+  var places = List<Int>()
+  for i, part in @parts {
+    if is_wanted(part) { places.push(i) }
+  }
+
+  places
 }
 
 pub fn plan_for(design: Design) -> Plan {

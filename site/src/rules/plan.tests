@@ -41,7 +41,7 @@ test "a strip is butted if there's no room to move its slot clear of another" {
   layout = beside(behind(box(1, 50, 100), box(2, 50, 100)), behind(box(3, 50, 102), box(4, 50, 98)))
   plan = plan_for(Design { drawer: Drawer { depth: 2040 }, finger_room: 0, layout })
   expect plan.parts.map(part => part.slots.size) == [1, 1, 0]
-  expect plan.letters_where(part => plan.is_butted(part)) == ["C"]
+  expect plan.to_glue().map(letter) == ["C"] and plan.loose().is_empty()
 }
 
 test "an empty drawer has nothing to cut" {
@@ -50,6 +50,7 @@ test "an empty drawer has nothing to cut" {
 }
 
 expect [0, 25, 26, 27].map(letter) == ["A", "Z", "AA", "AB"]
+expect Set.of(List.filled_by(100, letter)).size == 100
 
 // Small drawers are often full or overfull, which is when dividers crowd each other.
 fn generated(additions: [Addition], thickness: Thickness, has_frame: Bool, side: u8) -> Design {

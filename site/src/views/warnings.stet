@@ -2,15 +2,15 @@
 import icons { Icon }
 import ../arranging
 import ../rules/geometry { Extent }
+import ../rules/plan { letter }
 import ../rules/thing { Thing }
 import ../state
 
 pub view Warnings() {
   live tight =
     state.design.things().filter(thing => thing.headroom(state.design.drawer.height) == :tight)
-  live loose =
-    state.plan.letters_where(part => part.slots.is_empty() and not state.plan.is_butted(part))
-  live butted = state.plan.letters_where(part => state.plan.is_butted(part))
+  live loose = state.plan.loose().map(letter)
+  live butted = state.plan.to_glue().map(letter)
 
   <div class="warnings" aria-live="polite">
     for thing in state.plan.too_tall {

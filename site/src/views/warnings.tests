@@ -1,7 +1,9 @@
-import test_tabs { css, open_tab }
+import test_tabs { css, open_tab, role }
 import ../pages { enter, open_with, warnings }
 import ../rules/design { Design }
-import ../rules/samples { behind, beside, box }
+import ../rules/geometry { Span }
+import ../rules/plan { Plan, plan_for }
+import ../rules/samples { behind, beside, box, random_design }
 
 with test_tabs
 
@@ -39,3 +41,42 @@ test "an end that has no room for a slot is pointed out" {
   enter(tab, "Drawer depth", "204")
   expect warnings(tab) == ["There's no room for a slot at one end of strip C, so that needs glue."]
 }
+
+// The strips with an end that's neither at the drawer's wall nor inside another strip. This looks
+// only at where the strips stand, and not at their slots.
+fn with_a_free_end(plan: Plan, has_frame: Bool) -> List<Text> {
+  var letters = List<Text>()
+  for i, part in plan.parts {
+    (strip, walls) = (part.strip, plan.bounds.span(part.strip.runs))
+    has_free_end = [strip.span().from, strip.span().to - 1].any(at => {
+      tip = strip.area.with_span(strip.runs, Span { from: at, to: at + 1 })
+      is_at_wall = not has_frame and (at == walls.from or at == walls.to - 1)
+      not is_at_wall and plan.parts.count(other => other.strip.area.contains(tip)) == 1
+    })
+
+    if has_free_end { letters.push(letter(i)) }
+  }
+
+  letters
+}
+
+// Each of these designs has from two to four such strips. Two have a frame, and some go on past Z.
+test "every strip with a free end is named for glue, at each step and in its instruction" {
+  design = random_design(each(6, 63, 109, 251))
+  free = with_a_free_end(plan_for(design), design.board.has_frame)
+  expect free.size >= 2
+  tab = open_with(design)
+  for step in ["Arrange", "Cut", "Assemble"] {
+    tab.click(role(:tab, step))
+    expect warnings(tab).filter(text => text.contains("glue"))
+      == ["There's no room for a slot at one end of strips {listed(free)}, so that needs glue."]
+  }
+
+  (letters, steps) = (tab.texts(css(".instructions li b")), tab.texts(css(".instructions li span")))
+  expect letters.size == plan_for(design).parts.size
+  for i, step in steps {
+    expect step.ends_with("Glue the end that has no slot.") == free.has(letters[i])
+  }
+}
+
+expect listed(["A", "K", "AB"]) == "A, K and AB"
