@@ -3,6 +3,9 @@
 import ./geometry { Axis, Point, Span }
 import ./joints { Edge, Part, Slot }
 import ./plan { Plan, letter }
+import ./polygons {
+  closed, is_inside, has_square_edges, is_underside, levels, levels_of_joined, levels_of_underside,
+}
 import ./units { Unit, mm }
 
 // A slot as it's cut, with its play.
@@ -53,17 +56,122 @@ pub fn Template.notches_in(self, edge: Edge) -> List<Notch> {
   @notches.filter(notch => notch.opens == edge)
 }
 
+// The notches are within the strip and in order, with wood between them and beyond each one's end.
+pub spec fn Template.can_be_cut(self) -> Bool {
+  @length > 0
+    and @height > 0
+    and are_in_order(@notches, @length)
+    and every notch in @notches { 0 < notch.depth < @height }
+}
+
+spec fn are_in_order(notches: [Notch], length: Int) -> Bool {
+  every i, notch in notches {
+    0 <= notch.span.from < notch.span.to <= length
+      and every earlier in 0..i { notches[earlier].span.to < notch.span.from }
+  }
+}
+
+spec fn Notch.is_at(self, x: Int) -> Bool { @span.from <= x < @span.to }
+
+// Whether the smallest square at this point is left, once the notches are gone.
+pub spec fn Template.has_wood(self, x: Int, y: Int) -> Bool {
+  0 <= x < @length and 0 <= y < @height and every notch in @notches {
+    not (notch.is_at(x)
+      and if notch.opens == :top { y < notch.depth } else { y >= @height - notch.depth })
+  }
+}
+
 // The corners of the cut, clockwise.
 pub fn Template.outline(self) -> List<Point> {
-  underside = @profile(:bottom).map(point => Point { ..point, y: @height - point.y })
-  @profile(:top) + underside.reversed()
+  // The line goes round all of the wood, and nothing else.
+  claim if @can_be_cut() { has_square_edges(closed(result)) }
+  claim if @can_be_cut() {
+    every x: Int {
+      every y: Int { is_inside(result, x, y) == @has_wood(x, y) }
+    }
+  }
+
+  (top, bottom) = (@profile(:top), @profile(:bottom))
+  underside = bottom.map(point => Point { ..point, y: @height - point.y }).reversed()
+  prove is_underside(underside, bottom, @height)
+  prove every x: Int {
+    every y: Int {
+      if @can_be_cut() { is_inside(top + underside, x, y) == @has_wood(x, y) }
+    }
+  } by {
+    wood_is_between(self, top, bottom, underside, x, y)
+  }
+
+  top + underside
+}
+
+// The path goes from one end to `to`, crossing each column once, at the depth of any notch there.
+spec fn traces(path: [Point], notches: [Notch], to: Int) -> Bool {
+  path.size > 0
+    and path[0].x == 0
+    and path[path.size - 1].x == to
+    and has_square_edges(path)
+    and every x: Int {
+      levels(path, x) == if 0 <= x < to { [depth_at(notches, x)] } else { [] }
+    }
+}
+
+spec fn depth_at(notches: [Notch], x: Int) -> Int {
+  notches.first_where(notch => notch.is_at(x))?.depth else 0
+}
+
+proof fn wood_is_between(
+  template: Template,
+  top: [Point],
+  bottom: [Point],
+  underside: [Point],
+  x: Int,
+  y: Int,
+) {
+  spec uppers = template.notches.filter(notch => notch.opens == :top)
+  spec lowers = template.notches.filter(notch => notch.opens == :bottom)
+
+  require template.can_be_cut() and is_underside(underside, bottom, template.height)
+  require traces(top, uppers, template.length) and traces(bottom, lowers, template.length)
+
+  claim is_inside(top + underside, x, y) == template.has_wood(x, y)
+
+  levels_of_underside(underside, bottom, template.height, x)
+  levels_of_joined(top, underside, x)
+  levels_of_joined(top + underside, top[..1], x)
+  prove closed(top + underside) == top + underside + top[..1]
+  prove levels(closed(top + underside), x)
+    == if 0 <= x < template.length {
+      [depth_at(uppers, x), template.height - depth_at(lowers, x)]
+    } else {
+      []
+    }
+
+  prove if template.notches.first_where(it => it.is_at(x)) is some(notch) {
+    (every other in template.notches { other == notch or not other.is_at(x) })
+      and depth_at(uppers, x) == (if notch.opens == :top { notch.depth } else { 0 })
+      and depth_at(lowers, x) == (if notch.opens == :top { 0 } else { notch.depth })
+  } else {
+    depth_at(uppers, x) == 0 and depth_at(lowers, x) == 0
+  }
 }
 
 // One long edge from end to end, where y is how far it's cut into. A notch at the very end takes
 // that corner away.
 fn Template.profile(self, edge: Edge) -> List<Point> {
+  claim if @can_be_cut() {
+    traces(result, @notches.filter(notch => notch.opens == edge), @length)
+  }
+
+  notches = @notches_in(edge)
+  prove if @can_be_cut() { are_in_order(notches, @length) }
   var points: List<Point> = [Point { x: 0, y: 0 }]
-  for notch in @notches_in(edge) {
+  for i, notch in notches {
+    invariant if @can_be_cut() {
+      reached = if i == 0 { 0 } else { notches[i - 1].span.to }
+      traces(points, notches, reached) and points[points.size - 1].y == 0
+    }
+
     (from, to) = (notch.span.from, notch.span.to)
     if from == 0 { points.clear() } else { points.push(Point { x: from, y: 0 }) }
     points.extend([Point { x: from, y: notch.depth }, Point { x: to, y: notch.depth }])
