@@ -60,6 +60,16 @@ pub spec fn slots_are_apart(slots: [Slot], room: Int) -> Bool {
   }
 }
 
+// Every slot is wholly in the strip, a bridge from the others, and goes only part of the way
+// through.
+pub spec fn can_be_slotted(part: Part, height: Int) -> Bool {
+  part.strip.area.has_area() and slots_are_apart(part.slots, bridge) and every slot in part.slots {
+    slot.span.from < slot.span.to
+      and part.strip.span().contains(slot.span)
+      and 0 < slot.depth < height
+  }
+}
+
 // `strips` are in the order of assembly.
 pub fn slotted(strips: [Strip], height: Size) -> List<Part> {
   claim result.size == strips.size and every i, part in result { part.strip == strips[i] }

@@ -5,7 +5,9 @@ import ./ends {
   are_ends_accounted_for, ends_at_wall, ends_in_slot, has_to_be_glued, is_end, slots_take_ends,
 }
 import ./geometry { Extent, Rect, Side, Span }
-import ./joints { Part, has_one_slot_per_joint, slots_are_apart, slots_match, slotted }
+import ./joints {
+  Part, can_be_slotted, has_one_slot_per_joint, slots_are_apart, slots_match, slotted,
+}
 import ./partition { Compartment, floor_needed, need }
 import ./strips { Strip }
 import ./thing { Thing }
@@ -111,6 +113,7 @@ pub fn plan_for(design: Design) -> Plan {
   }
 
   claim every part in result.parts { slots_are_apart(part.slots, 5 * mm) }
+  claim every part in result.parts { can_be_slotted(part, result.strip_height) }
 
   // Every end of a strip is at the drawer's wall or in a slot, unless the strip is to be glued.
   // That's only so where there's a face to glue it to, and no room for a slot.

@@ -1,7 +1,8 @@
 // The shape to cut for each strip, as seen from its side. x runs from the strip's left or back end,
 // and y runs down from its top.
+import ./alignment { bridge }
 import ./geometry { Axis, Point, Span }
-import ./joints { Edge, Part, Slot }
+import ./joints { Edge, Part, Slot, can_be_slotted }
 import ./plan { Plan, letter }
 import ./polygons {
   closed, is_inside, has_square_edges, is_underside, levels, levels_of_joined, levels_of_underside,
@@ -18,24 +19,66 @@ pub fn templates_for(plan: Plan, play: Size) -> List<Template> {
   claim result.size == (if plan.fits() { plan.parts.size } else { 0 })
   claim every i, template in result {
     part = plan.parts[i]
-    template.length == part.strip.length()
+    template.runs == part.strip.runs
+      and template.length == part.strip.length()
       and template.height == plan.strip_height
       and is_permutation(template.notches, part.slots.map(slot => notch_for(part, slot, play)))
   }
 
-  if not plan.fits() { return [] }
-  List.filled_by(plan.parts.size, i => {
-    part = plan.parts[i]
-    Template {
-      letter: letter(i),
-      runs: part.strip.runs,
-      length: part.strip.length(),
-      height: plan.strip_height,
-      notches: part.slots
-        .map(slot => notch_for(part, slot, play))
-        .sorted_by(notch => notch.span.from),
+  claim every i, template in result {
+    is_template_of(template, plan.parts[i], plan.strip_height, play)
+  }
+
+  claim every i, template in result {
+    if can_be_slotted(plan.parts[i], plan.strip_height)
+        and 2 * play < bridge
+        and plan.strip_height > 0 {
+      template.can_be_cut()
     }
+  }
+
+  if not plan.fits() { return [] }
+  List.filled_by(plan.parts.size, i => Template {
+    letter: letter(i),
+    runs: plan.parts[i].strip.runs,
+    length: plan.parts[i].strip.length(),
+    height: plan.strip_height,
+    notches: notches_for(plan.parts[i], play),
   })
+}
+
+pub spec fn is_template_of(template: Template, part: Part, height: Int, play: Int) -> Bool {
+  template.length == part.strip.span().to - part.strip.span().from
+    and template.height == height
+    and are_notches_of(template.notches, part, play)
+}
+
+spec fn are_notches_of(notches: [Notch], part: Part, play: Int) -> Bool {
+  (every notch in notches {
+    any slot in part.slots { is_notch_of(notch, slot, part, play) }
+  })
+    and (every slot in part.slots {
+      any notch in notches { is_notch_of(notch, slot, part, play) }
+    })
+}
+
+spec fn is_notch_of(notch: Notch, slot: Slot, part: Part, play: Int) -> Bool {
+  whole = part.strip.span()
+  (notch.partner, notch.opens, notch.depth) == (slot.partner, slot.opens, slot.depth)
+    and whole.from + notch.span.from == max(slot.span.from - play, whole.from)
+    and whole.from + notch.span.to == min(slot.span.to + play, whole.to)
+}
+
+fn notches_for(part: Part, play: Size) -> List<Notch> {
+  claim is_permutation(result, part.slots.map(slot => notch_for(part, slot, play)))
+  claim are_notches_of(result, part, play)
+  claim every height: Int {
+    if can_be_slotted(part, height) and 2 * play < bridge {
+      are_in_order(result, part.strip.span().to - part.strip.span().from)
+    }
+  }
+
+  part.slots.map(slot => notch_for(part, slot, play)).sorted_by(notch => notch.span.from)
 }
 
 fn notch_for(part: Part, slot: Slot, play: Size) -> Notch {

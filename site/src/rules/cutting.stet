@@ -1,0 +1,110 @@
+// What she cuts along is the outline, so these proofs carry the plan's promises all the way to it.
+import ./design { Design }
+import ./geometry { Point }
+import ./joints { Part, has_one_slot_per_joint, nothing_is_in_the_way, slots_match }
+import ./plan { plan_for }
+import ./polygons { closed, has_square_edges, is_inside }
+import ./templates { templates_for }
+
+// Whether the plan keeps wood this far along a strip from its start, and this far down from its
+// top. A slot takes `play` more on each side.
+spec fn keeps_wood(part: Part, height: Int, play: Int, along: Int, down: Int) -> Bool {
+  at = part.strip.span().from + along
+  along >= 0 and at < part.strip.span().to and 0 <= down < height and every slot in part.slots {
+    is_that_deep = if slot.opens == :top { down < slot.depth } else { down >= height - slot.depth }
+    not (is_that_deep and slot.span.from - play <= at < slot.span.to + play)
+  }
+}
+
+// Each strip's outline goes round the wood that the plan keeps, and nothing else.
+pub proof fn outlines_follow_the_plan(design: Design, index: Size, along: Int, down: Int) {
+  spec play = design.board.fit.play
+  claim if plan_for(design) returns plan
+      and templates_for(plan, play) returns templates
+      and index < templates.size
+      and templates[index].outline() returns outline {
+    has_square_edges(closed(outline))
+      and is_inside(outline, along, down)
+        == keeps_wood(plan.parts[index], plan.strip_height, play, along, down)
+  }
+}
+
+// How far along a strip a point of the floor is.
+spec fn distance_along(part: Part, point: Point) -> Int {
+  (if part.strip.runs == :x { point.x } else { point.y }) - part.strip.span().from
+}
+
+// The harm would be two strips that are cut as drawn, and won't go together. Above any point of the
+// floor, all of a later strip's wood is higher than all of an earlier one's. So nothing is in its
+// way, either in place or as it's lowered. `low` and `high` are measured down from the top.
+pub proof fn cut_strips_go_together(
+  design: Design,
+  earlier: Size,
+  later: Size,
+  point: Point,
+  low: Int,
+  high: Int,
+) {
+  spec play = design.board.fit.play
+  claim if plan_for(design) returns plan
+      and templates_for(plan, play) returns templates
+      and earlier < later < templates.size
+      and templates[earlier].outline() returns under
+      and templates[later].outline() returns over {
+    (first, second) = (plan.parts[earlier], plan.parts[later])
+    if first.strip.area.has_point(point.x, point.y)
+        and second.strip.area.has_point(point.x, point.y)
+        and is_inside(under, distance_along(first, point), low)
+        and is_inside(over, distance_along(second, point), high) {
+      high < low
+    }
+  }
+
+  if plan_for(design) returns plan and earlier < later < plan.parts.size {
+    (first, second) = (plan.parts[earlier], plan.parts[later])
+    if first.strip.area.has_point(point.x, point.y)
+        and second.strip.area.has_point(point.x, point.y) {
+      outlines_follow_the_plan(design, earlier, distance_along(first, point), low)
+      outlines_follow_the_plan(design, later, distance_along(second, point), high)
+      kept_wood_goes_together(plan.parts, plan.strip_height, play, earlier, later, point, low, high)
+    }
+  }
+}
+
+proof fn kept_wood_goes_together(
+  parts: [Part],
+  height: Int,
+  play: Size,
+  earlier: Size,
+  later: Size,
+  point: Point,
+  low: Int,
+  high: Int,
+) {
+  require has_one_slot_per_joint(parts)
+    and slots_match(parts, height)
+    and earlier < later < parts.size
+
+  spec first = parts[earlier]
+  spec second = parts[later]
+
+  require first.strip.runs != second.strip.runs
+  require first.strip.area.has_point(point.x, point.y)
+    and second.strip.area.has_point(point.x, point.y)
+
+  claim if keeps_wood(first, height, play, distance_along(first, point), low)
+      and keeps_wood(second, height, play, distance_along(second, point), high) {
+    high < low
+  }
+
+  nothing_is_in_the_way(
+    parts,
+    height,
+    earlier,
+    later,
+    point.x,
+    point.y,
+    height - 1 - low,
+    height - 1 - high,
+  )
+}
