@@ -1,0 +1,115 @@
+// Why the pieces stay on the paper and apart, as `sheets_for` adds them one at a time.
+part of sheets
+
+// Rows are numbered on from one sheet to the next.
+spec fn is_in_row(tile: Tile, sheet: Int, row: Int, rows_per_sheet: Int, height: Int) -> Bool {
+  rows_per_sheet > 0
+    and sheet == row / rows_per_sheet
+    and tile.y == heading_height + row % rows_per_sheet * (height + caption_height) + caption_height
+}
+
+// The sheets are legible so far, and each row is empty beyond where it's said to end.
+spec fn are_in_rows(
+  sheets: [List<Tile>],
+  row_ends: [Int],
+  rows_per_sheet: Int,
+  height: Int,
+) -> Bool {
+  (every end in row_ends { end >= 0 }) and every number, sheet in sheets {
+    is_legible(sheet, height) and every tile in sheet {
+      any row, end in row_ends {
+        is_in_row(tile, number, row, rows_per_sheet, height)
+          and tile.x + tile.shown.to - tile.shown.from < end
+      }
+    }
+  }
+}
+
+// `after` is `before` with the tile added to one sheet, which may be a new one.
+spec fn is_added(tile: Tile, to: Int, before: [List<Tile>], after: [List<Tile>]) -> Bool {
+  0 <= to <= before.size
+    and after.size == max(before.size, to + 1)
+    and every number, sheet in after {
+      if number != to {
+        sheet == before[number]
+      } else if to < before.size {
+        sheet == before[to] + [tile]
+      } else {
+        sheet == [tile]
+      }
+    }
+}
+
+proof fn adding_loses_nothing(tile: Tile, to: Int, before: [List<Tile>], after: [List<Tile>]) {
+  require is_added(tile, to, before, after)
+  claim every index: Int {
+    every x: Int {
+      if is_printed(before, index, x) or tile.shows(index, x) { is_printed(after, index, x) }
+    }
+  }
+
+  prove after[to][after[to].size - 1] == tile
+  prove every number, sheet in before {
+    every i, other in sheet { after[number][i] == other }
+  }
+}
+
+proof fn adding_keeps_rows(
+  tile: Tile,
+  row: Size,
+  before: [List<Tile>],
+  after: [List<Tile>],
+  ends_before: [Int],
+  ends_after: [Int],
+  rows_per_sheet: Int,
+  height: Int,
+) {
+  require 0 <= height
+    and rows_per_sheet > 0
+    and rows_per_sheet * (height + caption_height) <= paper.depth - heading_height
+  require are_in_rows(before, ends_before, rows_per_sheet, height)
+  require is_added(tile, row / rows_per_sheet, before, after)
+    and is_in_row(tile, row / rows_per_sheet, row, rows_per_sheet, height)
+  require 0 <= tile.x and tile.x + tile.shown.to - tile.shown.from <= paper.width
+  require row < ends_after.size
+    and ends_before.size <= ends_after.size
+    and every end in ends_after { end >= 0 }
+  require every i, end in ends_before { end <= ends_after[i] and (i != row or end <= tile.x) }
+  require tile.x + tile.shown.to - tile.shown.from < ends_after[row]
+  claim are_in_rows(after, ends_after, rows_per_sheet, height)
+
+  spec to = row / rows_per_sheet
+  prove (row % rows_per_sheet + 1) * (height + caption_height)
+    <= rows_per_sheet * (height + caption_height)
+  prove tile.is_on_paper(height)
+  if to < before.size {
+    prove every other in before[to] {
+      every other_row in 0..ends_before.size {
+        if other_row != row and is_in_row(other, to, other_row, rows_per_sheet, height) {
+          tile.is_clear_of(other, height)
+        }
+      }
+    } by {
+      rows_are_apart(tile, other, to, row, other_row, rows_per_sheet, height)
+    }
+
+    prove every other in before[to] { tile.is_clear_of(other, height) }
+  }
+
+  prove is_legible(after[to], height)
+}
+
+proof fn rows_are_apart(
+  a: Tile,
+  b: Tile,
+  sheet: Int,
+  a_row: Size,
+  b_row: Size,
+  rows_per_sheet: Int,
+  height: Int,
+) {
+  require height >= 0 and a_row != b_row
+  require is_in_row(a, sheet, a_row, rows_per_sheet, height)
+    and is_in_row(b, sheet, b_row, rows_per_sheet, height)
+  claim a.is_clear_of(b, height)
+}
