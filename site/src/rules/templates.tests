@@ -1,6 +1,8 @@
 import ./design { Board, Design, Drawer }
+import ./geometry { Extent, Rect }
 import ./plan { plan_for }
-import ./samples { Addition, behind, beside, box, built_from }
+import ./reading { corners, encloses, expect_outline, numbers, tenths }
+import ./samples { Addition, behind, beside, box, built_from, random_design }
 
 // A is 203 mm long, from back to front. B comes from the left wall, and ends in the middle of it.
 const tee = Design {
@@ -25,18 +27,6 @@ test "the file for a laser cutter is measured in millimeters" {
   expect svg.contains(`translate(4 58)`) and svg.contains(`"0,0 103,0 103,25 100,25 100,50 0,50"`)
 }
 
-// Whether a point is inside a polygon, by counting the edges to its left. Points are doubled, so
-// that an odd one is never on an edge.
-fn encloses(outline: [Point], x: Int, y: Int) -> Bool {
-  var crossings = 0
-  for i, a in outline {
-    b = outline[(i + 1) % outline.size]
-    if 2 * a.x < x and 2 * min(a.y, b.y) < y < 2 * max(a.y, b.y) { crossings += 1 }
-  }
-
-  crossings % 2 == 1
-}
-
 test "at each joint, the outlines leave wood below in the earlier strip and above in the later" (
   additions: [Addition],
   has_frame: Bool,
@@ -55,5 +45,52 @@ test "at each joint, the outlines leave wood below in the earlier strip and abov
           == [i > j, i > j, i < j, i < j]
       }
     }
+  }
+}
+
+// The longest file has 43 strips of 150 mm, and its margins.
+test "every length that a drawing can have is written exactly" {
+  for length in 0..=70_000 {
+    expect in_mm(length)
+      == if length % 10 == 0 { "{length / 10}" } else { "{length / 10}.{length % 10}" }
+  }
+}
+
+// What follows the first `before` in some text, up to `after`.
+fn between(text: Str, before: Str, after: Str) -> Text {
+  (text.cut_text(before).1 else panic("there's no {before}")).cut_text(after).0
+}
+
+test "the file has each strip's line to cut, at full size and clear of the others" (seed: u32) {
+  design = random_design(seed)
+  plan = plan_for(design)
+  if not plan.fits() { return }
+  svg = as_svg(templates_for(plan, design.board.fit.play))
+  page = Extent {
+    width: tenths(between(svg, ` width="`, `mm"`)),
+    depth: tenths(between(svg, ` height="`, `mm"`)),
+  }
+
+  expect numbers(between(svg, `viewBox="`, `"`)) == [0, 0, page.width, page.depth]
+
+  groups = svg.split_text("<g ").list()[1..]
+  expect groups.size == plan.parts.size
+  var taken = List<Rect>()
+  for i, group in groups {
+    points = between(group, `points="`, `"`)
+    expect_outline(points, i, plan, design)
+
+    [left, top] =
+      numbers(between(group, `transform="`, `"`)) else panic("it's moved by two numbers")
+    area =
+      Rect.at(left, top, Extent { width: plan.parts[i].strip.length(), depth: plan.strip_height })
+    expect Rect.at(0, 0, page).contains(area.grown(mm))
+      and taken.all(it => not it.overlaps(area.grown(mm)))
+    taken.push(area)
+
+    // The letter is engraved on the strip itself.
+    expect between(group, `fill="blue">`, "<") == letter(i)
+    (x, y) = (tenths(between(group, ` x="`, `"`)), tenths(between(group, ` y="`, `"`)))
+    expect [0, y].all(down => encloses(corners(points), 2 * x + 1, 2 * down + 1))
   }
 }
