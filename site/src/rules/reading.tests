@@ -13,7 +13,13 @@ pub fn tenths(text: Str) -> Int {
 
 // The numbers in text such as "0 0 12.5 4" or "translate(4 58)", in tenths.
 pub fn numbers(text: Str) -> List<Int> {
-  text.replace("translate(", "").replace(")", "").replace(",", " ").words().list().map(word => tenths(word))
+  text
+    .replace("translate(", "")
+    .replace(")", "")
+    .replace(",", " ")
+    .words()
+    .list()
+    .map(word => tenths(word))
 }
 
 pub fn corners(points: Str) -> List<Point> {
@@ -39,14 +45,27 @@ pub fn expect_outline(points: Str, index: Int, plan: Plan, design: Design) {
   (outline, strip) = (corners(points), plan.parts[index].strip)
   (start, length) = (strip.span().from, strip.length())
   height = min(design.board.height, design.drawer.height - 30)
-  play = match design.board.fit { :exact => 0; :easy => 1; :loose => 2 }
+  play = match design.board.fit {
+    :exact => 0
+    :easy => 1
+    :loose => 2
+  }
 
   // A later strip comes down into the top half, and an earlier one takes the rest.
   var holes = List<(Span, Span)>()
   for i, other in plan.parts {
     if i == index or not other.strip.area.overlaps(strip.area) { continue }
     along = other.strip.area.span(strip.runs).moved(-start).grown(play)
-    holes.push((along, if i > index { Span { from: 0, to: height / 2 } } else { Span { from: height / 2, to: height } }))
+    holes.push(
+      (
+        along,
+        if i > index {
+          Span { from: 0, to: height / 2 }
+        } else {
+          Span { from: height / 2, to: height }
+        },
+      )
+    )
   }
 
   // The line turns only at these places, so it's enough to look on each side of them.
@@ -59,8 +78,10 @@ pub fn expect_outline(points: Str, index: Int, plan: Plan, design: Design) {
 
   for x in xs.flat_map(it => [it - 1, it]) {
     for y in ys.flat_map(it => [it - 1, it]) {
-      is_hole = holes.any(((along, down)) => along.from <= x < along.to and down.from <= y < down.to)
-      expect encloses(outline, 2 * x + 1, 2 * y + 1) == (0 <= x < length and 0 <= y < height and not is_hole)
+      is_hole =
+        holes.any(((along, down)) => along.from <= x < along.to and down.from <= y < down.to)
+      expect encloses(outline, 2 * x + 1, 2 * y + 1)
+        == (0 <= x < length and 0 <= y < height and not is_hole)
     }
   }
 }

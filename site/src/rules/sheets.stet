@@ -17,6 +17,9 @@ pub const caption_height = 8 * mm
 const overlap = 8 * mm
 const longest_piece = 236 * mm
 
+// A line that lay on the very edge of a sheet would lose half its width.
+const line_room = mm / 2
+
 const gap = 6 * mm
 const least_caption_width = 60 * mm
 
@@ -39,10 +42,10 @@ pub spec fn Tile.shows(self, index: Int, x: Int) -> Bool {
 }
 
 pub spec fn Tile.is_on_paper(self, height: Int) -> Bool {
-  @x >= 0
-    and @x + @shown.to - @shown.from <= paper.width
+  @x >= line_room
+    and @x + @shown.to - @shown.from + line_room <= paper.width
     and @y >= heading_height
-    and @y + height <= paper.depth
+    and @y + height + line_room <= paper.depth
 }
 
 pub spec fn Tile.is_clear_of(self, other: Tile, height: Int) -> Bool {
@@ -111,7 +114,7 @@ pub fn sheets_for(templates: [Template]) -> List<List<Tile>> {
   }
 
   row_height = (templates.first() else return []).height + caption_height
-  rows_per_sheet = (paper.depth - heading_height) / row_height
+  rows_per_sheet = (paper.depth - heading_height - line_room) / row_height
   var sheets = List<List<Tile>>(), row_ends = List<Int>()
   for index, template in templates {
     invariant every done in 0..index {
@@ -141,7 +144,7 @@ pub fn sheets_for(templates: [Template]) -> List<List<Tile>> {
       spec before = sheets
       spec ends_before = row_ends
       width = max(tile.shown.length(), least_caption_width)
-      row = row_ends.find_where(end => end + width < paper.width) else row_ends.size
+      row = row_ends.find_where(end => end + width + line_room <= paper.width) else row_ends.size
       if row == row_ends.size { row_ends.push(mm) }
       if row / rows_per_sheet == sheets.size { sheets.push([]) }
 

@@ -19,6 +19,11 @@ test "short pieces share a row, and the tallest strip has a sheet to itself" {
   expect sheets_for([plain(4000, strip_heights.to)]).size == 2
 }
 
+test "rows that would just fill a sheet leave room for the last one's bottom line" {
+  sheets = sheets_for([plain(11_000, 270)])
+  expect sheets.map(sheet => sheet.map(tile => tile.y + 270)) == [[480, 830, 1180, 1530], [480]]
+}
+
 test "all of every strip is on the paper, and no piece covers another" (
   lengths: [Length],
   height: StripHeight,

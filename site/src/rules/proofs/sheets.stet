@@ -15,7 +15,7 @@ spec fn are_in_rows(
   rows_per_sheet: Int,
   height: Int,
 ) -> Bool {
-  (every end in row_ends { end >= 0 }) and every number, sheet in sheets {
+  (every end in row_ends { end >= line_room }) and every number, sheet in sheets {
     is_legible(sheet, height) and every tile in sheet {
       any row, end in row_ends {
         is_in_row(tile, number, row, rows_per_sheet, height)
@@ -66,14 +66,15 @@ proof fn adding_keeps_rows(
 ) {
   require 0 <= height
     and rows_per_sheet > 0
-    and rows_per_sheet * (height + caption_height) <= paper.depth - heading_height
+    and rows_per_sheet * (height + caption_height) <= paper.depth - heading_height - line_room
   require are_in_rows(before, ends_before, rows_per_sheet, height)
   require is_added(tile, row / rows_per_sheet, before, after)
     and is_in_row(tile, row / rows_per_sheet, row, rows_per_sheet, height)
-  require 0 <= tile.x and tile.x + tile.shown.to - tile.shown.from <= paper.width
+  require line_room <= tile.x
+    and tile.x + tile.shown.to - tile.shown.from + line_room <= paper.width
   require row < ends_after.size
     and ends_before.size <= ends_after.size
-    and every end in ends_after { end >= 0 }
+    and every end in ends_after { end >= line_room }
   require every i, end in ends_before { end <= ends_after[i] and (i != row or end <= tile.x) }
   require tile.x + tile.shown.to - tile.shown.from < ends_after[row]
   claim are_in_rows(after, ends_after, rows_per_sheet, height)

@@ -1,0 +1,117 @@
+import test_tabs { BrowserTab, css, role }
+import ../pages { four_boxes, open_with }
+import ../rules/design { Board, Design, Drawer }
+import ../rules/geometry { Extent, Rect, Span }
+import ../rules/plan { plan_for }
+import ../rules/reading { expect_outline, numbers, tenths }
+import ../rules/samples { random_design }
+
+with test_tabs
+
+// One piece of a template, as the page draws it. `window` and `joins` are measured along the strip.
+data Drawn {
+  letter: Text,
+  caption: Text,
+  points: Text,
+  window: Span,
+  joins: List<Int>,
+  marks: List<Text>,
+}
+
+fn open_sheets(design: Design) -> BrowserTab {
+  tab = open_with(design)
+  tab.click(role(:tab, "Cut"))
+  tab
+}
+
+fn read(tab: BrowserTab, selector: Str, name: Str) -> Text {
+  tab.attribute(css(selector), name) else panic("{selector} has no {name}")
+}
+
+// Also expects each piece to be at full size, on its sheet and clear of the others.
+fn read_sheet(tab: BrowserTab, number: Int, height: Int) -> List<Drawn> {
+  sheet = ".sheet:nth-child({number})"
+  expect ["width", "height", "viewBox"].map(name => read(tab, sheet, name))
+    == ["256mm", "188mm", "0 0 256 188"]
+
+  var drawn = List<Drawn>(), taken = List<Rect>()
+  for i in 0..tab.count(css("{sheet} .tile")) {
+    tile = "{sheet} > g:nth-of-type({i + 3})"  // The first two are the rulers.
+    frame = ["x", "y", "width", "height"].map(name => tenths(read(tab, "{tile} > svg", name)))
+    expect numbers(read(tab, "{tile} > svg", "viewBox")) == [0, 0, frame[2], frame[3]]
+
+    (place, shift) =
+      (numbers(read(tab, tile, "transform")), numbers(read(tab, "{tile} > svg > g", "transform")))
+    expect 0 < shift[1] and shift[1] + height < frame[3]
+    area =
+      Rect.at(place[0] + frame[0], place[1] + frame[1], Extent { width: frame[2], depth: frame[3] })
+    expect Rect.at(0, 0, Extent { width: 2560, depth: 1880 }).contains(area)
+      and taken.all(it => not it.overlaps(area))
+    taken.push(area)
+
+    joins = List.filled_by(tab.count(css("{tile} .join")), nth => {
+      tenths(read(tab, "{tile} path:nth-of-type({nth + 1})", "d")[1..].cut(' ').0)
+    })
+
+    drawn.push(Drawn {
+      letter: tab.texts(css("{tile} .heading"))[0],
+      caption: tab.texts(css("{tile} .caption"))[0],
+      points: read(tab, "{tile} polygon", "points"),
+      window: Span { from: -shift[0], to: frame[2] - shift[0] },
+      joins,
+      marks: tab.texts(css("{tile} .partner")),
+    })
+  }
+
+  drawn
+}
+
+fn expect_sheets(design: Design) {
+  (plan, tab) = (plan_for(design), open_sheets(design))
+  expect plan.fits() and not plan.parts.is_empty()
+  var drawn = List<Drawn>()
+  for number in 1..=tab.count(css(".sheet")) { drawn += read_sheet(tab, number, plan.strip_height) }
+  expect Set.of(drawn.map(it => it.letter)).size == plan.parts.size
+
+  for index, part in plan.parts {
+    pieces = drawn.filter(it => it.letter == letter(index)).sorted_by(it => it.window.from)
+    expect_outline(pieces[0].points, index, plan, design)
+
+    // Taped together at their dashed lines, the pieces show the strip from end to end.
+    expect pieces[0].window.from < 0 and pieces[pieces.size - 1].window.to > part.strip.length()
+    lines = pieces[1..].map(piece => piece.joins[0])
+    for i, piece in pieces {
+      expect piece.points == pieces[0].points
+      expect piece.joins == lines[max(i - 1, 0)..min(i + 1, lines.size)]
+      expect piece.joins.all(line => piece.window.from < line < piece.window.to)
+      expect pieces.size == 1 or piece.caption.ends_with("part {i + 1} of {pieces.size}")
+      expect piece.marks == part.slots.sorted_by(it => it.span.from).map(it => letter(it.partner))
+    }
+  }
+}
+
+test "the sheets show all of every strip's line to cut" {
+  expect_sheets(random_design(each(6, 63, 109, 231)))
+}
+
+test "so they do for the longest strips, however the rows fill a sheet" {
+  height = each(100, 170, 270, 795, 1500)
+  drawer = Drawer { width: 15_000, depth: 2450, height: 2000 }
+  expect_sheets(Design { ..four_boxes, drawer, board: Board { height, has_frame: true } })
+}
+
+test "in print, every outline is as long and as high as its strip" {
+  design = random_design(231)
+  (plan, tab) = (plan_for(design), open_sheets(design))
+  tab.set_printing(true)
+  letters = tab.texts(css(".tile .heading"))
+  boxes = tab.bounding_boxes(css(".sheet polygon"))
+  expect boxes.size == letters.size and boxes.size >= plan.parts.size
+  for i, part in plan.parts {
+    for nth, box in boxes {
+      if letters[nth] != letter(i) { continue }
+      expect [box.width, box.height].map(pixels => (pixels * 254.0 / 96.0).to_fixed(0))
+        == ["{part.strip.length()}", "{plan.strip_height}"]
+    }
+  }
+}
