@@ -1,8 +1,10 @@
 import test_tabs { BrowserTab, css, role }
 import ../pages { enter, four_boxes, open_with, warnings }
 import ../rules/catalog { Example }
-import ../rules/design { Design }
-import ../rules/samples { box }
+import ../rules/design { Board, Design, Drawer }
+import ../rules/plan { letter, plan_for }
+import ../rules/samples { beside, box, random_design }
+import ../rules/units { Unit }
 
 with test_tabs
 
@@ -23,6 +25,40 @@ test "the cut list has one slot from above and one from below for a crossing" {
   expect tab.texts(css(".stats dd")) == ["2", "566 mm", "50 mm", "3.2 mm"]
   expect tab.attribute(css(".letter", text: "A"), "transform") == "translate(2180 1115)"
   expect tab.attribute(css(".letter", text: "B"), "transform") == "translate(1315 1880)"
+}
+
+// A row of 40 compartments in a frame has the most strips that any drawer can.
+fn longest_list() -> Design {
+  var layout = box(0, 5, 5)
+  for id in 1..40 { layout = beside(layout, box(id, 5, 5)) }
+  Design { drawer: Drawer { width: 12_000 }, board: Board { has_frame: true }, layout }
+}
+
+test "the cut list of a full drawer has every strip, with a slot wherever another passes" {
+  design = each(longest_list(), random_design(109))
+  strips = plan_for(design).parts.map(part => part.strip)
+  (unit, play) = (Unit.millimeters, design.board.fit.play)
+  var expected = List<Text>()
+  for i, strip in strips {
+    var above = List<(Int, Text)>(), below = List<(Int, Text)>()
+    for j, other in strips {
+      if j == i or not other.area.overlaps(strip.area) { continue }
+      at = other.area.span(strip.runs).from - strip.span().from
+      (from, to) = (max(at - play, 0), min(at + design.board.thickness + play, strip.length()))
+      edit slots = if j > i { above } else { below }
+      slots.push((at, "{unit.number(from)}–{unit.number(to)} ({letter(j)})"))
+    }
+
+    expected += [letter(i), unit.show(strip.length())]
+    for slots in [above, below] {
+      expected.push(
+        if slots.is_empty() { "none" } else { slots.sorted().map(it => it.1).join(" ") }
+      )
+    }
+  }
+
+  expect strips.size > 25
+  expect cells(open_cut_list(design)).map(text => text.replace("\n", " ")) == expected
 }
 
 test "the templates follow the board's thickness and the fit" {
@@ -102,6 +138,13 @@ test "a thing that's too tall is flagged beside the templates, and on the printo
   tab.set_printing(each(false, true))
   expect warnings(tab)
     == ["Too tall: Box 2, at 70.1 mm. The drawer won't close over more than 70 mm."]
+}
+
+test "the warning about glue is on the printout" {
+  tab = open_cut_list(random_design(63))
+  tab.set_printing(true)
+  expect warnings(tab)
+    .has("There's no room for a slot at one end of strips A and C, so that needs glue.")
 }
 
 // If anything sticks out past the margin, a browser quietly shrinks every page to make it fit.

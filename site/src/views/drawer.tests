@@ -1,5 +1,8 @@
 import test_tabs { BrowserTab, css, open_tab, wait }
 import ../pages { compartments, four_boxes, names, open_with }
+import ../rules/design { Design }
+import ../rules/group { Group }
+import ../rules/thing { Thing }
 
 with test_tabs
 
@@ -38,6 +41,18 @@ test "compartments, things and strips are drawn to scale" {
   expect measured(tab, css(".piece"))
     == ["40 15 50 80", "40 128 50 120", "173 15 90 80", "173 128 90 120"]
   expect measured(tab, css(".strip")) == ["0 110 303 3", "130 0 3 263"]
+}
+
+test "three forks and an eraser are drawn as that, 2 mm apart" {
+  forks = Thing { id: 2, name: "Forks", length: 2010, width: 250, height: 100, count: 3 }
+  eraser = Thing { id: 3, name: "Eraser", length: 600, width: 200, height: 100 }
+  tab = open_with(Design {
+    ..four_boxes,
+    layout: some(:group(Group { id: 1, things: [eraser, forks] })),
+  })
+
+  expect measured(tab, thing("Forks")) == ["101 31 25 201", "128 31 25 201", "155 31 25 201"]
+  expect measured(tab, thing("Eraser")) == ["182 31 20 60"]
 }
 
 test "a stack says how many are in it" {
