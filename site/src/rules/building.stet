@@ -9,9 +9,9 @@ import ./joints { in_assembly_order }
 import ./layout { Layout }
 import ./partition { Compartment, Divider, divides, floor_needed, reaches_something }
 import ./strips { Strip, frame, is_of_board, merged, stands_for, stay_out, uncrowded }
-import ./walls { is_walled_in, lines, walled_in }
+import ./walls { is_walled_in, lines }
 
-pub spec fn has_room_for_frame(bounds: Rect, thickness: Int) -> Bool {
+spec fn has_room_for_frame(bounds: Rect, thickness: Int) -> Bool {
   min(bounds.x.to - bounds.x.from, bounds.y.to - bounds.y.from) >= 2 * thickness + bridge
 }
 
@@ -30,8 +30,9 @@ pub fn built(design: Design, layout: Layout, bounds: Rect) -> (List<Compartment>
 
   partition = divide_neatly(layout, bounds.grown(-design.frame_thickness()), design.spacing())
   pieces = pieces_of(partition.dividers, bounds, design)
-  prove every compartment in partition.compartments { stay_out(pieces, compartment.area) }
   strips = strips_from(pieces, bounds, proof_only(design.board))
+
+  // Every wall survives merging and butting, whether it's a divider or a side of the frame.
   prove every divider in partition.dividers {
     any strip in strips {
       stands_for(strip, divider.piece().within(bounds), bounds, thickness)
@@ -46,10 +47,6 @@ pub fn built(design: Design, layout: Layout, bounds: Rect) -> (List<Compartment>
 
   prove every compartment in partition.compartments {
     is_walled_in(compartment.area, strips, bounds, design.board.has_frame)
-  } by {
-    walled_in(
-      compartment.area, partition.dividers, strips, bounds, thickness, design.board.has_frame,
-    )
   }
 
   (partition.compartments, strips)

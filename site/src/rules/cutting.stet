@@ -1,7 +1,7 @@
 // What she cuts along is the outline, so these proofs carry the plan's promises all the way to it.
 import ./design { Design }
 import ./geometry { Point }
-import ./joints { Part, has_one_slot_per_joint, nothing_is_in_the_way, slots_match }
+import ./joints { Part, has_one_slot_per_joint, slots_match }
 import ./plan { plan_for }
 import ./polygons { closed, has_square_edges, is_inside }
 import ./templates { templates_for }
@@ -96,15 +96,4 @@ proof fn kept_wood_goes_together(
       and keeps_wood(second, height, play, distance_along(second, point), high) {
     high < low
   }
-
-  nothing_is_in_the_way(
-    parts,
-    height,
-    earlier,
-    later,
-    point.x,
-    point.y,
-    height - 1 - low,
-    height - 1 - high,
-  )
 }

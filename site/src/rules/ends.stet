@@ -61,7 +61,7 @@ pub spec fn has_to_be_glued(strip: Strip, end: Side, strips: [Strip]) -> Bool {
     and (any rival in strips { crowds(rival, strip, strip.span().from) })
 }
 
-// And this is how they are afterward.
+// This is how the ends are once crowded strips have been butted.
 pub spec fn all_ends_are_held(strips: [Strip], bounds: Rect, has_frame: Bool) -> Bool {
   every strip in strips {
     every end: Side {
@@ -72,6 +72,7 @@ pub spec fn all_ends_are_held(strips: [Strip], bounds: Rect, has_frame: Bool) ->
   }
 }
 
+// A butted strip is left against the board that it began in, and no other end loses its hold.
 pub proof fn butting_holds_ends(
   whole: [Strip],
   trimmed: [Strip],
@@ -87,42 +88,11 @@ pub proof fn butting_holds_ends(
   require trimmed.size == whole.size
   require every i, strip in trimmed { is_trimmed(strip, whole[i], whole, thickness) }
   claim all_ends_are_held(trimmed, bounds, has_frame)
-
-  prove every i, strip in whole {
-    if strip.span().from == bounds.span(strip.runs).from {
-      trimmed[i].span().from == strip.span().from
-    }
-  }
-
-  prove every i, strip in trimmed {
-    every end: Side {
-      if is_end(end, strip) and not ends_at_wall(strip, end, bounds, has_frame) {
-        (any host in trimmed { lies_in(strip, end, host) }) or has_to_be_glued(strip, end, trimmed)
-      }
-    }
-  } by {
-    prove not ends_at_wall(whole[i], end, bounds, has_frame)
-    prove every j, host in whole {
-      if lies_well_in(whole[i], end, host, bounds, thickness) {
-        if end.is_first and strip.span().from != whole[i].span().from {
-          borders(trimmed[j], strip.area, end)
-        } else {
-          lies_in(strip, end, trimmed[j])
-        }
-      }
-    }
-
-    prove every j, rival in whole {
-      if crowds(rival, whole[i], strip.span().from) { crowds(trimmed[j], strip, strip.span().from) }
-    }
-  }
 }
 
 pub proof fn order_holds_ends(strips: [Strip], ordered: [Strip], bounds: Rect, has_frame: Bool) {
   require is_permutation(ordered, strips) and all_ends_are_held(strips, bounds, has_frame)
   claim all_ends_are_held(ordered, bounds, has_frame)
-
-  permutation_has_same_items(ordered, strips)
 }
 
 // Each end is at the drawer's wall or in a slot, or else it has to be glued and isn't at the wall.
@@ -152,10 +122,4 @@ pub proof fn slots_take_ends(part: Part, strips: [Strip], bounds: Rect, has_fram
   }
 
   claim are_ends_accounted_for(part, strips, bounds, has_frame)
-
-  prove every end: Side {
-    every host in strips {
-      if is_end(end, part.strip) and lies_in(part.strip, end, host) { part.strip.joins(host) }
-    }
-  }
 }

@@ -116,7 +116,7 @@ pub fn plan_for(design: Design) -> Plan {
   claim every part in result.parts { can_be_slotted(part, result.strip_height) }
 
   // Every end of a strip is at the drawer's wall or in a slot, unless the strip is to be glued.
-  // That's only so where there's a face to glue it to, and no room for a slot.
+  // That's only so where there's a face to glue it to, and another slot in the way of its own.
   claim every part in result.parts {
     every end: Side {
       if is_end(end, part.strip) {

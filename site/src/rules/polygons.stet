@@ -31,8 +31,6 @@ pub proof fn levels_of_joined(first: [Point], second: [Point], x: Int) {
   claim levels(first + second, x)
     == levels(first, x) + level(first[first.size - 1], second[0], x) + levels(second, x)
 
-  prove (first + second)[..first.size + second.size - 1] == first + second[..second.size - 1]
-
   if second.size > 1 { levels_of_joined(first, second[..second.size - 1], x) }
 }
 
@@ -51,7 +49,5 @@ pub proof fn levels_of_underside(image: [Point], path: [Point], height: Int, x: 
   if path.size >= 2 {
     levels_of_underside(image[1..], path[..path.size - 1], height, x)
     levels_of_joined(image[..1], image[1..], x)
-    prove image[..1] + image[1..] == image
-    prove is_square(path[path.size - 2], path[path.size - 1])
   }
 }

@@ -117,14 +117,6 @@ pub fn sheets_for(templates: [Template]) -> List<List<Tile>> {
   rows_per_sheet = (paper.depth - heading_height - line_room) / row_height
   var sheets = List<List<Tile>>(), row_ends = List<Int>()
   for index, template in templates {
-    invariant every done in 0..index {
-      every x in 0..templates[done].length { is_printed(sheets, done, x) }
-    }
-
-    invariant if 0 <= height <= strip_heights.to {
-      are_in_rows(sheets, row_ends, rows_per_sheet, height)
-    }
-
     tiles = tiles_of(index, template.length)
     for at, tile in tiles {
       invariant every done in 0..index {
@@ -135,10 +127,6 @@ pub fn sheets_for(templates: [Template]) -> List<List<Tile>> {
         every x: Int {
           if done.shows(index, x) { is_printed(sheets, index, x) }
         }
-      }
-
-      invariant if 0 <= height <= strip_heights.to {
-        are_in_rows(sheets, row_ends, rows_per_sheet, height)
       }
 
       spec before = sheets
@@ -152,8 +140,6 @@ pub fn sheets_for(templates: [Template]) -> List<List<Tile>> {
       placed = Tile { ..tile, x: row_ends[row], y }
       sheets[row / rows_per_sheet].push(placed)
       row_ends[row] += width + gap
-      prove is_added(placed, row / rows_per_sheet, before, sheets)
-      proof adding_loses_nothing(placed, row / rows_per_sheet, before, sheets)
       prove if 0 <= height <= strip_heights.to {
         are_in_rows(sheets, row_ends, rows_per_sheet, height)
       } by {

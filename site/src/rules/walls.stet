@@ -1,7 +1,6 @@
 // What it means for a strip to wall something in. Only claims use this file.
 import ./geometry { Rect, Side }
-import ./partition { Divider }
-import ./strips { Strip, stands_for }
+import ./strips { Strip }
 
 // Where one side of a rectangle is, along that side's axis.
 pub spec fn side_of(area: Rect, side: Side) -> Int {
@@ -36,39 +35,4 @@ pub spec fn lines(strip: Strip, bounds: Rect, side: Side, thickness: Int) -> Boo
     and back == side_of(bounds, side)
     and strip.edge().to - strip.edge().from == thickness
     and strip.span().contains(bounds.span(strip.runs))
-}
-
-// Where one side of the floor is, once any frame has taken its share.
-pub spec fn side_of_floor(bounds: Rect, side: Side, thickness: Int, has_frame: Bool) -> Int {
-  side_of(bounds, side)
-    + if not has_frame { 0 } else if side.is_first { thickness } else { -thickness }
-}
-
-pub proof fn walled_in(
-  area: Rect,
-  dividers: [Divider],
-  strips: [Strip],
-  bounds: Rect,
-  thickness: Int,
-  has_frame: Bool,
-) {
-  require bounds.contains(area) and area.has_area() and thickness > 0
-  require every side: Side {
-    side_of(area, side) == side_of_floor(bounds, side, thickness, has_frame)
-      or any divider in dividers { borders_amply(divider.piece(), area, side, thickness) }
-  }
-
-  require every divider in dividers {
-    any strip in strips {
-      stands_for(strip, divider.piece().within(bounds), bounds, thickness)
-    }
-  }
-
-  require if has_frame {
-    every side: Side {
-      any strip in strips { lines(strip, bounds, side, thickness) }
-    }
-  }
-
-  claim is_walled_in(area, strips, bounds, has_frame)
 }

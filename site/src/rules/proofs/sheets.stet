@@ -40,20 +40,6 @@ spec fn is_added(tile: Tile, to: Int, before: [List<Tile>], after: [List<Tile>])
     }
 }
 
-proof fn adding_loses_nothing(tile: Tile, to: Int, before: [List<Tile>], after: [List<Tile>]) {
-  require is_added(tile, to, before, after)
-  claim every index: Int {
-    every x: Int {
-      if is_printed(before, index, x) or tile.shows(index, x) { is_printed(after, index, x) }
-    }
-  }
-
-  prove after[to][after[to].size - 1] == tile
-  prove every number, sheet in before {
-    every i, other in sheet { after[number][i] == other }
-  }
-}
-
 proof fn adding_keeps_rows(
   tile: Tile,
   row: Size,
@@ -78,39 +64,4 @@ proof fn adding_keeps_rows(
   require every i, end in ends_before { end <= ends_after[i] and (i != row or end <= tile.x) }
   require tile.x + tile.shown.to - tile.shown.from < ends_after[row]
   claim are_in_rows(after, ends_after, rows_per_sheet, height)
-
-  spec to = row / rows_per_sheet
-  prove (row % rows_per_sheet + 1) * (height + caption_height)
-    <= rows_per_sheet * (height + caption_height)
-  prove tile.is_on_paper(height)
-  if to < before.size {
-    prove every other in before[to] {
-      every other_row in 0..ends_before.size {
-        if other_row != row and is_in_row(other, to, other_row, rows_per_sheet, height) {
-          tile.is_clear_of(other, height)
-        }
-      }
-    } by {
-      rows_are_apart(tile, other, to, row, other_row, rows_per_sheet, height)
-    }
-
-    prove every other in before[to] { tile.is_clear_of(other, height) }
-  }
-
-  prove is_legible(after[to], height)
-}
-
-proof fn rows_are_apart(
-  a: Tile,
-  b: Tile,
-  sheet: Int,
-  a_row: Size,
-  b_row: Size,
-  rows_per_sheet: Int,
-  height: Int,
-) {
-  require height >= 0 and a_row != b_row
-  require is_in_row(a, sheet, a_row, rows_per_sheet, height)
-    and is_in_row(b, sheet, b_row, rows_per_sheet, height)
-  claim a.is_clear_of(b, height)
 }
