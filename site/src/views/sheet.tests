@@ -1,12 +1,15 @@
 import test_tabs { BrowserTab, css, role }
 import ../pages { four_boxes, open_with }
-import ../rules/design { Board, Design, Drawer }
+import ../rules/design { Board, Design, Drawer, Fit }
 import ../rules/geometry { Extent, Rect, Span }
 import ../rules/plan { plan_for }
 import ../rules/reading { expect_outline, numbers, tenths }
 import ../rules/samples { random_design }
 
 with test_tabs
+
+// The letter that says which strip goes in a slot.
+data Mark { letter: Text, x: Int, y: Int }
 
 // One piece of a template, as the page draws it. `window` and `joins` are measured along the strip.
 data Drawn {
@@ -15,7 +18,7 @@ data Drawn {
   points: Text,
   window: Span,
   joins: List<Int>,
-  marks: List<Text>,
+  marks: List<Mark>,
 }
 
 fn open_sheets(design: Design) -> BrowserTab {
@@ -53,13 +56,23 @@ fn read_sheet(tab: BrowserTab, number: Int, height: Int) -> List<Drawn> {
       tenths(read(tab, "{tile} path:nth-of-type({nth + 1})", "d")[1..].cut(' ').0)
     })
 
+    letters = tab.texts(css("{tile} .partner"))
+    marks = List.filled_by(letters.size, nth => {
+      mark = "{tile} .partner:nth-of-type({nth + 1})"
+      Mark {
+        letter: letters[nth],
+        x: tenths(read(tab, mark, "x")),
+        y: tenths(read(tab, mark, "y")),
+      }
+    })
+
     drawn.push(Drawn {
       letter: tab.texts(css("{tile} .heading"))[0],
       caption: tab.texts(css("{tile} .caption"))[0],
       points: read(tab, "{tile} polygon", "points"),
       window: Span { from: -shift[0], to: frame[2] - shift[0] },
       joins,
-      marks: tab.texts(css("{tile} .partner")),
+      marks,
     })
   }
 
@@ -77,24 +90,47 @@ fn expect_sheets(design: Design) {
     pieces = drawn.filter(it => it.letter == letter(index)).sorted_by(it => it.window.from)
     expect_outline(pieces[0].points, index, plan, design)
 
-    // Taped together at their dashed lines, the pieces show the strip from end to end.
+    // Taped together at their dashed lines, the pieces show the strip from end to end. Each
+    // goes on for 8 mm past its lines.
     expect pieces[0].window.from < 0 and pieces[pieces.size - 1].window.to > part.strip.length()
     lines = pieces[1..].map(piece => piece.joins[0])
     for i, piece in pieces {
       expect piece.points == pieces[0].points
       expect piece.joins == lines[max(i - 1, 0)..min(i + 1, lines.size)]
-      expect piece.joins.all(line => piece.window.from < line < piece.window.to)
+      expect piece.joins.all(line => piece.window.from + 80 < line < piece.window.to - 80)
       expect pieces.size == 1 or piece.caption.ends_with("part {i + 1} of {pieces.size}")
-      expect piece.marks == part.slots.sorted_by(it => it.span.from).map(it => letter(it.partner))
+      expect piece.marks == pieces[0].marks
+    }
+
+    // Each slot's letter is within 3 mm of its middle, on the half of the strip that it leaves.
+    slots = part.slots.sorted_by(it => it.span.from)
+    expect pieces[0].marks.map(it => it.letter) == slots.map(it => letter(it.partner))
+    for i, mark in pieces[0].marks {
+      expect (part.strip.span().from + mark.x - slots[i].span.middle()).abs() <= 30
+      expect 0 < mark.y < plan.strip_height
+        and (2 * mark.y > plan.strip_height) == (slots[i].opens == :top)
     }
   }
 }
 
 test "the sheets show all of every strip's line to cut" {
+  set_time_limit(120s)
   expect_sheets(random_design(each(6, 63, 109, 231)))
 }
 
-test "so they do for the longest strips, however the rows fill a sheet" {
+test "each fit gives its own slots, on the sheets and in the file" {
+  design = Design { ..four_boxes, board: Board { fit: each(Fit.exact, Fit.easy, Fit.loose) } }
+  expect_sheets(design)
+
+  tab = open_sheets(design)
+  tab.click("SVG for a laser cutter")
+  polygons =
+    tab.downloads()[0].text().split_text(`points="`).list()[1..].map(it => Text(it.cut('"').0))
+  expect polygons.size == 2
+  for i, points in polygons { expect_outline(points, i, plan_for(design), design) }
+}
+
+test "the sheets show all of the longest strips too, however the rows fill a sheet" {
   height = each(100, 170, 270, 795, 1500)
   drawer = Drawer { width: 15_000, depth: 2450, height: 2000 }
   expect_sheets(Design { ..four_boxes, drawer, board: Board { height, has_frame: true } })
