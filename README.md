@@ -19,30 +19,51 @@ has yet cut a set from its templates.
 
 ## The rules that it keeps
 
-These are proved for every design. Most are claims on `plan_for`, in site/src/rules/plan.stet.
+These are proved for every design, however many compartments it has. Most are claims on `plan_for`,
+in site/src/rules/plan.stet.
 
 - **Every crossing has exactly one upper slot and one lower slot, in matching positions.** So does
   every place where one strip ends in another, and there are no other slots. The earlier strip has
-  the upper slot, so at a joint there's no wood in the way, in place or as a strip is lowered.
+  the upper slot.
 - **Each compartment holds its things, after the dividers' thickness is subtracted.** Every group
-  has a compartment, where its things lie without overlapping and with finger room to the walls. No
-  strip stands on any of that floor.
+  has a compartment, and no strip stands on any of its floor. Each thing gets floor there as often as
+  its count, or once if it's stacked. They lie at least 2 mm apart, with finger room to the walls
+  (group.stet).
 - **A thing or a stack that's taller than the drawer is always flagged,** and nothing else is flagged
   as too tall.
-- A plan that's said to fit is inside the drawer, and its strips are lower than the drawer. There's a
-  template for each strip of such a plan, with its slots where the plan has them, and there are none
-  for a plan that doesn't fit.
+- **Every compartment is walled in,** on all four sides, by strips or by the drawer itself if there's
+  no frame. Every strip is as thick as the board, and parallel ones never collide. A strip's slots
+  are wholly within it, and at least 5 mm apart before the fit widens each by up to 0.4 mm.
+- **Every end of a strip is at the drawer's wall or in a slot, or the strip is listed for glue.**
+  It's listed only if it starts against another's face, where a third strip's slot is in the way.
+- **A set that's said to fit is 1 mm smaller than the drawer each way, and at least 3 mm lower.**
+  There's a template for each of its strips, and there are none for a set that doesn't fit.
+- **Each outline goes round just the wood that the plan keeps,** with every slot widened by the fit.
+  Strips that are cut to those outlines never get in each other's way, in place or as they're
+  lowered in order (cutting.stet).
+- **All of every strip is given a place on the sheets.** Each piece is on the paper and clear of the
+  others (sheets.stet).
 
-The proofs are about the plan's numbers, and assume that the code returns without overflowing. The
-rest is only tested:
+The proofs are about numbers, and assume that the code returns without overflowing. They stop at the
+plan's lists, an outline's corners and a piece's place on its sheet. What turns those into text and
+pictures is only tested:
 
-- On generated layouts: that every compartment is walled in, that parallel strips never collide, that
-  the slots in a strip are well apart, that the outlines have the right notches, that all of every
-  strip is on the paper, and that no series of moves loses a thing.
-- On examples: the sharing of spare space, lining dividers up, the search, units and saving.
-- In the page: the figures, warnings and drawings that it shows, dragging, and the printed scale.
+- The laser cutter's file is read back for generated designs of up to 40 compartments. Each line is
+  compared with a shape that's worked out afresh from where the strips stand.
+- So are the printed sheets, in the page, for a few large designs, the longest strips and each fit.
+  That covers their overlaps, joining lines and slot letters. The printed scale is measured in
+  Chromium's print mode, and no test makes a PDF.
+- The cut list, the warnings, the instructions and the drawings are read back on examples. For the
+  cut list and the warning about glue, those include large designs.
 
-The search is random, and can miss an arrangement that would fit.
+These are only tested as well:
+
+- On generated moves: that no series of them loses a thing.
+- On examples: that a group asks for no more floor than it needs, the sharing of spare space, lining
+  dividers up, which order is chosen for assembly, the search, dragging, units and saving.
+
+The limit of 40 compartments is checked at run time, as one is added and as a drawer is opened. The
+search is random, and can miss an arrangement that would fit.
 
 ## Where the brief was silent
 
@@ -53,8 +74,8 @@ The search is random, and can miss an arrangement that would fit.
 - Spare space is shared by lanes: a snug one takes no share, a fair one takes one and a roomy one
   three. A compartment still grows to match its neighbors, or if all of its row is snug.
 - Facing dividers within 30 mm are brought into line if there's room, and become one crossing strip.
-  If their slots would run together and neither can move, one stops short, and the page says to glue
-  it. It also points out a strip that has no joint, and offers a frame.
+  If their slots would run together and no nudge parts them, one stops short, and the page says to
+  glue it. It also points out a strip that has no joint, and offers a frame.
 - The set is 1 mm smaller than the drawer each way, and at least 3 mm lower.
 - Less than 3 mm over a thing gets a milder warning. A thing that's too tall doesn't hold back the
   templates, since the strips are still right, but its warning is printed with them.
@@ -63,8 +84,10 @@ The search is random, and can miss an arrangement that would fit.
 ## The code
 
 - site/src/rules/ has no vars or views. A `design` has a `layout` of `group`s. `partition` measures
-  it, `alignment` tidies it, `strips` and `joints` make the parts, and `plan` ties those together.
-  `templates`, `sheets` and `scene` are what's drawn from a plan.
+  it, `alignment` tidies it, `building`, `strips` and `joints` make the parts, and `plan` ties those
+  together. `templates`, `sheets` and `scene` are what's drawn from a plan.
+- `walls`, `clearance`, `ends`, `polygons`, `cutting` and rules/proofs/ never run. They define the
+  words that the claims use, and hold the longer proofs.
 - site/src/ has the state, and site/src/views/ has what shows it.
 
 It uses Stet's look, icons, tabs, menus, dialog, toasts, tooltips, shortcuts, file button, undo,

@@ -6,7 +6,7 @@ import ./design { Board, Design }
 import ./ends { all_ends_are_held, all_ends_lie_well, butting_holds_ends, order_holds_ends }
 import ./geometry { Rect, Side }
 import ./joints { in_assembly_order }
-import ./layout { Layout }
+import ./layout { Layout, groups_in }
 import ./partition { Compartment, Divider, divides, floor_needed, reaches_something }
 import ./strips { Strip, frame, is_of_board, merged, stands_for, stay_out, uncrowded }
 import ./walls { is_walled_in, lines }
@@ -20,6 +20,7 @@ pub fn built(design: Design, layout: Layout, bounds: Rect) -> (List<Compartment>
   spec thickness = design.board.thickness
   proved require floor.has_area() and floor.can_hold(floor_needed(layout, design.spacing()))
   proved require has_room_for_frame(bounds, thickness)
+  claim result.0.map(compartment => compartment.group) == groups_in(layout)
   claim every compartment in result.0 { stay_out(result.1, compartment.area) }
   claim all_ends_are_held(result.1, bounds, design.board.has_frame)
   claim all_keep_clear(result.1) and every strip in result.1 { strip.area.has_area() }
