@@ -1,6 +1,7 @@
 import test_tabs { BrowserTab, css, open_tab, role, wait }
 import ../pages { enter, four_boxes, open_with }
-import ../rules/design { Board, Design }
+import ../rules/design { Board, Design, Drawer }
+import ../rules/samples { behind, beside, box }
 
 with test_tabs
 
@@ -21,6 +22,18 @@ test "the instructions name each joint as it's made" {
     "It runs back to front. Lower it so that it makes a corner with A and C.",
     "It runs left to right. Lower it so that it meets B and D.",
     "It runs back to front. Lower it so that it crosses E, and meets A and C.",
+  ]
+}
+
+// A and C come at B from opposite sides, 2 mm out of line, with no room to move.
+test "a strip isn't glued until the one that it's glued to is in" {
+  layout =
+    beside(behind(box(1, 50, 100), box(2, 50, 100)), behind(box(3, 300, 102), box(4, 300, 98)))
+  tab = open_assembly(Design { drawer: Drawer { depth: 2040 }, finger_room: 0, layout })
+  expect tab.texts(css(".instructions li span")) == [
+    "It runs left to right. Stand it in place.",
+    "It runs back to front. Stand it in place, slots up. Glue the left end of A to B.",
+    "It runs left to right. Lower it so that it meets B.",
   ]
 }
 
