@@ -1,7 +1,9 @@
 import test_tabs { BrowserTab, css, open_tab, role, wait }
 import ../pages { enter, four_boxes, open_with }
 import ../rules/design { Board, Design, Drawer }
-import ../rules/samples { behind, beside, box }
+import ../rules/geometry { Span }
+import ../rules/plan { plan_for }
+import ../rules/samples { behind, beside, box, random_design }
 
 with test_tabs
 
@@ -35,6 +37,37 @@ test "a strip isn't glued until the one that it's glued to is in" {
     "It runs back to front. Stand it in place, slots up. Glue the left end of A to B.",
     "It runs left to right. Lower it so that it meets B.",
   ]
+}
+
+// What has to be glued once the first `count` strips are in: each end that touches the face of
+// another of them, and is inside none. This looks only at where the strips stand.
+fn to_glue_among(plan: Plan, count: Int) -> List<Text> {
+  var joints = List<Text>()
+  for i, part in plan.parts[..count] {
+    (strip, span) = (part.strip, part.strip.span())
+    (first, last) = if strip.runs == :x { ("left", "right") } else { ("back", "front") }
+    for (end, at) in [(first, span.from - 1), (last, span.to)] {
+      beyond = strip.area.with_span(strip.runs, Span { from: at, to: at + 1 })
+      for j, other in plan.parts[..count] {
+        if other.strip.runs != strip.runs and other.strip.area.contains(beyond) {
+          joints.push("the {end} end of {letter(i)} to {letter(j)}.")
+        }
+      }
+    }
+  }
+
+  joints
+}
+
+test "after every step, she has been told to glue just the ends that then touch a face" (
+  seed: u32,
+) {
+  plan = plan_for(random_design(seed))
+  var told = List<Text>()
+  for i, part in plan.parts {
+    told += instruction(plan, part).split_text(" Glue ").list()[1..].map(it => Text(it))
+    expect told.sorted() == to_glue_among(plan, i + 1).sorted()
+  }
 }
 
 test "the model follows Next and Back, and ends with the things in place" {
