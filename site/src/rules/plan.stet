@@ -49,6 +49,24 @@ pub fn Plan.to_glue(self) -> List<Int> {
   @places_where(part => @is_butted(part))
 }
 
+// A butted strip, and the one whose face it starts against, by their places in the order.
+pub data GluedJoint { strip: Int, host: Int }
+
+// The joints to glue as this strip goes in. Either strip of a joint may be the later one.
+pub fn Plan.glued_at(self, step: Int) -> List<GluedJoint> {
+  @to_glue()
+    .map(strip => GluedJoint { strip, host: @host_of(@parts[strip].strip) })
+    .filter(joint => max(joint.strip, joint.host) == step)
+}
+
+fn Plan.host_of(self, butted: Strip) -> Int {
+  @parts.find_where(
+    part => part.strip.runs != butted.runs
+      and part.strip.edge().to == butted.span().from
+      and part.strip.span().contains(butted.edge())
+  ) else panic("plan_for claims that a butted strip starts against a face")
+}
+
 // The strips that neither a slot nor glue holds upright.
 pub fn Plan.loose(self) -> List<Int> {
   claim every i, part in @parts {

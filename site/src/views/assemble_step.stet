@@ -1,7 +1,7 @@
 // The last step: putting the strips together, one at a time.
 import icons { Icon }
-import ../rules/joints { JointKind, Part, joint_kind }
-import ../rules/plan { Plan, letter }
+import ../rules/joints { JointKind, joint_kind }
+import ../rules/plan { GluedJoint, Plan, letter }
 import ../state
 import ./key_map { KeyMap }
 import ./model { Model }
@@ -46,7 +46,7 @@ view Assembly() {
       <section class="instructions">
         <h2>"In this order"</h2>
         <ol>
-          for i, part in state.plan.parts key i {
+          for i, _ in state.plan.parts key i {
             <li class.done={i < @placed}>
               <button
                 class="plain"
@@ -54,7 +54,7 @@ view Assembly() {
                 on.click={go_to(i)}
               >
                 <b>{letter(i)}</b>
-                <span>{instruction(state.plan, part)}</span>
+                <span>{instruction(state.plan, i)}</span>
               </button>
             </li>
           }
@@ -70,7 +70,7 @@ view Assembly() {
       <p class="caption screen-only" role="status">
         if state.plan.parts.get(@placed) is some(part) {
           <b>"Strip {letter(@placed)}, {state.unit.show(part.strip.length())}. "</b>
-          {instruction(state.plan, part)}
+          {instruction(state.plan, @placed)}
         } else {
           <b>"That's all of them. "</b>
           "Everything has its place."
@@ -102,7 +102,8 @@ table joint_words(kind: JointKind) -> Str {
 }
 
 // A strip's slots from below are the joints that it makes as it goes in.
-fn instruction(plan: Plan, part: Part) -> Text {
+fn instruction(plan: Plan, step: Int) -> Text {
+  part = plan.parts[step]
   var joins = List<Text>()
   for kind in JointKind.all {
     partners = part.slots
@@ -115,10 +116,15 @@ fn instruction(plan: Plan, part: Part) -> Text {
   }
 
   way = if part.strip.runs == :x { "left to right" } else { "back to front" }
-  glue = if plan.is_butted(part) { " Glue the end that has no slot." } else { "" }
+  glue = plan.glued_at(step).map(joint => " {glue_in_words(plan, joint)}").join("")
   if not joins.is_empty() {
     return "It runs {way}. Lower it so that it {joins.join(", and ")}.{glue}"
   }
 
   "It runs {way}. Stand it in place{if part.slots.is_empty() { "" } else { ", slots up" }}.{glue}"
+}
+
+fn glue_in_words(plan: Plan, joint: GluedJoint) -> Text {
+  end = if plan.parts[joint.strip].strip.runs == :x { "left" } else { "back" }
+  "Glue the {end} end of {letter(joint.strip)} to {letter(joint.host)}."
 }

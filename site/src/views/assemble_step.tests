@@ -64,8 +64,8 @@ test "after every step, she has been told to glue just the ends that then touch 
 ) {
   plan = plan_for(random_design(seed))
   var told = List<Text>()
-  for i, part in plan.parts {
-    told += instruction(plan, part).split_text(" Glue ").list()[1..].map(it => Text(it))
+  for i in 0..plan.parts.size {
+    told += instruction(plan, i).split_text(" Glue ").list()[1..].map(it => Text(it))
     expect told.sorted() == to_glue_among(plan, i + 1).sorted()
   }
 }

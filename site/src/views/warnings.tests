@@ -61,7 +61,7 @@ fn with_a_free_end(plan: Plan, has_frame: Bool) -> List<Text> {
 }
 
 // Each of these designs has from two to four such strips. Two have a frame, and some go on past Z.
-test "every strip with a free end is named for glue, at each step and in its instruction" {
+test "every strip with a free end is named for glue, at each step and in the instructions" {
   design = random_design(each(6, 63, 109, 251))
   free = with_a_free_end(plan_for(design), design.board.has_frame)
   expect free.size >= 2
@@ -74,8 +74,9 @@ test "every strip with a free end is named for glue, at each step and in its ins
 
   (letters, steps) = (tab.texts(css(".instructions li b")), tab.texts(css(".instructions li span")))
   expect letters.size == plan_for(design).parts.size
-  for i, step in steps {
-    expect step.ends_with("Glue the end that has no slot.") == free.has(letters[i])
+  for strip in letters {
+    expect steps.count(step => step.contains(" end of {strip} to "))
+      == if free.has(strip) { 1 } else { 0 }
   }
 }
 
