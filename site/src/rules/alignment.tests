@@ -33,3 +33,8 @@ test "dividers that are far apart are left alone" {
 test "dividers that can't be brought into line are moved apart" {
   expect crosswise(beside(column(1, 150, 150), column(3, 152, 142)), 303) == [1500, 1580]
 }
+
+// The left one can stand from 100 to 102 mm, and the right one from 106 to 108.
+test "dividers both give way if neither can go far enough alone" {
+  expect crosswise(beside(column(1, 100, 100), column(3, 106, 94)), 205) == [1000, 1080]
+}
