@@ -1,4 +1,6 @@
+import ./design { Thickness }
 import ./geometry { Extent }
+import ./group { Appetite }
 import ./samples { behind, beside, box }
 
 const spacing = Spacing { thickness: 30, finger_room: 0 }
@@ -37,4 +39,36 @@ test "dividers that can't be brought into line are moved apart" {
 // The left one can stand from 100 to 102 mm, and the right one from 106 to 108.
 test "dividers both give way if neither can go far enough alone" {
   expect crosswise(beside(column(1, 100, 100), column(3, 106, 94)), 205) == [1000, 1080]
+}
+
+type Play = Int where 0 <= it <= 30
+
+// One of two columns that are 300 mm deep without their dividers. Its back box is `offset` mm more
+// than 100, and its boxes leave `spare` mm between them.
+data Column { offset: Play, spare: Play, back: Appetite, front: Appetite }
+
+fn Column.layout(self, id: Int) -> Layout {
+  behind(
+    box(id, 50, 100 + @offset, appetite: @back),
+    box(id + 1, 50, 200 - @offset - @spare, appetite: @front),
+  )
+}
+
+fn Column.places(self) -> List<Int> { List.filled_by(@spare + 1, i => (100 + @offset + i) * mm) }
+
+test "the slots of two facing dividers run together only if no places would part them" (
+  left: Column,
+  right: Column,
+  thickness: Thickness,
+) {
+  floor = Rect.at(0, 0, Extent { width: 4000, depth: 3000 + thickness })
+  layout = beside(left.layout(1), right.layout(3))
+  dividers = divide_neatly(layout, floor, Spacing { thickness, finger_room: 0 }).dividers
+  expect are_sound(dividers[1].position(), dividers[2].position(), thickness)
+    == left.places().any(a => right.places().any(b => are_sound(a, b, thickness)))
+}
+
+// Slots at these places are one and the same, or have 5 mm of board between them.
+fn are_sound(a: Int, b: Int, thickness: Int) -> Bool {
+  a == b or (a - b).abs() >= thickness + 5 * mm
 }
