@@ -67,7 +67,10 @@ fn nudges(dividers: [Divider], clearance: Int) -> List<Nudge> {
   pairs = facing_pairs(dividers)
     .filter(((a, b)) => distance(a, b) > 0)
     .sorted_by(((a, b)) => distance(a, b))
-  pairs.flat_map(((a, b)) => together(a, b)) + pairs.flat_map(((a, b)) => apart(a, b, clearance))
+  crowded = pairs.filter(((a, b)) => distance(a, b) < clearance)
+  pairs.flat_map(((a, b)) => together(a, b))
+    + pairs.flat_map(((a, b)) => apart(a, b, clearance))
+    + crowded.map(((a, b)) => both_apart(a, b, clearance))
 }
 
 fn together(a: Divider, b: Divider) -> List<Nudge> {
@@ -82,6 +85,13 @@ fn apart(a: Divider, b: Divider, clearance: Int) -> List<Nudge> {
     Nudge { a, a_to: a.position(), b, b_to: a.position() + step },
     Nudge { a, a_to: b.position() - step, b, b_to: b.position() },
   ]
+}
+
+// `a` goes as far as it can, and `b` goes the rest of the way.
+fn both_apart(a: Divider, b: Divider, clearance: Int) -> Nudge {
+  step = if a.position() < b.position() { clearance } else { -clearance }
+  a_to = (b.position() - step).clamp(a.leeway.from, a.leeway.to)
+  Nudge { a, a_to, b, b_to: a_to + step }
 }
 
 // Dividers that are already in line move as one.

@@ -178,7 +178,7 @@ pub fn uncrowded(strips: [Strip]) -> List<Strip> {
 }
 
 // Whether this strip begins in the same board that another ends in, and so near it that their slots
-// would run together. That happens only where a tight drawer left no room to move either.
+// would run together. That happens where alignment.stet found no way to part them.
 pub fn Strip.is_crowded(self, strips: [Strip]) -> Bool {
   strips.any(
     other => other.runs == @runs
