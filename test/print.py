@@ -1,0 +1,158 @@
+#!/usr/bin/env python3
+"""Prints the Cut step to PDF in Chromium, and reads each page back.
+
+A page test has the print styles, but isn't split into sheets of paper.
+"""
+import base64
+import functools
+import http.server
+import json
+import os
+import re
+import shutil
+import subprocess
+import sys
+import tempfile
+import threading
+import time
+import zlib
+
+A4 = (8.27, 11.69)
+
+
+def line_of(axis, parts):
+    return parts[0] if len(parts) == 1 else {"split": [axis, parts[0], line_of(axis, parts[1:])]}
+
+
+def grid(columns, rows):
+    """A framed drawer of empty compartments."""
+    layout = line_of("x", [
+        line_of("y", [{"group": {"id": column * rows + row}} for row in range(rows)])
+        for column in range(columns)
+    ])
+    drawer = {"width": 100 + 300 * max(columns, 20), "depth": 5000}
+    return {"drawer": drawer, "board": {"has_frame": True}, "layout": layout}
+
+
+class Tab:
+    """A tab that's driven through Chromium's debugging pipe, which is on descriptors 3 and 4."""
+
+    def __init__(self, process):
+        self.process, self.unread, self.count, self.session = process, b"", 0, {}
+        target = self.call("Target.createTarget", url="about:blank")
+        self.session = self.call("Target.attachToTarget", **target, flatten=True)
+
+    def call(self, method, **params):
+        self.count += 1
+        request = {"id": self.count, "method": method, "params": params, **self.session}
+        self.process.stdin.write(json.dumps(request).encode() + b"\0")
+        self.process.stdin.flush()
+        while True:
+            while b"\0" not in self.unread:
+                self.unread += self.process.stdout.read1(1 << 20) or sys.exit("Chromium stopped")
+            message, self.unread = self.unread.split(b"\0", 1)
+            reply = json.loads(message)
+            if reply.get("id") == self.count:
+                return reply["result"] if "result" in reply else sys.exit(f"{method}: {reply}")
+
+    def run(self, script):
+        result = self.call("Runtime.evaluate", expression=script, returnByValue=True)["result"]
+        return result.get("value")
+
+    def wait_for(self, selector):
+        deadline = time.monotonic() + 60
+        while not self.run(f"!!document.querySelector({json.dumps(selector)})"):
+            assert time.monotonic() < deadline, f"{selector} never appeared"
+            time.sleep(0.05)
+
+    def texts(self, selector):
+        return self.run(f"[...document.querySelectorAll('{selector}')].map(it => it.textContent)")
+
+    def open_cut_step(self, address, design):
+        self.call("Page.navigate", url=address)
+        self.wait_for(".arrange")
+        self.run(f"localStorage.design = {json.dumps(json.dumps(design))}; document.body.remove()")
+        self.call("Page.navigate", url=address)
+        self.wait_for(".arrange")
+        self.run("document.querySelectorAll('.top-bar [role=tab]')[1].click()")
+        self.wait_for(".sheet")
+
+    def printed(self, paper):
+        size = {"paperWidth": paper[0], "paperHeight": paper[1], "preferCSSPageSize": True}
+        return base64.b64decode(self.call("Page.printToPDF", **size)["data"])
+
+
+def squeezed(text):
+    return re.sub(r"\s", "", text)
+
+
+def pages_of(pdf):
+    """Each page's text without its spaces, and its drawing commands."""
+    objects = dict(re.findall(r"(?s)\n(\d+) 0 obj(.*?)\nendobj", pdf.decode("latin-1")))
+
+    def stream(key, owner):
+        body = objects[re.search(key + r" (\d+) 0 R", owner)[1]]
+        return zlib.decompress(body.split("stream\n", 1)[1].encode("latin-1")).decode("latin-1")
+
+    def characters(font):
+        table, found = stream("/ToUnicode", objects[font]).split("endcodespacerange")[1], {}
+        for first, last, code in re.findall(r"(?m)^<(\w+)>(?: <(\w+)>)? <(\w+)>$", table):
+            for step in range(int(last or first, 16) - int(first, 16) + 1):
+                found[int(first, 16) + step] = chr(int(code[:4], 16) + step)
+        return found
+
+    for page in objects.values():
+        if not re.match(r"\s*<</Type /Page\s", page):
+            continue
+        fonts = {name: characters(font) for name, font in re.findall(r"/(F\d+) (\d+) 0 R", page)}
+        commands, text, font = stream("/Contents", page), "", {}
+        for name, glyphs in re.findall(r"/(F\d+) [\d.]+ Tf|<(\w+)> Tj", commands):
+            font = fonts.get(name, font)
+            text += "".join(font.get(int(glyph, 16), "?") for glyph in re.findall("....", glyphs))
+        yield squeezed(text), commands
+
+
+def faults_in(tab, paper):
+    pages = list(pages_of(tab.printed(paper)))
+
+    # The rest of a row that ran over would have no letter, and would read as the next strip's.
+    for strip, row in zip(tab.texts(".cut-list td:first-child"), tab.texts(".cut-list tbody tr")):
+        if not any(squeezed(row) in text for text, _ in pages):
+            yield f"strip {strip}'s row of the cut list isn't whole on any page"
+
+
+def check(tab, address):
+    faults = []
+    for columns, rows in [(8, 5)]:
+        tab.open_cut_step(address, grid(columns, rows))
+        assert len(tab.texts(".cut-list tbody tr")) == columns + rows + 2
+        faults += [f"{columns} by {rows}: {fault}" for fault in faults_in(tab, A4)]
+    return faults
+
+
+class QuietHandler(http.server.SimpleHTTPRequestHandler):
+    def log_message(self, *_):
+        pass
+
+
+def main():
+    names = [os.environ.get("CHROME"), os.environ.get("CHROME_PATH"), "chromium", "google-chrome"]
+    chromium = next(filter(shutil.which, filter(None, names)), None) or sys.exit("no Chromium")
+    handler = functools.partial(QuietHandler, directory=os.environ["SITE"])
+    server = http.server.ThreadingHTTPServer(("127.0.0.1", 0), handler)
+    threading.Thread(target=server.serve_forever, daemon=True).start()
+
+    with tempfile.TemporaryDirectory(ignore_cleanup_errors=True) as profile:
+        flags = ["--headless", "--remote-debugging-pipe", f"--user-data-dir={profile}"]
+        if os.geteuid() == 0:
+            flags.append("--no-sandbox")  # It won't start as root otherwise.
+        command = ["sh", "-c", 'exec "$@" 3<&0 4>&1 >/dev/null 2>&1', "sh", chromium, *flags]
+
+        # Chromium ends when its pipe is closed.
+        with subprocess.Popen(command, stdin=subprocess.PIPE, stdout=subprocess.PIPE) as process:
+            faults = check(Tab(process), f"http://127.0.0.1:{server.server_port}/")
+
+    sys.exit("\n".join(faults) or 0)
+
+
+main()
