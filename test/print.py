@@ -17,7 +17,7 @@ import threading
 import time
 import zlib
 
-A4 = (8.27, 11.69)
+PAPERS = {"A4": (8.27, 11.69), "Letter": (8.5, 11)}
 
 
 def line_of(axis, parts):
@@ -120,13 +120,30 @@ def faults_in(tab, paper):
         if not any(squeezed(row) in text for text, _ in pages):
             yield f"strip {strip}'s row of the cut list isn't whole on any page"
 
+    # The sheets come last, one to a page, and the browser hasn't shrunk them to fit.
+    count = len(tab.texts(".sheet"))
+    if sum(text.startswith("Sheet") for text, _ in pages) != count:
+        yield "the sheets don't each begin one page"
+    for number, (text, commands) in enumerate(pages[-count:], 1):
+        captions = tab.texts(f".sheet:nth-child({number}) .caption")
+        if not all(squeezed(part) in text for part in [f"Sheet {number} of {count}", *captions]):
+            yield f"sheet {number} isn't whole on its page"
+
+        # The first scale is the page's, in points. Inside it are the text's and the drawing's.
+        outer, *inner = map(float, re.findall(r"(?m)^([\d.]+) 0 0 .* cm$", commands))
+        millimeters = outer * max(inner) * 25.4 / 72
+        if abs(millimeters - 1) > 0.0002:
+            yield f"a millimeter of sheet {number} is printed as {millimeters:.4f} mm"
+
 
 def check(tab, address):
     faults = []
-    for columns, rows in [(8, 5)]:
+    # Between them these have rows of many heights, up to the 41 slots that a strip can have.
+    for columns, rows in [(1, 1), (3, 13), (5, 4), (8, 5), (13, 3), (20, 2), (40, 1)]:
         tab.open_cut_step(address, grid(columns, rows))
         assert len(tab.texts(".cut-list tbody tr")) == columns + rows + 2
-        faults += [f"{columns} by {rows}: {fault}" for fault in faults_in(tab, A4)]
+        for name, paper in PAPERS.items():
+            faults += [f"{columns} by {rows} on {name}: {fault}" for fault in faults_in(tab, paper)]
     return faults
 
 
