@@ -31,6 +31,10 @@
     padding-inline: 0;
   }
 
+  /* A row stays with its letter. At this spacing, the 41 slots that it can have fit on a page. */
+  .cut-list tr { break-inside: avoid; }
+  .cut-list td { line-height: 4mm; }
+
   .panel > .map { padding: 0; }
   .panel > .map svg { max-height: 65mm; }
 }
