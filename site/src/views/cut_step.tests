@@ -88,6 +88,13 @@ test "the key draws each strip where it stands" {
   expect drawn == ["0 1100 3030 30", "1300 0 30 2630"]
 }
 
+test "no letter in the key covers another, however narrow the compartments are" {
+  tab = open_cut_list(longest_list())
+  letters = tab.bounding_boxes(css(".key-map circle"))
+  expect letters.size == 43
+  for i, box in letters { expect not letters[..i].any(other => other.overlaps(box)) }
+}
+
 test "long strips are in parts, each with a line to join it by" {
   tab = open_cut_list(four_boxes)
   expect tab.texts(css(".caption")).sorted() == [
