@@ -1,12 +1,13 @@
 // A small plan that says which strip is which.
-import ../rules/strips { Strip }
+import ../rules/geometry { Point }
+import ../rules/key { disc_radius, full_em, key_for }
+import ../rules/plan { letter }
 import ../state
 
 pub view KeyMap(current: Int? = none) {
   live size = state.plan.bounds.size()
-
-  // Letters and margins keep their size on the screen, whatever the drawer's is.
-  live em = max(@size.width, @size.depth) / 22
+  live em = full_em(state.plan)
+  live letters = key_for(state.plan, state.templates)
 
   <svg
     class="key-map"
@@ -27,27 +28,16 @@ pub view KeyMap(current: Int? = none) {
         height={area.y.length()}
       />
     }
-    for i, template in state.templates {
-      if state.plan.parts.get(i) is some(part) {
-        <Letter
-          text={template.letter}
-          strip={part.strip}
-          along={template.label_x()}
-          em={@em}
-          is_current={current == i}
-        />
-      }
+    for i, middle in @letters.middles key i {
+      <Letter text={letter(i)} middle={middle} em={@letters.em} is_current={current == i}/>
     }
     <text class="front" x={@size.width / 2} y={@size.depth + @em * 3 / 2}>"front"</text>
   </svg>
 }
 
-view Letter(text: Str, strip: Strip, along: Int, em: Int, is_current: Bool) {
-  (run, across) = (strip.span().from + along, strip.edge().middle())
-  (x, y) = if strip.runs == :x { (run, across) } else { (across, run) }
-
-  <g class="letter" class.current={is_current} transform="translate({x} {y})">
-    <circle r={em * 4 / 5}/>
-    <text>{text}</text>
+view Letter(text: Str, middle: Point, em: Int, is_current: Bool) {
+  <g class="letter" class.current={is_current} transform="translate({middle.x} {middle.y})">
+    <circle r={disc_radius(em)}/>
+    <text font-size={em}>{text}</text>
   </g>
 }
