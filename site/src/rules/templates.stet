@@ -210,7 +210,10 @@ pub fn as_svg(templates: [Template]) -> Text {
 }
 
 // The middle of the longest stretch that has no notch, where there's room to write.
-pub fn Template.label_x(self) -> Int {
+pub fn Template.label_x(self) -> Int { @stretches()[0].middle() }
+
+// The stretches that have no notch, with the longest first.
+pub fn Template.stretches(self) -> List<Span> {
   var from = 0, stretches = List<Span>()
   for notch in @notches {
     stretches.push(Span { from, to: notch.span.from })
@@ -218,5 +221,5 @@ pub fn Template.label_x(self) -> Int {
   }
 
   stretches.push(Span { from, to: @length })
-  stretches.sorted_by(stretch => -stretch.length())[0].middle()
+  stretches.sorted_by(stretch => -stretch.length())
 }

@@ -1,13 +1,12 @@
 // A small plan that says which strip is which.
-import ../rules/geometry { Point }
-import ../rules/key { disc_radius, full_em, key_for }
+import ../rules/key { Label, disc_radius, full_em, labels_for }
 import ../rules/plan { letter }
 import ../state
 
 pub view KeyMap(current: Int? = none) {
   live size = state.plan.bounds.size()
   live em = full_em(state.plan)
-  live letters = key_for(state.plan, state.templates)
+  live labels = labels_for(state.plan, state.templates)
 
   <svg
     class="key-map"
@@ -28,14 +27,16 @@ pub view KeyMap(current: Int? = none) {
         height={area.y.length()}
       />
     }
-    for i, middle in @letters.middles key i {
-      <Letter text={letter(i)} middle={middle} em={@letters.em} is_current={current == i}/>
+    for i, label in @labels key i {
+      <Letter text={letter(i)} label={label} is_current={current == i}/>
     }
     <text class="front" x={@size.width / 2} y={@size.depth + @em * 3 / 2}>"front"</text>
   </svg>
 }
 
-view Letter(text: Str, middle: Point, em: Int, is_current: Bool) {
+view Letter(text: Str, label: Label, is_current: Bool) {
+  Label { middle, em } = label
+
   <g class="letter" class.current={is_current} transform="translate({middle.x} {middle.y})">
     <circle r={disc_radius(em)}/>
     <text font-size={em}>{text}</text>
