@@ -44,6 +44,14 @@ test "a drawer that's saved as a file opens just as it was" {
   expect compartments(tab) == before
 }
 
+test "a drawer whose file has the highest id is still there after an addition and a reload" {
+  tab = open_with(four_boxes)
+  open_file(tab, `{"drawer": {}, "layout": {"group": {"id": 4294967295, "name": "Mine"}}}`)
+  tab.click("Add Forks")
+  tab.reload()
+  expect names(tab).sorted() == ["Forks", "Mine"]
+}
+
 test "some other file leaves the drawer alone" {
   tab = open_with(four_boxes)
   open_file(tab, each("shopping list", `{"name": "a package"}`, `{}`))
