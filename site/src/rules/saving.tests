@@ -1,5 +1,11 @@
-import ./catalog { Example }
+import ./arrange
+import ./catalog { Example, Kind }
+import ./edits
+import ./geometry { Side }
+import ./group { Group }
+import ./layout { Layout, Spot }
 import ./samples { beside, box }
+import ./thing { Thing }
 
 fn row_of(count: Int) -> Design {
   var layout = box(0, 10, 10)
@@ -11,6 +17,37 @@ test "a design reads back as it was written" {
   design =
     each(Example.kitchen.design(), Example.desk.design(), Design {}, row_of(most_compartments))
   expect read(write(design)) == design
+}
+
+type Edit = add(Kind) | drop_in(Kind) | drop_beside(Kind, Side) | take_out(Side) | remove
+
+fn edited(design: Design, change: Edit) -> Design {
+  host = design.groups().first()?.id else 0
+  thing = design.things().first()?.id else 0
+  match change {
+    :add(kind) => arrange.with_group_added(design, kind.group())
+    :drop_in(kind) => edits.moved(design, :fresh(kind.group()), :into(host))
+    :drop_beside(kind, side) => edits.moved(design, :fresh(kind.group()), :beside(Spot { side }))
+    :take_out(side) => edits.moved(design, :thing(thing), :beside(Spot { side }))
+    :remove => edits.without_thing(design, thing)
+  }
+}
+
+test "whatever is read can be edited, and still reads back" (
+  group_id: u32,
+  thing_id: u32,
+  changes: [Edit],
+) {
+  things: List<Thing> = [Thing { ..Kind.forks.thing(), id: thing_id }]
+  var design = read(write(Design { layout: Layout.group(Group { id: group_id, things }) })) else {
+    expect group_id == thing_id
+    return
+  }
+
+  for change in changes[..min(changes.size, 8)] {
+    design = edited(design, change)
+    expect read(write(design)) == design
+  }
 }
 
 test "text that breaks the rules isn't read" {
