@@ -72,6 +72,11 @@ pub fn Design.groups(self) -> List<Group> {
 
 pub fn Design.things(self) -> List<Thing> { @groups().flat_map(group => group.things) }
 
+// Groups and things draw their ids from one series.
+pub fn Design.ids(self) -> List<Int> {
+  @groups().map(group => group.id) + @things().map(thing => thing.id)
+}
+
 pub fn Design.spacing(self) -> Spacing {
   Spacing { thickness: @board.thickness, finger_room: @finger_room }
 }

@@ -11,11 +11,20 @@ pub type Cargo = group(id: Int) | thing(id: Int) | fresh(Group)
 
 pub type Target = into(group_id: Int) | beside(Spot)
 
-// Groups and things draw their ids from one series.
-pub fn next_id(design: Design) -> Int {
-  ids = design.groups().map(group => group.id) + design.things().map(thing => thing.id)
-  (ids.max() else 0) + 1
+// These are the lowest that are free, since saving.stet doesn't read ids that are too high.
+fn unused_ids(design: Design, count: Int) -> List<Int> {
+  taken = Set.of(design.ids())
+  var ids = List<Int>(), id = 0
+  while ids.size < count {
+    id += 1
+    if not taken.has(id) { ids.push(id) }
+  }
+
+  ids
 }
+
+// The id that the next new group gets.
+pub fn next_id(design: Design) -> Int { unused_ids(design, 1)[0] }
 
 pub fn find_group(design: Design, id: Int) -> Group? {
   design.groups().first_where(group => group.id == id)
@@ -82,9 +91,9 @@ pub fn lifted(design: Design, cargo: Cargo) -> (Design, Group)? {
 
 // The group and its things, with ids that the design doesn't use yet.
 pub fn numbered(design: Design, group: Group) -> Group {
-  id = next_id(design)
-  things = List.filled_by(group.things.size, i => Thing { ..group.things[i], id: id + 1 + i })
-  Group { ..group, id, things }
+  ids = unused_ids(design, 1 + group.things.size)
+  things = List.filled_by(group.things.size, i => Thing { ..group.things[i], id: ids[1 + i] })
+  Group { ..group, id: ids[0], things }
 }
 
 fn placed(design: Design, group: Group, target: Target) -> Design? {

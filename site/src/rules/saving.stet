@@ -14,7 +14,7 @@ pub fn read(text: Str) -> Design? {
   // Every field has a default, so any object at all would otherwise read as an empty drawer.
   _ = try json.try_decode<Mark>(text)
   design = try json.try_decode<Design>(text)
-  ids = design.groups().map(group => group.id) + design.things().map(thing => thing.id)
+  ids = design.ids()
   has_sound_ids = Set.of(ids).size == ids.size and ids.all(id => u32.of(id) is not none)
   if has_sound_ids and design.groups().size <= most_compartments { design } else { none }
 }
