@@ -1,5 +1,5 @@
 import test_tabs { BrowserTab, css, open_tab, role }
-import ./pages { compartments, four_boxes, names, open_with }
+import ./pages { compartments, enter, four_boxes, names, open_with, warnings }
 
 with test_tabs
 
@@ -50,6 +50,18 @@ test "a drawer whose file has the highest id is still there after an addition an
   tab.click("Add Forks")
   tab.reload()
   expect names(tab).sorted() == ["Forks", "Mine"]
+}
+
+test "she's told if the drawer that was kept can't be read, until she starts another" {
+  tab = open_tab("/")
+  expect warnings(tab).is_empty()
+  tab.store(:local, "design", each(`{"drawer": {"wid`, `{"drawer": {"width": 1}}`))
+  tab.reload()
+  expect warnings(tab) == [
+    "The drawer that was kept in this browser can't be read, so this is an example. Changing it replaces that drawer.",
+  ]
+  enter(tab, "Drawer width", "600")
+  expect warnings(tab).is_empty()
 }
 
 test "some other file leaves the drawer alone" {
