@@ -27,6 +27,7 @@ live saved = storage.slot(
 )
 
 pub live design = @saved.value
+pub live is_unreadable = @saved.is_unreadable
 pub live plan = plan_for(@design)
 pub live templates = templates_for(@plan, @design.board.fit.play)
 pub live unit = @design.unit

@@ -13,6 +13,12 @@ pub view Warnings() {
   live butted = state.plan.to_glue().map(letter)
 
   <div class="warnings" aria-live="polite">
+    if state.is_unreadable {
+      <Warning
+        is_serious={true}
+        text="The drawer that was kept in this browser can't be read, so this is an example. Changing it replaces that drawer."
+      ></Warning>
+    }
     for thing in state.plan.too_tall {
       <Warning
         is_serious={true}
