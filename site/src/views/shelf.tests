@@ -35,13 +35,24 @@ test "a ladle that's too tall is flagged as soon as it's added" {
     == ["Too tall: Ladle, at 80 mm. The drawer won't close over more than 70 mm."]
 }
 
-test "there's a limit to the compartments" {
+fn full_drawer() -> Design {
   var layout = box(0, 5, 5)
   for id in 1..most_compartments { layout = beside(layout, box(id, 5, 5)) }
-  tab = open_with(Design { layout })
+  Design { layout }
+}
+
+test "there's a limit to the compartments" {
+  tab = open_with(full_drawer())
   tab.click("Empty space")
   expect tab.is_visible("A drawer can have up to 40 compartments.")
   expect tab.count(css(".compartment")) == 40
+}
+
+test "a thing of her own that's refused doesn't send her to rename another" {
+  tab = open_with(full_drawer())
+  tab.click("Edit Box 7")
+  tab.click("Your own thing")
+  expect not tab.is_focused("Name of Box 7")
 }
 
 test "the page finds an arrangement that fits, as one step to undo" {
