@@ -55,6 +55,16 @@ test "a thing of her own that's refused doesn't send her to rename another" {
   expect not tab.is_focused("Name of Box 7")
 }
 
+test "whichever addition is refused, the drawer, the selection and the focus stay as they were" {
+  tab = open_with(full_drawer())
+  if each(true, false) { tab.click("Edit Box 7") }
+  before = tab.texts(css(".panel h2"))
+  button = each("Your own thing", "Empty space", "Add Forks")
+  tab.click(button)
+  expect tab.is_disabled("Undo") and tab.texts(css(".panel h2")) == before
+  expect tab.is_focused(button)
+}
+
 test "the page finds an arrangement that fits, as one step to undo" {
   tab = open_with(four_boxes)
   enter(tab, "Drawer depth", "140")
