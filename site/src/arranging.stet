@@ -27,9 +27,12 @@ pub fn rearrange(take next: Design) -> ignorable Bool {
   true
 }
 
-pub fn add(fresh: Group) {
+// Returns false if there's no room for another compartment.
+pub fn add(fresh: Group) -> ignorable Bool {
   id = edits.next_id(state.design)
-  if rearrange(arrange.with_group_added(state.design, fresh)) { select(id) }
+  if not rearrange(arrange.with_group_added(state.design, fresh)) { return false }
+  select(id)
+  true
 }
 
 // Whatever was moved stays selected, wherever it lands.

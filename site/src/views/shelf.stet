@@ -52,7 +52,7 @@ pub view ThingShelf() {
 
 // It has no real name or size yet, so its form is where to go next.
 fn add_own_thing() {
-  arranging.add(unmeasured)
+  if not arranging.add(unmeasured) { return }
   thing = arranging.selected?.group.things.first() else return
   Window.focus("name-{thing.id}")
 }
