@@ -1,5 +1,5 @@
 import test_tabs { css, wait }
-import ../pages { enter, four_boxes, open_with, warnings }
+import ../pages { enter, four_boxes, names, open_with, warnings }
 import ../rules/design { Design, most_compartments }
 import ../rules/samples { beside, box }
 
@@ -83,4 +83,14 @@ test "the page says so if nothing fits" {
   tab.click("Arrange for me")
   wait(1s)
   expect tab.is_visible("No arrangement was found that fits. Try again, or take something out.")
+}
+
+// The first box is too long for the drawer whichever way it lies, so no arrangement is any closer.
+test "a search that gets no closer to fitting leaves her arrangement alone" {
+  layout = beside(box(1, 50, 600), beside(box(2, 40, 50), beside(box(3, 40, 50), box(4, 40, 50))))
+  tab = open_with(Design { layout })
+  tab.click("Find one that fits")
+  wait(1s)
+  expect tab.is_visible("No arrangement was found that fits. Try again, or take something out.")
+  expect names(tab) == ["Box 1", "Box 2", "Box 3", "Box 4"] and tab.is_disabled("Undo")
 }
