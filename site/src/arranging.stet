@@ -72,9 +72,7 @@ pub action arrange_for_me() {
     found.push(arrange.searched(before, Random.below(1_000_000)))
   }
 
-  best =
-    found.filter(design => design != before).min_by(design => arrange.rating(design)) else before
-  if edits.excess(best) <= edits.excess(before) { state.adopt(copy best) }
+  state.adopt(arrange.chosen(before, found))
   if not state.plan.fits() {
     toasts.show(
       "No arrangement was found that fits. Try again, or take something out.",

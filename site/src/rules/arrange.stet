@@ -41,9 +41,19 @@ pub fn searched(design: Design, seed: Int) -> Design {
   Design { ..design, layout: best }
 }
 
+// What to have in the drawer once the searches are over.
+pub fn chosen(before: Design, found: [Design]) -> Design {
+  // Her arrangement gives way only to one that fits, or that's closer to fitting.
+  claim result == before or edits.excess(result) == 0 or edits.excess(result) < edits.excess(before)
+
+  best =
+    found.filter(design => design != before).min_by(design => rating(design)) else return before
+  if edits.excess(best) <= edits.excess(before) { best } else { before }
+}
+
 // Less is better. Fitting comes first, then strips that hold without glue, and then the cost, to
 // which each strip adds a little.
-pub fn rating(design: Design) -> (Int, Int, Int) {
+fn rating(design: Design) -> (Int, Int, Int) {
   layout = design.layout else return (0, 0, 0)
   plan = plan_for(design)
   unheld = plan.parts.count(part => part.slots.is_empty() or plan.is_butted(part))
