@@ -48,7 +48,8 @@ pub fn chosen(before: Design, found: [Design]) -> Design {
 
   best =
     found.filter(design => design != before).min_by(design => rating(design)) else return before
-  if edits.excess(best) <= edits.excess(before) { best } else { before }
+  excess = edits.excess(best)
+  if excess == 0 or excess < edits.excess(before) { best } else { before }
 }
 
 // Less is better. Fitting comes first, then strips that hold without glue, and then the cost, to

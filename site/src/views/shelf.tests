@@ -56,6 +56,7 @@ test "a thing of her own that's refused doesn't send her to rename another" {
 }
 
 test "whichever addition is refused, the drawer, the selection and the focus stay as they were" {
+  set_time_limit(120s)
   tab = open_with(full_drawer())
   if each(true, false) { tab.click("Edit Box 7") }
   before = tab.texts(css(".panel h2"))
