@@ -20,6 +20,18 @@ test "lowering the drawer flags whatever is then too tall, in words and in the p
   expect tab.count(css(".too-tall")) == 3
 }
 
+test "in inches, a warning shows even the least difference" {
+  tab = open_with(Design { layout: box(1, 50, 50) })
+  tab.click("Inches")
+  tab.click("Edit Box 1")
+  enter(tab, "Height of Box 1", "2.76")
+  enter(tab, "Width of Box 1", "15.24")
+  expect warnings(tab) == [
+    "Too tall: Box 1, at 2.760 in. The drawer won't close over more than 2.756 in.",
+    "This arrangement is 0.004 in too wide for the drawer.",
+  ]
+}
+
 test "a stack that's too tall can be spread out" {
   tab = open_tab("/")
   enter(tab, "Drawer height", "49")
