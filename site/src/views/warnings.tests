@@ -1,9 +1,13 @@
 import test_tabs { css, open_tab, role }
 import ../pages { enter, open_with, warnings }
-import ../rules/design { Design }
+import ../rules/design { Design, Drawer }
 import ../rules/geometry { Span }
+import ../rules/group { Group }
+import ../rules/layout { Layout }
 import ../rules/plan { Plan, plan_for }
 import ../rules/samples { behind, beside, box, random_design }
+import ../rules/thing { Thing }
+import ../rules/units { Unit }
 
 with test_tabs
 
@@ -30,6 +34,36 @@ test "in inches, a warning shows even the least difference" {
     "Too tall: Box 1, at 2.760 in. The drawer won't close over more than 2.756 in.",
     "This arrangement is 0.004 in too wide for the drawer.",
   ]
+}
+
+// The numbers in some text, in order.
+fn figures(text: Str) -> List<F64> { text.words().list().filter_map(word => word.to_float()) }
+
+type Hair = Int where 1 <= it <= 4
+type LowDrawer = Int where 200 <= it <= 1400
+
+test "the figures in a warning bear it out, in either unit" (
+  unit: Unit,
+  height: LowDrawer,
+  hair: Hair,
+) {
+  set_time_limit(120s)
+  things: List<Thing> = [
+    Thing { id: 2, name: "Over", length: 4490 + hair, width: 1970, height: height + hair },
+    Thing { id: 3, name: "Under", length: 4490, width: 2000 + hair, height: height - hair },
+  ]
+  tab = open_with(Design {
+    unit,
+    drawer: Drawer { height },
+    finger_room: 0,
+    layout: Layout.group(Group { id: 1, things }),
+  })
+
+  [too_tall, too_large, tight] =
+    warnings(tab).map(text => figures(text)) else panic("there are three")
+  expect too_tall[0] > too_tall[1]
+  expect too_large.size == 2 and too_large.all(excess => excess > 0.0)
+  expect tight[0] > 0.0
 }
 
 test "a stack that's too tall can be spread out" {
