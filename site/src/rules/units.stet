@@ -27,6 +27,18 @@ pub fn Unit.number(self, length: Int) -> Text {
 
 pub fn Unit.show(self, length: Int) -> Text { "{@number(length)} {@symbol}" }
 
+// A length that's set against another. It gets a third decimal if two would hide the difference.
+pub fn Unit.show_against(self, length: Int, other: Int) -> Text {
+  if self == :inches and length != other and @number(length) == @number(other) {
+    "{(F64(length) / F64(inch)).to_fixed(3)} {@symbol}"
+  } else {
+    @show(length)
+  }
+}
+
+// A difference between lengths, which isn't shown as nothing unless it is.
+pub fn Unit.show_gap(self, gap: Int) -> Text { @show_against(gap, 0) }
+
 pub fn Unit.show_pair(self, first: Int, second: Int) -> Text {
   "{@number(first)} × {@show(second)}"
 }

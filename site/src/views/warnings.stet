@@ -20,10 +20,7 @@ pub view Warnings() {
       ></Warning>
     }
     for thing in state.plan.too_tall {
-      <Warning
-        is_serious={true}
-        text="Too tall: {thing.name}, at {state.unit.show(thing.pile_height())}. The drawer won't close over more than {state.unit.show(state.design.drawer.height)}."
-      >
+      <Warning is_serious={true} text={too_tall_in_words(thing)}>
         <RemedyButton thing={thing}/>
       </Warning>
     }
@@ -42,7 +39,7 @@ pub view Warnings() {
       </Warning>
     }
     for thing in @tight {
-      <Warning text="A close shave: {thing.name}, with {state.unit.show(state.design.drawer.height - thing.pile_height())} to spare overhead.">
+      <Warning text="A close shave: {thing.name}, with {state.unit.show_gap(state.design.drawer.height - thing.pile_height())} to spare overhead.">
         <RemedyButton thing={thing}/>
       </Warning>
     }
@@ -78,10 +75,22 @@ view RemedyButton(thing: Thing) {
   </button>
 }
 
+fn too_tall_in_words(thing: Thing) -> Text {
+  (height, limit) = (thing.pile_height(), state.design.drawer.height)
+  "Too tall: {thing.name}, at {state.unit.show_against(height, limit)}. "
+    + "The drawer won't close over more than {state.unit.show_against(limit, height)}."
+}
+
 pub fn excess_in_words(shortfall: Extent) -> Text {
   var parts = List<Text>()
-  if shortfall.width > 0 { parts.push("{state.unit.show(shortfall.width)} too wide") }
-  if shortfall.depth > 0 { parts.push("{state.unit.show(shortfall.depth)} too deep") }
+  if shortfall.width > 0 {
+    parts.push("{state.unit.show_gap(shortfall.width)} too wide")
+  }
+
+  if shortfall.depth > 0 {
+    parts.push("{state.unit.show_gap(shortfall.depth)} too deep")
+  }
+
   parts.join(" and ")
 }
 
