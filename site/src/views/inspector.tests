@@ -60,6 +60,14 @@ test "a blank name or an impossible count isn't taken" {
   expect tab.is_disabled("Undo")
 }
 
+test "a count that can't be used is explained and put back" {
+  tab = open_with(four_boxes)
+  tab.click("Edit Box 1")
+  enter(tab, "How many Box 1", "30")
+  expect tab.value("How many Box 1") == "1"
+  expect tab.is_visible("There can be from 1 to 24, so “30” wasn't used.")
+}
+
 test "an entry that's left unfinished goes to the thing that it was typed for" {
   tab = open_with(four_boxes)
   tab.click("Edit Box 1")
