@@ -69,14 +69,18 @@ test "a count that can't be used is explained and put back" {
 }
 
 test "whatever is entered as a count, the field then says how many are in the drawer" {
+  set_time_limit(120s)
   tab = open_with(four_boxes)
   tab.click("Edit Box 1")
-  typed = each(List.filled_by(28, i => "{i - 1}") + ["", "2.5", "9".repeat(30)])
-  enter(tab, "How many Box 1", typed)
-  is_allowed = typed.to_int() is some(1..=24)
-  expect tab.value("How many Box 1") == if is_allowed { typed } else { "1" }
-  expect tab.value("How many Box 1") == "{tab.count(css("[data-thing='Box 1']"))}"
-  expect tab.screen().contains("from 1 to 24") == not is_allowed
+  var count = "1"
+  for typed in List.filled_by(28, i => "{i - 1}") + ["", "2.5", "9".repeat(30)] {
+    enter(tab, "How many Box 1", typed)
+    is_allowed = typed.to_int() is some(1..=24)
+    if is_allowed { count = typed }
+    expect tab.value("How many Box 1") == count
+    expect "{tab.count(css("[data-thing='Box 1']"))}" == count
+    expect tab.screen().contains("from 1 to 24, so “{typed}”") == not is_allowed
+  }
 }
 
 test "an entry that's left unfinished goes to the thing that it was typed for" {
