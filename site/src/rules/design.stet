@@ -42,6 +42,9 @@ pub table Fit | label: Str                    | play: Size {
   loose       | "Loose, for paint or varnish" | 2
 }
 
+// No fit widens a slot by more than 0.4 mm, so at least 4.6 mm of board is left between two.
+claim every fit: Fit { 2 * fit.play <= 4 }
+
 pub data Board {
   thickness: Thickness = 3 * mm,
   height: StripHeight = 50 * mm,

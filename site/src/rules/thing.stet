@@ -93,6 +93,11 @@ pub fn Thing.headroom(self, drawer_height: Int) -> Headroom {
 pub type Remedy = unstack | lay_on_side
 
 pub fn Thing.remedied(self, remedy: Remedy) -> Thing {
+  // It's the same thing another way up. If it shrank, its compartment wouldn't hold it.
+  claim (result.id, result.count, result.length) == (@id, @count, @length)
+  claim min(result.width, result.height) == min(@width, @height)
+  claim max(result.width, result.height) == max(@width, @height)
+
   match remedy {
     :unstack => Thing { ..self, is_stacked: false }
     :lay_on_side => Thing {

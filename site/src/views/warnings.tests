@@ -74,6 +74,15 @@ test "a stack that's too tall can be spread out" {
   expect not warnings(tab).any(text => text.contains("Spoons"))
 }
 
+test "a thing that's laid on its side takes the floor that it then needs" {
+  tab = open_with(Design { layout: box(1, 40, 50) })
+  tab.click("Edit Box 1")
+  enter(tab, "Height of Box 1", "90")
+  tab.click("Lay it on its side")
+  expect warnings(tab).is_empty() and tab.value("Height of Box 1") == "40"
+  expect tab.texts(css(".sizes dd"))[1] == "102 × 62 mm"
+}
+
 test "strips that lock into nothing are pointed out, until there's a frame" {
   tab = open_with(Design { layout: beside(box(1, 50, 50), beside(box(2, 50, 50), box(3, 50, 50))) })
   expect warnings(tab) == ["Nothing holds strips A and B upright."]
