@@ -14,8 +14,23 @@ has yet cut a set from its templates.
 
     stet run --watch                  # serves it
     stet prove --thorough             # proves the claims
-    stet test --thorough --scripts    # runs the tests, some of them in Chromium
+    stet test --thorough --scripts    # runs the tests, which need Chromium and Python 3
     stet release                      # writes the site to site/dist
+
+## Questions for the owner
+
+- **Should a set with no frame be warned about?** A strip's end only rests in its slot. So a strip
+  that runs from wall to wall can slide off those that meet it from just one side, as A can in the
+  kitchen example. The page warns only of a strip with no joint at all, and suggests glue in the
+  instructions. It could warn of these too, or start with a frame.
+- **Should things that are alike lie in several rows?** A group is never longer than its longest
+  thing, so twelve spice jars make one row, and are too wide for a 400 mm drawer that would take
+  them in three. She has to split them into groups herself.
+- **Is glue acceptable where moving more dividers would avoid it?** Only the two that crowd each
+  other are nudged, with any in line with them. Parting them might take a search over the others.
+- **Is one drawer in the browser enough?** Undo is the only way back from New or Open, and a reload
+  or a change in another tab ends that. A browser that's killed can lose its last minute of changes.
+  The page could ask first, or keep earlier drawers.
 
 ## The rules that it keeps
 
@@ -43,6 +58,10 @@ in site/src/rules/plan.stet.
   lowered in order (cutting.stet).
 - **All of every strip is given a place on the sheets.** Each piece is on the paper and clear of the
   others (sheets.stet).
+- **The page's remedy for a tall thing lets the drawer close over it,** and keeps its measurements
+  and count (thing.stet).
+- **A search replaces her arrangement only with one that fits, or is closer to fitting**
+  (arrange.stet). Working out how close they are is only tested.
 
 The proofs are about numbers, and assume that the code returns without overflowing. They stop at the
 plan's lists, an outline's corners and a piece's place on its sheet. What turns those into text and
@@ -51,19 +70,26 @@ pictures is only tested:
 - The laser cutter's file is read back for generated designs of up to 40 compartments. Each line is
   compared with a shape that's worked out afresh from where the strips stand.
 - So are the printed sheets, in the page, for a few large designs, the longest strips and each fit.
-  That covers their overlaps, joining lines and slot letters. The printed scale is measured in
-  Chromium's print mode, and no test makes a PDF.
+  That covers their overlaps, joining lines and slot letters.
+- test/print.py makes PDFs of seven drawers in Chromium, on A4 and Letter. Each sheet has to be at
+  full size, and each sheet and each row of the cut list has to be whole on a page.
 - The cut list, the warnings, the instructions and the drawings are read back on examples. For the
   cut list and the warning about glue, those include large designs.
 
 These are only tested as well:
 
-- On generated moves: that no series of them loses a thing.
-- On examples: that a group asks for no more floor than it needs, the sharing of spare space, lining
-  dividers up, which order is chosen for assembly, the search, dragging, units and saving.
+- On generated moves: that no series of them loses a thing, or leaves a drawer that can't be read
+  back.
+- On generated designs: that each glued end is named at the step where it first touches the other
+  strip, that a lone pair of facing dividers needs glue only if no places would part them, and that
+  a warning's figures bear it out in either unit.
+- On examples: how much floor a group asks for, the sharing of spare space, lining dividers up,
+  which order is chosen for assembly, the search, dragging, units and saving.
 
-The limit of 40 compartments is checked at run time, as one is added and as a drawer is opened. The
-search is random, and can miss an arrangement that would fit.
+The limit of 40 compartments is checked at run time, as one is added and as a drawer is opened. That
+no letter in the key hides another is checked on every call, and they move or shrink until it's so.
+In a large drawer with many tiny compartments, some can end up very small. The search is random, and
+can miss an arrangement that would fit.
 
 ## Where the brief was silent
 
@@ -79,13 +105,15 @@ search is random, and can miss an arrangement that would fit.
 - The set is 1 mm smaller than the drawer each way, and at least 3 mm lower.
 - Less than 3 mm over a thing gets a milder warning. A thing that's too tall doesn't hold back the
   templates, since the strips are still right, but its warning is printed with them.
-- Lengths are kept to 0.1 mm. The SVG makes no allowance for a laser's kerf.
+- Lengths are kept to 0.1 mm. Inches are shown to two decimals, or to three in a warning that would
+  otherwise hide the difference. The SVG makes no allowance for a laser's kerf.
+- If the drawer in the browser can't be read, the page says so and shows an example.
 
 ## The code
 
 - site/src/rules/ has no vars or views. A `design` has a `layout` of `group`s. `partition` measures
   it, `alignment` tidies it, `building`, `strips` and `joints` make the parts, and `plan` ties those
-  together. `templates`, `sheets` and `scene` are what's drawn from a plan.
+  together. `templates`, `sheets`, `key` and `scene` are what's drawn from a plan.
 - `walls`, `clearance`, `ends`, `polygons`, `cutting` and rules/proofs/ never run. They define the
   words that the claims use, and hold the longer proofs.
 - site/src/ has the state, and site/src/views/ has what shows it.
