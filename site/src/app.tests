@@ -44,6 +44,34 @@ test "a drawer that's saved as a file opens just as it was" {
   expect compartments(tab) == before
 }
 
+// The page wrote this before compartments had rows, and gave the sizes and outlines below.
+const saved_earlier = [
+  `{"unit":"millimeters","drawer":{"width":4000,"depth":4500,"height":700},"board":{"thickness":30,`,
+  `"height":500,"fit":"easy","has_frame":false},"finger_room":60,"layout":{"split":["y",{"group":{`,
+  `"id":1,"name":"","things":[{"id":2,"name":"Jars","shape":"jar","length":1050,"width":450,`,
+  `"height":450,"count":6,"is_stacked":false}],"is_turned":false,"appetite":"fair"}},{"split":["x",`,
+  `{"group":{"id":3,"name":"Odds","things":[{"id":4,"name":"Erasers","shape":"eraser","length":600,`,
+  `"width":220,"height":120,"count":4,"is_stacked":false},{"id":5,"name":"Forks","shape":"fork",`,
+  `"length":2000,"width":260,"height":200,"count":8,"is_stacked":true,"nesting_rise":40}],`,
+  `"is_turned":true,"appetite":"snug"}},{"group":{"id":6,"name":"","things":[],"is_turned":false,`,
+  `"appetite":"roomy"}}]}]}}`,
+].join("")
+
+test "a drawer that was saved earlier has the same compartments and templates" {
+  tab = open_tab("/")
+  tab.store(:local, "design", saved_earlier)
+  tab.reload()
+  expect compartments(tab) == ["Jars: 399 × 177 mm", "Odds: 212 × 269 mm", "Spare: 184 × 269 mm"]
+  tab.click(role(:tab, "Cut"))
+  tab.click("SVG for a laser cutter")
+  outlines =
+    tab.downloads()[0].text().split_text(`points="`).list()[1..].map(it => Text(it.cut('"').0))
+  expect outlines == [
+    "0,0 211.9,0 211.9,25 215.1,25 215.1,0 399,0 399,50 0,50",
+    "0,0 272,0 272,50 3.1,50 3.1,25 0,25",
+  ]
+}
+
 test "a drawer whose file has the highest id is still there after an addition and a reload" {
   tab = open_with(four_boxes)
   open_file(tab, `{"drawer": {}, "layout": {"group": {"id": 4294967295, "name": "Mine"}}}`)
