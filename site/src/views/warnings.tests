@@ -1,6 +1,7 @@
 import test_tabs { css, open_tab, role }
 import ../pages { enter, open_with, warnings }
-import ../rules/design { Design, Drawer }
+import ../rules/catalog { Example }
+import ../rules/design { Board, Design, Drawer }
 import ../rules/geometry { Span }
 import ../rules/group { Group }
 import ../rules/layout { Layout }
@@ -86,6 +87,20 @@ test "a thing that's laid on its side takes the floor that it then needs" {
 test "strips that lock into nothing are pointed out, until there's a frame" {
   tab = open_with(Design { layout: beside(box(1, 50, 50), beside(box(2, 50, 50), box(3, 50, 50))) })
   expect warnings(tab) == ["Nothing holds strips A and B upright."]
+  tab.click("Add a frame")
+  expect warnings(tab).is_empty() and tab.is_checked("Frame round the outside")
+}
+
+fn unframed(example: Example) -> Design {
+  design = example.design()
+  Design { ..design, board: Board { ..design.board, has_frame: false } }
+}
+
+const a_slides = "Only glue or a frame will stop strip A from sliding off."
+
+test "a strip that can slide off the others is pointed out, until there's a frame" {
+  tab = open_with(unframed(each(Example.kitchen, Example.desk)))
+  expect warnings(tab) == [a_slides]
   tab.click("Add a frame")
   expect warnings(tab).is_empty() and tab.is_checked("Frame round the outside")
 }
