@@ -6,7 +6,7 @@ import ../rules/geometry { Span }
 import ../rules/group { Group }
 import ../rules/layout { Layout }
 import ../rules/plan { Plan, plan_for }
-import ../rules/samples { behind, beside, box, random_design }
+import ../rules/samples { Addition, behind, beside, box, built_from, random_design }
 import ../rules/thing { Thing }
 import ../rules/units { Unit }
 
@@ -103,6 +103,44 @@ test "a strip that can slide off the others is pointed out, until there's a fram
   expect warnings(tab) == [a_slides]
   tab.click("Add a frame")
   expect warnings(tab).is_empty() and tab.is_checked("Frame round the outside")
+}
+
+// The strips that rest against others, and come away if they're pushed sideways by a hair. This
+// looks only at what's in the way, and knows nothing of frames or kinds of joint.
+fn pushed_off(plan: Plan) -> List<Text> {
+  var letters = List<Text>()
+  for i, part in plan.parts {
+    (strip, edge) = (part.strip, part.strip.edge())
+    free_ways = [edge.from - 1, edge.to].count(at => {
+      ahead = strip.area.with_span(strip.runs.other(), Span { from: at, to: at + 1 })
+      plan.bounds.contains(ahead) and not plan.parts.any(other => other.strip.area.overlaps(ahead))
+    })
+
+    // A strip that's glued by its own end stays put, and one that's free both ways rests on
+    // nothing.
+    if free_ways == 1 and not plan.is_butted(part) { letters.push(letter(i)) }
+  }
+
+  letters
+}
+
+test "the warning names just the strips that can be pushed off the others" (
+  additions: [Addition],
+  has_frame: Bool,
+) {
+  set_time_limit(120s)
+  design = Design {
+    drawer: Drawer { width: 15_000, depth: 15_000 },
+    board: Board { has_frame },
+    layout: built_from(additions),
+  }
+
+  expected: List<Text> = match pushed_off(plan_for(design)) {
+    [] => []
+    letters => ["Only glue or a frame will stop {strips_in_words(letters)} from sliding off."]
+  }
+
+  expect warnings(open_with(design)).filter(text => text.contains("sliding")) == expected
 }
 
 test "an end that has no room for a slot is pointed out" {
