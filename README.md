@@ -19,10 +19,6 @@ has yet cut a set from its templates.
 
 ## Questions for the owner
 
-- **Should a set with no frame be warned about?** A strip's end only rests in its slot. So a strip
-  that runs from wall to wall can slide off those that meet it from just one side, as A can in the
-  kitchen example. The page warns only of a strip with no joint at all, and suggests glue in the
-  instructions. It could warn of these too, or start with a frame.
 - **Should things that are alike lie in several rows?** A group is never longer than its longest
   thing, so twelve spice jars make one row, and are too wide for a 400 mm drawer that would take
   them in three. She has to split them into groups herself.
@@ -51,6 +47,9 @@ in site/src/rules/plan.stet.
   are wholly within it, and at least 5 mm apart before the fit widens each by up to 0.4 mm.
 - **Every end of a strip is at the drawer's wall or in a slot, or the strip is listed for glue.**
   It's listed only if it starts against another's face, where a third strip's slot is in the way.
+- **Every strip that can slide off is listed, and no other is.** With no frame, that's one whose ends
+  are both at the drawer's walls, that no strip crosses, and that one or more strips end in, all from
+  the same side. A strip that's glued to it counts as ending in it.
 - **A set that's said to fit is 1 mm smaller than the drawer each way, and at least 3 mm lower.**
   There's a template for each of its strips, and there are none for a set that doesn't fit.
 - **Each outline goes round just the wood that the plan keeps,** with every slot widened by the fit.
@@ -81,8 +80,9 @@ These are only tested as well:
 - On generated moves: that no series of them loses a thing, or leaves a drawer that can't be read
   back.
 - On generated designs: that each glued end is named at the step where it first touches the other
-  strip, that a lone pair of facing dividers needs glue only if no places would part them, and that
-  a warning's figures bear it out in either unit.
+  strip, that a lone pair of facing dividers needs glue only if no places would part them, that the
+  warning about sliding names just the strips that can be pushed off, and that a warning's figures
+  bear it out in either unit.
 - On examples: how much floor a group asks for, the sharing of spare space, lining dividers up,
   which order is chosen for assembly, the search, dragging, units and saving.
 
@@ -101,7 +101,10 @@ can miss an arrangement that would fit.
   three. A compartment still grows to match its neighbors, or if all of its row is snug.
 - Facing dividers within 30 mm are brought into line if there's room, and become one crossing strip.
   If their slots would run together and no nudge parts them, one stops short, and the page says to
-  glue it. It also points out a strip that has no joint, and offers a frame.
+  glue it.
+- A set that fits gets one warning for its strips that have no joint, and one for those that can
+  slide off. Each offers a frame, which stays her choice, and neither holds back the templates. The
+  search prefers sets that get neither. The kitchen and desk examples come with a frame.
 - The set is 1 mm smaller than the drawer each way, and at least 3 mm lower.
 - Less than 3 mm over a thing gets a milder warning. A thing that's too tall doesn't hold back the
   templates, since the strips are still right, but its warning is printed with them.

@@ -57,7 +57,8 @@ pub fn chosen(before: Design, found: [Design]) -> Design {
 fn rating(design: Design) -> (Int, Int, Int) {
   layout = design.layout else return (0, 0, 0)
   plan = plan_for(design)
-  unheld = plan.parts.count(part => part.slots.is_empty() or plan.is_butted(part))
+  unheld =
+    plan.parts.count(part => part.slots.is_empty() or plan.is_butted(part)) + plan.sliding().size
   (edits.excess(design), unheld, cost(layout, design) + 40 * plan.parts.size)
 }
 

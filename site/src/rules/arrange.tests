@@ -1,6 +1,6 @@
 import ./catalog { Example, Kind }
-import ./design { Drawer }
-import ./samples { beside, box }
+import ./design { Board, Drawer }
+import ./samples { behind, beside, box }
 
 test "a thing that's too long to lie straight is added crosswise" {
   shallow = Design { drawer: Drawer { width: 5000, depth: 3000 } }
@@ -24,6 +24,14 @@ test "a search keeps every group and its things" {
   expect found.things().sorted_by(thing => thing.id) == design.things().sorted_by(thing => thing.id)
   expect found.groups().map(group => group.title()).sorted()
     == design.groups().map(group => group.title()).sorted()
+}
+
+test "a set that holds together is chosen over a neater one with a strip that can slide" {
+  (a, b, c, d) = (box(1, 50, 50), box(2, 50, 50), box(3, 50, 50), box(4, 150, 50))
+  sliding = Design { layout: behind(d, beside(a, beside(b, c))) }
+  crossed = Design { board: Board { thickness: 200 }, layout: behind(beside(a, b), beside(c, d)) }
+  expect rating(sliding).2 < rating(crossed).2
+  expect chosen(Design {}, [sliding, crossed]) == crossed
 }
 
 test "there's nothing to search for in an empty drawer" {

@@ -67,6 +67,7 @@ pub fn Example.design(self) -> Design {
   match self {
     :kitchen => Design {
       drawer: Drawer { width: 560 * mm, depth: 480 * mm, height: 75 * mm },
+      board: Board { has_frame: true },
       layout: column([
         of([:rolling_pin], is_turned: true),
         row([

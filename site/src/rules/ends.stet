@@ -1,4 +1,5 @@
-// What it means for the end of a strip to be held. Only claims use this file.
+// What it means for a strip and its ends to be held. Only claims use this file.
+import ./clearance { all_keep_clear }
 import ./geometry { Rect, Side }
 import ./joints { Part }
 import ./strips { Strip, crowds, is_of_board, is_trimmed }
@@ -122,4 +123,43 @@ pub proof fn slots_take_ends(part: Part, strips: [Strip], bounds: Rect, has_fram
   }
 
   claim are_ends_accounted_for(part, strips, bounds, has_frame)
+}
+
+spec fn crosses(strip: Strip, host: Strip) -> Bool { strip.joins(host) and not strip.ends_in(host) }
+
+spec fn is_glued_to(strip: Strip, host: Strip) -> Bool {
+  any end: Side { is_end(end, strip) and borders(host, strip.area, end) }
+}
+
+// The strip ends in `host` or is glued to it, and the rest of it is on this side.
+spec fn ends_from(side: Side, strip: Strip, host: Strip) -> Bool {
+  (far, face) = (side_of(strip.area, side), side_of(host.area, side))
+  is_end(side, strip)
+    and (strip.ends_in(host) or is_glued_to(strip, host))
+    and (if side.is_first { far < face } else { far > face })
+}
+
+// Both its ends are at the drawer's walls, no strip crosses it, and one or more strips end in it,
+// all from the same side.
+pub spec fn can_slide(host: Strip, strips: [Strip], bounds: Rect, has_frame: Bool) -> Bool {
+  (every end: Side {
+    not is_end(end, host) or ends_at_wall(host, end, bounds, has_frame)
+  })
+    and (every strip in strips { not crosses(strip, host) })
+    and (any side: Side {
+      (any strip in strips { ends_from(side, strip, host) }) and every strip in strips {
+        every other: Side { other == side or not ends_from(other, strip, host) }
+      }
+    })
+}
+
+pub proof fn faces_tell_what_slides(strips: [Strip], bounds: Rect, has_frame: Bool) {
+  require all_keep_clear(strips)
+  require every strip in strips { strip.area.has_area() and bounds.contains(strip.area) }
+  claim every host in strips {
+    can_slide(host, strips, bounds, has_frame)
+      == (not has_frame
+        and host.span() == bounds.span(host.runs)
+        and host.is_met_on_one_face(strips))
+  }
 }

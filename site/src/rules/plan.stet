@@ -2,7 +2,8 @@
 import ./building { built }
 import ./design { Design, ease, groups_of }
 import ./ends {
-  are_ends_accounted_for, ends_at_wall, ends_in_slot, has_to_be_glued, is_end, slots_take_ends,
+  are_ends_accounted_for, can_slide, ends_at_wall, ends_in_slot, faces_tell_what_slides,
+  has_to_be_glued, is_end, slots_take_ends,
 }
 import ./geometry { Extent, Rect, Side, Span }
 import ./joints {
@@ -21,6 +22,7 @@ pub data Plan {
   compartments: List<Compartment>,
   // These are in the order of assembly.
   parts: List<Part>,
+  has_frame: Bool,
   strip_height: Size,
   too_tall: List<Thing>,
 }
@@ -74,6 +76,20 @@ pub fn Plan.loose(self) -> List<Int> {
   }
 
   @places_where(part => part.slots.is_empty() and not @is_butted(part))
+}
+
+// The strips that can be pushed sideways, off those that end in them.
+pub fn Plan.sliding(self) -> List<Int> {
+  claim every i in result { 0 <= i < @parts.size }
+  claim every i, part in @parts { result.has(i) == @is_sliding(part.strip) }
+
+  @places_where(part => @is_sliding(part.strip))
+}
+
+fn Plan.is_sliding(self, strip: Strip) -> Bool {
+  not @has_frame
+    and strip.span() == @bounds.span(strip.runs)
+    and strip.is_met_on_one_face(@parts.map(part => part.strip))
 }
 
 fn Plan.places_where(self, is_wanted: fn(Part) -> Bool) -> List<Int> {
@@ -149,6 +165,12 @@ pub fn plan_for(design: Design) -> Plan {
     }
   }
 
+  // Every strip that can slide is listed, and no other is.
+  claim every i, part in result.parts {
+    result.sliding().has(i)
+      == can_slide(part.strip, result.strips(), result.bounds, design.board.has_frame)
+  }
+
   // A layout is turned down only if it needs more floor than there is.
   claim if design.layout is some(layout) {
     result.fits() == design.floor().can_hold(floor_needed(layout, design.spacing()))
@@ -201,11 +223,14 @@ pub fn plan_for(design: Design) -> Plan {
     slots_take_ends(part, strips, bounds, design.board.has_frame)
   }
 
+  proof faces_tell_what_slides(strips, bounds, design.board.has_frame)
+
   Plan {
     bounds,
     shortfall,
     compartments,
     parts,
+    has_frame: design.board.has_frame,
     strip_height: design.strip_height(),
     too_tall: too_tall(design),
   }

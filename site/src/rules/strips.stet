@@ -20,6 +20,21 @@ pub fn Strip.ends_in(self, other: Strip) -> Bool {
   @joins(other) and (other.edge().from == @span().from or other.edge().to == @span().to)
 }
 
+// A strip that crosses this one stands against both of its faces, and one that ends in it or is
+// glued to it stands against just one.
+pub fn Strip.is_met_on_one_face(self, strips: [Strip]) -> Bool {
+  strips.any(other => @is_met_by(other) and other.span().from < @edge().from)
+    != strips.any(other => @is_met_by(other) and other.span().to > @edge().to)
+}
+
+// The other strip is square to this one, and reaches at least to its face.
+fn Strip.is_met_by(self, other: Strip) -> Bool {
+  other.runs != @runs
+    and other.edge().overlaps(@span())
+    and other.span().from <= @edge().to
+    and other.span().to >= @edge().from
+}
+
 pub spec fn stay_out(strips: [Strip], floor: Rect) -> Bool {
   every strip in strips { not strip.area.overlaps(floor) }
 }

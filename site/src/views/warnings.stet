@@ -10,6 +10,7 @@ pub view Warnings() {
   live tight =
     state.design.things().filter(thing => thing.headroom(state.design.drawer.height) == :tight)
   live loose = state.plan.loose().map(letter)
+  live sliding = state.plan.sliding().map(letter)
   live butted = state.plan.to_glue().map(letter)
 
   <div class="warnings" aria-live="polite">
@@ -44,10 +45,11 @@ pub view Warnings() {
       </Warning>
     }
     if state.plan.fits() and not @loose.is_empty() {
-      <Warning text="Nothing holds {strips_in_words(@loose)} upright.">
-        <button class="small" on.click={state.change(it => it.board.has_frame = true)}>
-          "Add a frame"
-        </button>
+      <Warning text="Nothing holds {strips_in_words(@loose)} upright."><FrameButton/></Warning>
+    }
+    if state.plan.fits() and not @sliding.is_empty() {
+      <Warning text="Only glue or a frame will stop {strips_in_words(@sliding)} from sliding off.">
+        <FrameButton/>
       </Warning>
     }
     if state.plan.fits() and not @butted.is_empty() {
@@ -62,6 +64,12 @@ view Warning(text: Str, is_serious: Bool = false, children: view()) {
     <p>{text}</p>
     children()
   </div>
+}
+
+view FrameButton() {
+  <button class="small" on.click={state.change(it => it.board.has_frame = true)}>
+    "Add a frame"
+  </button>
 }
 
 view RemedyButton(thing: Thing) {

@@ -105,6 +105,56 @@ test "a strip that can slide off the others is pointed out, until there's a fram
   expect warnings(tab).is_empty() and tab.is_checked("Frame round the outside")
 }
 
+test "the kitchen example has a frame, and the same strips as ever without it" {
+  tab = open_tab("/")
+  tab.click(role(:tab, "Cut"))
+  expect warnings(tab).is_empty() and tab.texts(css(".stats dd"))[0] == "10"
+  tab.click("Frame round the outside")
+  expect warnings(tab) == [a_slides]
+  expect tab.texts(css(".cut-list td:nth-child(3)"))
+    == ["559 mm", "402 mm", "402 mm", "402 mm", "402 mm", "300 mm"]
+}
+
+test "a strip that another crosses can't slide" {
+  expect warnings(open_with(Example.workshop.design())).is_empty()
+}
+
+fn space(id: Int) -> Layout { :group(Group { id }) }
+
+test "each strip that's met from just one side is named" {
+  layout = beside(behind(space(1), space(2)), beside(space(3), behind(space(4), space(5))))
+  expect plan_for(Design { layout }).parts.map(part => part.strip.runs) == [:y, :x, :y, :x]
+  expect warnings(open_with(Design { layout }))
+    == ["Only glue or a frame will stop strips A and C from sliding off."]
+}
+
+test "a strip that's met from both sides can't slide" {
+  layout = beside(behind(box(1, 50, 50), box(2, 50, 150)), behind(box(3, 50, 150), box(4, 50, 50)))
+  depths = plan_for(Design { layout }).compartments.map(it => it.area.y.length())
+  expect depths[2] - depths[0] == 1000 and warnings(open_with(Design { layout })).is_empty()
+}
+
+test "a strip with no joint gets only its own warning" {
+  expect warnings(open_with(Design { layout: beside(space(1), space(2)) }))
+    == ["Nothing holds strip A upright."]
+}
+
+test "the warning about sliding is at every step and on paper, beside the templates" {
+  tab = open_with(unframed(:kitchen))
+  tab.click(role(:tab, "Assemble"))
+  expect warnings(tab) == [a_slides]
+  tab.click(role(:tab, "Cut"))
+  expect tab.is_enabled("Print the templates")
+  tab.set_printing(true)
+  expect warnings(tab) == [a_slides] and tab.count(css(".sheet")) > 0
+}
+
+test "a set that doesn't fit isn't warned of sliding" {
+  tab = open_with(unframed(:kitchen))
+  enter(tab, "Drawer depth", "400")
+  expect warnings(tab) == ["This arrangement is 33 mm too deep for the drawer."]
+}
+
 // The strips that rest against others, and come away if they're pushed sideways by a hair. This
 // looks only at what's in the way, and knows nothing of frames or kinds of joint.
 fn pushed_off(plan: Plan) -> List<Text> {
