@@ -78,6 +78,16 @@ test "the page finds an arrangement that fits, as one step to undo" {
   expect tab.count(css(".overflow")) == 1
 }
 
+test "twelve spice jars are found room for, in a drawer that's too narrow for one row" {
+  tab = open_with(Design {})
+  tab.click("Add Spice jars")
+  enter(tab, "How many Spice jars", "12")
+  expect warnings(tab) == ["This arrangement is 175 mm too wide for the drawer."]
+  tab.click("Find one that fits")
+  wait(1s)
+  expect warnings(tab).is_empty() and tab.count(css("[data-thing='Spice jars']")) == 12
+}
+
 test "the page says so if nothing fits" {
   tab = open_with(four_boxes)
   enter(tab, "Drawer depth", "60")
