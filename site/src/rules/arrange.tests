@@ -1,6 +1,8 @@
 import ./catalog { Example, Kind }
 import ./design { Board, Drawer }
 import ./samples { behind, beside, box }
+import ./thing { Count, Thing }
+import ./units { mm }
 
 test "a thing that's too long to lie straight is added crosswise" {
   shallow = Design { drawer: Drawer { width: 5000, depth: 3000 } }
@@ -15,6 +17,30 @@ test "a search fits six boxes into a drawer that's exactly large enough" {
   design = Design { drawer: Drawer { width: 3070, depth: 3040 }, finger_room: 0, layout }
   expect edits.excess(design) > 0
   expect any seed in 0..4 { edits.excess(searched(design, seed)) == 0 }
+}
+
+type ThingSide = Int where 25 * mm <= it <= 55 * mm
+
+test "things that are alike are found room for, in any drawer that takes them in a grid" (
+  count: Count,
+  across: Count,
+  width: ThingSide,
+  length: ThingSide,
+  is_sideways: Bool,
+) {
+  // The drawer has 2 mm between them, 6 mm for fingers on each side, and the set's 1 mm of ease.
+  sides = [(across, width), (count.ceil_div(across), length)].map(
+    ((how_many, side)) => max(how_many * (side + 2 * mm) + 11 * mm, 50 * mm)
+  )
+  (wide, deep) = if is_sideways { (sides[1], sides[0]) } else { (sides[0], sides[1]) }
+  things: List<Thing> = [Thing { id: 2, name: "Alike", length, width, height: mm, count }]
+  design = Design {
+    drawer: Drawer { width: wide, depth: deep },
+    layout: Layout.group(Group { id: 1, things }),
+  }
+
+  found = chosen(design, List.filled_by(6, seed => searched(design, seed)))
+  expect edits.excess(found) == 0 and found.things() == things
 }
 
 test "a search keeps every group and its things" {
