@@ -82,7 +82,7 @@ pub fn lifted(design: Design, cargo: Cargo) -> (Design, Group)? {
       things = holder.things.filter(thing => thing.id == id)
       (
         without_thing(design, id),
-        Group { id: next_id(design), things, is_turned: holder.is_turned },
+        Group { id: next_id(design), things, is_turned: holder.is_turned, rows: 1 },
       )
     }
     :fresh(group) => (copy design, numbered(design, group))

@@ -38,6 +38,18 @@ test "a compartment goes with its last thing" {
   expect contents(without_thing(joined, 102)) == [[103, 101]]
 }
 
+test "a compartment keeps its rows when it's moved or joined, and a new one has one" {
+  design = with_group_changed(row, 1, group => group.rows = 3)
+  left = Target.beside(Spot { side: :left })
+  expect holder_of(moved(design, each(Cargo.group(1), Cargo.thing(101)), left), 101)?.rows == 3
+  expect holder_of(swapped(design, 1, 3), 101)?.rows == 3
+  expect holder_of(moved(design, :group(1), :into(2)), 101)?.rows == 1
+  joined = moved(design, :group(2), :into(1))
+  expect holder_of(joined, 102)?.rows == 3
+  parted = moved(joined, :thing(101), left)
+  expect holder_of(parted, 101)?.rows == 1 and holder_of(parted, 102)?.rows == 3
+}
+
 test "two groups can change places" { expect contents(swapped(row, 1, 3)) == [[103], [102], [101]] }
 
 data Move { is_whole_group: Bool, is_fresh: Bool, which: u8, to: u8, side: Side? }

@@ -8,6 +8,10 @@ import ./units { mm }
 // Nothing could be fished out of a narrower compartment than this.
 pub const narrowest_compartment = 20 * mm
 
+pub const most_rows = 24
+
+pub type Rows = Int where 1 <= it <= most_rows
+
 // How much of the drawer's spare space a compartment takes.
 pub table Appetite | label: Str | weight: Int {
   snug             | "Snug"     | 0
@@ -23,6 +27,8 @@ pub data Group {
   // Things lie from back to front, unless they're turned.
   is_turned: Bool = false,
   appetite: Appetite = :fair,
+  // How many times over the longest thing may lie end to end.
+  rows: Rows = 1,
 }
 
 pub Group is Json
@@ -63,7 +69,7 @@ fn Group.piles(self) -> List<Thing> {
 }
 
 fn Group.pack(self) -> packing.Packing {
-  packing.pack(@piles().map(thing => Extent { width: thing.width, depth: thing.length }))
+  packing.pack(@piles().map(thing => Extent { width: thing.width, depth: thing.length }), @rows)
 }
 
 // The smallest compartment that holds the group, with `finger_room` on every side.

@@ -27,8 +27,23 @@ test "short things lie end to end beside a long one" {
   expect corners == [(1, 150, 100), (2, 420, 100), (2, 420, 720), (2, 420, 1340), (2, 640, 100)]
 }
 
+test "with more rows, short things lie in line with a long one too" {
+  group = Group { id: 1, things: [eraser, fork], rows: 2 }
+  expect group.need(0) == Extent { width: 470, depth: 3860 }
+  corners = group.pieces_in(Rect.at(0, 0, group.need(0)))
+    .map(piece => (piece.thing.id, piece.area.x.from, piece.area.y.from))
+  expect corners == [(1, 0, 0), (2, 0, 2020), (2, 0, 2640), (2, 0, 3260), (2, 270, 0)]
+}
+
+test "things that are alike make a grid, with no floor for rows that stay empty" {
+  (count, rows) = (each(1..=24), each(1..=24))
+  group = Group { id: 1, things: [Thing { ..fork, count }], rows }
+  grid = Extent { width: count.ceil_div(rows) * 270 - 20, depth: min(count, rows) * 2020 - 20 }
+  expect group.need(0) == grid and group.turned().need(0) == grid.flipped()
+}
+
 test "an empty compartment is still wide enough to use" {
-  expect Group { id: 1 }.need(0) == Extent { width: 200, depth: 200 }
+  expect Group { id: 1, rows: each(1, 24) }.need(0) == Extent { width: 200, depth: 200 }
 }
 
 test "a group goes by its things until it has a name" {

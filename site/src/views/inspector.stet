@@ -1,9 +1,10 @@
 // The list of compartments, or all about the one that's selected.
 import icons { Icon }
 import ../arranging
-import ../rules/group { Appetite }
+import ../rules/group { Appetite, most_rows }
 import ../rules/partition { Compartment }
 import ../state
+import ./count_field { CountField }
 import ./move_menu { MoveMenu }
 import ./thing_form { ThingForm }
 
@@ -67,6 +68,15 @@ view CompartmentDetails(compartment: Compartment) {
         <Icon name={icons.trash}/>"Remove"
       </button>
     </div>
+    <label class="setting">
+      "Rows"
+      <CountField
+        label="Rows"
+        count={@group.rows}
+        most={most_rows}
+        on.change={arranging.change_group(@group.id, it => it.rows = value)}
+      />
+    </label>
     <div class="setting">
       "Spare space"
       <div class="segmented" role="group" aria-label="Spare space">

@@ -1,5 +1,10 @@
 import test_tabs { BrowserTab, css, role }
 import ../pages { compartments, enter, four_boxes, names, open_with, warnings }
+import ../rules/catalog { Kind }
+import ../rules/design { Design }
+import ../rules/group { Group }
+import ../rules/layout { Layout }
+import ../rules/thing { Thing }
 
 with test_tabs
 
@@ -81,6 +86,58 @@ test "whatever is entered as a count, the field then says how many are in the dr
     expect "{tab.count(css("[data-thing='Box 1']"))}" == count
     expect tab.screen().contains("from 1 to 24, so “{typed}”") == not is_allowed
   }
+}
+
+// A drawer of 400 × 450 mm, with these things in its one compartment, which is selected.
+fn open_compartment(things: List<Thing>) -> BrowserTab {
+  tab = open_with(Design { layout: Layout.group(Group { id: 1, name: "Mine", things }) })
+  tab.click("Edit Mine")
+  tab
+}
+
+fn least_needed(tab: BrowserTab) -> Text { tab.texts(css(".sizes dd"))[1] }
+
+const jars = Thing { ..Kind.spice_jars.thing(), id: 2 }
+
+test "twelve jars need the floor of their rows, and turn as a block" {
+  tab = open_compartment([Thing { ..jars, count: 12 }])
+  expect tab.value("Rows") == "1" and least_needed(tab) == "574 × 117 mm"
+  enter(tab, "Rows", "2")
+  expect least_needed(tab) == "292 × 224 mm"
+  enter(tab, "Rows", "5")
+  expect least_needed(tab) == "151 × 545 mm"
+  expect warnings(tab) == ["This arrangement is 96 mm too deep for the drawer."]
+  enter(tab, "Rows", "3")
+  expect least_needed(tab) == "198 × 331 mm" and warnings(tab).is_empty()
+  tab.click("Turn")
+  expect least_needed(tab) == "331 × 198 mm" and tab.count(css(".piece")) == 12
+}
+
+test "a row that stays empty takes no floor, and a change of rows can be undone" {
+  tab = open_compartment([jars])
+  enter(tab, "Rows", "3")
+  expect least_needed(tab) == "57 × 224 mm"
+  tab.click("Undo")
+  expect tab.value("Rows") == "1" and least_needed(tab) == "104 × 117 mm"
+}
+
+test "rows that can't be used are explained and put back, and the last good ones are saved" {
+  tab = open_compartment([
+    Thing { ..Kind.forks.thing(), id: 2 },
+    Thing { ..Kind.eraser.thing(), id: 3, count: 4 },
+  ])
+  enter(tab, "Rows", "2")
+  for typed in ["0", "25", "1.5", ""] {
+    enter(tab, "Rows", typed)
+    expect tab.is_visible("There can be from 1 to 24, so “{typed}” wasn't used.")
+    expect tab.value("Rows") == "2"
+  }
+
+  tab.reload()
+  tab.click("Edit Mine")
+  expect tab.value("Rows") == "2" and least_needed(tab) == "62 × 398 mm"
+  enter(tab, "Rows", "24")
+  expect tab.value("Rows") == "24"
 }
 
 test "an entry that's left unfinished goes to the thing that it was typed for" {

@@ -1,10 +1,10 @@
 // The measurements of one thing.
 import icons { Icon }
-import widgets/toasts
 import ../arranging { change_thing }
 import ../rules/group { Group }
-import ../rules/thing { Count, Shape, Thing, measures, most_alike }
+import ../rules/thing { Shape, Thing, measures, most_alike }
 import ../state
+import ./count_field { CountField }
 import ./length_field { LengthField }
 import ./move_menu { MoveMenu }
 
@@ -13,14 +13,6 @@ pub view ThingForm(thing: Thing, home: Group) {
 
   fn rename(name: Str) {
     if not name.is_blank() { change_thing(@id, it => it.name = name.trim()) }
-  }
-
-  fn recount(text: Str) {
-    if text.trim().to_int() is some(number) and Count.of(number) is some(count) {
-      change_thing(@id, it => it.count = count)
-    } else {
-      toasts.show("There can be from 1 to {most_alike}, so “{text}” wasn't used.", kind: :error)
-    }
   }
 
   <section aria-label={thing.name}>
@@ -71,11 +63,11 @@ pub view ThingForm(thing: Thing, home: Group) {
       />
       <label>
         "How many"
-        <input
-          type="number"
-          aria-label="How many {thing.name}"
-          value="{thing.count}"
-          on.change={recount(value)}
+        <CountField
+          label="How many {thing.name}"
+          count={thing.count}
+          most={most_alike}
+          on.change={change_thing(@id, it => it.count = value)}
         />
       </label>
       <ShapeChoice thing={thing}/>
