@@ -19,9 +19,6 @@ has yet cut a set from its templates.
 
 ## Questions for the owner
 
-- **Should things that are alike lie in several rows?** A group is never longer than its longest
-  thing, so twelve spice jars make one row, and are too wide for a 400 mm drawer that would take
-  them in three. She has to split them into groups herself.
 - **Is glue acceptable where moving more dividers would avoid it?** Only the two that crowd each
   other are nudged, with any in line with them. Parting them might take a search over the others.
 - **Is one drawer in the browser enough?** Undo is the only way back from New or Open, and a reload
@@ -38,8 +35,9 @@ in site/src/rules/plan.stet.
   the upper slot.
 - **Each compartment holds its things, after the dividers' thickness is subtracted.** Every group
   has a compartment, and no strip stands on any of its floor. Each thing gets floor there as often as
-  its count, or once if it's stacked. They lie at least 2 mm apart, with finger room to the walls
-  (group.stet).
+  its count, or once if it's stacked. With any number of rows, they lie at least 2 mm apart, with
+  finger room to the walls (group.stet). Their block is no larger than the floor that they cover
+  (packing.stet).
 - **A thing or a stack that's taller than the drawer is always flagged,** and nothing else is flagged
   as too tall.
 - **Every compartment is walled in,** on all four sides, by strips or by the drawer itself if there's
@@ -83,7 +81,9 @@ These are only tested as well:
   strip, that a lone pair of facing dividers needs glue only if no places would part them, that the
   warning about sliding names just the strips that can be pushed off, and that a warning's figures
   bear it out in either unit.
-- On examples: how much floor a group asks for, the sharing of spare space, lining dividers up,
+- On generated counts and sizes: that alike things make a grid of their rows, and that a search finds
+  room for them alone in a drawer that just takes such a grid.
+- On examples: how things of different sizes share a lane, the sharing of spare space, lining dividers up,
   which order is chosen for assembly, the search, dragging, units and saving.
 
 The limit of 40 compartments is checked at run time, as one is added and as a drawer is opened. That
@@ -97,6 +97,11 @@ can miss an arrangement that would fit.
   compartments or pinwheels. There can be up to 40.
 - A thing counts as a rectangle. Things in a group are 2 mm apart, finger room is on each side of the
   group, and no compartment is under 20 mm.
+- A compartment has from 1 to 24 rows. With N, things may lie end to end up to N times the length of
+  the longest, plus 2 mm between rows. The longest go first, and Turn turns the whole block.
+- A new compartment has 1 row, even for a thing that leaves another, and so has each in a drawer that
+  was saved before there were rows. It keeps its rows when it's moved or joined. A search may change
+  them, as it may turn a group.
 - Spare space is shared by lanes: a snug one takes no share, a fair one takes one and a roomy one
   three. A compartment still grows to match its neighbors, or if all of its row is snug.
 - Facing dividers within 30 mm are brought into line if there's room, and become one crossing strip.

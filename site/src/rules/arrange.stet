@@ -4,7 +4,7 @@ import random
 import ./design { Design }
 import ./edits
 import ./geometry { Side }
-import ./group { Group }
+import ./group { Group, most_rows }
 import ./layout { Layout, Spot }
 import ./partition { need }
 import ./plan { plan_for }
@@ -20,22 +20,22 @@ pub fn with_group_added(design: Design, fresh: Group) -> Design {
     none => ways.map(way => Layout.group(way))
   }
 
-  Design { ..design, layout: options.min_by(option => cost(option, design)) }
+  Design { ..design, layout: options.min_by(option => cost(option, design).amount) }
 }
 
 // One search by simulated annealing. Each seed gives another answer.
 pub fn searched(design: Design, seed: Int) -> Design {
   var current = design.layout else return design
-  var rng = random.new(seed), current_cost = cost(current, design)
-  var best = current, best_cost = Int.max_value()
+  var rng = random.new(seed), current_cost = cost(current, design).amount
+  var best = current, best_cost = Cost { is_too_large: true, amount: Int.max_value() }
   for step in 0..steps_per_search {
     // Early on, a worse layout is often taken, so that the search leaves where it began.
     tolerance = 300 * (steps_per_search - step) / steps_per_search
     tried = varied(current, edit rng)
     tried_cost = cost(tried, design)
-    if tried_cost > current_cost + rng.below(tolerance + 1) { continue }
     if tried_cost < best_cost { (best, best_cost) = (copy tried, tried_cost) }
-    (current, current_cost) = (tried, tried_cost)
+    if tried_cost.amount > current_cost + rng.below(tolerance + 1) { continue }
+    (current, current_cost) = (tried, tried_cost.amount)
   }
 
   Design { ..design, layout: best }
@@ -59,25 +59,41 @@ fn rating(design: Design) -> (Int, Int, Int) {
   plan = plan_for(design)
   unheld =
     plan.parts.count(part => part.slots.is_empty() or plan.is_butted(part)) + plan.sliding().size
-  (edits.excess(design), unheld, cost(layout, design) + 40 * plan.parts.size)
+  (edits.excess(design), unheld, cost(layout, design).amount + 40 * plan.parts.size)
 }
+
+// A near miss can have a lower amount than a layout that fits, but it's never the better answer.
+data Cost { is_too_large: Bool, amount: Int }
+Cost is Ordered
 
 // Less is better. It's low when a layout is compact and has the drawer's proportions, since the
 // spare space then spreads evenly. Lengths are in thousandths of the floor's.
-fn cost(layout: Layout, design: Design) -> Int {
+fn cost(layout: Layout, design: Design) -> Cost {
   (needed, floor) = (need(layout, design.spacing()), design.floor())
   (width, depth) = (1000 * needed.width / floor.width, 1000 * needed.depth / floor.depth)
   overflow = max(width - 1000, 0) + max(depth - 1000, 0)
-  penalty = if needed.beyond(floor).is_nothing() { 0 } else { 100 + 4 * overflow }
-  (width * width + depth * depth) / 1000 + penalty + 15 * layout.turned_count()
+  is_too_large = not floor.can_hold(needed)
+  penalty = if is_too_large { 100 + 4 * overflow } else { 0 }
+
+  // Things lie unturned and in one row, unless there's something to gain.
+  fuss = layout.count(group => group.is_turned) + layout.count(group => group.rows > 1)
+  Cost { is_too_large, amount: (width * width + depth * depth) / 1000 + penalty + 15 * fuss }
 }
 
 fn varied(layout: Layout, edit rng: random.Rng) -> Layout {
   groups = layout.groups()
   (one, other) = (groups[rng.below(groups.size)], groups[rng.below(groups.size)])
-  match rng.below(5) {
+
+  // Rows make no difference to a lone thing, and more rows than things would stay empty.
+  useful_rows = min(one.things.sum(thing => thing.pile_count()), most_rows)
+  match rng.below(if useful_rows > 1 { 6 } else { 5 }) {
     0 => layout.replacing(one.id, one.turned())
     1 => layout.swapping(one, other)
+    5 => layout.replacing(one.id, Group {
+      ..one,
+      rows: 1 + rng.below(useful_rows),
+      is_turned: rng.below(2) == 0,
+    })
     else => {
       rest = layout.without(one.id) else return layout
       neighbors: List<Int> = if rng.below(3) == 0 {

@@ -19,7 +19,7 @@ test "a search fits six boxes into a drawer that's exactly large enough" {
   expect any seed in 0..4 { edits.excess(searched(design, seed)) == 0 }
 }
 
-type ThingSide = Int where 25 * mm <= it <= 55 * mm
+type ThingSide = Int where 8 * mm <= it <= 55 * mm
 
 test "things that are alike are found room for, in any drawer that takes them in a grid" (
   count: Count,
@@ -41,6 +41,36 @@ test "things that are alike are found room for, in any drawer that takes them in
 
   found = chosen(design, List.filled_by(6, seed => searched(design, seed)))
   expect edits.excess(found) == 0 and found.things() == things
+}
+
+// One row is 1 mm too wide and leaves half of the depth free, while two rows fill all of it.
+test "rows that fit are found, even if a near miss is more compact" {
+  things: List<Thing> = [
+    Thing { id: 2, name: "Long", length: 2000, width: 300, height: 10, count: 3 },
+  ]
+  design = Design {
+    drawer: Drawer { width: 1060, depth: 4150 },
+    layout: Layout.group(Group { id: 1, things }),
+  }
+
+  expect edits.excess(design) == 1 * mm
+  expect searched(design, each(0..6)).groups().map(group => group.rows) == [2]
+}
+
+test "twelve jars get rows among other things too, and a stack's rows are left alone" {
+  var design = Design {}
+  for group in [
+    Group { id: 0, things: [Thing { ..Kind.spice_jars.thing(), count: 12 }] },
+    Group { ..Kind.forks.group(), rows: 5 },
+    Kind.knives.group(),
+    Kind.spatula.group(),
+  ] {
+    design = with_group_added(design, group)
+  }
+
+  found = searched(design, each(0..6))
+  expect edits.excess(design) > 0 and edits.excess(found) == 0
+  expect found.groups().first_where(group => group.title() == "Forks")?.rows == 5
 }
 
 test "a search keeps every group and its things" {

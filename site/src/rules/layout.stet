@@ -92,10 +92,10 @@ pub fn Layout.has(self, id: Int) -> Bool {
   }
 }
 
-pub fn Layout.turned_count(self) -> Int {
+pub fn Layout.count(self, is_counted: fn(Group) -> Bool) -> Int {
   match self {
-    :group(group) => if group.is_turned { 1 } else { 0 }
-    :split(_, first, second) => first.turned_count() + second.turned_count()
+    :group(group) => if is_counted(group) { 1 } else { 0 }
+    :split(_, first, second) => first.count(is_counted) + second.count(is_counted)
   }
 }
 
