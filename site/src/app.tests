@@ -1,5 +1,6 @@
 import test_tabs { BrowserTab, css, open_tab, role }
 import ./pages { compartments, enter, four_boxes, names, open_with, warnings }
+import ./rules/catalog { Example }
 
 with test_tabs
 
@@ -33,6 +34,19 @@ test "an example opens at the first step, in the units that were chosen" {
   tab.click(role(:tab, "Cut"))
   start(tab, "Desk drawer")
   expect tab.value("Drawer width") == "14.96" and names(tab)[0] == "Ruler"
+}
+
+fn open_widened_desk() -> BrowserTab {
+  tab = open_with(Example.desk.design())
+  enter(tab, "Drawer width", "390")
+  tab
+}
+
+test "her drawer outlasts a click on an example, and a reload" {
+  tab = open_widened_desk()
+  start(tab, "Workshop drawer")
+  tab.reload()
+  expect tab.value("Drawer width") == "390"
 }
 
 test "a drawer that's saved as a file opens just as it was" {
