@@ -1,6 +1,9 @@
 import test_tabs { BrowserTab, css, open_tab, role }
 import ./pages { compartments, enter, four_boxes, names, open_with, warnings }
 import ./rules/catalog { Example }
+import ./rules/design { Board, Design, Drawer }
+import ./rules/edits
+import ./rules/saving
 
 with test_tabs
 
@@ -47,6 +50,33 @@ test "her drawer outlasts a click on an example, and a reload" {
   start(tab, "Workshop drawer")
   tab.reload()
   expect tab.value("Drawer width") == "390"
+}
+
+// The desk example, with one small change of each kind.
+fn reworked_desks() -> List<Design> {
+  desk = Example.desk.design()
+  (group, thing) = (desk.groups()[1].id, desk.things()[0].id)
+  [
+    Design { ..desk, drawer: Drawer { ..desk.drawer, height: 601 } },
+    Design { ..desk, board: Board { ..desk.board, fit: :loose } },
+    Design { ..desk, finger_room: 59 },
+    edits.with_group_changed(desk, group, it => it.name = "Mine"),
+    edits.with_group_changed(desk, group, it => it.rows = 2),
+    edits.with_thing_changed(desk, thing, it => it.length = 3000),
+    edits.swapped(desk, group, desk.groups()[2].id),
+  ]
+}
+
+test "no way of starting another drawer touches her work before she has answered" {
+  set_time_limit(120s)
+  hers = each(reworked_desks())
+  tab = open_with(hers)
+  for choice in ["Empty drawer", "Kitchen drawer", "Desk drawer", "Workshop drawer", "a file"] {
+    if choice == "a file" { open_file(tab, saving.write(four_boxes)) } else { start(tab, choice) }
+    expect tab.stored(:local, "design") == saving.write(hers)
+    tab.click("Cancel")
+    expect tab.stored(:local, "design") == saving.write(hers) and tab.is_disabled("Undo")
+  }
 }
 
 test "a drawer that's saved as a file opens just as it was" {
