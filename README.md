@@ -21,9 +21,6 @@ has yet cut a set from its templates.
 
 - **Is glue acceptable where moving more dividers would avoid it?** Only the two that crowd each
   other are nudged, with any in line with them. Parting them might take a search over the others.
-- **Is one drawer in the browser enough?** Undo is the only way back from New or Open, and a reload
-  or a change in another tab ends that. A browser that's killed can lose its last minute of changes.
-  The page could ask first, or keep earlier drawers.
 
 ## The rules that it keeps
 
@@ -84,7 +81,8 @@ These are only tested as well:
 - On generated counts and sizes: that alike things make a grid of their rows, and that a search finds
   room for them alone in a drawer that just takes such a grid.
 - On examples: how things of different sizes share a lane, the sharing of spare space, lining dividers up,
-  which order is chosen for assembly, the search, dragging, units and saving.
+  which order is chosen for assembly, the search, dragging, units, saving, and the question
+  before New or Open.
 
 The limit of 40 compartments is checked at run time, as one is added and as a drawer is opened. That
 no letter in the key hides another is checked on every call, and they move or shrink until it's so.
@@ -115,6 +113,9 @@ can miss an arrangement that would fit.
   templates, since the strips are still right, but its warning is printed with them.
 - Lengths are kept to 0.1 mm. Inches are shown to two decimals, or to three in a warning that would
   otherwise hide the difference. The SVG makes no allowance for a laser's kerf.
+- The browser keeps one drawer. New and Open ask before they replace it, unless it has no
+  compartments or is just as an example comes, apart from its unit. Undo brings it back, until a
+  reload or a change in another tab. A browser that's killed can lose its last minute of changes.
 - If the drawer in the browser can't be read, the page says so and shows an example.
 
 ## The code

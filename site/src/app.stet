@@ -1,4 +1,5 @@
 // Plans compartments round the things in a drawer, and makes templates for the dividers.
+import widgets/dialog
 import widgets/shortcuts
 import widgets/tabs
 import widgets/toasts
@@ -29,6 +30,7 @@ view Page() {
       </tabs.Panel>
     </main>
     if commands.shows_help { <Help on.close={commands.set_help(false)}/> }
+    <dialog.ConfirmDialog/>
     <toasts.ToastList/>
     <tooltips.Tooltips/>
   </div>

@@ -17,6 +17,8 @@ fn open_file(tab: BrowserTab, contents: Str) {
   tab.type(css("input[type=file]"), "drawer.json")
 }
 
+const question = "Replace your drawer?"
+
 test "the first visit shows a kitchen drawer" {
   tab = open_tab("/")
   expect tab.count(css(".compartment")) == 9
@@ -26,6 +28,7 @@ test "the first visit shows a kitchen drawer" {
 test "emptying the drawer keeps its measurements, and can be undone" {
   tab = open_with(four_boxes)
   start(tab, "Empty drawer")
+  tab.click("Replace")
   expect names(tab).is_empty() and tab.value("Drawer width") == "304"
   tab.press("ctrl+z")
   expect names(tab).size == 4
@@ -36,6 +39,7 @@ test "an example opens at the first step, in the units that were chosen" {
   tab.click("Inches")
   tab.click(role(:tab, "Cut"))
   start(tab, "Desk drawer")
+  tab.click("Replace")
   expect tab.value("Drawer width") == "14.96" and names(tab)[0] == "Ruler"
 }
 
@@ -50,6 +54,62 @@ test "her drawer outlasts a click on an example, and a reload" {
   start(tab, "Workshop drawer")
   tab.reload()
   expect tab.value("Drawer width") == "390"
+}
+
+test "a drawer is replaced once she agrees, and Undo brings it back" {
+  tab = open_widened_desk()
+  is_from_file = each(false, true)
+  for answer in ["Cancel", "Replace"] {
+    if is_from_file {
+      open_file(tab, saving.write(Example.workshop.design()))
+    } else {
+      start(tab, "Workshop drawer")
+    }
+
+    expect tab.is_visible(question)
+    tab.click(answer)
+    expect tab.value("Drawer width") == if answer == "Cancel" { "390" } else { "450" }
+  }
+
+  expect names(tab)[0] == "Duct tape"
+  tab.click("Undo")
+  expect tab.value("Drawer width") == "390" and names(tab)[0] == "Ruler"
+}
+
+test "no key changes the drawer or the selection while she's asked, and Escape cancels" {
+  tab = open_widened_desk()
+  tab.click("Edit Ruler")
+  hers = tab.stored(:local, "design")
+  start(tab, "Workshop drawer")
+  for key in [each("r", "delete", "ctrl+z"), "escape"] {
+    expect tab.is_visible(question)
+    tab.press(key)
+  }
+
+  expect not tab.is_visible(question) and tab.stored(:local, "design") == hers
+  expect tab.is_visible(role(:heading, "Ruler"))
+}
+
+test "there's no question over an example in either unit, or over an empty drawer" {
+  tab = open_with(each(Example.all.map(it => it.design()) + [Design { finger_room: 0 }]))
+  tab.click(each("Millimeters", "Inches"))
+  if each(true, false) {
+    start(tab, "Empty drawer")
+    expect not tab.is_visible(question) and names(tab).is_empty()
+  } else {
+    open_file(tab, saving.write(four_boxes))
+    expect not tab.is_visible(question) and names(tab).size == 4
+  }
+}
+
+test "what another tab changes while she's asked isn't lost" {
+  (first, second) = (open_with(four_boxes), open_tab("/"))
+  start(first, "Empty drawer")
+  enter(second, "Drawer width", "500")
+  first.click("Replace")
+  expect first.value("Drawer width") == "500" and names(first).is_empty()
+  first.click("Undo")
+  expect first.value("Drawer width") == "500" and names(first).size == 4
 }
 
 // The desk example, with one small change of each kind.
@@ -84,6 +144,7 @@ test "a drawer that's saved as a file opens just as it was" {
   before = compartments(tab)
   tab.click("Save as a file")
   start(tab, "Workshop drawer")
+  tab.click("Replace")
   open_file(tab, tab.downloads()[0].text())
   expect compartments(tab) == before
 }
@@ -119,6 +180,7 @@ test "a drawer that was saved earlier has the same compartments and templates" {
 test "a drawer whose file has the highest id is still there after an addition and a reload" {
   tab = open_with(four_boxes)
   open_file(tab, `{"drawer": {}, "layout": {"group": {"id": 4294967295, "name": "Mine"}}}`)
+  tab.click("Replace")
   tab.click("Add Forks")
   tab.reload()
   expect names(tab).sorted() == ["Forks", "Mine"]
@@ -138,9 +200,9 @@ test "she's told if the drawer that was kept can't be read, until she starts ano
 
 test "some other file leaves the drawer alone" {
   tab = open_with(four_boxes)
-  open_file(tab, each("shopping list", `{"name": "a package"}`, `{}`))
+  open_file(tab, each("hello", "shopping list", `{"name": "a package"}`, `{}`))
   expect tab.is_visible("That file isn't a drawer that was saved from this page.")
-  expect names(tab).size == 4
+  expect not tab.is_visible(question) and names(tab).size == 4
 }
 
 test "keys turn and remove the selected compartment, but not from a field or another step" {

@@ -103,6 +103,12 @@ pub fn Example.design(self) -> Design {
   }
 }
 
+// A drawer with no compartments, or one that's just as an example comes, can go without a question.
+pub fn holds_her_work(design: Design) -> Bool {
+  design.layout is not none
+    and not Example.all.any(example => design == Design { ..example.design(), unit: design.unit })
+}
+
 // No example has a kind twice, so the ids can come from the kinds.
 fn of(kinds: [Kind], is_turned: Bool = false) -> Layout {
   things = kinds.map(kind => Thing { ..kind.thing(), id: 2 * Int(kind) + 2 })

@@ -2,11 +2,12 @@
 import browser
 import icons { Icon }
 import uploads
+import widgets/dialog
 import widgets/menus
 import widgets/tabs
 import widgets/toasts
 import ../arranging
-import ../rules/catalog { Example }
+import ../rules/catalog { Example, holds_her_work }
 import ../rules/design { Design }
 import ../rules/saving
 import ../state { Step }
@@ -62,15 +63,37 @@ view Tool(label: Str, children: view(), ...button) {
 view NewDrawerMenu() {
   <menus.Menu aria-label="New drawer">
     view label() { <Icon name={icons.plus}/>"New" }
-    <menus.MenuItem on.click={start_from(Design { ..state.design, layout: none })}>
+    <menus.MenuItem on.click={start_new(none)}>
       "Empty drawer"
     </menus.MenuItem>
     for example in Example.all {
-      <menus.MenuItem on.click={start_from(Design { ..example.design(), unit: state.unit })}>
+      <menus.MenuItem on.click={start_new(example)}>
         {example.label}
       </menus.MenuItem>
     }
   </menus.Menu>
+}
+
+// With no example, the drawer is emptied and keeps its measurements.
+action start_new(example: Example?) {
+  skip if running
+
+  if not await may_replace() { return }
+  start_from(match example {
+    some(chosen) => Design { ..chosen.design(), unit: state.unit }
+    none => Design { ..state.design, layout: none }
+  })
+}
+
+fn may_replace() -> Bool {
+  if not holds_her_work(state.design) { return true }
+  await dialog.confirm(
+    "Replace your drawer?",
+    detail: "This browser keeps only one. Undo can bring yours back until the page is reloaded. To keep it for good, cancel and save it as a file.",
+    accept: "Replace",
+    decline: "Cancel",
+    is_destructive: true,
+  )
 }
 
 fn start_from(take design: Design) {
@@ -84,7 +107,7 @@ action open_file(file: File) {
   queue if running
 
   if await Files.read_text(file) is some(text) and saving.read(text) is some(design) {
-    start_from(design)
+    if await may_replace() { start_from(design) }
   } else {
     toasts.show("That file isn't a drawer that was saved from this page.", kind: :error)
   }
