@@ -1,6 +1,6 @@
 import test_tabs { BrowserTab, css, role }
 import ../pages { compartments, enter, four_boxes, names, open_with, warnings }
-import ../rules/catalog { Kind }
+import ../rules/catalog { Example, Kind }
 import ../rules/design { Design }
 import ../rules/group { Group }
 import ../rules/layout { Layout }
@@ -160,6 +160,20 @@ test "the menu joins, splits, swaps and moves groups" {
   pick(tab, ["Move compartment", "Swap with", "Box 3"])
   pick(tab, ["Move compartment", "Along the left"])
   expect names(tab) == ["Box 2", "Box 4", "Box 3", "Box 1"]
+}
+
+test "a label goes with its compartment into one that has none" {
+  (own, title) = each(("", "Sunday best"), ("Cutlery", "Cutlery"))
+  tab = open_with(Example.kitchen.design())
+  for (name, label) in [("Knives", own), ("Forks", "Sunday best")] {
+    if tab.is_visible("Done") { tab.click("Done") }
+    tab.click("Edit {name}")
+    enter(tab, "Label", label)
+  }
+
+  pick(tab, ["Move compartment", "In with", if own == "" { "Knives" } else { own }])
+  expect tab.value("Label") == title and tab.is_visible(role(:heading, title))
+  expect tab.is_visible("Name of Knives") and tab.is_visible("Name of Forks")
 }
 
 test "a labeled compartment can be removed and brought back" {
