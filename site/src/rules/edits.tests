@@ -80,3 +80,40 @@ test "no series of moves loses a thing, or uses an id twice" (moves: [Move]) {
     expect Set.of(ids).size == ids.size
   }
 }
+
+// There's one of each kind: labeled or not, with no things, one or two.
+fn mixed_compartments() -> Design {
+  var design = Design {}
+  for i in 0..6 {
+    things = List.filled(i % 3, Thing { name: "Thing", length: 500, width: 200, height: 100 })
+    group = Group { id: 0, name: if i < 3 { "Label {i}" } else { "" }, things }
+    design = moved(design, :fresh(group), :beside(Spot { side: :right }))
+  }
+
+  design
+}
+
+test "a label stays with its things, and gives way only to another label" (moves: [Move]) {
+  var design = mixed_compartments()
+  for move in moves[..min(moves.size, 15)] {
+    groups = design.groups()
+    (from, host) = (groups[Int(move.which) % groups.size], groups[Int(move.to) % groups.size])
+    taken = if move.is_whole_group { none } else { from.things.first() }
+    after = moved(
+      design,
+      if taken is some(thing) { :thing(thing.id) } else { :group(from.id) },
+      if move.side is some(side) { :beside(Spot { side }) } else { :into(host.id) },
+    )
+
+    goes_whole = taken is none or from.things.size == 1
+    gives_way = goes_whole and move.side is none and host != from and host.name != ""
+    for group in groups.filter(it => it.name != "") {
+      bearers = after.groups().filter(it => it.name == group.name)
+      expect bearers.size == if group == from and gives_way { 0 } else { 1 }
+      stayers = group.things.filter(thing => goes_whole or taken != thing)
+      expect bearers.all(bearer => stayers.all(thing => bearer.things.has(thing)))
+    }
+
+    design = after
+  }
+}
