@@ -72,8 +72,8 @@ pictures is only tested:
 
 These are only tested as well:
 
-- On generated moves: that no series of them loses a thing, or leaves a drawer that can't be read
-  back.
+- On generated moves: that no series of them loses a thing, or a label except to another, or leaves
+  a drawer that can't be read back.
 - On generated designs: that each glued end is named at the step where it first touches the other
   strip, that a lone pair of facing dividers needs glue only if no places would part them, that the
   warning about sliding names just the strips that can be pushed off, and that a warning's figures
@@ -100,6 +100,8 @@ can miss an arrangement that would fit.
 - A new compartment has 1 row, even for a thing that leaves another, and so has each in a drawer that
   was saved before there were rows. It keeps its rows when it's moved or joined. A search may change
   them, as it may turn a group.
+- When a whole compartment goes into one that has no label, its label goes with it. So it does when
+  its only thing is moved. One that has a label keeps its own.
 - Spare space is shared by lanes: a snug one takes no share, a fair one takes one and a roomy one
   three. A compartment still grows to match its neighbors, or if all of its row is snug.
 - Facing dividers within 30 mm are brought into line if there's room, and become one crossing strip.

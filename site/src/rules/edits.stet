@@ -100,7 +100,10 @@ fn placed(design: Design, group: Group, target: Target) -> Design? {
   match target {
     :into(id) => {
       if find_group(design, id) is none { return none }
-      with_group_changed(design, id, host => host.things += group.things)
+      with_group_changed(design, id, host => {
+        host.things += group.things
+        if host.name.is_blank() { host.name = group.name }
+      })
     }
     :beside(spot) => {
       layout = design.layout else return Design { ..design, layout: Layout.group(group) }
