@@ -17,11 +17,6 @@ has yet cut a set from its templates.
     stet test --thorough --scripts    # runs the tests, which need Chromium and Python 3
     stet release                      # writes the site to site/dist
 
-## Questions for the owner
-
-- **Is glue acceptable where moving more dividers would avoid it?** Only the two that crowd each
-  other are nudged, with any in line with them. Parting them might take a search over the others.
-
 ## The rules that it keeps
 
 These are proved for every design, however many compartments it has. Most are claims on `plan_for`,
@@ -42,9 +37,9 @@ in site/src/rules/plan.stet.
   are wholly within it, and at least 5 mm apart before the fit widens each by up to 0.4 mm.
 - **Every end of a strip is at the drawer's wall or in a slot, or the strip is listed for glue.**
   It's listed only if it starts against another's face, where a third strip's slot is in the way.
-- **Every strip that can slide off is listed, and no other is.** With no frame, that's one whose ends
-  are both at the drawer's walls, that no strip crosses, and that one or more strips end in, all from
-  the same side. A strip that's glued to it counts as ending in it.
+- **Every strip that can slide off is listed, and no other is.** With no frame, that's one whose
+  ends are both at the drawer's walls, that no strip crosses, and that one or more strips end in,
+  all from the same side. A strip that's glued to it counts as ending in it.
 - **A set that's said to fit is 1 mm smaller than the drawer each way, and at least 3 mm lower.**
   There's a template for each of its strips, and there are none for a set that doesn't fit.
 - **Each outline goes round just the wood that the plan keeps,** with every slot widened by the fit.
@@ -78,11 +73,11 @@ These are only tested as well:
   strip, that a lone pair of facing dividers needs glue only if no places would part them, that the
   warning about sliding names just the strips that can be pushed off, and that a warning's figures
   bear it out in either unit.
-- On generated counts and sizes: that alike things make a grid of their rows, and that a search finds
-  room for them alone in a drawer that just takes such a grid.
-- On examples: how things of different sizes share a lane, the sharing of spare space, lining dividers up,
-  which order is chosen for assembly, the search, dragging, units, saving, and the question
-  before New or Open.
+- On generated counts and sizes: that alike things make a grid of their rows, and that a search
+  finds room for them alone in a drawer that just takes such a grid.
+- On examples: how things of different sizes share a lane, the sharing of spare space, lining
+  dividers up, which order is chosen for assembly, the search, dragging, units, saving, and the
+  question before New or Open.
 
 The limit of 40 compartments is checked at run time, as one is added and as a drawer is opened. That
 no letter in the key hides another is checked on every call, and they move or shrink until it's so.
@@ -97,16 +92,19 @@ can miss an arrangement that would fit.
   group, and no compartment is under 20 mm.
 - A compartment has from 1 to 24 rows. With N, things may lie end to end up to N times the length of
   the longest, plus 2 mm between rows. The longest go first, and Turn turns the whole block.
-- A new compartment has 1 row, even for a thing that leaves another, and so has each in a drawer that
-  was saved before there were rows. It keeps its rows when it's moved or joined. A search may change
-  them, as it may turn a group.
+- A new compartment has 1 row, even for a thing that leaves another, and so has each in a drawer
+  that was saved before there were rows. It keeps its rows when it's moved or joined. A search may
+  change them, as it may turn a group.
 - When a whole compartment goes into one that has no label, its label goes with it. So it does when
   its only thing is moved. One that has a label keeps its own.
 - Spare space is shared by lanes: a snug one takes no share, a fair one takes one and a roomy one
   three. A compartment still grows to match its neighbors, or if all of its row is snug.
 - Facing dividers within 30 mm are brought into line if there's room, and become one crossing strip.
   If their slots would run together and no nudge parts them, one stops short, and the page says to
-  glue it.
+  glue it. Only the two that crowd each other are nudged, with any in line with them. The glue that
+  remains is acceptable, since it's warned of, even where moving more dividers would avoid it.
+- With the loose fit, as little as 4.6 mm of board is left between two slots, and that's enough.
+- The SVG makes no allowance for a laser's kerf.
 - A set that fits gets one warning for its strips that have no joint, and one for those that can
   slide off. Each offers a frame, which stays her choice, and neither holds back the templates. The
   search prefers sets that get neither. The kitchen and desk examples come with a frame.
@@ -114,7 +112,7 @@ can miss an arrangement that would fit.
 - Less than 3 mm over a thing gets a milder warning. A thing that's too tall doesn't hold back the
   templates, since the strips are still right, but its warning is printed with them.
 - Lengths are kept to 0.1 mm. Inches are shown to two decimals, or to three in a warning that would
-  otherwise hide the difference. The SVG makes no allowance for a laser's kerf.
+  otherwise hide the difference.
 - The browser keeps one drawer. New and Open ask before they replace it, unless it has no
   compartments or is just as an example comes, apart from its unit. Undo brings it back, until a
   reload or a change in another tab. A browser that's killed can lose its last minute of changes.
