@@ -75,9 +75,9 @@ These are only tested as well:
   bear it out in either unit.
 - On generated counts and sizes: that alike things make a grid of their rows, and that a search
   finds room for them alone in a drawer that just takes such a grid.
-- On examples: how things of different sizes share a lane, the sharing of spare space, lining
-  dividers up, which order is chosen for assembly, the search, dragging, units, saving, and the
-  question before New or Open.
+- On examples: that a group asks for no more than finger room round its block, how things of
+  different sizes share a lane, the sharing of spare space, lining dividers up, which order is
+  chosen for assembly, the search, dragging, units, saving, and the question before New or Open.
 
 The limit of 40 compartments is checked at run time, as one is added and as a drawer is opened. That
 no letter in the key hides another is checked on every call, and they move or shrink until it's so.
