@@ -63,13 +63,9 @@ view Tool(label: Str, children: view(), ...button) {
 view NewDrawerMenu() {
   <menus.Menu aria-label="New drawer">
     view label() { <Icon name={icons.plus}/>"New" }
-    <menus.MenuItem on.click={start_new(none)}>
-      "Empty drawer"
-    </menus.MenuItem>
+    <menus.MenuItem on.click={start_new(none)}>"Empty drawer"</menus.MenuItem>
     for example in Example.all {
-      <menus.MenuItem on.click={start_new(example)}>
-        {example.label}
-      </menus.MenuItem>
+      <menus.MenuItem on.click={start_new(example)}>{example.label}</menus.MenuItem>
     }
   </menus.Menu>
 }
