@@ -7,6 +7,7 @@ strips that lock together. It runs in the browser with no server, and keeps the 
    the middle of a compartment to share it, or to an edge, a divider or a wall for one of its own.
    The Move menu does that from the keyboard, and *Arrange for me* searches for a layout that fits.
 2. **Cut.** Print full-size templates on A4 or Letter, follow the cut list, or download an SVG.
+   *Lay out on boards* shows how many boards to buy and what to cut from each.
 3. **Assemble.** Lower the strips in by their letters, as the model shows.
 
 It's written in Stet, whose pages are experimental. It has been tried only in Chromium, and nobody
@@ -104,7 +105,7 @@ can miss an arrangement that would fit.
   glue it. Only the two that crowd each other are nudged, with any in line with them. The glue that
   remains is acceptable, since it's warned of, even where moving more dividers would avoid it.
 - With the loose fit, as little as 4.6 mm of board is left between two slots, and that's enough.
-- The SVG makes no allowance for a laser's kerf.
+- The single SVG makes no allowance for a laser's kerf. Each board's does.
 - A set that fits gets one warning for its strips that have no joint, and one for those that can
   slide off. Each offers a frame, which stays her choice, and neither holds back the templates. The
   search prefers sets that get neither. The kitchen and desk examples come with a frame.
@@ -117,6 +118,28 @@ can miss an arrangement that would fit.
   compartments or is just as an example comes, apart from its unit. Undo brings it back, until a
   reload or a change in another tab. A browser that's killed can lose its last minute of changes.
 - If the drawer in the browser can't be read, the page says so and shows an example.
+
+## Laying out on boards
+
+- The switch and its four lengths are part of the drawer, so they're saved and can be undone, and an
+  example with any of them changed counts as her work. Switching off keeps the lengths, and "Empty
+  drawer" keeps all five. An example, or a drawer that was saved earlier, has the switch off, with a
+  board of 600 × 300 mm, a margin of 5 mm and a kerf of 0.2 mm.
+- They never change a compartment, a strip, a paper template or what a search finds, even while the
+  search is running.
+- In inches, a kerf that isn't whole sixteenths shows three decimals.
+- Strips run along the board's length, and are never turned or flipped. They lie in lanes from the
+  top left margin, the kerf plus 1 mm apart. The longest go first, with ties in letter order, each
+  in the first lane on any board that has room. An exact fit counts.
+- The cut list gives each strip's board. The boards are drawn after it, and printed whole, but not at
+  full size.
+- A board's room is its size less both margins, and never under 0. If that's too short or too narrow
+  for a strip, every step warns of it, and there are no boards. The cut list and the templates stay.
+  A set that doesn't fit the drawer, or has no strips, gets no boards and neither warning.
+- While the switch is on, there's an SVG for each board and no single one, even if there are no
+  boards. Its red lines run half the kerf outside the wood, with square corners, exact to 0.05 mm.
+- Those downloads are disabled unless the kerf is under the slot width, and at most twice the
+  margin. The screen says which is wrong, and the layout stays.
 
 ## The code
 
