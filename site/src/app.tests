@@ -4,6 +4,7 @@ import ./rules/catalog { Example }
 import ./rules/design { Board, Design, Drawer }
 import ./rules/edits
 import ./rules/saving
+import ./rules/stock { Stock }
 
 with test_tabs
 
@@ -120,6 +121,7 @@ fn reworked_desks() -> List<Design> {
     Design { ..desk, drawer: Drawer { ..desk.drawer, height: 601 } },
     Design { ..desk, board: Board { ..desk.board, fit: :loose } },
     Design { ..desk, finger_room: 59 },
+    Design { ..desk, stock: Stock { kerf: 3 } },
     edits.with_group_changed(desk, group, it => it.name = "Mine"),
     edits.with_group_changed(desk, group, it => it.rows = 2),
     edits.with_thing_changed(desk, thing, it => it.length = 3000),
@@ -168,6 +170,7 @@ test "a drawer that was saved earlier has the same compartments and templates" {
   tab.reload()
   expect compartments(tab) == ["Jars: 399 × 177 mm", "Odds: 212 × 269 mm", "Spare: 184 × 269 mm"]
   tab.click(role(:tab, "Cut"))
+  expect not tab.is_checked("Lay out on boards")
   tab.click("SVG for a laser cutter")
   outlines =
     tab.downloads()[0].text().split_text(`points="`).list()[1..].map(it => Text(it.cut('"').0))

@@ -1,5 +1,5 @@
 // Helpers for the page's tests.
-import test_tabs { BrowserTab, css, open_tab }
+import test_tabs { BrowserTab, css, open_tab, role }
 import ./rules/design { Design, Drawer }
 import ./rules/samples { behind, beside, box }
 import ./rules/saving
@@ -16,6 +16,14 @@ pub fn open_with(design: Design) -> BrowserTab {
   tab = open_tab("/")
   tab.store(:local, "design", saving.write(design))
   tab.reload()
+  tab
+}
+
+// At the Cut step, with the switch turned on.
+pub fn open_on_boards(design: Design) -> BrowserTab {
+  tab = open_with(design)
+  tab.click(role(:tab, "Cut"))
+  tab.click("Lay out on boards")
   tab
 }
 

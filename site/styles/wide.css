@@ -109,6 +109,7 @@ main > [role="tabpanel"] {
   gap: 8px;
 }
 
+.fields.pairs { grid-template-columns: repeat(2, minmax(0, 1fr)); }
 .fields label { font-size: 0.8rem; }
 .fields input { min-width: 0; }
 

@@ -5,6 +5,7 @@ import ./geometry { Extent, Span }
 import ./group { Group }
 import ./layout { Layout, groups_in }
 import ./partition { Spacing }
+import ./stock { Stock }
 import ./thing { Thing, safe_headroom }
 import ./units { Unit, mm }
 
@@ -59,6 +60,7 @@ pub data Design {
   board: Board = Board {},
   finger_room: FingerRoom = 6 * mm,
   layout: Layout? = none,
+  stock: Stock = Stock {},
 }
 
 pub Design is Json

@@ -56,4 +56,5 @@ test "text that breaks the rules isn't read" {
   expect read(write(Design { layout: beside(box(1, 10, 10), box(1, 10, 10)) })) is none
   expect read(write(row_of(most_compartments + 1))) is none
   expect read(write(row_of(1)).replace(`"rows":1`, each(`"rows":0`, `"rows":25`))) is none
+  expect read(write(Design {}).replace(`"kerf":2`, each(`"kerf":-1`, `"kerf":51`))) is none
 }

@@ -13,15 +13,18 @@ pub table Unit | symbol: Str | label: Str {
 
 pub Unit is Json
 
+// Three decimals tell any two lengths apart, and two are usually enough.
+pub type InchDecimals = Int where 2 <= it <= 3
+
 // A length without its unit, such as "12.5".
-pub fn Unit.number(self, length: Int) -> Text {
+pub fn Unit.number(self, length: Int, inch_decimals: InchDecimals = 2) -> Text {
   match self {
     :millimeters => if length % mm == 0 {
       "{length / mm}"
     } else {
       (F64(length) / 10.0).to_fixed(1)
     }
-    :inches => (F64(length) / F64(inch)).to_fixed(2)
+    :inches => (F64(length) / F64(inch)).to_fixed(inch_decimals)
   }
 }
 
@@ -30,7 +33,7 @@ pub fn Unit.show(self, length: Int) -> Text { "{@number(length)} {@symbol}" }
 // A length that's set against another. It gets a third decimal if two would hide the difference.
 pub fn Unit.show_against(self, length: Int, other: Int) -> Text {
   if self == :inches and length != other and @number(length) == @number(other) {
-    "{(F64(length) / F64(inch)).to_fixed(3)} {@symbol}"
+    "{@number(length, inch_decimals: 3)} {@symbol}"
   } else {
     @show(length)
   }
@@ -61,10 +64,14 @@ fn to_sixteenths(length: Int) -> Int { (length * 16 + inch / 2) / inch }
 fn from_sixteenths(sixteenths: Int) -> Int { (sixteenths * inch + 8) / 16 }
 
 // What a field shows. Someone who typed 1/8 of an inch expects to see that again, and not 0.13.
-pub fn Unit.entry(self, length: Int) -> Text {
+pub fn Unit.entry(self, length: Int, inch_decimals: InchDecimals = 2) -> Text {
   sixteenths = to_sixteenths(length)
   is_whole_sixteenths = from_sixteenths(sixteenths) == length
-  if self == :inches and is_whole_sixteenths { as_fraction(sixteenths) } else { @number(length) }
+  if self == :inches and is_whole_sixteenths {
+    as_fraction(sixteenths)
+  } else {
+    @number(length, inch_decimals)
+  }
 }
 
 fn as_fraction(sixteenths: Int) -> Text {

@@ -34,3 +34,7 @@ test "a range is shown by lengths that are inside it" {
   expect Unit.millimeters.show_range(5, 200) == "0.5 to 20 mm"
   expect Unit.inches.show_range(500, 15_000) == "1.97 to 59.05 in"
 }
+
+test "with three decimals, a field shows inches exactly" (length: u16) {
+  expect Unit.inches.read(Unit.inches.entry(length, inch_decimals: 3)) == Int(length)
+}

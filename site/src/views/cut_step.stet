@@ -7,7 +7,7 @@ import ../rules/templates { as_svg }
 import ../state
 import ./cut_list { CutList }
 import ./key_map { KeyMap }
-import ./settings { DividerSettings }
+import ./settings { DividerSettings, StockSettings }
 import ./sheet { Sheet }
 import ./warnings { NothingToMake, Warnings }
 
@@ -17,6 +17,7 @@ pub view CutStep() {
   <div class="making">
     <aside class="panel" aria-label="The board">
       <DividerSettings/>
+      <StockSettings/>
       <section>
         <FitChoice/>
         <button class="primary" disabled={not @has_strips} on.click={Window.print()}>

@@ -1,5 +1,6 @@
 // The measurements of the drawer, and of the board that its dividers are cut from.
 import ../rules/design { drawer_heights, drawer_sides, finger_rooms, strip_heights, thicknesses }
+import ../rules/stock { board_lengths, board_widths, kerfs, margins }
 import ../rules/units { Unit }
 import ../state { change }
 import ./length_field { LengthField }
@@ -94,5 +95,57 @@ pub view DividerSettings() {
       />
       "Frame round the outside"
     </label>
+  </section>
+}
+
+pub view StockSettings() {
+  live stock = state.design.stock
+
+  <section>
+    <label>
+      <input
+        type="checkbox"
+        role="switch"
+        checked={@stock.is_used}
+        on.change={change(it => it.stock.is_used = checked)}
+      />
+      "Lay out on boards"
+    </label>
+    if @stock.is_used {
+      <div class="fields pairs">
+        <LengthField
+          label="Board length"
+          full_label="Board length"
+          length={@stock.length}
+          limits={board_lengths}
+          on.change={change(it => it.stock.length = value)}
+        />
+        <LengthField
+          label="Board width"
+          full_label="Board width"
+          length={@stock.width}
+          limits={board_widths}
+          on.change={change(it => it.stock.width = value)}
+        />
+        <LengthField
+          label="Margin"
+          full_label="Margin"
+          length={@stock.margin}
+          limits={margins}
+          on.change={change(it => it.stock.margin = value)}
+        />
+        <LengthField
+          label="Kerf"
+          full_label="Kerf"
+          length={@stock.kerf}
+          limits={kerfs}
+          inch_decimals={3}
+          on.change={change(it => it.stock.kerf = value)}
+        />
+      </div>
+      <small>
+        "The length runs with the grain. The margin is left unused along every edge, and the kerf is the width that a cut takes away."
+      </small>
+    }
   </section>
 }

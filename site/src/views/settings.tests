@@ -1,5 +1,7 @@
-import test_tabs { css, open_tab }
-import ../pages { enter, four_boxes, open_with, warnings }
+import test_tabs { BrowserTab, css, open_tab, role }
+import ../pages { enter, four_boxes, open_on_boards, open_with, warnings }
+import ../rules/catalog { Example }
+import ../rules/design { Design }
 
 with test_tabs
 
@@ -63,4 +65,79 @@ test "the page goes on working if the browser can't save" {
   enter(tab, "Drawer width", "400")
   enter(tab, "Drawer depth", "500")
   expect tab.value("Drawer width") == "400" and tab.value("Drawer depth") == "500"
+}
+
+fn stock_fields(tab: BrowserTab) -> List<Text> {
+  ["Board length", "Board width", "Margin", "Kerf"].map(field => tab.value(field))
+}
+
+test "the switch is off in every example, and shows the four fields" {
+  tab = open_with(each(Example.all).design())
+  tab.click(role(:tab, "Cut"))
+  expect not tab.is_checked("Lay out on boards") and not tab.is_visible("Kerf")
+  tab.click("Lay out on boards")
+  expect tab.is_visible("Kerf") and stock_fields(tab) == ["600", "300", "5", "0.2"]
+}
+
+test "each of the board's fields takes its limits, and explains anything else and puts it back" {
+  tab = open_on_boards(Example.kitchen.design())
+  (field, least, most, refused) = each(
+    ("Board length", "100", "3000", ["99.9", "3000.1"]),
+    ("Board width", "10", "1500", ["9.9", "1500.1"]),
+    ("Margin", "0", "50", ["-1", "50.1"]),
+    ("Kerf", "0", "5", ["5.1", "wide"]),
+  )
+
+  for typed in refused {
+    enter(tab, field, typed)
+    expect tab.is_visible("{field} has to be from {least} to {most} mm, so “{typed}” wasn't used.")
+    expect stock_fields(tab) == ["600", "300", "5", "0.2"]
+  }
+
+  for typed in [least, most] {
+    enter(tab, field, typed)
+    expect tab.value(field) == typed
+  }
+}
+
+test "in inches, only a kerf that isn't whole sixteenths shows three decimals" {
+  tab = open_on_boards(Design { ..Example.kitchen.design(), unit: :inches })
+  expect stock_fields(tab) == ["23.62", "11 13/16", "0.20", "0.008"]
+  enter(tab, "Kerf", "0.125")
+  expect tab.value("Kerf") == "1/8"
+  enter(tab, "Kerf", "3 mm")
+  expect tab.value("Kerf") == "0.118"
+}
+
+test "the board is kept after a reload and while the switch is off, which can be undone" {
+  tab = open_on_boards(Design { ..Example.kitchen.design(), unit: :inches })
+  enter(tab, "Board length", "24")
+  enter(tab, "Board width", "12")
+  tab.reload()
+  tab.click(role(:tab, "Cut"))
+  expect stock_fields(tab) == ["24", "12", "0.20", "0.008"]
+  tab.click("Lay out on boards")
+  expect not tab.is_visible("Kerf")
+  tab.click(each("Undo", "Lay out on boards"))
+  expect tab.is_checked("Lay out on boards") and stock_fields(tab) == ["24", "12", "0.20", "0.008"]
+
+  tab.click(role(:tab, "Arrange"))
+  tab.click("Millimeters")
+  tab.click(role(:tab, "Cut"))
+  expect stock_fields(tab) == ["609.6", "304.8", "5", "0.2"]
+}
+
+test "emptying the drawer keeps the board" {
+  tab = open_on_boards(four_boxes)
+  for (field, typed) in [
+    ("Board length", "900"), ("Board width", "80"), ("Margin", "3"), ("Kerf", "1"),
+  ] {
+    enter(tab, field, typed)
+  }
+
+  tab.click("New drawer")
+  tab.click(role(:menuitem, "Empty drawer"))
+  tab.click("Replace")
+  tab.click(role(:tab, "Cut"))
+  expect tab.is_visible("Nothing to make yet") and stock_fields(tab) == ["900", "80", "3", "1"]
 }
