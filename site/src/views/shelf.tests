@@ -1,6 +1,6 @@
 import test_tabs { css, wait }
-import ../pages { enter, four_boxes, names, open_with, warnings }
-import ../rules/design { Design, most_compartments }
+import ../pages { enter, four_boxes, names, open_on_boards, open_with, warnings }
+import ../rules/design { Design, Drawer, most_compartments }
 import ../rules/samples { beside, box }
 
 with test_tabs
@@ -104,4 +104,18 @@ test "a search that gets no closer to fitting leaves her arrangement alone" {
   wait(1s)
   expect tab.is_visible("No arrangement was found that fits. Try again, or take something out.")
   expect names(tab) == ["Box 1", "Box 2", "Box 3", "Box 4"] and tab.is_disabled("Undo")
+}
+
+test "a search goes on if the board is changed meanwhile, but not if the drawer is" {
+  tab = open_on_boards(Design {
+    drawer: Drawer { width: 4000, depth: 1000 },
+    layout: box(1, 50, 200),
+  })
+
+  tab.click("Find one that fits")
+  (field, is_found) = each(("Kerf", true), ("Board thickness", false))
+  expect tab.attribute("Find one that fits", "aria-busy") == "true"
+  enter(tab, field, "2")
+  wait(1s)
+  expect warnings(tab).is_empty() == is_found and tab.value(field) == "2"
 }
