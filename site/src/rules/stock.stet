@@ -23,3 +23,10 @@ pub data Stock {
   // The width that a cut takes away.
   kerf: Kerf = 2,
 }
+
+// What's left inside the margins, along the board and across it.
+pub fn Stock.room_along(self) -> Size { max(@length - 2 * @margin, 0) }
+pub fn Stock.room_across(self) -> Size { max(@width - 2 * @margin, 0) }
+
+// How far apart neighboring strips lie.
+pub fn Stock.gap(self) -> Size { @kerf + mm }
