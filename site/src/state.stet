@@ -1,6 +1,7 @@
 // The design that's open, which is saved in the browser, and what follows from it.
 import storage
 import extra/undo
+import ./rules/boards { boards_for }
 import ./rules/catalog { Example }
 import ./rules/design { Design }
 import ./rules/plan { plan_for }
@@ -30,6 +31,7 @@ pub live design = @saved.value
 pub live is_unreadable = @saved.is_unreadable
 pub live plan = plan_for(@design)
 pub live templates = templates_for(@plan, @design.board.fit.play)
+pub live boards = boards_for(@templates, @design.stock)
 pub live unit = @design.unit
 pub live can_undo = @history.can_undo()
 pub live can_redo = @history.can_redo()

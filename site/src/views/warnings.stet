@@ -3,6 +3,7 @@ import icons { Icon }
 import ../arranging
 import ../rules/geometry { Extent }
 import ../rules/plan { letter }
+import ../rules/templates { Template }
 import ../rules/thing { Thing }
 import ../state
 
@@ -38,6 +39,12 @@ pub view Warnings() {
           "Find one that fits"
         </button>
       </Warning>
+    }
+    if not state.boards.too_long.is_empty() {
+      <Warning is_serious={true} text={too_long_in_words(state.boards.too_long)}></Warning>
+    }
+    if state.boards.is_too_narrow {
+      <Warning is_serious={true} text={too_narrow_in_words()}></Warning>
     }
     for thing in @tight {
       <Warning text="A close shave: {thing.name}, with {state.unit.show_gap(state.design.drawer.height - thing.pile_height())} to spare overhead.">
@@ -87,6 +94,19 @@ fn too_tall_in_words(thing: Thing) -> Text {
   (height, limit) = (thing.pile_height(), state.design.drawer.height)
   "Too tall: {thing.name}, at {state.unit.show_against(height, limit)}. "
     + "The drawer won't close over more than {state.unit.show_against(limit, height)}."
+}
+
+fn too_long_in_words(strips: [Template]) -> Text {
+  shortest = strips.map(strip => strip.length).min() else panic("there's a strip to warn of")
+  room = state.unit.show_against(state.design.stock.room_along(), shortest)
+  named = strips_in_words(strips.map(strip => strip.letter))
+  "The board has room for {room}, so {named} {if strips.size == 1 { "is" } else { "are" }} too long."
+}
+
+fn too_narrow_in_words() -> Text {
+  (room, height) = (state.design.stock.room_across(), state.plan.strip_height)
+  "The board has room for {state.unit.show_against(room, height)} across, "
+    + "and the strips are {state.unit.show_against(height, room)} high."
 }
 
 pub fn excess_in_words(shortfall: Extent) -> Text {

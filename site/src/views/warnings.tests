@@ -1,5 +1,5 @@
 import test_tabs { css, open_tab, role }
-import ../pages { enter, open_with, warnings }
+import ../pages { enter, four_boxes, open_on_boards, open_with, warnings }
 import ../rules/catalog { Example }
 import ../rules/design { Board, Design, Drawer }
 import ../rules/geometry { Span }
@@ -236,6 +236,55 @@ test "every strip with a free end is named for glue, at each step and in the ins
     expect steps.count(step => step.contains(" end of {strip} to "))
       == if free.has(strip) { 1 } else { 0 }
   }
+}
+
+test "strips that are too long for the board are named at every step, and the templates stay" {
+  tab = open_on_boards(Example.kitchen.design())
+  (length, room) = each(("500", "490"), ("568.9", "558.9"))
+  enter(tab, "Board length", length)
+  for step in ["Arrange", "Assemble", "Cut"] {
+    tab.click(role(:tab, step))
+    expect warnings(tab) == ["The board has room for {room} mm, so strips A, C and E are too long."]
+  }
+
+  expect tab.count(css(".sheet")) == 7 and tab.count(css(".cut-list tbody tr")) == 10
+  if each(true, false) { enter(tab, "Board length", "569") } else { tab.click("Lay out on boards") }
+  expect warnings(tab).is_empty()
+}
+
+test "a board that's too narrow is warned of, unless the set doesn't fit the drawer" {
+  tab = open_on_boards(Example.kitchen.design())
+  enter(tab, "Board width", "60")
+  expect warnings(tab).is_empty()
+  enter(tab, "Board width", "59.9")
+  expect warnings(tab) == ["The board has room for 49.9 mm across, and the strips are 50 mm high."]
+  tab.click(role(:tab, "Arrange"))
+  enter(tab, "Drawer depth", "400")
+  expect warnings(tab).size == 1 and warnings(tab)[0].ends_with("too deep for the drawer.")
+}
+
+test "a board can be too small both ways, on paper too, and its room is never under nothing" {
+  tab = open_on_boards(four_boxes)
+  enter(tab, "Divider height", "90")
+  enter(tab, "Board length", "380")
+  enter(tab, "Board width", "10")
+  enter(tab, "Margin", "50")
+  tab.set_printing(each(false, true))
+  expect warnings(tab) == [
+    "The board has room for 280 mm, so strip A is too long.",
+    "The board has room for 0 mm across, and the strips are 67 mm high.",
+  ]
+}
+
+test "in inches, the board's warnings show even the least difference" {
+  tab = open_on_boards(Design { ..four_boxes, unit: :inches })
+  enter(tab, "Board length", "312.9 mm")
+  enter(tab, "Board width", "60 mm")
+  enter(tab, "Divider height", "50.1 mm")
+  expect warnings(tab) == [
+    "The board has room for 11.925 in, so strip A is too long.",
+    "The board has room for 1.969 in across, and the strips are 1.972 in high.",
+  ]
 }
 
 expect listed(["A", "K", "AB"]) == "A, K and AB"
