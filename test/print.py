@@ -120,6 +120,11 @@ def faults_in(tab, paper):
         if not any(squeezed(row) in text for text, _ in pages):
             yield f"strip {strip}'s row of the cut list isn't whole on any page"
 
+    # A board's heading, its size, "Not full size" and its letters are together.
+    for number, board in enumerate(tab.texts(".board-drawing"), 1):
+        if sum(squeezed(board) in text for text, _ in pages) != 1:
+            yield f"board {number} isn't whole on one page"
+
     # The sheets come last, one to a page, and the browser hasn't shrunk them to fit.
     count = len(tab.texts(".sheet"))
     if sum(text.startswith("Sheet") for text, _ in pages) != count:
@@ -144,6 +149,15 @@ def check(tab, address):
         assert len(tab.texts(".cut-list tbody tr")) == columns + rows + 2
         for name, paper in PAPERS.items():
             faults += [f"{columns} by {rows} on {name}: {fault}" for fault in faults_in(tab, paper)]
+
+    # These boards have strips most of the way down, and are drawn wide, tall and thin.
+    boards = [(40, 13000, 6300, 2), (20, 6300, 15000, 1), (5, 30000, 600, 2)]
+    for columns, length, width, count in boards:
+        stock = {"is_used": True, "length": length, "width": width}
+        tab.open_cut_step(address, {**grid(columns, 1), "stock": stock})
+        assert len(tab.texts(".board-drawing")) == count
+        for name, paper in PAPERS.items():
+            faults += [f"{length} by {width} on {name}: {fault}" for fault in faults_in(tab, paper)]
     return faults
 
 

@@ -19,6 +19,12 @@ pub fn Boards.strips_on(self, board: Int) -> List<Placed> {
   @strips.filter(strip => strip.board == board)
 }
 
+// The number of the board that a strip is on, counting from 1 as she does.
+pub fn Boards.number_for(self, letter: Str) -> Int? {
+  at = try @strips.find_where(strip => strip.template.letter == letter)
+  @strips[at].board + 1
+}
+
 pub fn boards_for(templates: [Template], stock: Stock) -> Boards {
   if not stock.is_used { return Boards {} }
   height = templates.map(template => template.height).max() else return Boards {}

@@ -5,13 +5,14 @@ import ../rules/plan { letter }
 import ../rules/templates { Notch, in_mm }
 import ../state
 
-data Row { strip: Text, length: Int, above: Text, below: Text }
+data Row { strip: Text, length: Int, board: Int?, above: Text, below: Text }
 Row is fields.Fields
 
 pub view CutList() {
   live rows = state.templates.map(template => Row {
     strip: template.letter,
     length: template.length,
+    board: state.boards.number_for(template.letter),
     above: in_words(template.notches_in(:top)),
     below: in_words(template.notches_in(:bottom)),
   })
@@ -20,6 +21,7 @@ pub view CutList() {
     data_table.column("strip", "Strip", sortable: false),
     data_table.column("shape", "Shape", has_data: false),
     data_table.column("length", "Length", sortable: false),
+    data_table.column("board", "Board", sortable: false, hidden: state.boards.count == 0),
     data_table.column("above", "Slots from above", sortable: false),
     data_table.column("below", "Slots from below", sortable: false),
   ]

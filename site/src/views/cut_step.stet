@@ -5,6 +5,7 @@ import ../rules/design { Fit }
 import ../rules/sheets { sheets_for }
 import ../rules/templates { as_svg }
 import ../state
+import ./board_drawing { BoardDrawing }
 import ./cut_list { CutList }
 import ./key_map { KeyMap }
 import ./settings { DividerSettings, StockSettings }
@@ -37,7 +38,13 @@ pub view CutStep() {
     </aside>
     <div class="bench papers">
       <Warnings/>
-      if @has_strips { <Strips/><Sheets/> } else { <NothingToMake/> }
+      if @has_strips {
+        <Strips/>
+        for board in 0..state.boards.count { <BoardDrawing board={board}/> }
+        <Sheets/>
+      } else {
+        <NothingToMake/>
+      }
     </div>
   </div>
 }
@@ -66,6 +73,7 @@ view Strips() {
       <div>
         <dt>"Slot width"</dt><dd>{state.unit.show(@board.thickness + 2 * @board.fit.play)}</dd>
       </div>
+      if state.boards.count > 0 { <div><dt>"Boards"</dt><dd>"{state.boards.count}"</dd></div> }
     </dl>
     <p class="muted">
       "Every slot goes halfway through the strip's height. They're measured from its left or back end, and the letter is the strip that goes in."
