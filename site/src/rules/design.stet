@@ -90,6 +90,8 @@ pub fn Design.frame_thickness(self) -> Size {
   if @board.has_frame { @board.thickness } else { 0 }
 }
 
+pub fn Design.slot_width(self) -> Size { @board.thickness + 2 * @board.fit.play }
+
 // The floor that's left for compartments and the dividers between them.
 pub fn Design.floor(self) -> Extent {
   lost = ease + 2 * @frame_thickness()

@@ -4,6 +4,11 @@ import ./design { Design }
 import ./geometry { Point, Span }
 import ./plan { Plan }
 
+// What follows the first `before` in some text, up to `after`.
+pub fn between(text: Str, before: Str, after: Str) -> Text {
+  (text.cut_text(before).1 else panic("there's no {before}")).cut_text(after).0
+}
+
 // A number of millimeters such as "12.5", in tenths.
 pub fn tenths(text: Str) -> Int {
   exact = 10.0 * (text.to_float() else panic("{text} isn't a number"))

@@ -1,7 +1,7 @@
 // The shape to cut for each strip, as seen from its side. x runs from the strip's left or back end,
 // and y runs down from its top.
 import ./alignment { bridge }
-import ./geometry { Axis, Point, Span }
+import ./geometry { Axis, Extent, Point, Span }
 import ./joints { Edge, Part, Slot, can_be_slotted }
 import ./plan { Plan, letter }
 import ./polygons {
@@ -184,23 +184,40 @@ pub fn Template.points(self) -> Text {
 
 pub fn in_mm(length: Int) -> Text { Unit.millimeters.number(length) }
 
-// All the strips at full size, for a laser cutter. Red lines are cut, and blue letters are
-// engraved.
+// All the strips at full size, for a laser cutter.
 pub fn as_svg(templates: [Template]) -> Text {
   margin = 4 * mm
   var shapes = "", y = margin
   for template in templates {
     shapes.add("""
         <g transform="translate({in_mm(margin)} {in_mm(y)})">
-          <polygon points="{template.points()}" fill="none" stroke="red" stroke-width="0.1"/>
-          <text x="{in_mm(template.label_x())}" y="{in_mm(template.height / 2 + 2 * mm)}" fill="blue">{template.letter}</text>
+          {line_to_cut(template.points())}
+          {template.letter_to_engrave(0, 0)}
         </g>
 
       """)
     y += template.height + margin
   }
 
-  (width, height) = (in_mm((templates.map(it => it.length).max() else 0) + 2 * margin), in_mm(y))
+  svg_page(
+    Extent { width: (templates.map(it => it.length).max() else 0) + 2 * margin, depth: y },
+    shapes,
+  )
+}
+
+// Red lines are cut, and blue letters are engraved.
+pub fn line_to_cut(points: Str) -> Text {
+  "<polygon points=\"{points}\" fill=\"none\" stroke=\"red\" stroke-width=\"0.1\"/>"
+}
+
+// `left` and `top` are where the strip's corner is.
+pub fn Template.letter_to_engrave(self, left: Int, top: Int) -> Text {
+  (x, y) = (left + @label_x(), top + @height / 2 + 2 * mm)
+  "<text x=\"{in_mm(x)}\" y=\"{in_mm(y)}\" fill=\"blue\">{@letter}</text>"
+}
+
+pub fn svg_page(size: Extent, shapes: Str) -> Text {
+  (width, height) = (in_mm(size.width), in_mm(size.depth))
   """
     <svg xmlns="http://www.w3.org/2000/svg" width="{width}mm" height="{height}mm" viewBox="0 0 {width} {height}"
       font-family="sans-serif" font-size="6" text-anchor="middle">

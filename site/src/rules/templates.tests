@@ -1,7 +1,7 @@
 import ./design { Board, Design, Drawer }
 import ./geometry { Extent, Rect }
 import ./plan { plan_for }
-import ./reading { corners, encloses, expect_outline, numbers, tenths }
+import ./reading { between, corners, encloses, expect_outline, numbers, tenths }
 import ./samples { Addition, behind, beside, box, built_from, random_design }
 
 // A is 203 mm long, from back to front. B comes from the left wall, and ends in the middle of it.
@@ -54,11 +54,6 @@ test "every length that a drawing can have is written exactly" {
     expect in_mm(length)
       == if length % 10 == 0 { "{length / 10}" } else { "{length / 10}.{length % 10}" }
   }
-}
-
-// What follows the first `before` in some text, up to `after`.
-fn between(text: Str, before: Str, after: Str) -> Text {
-  (text.cut_text(before).1 else panic("there's no {before}")).cut_text(after).0
 }
 
 test "the file has each strip's line to cut, at full size and clear of the others" (seed: u32) {

@@ -59,7 +59,6 @@ view FitChoice() {
 }
 
 view Strips() {
-  live board = state.design.board
   live height = state.plan.strip_height
 
   <section>
@@ -71,7 +70,7 @@ view Strips() {
       </div>
       <div><dt>"Strip height"</dt><dd>{state.unit.show(@height)}</dd></div>
       <div>
-        <dt>"Slot width"</dt><dd>{state.unit.show(@board.thickness + 2 * @board.fit.play)}</dd>
+        <dt>"Slot width"</dt><dd>{state.unit.show(state.design.slot_width())}</dd>
       </div>
       if state.boards.count > 0 { <div><dt>"Boards"</dt><dd>"{state.boards.count}"</dd></div> }
     </dl>
