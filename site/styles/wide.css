@@ -113,6 +113,14 @@ main > [role="tabpanel"] {
 .fields label { font-size: 0.8rem; }
 .fields input { min-width: 0; }
 
+.downloads {
+  display: grid;
+  grid-template-columns: repeat(auto-fit, minmax(135px, 1fr));
+  gap: 8px;
+}
+
+.downloads small { grid-column: 1 / -1; }
+
 .bench {
   display: flex;
   flex-direction: column;

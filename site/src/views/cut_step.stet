@@ -2,6 +2,7 @@
 import browser
 import icons { Icon }
 import ../rules/design { Fit }
+import ../rules/laser { KerfFault, board_as_svg, kerf_faults }
 import ../rules/sheets { sheets_for }
 import ../rules/templates { as_svg }
 import ../state
@@ -24,12 +25,16 @@ pub view CutStep() {
         <button class="primary" disabled={not @has_strips} on.click={Window.print()}>
           <Icon name={icons.printer}/>"Print the templates"
         </button>
-        <button
-          disabled={not @has_strips}
-          on.click={Files.download(File([as_svg(state.templates)], "dividers.svg"))}
-        >
-          <Icon name={icons.download}/>"SVG for a laser cutter"
-        </button>
+        if not state.design.stock.is_used {
+          <button
+            disabled={not @has_strips}
+            on.click={Files.download(File([as_svg(state.templates)], "dividers.svg"))}
+          >
+            <Icon name={icons.download}/>"SVG for a laser cutter"
+          </button>
+        } else if state.boards.count > 0 {
+          <BoardDownloads/>
+        }
         <small>
           "Measure the board itself, since it's seldom just what its label says, and try one joint on a scrap first."
         </small>
@@ -56,6 +61,31 @@ view FitChoice() {
       for fit in Fit.all { <option value={fit.name}>{fit.label}</option> }
     </select>
   </label>
+}
+
+table fault_in_words(fault: KerfFault) -> Str {
+  :fills_the_slots  => "For a laser, the kerf has to be under the slot width."
+  :leaves_the_board => "For a laser, the kerf has to be at most twice the margin."
+}
+
+view BoardDownloads() {
+  live faults = kerf_faults(state.design)
+
+  fn download(board: Int) {
+    svg = board_as_svg(state.boards.strips_on(board), state.design.stock)
+    Files.download(File([svg], "board-{board + 1}.svg"))
+  }
+
+  <div class="downloads" role="group" aria-label="For a laser cutter">
+    for fault in @faults {
+      <small class="warning" role="status">{fault_in_words(fault)}</small>
+    }
+    for board in 0..state.boards.count {
+      <button disabled={not @faults.is_empty()} on.click={download(board)}>
+        <Icon name={icons.download}/>"Board {board + 1} SVG"
+      </button>
+    }
+  </div>
 }
 
 view Strips() {

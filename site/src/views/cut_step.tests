@@ -1,9 +1,10 @@
 import test_tabs { BrowserTab, css, role }
-import ../pages { enter, four_boxes, open_with, warnings }
+import ../pages { enter, four_boxes, open_on_boards, open_with, warnings }
 import ../rules/catalog { Example }
 import ../rules/design { Board, Design, Drawer }
 import ../rules/plan { letter, plan_for }
 import ../rules/samples { beside, box, random_design }
+import ../rules/stock { Stock }
 import ../rules/units { Unit }
 
 with test_tabs
@@ -160,4 +161,96 @@ test "nothing is wider than a sheet of Letter, even with many slots to list" {
   tab.resize(980, 740)
   tab.set_printing(true)
   expect not tab.overflows_horizontally(css("html"))
+}
+
+fn downloads_offered(tab: BrowserTab) -> List<Text> {
+  tab.texts(css(".panel button")).filter(text => text.contains("SVG"))
+}
+
+test "each board has a download, with its own strips" {
+  tab = open_on_boards(Example.kitchen.design())
+  enter(tab, "Kerf", "3.1")
+  expect downloads_offered(tab) == ["Board 1 SVG", "Board 2 SVG"]
+  for button in downloads_offered(tab) { tab.click(button) }
+
+  expect tab.downloads().map(file => file.name) == ["board-1.svg", "board-2.svg"]
+  engraved = tab.downloads().map(
+    file => file.text().split_text(`"blue">`).list()[1..].map(it => Text(it.cut('<').0)).join("")
+  )
+  expect engraved == ["ABCDE", "FGHIJ"]
+  expect tab.downloads()[0].text().contains(`points="3.45,28.45 6.55,28.45 6.55,3.45 `)
+}
+
+test "the kerf moves the laser's lines, and not the cut list or the paper templates" {
+  tab = open_cut_list(Example.workshop.design())
+  on_paper = tab.attribute(css(".sheet:first-child .tile:nth-of-type(3) polygon"), "points")
+  tab.click("Lay out on boards")
+  (kerf, start) = each(("0.2", "4.9,4.9 174,4.9 "), ("0.1", "4.95,4.95 173.95,4.95 "))
+  enter(tab, "Kerf", kerf)
+  expect downloads_offered(tab) == ["Board 1 SVG"]
+  tab.click("Board 1 SVG")
+  svg = tab.downloads()[0].text()
+  expect svg.contains(`width="600mm" height="300mm"`) and svg.contains("points=\"{start}")
+  expect cells(tab)[3].starts_with("168.9–175.1")
+  expect tab.attribute(css(".sheet:first-child .tile:nth-of-type(3) polygon"), "points") == on_paper
+}
+
+const too_wide_for_slots = "For a laser, the kerf has to be under the slot width."
+const too_wide_for_margin = "For a laser, the kerf has to be at most twice the margin."
+
+test "a kerf that a laser can't follow disables the downloads, and the boards stay" {
+  (stock, count, reasons) = each<(Stock, Int, List<Text>)>(
+    (Stock { kerf: 32 }, 2, [too_wide_for_slots]),
+    (Stock { length: 10_000, width: 500, margin: 0, kerf: 20 }, 5, [too_wide_for_margin]),
+    (Stock { margin: 10, kerf: 50 }, 2, [too_wide_for_slots, too_wide_for_margin]),
+  )
+
+  tab = open_on_boards(Design { ..Example.kitchen.design(), stock })
+  expect tab.texts(css(".downloads small")) == reasons and warnings(tab).is_empty()
+  expect downloads_offered(tab).size == count and tab.count(css(".board-drawing")) == count
+  expect downloads_offered(tab).all(button => tab.is_disabled(button))
+}
+
+test "what's wrong with the kerf isn't printed" {
+  tab = open_on_boards(Design { ..Example.kitchen.design(), stock: Stock { kerf: 32 } })
+  expect tab.is_visible(too_wide_for_slots)
+  tab.set_printing(true)
+  expect not tab.is_visible(too_wide_for_slots) and tab.is_visible("Board 2 of 2")
+}
+
+test "with no boards there's nothing to download, and nothing said of the kerf" {
+  kitchen = Design { ..Example.kitchen.design(), stock: Stock { kerf: 32 } }
+  tab = open_on_boards(
+    each(
+      Design { ..kitchen, stock: Stock { ..kitchen.stock, length: 5000 } },
+      Design { ..kitchen, drawer: Drawer { ..kitchen.drawer, depth: 4000 } },
+      Design { ..kitchen, layout: none },
+    )
+  )
+  expect downloads_offered(tab).is_empty() and not tab.is_visible(too_wide_for_slots)
+}
+
+// The page wrote this before it knew of boards.
+const single_svg = """
+  <svg xmlns="http://www.w3.org/2000/svg" width="311mm" height="112mm" viewBox="0 0 311 112"
+    font-family="sans-serif" font-size="6" text-anchor="middle">
+    <g transform="translate(4 4)">
+      <polygon points="0,0 129.9,0 129.9,25 133.1,25 133.1,0 303,0 303,50 0,50" fill="none" stroke="red" stroke-width="0.1"/>
+      <text x="218" y="27" fill="blue">A</text>
+    </g>
+    <g transform="translate(4 58)">
+      <polygon points="0,0 263,0 263,50 113.1,50 113.1,25 109.9,25 109.9,50 0,50" fill="none" stroke="red" stroke-width="0.1"/>
+      <text x="188" y="27" fill="blue">B</text>
+    </g>
+  </svg>
+
+  """
+
+test "with the switch off again, the single SVG takes no notice of the board" {
+  tab = open_on_boards(four_boxes)
+  enter(tab, "Kerf", "4")
+  tab.click("Lay out on boards")
+  expect downloads_offered(tab) == ["SVG for a laser cutter"]
+  tab.click("SVG for a laser cutter")
+  expect tab.downloads()[0].name == "dividers.svg" and tab.downloads()[0].text() == single_svg
 }
