@@ -6,7 +6,14 @@ import ../state
 
 // It sends only lengths that are within `limits`. For anything else it says why, and goes back to
 // the length that it had.
-pub view LengthField(label: Str, full_label: Str, length: Int, limits: Span, inch_decimals: InchDecimals = 2, on.change: Int) {
+pub view LengthField(
+  label: Str,
+  full_label: Str,
+  length: Int,
+  limits: Span,
+  inch_decimals: InchDecimals = 2,
+  on.change: Int,
+) {
   fn enter(text: Str) {
     if state.unit.read(text) is some(entered) and limits.from <= entered <= limits.to {
       on.change(entered)
