@@ -5,7 +5,7 @@ import ./templates { Template }
 import ./units { mm }
 
 // A strip lies just as its template is drawn, with the top left corner here. Boards count from 0.
-pub data Placed { template: Template, board: Size, x: Int, y: Int }
+pub data Placed { template: Template, board: Size, x: Size, y: Size }
 
 pub data Boards {
   count: Size = 0,

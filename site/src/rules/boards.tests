@@ -90,7 +90,7 @@ fn slowly_laid_out(lengths: [Int], height: Int, stock: Stock) -> List<(Int, Int,
 fn expect_as_the_model(templates: [Template], height: Int, stock: Stock) {
   boards = boards_for(templates, stock)
   expected = slowly_laid_out(templates.map(it => it.length), height, stock)
-  expect boards.strips.map(it => (Int(it.board), it.x, it.y)) == expected
+  expect boards.strips.map(it => (Int(it.board), Int(it.x), Int(it.y))) == expected
   expect boards.count == Set.of(expected.map(place => place.0)).size
 }
 

@@ -1,7 +1,9 @@
 // What she cuts along is the outline, so these proofs carry the plan's promises all the way to it.
+import ./boards { boards_for }
 import ./design { Design }
 import ./geometry { Point }
 import ./joints { Part, has_one_slot_per_joint, slots_match }
+import ./laser { has_room_for_beam, is_left, kerf_faults, line_round }
 import ./plan { plan_for }
 import ./polygons { closed, has_square_edges, is_inside }
 import ./templates { templates_for }
@@ -95,5 +97,53 @@ proof fn kept_wood_goes_together(
   claim if keeps_wood(first, height, play, distance_along(first, point), low)
       and keeps_wood(second, height, play, distance_along(second, point), high) {
     high < low
+  }
+}
+
+// While the downloads are offered, a laser leaves just the wood that the plan keeps for each strip,
+// where that lies on its board. x and y are in twentieths of a millimeter.
+pub proof fn lasered_strips_follow_the_plan(design: Design, index: Size, x: i32, y: i32) {
+  spec play = design.board.fit.play
+  claim if plan_for(design) returns plan
+      and templates_for(plan, play) returns templates
+      and boards_for(templates, design.stock) returns boards
+      and kerf_faults(design) returns faults
+      and faults.is_empty()
+      and index < boards.strips.size
+      and line_round(boards.strips[index], design.stock.kerf) returns line {
+    (along, down) =
+      (x.floor_div(2) - boards.strips[index].x, y.floor_div(2) - boards.strips[index].y)
+    has_square_edges(closed(line))
+      and is_left(line, design.stock.kerf, x, y)
+        == keeps_wood(plan.parts[index], plan.strip_height, play, along, down)
+  }
+
+  if plan_for(design) returns plan
+      and templates_for(plan, play) returns templates
+      and design.stock.kerf < design.slot_width()
+      and index < templates.size {
+    prove has_room_for_beam(templates[index], design.stock.kerf)
+  }
+}
+
+// The harm would be a line that runs off the board, or whose beam burns another strip. So whatever
+// a line goes round is on the board, and further than the beam reaches from every other strip
+// there.
+pub proof fn lines_harm_nothing_else(design: Design, index: Size, x: i32, y: i32) {
+  spec stock = design.stock
+  claim if plan_for(design) returns plan
+      and templates_for(plan, design.board.fit.play) returns templates
+      and boards_for(templates, stock) returns boards
+      and kerf_faults(design) returns faults
+      and faults.is_empty()
+      and index < boards.strips.size
+      and line_round(boards.strips[index], stock.kerf) returns line
+      and is_inside(line, x, y) {
+    0 <= x < 2 * stock.length and 0 <= y < 2 * stock.width and every j, other in boards.strips {
+      j == index
+        or other.board != boards.strips[index].board
+        or not 2 * other.x - stock.kerf <= x < 2 * (other.x + other.template.length) + stock.kerf
+        or not 2 * other.y - stock.kerf <= y < 2 * (other.y + other.template.height) + stock.kerf
+    }
   }
 }

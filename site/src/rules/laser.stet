@@ -4,29 +4,102 @@
 import ./boards { Placed }
 import ./design { Design }
 import ./geometry { Extent, Point, Span }
+import ./polygons { closed, has_square_edges, is_inside, is_moved, levels_of_moved }
 import ./stock { Kerf, Stock }
 import ./templates { Notch, Template, in_mm, line_to_cut, svg_page }
+
+part proofs/laser
 
 // Why a laser couldn't cut the strips as they're drawn.
 pub type KerfFault = fills_the_slots | leaves_the_board
 
 pub fn kerf_faults(design: Design) -> List<KerfFault> {
+  spec slot_width = design.board.thickness + 2 * design.board.fit.play
+  claim result.has(:fills_the_slots) == not (design.stock.kerf < slot_width)
+  claim result.has(:leaves_the_board) == not (design.stock.kerf <= 2 * design.stock.margin)
+
   var faults = List<KerfFault>()
   if design.stock.kerf >= design.slot_width() { faults.push(:fills_the_slots) }
   if design.stock.kerf > 2 * design.stock.margin { faults.push(:leaves_the_board) }
   faults
 }
 
+// Every slot that has wood on both sides is wider than the beam.
+pub spec fn has_room_for_beam(template: Template, kerf: Int) -> Bool {
+  template.can_be_cut() and every notch in template.notches {
+    notch.span.from == 0
+      or notch.span.to == template.length
+      or kerf < notch.span.to - notch.span.from
+  }
+}
+
+// Whether the smallest square at this point is inside a line, and the beam never reaches it. The
+// beam is taken to be square.
+pub spec fn is_left(line: [Point], kerf: Int, x: Int, y: Int) -> Bool {
+  every near_x in x - kerf..=x + kerf {
+    every near_y in y - kerf..=y + kerf { is_inside(line, near_x, near_y) }
+  }
+}
+
 // The corners of the line round a strip, from the top left corner of its board.
 pub fn line_round(strip: Placed, kerf: Kerf) -> List<Point> {
+  spec template = strip.template
+
+  // Once the laser has burned half the kerf on each side of it, what's left is just the template.
+  claim if has_room_for_beam(template, kerf) { has_square_edges(closed(result)) }
+  claim if has_room_for_beam(template, kerf) {
+    every x: i32 {
+      every y: i32 {
+        is_left(result, kerf, x, y)
+          == template.has_wood(x.floor_div(2) - strip.x, y.floor_div(2) - strip.y)
+      }
+    }
+  }
+
+  // It goes round nothing that's more than half the kerf from the strip.
+  claim if has_room_for_beam(template, kerf) {
+    every x: i32 {
+      every y: i32 {
+        if is_inside(result, x, y) {
+          2 * strip.x - kerf <= x < 2 * (strip.x + template.length) + kerf
+            and 2 * strip.y - kerf <= y < 2 * (strip.y + template.height) + kerf
+        }
+      }
+    }
+  }
+
   (left, top) = (2 * strip.x - kerf, 2 * strip.y - kerf)
-  grown(strip.template, kerf)
-    .outline()
-    .map(corner => Point { x: left + corner.x, y: top + corner.y })
+  larger = grown(strip.template, kerf)
+  outline = larger.outline()
+  line = outline.map(corner => Point { x: left + corner.x, y: top + corner.y })
+  prove is_moved(closed(line), closed(outline), left, top)
+  prove every x: Int {
+    every y: Int {
+      is_inside(line, x, y) == is_inside(outline, x - left, y - top)
+    }
+  } by {
+    levels_of_moved(closed(line), closed(outline), left, top, x, y)
+  }
+
+  prove every x: i32 {
+    every y: i32 {
+      if has_room_for_beam(template, kerf) {
+        is_left(line, kerf, x, y)
+          == template.has_wood(x.floor_div(2) - strip.x, y.floor_div(2) - strip.y)
+      }
+    }
+  } by {
+    if has_room_for_beam(template, kerf) { burning_undoes_growing(strip, larger, line, kerf, x, y) }
+  }
+
+  line
 }
 
 // The template in twentieths, with half the kerf more wood all round.
 fn grown(template: Template, kerf: Kerf) -> Template {
+  claim is_grown(result, template, kerf)
+  claim if has_room_for_beam(template, kerf) { result.can_be_cut() }
+
   Template {
     ..template,
     length: 2 * (template.length + kerf),

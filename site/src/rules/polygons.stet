@@ -51,3 +51,17 @@ pub proof fn levels_of_underside(image: [Point], path: [Point], height: Int, x: 
     levels_of_joined(image[..1], image[1..], x)
   }
 }
+
+pub spec fn is_moved(image: [Point], path: [Point], right: Int, down: Int) -> Bool {
+  image.size == path.size
+    and every i, point in image { point.x == path[i].x + right and point.y == path[i].y + down }
+}
+
+pub proof fn levels_of_moved(image: [Point], path: [Point], right: Int, down: Int, x: Int, y: Int) {
+  require is_moved(image, path, right, down)
+  claim levels(image, x).count(it => it <= y) == levels(path, x - right).count(it => it <= y - down)
+
+  if path.size >= 2 {
+    levels_of_moved(image[..image.size - 1], path[..path.size - 1], right, down, x, y)
+  }
+}
