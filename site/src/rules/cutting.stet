@@ -6,6 +6,7 @@ import ./joints { Part, has_one_slot_per_joint, slots_match }
 import ./laser { has_room_for_beam, is_left, kerf_faults, line_round }
 import ./plan { plan_for }
 import ./polygons { closed, has_square_edges, is_inside }
+import ./stock { Stock }
 import ./templates { templates_for }
 
 // Whether the plan keeps wood this far along a strip from its start, and this far down from its
@@ -97,6 +98,21 @@ proof fn kept_wood_goes_together(
   claim if keeps_wood(first, height, play, distance_along(first, point), low)
       and keeps_wood(second, height, play, distance_along(second, point), high) {
     high < low
+  }
+}
+
+// The claims on `boards_for` are about strips that have some length and height, which all do.
+pub proof fn every_strip_has_a_size(design: Design) {
+  claim if plan_for(design) returns plan
+      and templates_for(plan, design.board.fit.play) returns templates {
+    every template in templates { template.length > 0 and template.height > 0 }
+  }
+}
+
+// Her boards change no compartment and no strip, and the templates are made from those alone.
+pub proof fn boards_change_no_plan(design: Design, stock: Stock) {
+  claim if plan_for(design) returns plan and plan_for(Design { ..design, stock }) returns other {
+    other == plan
   }
 }
 
