@@ -72,7 +72,6 @@ pub fn line_round(strip: Placed, kerf: Kerf) -> List<Point> {
   larger = grown(strip.template, kerf)
   outline = larger.outline()
   line = outline.map(corner => Point { x: left + corner.x, y: top + corner.y })
-  prove is_moved(closed(line), closed(outline), left, top)
   prove every x: Int {
     every y: Int {
       is_inside(line, x, y) == is_inside(outline, x - left, y - top)

@@ -40,24 +40,19 @@ proof fn burning_undoes_growing(
 
   claim is_left(line, kerf, x, y) == template.has_wood(along, down)
 
-  if template.has_wood(along, down) {
-    prove every near_x in x - kerf..=x + kerf {
-      every near_y in y - kerf..=y + kerf { larger.has_wood(near_x - left, near_y - top) }
-    }
-  } else if along < 0 or down < 0 {
-    prove not is_inside(line, x - kerf, y - kerf)
-  } else if along >= template.length or down >= template.height {
-    prove not is_inside(line, x + kerf, y + kerf)
-  } else if template.notches.find_where(
-    notch => notch.span.from <= along < notch.span.to
-      and if notch.opens == :top {
-        down < notch.depth
-      } else {
-        down >= template.height - notch.depth
-      }
-  ) is some(i) {
+  // The beam reaches any point beyond the strip's edges.
+  prove if along < 0 or down < 0 { not is_inside(line, x - kerf, y - kerf) }
+
+  // It reaches one in a notch from the side of the notch's mouth.
+  if template.notches.find_where(notch => takes_away(notch, template.height, along, down))
+      is some(i) {
     near_x = max(x - kerf, left + larger.notches[i].span.from)
     near_y = if larger.notches[i].opens == :top { y - kerf } else { y + kerf }
     prove near_x <= x + kerf and not is_inside(line, near_x, near_y)
   }
+}
+
+spec fn takes_away(notch: Notch, height: Int, x: Int, y: Int) -> Bool {
+  notch.span.from <= x < notch.span.to
+    and if notch.opens == :top { y < notch.depth } else { y >= height - notch.depth }
 }
