@@ -150,8 +150,8 @@ def check(tab, address):
         for name, paper in PAPERS.items():
             faults += [f"{columns} by {rows} on {name}: {fault}" for fault in faults_in(tab, paper)]
 
-    # These boards have strips most of the way down, and are drawn wide, tall and thin.
-    boards = [(40, 13000, 6300, 2), (20, 6300, 15000, 1), (5, 30000, 600, 2)]
+    # These are drawn wide, tall and thin. The last has the most strips that one board can.
+    boards = [(40, 13000, 6300, 2), (20, 6300, 15000, 1), (5, 30000, 600, 2), (40, 30000, 15000, 1)]
     for columns, length, width, count in boards:
         stock = {"is_used": True, "length": length, "width": width}
         tab.open_cut_step(address, {**grid(columns, 1), "stock": stock})

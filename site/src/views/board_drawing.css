@@ -31,12 +31,12 @@ text {
   dominant-baseline: central;
 }
 
-/* With its heading, this fits on a page of A4 or Letter. */
+/* With its heading and its list of letters, this fits on a page of A4 or Letter. */
 @media print {
   .board-drawing { margin-top: 6mm; }
 
   svg {
-    max-height: 160mm;
-    margin-top: 2mm;
+    max-height: 150mm;
+    padding: 2mm 0.5mm 0;
   }
 }

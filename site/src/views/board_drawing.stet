@@ -2,10 +2,13 @@
 import ../rules/boards { Placed }
 import ../rules/templates { in_mm }
 import ../state
+import ./warnings { listed }
 
 pub view BoardDrawing(board: Int) {
   live stock = state.design.stock
   live title = "Board {board + 1} of {state.boards.count}"
+  live strips = state.boards.strips_on(board)
+  live letters = @strips.sorted_by(strip => (strip.y, strip.x)).map(strip => strip.template.letter)
 
   <section class="board-drawing">
     <header>
@@ -20,10 +23,12 @@ pub view BoardDrawing(board: Int) {
       preserveAspectRatio="xMinYMin"
     >
       <rect width={in_mm(@stock.length)} height={in_mm(@stock.width)}/>
-      for strip in state.boards.strips_on(board) key strip.template.letter {
+      for strip in @strips key strip.template.letter {
         <Strip strip={strip}/>
       }
     </svg>
+    // Low strips on a large board have letters that are too small to read.
+    <small class="muted">"From the top left: {listed(@letters)}"</small>
   </section>
 }
 

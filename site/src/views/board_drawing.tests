@@ -33,6 +33,8 @@ test "the kitchen's two boards are counted, listed and drawn" {
   ]
 
   expect [1, 2].map(board => letters_on(tab, board).join("")) == ["ABCDE", "FGHIJ"]
+  expect tab.texts(css(".board-drawing small"))
+    == ["From the top left: A, C, E, B and D", "From the top left: F, G, H, I and J"]
   expect tab.attribute(css(inside(1, "svg")), "viewBox") == "0 0 600 300"
   expect [1, 3, 5, 2, 4].map(
     nth => tab.attribute(css(inside(1, "g:nth-of-type({nth})")), "transform") else ""
