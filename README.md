@@ -48,23 +48,33 @@ in site/src/rules/plan.stet.
   lowered in order (cutting.stet).
 - **All of every strip is given a place on the sheets.** Each piece is on the paper and clear of the
   others (sheets.stet).
+- **In a layout on boards, every strip is on exactly one board,** whole, within the margins, and at
+  least the kerf plus 1 mm from every other. No board is empty. With the switch on, a set that has
+  strips gets its boards unless one is too long or too high for the room, and just those are
+  flagged (boards.stet). Which lane each strip goes in is only tested.
+- **Once a laser has burned half the kerf on each side of its line, each strip is exactly its
+  template,** whenever the kerf is one that the downloads allow. What a line goes round is on the
+  board, and at least half the kerf from every other strip (laser.stet, cutting.stet). The proof
+  takes the beam to be square. A round one leaves a slot's inner corners slightly rounded.
+- **The boards' settings change no compartment and no strip,** and so no template (cutting.stet).
+  That they don't change what a search finds is only tested.
 - **The page's remedy for a tall thing lets the drawer close over it,** and keeps its measurements
   and count (thing.stet).
 - **A search replaces her arrangement only with one that fits, or is closer to fitting**
   (arrange.stet). Working out how close they are is only tested.
 
 The proofs are about numbers, and assume that the code returns without overflowing. They stop at the
-plan's lists, an outline's corners and a piece's place on its sheet. What turns those into text and
+plan's lists, a line's corners, and a place on a sheet or a board. What turns those into text and
 pictures is only tested:
 
-- The laser cutter's file is read back for generated designs of up to 40 compartments. Each line is
-  compared with a shape that's worked out afresh from where the strips stand.
+- The laser cutter's files are read back for generated designs of up to 40 compartments. Each line,
+  less any kerf, is compared with a shape that's worked out afresh from where the strips stand.
 - So are the printed sheets, in the page, for a few large designs, the longest strips and each fit.
   That covers their overlaps, joining lines and slot letters.
-- test/print.py makes PDFs of seven drawers in Chromium, on A4 and Letter. Each sheet has to be at
-  full size, and each sheet and each row of the cut list has to be whole on a page.
+- test/print.py makes PDFs of eleven drawers in Chromium, on A4 and Letter. Each sheet has to be at
+  full size, and each sheet, each board and each row of the cut list has to be whole on a page.
 - The cut list, the warnings, the instructions and the drawings are read back on examples. For the
-  cut list and the warning about glue, those include large designs.
+  cut list, the boards and the warning about glue, those include large designs.
 
 These are only tested as well:
 
@@ -74,6 +84,8 @@ These are only tested as well:
   strip, that a lone pair of facing dividers needs glue only if no places would part them, that the
   warning about sliding names just the strips that can be pushed off, and that a warning's figures
   bear it out in either unit.
+- On generated designs and boards, with ties and exact fits: that each strip lies just where a slow
+  model of the rule for lanes puts it.
 - On generated counts and sizes: that alike things make a grid of their rows, and that a search
   finds room for them alone in a drawer that just takes such a grid.
 - On examples: that a group asks for no more than finger room round its block, how things of
@@ -132,7 +144,7 @@ can miss an arrangement that would fit.
   top left margin, the kerf plus 1 mm apart. The longest go first, with ties in letter order, each
   in the first lane on any board that has room. An exact fit counts.
 - The cut list gives each strip's board. The boards are drawn after it, and printed whole, but not at
-  full size.
+  full size. Each has its letters listed under it too, since on a large board they can be tiny.
 - A board's room is its size less both margins, and never under 0. If that's too short or too narrow
   for a strip, every step warns of it, and there are no boards. The cut list and the templates stay.
   A set that doesn't fit the drawer, or has no strips, gets no boards and neither warning.
@@ -145,7 +157,8 @@ can miss an arrangement that would fit.
 
 - site/src/rules/ has no vars or views. A `design` has a `layout` of `group`s. `partition` measures
   it, `alignment` tidies it, `building`, `strips` and `joints` make the parts, and `plan` ties those
-  together. `templates`, `sheets`, `key` and `scene` are what's drawn from a plan.
+  together. `templates`, `sheets`, `key` and `scene` are what's drawn from a plan. `boards` lays the
+  templates out on the `stock` that she buys, and `laser` writes each board's file.
 - `walls`, `clearance`, `ends`, `polygons`, `cutting` and rules/proofs/ never run. They define the
   words that the claims use, and hold the longer proofs.
 - site/src/ has the state, and site/src/views/ has what shows it.
@@ -155,5 +168,6 @@ data table and the drag helper from extra/sortable. These parts were left:
 
 - `Sortable` itself, since a drop here picks a place in two dimensions and not in a list.
 - extra/zoomable, since dragging on the drawer moves things, and the whole drawer is always in view.
+  On a board's drawing, its buttons would cover the end of a thin lath, and it's no help on paper.
 - extra/panes, since the side panels are forms of a fixed width, and stack up on a phone.
 - The combobox, since the shelf is short enough to show as pictures.
