@@ -131,6 +131,23 @@ can miss an arrangement that would fit.
   reload or a change in another tab. A browser that's killed can lose its last minute of changes.
 - If the drawer in the browser can't be read, the page says so and shows an example.
 
+## A liner
+
+- A liner is from 0 to 10 mm thick, and 0 means none. It's one of the drawer's measurements, so it's
+  saved and can be undone, and "Empty drawer" keeps it. An example, or a drawer that was saved
+  earlier, has none. The drawer's height is from the bare floor, and stays as she typed it.
+- It lies over the whole floor, and doesn't go up the walls. The strips are as high as she chose, or
+  the drawer's height less the liner and 3 mm, whichever is lower. That can be as little as 2 mm.
+  It changes no compartment, no strip's length and no slot's place.
+- Her things lie on it too. The ticket names only the strips, but a thing that stops the drawer
+  closing always has to be flagged. So "Too tall", "A close shave" and their remedies all go by the
+  drawer's height less the liner.
+- With a liner, the cut list's last total is the size to cut it, 1 mm smaller than the drawer each
+  way. It has no template, takes no room on the boards, and isn't drawn. Where there are no strips
+  there's no cut list, and so no such total.
+- On a strip under 10 mm high, the letters on its template and in the laser's files shrink to stay
+  on its wood. On the very lowest they're too small to read, and the cut list gives the same letters.
+
 ## Laying out on boards
 
 - The switch and its four lengths are part of the drawer, so they're saved and can be undone, and an
