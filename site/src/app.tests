@@ -119,6 +119,7 @@ fn reworked_desks() -> List<Design> {
   (group, thing) = (desk.groups()[1].id, desk.things()[0].id)
   [
     Design { ..desk, drawer: Drawer { ..desk.drawer, height: 601 } },
+    Design { ..desk, drawer: Drawer { ..desk.drawer, liner: 1 } },
     Design { ..desk, board: Board { ..desk.board, fit: :loose } },
     Design { ..desk, finger_room: 59 },
     Design { ..desk, stock: Stock { kerf: 3 } },
@@ -178,6 +179,33 @@ test "a drawer that was saved earlier has the same compartments and templates" {
     "0,0 211.9,0 211.9,25 215.1,25 215.1,0 399,0 399,50 0,50",
     "0,0 272,0 272,50 3.1,50 3.1,25 0,25",
   ]
+}
+
+test "an example has no liner, and neither has a file that was saved earlier" {
+  tab = open_tab("/")
+  enter(tab, "Liner", "10")
+  match each(Example.all.map(it => some(it)) + [none]) {
+    some(example) => start(tab, example.label)
+    none => open_file(tab, saved_earlier)
+  }
+
+  tab.click("Replace")
+  expect tab.value("Liner") == "0"
+}
+
+test "emptying the drawer keeps the liner, which can leave strips of under 10 mm" {
+  tab = open_tab("/")
+  enter(tab, "Liner", "10")
+  start(tab, "Empty drawer")
+  expect tab.is_visible(question)
+  tab.click("Replace")
+  expect names(tab).is_empty() and tab.value("Liner") == "10"
+
+  for _ in 0..2 { tab.click("Empty space") }
+  (height, strips) = each(("20", "7 mm"), ("15", "2 mm"))
+  enter(tab, "Drawer height", height)
+  tab.click(role(:tab, "Cut"))
+  expect tab.texts(css(".stats dd"))[2] == strips
 }
 
 test "a drawer whose file has the highest id is still there after an addition and a reload" {

@@ -1,6 +1,7 @@
 // Helpers for the page's tests.
 import test_tabs { BrowserTab, css, open_tab, role }
-import ./rules/design { Design, Drawer }
+import ./rules/catalog { Example }
+import ./rules/design { Board, Design, Drawer, Liner }
 import ./rules/samples { behind, beside, box }
 import ./rules/saving
 
@@ -10,6 +11,16 @@ pub const four_boxes = Design {
   drawer: Drawer { width: 3040, depth: 2640 },
   finger_room: 50,
   layout: beside(behind(box(1, 50, 80), box(2, 50, 120)), behind(box(3, 90, 80), box(4, 90, 120))),
+}
+
+// The kitchen is 75 mm high, so these dividers of 70 mm are cut down by any liner over 2 mm.
+pub fn lined_kitchen(liner: Liner) -> Design {
+  kitchen = Example.kitchen.design()
+  Design {
+    ..kitchen,
+    drawer: Drawer { ..kitchen.drawer, liner },
+    board: Board { ..kitchen.board, height: 700 },
+  }
 }
 
 pub fn open_with(design: Design) -> BrowserTab {

@@ -11,6 +11,7 @@ import ./units { Unit, mm }
 
 pub const drawer_sides = Span { from: 50 * mm, to: 1500 * mm }
 pub const drawer_heights = Span { from: 15 * mm, to: 600 * mm }
+pub const liners = Span { from: 0, to: 10 * mm }
 pub const thicknesses = Span { from: mm / 2, to: 20 * mm }
 pub const finger_rooms = Span { from: 0, to: 50 * mm }
 
@@ -19,6 +20,7 @@ pub const strip_heights = Span { from: 10 * mm, to: 150 * mm }
 
 pub type DrawerSide = Int where drawer_sides.from <= it <= drawer_sides.to
 pub type DrawerHeight = Int where drawer_heights.from <= it <= drawer_heights.to
+pub type Liner = Int where liners.from <= it <= liners.to
 pub type Thickness = Int where thicknesses.from <= it <= thicknesses.to
 pub type FingerRoom = Int where finger_rooms.from <= it <= finger_rooms.to
 pub type StripHeight = Int where strip_heights.from <= it <= strip_heights.to
@@ -29,12 +31,18 @@ pub const most_compartments = 40
 // The set is this much smaller than the drawer each way, or it wouldn't drop in.
 pub const ease = mm
 
-// These are inside measurements, and the height is to whatever the drawer has to pass under.
+// These are inside measurements. The height is from the bare floor to whatever the drawer has to
+// pass under.
 pub data Drawer {
   width: DrawerSide = 400 * mm,
   depth: DrawerSide = 450 * mm,
   height: DrawerHeight = 70 * mm,
+  // The thickness of what covers the floor, or 0 if it's bare.
+  liner: Liner = 0,
 }
+
+// The room above the liner, which everything in the drawer stands on.
+pub fn Drawer.clear_height(self) -> Size { @height - @liner }
 
 // `play` is how much wider a slot is than the board, on each side.
 pub table Fit | label: Str                    | play: Size {
@@ -100,8 +108,8 @@ pub fn Design.floor(self) -> Extent {
 
 // The strips are cut down if they would stop the drawer themselves.
 pub fn Design.strip_height(self) -> Size {
-  claim result == @board.height or result == @drawer.height - safe_headroom
-  claim result <= @board.height and result + 3 * mm <= @drawer.height
+  claim result == @board.height or result == @drawer.height - @drawer.liner - safe_headroom
+  claim result <= @board.height and @drawer.liner + result + 3 * mm <= @drawer.height
 
-  min(@board.height, @drawer.height - safe_headroom)
+  min(@board.height, @drawer.clear_height() - safe_headroom)
 }

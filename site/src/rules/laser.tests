@@ -1,6 +1,6 @@
 import ./boards { Boards, boards_for }
 import ./catalog { Example }
-import ./design { Board, Fit }
+import ./design { Board, Drawer, Fit }
 import ./plan { letter, plan_for }
 import ./reading { between, corners, encloses, expect_outline, numbers, tenths }
 import ./samples { random_design }
@@ -35,6 +35,15 @@ test "the workshop's lines run half the kerf outside the wood" {
 test "a slot at a strip's end stays open there" {
   expect lines(first_file(:kitchen, 2))[0]
     == "4.9,29.9 8,29.9 8,4.9 561,4.9 561,29.9 564.1,29.9 564.1,55.1 4.9,55.1"
+}
+
+test "strips of 2 mm are cut at that height, and each is engraved with its own letter" {
+  kitchen = Example.kitchen.design()
+  drawer = Drawer { ..kitchen.drawer, height: 150, liner: 100 }
+  design = Design { ..kitchen, drawer, stock: Stock { is_used: true } }
+  svg = board_as_svg(boards_of(design).strips_on(0), design.stock)
+  expect lines(svg)[0] == "4.9,5.9 8,5.9 8,4.9 561,4.9 561,5.9 564.1,5.9 564.1,7.1 4.9,7.1"
+  expect svg.contains(`<text x="284.5" y="6.4" font-size="1.2" fill="blue">A</text>`)
 }
 
 test "the kerf has to be under the slot width, and at most twice the margin" {

@@ -190,7 +190,12 @@ pub fn plan_for(design: Design) -> Plan {
       and result.bounds.y == Span { from: 0, to: design.drawer.depth - 1 * mm }
   }
 
-  claim result.strip_height == min(design.board.height, design.drawer.height - 3 * mm)
+  claim result.strip_height
+    == min(design.board.height, design.drawer.height - design.drawer.liner - 3 * mm)
+
+  // The harm would be strips that stand on the liner and catch, or that are cut down to nothing.
+  claim design.drawer.liner + result.strip_height + 3 * mm <= design.drawer.height
+  claim result.strip_height >= 2 * mm
 
   // An object too tall for the drawer to close is always flagged, and nothing else is.
   claim every group in groups_of(design) {

@@ -49,7 +49,7 @@ pub fn encloses(outline: [Point], x: Int, y: Int) -> Bool {
 pub fn expect_outline(points: Str, index: Int, plan: Plan, design: Design) {
   (outline, strip) = (corners(points), plan.parts[index].strip)
   (start, length) = (strip.span().from, strip.length())
-  height = min(design.board.height, design.drawer.height - 30)
+  height = min(design.board.height, design.drawer.height - design.drawer.liner - 30)
   play = match design.board.fit {
     :exact => 0
     :easy => 1

@@ -1,8 +1,8 @@
 // Layouts and designs for the other tests.
 import random
 import ./design {
-  Board, Design, Drawer, DrawerSide, Fit, drawer_heights, drawer_sides, ease, most_compartments,
-  strip_heights, thicknesses,
+  Board, Design, Drawer, DrawerSide, Fit, drawer_heights, drawer_sides, ease, liners,
+  most_compartments, strip_heights, thicknesses,
 }
 import ./geometry { Axis }
 import ./group { Appetite, Group }
@@ -65,6 +65,7 @@ pub fn random_design(seed: u32) -> Design {
     width: random_side(needed.width + lost, edit rng),
     depth: random_side(needed.depth + lost, edit rng),
     height: drawer_heights.from + rng.below(150 * mm),
+    liner: one_of([0, rng.below(liners.to + 1), liners.to], edit rng),
   }
 
   Design { ..design, drawer }

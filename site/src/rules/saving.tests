@@ -57,4 +57,5 @@ test "text that breaks the rules isn't read" {
   expect read(write(row_of(most_compartments + 1))) is none
   expect read(write(row_of(1)).replace(`"rows":1`, each(`"rows":0`, `"rows":25`))) is none
   expect read(write(Design {}).replace(`"kerf":2`, each(`"kerf":-1`, `"kerf":51`))) is none
+  expect read(write(Design {}).replace(`"liner":0`, each(`"liner":-1`, `"liner":101`))) is none
 }

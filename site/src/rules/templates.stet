@@ -210,17 +210,22 @@ pub fn line_to_cut(points: Str) -> Text {
   "<polygon points=\"{points}\" fill=\"none\" stroke=\"red\" stroke-width=\"0.1\"/>"
 }
 
-// `left` and `top` are where the strip's corner is.
+const usual_letter_size = 6 * mm
+
+// `left` and `top` are where the strip's corner is. Under 10 mm, the letter shrinks with the strip,
+// or it would be engraved on the next one.
 pub fn Template.letter_to_engrave(self, left: Int, top: Int) -> Text {
-  (x, y) = (left + @label_x(), top + @height / 2 + 2 * mm)
-  "<text x=\"{in_mm(x)}\" y=\"{in_mm(y)}\" fill=\"blue\">{@letter}</text>"
+  em = min(@height * 3 / 5, usual_letter_size)
+  (x, y) = (left + @label_x(), top + @height / 2 + em / 3)
+  size = if em == usual_letter_size { "" } else { " font-size=\"{in_mm(em)}\"" }
+  "<text x=\"{in_mm(x)}\" y=\"{in_mm(y)}\"{size} fill=\"blue\">{@letter}</text>"
 }
 
 pub fn svg_page(size: Extent, shapes: Str) -> Text {
   (width, height) = (in_mm(size.width), in_mm(size.depth))
   """
     <svg xmlns="http://www.w3.org/2000/svg" width="{width}mm" height="{height}mm" viewBox="0 0 {width} {height}"
-      font-family="sans-serif" font-size="6" text-anchor="middle">
+      font-family="sans-serif" font-size="{in_mm(usual_letter_size)}" text-anchor="middle">
     {shapes}</svg>
 
     """

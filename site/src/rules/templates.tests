@@ -27,6 +27,19 @@ test "the file for a laser cutter is measured in millimeters" {
   expect svg.contains(`translate(4 58)`) and svg.contains(`"0,0 103,0 103,25 100,25 100,50 0,50"`)
 }
 
+// A capital rises under 0.8 of its size, and the tail of a J or a Q drops under a quarter.
+test "all of an engraved letter is on its strip, and only one under 10 mm has a smaller letter" {
+  for height in 20..=1500 {
+    svg = as_svg([Template { letter: "Q", runs: :x, length: 1000, height, notches: [] }])
+    text = between(svg, "<text", ">")
+    expect text.contains("font-size") == (height < 100)
+    em = tenths(between(if height < 100 { text } else { svg }, `font-size="`, `"`))
+    y = tenths(between(text, ` y="`, `"`))
+    expect em * 4 / 5 < y < height - em / 4
+    expect if height < 100 { 2 * em > height } else { em == 60 and y == height / 2 + 20 }
+  }
+}
+
 test "at each joint, the outlines leave wood below in the earlier strip and above in the later" (
   additions: [Addition],
   has_frame: Bool,

@@ -1,5 +1,5 @@
 import test_tabs { BrowserTab, css, role }
-import ../pages { enter, open_on_boards, warnings }
+import ../pages { enter, lined_kitchen, open_on_boards, warnings }
 import ../rules/catalog { Example }
 import ../rules/design { Design, Drawer }
 import ../rules/plan { letter, plan_for }
@@ -93,6 +93,20 @@ test "the desk's cut-down strips take one board, which is printed with the warni
     "Too tall: Stapler, at 52 mm. The drawer won't close over more than 38 mm.",
     "A close shave: Tape, with 0 mm to spare overhead.",
   ]
+}
+
+test "the strips that a liner cuts down take fewer boards, or narrower ones" {
+  (bare, lined) = (lined_kitchen(0), lined_kitchen(50))
+  tab = open_on_boards(Design { ..bare, stock: Stock { width: 2850 } })
+  expect tab.count(css(".board-drawing")) == 4
+  enter(tab, "Board width", "77")
+  expect warnings(tab) == ["The board has room for 67 mm across, and the strips are 70 mm high."]
+
+  other = open_on_boards(Design { ..lined, stock: Stock { width: 2850 } })
+  expect other.texts(css(".board-drawing small"))
+    == ["A, C, E and B", "D, F, G and H", "I and J"].map(letters => "From the top left: {letters}")
+  enter(other, "Board width", "77")
+  expect other.count(css(".board-drawing")) == 10 and warnings(other).is_empty()
 }
 
 test "a board of any shape is drawn to scale, and fits a phone" {

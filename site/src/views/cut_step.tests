@@ -1,8 +1,9 @@
 import test_tabs { BrowserTab, css, role }
-import ../pages { enter, four_boxes, open_on_boards, open_with, warnings }
+import ../pages { enter, four_boxes, lined_kitchen, open_on_boards, open_with, warnings }
 import ../rules/catalog { Example }
 import ../rules/design { Board, Design, Drawer }
 import ../rules/plan { letter, plan_for }
+import ../rules/reading { between }
 import ../rules/samples { beside, box, random_design }
 import ../rules/stock { Stock }
 import ../rules/units { Unit }
@@ -71,6 +72,15 @@ test "the templates follow the board's thickness and the fit" {
     == "0,0 127,0 127,25 136,25 136,0 303,0 303,50 0,50"
   tab.click("SVG for a laser cutter")
   expect tab.downloads()[0].text().contains(`"0,0 263,0 263,50 116,50 116,25 107,25 107,50 0,50"`)
+}
+
+test "the templates follow the height that a liner leaves" {
+  tab = open_cut_list(lined_kitchen(50))
+  expect tab.texts(css(".stats dd"))[2] == "67 mm"
+  expect tab.texts(css(".caption"))[0] == "A 559 × 67 mm, part 1 of 3"
+  tab.click("SVG for a laser cutter")
+  expect between(tab.downloads()[0].text(), `points="`, `"`)
+    == "0,33.5 3.1,33.5 3.1,0 555.9,0 555.9,33.5 559,33.5 559,67 0,67"
 }
 
 test "each slot is marked with the strip that goes in it" {

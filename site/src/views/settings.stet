@@ -1,5 +1,7 @@
 // The measurements of the drawer, and of the board that its dividers are cut from.
-import ../rules/design { drawer_heights, drawer_sides, finger_rooms, strip_heights, thicknesses }
+import ../rules/design {
+  drawer_heights, drawer_sides, finger_rooms, liners, strip_heights, thicknesses,
+}
 import ../rules/stock { board_lengths, board_widths, kerfs, margins }
 import ../rules/units { Unit }
 import ../state { change }
@@ -24,7 +26,7 @@ pub view DrawerSettings() {
         }
       </div>
     </header>
-    <div class="fields">
+    <div class="fields pairs">
       <LengthField
         label="Width"
         full_label="Drawer width"
@@ -46,9 +48,16 @@ pub view DrawerSettings() {
         limits={drawer_heights}
         on.change={change(it => it.drawer.height = value)}
       />
+      <LengthField
+        label="Liner"
+        full_label="Liner"
+        length={@drawer.liner}
+        limits={liners}
+        on.change={change(it => it.drawer.liner = value)}
+      />
     </div>
     <small>
-      "Measure inside. The height is from the floor to whatever the drawer slides under."
+      "Measure inside. The height is from the bare floor to whatever the drawer slides under."
     </small>
   </section>
 }

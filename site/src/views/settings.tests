@@ -1,5 +1,5 @@
 import test_tabs { BrowserTab, css, open_tab, role }
-import ../pages { enter, four_boxes, open_on_boards, open_with, warnings }
+import ../pages { enter, four_boxes, lined_kitchen, open_on_boards, open_with, warnings }
 import ../rules/catalog { Example }
 import ../rules/design { Design }
 
@@ -38,6 +38,46 @@ test "dividers that are taller than the drawer are cut down" {
   tab = open_with(four_boxes)
   enter(tab, "Divider height", "90")
   expect tab.is_visible("They're cut down to 67 mm, so that the drawer closes.")
+}
+
+test "a liner cuts the dividers down once they'd catch, and changes neither height as typed" {
+  tab = open_with(lined_kitchen(0))
+  expect tab.is_visible(
+    "Measure inside. The height is from the bare floor to whatever the drawer slides under."
+  )
+
+  enter(tab, "Liner", "2")
+  expect not tab.screen().contains("cut down")
+  enter(tab, "Liner", "2.1")
+  expect tab.is_visible("They're cut down to 69.9 mm, so that the drawer closes.")
+  expect tab.value("Divider height") == "70" and tab.value("Drawer height") == "75"
+  tab.click("Undo")
+  expect tab.value("Liner") == "2"
+  tab.click(role(:tab, "Cut"))
+  expect tab.texts(css(".stats dd"))[2] == "70 mm"
+}
+
+test "a liner in inches is kept after a reload" {
+  tab = open_with(lined_kitchen(0))
+  tab.click("Inches")
+  enter(tab, "Liner", "1/8")
+  if each(false, true) { tab.reload() }
+  expect tab.value("Liner") == "1/8"
+  tab.click(role(:tab, "Cut"))
+  expect tab.texts(css(".stats dd"))[2] == "2.71 in"
+
+  tab.click(role(:tab, "Arrange"))
+  tab.click("Millimeters")
+  expect tab.value("Liner") == "3.2"
+  expect tab.is_visible("They're cut down to 68.8 mm, so that the drawer closes.")
+}
+
+test "a liner that can't be used is explained and put back" {
+  tab = open_with(lined_kitchen(32))
+  typed = each("10.1", "-1", "cork")
+  enter(tab, "Liner", typed)
+  expect tab.is_visible("Liner has to be from 0 to 10 mm, so “{typed}” wasn't used.")
+  expect tab.value("Liner") == "3.2" and tab.is_disabled("Undo")
 }
 
 test "a thicker board can be what stops an arrangement from fitting" {
