@@ -197,10 +197,12 @@ pub fn plan_for(design: Design) -> Plan {
   claim design.drawer.liner + result.strip_height + 3 * mm <= design.drawer.height
   claim result.strip_height >= 2 * mm
 
-  // An object too tall for the drawer to close is always flagged, and nothing else is.
+  // An object too tall for the drawer to close is always flagged, and nothing else is. It lies on
+  // the liner, if there is one.
   claim every group in groups_of(design) {
     every thing in group.things {
-      result.too_tall.has(thing) == (thing.pile_height() > design.drawer.height)
+      result.too_tall.has(thing)
+        == (design.drawer.liner + thing.pile_height() > design.drawer.height)
     }
   }
 
@@ -250,7 +252,7 @@ pub fn shortfall_of(design: Design) -> Extent {
 fn too_tall(design: Design) -> List<Thing> {
   claim every group in groups_of(design) {
     every thing in group.things {
-      result.has(thing) == (thing.pile_height() > design.drawer.height)
+      result.has(thing) == (design.drawer.liner + thing.pile_height() > design.drawer.height)
     }
   }
 
@@ -258,5 +260,5 @@ fn too_tall(design: Design) -> List<Thing> {
     any group in groups_of(design) { group.things.has(thing) }
   }
 
-  design.things().filter(thing => thing.headroom(design.drawer.height) == :too_tall)
+  design.things().filter(thing => thing.headroom(design.drawer.clear_height()) == :too_tall)
 }

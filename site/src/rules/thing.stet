@@ -76,16 +76,17 @@ pub fn Thing.pile_height(self) -> Int {
 
 pub type Headroom = clear | tight | too_tall
 
-pub fn Thing.headroom(self, drawer_height: Int) -> Headroom {
-  claim (result == :too_tall) == (@pile_height() > drawer_height)
+// `clear_height` is measured from what the thing lies on.
+pub fn Thing.headroom(self, clear_height: Int) -> Headroom {
+  claim (result == :too_tall) == (@pile_height() > clear_height)
 
   // Less than 3 mm over a thing or a stack gets a warning.
-  claim (result == :clear) == (@pile_height() + 3 * mm <= drawer_height)
+  claim (result == :clear) == (@pile_height() + 3 * mm <= clear_height)
 
   // However it's stacked, nothing is called clear unless the drawer passes well over it.
-  claim if result == :clear { @height + safe_headroom <= drawer_height }
+  claim if result == :clear { @height + safe_headroom <= clear_height }
 
-  spare = drawer_height - @pile_height()
+  spare = clear_height - @pile_height()
   if spare < 0 { :too_tall } else if spare < safe_headroom { :tight } else { :clear }
 }
 
@@ -111,11 +112,11 @@ pub fn Thing.remedied(self, remedy: Remedy) -> Thing {
 }
 
 // A change that would let the drawer close, if there is one.
-pub fn Thing.remedy(self, drawer_height: Int) -> Remedy? {
-  claim if result is some(remedy) { @remedied(remedy).headroom(drawer_height) == :clear }
+pub fn Thing.remedy(self, clear_height: Int) -> Remedy? {
+  claim if result is some(remedy) { @remedied(remedy).headroom(clear_height) == :clear }
 
-  if @headroom(drawer_height) == :clear { return none }
-  if @remedied(:unstack).headroom(drawer_height) == :clear { return :unstack }
-  if @remedied(:lay_on_side).headroom(drawer_height) == :clear { return :lay_on_side }
+  if @headroom(clear_height) == :clear { return none }
+  if @remedied(:unstack).headroom(clear_height) == :clear { return :unstack }
+  if @remedied(:lay_on_side).headroom(clear_height) == :clear { return :lay_on_side }
   none
 }

@@ -8,8 +8,8 @@ import ../rules/thing { Thing }
 import ../state
 
 pub view Warnings() {
-  live tight =
-    state.design.things().filter(thing => thing.headroom(state.design.drawer.height) == :tight)
+  live tight = state.design.things()
+    .filter(thing => thing.headroom(state.design.drawer.clear_height()) == :tight)
   live loose = state.plan.loose().map(letter)
   live sliding = state.plan.sliding().map(letter)
   live butted = state.plan.to_glue().map(letter)
@@ -47,7 +47,7 @@ pub view Warnings() {
       <Warning is_serious={true} text={too_narrow_in_words()}></Warning>
     }
     for thing in @tight {
-      <Warning text="A close shave: {thing.name}, with {state.unit.show_gap(state.design.drawer.height - thing.pile_height())} to spare overhead.">
+      <Warning text="A close shave: {thing.name}, with {state.unit.show_gap(state.design.drawer.clear_height() - thing.pile_height())} to spare overhead.">
         <RemedyButton thing={thing}/>
       </Warning>
     }
@@ -80,7 +80,7 @@ view FrameButton() {
 }
 
 view RemedyButton(thing: Thing) {
-  remedy = thing.remedy(state.design.drawer.height) else return
+  remedy = thing.remedy(state.design.drawer.clear_height()) else return
 
   <button class="small" on.click={arranging.change_thing(thing.id, it => it = it.remedied(remedy))}>
     match remedy {
@@ -91,7 +91,7 @@ view RemedyButton(thing: Thing) {
 }
 
 fn too_tall_in_words(thing: Thing) -> Text {
-  (height, limit) = (thing.pile_height(), state.design.drawer.height)
+  (height, limit) = (thing.pile_height(), state.design.drawer.clear_height())
   "Too tall: {thing.name}, at {state.unit.show_against(height, limit)}. "
     + "The drawer won't close over more than {state.unit.show_against(limit, height)}."
 }

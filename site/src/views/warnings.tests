@@ -1,7 +1,7 @@
 import test_tabs { css, open_tab, role }
 import ../pages { enter, four_boxes, open_on_boards, open_with, warnings }
 import ../rules/catalog { Example }
-import ../rules/design { Board, Design, Drawer }
+import ../rules/design { Board, Design, Drawer, Liner }
 import ../rules/geometry { Span }
 import ../rules/group { Group }
 import ../rules/layout { Layout }
@@ -23,6 +23,31 @@ test "lowering the drawer flags whatever is then too tall, in words and in the p
     "A close shave: Forks, with 1 mm to spare overhead.",
   ]
   expect tab.count(css(".too-tall")) == 3
+}
+
+test "things lie on the liner, so it can be what makes one too tall" {
+  tab = open_tab("/")
+  enter(tab, "Drawer height", "67")
+  (liner, expected, marked) = each<(Text, List<Text>, Int)>(
+    ("2", [], 0),
+    ("2.1", ["A close shave: Whisk, with 2.9 mm to spare overhead."], 0),
+    ("5", ["A close shave: Whisk, with 0 mm to spare overhead."], 0),
+    ("5.1", ["Too tall: Whisk, at 62 mm. The drawer won't close over more than 61.9 mm."], 1),
+  )
+
+  enter(tab, "Liner", liner)
+  expect warnings(tab) == expected and tab.count(css(".too-tall")) == marked
+}
+
+test "a remedy is offered only if it would work on the liner" {
+  tab = open_with(Design { layout: box(1, 60, 50) })
+  tab.click("Edit Box 1")
+  enter(tab, "Height of Box 1", "90")
+  enter(tab, "Liner", "7.1")
+  expect warnings(tab).size == 1 and not tab.is_visible("Lay it on its side")
+  enter(tab, "Liner", "7")
+  tab.click("Lay it on its side")
+  expect warnings(tab).is_empty()
 }
 
 test "in inches, a warning shows even the least difference" {
@@ -47,6 +72,7 @@ test "the figures in a warning bear it out, in either unit" (
   unit: Unit,
   height: LowDrawer,
   hair: Hair,
+  liner: Liner,
 ) {
   set_time_limit(120s)
   things: List<Thing> = [
@@ -55,7 +81,7 @@ test "the figures in a warning bear it out, in either unit" (
   ]
   tab = open_with(Design {
     unit,
-    drawer: Drawer { height },
+    drawer: Drawer { height: height + liner, liner },
     finger_room: 0,
     layout: Layout.group(Group { id: 1, things }),
   })
