@@ -181,6 +181,7 @@ main > [role="tabpanel"] {
 
 .papers .stats > div { border: 0; padding-block: 0; }
 .papers .stats { margin: 0; }
+.papers .stats .liner { grid-column: span 2; }
 
 .papers .cut-list {
   padding-inline: 14px;

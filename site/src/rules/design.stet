@@ -28,7 +28,7 @@ pub type StripHeight = Int where strip_heights.from <= it <= strip_heights.to
 // A layout is saved as nested JSON, and readers limit how deep that may be.
 pub const most_compartments = 40
 
-// The set is this much smaller than the drawer each way, or it wouldn't drop in.
+// The set and the liner are this much smaller than the drawer each way, or they wouldn't drop in.
 pub const ease = mm
 
 // These are inside measurements. The height is from the bare floor to whatever the drawer has to
@@ -43,6 +43,14 @@ pub data Drawer {
 
 // The room above the liner, which everything in the drawer stands on.
 pub fn Drawer.clear_height(self) -> Size { @height - @liner }
+
+// The size to cut the liner, if there is one.
+pub fn Drawer.liner_size(self) -> Extent? {
+  claim (result is none) == (@liner == 0)
+  claim if result is some(size) { size.width + 1 * mm == @width and size.depth + 1 * mm == @depth }
+
+  if @liner == 0 { none } else { Extent { width: @width - ease, depth: @depth - ease } }
+}
 
 // `play` is how much wider a slot is than the board, on each side.
 pub table Fit | label: Str                    | play: Size {

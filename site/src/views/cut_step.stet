@@ -103,6 +103,9 @@ view Strips() {
         <dt>"Slot width"</dt><dd>{state.unit.show(state.design.slot_width())}</dd>
       </div>
       if state.boards.count > 0 { <div><dt>"Boards"</dt><dd>"{state.boards.count}"</dd></div> }
+      if state.design.drawer.liner_size() is some(size) {
+        <div class="liner"><dt>"Liner"</dt><dd>{state.unit.show_extent(size)}</dd></div>
+      }
     </dl>
     <p class="muted">
       "Every slot goes halfway through the strip's height. They're measured from its left or back end, and the letter is the strip that goes in."

@@ -74,6 +74,36 @@ test "the templates follow the board's thickness and the fit" {
   expect tab.downloads()[0].text().contains(`"0,0 263,0 263,50 116,50 116,25 107,25 107,50 0,50"`)
 }
 
+test "a liner adds its size to the totals, and changes nothing else while the strips clear it" {
+  tab = open_cut_list(Example.kitchen.design())
+  bare = cells(tab)
+  expect tab.texts(css(".stats dt")) == ["Strips", "Length in all", "Strip height", "Slot width"]
+  tab.click(role(:tab, "Arrange"))
+  enter(tab, "Liner", "2")
+  expect tab.value("Drawer height") == "75"
+  tab.click(role(:tab, "Cut"))
+  expect tab.texts(css(".stats dd")) == ["10", "4538 mm", "50 mm", "3.2 mm", "559 × 479 mm"]
+  expect cells(tab) == bare and tab.count(css(".sheet")) == 7
+}
+
+test "the liner is the last total, in her unit, on screen and on paper" {
+  tab = open_on_boards(Design { ..lined_kitchen(32), unit: :inches })
+  tab.set_printing(each(false, true))
+  expect tab.texts(css(".stats dt"))[4..] == ["Boards", "Liner"]
+  expect tab.texts(css(".stats dd"))[5] == "22.01 × 18.86 in" and tab.is_visible("22.01 × 18.86 in")
+}
+
+test "the largest liner's size is on one line, on a phone and on paper" {
+  drawer = Drawer { width: 14_999, depth: 14_999, liner: 100 }
+  tab = open_cut_list(Design { ..four_boxes, drawer })
+  (width, is_printing) = each((320, false), (980, true))
+  tab.resize(width, 740)
+  tab.set_printing(is_printing)
+  totals = tab.bounding_boxes(css(".stats dd"))
+  expect tab.is_visible("1498.9 × 1498.9 mm") and totals[4].height == totals[0].height
+  expect not tab.overflows_horizontally(css("html"))
+}
+
 test "the templates follow the height that a liner leaves" {
   tab = open_cut_list(lined_kitchen(50))
   expect tab.texts(css(".stats dd"))[2] == "67 mm"

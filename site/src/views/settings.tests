@@ -64,7 +64,7 @@ test "a liner in inches is kept after a reload" {
   if each(false, true) { tab.reload() }
   expect tab.value("Liner") == "1/8"
   tab.click(role(:tab, "Cut"))
-  expect tab.texts(css(".stats dd"))[2] == "2.71 in"
+  expect tab.texts(css(".stats dd"))[2] == "2.71 in" and tab.is_visible("22.01 × 18.86 in")
 
   tab.click(role(:tab, "Arrange"))
   tab.click("Millimeters")
