@@ -47,7 +47,9 @@ pub fn Drawer.clear_height(self) -> Size { @height - @liner }
 // The size to cut the liner, if there is one.
 pub fn Drawer.liner_size(self) -> Extent? {
   claim (result is none) == (@liner == 0)
-  claim if result is some(size) { size.width + 1 * mm == @width and size.depth + 1 * mm == @depth }
+  claim if result is some(size) {
+    size.width + 1 * mm == @width and size.depth + 1 * mm == @depth
+  }
 
   if @liner == 0 { none } else { Extent { width: @width - ease, depth: @depth - ease } }
 }

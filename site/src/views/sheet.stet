@@ -75,12 +75,20 @@ fn caption(tile: Tile, template: Template) -> Text {
   if tile.count == 1 { size } else { "{size}, part {tile.number} of {tile.count}" }
 }
 
-// The letter of the strip that goes in a slot, on the wood that's left beyond its end.
+// This is the size that sheet.css gives all of the small print.
+const usual_letter_size = 32
+
+// The letter of the strip that goes in a slot, on the wood that's left beyond its end. It
+// takes 5 mm of that with its margins, and shrinks if there's less.
 view NotchLabel(notch: Notch, template: Template) {
   x = notch.span.middle().clamp(3 * mm, template.length - 3 * mm)
-  y = if notch.opens == :top { notch.depth + 4 * mm } else { template.height - notch.depth - mm }
+  wood = template.height - notch.depth
+  room = min(wood, 5 * mm)
+  baseline = room * 4 / 5
+  y = baseline + if notch.opens == :top { notch.depth } else { wood - room }
+  em = min(baseline, usual_letter_size)
 
-  <text class="partner" x={in_mm(x)} y={in_mm(y)} text-anchor="middle">
+  <text class="partner" x={in_mm(x)} y={in_mm(y)} font-size={in_mm(em)} text-anchor="middle">
     {letter(notch.partner)}
   </text>
 }

@@ -136,6 +136,33 @@ test "the sheets show all of the longest strips too, however the rows fill a she
   expect_sheets(Design { ..four_boxes, drawer, board: Board { height, has_frame: true } })
 }
 
+fn low_strips(height: Int) -> Design {
+  drawer = Drawer { ..four_boxes.drawer, height: height + 130, liner: 100 }
+  Design { ..four_boxes, drawer, board: Board { has_frame: true } }
+}
+
+test "the sheets show all of the lowest strips that a liner can leave" {
+  expect_sheets(low_strips(each(20, 21, 70, 99)))
+}
+
+// A capital rises under 0.8 of its size, and the tail of a J or a Q drops under a quarter.
+test "all of a slot's letter is on the wood beyond it, and it's smaller only under 10 mm" {
+  (height, size) = each((20, 8), (21, 8), (70, 28), (100, 32), (500, 32))
+  tab = open_sheets(low_strips(height))
+
+  // B has a slot from below for A, and others from above.
+  first_of_b = ".sheet:first-child .tile:nth-of-type(5)"
+  expect tab.texts(css("{first_of_b} .heading")) == ["B"]
+  letters = tab.texts(css("{first_of_b} .partner"))
+  expect letters.size == 3 and letters.has("A")
+  for nth, partner in letters {
+    mark = "{first_of_b} .partner:nth-of-type({nth + 1})"
+    (y, em) = (tenths(read(tab, mark, "y")), tenths(read(tab, mark, "font-size")))
+    (top, bottom) = if partner == "A" { (0, height / 2) } else { (height / 2, height) }
+    expect em == size and top < y - em * 4 / 5 and y + em / 4 <= bottom
+  }
+}
+
 test "in print, every outline is as long and as high as its strip" {
   design = random_design(231)
   (plan, tab) = (plan_for(design), open_sheets(design))
