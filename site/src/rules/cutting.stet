@@ -1,12 +1,13 @@
 // What she cuts along is the outline, so these proofs carry the plan's promises all the way to it.
 import ./boards { boards_for }
-import ./design { Design }
+import ./design { Design, Drawer, Liner }
 import ./geometry { Point }
-import ./joints { Part, has_one_slot_per_joint, slots_match }
+import ./joints { Part, has_one_slot_per_joint, slots_match, slotted }
 import ./laser { has_room_for_beam, is_left, kerf_faults, line_round }
 import ./plan { plan_for }
 import ./polygons { closed, has_square_edges, is_inside }
 import ./stock { Stock }
+import ./strips { Strip }
 import ./templates { templates_for }
 
 // Whether the plan keeps wood this far along a strip from its start, and this far down from its
@@ -113,6 +114,39 @@ pub proof fn every_strip_has_a_size(design: Design) {
 pub proof fn boards_change_no_plan(design: Design, stock: Stock) {
   claim if plan_for(design) returns plan and plan_for(Design { ..design, stock }) returns other {
     other == plan
+  }
+}
+
+// A liner changes no compartment, and each strip stands where it did, with its slots in the same
+// places along it.
+pub proof fn liner_moves_nothing(design: Design, liner: Liner) {
+  spec lined = Design { ..design, drawer: Drawer { ..design.drawer, liner } }
+  claim if plan_for(design) returns plan and plan_for(lined) returns other {
+    other.compartments == plan.compartments
+      and other.fits() == plan.fits()
+      and other.strips() == plan.strips()
+  }
+
+  claim if plan_for(design) returns plan and plan_for(lined) returns other {
+    every i, part in plan.parts {
+      every slot in part.slots {
+        any same in other.parts[i].slots { same.span == slot.span and same.opens == slot.opens }
+      }
+    }
+  }
+
+  if plan_for(design) returns plan and plan_for(lined) returns other {
+    slots_ignore_the_height(plan.strips(), plan.strip_height, other.strip_height)
+  }
+}
+
+proof fn slots_ignore_the_height(strips: [Strip], height: Size, other_height: Size) {
+  claim if slotted(strips, height) returns parts and slotted(strips, other_height) returns others {
+    every i, part in parts {
+      every slot in part.slots {
+        any same in others[i].slots { same.span == slot.span and same.opens == slot.opens }
+      }
+    }
   }
 }
 
