@@ -115,6 +115,10 @@ def pages_of(pdf):
 def faults_in(tab, paper):
     pages = list(pages_of(tab.printed(paper)))
 
+    for total in tab.texts(".stats > div"):
+        if not any(squeezed(total) in text for text, _ in pages):
+            yield f"the total {total} isn't whole on any page"
+
     # The rest of a row that ran over would have no letter, and would read as the next strip's.
     for strip, row in zip(tab.texts(".cut-list td:first-child"), tab.texts(".cut-list tbody tr")):
         if not any(squeezed(row) in text for text, _ in pages):
@@ -158,6 +162,13 @@ def check(tab, address):
         assert len(tab.texts(".board-drawing")) == count
         for name, paper in PAPERS.items():
             faults += [f"{length} by {width} on {name}: {fault}" for fault in faults_in(tab, paper)]
+
+    # The thickest liner in the lowest drawer leaves strips of 2 mm, and the most rows on a sheet.
+    drawer = {"width": 15000, "depth": 15000, "height": 150, "liner": 100}
+    tab.open_cut_step(address, {**grid(40, 1), "drawer": drawer})
+    assert tab.texts(".stats dd")[2:] == ["2 mm", "3.2 mm", "1499 × 1499 mm"]
+    for name, paper in PAPERS.items():
+        faults += [f"with a liner on {name}: {fault}" for fault in faults_in(tab, paper)]
     return faults
 
 
