@@ -31,8 +31,8 @@ in site/src/rules/plan.stet.
   its count, or once if it's stacked. With any number of rows, they lie at least 2 mm apart, with
   finger room to the walls (group.stet). Their block is no larger than the floor that they cover
   (packing.stet).
-- **A thing or a stack that's taller than the drawer is always flagged,** and nothing else is flagged
-  as too tall.
+- **A thing or a stack that's taller than the drawer, less any liner, is always flagged,** and nothing
+  else is flagged as too tall.
 - **Every compartment is walled in,** on all four sides, by strips or by the drawer itself if there's
   no frame. Every strip is as thick as the board, and parallel ones never collide. A strip's slots
   are wholly within it, and at least 5 mm apart before the fit widens each by up to 0.4 mm.
@@ -41,8 +41,12 @@ in site/src/rules/plan.stet.
 - **Every strip that can slide off is listed, and no other is.** With no frame, that's one whose
   ends are both at the drawer's walls, that no strip crosses, and that one or more strips end in,
   all from the same side. A strip that's glued to it counts as ending in it.
-- **A set that's said to fit is 1 mm smaller than the drawer each way, and at least 3 mm lower.**
-  There's a template for each of its strips, and there are none for a set that doesn't fit.
+- **A set that's said to fit is 1 mm smaller than the drawer each way, and at least 3 mm lower as
+  it stands on any liner.** There's a template for each of its strips, and there are none for a set
+  that doesn't fit.
+- **A liner changes no compartment, no strip's length and no slot's place along it** (cutting.stet).
+  The size to cut it is 1 mm smaller than the drawer each way, and there's none for a liner of 0
+  (design.stet).
 - **Each outline goes round just the wood that the plan keeps,** with every slot widened by the fit.
   Strips that are cut to those outlines never get in each other's way, in place or as they're
   lowered in order (cutting.stet).
@@ -59,7 +63,7 @@ in site/src/rules/plan.stet.
 - **The boards' settings change no compartment and no strip,** and so no template (cutting.stet).
   That they don't change what a search finds is only tested.
 - **The page's remedy for a tall thing lets the drawer close over it,** and keeps its measurements
-  and count (thing.stet).
+  and count (thing.stet). That the remedy and the milder warning allow for a liner is only tested.
 - **A search replaces her arrangement only with one that fits, or is closer to fitting**
   (arrange.stet). Working out how close they are is only tested.
 
@@ -69,10 +73,10 @@ pictures is only tested:
 
 - The laser cutter's files are read back for generated designs of up to 40 compartments. Each line,
   less any kerf, is compared with a shape that's worked out afresh from where the strips stand.
-- So are the printed sheets, in the page, for a few large designs, the longest strips and each fit.
-  That covers their overlaps, joining lines and slot letters.
-- test/print.py makes PDFs of eleven drawers in Chromium, on A4 and Letter. Each sheet has to be at
-  full size, and each sheet, each board and each row of the cut list has to be whole on a page.
+- So are the printed sheets, in the page, for a few large designs, the longest and lowest strips and
+  each fit. That covers their overlaps, joining lines and slot letters.
+- test/print.py makes PDFs of twelve drawers in Chromium, on A4 and Letter. Each sheet has to be at
+  full size, and each sheet, board, total and row of the cut list has to be whole on a page.
 - The cut list, the warnings, the instructions and the drawings are read back on examples. For the
   cut list, the boards and the warning about glue, those include large designs.
 
@@ -90,7 +94,8 @@ These are only tested as well:
   finds room for them alone in a drawer that just takes such a grid.
 - On examples: that a group asks for no more than finger room round its block, how things of
   different sizes share a lane, the sharing of spare space, lining dividers up, which order is
-  chosen for assembly, the search, dragging, units, saving, and the question before New or Open.
+  chosen for assembly, the search, dragging, units, saving, the question before New or Open, and
+  that letters stay on the lowest strips.
 
 The limit of 40 compartments is checked at run time, as one is added and as a drawer is opened. That
 no letter in the key hides another is checked on every call, and they move or shrink until it's so.
@@ -121,7 +126,7 @@ can miss an arrangement that would fit.
 - A set that fits gets one warning for its strips that have no joint, and one for those that can
   slide off. Each offers a frame, which stays her choice, and neither holds back the templates. The
   search prefers sets that get neither. The kitchen and desk examples come with a frame.
-- The set is 1 mm smaller than the drawer each way, and at least 3 mm lower.
+- The set is 1 mm smaller than the drawer each way, and at least 3 mm lower, counting any liner.
 - Less than 3 mm over a thing gets a milder warning. A thing that's too tall doesn't hold back the
   templates, since the strips are still right, but its warning is printed with them.
 - Lengths are kept to 0.1 mm. Inches are shown to two decimals, or to three in a warning that would
