@@ -31,8 +31,8 @@ in site/src/rules/plan.stet.
   its count, or once if it's stacked. With any number of rows, they lie at least 2 mm apart, with
   finger room to the walls (group.stet). Their block is no larger than the floor that they cover
   (packing.stet).
-- **A thing or a stack that's taller than the drawer, less any liner, is always flagged,** and nothing
-  else is flagged as too tall.
+- **A thing or a stack that's taller than the drawer, less any liner, is always flagged,** and
+  nothing else is flagged as too tall.
 - **Every compartment is walled in,** on all four sides, by strips or by the drawer itself if there's
   no frame. Every strip is as thick as the board, and parallel ones never collide. A strip's slots
   are wholly within it, and at least 5 mm apart before the fit widens each by up to 0.4 mm.
