@@ -27,10 +27,9 @@ in site/src/rules/plan.stet.
   every place where one strip ends in another, and there are no other slots. The earlier strip has
   the upper slot.
 - **Each compartment holds its things, after the dividers' thickness is subtracted.** Every group
-  has a compartment, and no strip stands on any of its floor. Each thing gets floor there as often as
-  its count, or once if it's stacked. With any number of rows, they lie at least 2 mm apart, with
-  finger room to the walls (group.stet). Their block is no larger than the floor that they cover
-  (packing.stet).
+  has a compartment, and no strip stands on any of its floor. There's floor for every single thing,
+  or every stack. With any number of rows, they lie at least 2 mm apart, with finger room to the
+  walls (group.stet). That a group asks for no more floor than it needs is only tested.
 - **A thing or a stack that's taller than the drawer, less any liner, is always flagged,** and
   nothing else is flagged as too tall.
 - **Every compartment is walled in,** on all four sides, by strips or by the drawer itself if there's
@@ -38,9 +37,10 @@ in site/src/rules/plan.stet.
   are wholly within it, and at least 5 mm apart before the fit widens each by up to 0.4 mm.
 - **Every end of a strip is at the drawer's wall or in a slot, or the strip is listed for glue.**
   It's listed only if it starts against another's face, where a third strip's slot is in the way.
-- **Every strip that can slide off is listed, and no other is.** With no frame, that's one whose
-  ends are both at the drawer's walls, that no strip crosses, and that one or more strips end in,
-  all from the same side. A strip that's glued to it counts as ending in it.
+- **Every strip that can slide off by itself is listed, and no other is.** With no frame, that's one
+  whose ends are both at the drawer's walls, that no strip crosses, and that one or more strips end
+  in, all from the same side. A strip that's glued to it counts as ending in it. Strips that could
+  only slide along with a listed one aren't named, so gluing just the listed ones may not be enough.
 - **A set that's said to fit is 1 mm smaller than the drawer each way, and at least 3 mm lower as
   it stands on any liner.** There's a template for each of its strips, and there are none for a set
   that doesn't fit.
@@ -56,20 +56,23 @@ in site/src/rules/plan.stet.
   least the kerf plus 1 mm from every other. No board is empty. With the switch on, a set that has
   strips gets its boards unless one is too long or too high for the room, and just those are
   flagged (boards.stet). Which lane each strip goes in is only tested.
-- **Once a laser has burned half the kerf on each side of its line, each strip is exactly its
-  template,** whenever the kerf is one that the downloads allow. What a line goes round is on the
-  board, and at least half the kerf from every other strip (laser.stet, cutting.stet). The proof
-  takes the beam to be square. A round one leaves a slot's inner corners slightly rounded.
+- **A strip that a laser cuts from a board's SVG is exactly its template,** once the beam has burned
+  half the kerf on each side of the line. No line runs off the board, or burns another strip
+  (laser.stet, cutting.stet). The proof takes the beam to be square, and as wide as the kerf that the
+  page shows. A round one leaves a slot's inner corners slightly rounded. The single SVG makes no
+  allowance for the kerf, so this isn't true of it.
 - **The boards' settings change no compartment and no strip,** and so no template (cutting.stet).
   That they don't change what a search finds is only tested.
-- **The page's remedy for a tall thing lets the drawer close over it,** and keeps its measurements
-  and count (thing.stet). That the remedy and the milder warning allow for a liner is only tested.
+- **If the page offers to unstack a tall thing or lay it on its side, the drawer then closes over
+  it,** and it keeps its measurements and count (thing.stet). It may then need more floor than there
+  is. That the offer is made, and that it and the milder warning allow for a liner, is only tested.
 - **A search replaces her arrangement only with one that fits, or is closer to fitting**
-  (arrange.stet). Working out how close they are is only tested.
+  (arrange.stet). Working out whether they fit, and how nearly, is only tested. So is that the new
+  arrangement still has all of her things.
 
-The proofs are about numbers, and assume that the code returns without overflowing. They stop at the
-plan's lists, a line's corners, and a place on a sheet or a board. What turns those into text and
-pictures is only tested:
+The proofs are about numbers, and assume that the code returns without overflowing. Reading the
+lengths that she types is only tested. So is turning the numbers into warnings, drawings, printed
+pages and files:
 
 - The laser cutter's files are read back for generated designs of up to 40 compartments. Each line,
   less any kerf, is compared with a shape that's worked out afresh from where the strips stand.
@@ -92,7 +95,7 @@ These are only tested as well:
   model of the rule for lanes puts it.
 - On generated counts and sizes: that alike things make a grid of their rows, and that a search
   finds room for them alone in a drawer that just takes such a grid.
-- On examples: that a group asks for no more than finger room round its block, how things of
+- On examples: that a group asks for no more than finger room round its things, how things of
   different sizes share a lane, the sharing of spare space, lining dividers up, which order is
   chosen for assembly, the search, dragging, units, saving, the question before New or Open, and
   that letters stay on the lowest strips.
