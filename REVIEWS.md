@@ -65,3 +65,55 @@ slots and the area inside each laser line against sums of my own. No proved rule
   On 2 mm strips the slots' letters are 0.8 mm high. With 36 narrow compartments at the back of a
   1500 mm drawer, the key's smallest letters are 5 pixels high. The search didn't miss in 90 tries
   on the examples' things.
+
+## 2027-01-09, a second look, at 60d9c42
+
+I drove the built page in Chromium, where the first review hadn't. I tried clicking straight from a
+field, double clicks, keys inside menus and lists, odd names, blocked storage, high contrast, and
+printing from each step and with a toast, a tooltip or the help open. After 161 random runs of
+drags, edits and Undo, the page was always just as a reload drew it. I compared the spare space in
+500 random layouts with a model of my own, gave the search drawers with a known answer, and timed
+40 staggered compartments, where an edit took at most 0.6 s. I found no wrong template, no lost work
+and no panic. The bugs below are all small, and the first review's four haven't been fixed yet.
+
+### Bugs, worst first
+
+**1. A click is ignored if the length that she has just typed cuts the strips down.**
+- Input: in the kitchen example, at the Cut step, type 80 for the dividers' height. Without pressing
+  Enter, click "Print the templates".
+- Right: the height is taken and the print dialog opens, as happens with 60.
+- Seen: the height is taken and the note appears, but nothing is printed until she clicks again. The
+  same goes for "SVG for a laser cutter" and for the frame's switch, which stays on. So it does for
+  the shelf's Ladle, which isn't added, after she types a drawer height of 52.
+
+**2. In high contrast, the Arrange step shows no dividers and no drawer.**
+- Input: open the kitchen example with forced colors on, light or dark, as Windows' contrast themes
+  set them. I used Chromium's emulation of that.
+- Right: the dividers and the drawer's walls can be seen, since they're what she's arranging, and
+  she's told to drop things on them.
+- Seen: the things and their labels float on a blank page, above the drawer's handle. Only the
+  selected compartment, or the target of a drag, has an outline. The key and the templates are fine.
+
+**3. The Up key can leave a typed length as it was.**
+- Input: in the kitchen example, type 559 over the drawer's width of 560. Press Up, and then Tab.
+- Right: 560, just as typing 600 and pressing Up gives 601.
+- Seen: the field stays at 559, and the drawer becomes 559 mm wide.
+
+### For the owner to decide
+
+- **Should a stack be added up before its things are rounded to 0.1 mm?** In inches, make the kitchen
+  drawer 2 3/8 high, and the knives 24 of 0.1 each. That's 2.4 in, which is too tall. The page says
+  "The stack is 2.36 in tall", and gives only "A close shave", with "0.01 in to spare". The error
+  can't pass 1.2 mm, so such a stack always gets at least that milder warning.
+- **Is the search good enough for a full drawer?** README.md says that it can miss. Thirty things of
+  90 × 60 mm, each in its own compartment, fit an unframed drawer of 458 × 533 mm as 6 by 5, with
+  10 mm to spare each way. From a single row, 11 presses in turn found no fit, and the page advises
+  her to try again or take something out. With the same room to spare, one press found a fit for 12
+  things in 5 of 6 tries, for 16 in 2, and for 20 in none.
+- **Should the instructions say where a strip with no slots stands?** Three empty spaces in a row,
+  with no frame, give "It runs back to front. Stand it in place." for both strips. Neither that step
+  nor the printout gives a distance, so she has to work it out from the list at the Arrange step.
+- **Should the order of assembly be printed with the templates?** It isn't, and the Assemble step has
+  no Print button. The browser's own Print does give it there, with stray "Play" and "Next" buttons.
+- **Should Delete work while the Move menu is open?** It removes the compartment, with no message.
+  Undo brings it back.
