@@ -77,6 +77,27 @@ test "a drawer is replaced once she agrees, and Undo brings it back" {
   expect tab.value("Drawer width") == "390" and names(tab)[0] == "Ruler"
 }
 
+fn hold_up(tab: BrowserTab, field: Str, presses: Int) {
+  tab.focus(field)
+  for _ in 0..presses { tab.press("up") }
+}
+
+test "Undo brings back her kitchen, after 300 changes to each drawer that followed it" {
+  set_time_limit(120s)
+  tab = open_tab("/")
+  tab.click("Edit Forks")
+  enter(tab, "Label", "Mine")
+  for (example, width) in [("Workshop drawer", "750"), ("Desk drawer", "680")][..each(1, 2)] {
+    start(tab, example)
+    tab.click("Replace")
+    hold_up(tab, "Drawer width", 300)
+    expect tab.value("Drawer width") == width
+  }
+
+  while not tab.is_visible("Edit Mine") and tab.is_enabled("Undo") { tab.click("Undo") }
+  expect tab.is_visible("Edit Mine") and tab.value("Drawer width") == "560"
+}
+
 test "no key changes the drawer or the selection while she's asked, and Escape cancels" {
   tab = open_widened_desk()
   tab.click("Edit Ruler")
