@@ -98,6 +98,60 @@ test "Undo brings back her kitchen, after 300 changes to each drawer that follow
   expect tab.is_visible("Edit Mine") and tab.value("Drawer width") == "560"
 }
 
+type Deed = empty | example | open | change | undo | redo
+type Deeds = List<Deed> where it.size <= 12
+
+// Does each deed in turn, and gives the drawers that were replaced, as they were saved.
+fn replaced_by(tab: BrowserTab, deeds: [Deed]) -> List<Text?> {
+  var replaced = List<Text?>()
+  for deed in deeds {
+    before = tab.stored(:local, "design")
+    match deed {
+      :empty => start(tab, "Empty drawer")
+      :example => start(tab, "Workshop drawer")
+      :open => open_file(tab, saving.write(four_boxes))
+      :change => hold_up(tab, "Drawer depth", 1)
+      :undo => if tab.is_enabled("Undo") { tab.click("Undo") }
+      :redo => if tab.is_enabled("Redo") { tab.click("Redo") }
+    }
+
+    if tab.is_visible(question) { tab.click("Replace") }
+    if deed is :empty | :example | :open { replaced.push(before) }
+  }
+
+  replaced
+}
+
+// What's saved now, and after each press of Undo until that's disabled.
+fn undo_all(tab: BrowserTab) -> List<Text?> {
+  var seen: List<Text?> = [tab.stored(:local, "design")]
+  while tab.is_enabled("Undo") {
+    tab.click("Undo")
+    seen.push(tab.stored(:local, "design"))
+  }
+
+  seen
+}
+
+test "whatever she does, and however long she goes on, Undo reaches each drawer that was replaced" (
+  deeds: Deeds,
+) {
+  set_time_limit(120s)
+  tab = open_with(four_boxes)
+  replaced = replaced_by(tab, deeds + [:empty])
+  hold_up(tab, "Drawer width", each(1, 210))
+  seen = undo_all(tab)
+  expect replaced.all(drawer => seen.has(drawer))
+}
+
+test "a change after undoing past a replaced drawer doesn't lose it" {
+  tab = open_with(four_boxes)
+  replaced = replaced_by(tab, [:change, each(Deed.empty, :example, :open), :undo, :undo])
+  hold_up(tab, "Drawer width", 1)
+  expect tab.is_disabled("Redo")
+  expect undo_all(tab)[1..] == [some(saving.write(four_boxes))] + replaced
+}
+
 test "no key changes the drawer or the selection while she's asked, and Escape cancels" {
   tab = open_widened_desk()
   tab.click("Edit Ruler")
