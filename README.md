@@ -69,6 +69,8 @@ in site/src/rules/plan.stet.
 - **A search replaces her arrangement only with one that fits, or is closer to fitting**
   (arrange.stet). Working out whether they fit, and how nearly, is only tested. So is that the new
   arrangement still has all of her things.
+- **No change, Undo or Redo drops a replaced drawer from the history,** and after any change Undo
+  reaches it (history.stet). That New and Open put it there is only tested.
 
 The proofs are about numbers, and assume that the code returns without overflowing. Reading the
 lengths that she types is only tested. So is turning the numbers into warnings, drawings, printed
@@ -135,8 +137,11 @@ can miss an arrangement that would fit.
 - Lengths are kept to 0.1 mm. Inches are shown to two decimals, or to three in a warning that would
   otherwise hide the difference.
 - The browser keeps one drawer. New and Open ask before they replace it, unless it has no
-  compartments or is just as an example comes, apart from its unit. Undo brings it back, until a
-  reload or a change in another tab. A browser that's killed can lose its last minute of changes.
+  compartments or is just as an example comes, apart from its unit. A browser that's killed can lose
+  its last minute of changes.
+- Undo goes back through the last 200 steps, and then through any other drawer that New or Open
+  replaced. That includes one that she undid past before making a change. A reload or a change in
+  another tab ends all of that.
 - If the drawer in the browser can't be read, the page says so and shows an example.
 
 ## A liner
@@ -183,16 +188,18 @@ can miss an arrangement that would fit.
 - site/src/rules/ has no vars or views. A `design` has a `layout` of `group`s. `partition` measures
   it, `alignment` tidies it, `building`, `strips` and `joints` make the parts, and `plan` ties those
   together. `templates`, `sheets`, `key` and `scene` are what's drawn from a plan. `boards` lays the
-  templates out on the `stock` that she buys, and `laser` writes each board's file.
+  templates out on the `stock` that she buys, and `laser` writes each board's file. `history` has
+  the designs that Undo and Redo go through.
 - `walls`, `clearance`, `ends`, `polygons`, `cutting` and rules/proofs/ never run. They define the
   words that the claims use, and hold the longer proofs.
 - site/src/ has the state, and site/src/views/ has what shows it.
 
-It uses Stet's look, icons, tabs, menus, dialog, toasts, tooltips, shortcuts, file button, undo,
-data table and the drag helper from extra/sortable. These parts were left:
+It uses Stet's look, icons, tabs, menus, dialog, toasts, tooltips, shortcuts, file button, data
+table and the drag helper from extra/sortable. These parts were left:
 
 - `Sortable` itself, since a drop here picks a place in two dimensions and not in a list.
 - extra/zoomable, since dragging on the drawer moves things, and the whole drawer is always in view.
   On a board's drawing, its buttons would cover the end of a thin lath, and it's no help on paper.
+- extra/undo, since it forgets its oldest step and what Redo had, even if that's a replaced drawer.
 - extra/panes, since the side panels are forms of a fixed width, and stack up on a phone.
 - The combobox, since the shelf is short enough to show as pictures.

@@ -1,9 +1,9 @@
 // The design that's open, which is saved in the browser, and what follows from it.
 import storage
-import extra/undo
 import ./rules/boards { boards_for }
 import ./rules/catalog { Example }
 import ./rules/design { Design }
+import ./rules/history { History }
 import ./rules/plan { plan_for }
 import ./rules/saving
 import ./rules/templates { templates_for }
@@ -16,7 +16,7 @@ pub table Step | label: Str {
 
 pub var step = Step.arrange
 
-var history = undo.History<Design>.new(max_steps: 200)
+var history = History()
 
 // Undoing past another tab's change would erase it.
 live saved = storage.slot(
@@ -24,7 +24,7 @@ live saved = storage.slot(
   Example.kitchen.design(),
   from_text: saving.read,
   to_text: saving.write,
-  on.outside_change: @history.clear(),
+  on.outside_change: @history = History(),
 )
 
 pub live design = @saved.value
@@ -43,6 +43,12 @@ pub fn adopt(take next: Design) {
   if next == @design { return }
   @history.record(@design)
   @saved.set(next)
+}
+
+// Opens another drawer. Undo can bring this one back, however many changes follow.
+pub fn replace_with(take next: Design) {
+  @history.keep(@design)
+  adopt(next)
 }
 
 pub fn change(make_change: fn(edit Design)) {

@@ -94,7 +94,7 @@ fn may_replace() -> Bool {
 
 fn start_from(take design: Design) {
   if design != state.design { toasts.show("Undo brings back the drawer that you had.") }
-  state.adopt(design)
+  state.replace_with(design)
   arranging.select(none)
   state.go_to(:arrange)
 }
