@@ -4,18 +4,10 @@
 A page test has the print styles, but isn't split into sheets of paper.
 """
 import base64
-import functools
-import http.server
-import json
-import os
 import re
-import shutil
-import subprocess
-import sys
-import tempfile
-import threading
-import time
 import zlib
+
+import chromium
 
 PAPERS = {"A4": (8.27, 11.69), "Letter": (8.5, 11)}
 
@@ -34,52 +26,9 @@ def grid(columns, rows):
     return {"drawer": drawer, "board": {"has_frame": True}, "layout": layout}
 
 
-class Tab:
-    """A tab that's driven through Chromium's debugging pipe, which is on descriptors 3 and 4."""
-
-    def __init__(self, process):
-        self.process, self.unread, self.count, self.session = process, b"", 0, {}
-        target = self.call("Target.createTarget", url="about:blank")
-        self.session = self.call("Target.attachToTarget", **target, flatten=True)
-
-    def call(self, method, **params):
-        self.count += 1
-        request = {"id": self.count, "method": method, "params": params, **self.session}
-        self.process.stdin.write(json.dumps(request).encode() + b"\0")
-        self.process.stdin.flush()
-        while True:
-            while b"\0" not in self.unread:
-                self.unread += self.process.stdout.read1(1 << 20) or sys.exit("Chromium stopped")
-            message, self.unread = self.unread.split(b"\0", 1)
-            reply = json.loads(message)
-            if reply.get("id") == self.count:
-                return reply["result"] if "result" in reply else sys.exit(f"{method}: {reply}")
-
-    def run(self, script):
-        result = self.call("Runtime.evaluate", expression=script, returnByValue=True)["result"]
-        return result.get("value")
-
-    def wait_for(self, selector):
-        deadline = time.monotonic() + 60
-        while not self.run(f"!!document.querySelector({json.dumps(selector)})"):
-            assert time.monotonic() < deadline, f"{selector} never appeared"
-            time.sleep(0.05)
-
-    def texts(self, selector):
-        return self.run(f"[...document.querySelectorAll('{selector}')].map(it => it.textContent)")
-
-    def open_cut_step(self, address, design):
-        self.call("Page.navigate", url=address)
-        self.wait_for(".arrange")
-        self.run(f"localStorage.design = {json.dumps(json.dumps(design))}; document.body.remove()")
-        self.call("Page.navigate", url=address)
-        self.wait_for(".arrange")
-        self.run("document.querySelectorAll('.top-bar [role=tab]')[1].click()")
-        self.wait_for(".sheet")
-
-    def printed(self, paper):
-        size = {"paperWidth": paper[0], "paperHeight": paper[1], "preferCSSPageSize": True}
-        return base64.b64decode(self.call("Page.printToPDF", **size)["data"])
+def printed(tab, paper):
+    size = {"paperWidth": paper[0], "paperHeight": paper[1], "preferCSSPageSize": True}
+    return base64.b64decode(tab.call("Page.printToPDF", **size)["data"])
 
 
 def squeezed(text):
@@ -113,7 +62,7 @@ def pages_of(pdf):
 
 
 def faults_in(tab, paper):
-    pages = list(pages_of(tab.printed(paper)))
+    pages = list(pages_of(printed(tab, paper)))
 
     for total in tab.texts(".stats > div"):
         if not any(squeezed(total) in text for text, _ in pages):
@@ -145,11 +94,11 @@ def faults_in(tab, paper):
             yield f"a millimeter of sheet {number} is printed as {millimeters:.4f} mm"
 
 
-def check(tab, address):
+def check(tab):
     faults = []
     # Between them these have rows of many heights, up to the 41 slots that a strip can have.
     for columns, rows in [(1, 1), (3, 13), (5, 4), (8, 5), (13, 3), (20, 2), (40, 1)]:
-        tab.open_cut_step(address, grid(columns, rows))
+        tab.open_cut_step(grid(columns, rows))
         assert len(tab.texts(".cut-list tbody tr")) == columns + rows + 2
         for name, paper in PAPERS.items():
             faults += [f"{columns} by {rows} on {name}: {fault}" for fault in faults_in(tab, paper)]
@@ -158,43 +107,18 @@ def check(tab, address):
     boards = [(40, 13000, 6300, 2), (20, 6300, 15000, 1), (5, 30000, 600, 2), (40, 30000, 15000, 1)]
     for columns, length, width, count in boards:
         stock = {"is_used": True, "length": length, "width": width}
-        tab.open_cut_step(address, {**grid(columns, 1), "stock": stock})
+        tab.open_cut_step({**grid(columns, 1), "stock": stock})
         assert len(tab.texts(".board-drawing")) == count
         for name, paper in PAPERS.items():
             faults += [f"{length} by {width} on {name}: {fault}" for fault in faults_in(tab, paper)]
 
     # The thickest liner in the lowest drawer leaves strips of 2 mm, and the most rows on a sheet.
     drawer = {"width": 15000, "depth": 15000, "height": 150, "liner": 100}
-    tab.open_cut_step(address, {**grid(40, 1), "drawer": drawer})
+    tab.open_cut_step({**grid(40, 1), "drawer": drawer})
     assert tab.texts(".stats dd")[2:] == ["2 mm", "3.2 mm", "1499 × 1499 mm"]
     for name, paper in PAPERS.items():
         faults += [f"with a liner on {name}: {fault}" for fault in faults_in(tab, paper)]
     return faults
 
 
-class QuietHandler(http.server.SimpleHTTPRequestHandler):
-    def log_message(self, *_):
-        pass
-
-
-def main():
-    names = [os.environ.get("CHROME"), os.environ.get("CHROME_PATH"), "chromium", "google-chrome"]
-    chromium = next(filter(shutil.which, filter(None, names)), None) or sys.exit("no Chromium")
-    handler = functools.partial(QuietHandler, directory=os.environ["SITE"])
-    server = http.server.ThreadingHTTPServer(("127.0.0.1", 0), handler)
-    threading.Thread(target=server.serve_forever, daemon=True).start()
-
-    with tempfile.TemporaryDirectory(ignore_cleanup_errors=True) as profile:
-        flags = ["--headless", "--remote-debugging-pipe", f"--user-data-dir={profile}"]
-        if os.geteuid() == 0:
-            flags.append("--no-sandbox")  # It won't start as root otherwise.
-        command = ["sh", "-c", 'exec "$@" 3<&0 4>&1 >/dev/null 2>&1', "sh", chromium, *flags]
-
-        # Chromium ends when its pipe is closed.
-        with subprocess.Popen(command, stdin=subprocess.PIPE, stdout=subprocess.PIPE) as process:
-            faults = check(Tab(process), f"http://127.0.0.1:{server.server_port}/")
-
-    sys.exit("\n".join(faults) or 0)
-
-
-main()
+chromium.run(check)
