@@ -40,6 +40,46 @@ test "dividers that are taller than the drawer are cut down" {
   expect tab.is_visible("They're cut down to 67 mm, so that the drawer closes.")
 }
 
+// Measuring moves the test to Chromium, since the simulated browser has no layout to shift.
+fn open_kitchen_with_layout() -> BrowserTab {
+  tab = open_tab("/")
+  _ = tab.bounding_box(css(".app"))
+  tab
+}
+
+test "one click takes the dividers' height and downloads them, as the note comes and as it goes" {
+  tab = open_kitchen_with_layout()
+  tab.click(role(:tab, "Cut"))
+  for i, (typed, height) in [("80", 72.0), ("60", 60.0)] {
+    tab.type("Divider height", typed)
+    tab.click("SVG for a laser cutter")
+    expect tab.downloads().size == i + 1
+    expect tab.is_visible("They're cut down to 72 mm, so that the drawer closes.") == (i == 0)
+    outlines = tab.downloads()[i].text().split_text(`points="`).list()[1..]
+    heights = outlines.map(
+      it => it.cut('"').0.words().list().filter_map(point => point.cut(',').1?.to_float()).max()
+    )
+    expect heights == List.filled(10, some(height))
+  }
+}
+
+test "one click takes the drawer's height and adds a ladle" {
+  tab = open_kitchen_with_layout()
+  tab.type("Drawer height", "52")
+  tab.click("Add Ladle")
+  expect tab.value("Drawer height") == "52" and tab.count(css(".compartment")) == 10
+  expect tab.texts(css("[data-thing='Ladle']")) == ["Too tall"]
+}
+
+test "one click takes the dividers' height and switches the frame off" {
+  tab = open_kitchen_with_layout()
+  tab.type("Divider height", "80")
+  tab.click("Frame round the outside")
+  expect not tab.is_checked("Frame round the outside")
+  tab.click(role(:tab, "Cut"))
+  expect tab.texts(css(".stats dd"))[2] == "72 mm"
+}
+
 test "a liner cuts the dividers down once they'd catch, and changes neither height as typed" {
   tab = open_with(lined_kitchen(0))
   expect tab.is_visible(
