@@ -101,6 +101,8 @@ These are only tested as well:
   different sizes share a lane, the sharing of spare space, lining dividers up, which order is
   chosen for assembly, the search, dragging, units, saving, the question before New or Open, and
   that letters stay on the lowest strips.
+- In Chromium, by test/clicks.py: that each button, switch and thing in the drawer gets a click or
+  a tap that's made straight from a field, as notes and warnings come and go.
 
 The limit of 40 compartments is checked at run time, as one is added and as a drawer is opened. That
 no letter in the key hides another is checked on every call, and they move or shrink until it's so.
@@ -136,6 +138,8 @@ can miss an arrangement that would fit.
   templates, since the strips are still right, but its warning is printed with them.
 - Lengths are kept to 0.1 mm. Inches are shown to two decimals, or to three in a warning that would
   otherwise hide the difference.
+- A click or a tap straight from a field takes what she typed, and then does what she clicked, even
+  if a note or a warning moves that control. If the entry removes or disables it, nothing is done.
 - The browser keeps one drawer. New and Open ask before they replace it, unless it has no
   compartments or is just as an example comes, apart from its unit. A browser that's killed can lose
   its last minute of changes.

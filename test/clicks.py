@@ -13,11 +13,12 @@ SPY = """
 window.controls = () => [...document.querySelectorAll(
   'button, [role=switch], label:has([role=switch]), .compartment, .piece'
 )].filter(it => it.checkVisibility() && !it.closest('.toasts'))
+window.reached = event => event.target.closest('button, input, label, .compartment, .piece')
 window.spied = new WeakSet()
 window.spy = () => controls().filter(it => !spied.has(it)).forEach(it => {
   spied.add(it)
   it.addEventListener('click', event => {
-    if (event.target.closest('button, input, label, .compartment, .piece') != it) return
+    if (reached(event) != it) return
     clicks.push({is_hers: it == control, saved: localStorage.design})
     event.preventDefault()
     event.stopImmediatePropagation()
@@ -25,6 +26,11 @@ window.spy = () => controls().filter(it => !spied.has(it)).forEach(it => {
 })
 new MutationObserver(spy).observe(document.body, {childList: true, subtree: true})
 spy()
+
+// The browser moves a finger's press from a sliver of floor to the thing that's beside it.
+addEventListener('pointerdown', event => {
+  if (event.pointerType == 'touch') control = reached(event)
+}, true)
 """
 
 # Scrolls to the control, and finds a point near its top or its bottom that nothing covers.
@@ -95,7 +101,7 @@ def press_each_control(tab, press, field, before, typed):
 
 
 def check_every_control(tab, press):
-    # These bring up things that are too tall, a set that's too wide, a note and a disabled download.
+    # These bring up things that are too tall, a set that's too wide, a note and a kerf's fault.
     for step, opener, field, one, other in [
         ("Arrange", None, "Drawer height", "75", "52"),
         ("Arrange", "Edit Forks", "Drawer width", "560", "300"),

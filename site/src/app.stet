@@ -1,9 +1,11 @@
 // Plans compartments round the things in a drawer, and makes templates for the dividers.
+import browser
 import widgets/dialog
 import widgets/shortcuts
 import widgets/tabs
 import widgets/toasts
 import widgets/tooltips
+import ./clicking
 import ./commands
 import ./state
 import ./views/arrange_step { ArrangeStep }
@@ -17,6 +19,7 @@ view Page() {
 
   <div
     class="app"
+    on.mount={clicking.watch(element)}
     on.keydown={if @listener.press(event, commands.all) is some(pressed) { commands.run(pressed) }}
   >
     <TopBar on.help={commands.set_help(true)}/>

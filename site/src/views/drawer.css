@@ -118,6 +118,9 @@
   font-size: 0.7rem;
   font-weight: 600;
   white-space: nowrap;
+
+  /* A browser makes no click of a press on something that then goes, as an entry can make this. */
+  pointer-events: none;
 }
 
 .too-tall {

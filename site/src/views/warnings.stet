@@ -82,7 +82,12 @@ view FrameButton() {
 view RemedyButton(thing: Thing) {
   remedy = thing.remedy(state.design.drawer.clear_height()) else return
 
-  <button class="small" on.click={arranging.change_thing(thing.id, it => it = it.remedied(remedy))}>
+  // With the key, a press on one remedy can't end as a click on the other.
+  <button
+    key={remedy}
+    class="small"
+    on.click={arranging.change_thing(thing.id, it => it = it.remedied(remedy))}
+  >
     match remedy {
       :unstack => "Spread them out"
       :lay_on_side => "Lay it on its side"
