@@ -1,4 +1,4 @@
-import test_tabs { css, wait }
+import test_tabs { css, role, wait }
 import ../pages { enter, four_boxes, names, open_on_boards, open_with, warnings }
 import ../rules/design { Design, Drawer, most_compartments }
 import ../rules/samples { beside, box }
@@ -26,6 +26,22 @@ test "a thing of her own is ready to be named and measured" {
   tab.type("Picture of Torch", "marker")
   expect tab.texts(css(".sizes dd")) == ["399 × 449 mm", "52 × 162 mm"]
   expect tab.value("Picture of Torch") == "marker"
+}
+
+test "a whisk is put where it fits, though a near miss is more compact" {
+  tab = open_with(Design { drawer: Drawer { width: 4000, depth: 3000 } })
+  for kind in ["Rolling pin", "Spice jars", "Whisk"] { tab.click("Add {kind}") }
+  expect warnings(tab).filter(text => text.starts_with("This arrangement")) == []
+  expect names(tab).size == 3
+  tab.click(role(:tab, "Cut"))
+  expect tab.count(css(".sheet")) > 0
+}
+
+test "a thing that fits nowhere is still added, and warned of" {
+  tab = open_with(Design { drawer: Drawer { width: 2000, depth: 2000 } })
+  tab.click("Add Rolling pin")
+  expect names(tab) == ["Rolling pin"]
+  expect warnings(tab) == ["This arrangement is 193 mm too deep for the drawer."]
 }
 
 test "a ladle that's too tall is flagged as soon as it's added" {
