@@ -6,13 +6,25 @@ import ./edits
 import ./geometry { Side }
 import ./group { Group, most_rows }
 import ./layout { Layout, Spot }
-import ./partition { need }
+import ./partition { floor_needed, need }
 import ./plan { plan_for }
 
 const steps_per_search = 700
 
 // Gives a new group a compartment wherever that suits best, without disturbing the others' order.
 pub fn with_group_added(design: Design, fresh: Group) -> Design {
+  // The set isn't made too large if there's a spot where the group fits, turned or not.
+  spec added = edits.numbered(design, fresh)
+  claim every way in [added, added.turned()] {
+    if design.layout is some(layout) {
+      every spot in layout.spots() {
+        if fits(layout.with_group(way, spot), design) { edits.excess(result) == 0 }
+      }
+    } else {
+      if fits(:group(way), design) { edits.excess(result) == 0 }
+    }
+  }
+
   group = edits.numbered(design, fresh)
   ways = [group, group.turned()]
   options = match design.layout {
@@ -21,6 +33,10 @@ pub fn with_group_added(design: Design, fresh: Group) -> Design {
   }
 
   Design { ..design, layout: options.min_by(option => cost(option, design).amount) }
+}
+
+spec fn fits(layout: Layout, design: Design) -> Bool {
+  design.floor().can_hold(floor_needed(layout, design.spacing()))
 }
 
 // One search by simulated annealing. Each seed gives another answer.

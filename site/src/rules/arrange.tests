@@ -1,6 +1,6 @@
 import ./catalog { Example, Kind }
-import ./design { Board, Drawer }
-import ./samples { behind, beside, box }
+import ./design { Board, Drawer, drawer_sides, ease }
+import ./samples { Addition, behind, beside, box, built_from }
 import ./thing { Count, Thing }
 import ./units { mm }
 
@@ -9,6 +9,47 @@ test "a thing that's too long to lie straight is added crosswise" {
   design = with_group_added(with_group_added(shallow, Kind.forks.group()), Kind.rolling_pin.group())
   expect edits.excess(design) == 0
   expect edits.holder_of(design, 4)?.is_turned == true
+}
+
+// Each place of its own that the Move menu offers a compartment.
+fn spots_in_menu(design: Design) -> List<Spot> {
+  Side.all.flat_map(
+    side => [Spot { side }] + design.groups().map(group => Spot { side, neighbors: [group.id] })
+  )
+}
+
+// The drawer is made just large enough for one of those places, and has any room to spare one way.
+test "if the Move menu has a place where a new compartment fits, it's put where it fits" (
+  additions: [Addition],
+  kind: Kind?,
+  which: u8,
+  is_turned: Bool,
+  has_frame: Bool,
+  spare: u8,
+  spare_side: Side,
+) {
+  layout = built_from(additions)
+  var design = Design { board: Board { has_frame }, layout }
+  fresh = kind?.group() else Group { id: 0 }
+  group = edits.numbered(design, fresh)
+  spots = spots_in_menu(design)
+  by_hand = layout.with_group(Group { ..group, is_turned }, spots[Int(which) % spots.size])
+  sides = [Side.left, :back]
+    .map(
+      side => need(by_hand, design.spacing()).along(side.axis)
+        + ease
+        + 2 * design.frame_thickness()
+        + if side.axis == spare_side.axis { Int(spare) * mm } else { 0 }
+    )
+    .map(length => length.clamp(drawer_sides.from, drawer_sides.to))
+  design.drawer = Drawer { width: sides[0], depth: sides[1] }
+
+  added = with_group_added(design, fresh)
+  expect edits.excess(added) == 0 or edits.excess(Design { ..design, layout: by_hand }) > 0
+
+  // The others keep their order, turn and rows.
+  expect edits.without_group(added, group.id) == design
+  expect edits.find_group(added, group.id)?.things == group.things
 }
 
 test "a search fits six boxes into a drawer that's exactly large enough" {
