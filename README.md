@@ -69,6 +69,9 @@ in site/src/rules/plan.stet.
 - **A search replaces her arrangement only with one that fits, or is closer to fitting**
   (arrange.stet). Working out whether they fit, and how nearly, is only tested. So is that the new
   arrangement still has all of her things.
+- **A compartment that the page places never makes the set too large if it fits,** turned or not,
+  in any of the places that the page tries (arrange.stet). That those include each place of its own
+  that the Move menu offers is only tested. So is that it's added, and leaves the others alone.
 - **No change, Undo or Redo drops a replaced drawer from the history,** and after any change Undo
   reaches it (history.stet). That New and Open put it there is only tested.
 
@@ -120,6 +123,9 @@ can miss an arrangement that would fit.
 - A new compartment has 1 row, even for a thing that leaves another, and so has each in a drawer
   that was saved before there were rows. It keeps its rows when it's moved or joined. A search may
   change them, as it may turn a group.
+- A click on the shelf, "Your own thing" or "Empty space" puts the new compartment in the most
+  compact place that fits. The others keep their order, turn and rows. If no place fits, it's still
+  added, and warned of. One that's dragged from there goes where she drops it.
 - When a whole compartment goes into one that has no label, its label goes with it. So it does when
   its only thing is moved. One that has a label keeps its own.
 - Spare space is shared by lanes: a snug one takes no share, a fair one takes one and a roomy one

@@ -32,7 +32,7 @@ pub fn with_group_added(design: Design, fresh: Group) -> Design {
     none => ways.map(way => Layout.group(way))
   }
 
-  Design { ..design, layout: options.min_by(option => cost(option, design).amount) }
+  Design { ..design, layout: options.min_by(option => cost(option, design)) }
 }
 
 spec fn fits(layout: Layout, design: Design) -> Bool {
@@ -85,6 +85,8 @@ Cost is Ordered
 // Less is better. It's low when a layout is compact and has the drawer's proportions, since the
 // spare space then spreads evenly. Lengths are in thousandths of the floor's.
 fn cost(layout: Layout, design: Design) -> Cost {
+  claim result.is_too_large == not fits(layout, design)
+
   (needed, floor) = (need(layout, design.spacing()), design.floor())
   (width, depth) = (1000 * needed.width / floor.width, 1000 * needed.depth / floor.depth)
   overflow = max(width - 1000, 0) + max(depth - 1000, 0)
