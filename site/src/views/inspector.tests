@@ -1,7 +1,7 @@
-import test_tabs { BrowserTab, css, role }
+import test_tabs { BrowserTab, css, role, wait }
 import ../pages { compartments, enter, four_boxes, names, open_with, warnings }
 import ../rules/catalog { Example, Kind }
-import ../rules/design { Design }
+import ../rules/design { Board, Design }
 import ../rules/group { Group }
 import ../rules/layout { Layout }
 import ../rules/thing { Thing }
@@ -160,6 +160,38 @@ test "the menu joins, splits, swaps and moves groups" {
   pick(tab, ["Move compartment", "Swap with", "Box 3"])
   pick(tab, ["Move compartment", "Along the left"])
   expect names(tab) == ["Box 2", "Box 4", "Box 3", "Box 1"]
+}
+
+test "a rolling pin lies along an empty space at the front, whether it's moved or dragged there" {
+  tab = open_with(Example.kitchen.design())
+  tab.click("Empty space")
+  pick(tab, ["Move compartment", "Along the front"])
+  if each(false, true) {
+    wait(1s)
+    tab.drag(css("[data-thing='Rolling pin']"), css(".compartment.selected"))
+  } else {
+    tab.click("Done")
+    tab.click("Edit Rolling pin")
+    pick(tab, ["Move compartment", "In with", "Spare"])
+  }
+
+  expect warnings(tab).is_empty() and least_needed(tab) == "392 × 62 mm"
+  expect compartments(tab)[8..] == ["Rolling pin: 553 × 76 mm"]
+}
+
+test "twelve jars keep their three rows in an empty space" {
+  tab = open_with(Design { board: Board { has_frame: true } })
+  tab.click("Add Spice jars")
+  enter(tab, "How many Spice jars", "12")
+  enter(tab, "Rows", "3")
+  tab.click("Empty space")
+  tab.click("Done")
+  tab.click("Edit Spice jars")
+  pick(tab, ["Move compartment", "In with", "Spare"])
+  expect tab.value("Rows") == "3" and least_needed(tab) == "198 × 331 mm"
+  expect compartments(tab) == ["Spice jars: 393 × 443 mm"] and warnings(tab).is_empty()
+  tab.click("Undo")
+  expect names(tab).sorted() == ["Spare", "Spice jars"]
 }
 
 test "a label goes with its compartment into one that has none" {
