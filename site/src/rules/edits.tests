@@ -1,6 +1,6 @@
 import ./design { Drawer }
 import ./geometry { Side }
-import ./samples { beside, box }
+import ./samples { beside, box, random_design }
 
 // Box 1 has the thing 101, and so on.
 const row = Design { layout: beside(box(1, 30, 100), beside(box(2, 30, 100), box(3, 30, 420))) }
@@ -115,5 +115,46 @@ test "a label stays with its things, and gives way only to another label" (moves
     }
 
     design = after
+  }
+}
+
+// Many of these designs have no floor to spare, and about one compartment in six is empty.
+test "whatever gets a compartment to itself keeps its rows, and turns only to fit better" (
+  seed: u32,
+  move: Move,
+) {
+  var design = random_design(seed)
+  for group in design.groups() {
+    design = with_group_changed(design, group.id, it => it.rows = 1 + it.id % 3)
+  }
+
+  groups = design.groups()
+  (from, host) = (groups[Int(move.which) % groups.size], groups[Int(move.to) % groups.size])
+  if from == host { return }
+  taken = if move.is_fresh or move.is_whole_group { none } else { from.things.first() }
+  cargo: Cargo = match taken {
+    some(thing) => :thing(thing.id)
+    none => if move.is_fresh { :fresh(from) } else { :group(from.id) }
+  }
+
+  leaves_others = taken is not none and from.things.size > 1
+  own_id = if move.is_fresh or leaves_others { next_id(design) } else { from.id }
+  for (target, id) in [
+    (Target.into(host.id), host.id),
+    (Target.beside(Spot { side: move.side else :front, neighbors: [host.id] }), own_id),
+  ] {
+    after = moved(design, cargo, target)
+    landed = find_group(after, id) else panic("the cargo is somewhere")
+    if id == host.id { expect landed.appetite == host.appetite }
+    if id == host.id and not host.things.is_empty() {
+      expect (landed.is_turned, landed.rows) == (host.is_turned, host.rows)
+    } else {
+      as_it_was = with_group_changed(after, id, it => it.is_turned = from.is_turned)
+      swung = with_group_changed(after, id, it => it.is_turned = not from.is_turned)
+      expect landed.rows == if leaves_others { 1 } else { from.rows }
+      expect (landed.is_turned != from.is_turned) == (excess(swung) < excess(as_it_was))
+    }
+
+    expect groups.all(group => group == from or group == host or after.groups().has(group))
   }
 }
