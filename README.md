@@ -91,7 +91,7 @@ pages and files:
 These are only tested as well:
 
 - On generated moves: that no series of them loses a thing, or a label except to another, or leaves
-  a drawer that can't be read back.
+  a drawer that can't be read back, and that what's moved has the right turn and rows.
 - On generated designs: that each glued end is named at the step where it first touches the other
   strip, that a lone pair of facing dividers needs glue only if no places would part them, that the
   warning about sliding names just the strips that can be pushed off, and that a warning's figures
@@ -121,8 +121,12 @@ can miss an arrangement that would fit.
 - A compartment has from 1 to 24 rows. With N, things may lie end to end up to N times the length of
   the longest, plus 2 mm between rows. The longest go first, and Turn turns the whole block.
 - A new compartment has 1 row, even for a thing that leaves another, and so has each in a drawer
-  that was saved before there were rows. It keeps its rows when it's moved or joined. A search may
-  change them, as it may turn a group.
+  that was saved before there were rows. It keeps its rows when it's moved, or when other things
+  join its own. A search may change them, as it may turn a group.
+- What goes into an empty space lies as it does after a move to an edge. A whole compartment keeps
+  its rows, and a thing that leaves others has 1. Either keeps its turn, unless turning brings the
+  set closer to fitting. The space stays Snug, Fair or Roomy. A thing that joins others lies the
+  way that they do.
 - A click on the shelf, "Your own thing" or "Empty space" puts the new compartment in the most
   compact place that fits. The others keep their order, turn and rows. If no place fits, it's still
   added, and warned of. One that's dragged from there goes where she drops it.

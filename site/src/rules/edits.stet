@@ -69,7 +69,7 @@ pub fn swapped(design: Design, first_id: Int, second_id: Int) -> Design {
 
 pub fn moved(design: Design, cargo: Cargo, target: Target) -> Design {
   (rest, group) = lifted(design, cargo) else return design
-  turned_if_it_helps(placed(rest, group, target) else return design, group.id)
+  placed(rest, group, target) else design
 }
 
 // The design without the cargo, and the cargo as a group of its own.
@@ -99,19 +99,26 @@ pub fn numbered(design: Design, group: Group) -> Group {
 fn placed(design: Design, group: Group, target: Target) -> Design? {
   match target {
     :into(id) => {
-      if find_group(design, id) is none { return none }
-      with_group_changed(design, id, host => {
+      was_empty = (try find_group(design, id)).things.is_empty()
+      joined = with_group_changed(design, id, host => {
         host.things += group.things
         if host.name.is_blank() { host.name = group.name }
+
+        // An empty space has nothing that lies one way or another, so what goes in decides.
+        if was_empty { (host.is_turned, host.rows) = (group.is_turned, group.rows) }
       })
+
+      if was_empty { turned_if_it_helps(joined, id) } else { joined }
     }
-    :beside(spot) => {
-      layout = design.layout else return Design { ..design, layout: Layout.group(group) }
-      neighbors = spot.neighbors.filter(id => layout.has(id))
-      if neighbors.is_empty() and not spot.neighbors.is_empty() { return none }
-      Design { ..design, layout: layout.with_group(group, Spot { ..spot, neighbors }) }
-    }
+    :beside(spot) => turned_if_it_helps(try placed_beside(design, group, spot), group.id)
   }
+}
+
+fn placed_beside(design: Design, group: Group, spot: Spot) -> Design? {
+  layout = design.layout else return Design { ..design, layout: Layout.group(group) }
+  neighbors = spot.neighbors.filter(id => layout.has(id))
+  if neighbors.is_empty() and not spot.neighbors.is_empty() { return none }
+  Design { ..design, layout: layout.with_group(group, Spot { ..spot, neighbors }) }
 }
 
 // A rolling pin that's dropped along the front of the drawer is meant to lie across it.
