@@ -34,8 +34,8 @@ class Tab:
                 return reply["result"] if "result" in reply else sys.exit(f"{method}: {reply}")
 
     def run(self, script):
-        result = self.call("Runtime.evaluate", expression=script, returnByValue=True)["result"]
-        return result.get("value")
+        options = {"returnByValue": True, "awaitPromise": True}
+        return self.call("Runtime.evaluate", expression=script, **options)["result"].get("value")
 
     def wait_for(self, selector):
         deadline = time.monotonic() + 60
