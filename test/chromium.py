@@ -46,6 +46,10 @@ class Tab:
     def texts(self, selector):
         return self.run(f"[...document.querySelectorAll('{selector}')].map(it => it.textContent)")
 
+    def resize(self, width, height, is_phone=False):
+        size = {"width": width, "height": height, "deviceScaleFactor": 1, "mobile": is_phone}
+        self.call("Emulation.setDeviceMetricsOverride", **size)
+
     def open(self, design=None):
         """Loads the page afresh, with this design or else with the kitchen example."""
         self.call("Page.navigate", url=self.address)

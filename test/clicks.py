@@ -134,8 +134,7 @@ def check_printing(tab):
 
 def check(tab):
     for width, height, press in [(390, 800, tap), (1400, 1200, click)]:
-        size = {"width": width, "height": height, "deviceScaleFactor": 1, "mobile": press is tap}
-        tab.call("Emulation.setDeviceMetricsOverride", **size)
+        tab.resize(width, height, is_phone=press is tap)
         yield from check_every_control(tab, press)
     yield from check_printing(tab)
 

@@ -1,5 +1,7 @@
 #!/usr/bin/env python3
 """Looks at the Arrange step's pixels with forced colors, which a page test can't turn on."""
+import itertools
+
 import chromium
 
 # WCAG asks for 3 in a picture, and for this in text.
@@ -45,9 +47,26 @@ def faults_in(tab, name, strips):
                 yield f"{name}, {scheme}: {faint} of {len(contrasts)} {kind}s can't be seen"
 
 
+def three_spaces(side, thickness, has_frame):
+    first, second, third = ({"group": {"id": id}} for id in range(3))
+    return {
+        "drawer": {"width": side, "depth": side},
+        "board": {"thickness": thickness, "has_frame": has_frame},
+        "layout": {"split": ["x", first, {"split": ["y", second, third]}]},
+    }
+
+
 def check(tab):
-    size = {"width": 1400, "height": 900, "deviceScaleFactor": 1, "mobile": False}
-    tab.call("Emulation.setDeviceMetricsOverride", **size)
+    # From strips that are a tenth of a pixel thick to the thickest, on a phone and on a desk.
+    for width in [390, 1400]:
+        tab.resize(width, 1200)
+        for side, thickness, has_frame in itertools.product([1200, 15000], [5, 200], [False, True]):
+            tab.open(three_spaces(side, thickness, has_frame))
+            name = f"a board of {thickness} in a drawer of {side} at {width} pixels"
+            yield from faults_in(tab, name, 6 if has_frame else 2)
+
+    tab.open({"drawer": {}})
+    yield from faults_in(tab, "an empty drawer", 0)
     tab.open()
     yield from faults_in(tab, "the kitchen", 10)
 
