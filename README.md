@@ -106,6 +106,7 @@ These are only tested as well:
   that letters stay on the lowest strips.
 - In Chromium, by test/clicks.py: that each button, switch and thing in the drawer gets a click or
   a tap that's made straight from a field, as notes and warnings come and go.
+- In Chromium's emulation of forced colors, by test/contrast.py: that the strips and the walls show.
 
 The limit of 40 compartments is checked at run time, as one is added and as a drawer is opened. That
 no letter in the key hides another is checked on every call, and they move or shrink until it's so.
@@ -150,6 +151,8 @@ can miss an arrangement that would fit.
   otherwise hide the difference.
 - A click or a tap straight from a field takes what she typed, and then does what she clicked, even
   if a note or a warning moves that control. If the entry removes or disables it, nothing is done.
+- With forced colors, as in high contrast, the Arrange step draws the strips and the drawer's walls
+  in the color of text, with a gap between a frame and the walls. That's only on the screen.
 - The browser keeps one drawer. New and Open ask before they replace it, unless it has no
   compartments or is just as an example comes, apart from its unit. A browser that's killed can lose
   its last minute of changes.

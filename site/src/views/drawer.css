@@ -171,3 +171,41 @@
   transition-duration: 90ms;
   pointer-events: none;
 }
+
+/* High contrast takes away backgrounds and shadows, which are all that the wood is drawn with. */
+@media screen and (forced-colors: active) {
+  .carcass,
+  .strip { forced-color-adjust: none; }
+
+  /* The gap tells a frame from the walls. */
+  .carcass {
+    background: Canvas;
+    box-shadow: 0 0 0 3px Canvas, 0 0 0 var(--rim) CanvasText;
+  }
+
+  .drawer-front {
+    margin-top: 3px;
+    height: 21px;
+    background: CanvasText;
+  }
+
+  .drawer-front::after {
+    border-color: CanvasText;
+    filter: none;
+  }
+
+  /* However thin the board is, its strips are over a pixel wide. */
+  .strip {
+    background: CanvasText;
+    box-shadow: 0 0 0 1px CanvasText;
+  }
+
+  /* As plain lines in the color of text, these would pass for strips. */
+  .compartment.selected {
+    outline: 3px solid Highlight;
+    outline-offset: -6px;
+  }
+
+  .landing { border-color: Highlight; }
+  .overflow { outline-style: dashed; }
+}
