@@ -1,5 +1,5 @@
 #!/usr/bin/env python3
-"""Looks at the Arrange step's pixels with forced colors, which a page test can't turn on."""
+"""Looks at the page with forced colors, which a page test can't turn on."""
 import itertools
 
 import chromium
@@ -75,6 +75,16 @@ def check(tab):
     tab.run("document.querySelectorAll('[role=menuitem]')[3].click()")
     tab.wait_for("[data-thing=Pliers]")
     yield from faults_in(tab, "the workshop", 3)
+
+    # Stet's look gives the current instruction the text color that goes on a highlight.
+    tab.run("document.querySelectorAll('.top-bar [role=tab]')[2].click()")
+    tab.wait_for("[aria-current=step]")
+    instruction, step = tab.run("""document.getAnimations().forEach(it => it.finish());
+      ['[aria-current=step]', '[aria-selected=true]']
+        .map(it => getComputedStyle(document.querySelector(it)))
+        .map(style => `${style.color} on ${style.backgroundColor}`)""")
+    if instruction != step:
+        yield f"the current instruction is {instruction}, and not {step}"
 
 
 chromium.run(check)
