@@ -20,6 +20,11 @@ li button {
 li button:hover,
 [aria-current="step"] { background: var(--muted); }
 
+/* In high contrast, the look gives the current one the text color that goes on this. */
+@media screen and (forced-colors: active) {
+  li button[aria-current="step"] { background: Highlight; }
+}
+
 li b {
   border-radius: 1rem;
   background: var(--dark-oak);
