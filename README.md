@@ -31,7 +31,8 @@ in site/src/rules/plan.stet.
   or every stack. With any number of rows, they lie at least 2 mm apart, with finger room to the
   walls (group.stet). That a group asks for no more floor than it needs is only tested.
 - **A thing or a stack that's taller than the drawer, less any liner, is always flagged,** and
-  nothing else is flagged as too tall.
+  nothing else is flagged as too tall. A stack is added up from lengths that were rounded to 0.1 mm,
+  so one that's really up to 1.2 mm too tall may get only the milder warning.
 - **Every compartment is walled in,** on all four sides, by strips or by the drawer itself if there's
   no frame. Every strip is as thick as the board, and parallel ones never collide. A strip's slots
   are wholly within it, and at least 5 mm apart before the fit widens each by up to 0.4 mm.
@@ -69,9 +70,9 @@ in site/src/rules/plan.stet.
 - **A search replaces her arrangement only with one that fits, or is closer to fitting**
   (arrange.stet). Working out whether they fit, and how nearly, is only tested. So is that the new
   arrangement still has all of her things.
-- **A compartment that the page places never makes the set too large if it fits,** turned or not,
-  in any of the places that the page tries (arrange.stet). That those include each place of its own
-  that the Move menu offers is only tested. So is that it's added, and leaves the others alone.
+- **When the page places a new compartment, the set fits if it would in any place that's tried,**
+  turned or not (arrange.stet). That those include each place of its own that the Move menu offers
+  is only tested. So is that it's added, and that the others are left alone.
 - **No change, Undo or Redo drops a replaced drawer from the history,** and after any change Undo
   reaches it (history.stet). That New and Open put it there is only tested.
 
@@ -111,7 +112,8 @@ These are only tested as well:
 The limit of 40 compartments is checked at run time, as one is added and as a drawer is opened. That
 no letter in the key hides another is checked on every call, and they move or shrink until it's so.
 In a large drawer with many tiny compartments, some can end up very small. The search is random, and
-can miss an arrangement that would fit.
+can miss an arrangement that would fit. It often does in a nearly full drawer of 16 or more
+compartments.
 
 ## Where the brief was silent
 
@@ -128,17 +130,19 @@ can miss an arrangement that would fit.
   its rows, and a thing that leaves others has 1. Either keeps its turn, unless turning brings the
   set closer to fitting. The space stays Snug, Fair or Roomy. A thing that joins others lies the
   way that they do.
-- A click on the shelf, "Your own thing" or "Empty space" puts the new compartment in the most
-  compact place that fits. The others keep their order, turn and rows. If no place fits, it's still
-  added, and warned of. One that's dragged from there goes where she drops it.
+- A click on the shelf, "Your own thing" or "Empty space" puts the new compartment in a place that
+  fits. The others keep their order, turn and rows. If no place fits, it's still added, and warned
+  of. One that's dragged from there goes where she drops it.
 - When a whole compartment goes into one that has no label, its label goes with it. So it does when
   its only thing is moved. One that has a label keeps its own.
 - Spare space is shared by lanes: a snug one takes no share, a fair one takes one and a roomy one
-  three. A compartment still grows to match its neighbors, or if all of its row is snug.
+  three. A compartment still grows to match its neighbors, or if all of its row is snug. A row
+  that's all snug may share its spare space unevenly.
 - Facing dividers within 30 mm are brought into line if there's room, and become one crossing strip.
-  If their slots would run together and no nudge parts them, one stops short, and the page says to
-  glue it. Only the two that crowd each other are nudged, with any in line with them. The glue that
-  remains is acceptable, since it's warned of, even where moving more dividers would avoid it.
+  But they can stay out of line where three columns meet. If their slots would run together and no
+  nudge parts them, one stops short, and the page says to glue it. Only the two that crowd each
+  other are nudged, with any in line with them. The glue that remains is acceptable, since it's
+  warned of, even where moving more dividers would avoid it.
 - With the loose fit, as little as 4.6 mm of board is left between two slots, and that's enough.
 - The single SVG makes no allowance for a laser's kerf. Each board's does.
 - A set that fits gets one warning for its strips that have no joint, and one for those that can
@@ -148,7 +152,8 @@ can miss an arrangement that would fit.
 - Less than 3 mm over a thing gets a milder warning. A thing that's too tall doesn't hold back the
   templates, since the strips are still right, but its warning is printed with them.
 - Lengths are kept to 0.1 mm. Inches are shown to two decimals, or to three in a warning that would
-  otherwise hide the difference.
+  otherwise hide the difference. The note about cut-down strips has only two, so it can seem to give
+  the height that she chose.
 - A click or a tap straight from a field takes what she typed, and then does what she clicked, even
   if a note or a warning moves that control. If the entry removes or disables it, nothing is done.
 - With forced colors, as in high contrast, the Arrange step draws the strips and the drawer's walls
@@ -209,7 +214,8 @@ can miss an arrangement that would fit.
   the designs that Undo and Redo go through.
 - `walls`, `clearance`, `ends`, `polygons`, `cutting` and rules/proofs/ never run. They define the
   words that the claims use, and hold the longer proofs.
-- site/src/ has the state, and site/src/views/ has what shows it.
+- site/src/ has the state, and site/src/views/ has what shows it. `clicking` passes on a click whose
+  control was moved by what she had typed.
 
 It uses Stet's look, icons, tabs, menus, dialog, toasts, tooltips, shortcuts, file button, data
 table and the drag helper from extra/sortable. These parts were left:
