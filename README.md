@@ -115,6 +115,13 @@ In a large drawer with many tiny compartments, some can end up very small. The s
 can miss an arrangement that would fit. It often does in a nearly full drawer of 16 or more
 compartments.
 
+Three small faults stay as they are:
+
+- A shelf's tile that's dragged away, and let go back on that same tile, still adds its thing, even
+  after Escape.
+- Typing 559 over a width of 560 and pressing Up leaves 559.
+- Delete removes the compartment even while its Move menu is open.
+
 ## Where the brief was silent
 
 - Every divider runs right across the part of the drawer that it divides, so there are no L-shaped
