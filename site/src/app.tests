@@ -4,6 +4,7 @@ import ./pages { compartments, enter, four_boxes, names, open_with, warnings }
 import ./rules/catalog { Example }
 import ./rules/design { Board, Design, Drawer }
 import ./rules/edits
+import ./rules/reading { outlines_in }
 import ./rules/saving
 import ./rules/stock { Stock }
 
@@ -249,9 +250,7 @@ test "a drawer that was saved earlier has the same compartments and templates" {
   tab.click(role(:tab, "Cut"))
   expect not tab.is_checked("Lay out on boards")
   tab.click("SVG for a laser cutter")
-  outlines =
-    tab.downloads()[0].text().split_text(`points="`).list()[1..].map(it => Text(it.cut('"').0))
-  expect outlines == [
+  expect outlines_in(tab.downloads()[0].text()) == [
     "0,0 211.9,0 211.9,25 215.1,25 215.1,0 399,0 399,50 0,50",
     "0,0 272,0 272,50 3.1,50 3.1,25 0,25",
   ]

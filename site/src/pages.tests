@@ -30,10 +30,15 @@ pub fn open_with(design: Design) -> BrowserTab {
   tab
 }
 
+pub fn open_at(step: Str, design: Design) -> BrowserTab {
+  tab = open_with(design)
+  tab.click(role(:tab, step))
+  tab
+}
+
 // At the Cut step, with the switch turned on.
 pub fn open_on_boards(design: Design) -> BrowserTab {
-  tab = open_with(design)
-  tab.click(role(:tab, "Cut"))
+  tab = open_at("Cut", design)
   tab.click("Lay out on boards")
   tab
 }

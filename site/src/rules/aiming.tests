@@ -1,14 +1,8 @@
-import ./design { Design, Drawer }
+import ./design { Design }
 import ./plan { plan_for }
-import ./samples { behind, beside, box }
+import ./samples { three_boxes }
 
-// The floor is 203 mm square. Boxes 1 and 2 are on the left, and each compartment is 100 mm wide.
-const three = Design {
-  drawer: Drawer { width: 2040, depth: 2040 },
-  layout: beside(behind(box(1, 50, 50), box(2, 50, 50)), box(3, 50, 50)),
-}
-
-fn target_at(x: Int, y: Int, design: Design = three) -> Target? {
+fn target_at(x: Int, y: Int, design: Design = three_boxes) -> Target? {
   aim_at(Point { x, y }, design.layout, plan_for(design), 20)?.target
 }
 

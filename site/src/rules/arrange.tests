@@ -1,6 +1,6 @@
 import ./catalog { Example, Kind }
 import ./design { Board, Drawer, drawer_sides, ease }
-import ./samples { Addition, behind, beside, box, built_from }
+import ./samples { Addition, behind, beside, box, built_from, row_of_boxes }
 import ./thing { Count, Thing }
 import ./units { mm }
 
@@ -53,8 +53,7 @@ test "if the Move menu has a place where a new compartment fits, it's put where 
 }
 
 test "a search fits six boxes into a drawer that's exactly large enough" {
-  var layout = box(0, 100, 150)
-  for id in 1..6 { layout = beside(layout, box(id, 100, 150)) }
+  layout = row_of_boxes(6, 100, 150)
   design = Design { drawer: Drawer { width: 3070, depth: 3040 }, finger_room: 0, layout }
   expect edits.excess(design) > 0
   expect any seed in 0..4 { edits.excess(searched(design, seed)) == 0 }

@@ -1,18 +1,14 @@
 import ./catalog { Example }
 import ./design { Design, Drawer }
 import ./plan { letter, plan_for }
-import ./samples { random_design }
+import ./samples { boards_of, random_design }
 import ./stock { Kerf, Margin }
 import ./templates { templates_for }
 
 const usual = Stock { is_used: true }
 const laths = Stock { ..usual, length: 10_000, width: 500, margin: 0, kerf: 20 }
 
-fn boards_of(design: Design, stock: Stock) -> Boards {
-  boards_for(templates_for(plan_for(design), design.board.fit.play), stock)
-}
-
-fn kitchen_on(stock: Stock) -> Boards { boards_of(Example.kitchen.design(), stock) }
+fn kitchen_on(stock: Stock) -> Boards { boards_of(Design { ..Example.kitchen.design(), stock }) }
 
 // Each board's letters, lane by lane from the top left.
 fn letters(boards: Boards) -> List<Text> {
@@ -50,10 +46,9 @@ test "a board that's a tenth of a millimeter too small takes no strips" {
 }
 
 test "lanes are as high as the strips are, once they're cut down" {
-  desk = Example.desk.design()
-  expect letters(boards_of(desk, usual))[1..] == ["H"]
-  expect boards_of(Design { ..desk, drawer: Drawer { ..desk.drawer, height: 380 } }, usual).count
-    == 1
+  desk = Design { ..Example.desk.design(), stock: usual }
+  expect letters(boards_of(desk))[1..] == ["H"]
+  expect boards_of(Design { ..desk, drawer: Drawer { ..desk.drawer, height: 380 } }).count == 1
 }
 
 test "there's nothing to lay out or warn of with the switch off, or with no strips" {
@@ -62,7 +57,8 @@ test "there's nothing to lay out or warn of with the switch off, or with no stri
   expect boards_for([], stock) == Boards {}
 }
 
-// The ticket's rule, as plainly as it can be followed. It gives each strip's board, x and y.
+// README.md's rule for lanes, as plainly as it can be followed. It gives each strip's board, x and
+// y.
 fn slowly_laid_out(lengths: [Int], height: Int, stock: Stock) -> List<(Int, Int, Int)> {
   apart = stock.kerf + 10
   (along, across) = (stock.length - 2 * stock.margin, stock.width - 2 * stock.margin)

@@ -1,8 +1,4 @@
-import ./geometry { Extent }
-
-fn across(from: Int, to: Int, y: Int) -> Strip {
-  Strip { runs: :x, area: Rect.at(from, y, Extent { width: to - from, depth: 30 }) }
-}
+import ./samples { across }
 
 fn along(from: Int, to: Int, x: Int) -> Strip {
   Strip { runs: :y, area: across(from, to, x).area.flipped() }

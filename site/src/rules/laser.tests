@@ -1,39 +1,29 @@
-import ./boards { Boards, boards_for }
 import ./catalog { Example }
 import ./design { Board, Drawer, Fit }
 import ./plan { letter, plan_for }
-import ./reading { between, corners, encloses, expect_outline, numbers, tenths }
-import ./samples { random_design }
+import ./reading { between, corners, encloses, expect_outline, numbers, outlines_in, tenths }
+import ./samples { boards_of, random_design }
 import ./stock { Margin }
-import ./templates { templates_for }
-
-fn boards_of(design: Design) -> Boards {
-  boards_for(templates_for(plan_for(design), design.board.fit.play), design.stock)
-}
 
 fn first_file(example: Example, kerf: Kerf) -> Text {
   design = Design { ..example.design(), stock: Stock { is_used: true, kerf } }
   board_as_svg(boards_of(design).strips_on(0), design.stock)
 }
 
-fn lines(svg: Str) -> List<Text> {
-  svg.split_text("<g>").list()[1..].map(group => between(group, `points="`, `"`))
-}
-
 test "the workshop's lines run half the kerf outside the wood" {
   svg = first_file(:workshop, 2)
   expect svg.contains(`width="600mm" height="300mm" viewBox="0 0 600 300"`)
-  expect lines(svg)[..2] == [
+  expect outlines_in(svg)[..2] == [
     "4.9,4.9 174,4.9 174,27.4 180,27.4 180,4.9 294,4.9 294,27.4 300,27.4 300,4.9 454.1,4.9 454.1,50.1 4.9,50.1",
     "4.9,51.1 404.1,51.1 404.1,96.3 164,96.3 164,73.8 158,73.8 158,96.3 4.9,96.3",
   ]
 
-  expect lines(first_file(:workshop, 1))[0]
+  expect outlines_in(first_file(:workshop, 1))[0]
     .starts_with("4.95,4.95 173.95,4.95 173.95,27.45 180.05,27.45 ")
 }
 
 test "a slot at a strip's end stays open there" {
-  expect lines(first_file(:kitchen, 2))[0]
+  expect outlines_in(first_file(:kitchen, 2))[0]
     == "4.9,29.9 8,29.9 8,4.9 561,4.9 561,29.9 564.1,29.9 564.1,55.1 4.9,55.1"
 }
 
@@ -42,7 +32,7 @@ test "strips of 2 mm are cut at that height, and each is engraved with its own l
   drawer = Drawer { ..kitchen.drawer, height: 150, liner: 100 }
   design = Design { ..kitchen, drawer, stock: Stock { is_used: true } }
   svg = board_as_svg(boards_of(design).strips_on(0), design.stock)
-  expect lines(svg)[0] == "4.9,5.9 8,5.9 8,4.9 561,4.9 561,5.9 564.1,5.9 564.1,7.1 4.9,7.1"
+  expect outlines_in(svg)[0] == "4.9,5.9 8,5.9 8,4.9 561,4.9 561,5.9 564.1,5.9 564.1,7.1 4.9,7.1"
   expect svg.contains(`<text x="284.5" y="6.4" font-size="1.2" fill="blue">A</text>`)
 }
 

@@ -9,6 +9,11 @@ pub fn between(text: Str, before: Str, after: Str) -> Text {
   (text.cut_text(before).1 else panic("there's no {before}")).cut_text(after).0
 }
 
+// The points of each polygon in an SVG file.
+pub fn outlines_in(svg: Str) -> List<Text> {
+  svg.split_text(`points="`).list()[1..].map(rest => Text(rest.cut('"').0))
+}
+
 // A number of millimeters such as "12.5", in tenths.
 pub fn tenths(text: Str) -> Int {
   exact = 10.0 * (text.to_float() else panic("{text} isn't a number"))

@@ -1,13 +1,17 @@
-// Layouts and designs for the other tests.
+// Layouts, designs and strips for the other tests.
 import random
+import ./boards { Boards, boards_for }
 import ./design {
   Board, Design, Drawer, DrawerSide, Fit, drawer_heights, drawer_sides, ease, liners,
   most_compartments, strip_heights, thicknesses,
 }
-import ./geometry { Axis }
+import ./geometry { Axis, Extent, Rect }
 import ./group { Appetite, Group }
 import ./layout { Layout }
 import ./partition { need }
+import ./plan { plan_for }
+import ./strips { Strip }
+import ./templates { templates_for }
 import ./thing { Thing }
 import ./units { mm }
 
@@ -26,6 +30,29 @@ pub fn box(id: Int, width: Int, depth: Int, appetite: Appetite = :fair) -> Layou
 
 pub fn beside(left: Layout, right: Layout) -> Layout { :split(:x, left, right) }
 pub fn behind(back: Layout, front: Layout) -> Layout { :split(:y, back, front) }
+
+// Boxes that are alike, side by side. Their ids count from 0.
+pub fn row_of_boxes(count: Int, width: Int, depth: Int) -> Layout {
+  var layout = box(0, width, depth)
+  for id in 1..count { layout = beside(layout, box(id, width, depth)) }
+  layout
+}
+
+// The floor is 203 mm square. Boxes 1 and 2 are on the left, and each compartment is 100 mm wide.
+// Strip A runs from back to front. B comes from the left wall, and ends in the middle of A.
+pub const three_boxes = Design {
+  drawer: Drawer { width: 2040, depth: 2040 },
+  layout: beside(behind(box(1, 50, 50), box(2, 50, 50)), box(3, 50, 50)),
+}
+
+// A strip that's 3 mm thick, and runs from left to right.
+pub fn across(from: Int, to: Int, y: Int) -> Strip {
+  Strip { runs: :x, area: Rect.at(from, y, Extent { width: to - from, depth: 30 }) }
+}
+
+pub fn boards_of(design: Design) -> Boards {
+  boards_for(templates_for(plan_for(design), design.board.fit.play), design.stock)
+}
 
 type SmallSide = Int where 1 <= it <= 90
 

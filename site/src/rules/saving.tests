@@ -4,18 +4,16 @@ import ./edits
 import ./geometry { Side }
 import ./group { Group }
 import ./layout { Layout, Spot }
-import ./samples { beside, box }
+import ./samples { beside, box, row_of_boxes }
 import ./thing { Thing }
 
-fn row_of(count: Int) -> Design {
-  var layout = box(0, 10, 10)
-  for id in 1..count { layout = beside(layout, box(id, 10, 10)) }
-  Design { layout }
-}
-
 test "a design reads back as it was written" {
-  design =
-    each(Example.kitchen.design(), Example.desk.design(), Design {}, row_of(most_compartments))
+  design = each(
+    Example.kitchen.design(),
+    Example.desk.design(),
+    Design {},
+    Design { layout: row_of_boxes(most_compartments, 10, 10) },
+  )
   expect read(write(design)) == design
 }
 
@@ -54,8 +52,10 @@ test "text that breaks the rules isn't read" {
   expect read("drawer") is none
   expect read(write(Design {}).replace("4000", "-1")) is none
   expect read(write(Design { layout: beside(box(1, 10, 10), box(1, 10, 10)) })) is none
-  expect read(write(row_of(most_compartments + 1))) is none
-  expect read(write(row_of(1)).replace(`"rows":1`, each(`"rows":0`, `"rows":25`))) is none
+  expect read(write(Design { layout: row_of_boxes(most_compartments + 1, 10, 10) })) is none
+  expect read(
+    write(Design { layout: box(0, 10, 10) }).replace(`"rows":1`, each(`"rows":0`, `"rows":25`))
+  ) is none
   expect read(write(Design {}).replace(`"kerf":2`, each(`"kerf":-1`, `"kerf":51`))) is none
   expect read(write(Design {}).replace(`"liner":0`, each(`"liner":-1`, `"liner":101`))) is none
 }

@@ -1,10 +1,7 @@
 import ./geometry { Extent }
+import ./samples { across }
 
 const bounds = Rect.at(0, 0, Extent { width: 3000, depth: 2000 })
-
-fn across(from: Int, to: Int, y: Int) -> Strip {
-  Strip { runs: :x, area: Rect.at(from, y, Extent { width: to - from, depth: 30 }) }
-}
 
 test "pieces in line become one strip, in whatever order they come" {
   pieces = [across(0, 1030, 500), across(2000, 3000, 500), across(1000, 2030, 500)]

@@ -2,27 +2,22 @@ import ./design { Board, Design, Drawer }
 import ./geometry { Extent, Rect }
 import ./plan { plan_for }
 import ./reading { between, corners, encloses, expect_outline, numbers, tenths }
-import ./samples { Addition, behind, beside, box, built_from, random_design }
-
-// A is 203 mm long, from back to front. B comes from the left wall, and ends in the middle of it.
-const tee = Design {
-  drawer: Drawer { width: 2040, depth: 2040 },
-  layout: beside(behind(box(1, 50, 50), box(2, 50, 50)), box(3, 50, 50)),
-}
+import ./samples { Addition, built_from, random_design, three_boxes }
 
 test "a slot has its play, and one at the end takes the corner away" {
-  expect templates_for(plan_for(tee), 1).map(template => template.points()) == [
+  expect templates_for(plan_for(three_boxes), 1).map(template => template.points()) == [
     "0,0 99.9,0 99.9,25 103.1,25 103.1,0 203,0 203,50 0,50",
     "0,0 103,0 103,25 99.9,25 99.9,50 0,50",
   ]
 }
 
 test "a plan that doesn't fit has no templates" {
-  expect templates_for(plan_for(Design { ..tee, drawer: Drawer { width: 1000 } }), 1).is_empty()
+  expect templates_for(plan_for(Design { ..three_boxes, drawer: Drawer { width: 1000 } }), 1)
+    .is_empty()
 }
 
 test "the file for a laser cutter is measured in millimeters" {
-  svg = as_svg(templates_for(plan_for(tee), 0))
+  svg = as_svg(templates_for(plan_for(three_boxes), 0))
   expect svg.contains(`width="211mm" height="112mm" viewBox="0 0 211 112"`)
   expect svg.contains(`translate(4 58)`) and svg.contains(`"0,0 103,0 103,25 100,25 100,50 0,50"`)
 }

@@ -1,5 +1,5 @@
 import test_tabs { BrowserTab, css, open_tab, role, wait }
-import ../pages { enter, four_boxes, open_with }
+import ../pages { enter, four_boxes, open_at, open_with }
 import ../rules/design { Board, Design, Drawer }
 import ../rules/geometry { Span }
 import ../rules/plan { plan_for }
@@ -7,16 +7,10 @@ import ../rules/samples { behind, beside, box, random_design }
 
 with test_tabs
 
-fn open_assembly(design: Design) -> BrowserTab {
-  tab = open_with(design)
-  tab.click(role(:tab, "Assemble"))
-  tab
-}
-
 fn caption(tab: BrowserTab) -> Text { tab.texts(css(".caption")).join("") }
 
 test "the instructions name each joint as it's made" {
-  tab = open_assembly(Design { ..four_boxes, board: Board { has_frame: true } })
+  tab = open_at("Assemble", Design { ..four_boxes, board: Board { has_frame: true } })
   expect tab.texts(css(".instructions li span")) == [
     "It runs left to right. Stand it in place, slots up.",
     "It runs back to front. Lower it so that it makes a corner with A.",
@@ -31,7 +25,7 @@ test "the instructions name each joint as it's made" {
 test "a strip isn't glued until the one that it's glued to is in" {
   layout =
     beside(behind(box(1, 50, 100), box(2, 50, 100)), behind(box(3, 300, 102), box(4, 300, 98)))
-  tab = open_assembly(Design { drawer: Drawer { depth: 2040 }, finger_room: 0, layout })
+  tab = open_at("Assemble", Design { drawer: Drawer { depth: 2040 }, finger_room: 0, layout })
   expect tab.texts(css(".instructions li span")) == [
     "It runs left to right. Stand it in place.",
     "It runs back to front. Stand it in place, slots up. Glue the left end of A to B.",
@@ -71,7 +65,7 @@ test "after every step, she has been told to glue just the ends that then touch 
 }
 
 test "the model follows Next and Back, and ends with the things in place" {
-  tab = open_assembly(four_boxes)
+  tab = open_at("Assemble", four_boxes)
   expect caption(tab) == "Strip A, 303 mm. It runs left to right. Stand it in place, slots up."
   expect tab.is_disabled("Back") and tab.count(css(".next[data-strip=A]")) == 3
   expect tab.attribute(css(".shadow + [data-strip=B]"), "class") == "block waiting"

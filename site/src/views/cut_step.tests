@@ -1,27 +1,21 @@
 import test_tabs { BrowserTab, css, role }
-import ../pages { enter, four_boxes, lined_kitchen, open_on_boards, open_with, warnings }
+import ../pages { enter, four_boxes, lined_kitchen, open_at, open_on_boards, open_with, warnings }
 import ../rules/catalog { Example }
 import ../rules/design { Board, Design, Drawer }
 import ../rules/plan { letter, plan_for }
-import ../rules/reading { between }
-import ../rules/samples { beside, box, random_design }
+import ../rules/reading { outlines_in }
+import ../rules/samples { box, random_design, row_of_boxes }
 import ../rules/stock { Stock }
 import ../rules/units { Unit }
 
 with test_tabs
-
-fn open_cut_list(design: Design) -> BrowserTab {
-  tab = open_with(design)
-  tab.click(role(:tab, "Cut"))
-  tab
-}
 
 fn cells(tab: BrowserTab) -> List<Text> {
   tab.texts(css(".cut-list td")).filter(text => not text.is_empty())
 }
 
 test "the cut list has one slot from above and one from below for a crossing" {
-  tab = open_cut_list(four_boxes)
+  tab = open_at("Cut", four_boxes)
   expect cells(tab)
     == ["A", "303 mm", "129.9–133.1 (B)", "none", "B", "263 mm", "none", "109.9–113.1 (A)"]
   expect tab.texts(css(".stats dd")) == ["2", "566 mm", "50 mm", "3.2 mm"]
@@ -30,14 +24,14 @@ test "the cut list has one slot from above and one from below for a crossing" {
 }
 
 // A row of 40 compartments in a frame has the most strips that any drawer can.
-fn longest_list() -> Design {
-  var layout = box(0, 5, 5)
-  for id in 1..40 { layout = beside(layout, box(id, 5, 5)) }
-  Design { drawer: Drawer { width: 12_000 }, board: Board { has_frame: true }, layout }
+const most_strips = Design {
+  drawer: Drawer { width: 12_000 },
+  board: Board { has_frame: true },
+  layout: row_of_boxes(40, 5, 5),
 }
 
 test "the cut list of a full drawer has every strip, with a slot wherever another passes" {
-  design = each(longest_list(), random_design(109))
+  design = each(most_strips, random_design(109))
   strips = plan_for(design).parts.map(part => part.strip)
   (unit, play) = (Unit.millimeters, design.board.fit.play)
   var expected = List<Text>()
@@ -60,11 +54,11 @@ test "the cut list of a full drawer has every strip, with a slot wherever anothe
   }
 
   expect strips.size > 25
-  expect cells(open_cut_list(design)).map(text => text.replace("\n", " ")) == expected
+  expect cells(open_at("Cut", design)).map(text => text.replace("\n", " ")) == expected
 }
 
 test "the templates follow the board's thickness and the fit" {
-  tab = open_cut_list(four_boxes)
+  tab = open_at("Cut", four_boxes)
   enter(tab, "Board thickness", "9")
   tab.type("Slots", "Exact, for foam or card")
   expect cells(tab)[2] == "127–136 (B)"
@@ -75,7 +69,7 @@ test "the templates follow the board's thickness and the fit" {
 }
 
 test "a liner adds its size to the totals, and changes nothing else while the strips clear it" {
-  tab = open_cut_list(Example.kitchen.design())
+  tab = open_at("Cut", Example.kitchen.design())
   bare = cells(tab)
   expect tab.texts(css(".stats dt")) == ["Strips", "Length in all", "Strip height", "Slot width"]
   tab.click(role(:tab, "Arrange"))
@@ -95,7 +89,7 @@ test "the liner is the last total, in her unit, on screen and on paper" {
 
 test "the largest liner's size is on one line, on a phone and on paper" {
   drawer = Drawer { width: 14_999, depth: 14_999, liner: 100 }
-  tab = open_cut_list(Design { ..four_boxes, drawer })
+  tab = open_at("Cut", Design { ..four_boxes, drawer })
   (width, is_printing) = each((320, false), (980, true))
   tab.resize(width, 740)
   tab.set_printing(is_printing)
@@ -105,22 +99,22 @@ test "the largest liner's size is on one line, on a phone and on paper" {
 }
 
 test "the templates follow the height that a liner leaves" {
-  tab = open_cut_list(lined_kitchen(50))
+  tab = open_at("Cut", lined_kitchen(50))
   expect tab.texts(css(".stats dd"))[2] == "67 mm"
   expect tab.texts(css(".caption"))[0] == "A 559 × 67 mm, part 1 of 3"
   tab.click("SVG for a laser cutter")
-  expect between(tab.downloads()[0].text(), `points="`, `"`)
+  expect outlines_in(tab.downloads()[0].text())[0]
     == "0,33.5 3.1,33.5 3.1,0 555.9,0 555.9,33.5 559,33.5 559,67 0,67"
 }
 
 test "each slot is marked with the strip that goes in it" {
-  tab = open_cut_list(four_boxes)
+  tab = open_at("Cut", four_boxes)
   marks = [1, 3].map(tile => tab.texts(css(".tile:nth-of-type({tile + 2}) .partner")).join(""))
   expect marks == ["B", "A"]
 }
 
 test "the key draws each strip where it stands" {
-  tab = open_cut_list(four_boxes)
+  tab = open_at("Cut", four_boxes)
   drawn = [2, 3].map(
     nth => ["x", "y", "width", "height"]
       .map(name => tab.attribute(css(".key-map rect:nth-of-type({nth})"), name) else "")
@@ -130,14 +124,14 @@ test "the key draws each strip where it stands" {
 }
 
 test "no letter in the key covers another, however narrow the compartments are" {
-  tab = open_cut_list(longest_list())
+  tab = open_at("Cut", most_strips)
   letters = tab.bounding_boxes(css(".key-map circle"))
   expect letters.size == 43
   for i, box in letters { expect not letters[..i].any(other => other.overlaps(box)) }
 }
 
 test "long strips are in parts, each with a line to join it by" {
-  tab = open_cut_list(four_boxes)
+  tab = open_at("Cut", four_boxes)
   expect tab.texts(css(".caption")).sorted() == [
     "A 303 × 50 mm, part 1 of 2",
     "A 303 × 50 mm, part 2 of 2",
@@ -148,7 +142,7 @@ test "long strips are in parts, each with a line to join it by" {
 }
 
 test "on paper, a millimeter is a millimeter" {
-  tab = open_cut_list(four_boxes)
+  tab = open_at("Cut", four_boxes)
   tab.set_printing(true)
   in_mm = 25.4 / 96.0
   sheet = tab.bounding_box(css(".sheet:first-child"))
@@ -165,7 +159,7 @@ test "on paper, a millimeter is a millimeter" {
 }
 
 test "there are no templates until the things fit" {
-  tab = open_cut_list(four_boxes)
+  tab = open_at("Cut", four_boxes)
   enter(tab, "Finger room", "40")
   expect tab.is_visible("The templates are held back until everything fits in the drawer.")
   expect tab.is_disabled("Print the templates") and tab.count(css(".sheet")) == 0
@@ -174,7 +168,7 @@ test "there are no templates until the things fit" {
 }
 
 test "one compartment needs no strips" {
-  tab = open_cut_list(Design { layout: box(1, 50, 50) })
+  tab = open_at("Cut", Design { layout: box(1, 50, 50) })
   expect tab.is_visible("Nothing to make yet") and tab.is_disabled("SVG for a laser cutter")
 }
 
@@ -189,7 +183,7 @@ test "a thing that's too tall is flagged beside the templates, and on the printo
 }
 
 test "the warning about glue is on the printout" {
-  tab = open_cut_list(random_design(63))
+  tab = open_at("Cut", random_design(63))
   tab.set_printing(true)
   expect warnings(tab)
     .has("There's no room for a slot at one end of strips A and C, so that needs glue.")
@@ -197,7 +191,7 @@ test "the warning about glue is on the printout" {
 
 // If anything sticks out past the margin, a browser quietly shrinks every page to make it fit.
 test "nothing is wider than a sheet of Letter, even with many slots to list" {
-  tab = open_cut_list(Example.desk.design())
+  tab = open_at("Cut", Example.desk.design())
   tab.resize(980, 740)
   tab.set_printing(true)
   expect not tab.overflows_horizontally(css("html"))
@@ -222,7 +216,7 @@ test "each board has a download, with its own strips" {
 }
 
 test "the kerf moves the laser's lines, and not the cut list or the paper templates" {
-  tab = open_cut_list(Example.workshop.design())
+  tab = open_at("Cut", Example.workshop.design())
   on_paper = tab.attribute(css(".sheet:first-child .tile:nth-of-type(3) polygon"), "points")
   tab.click("Lay out on boards")
   (kerf, start) = each(("0.2", "4.9,4.9 174,4.9 "), ("0.1", "4.95,4.95 173.95,4.95 "))

@@ -1,7 +1,8 @@
 import test_tabs { BrowserTab, css, open_tab, role }
-import ../pages { enter, four_boxes, lined_kitchen, open_on_boards, open_with, warnings }
+import ../pages { enter, four_boxes, lined_kitchen, open_at, open_on_boards, open_with, warnings }
 import ../rules/catalog { Example }
 import ../rules/design { Design }
+import ../rules/reading { corners, outlines_in }
 
 with test_tabs
 
@@ -50,15 +51,13 @@ fn open_kitchen_with_layout() -> BrowserTab {
 test "one click takes the dividers' height and downloads them, as the note comes and as it goes" {
   tab = open_kitchen_with_layout()
   tab.click(role(:tab, "Cut"))
-  for i, (typed, height) in [("80", 72.0), ("60", 60.0)] {
+  for i, (typed, height) in [("80", 720), ("60", 600)] {
     tab.type("Divider height", typed)
     tab.click("SVG for a laser cutter")
     expect tab.downloads().size == i + 1
     expect tab.is_visible("They're cut down to 72 mm, so that the drawer closes.") == (i == 0)
-    outlines = tab.downloads()[i].text().split_text(`points="`).list()[1..]
-    heights = outlines.map(
-      it => it.cut('"').0.words().list().filter_map(point => point.cut(',').1?.to_float()).max()
-    )
+    heights = outlines_in(tab.downloads()[i].text())
+      .map(points => corners(points).map(corner => corner.y).max())
     expect heights == List.filled(10, some(height))
   }
 }
@@ -152,8 +151,7 @@ fn stock_fields(tab: BrowserTab) -> List<Text> {
 }
 
 test "the switch is off in every example, and shows the four fields" {
-  tab = open_with(each(Example.all).design())
-  tab.click(role(:tab, "Cut"))
+  tab = open_at("Cut", each(Example.all).design())
   expect not tab.is_checked("Lay out on boards") and not tab.is_visible("Kerf")
   tab.click("Lay out on boards")
   expect tab.is_visible("Kerf") and stock_fields(tab) == ["600", "300", "5", "0.2"]

@@ -1,9 +1,9 @@
-import test_tabs { BrowserTab, css, role }
-import ../pages { four_boxes, open_with }
+import test_tabs { BrowserTab, css }
+import ../pages { four_boxes, open_at }
 import ../rules/design { Board, Design, Drawer, Fit }
 import ../rules/geometry { Extent, Rect, Span }
 import ../rules/plan { plan_for }
-import ../rules/reading { expect_outline, numbers, tenths }
+import ../rules/reading { expect_outline, numbers, outlines_in, tenths }
 import ../rules/samples { random_design }
 
 with test_tabs
@@ -19,12 +19,6 @@ data Drawn {
   window: Span,
   joins: List<Int>,
   marks: List<Mark>,
-}
-
-fn open_sheets(design: Design) -> BrowserTab {
-  tab = open_with(design)
-  tab.click(role(:tab, "Cut"))
-  tab
 }
 
 fn read(tab: BrowserTab, selector: Str, name: Str) -> Text {
@@ -80,7 +74,7 @@ fn read_sheet(tab: BrowserTab, number: Int, height: Int) -> List<Drawn> {
 }
 
 fn expect_sheets(design: Design) {
-  (plan, tab) = (plan_for(design), open_sheets(design))
+  (plan, tab) = (plan_for(design), open_at("Cut", design))
   expect plan.fits() and not plan.parts.is_empty()
   var drawn = List<Drawn>()
   for number in 1..=tab.count(css(".sheet")) { drawn += read_sheet(tab, number, plan.strip_height) }
@@ -122,10 +116,9 @@ test "each fit gives its own slots, on the sheets and in the file" {
   design = Design { ..four_boxes, board: Board { fit: each(Fit.exact, Fit.easy, Fit.loose) } }
   expect_sheets(design)
 
-  tab = open_sheets(design)
+  tab = open_at("Cut", design)
   tab.click("SVG for a laser cutter")
-  polygons =
-    tab.downloads()[0].text().split_text(`points="`).list()[1..].map(it => Text(it.cut('"').0))
+  polygons = outlines_in(tab.downloads()[0].text())
   expect polygons.size == 2
   for i, points in polygons { expect_outline(points, i, plan_for(design), design) }
 }
@@ -148,7 +141,7 @@ test "the sheets show all of the lowest strips that a liner can leave" {
 // A capital rises under 0.8 of its size, and the tail of a J or a Q drops under a quarter.
 test "all of a slot's letter is on the wood beyond it, and it's smaller only under 10 mm" {
   (height, size) = each((20, 8), (21, 8), (70, 28), (100, 32), (500, 32))
-  tab = open_sheets(low_strips(height))
+  tab = open_at("Cut", low_strips(height))
 
   // B has a slot from below for A, and others from above.
   first_of_b = ".sheet:first-child .tile:nth-of-type(5)"
@@ -165,7 +158,7 @@ test "all of a slot's letter is on the wood beyond it, and it's smaller only und
 
 test "in print, every outline is as long and as high as its strip" {
   design = random_design(231)
-  (plan, tab) = (plan_for(design), open_sheets(design))
+  (plan, tab) = (plan_for(design), open_at("Cut", design))
   tab.set_printing(true)
   letters = tab.texts(css(".tile .heading"))
   boxes = tab.bounding_boxes(css(".sheet polygon"))

@@ -1,7 +1,7 @@
 import test_tabs { css, role, wait }
 import ../pages { enter, four_boxes, names, open_on_boards, open_with, warnings }
 import ../rules/design { Design, Drawer, most_compartments }
-import ../rules/samples { beside, box }
+import ../rules/samples { beside, box, row_of_boxes }
 
 with test_tabs
 
@@ -51,21 +51,17 @@ test "a ladle that's too tall is flagged as soon as it's added" {
     == ["Too tall: Ladle, at 80 mm. The drawer won't close over more than 70 mm."]
 }
 
-fn full_drawer() -> Design {
-  var layout = box(0, 5, 5)
-  for id in 1..most_compartments { layout = beside(layout, box(id, 5, 5)) }
-  Design { layout }
-}
+const full_drawer = Design { layout: row_of_boxes(most_compartments, 5, 5) }
 
 test "there's a limit to the compartments" {
-  tab = open_with(full_drawer())
+  tab = open_with(full_drawer)
   tab.click("Empty space")
   expect tab.is_visible("A drawer can have up to 40 compartments.")
   expect tab.count(css(".compartment")) == 40
 }
 
 test "a thing of her own that's refused doesn't send her to rename another" {
-  tab = open_with(full_drawer())
+  tab = open_with(full_drawer)
   tab.click("Edit Box 7")
   tab.click("Your own thing")
   expect not tab.is_focused("Name of Box 7")
@@ -73,7 +69,7 @@ test "a thing of her own that's refused doesn't send her to rename another" {
 
 test "whichever addition is refused, the drawer, the selection and the focus stay as they were" {
   set_time_limit(120s)
-  tab = open_with(full_drawer())
+  tab = open_with(full_drawer)
   if each(true, false) { tab.click("Edit Box 7") }
   before = tab.texts(css(".panel h2"))
   button = each("Your own thing", "Empty space", "Add Forks")

@@ -1,5 +1,5 @@
 import test_tabs { css, open_tab, role }
-import ../pages { enter, four_boxes, open_on_boards, open_with, warnings }
+import ../pages { enter, four_boxes, open_at, open_on_boards, open_with, warnings }
 import ../rules/catalog { Example }
 import ../rules/design { Board, Design, Drawer, Liner }
 import ../rules/geometry { Span }
@@ -187,8 +187,7 @@ test "a strip with no joint gets only its own warning" {
 }
 
 test "the warning about sliding is at every step and on paper, beside the templates" {
-  tab = open_with(unframed(:kitchen))
-  tab.click(role(:tab, "Assemble"))
+  tab = open_at("Assemble", unframed(:kitchen))
   expect warnings(tab) == [a_slides]
   tab.click(role(:tab, "Cut"))
   expect tab.is_enabled("Print the templates")
