@@ -48,6 +48,22 @@ pub fn enter(tab: BrowserTab, field: Str, text: Str) {
   tab.press_in(field, "enter")
 }
 
+pub fn choose_new(tab: BrowserTab, choice: Str) {
+  tab.click("New drawer")
+  tab.click(role(:menuitem, choice))
+}
+
+pub fn choose_file(tab: BrowserTab, contents: Str) {
+  tab.add_file("drawer.json", "application/json", contents.bytes)
+  tab.type(css("input[type=file]"), "drawer.json")
+}
+
+pub const replace_question = "Replace your drawer?"
+
+pub fn stock_fields(tab: BrowserTab) -> List<Text> {
+  ["Board length", "Board width", "Margin", "Kerf"].map(field => tab.value(field))
+}
+
 pub fn warnings(tab: BrowserTab) -> List<Text> { tab.texts(css(".warnings p")) }
 
 // Each compartment's name and size, as the list gives them.

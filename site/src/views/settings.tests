@@ -1,21 +1,11 @@
-import test_tabs { BrowserTab, css, open_tab, role }
-import ../pages { enter, four_boxes, lined_kitchen, open_at, open_on_boards, open_with, warnings }
+import test_tabs { css, role }
+import ../pages {
+  enter, four_boxes, lined_kitchen, open_at, open_on_boards, open_with, stock_fields, warnings,
+}
 import ../rules/catalog { Example }
 import ../rules/design { Design }
-import ../rules/reading { corners, outlines_in }
 
 with test_tabs
-
-test "a measurement is kept after a reload, and can be undone and redone" {
-  tab = open_with(four_boxes)
-  enter(tab, "Drawer width", "42 cm")
-  expect tab.value("Drawer width") == "420"
-  tab.click("Undo")
-  expect tab.value("Drawer width") == "304" and tab.is_disabled("Undo")
-  tab.click("Redo")
-  tab.reload()
-  expect tab.value("Drawer width") == "420"
-}
 
 test "a measurement that can't be used is explained and put back" {
   tab = open_with(four_boxes)
@@ -39,44 +29,6 @@ test "dividers that are taller than the drawer are cut down" {
   tab = open_with(four_boxes)
   enter(tab, "Divider height", "90")
   expect tab.is_visible("They're cut down to 67 mm, so that the drawer closes.")
-}
-
-// Measuring moves the test to Chromium, since the simulated browser has no layout to shift.
-fn open_kitchen_with_layout() -> BrowserTab {
-  tab = open_tab("/")
-  _ = tab.bounding_box(css(".app"))
-  tab
-}
-
-test "one click takes the dividers' height and downloads them, as the note comes and as it goes" {
-  tab = open_kitchen_with_layout()
-  tab.click(role(:tab, "Cut"))
-  for i, (typed, height) in [("80", 720), ("60", 600)] {
-    tab.type("Divider height", typed)
-    tab.click("SVG for a laser cutter")
-    expect tab.downloads().size == i + 1
-    expect tab.is_visible("They're cut down to 72 mm, so that the drawer closes.") == (i == 0)
-    heights = outlines_in(tab.downloads()[i].text())
-      .map(points => corners(points).map(corner => corner.y).max())
-    expect heights == List.filled(10, some(height))
-  }
-}
-
-test "one click takes the drawer's height and adds a ladle" {
-  tab = open_kitchen_with_layout()
-  tab.type("Drawer height", "52")
-  tab.click("Add Ladle")
-  expect tab.value("Drawer height") == "52" and tab.count(css(".compartment")) == 10
-  expect tab.texts(css("[data-thing='Ladle']")) == ["Too tall"]
-}
-
-test "one click takes the dividers' height and switches the frame off" {
-  tab = open_kitchen_with_layout()
-  tab.type("Divider height", "80")
-  tab.click("Frame round the outside")
-  expect not tab.is_checked("Frame round the outside")
-  tab.click(role(:tab, "Cut"))
-  expect tab.texts(css(".stats dd"))[2] == "72 mm"
 }
 
 test "a liner cuts the dividers down once they'd catch, and changes neither height as typed" {
@@ -128,26 +80,6 @@ test "a thicker board can be what stops an arrangement from fitting" {
   enter(tab, "Finger room", "20")
   expect warnings(tab) == ["This arrangement is 62 mm too wide and 22 mm too deep for the drawer."]
   expect tab.count(css(".overflow")) == 2
-}
-
-test "Undo doesn't erase another tab's work" {
-  (first, second) = (open_with(four_boxes), open_tab("/"))
-  enter(first, "Drawer width", "400")
-  enter(second, "Drawer depth", "500")
-  expect first.value("Drawer depth") == "500" and second.value("Drawer width") == "400"
-  expect first.is_disabled("Undo")
-}
-
-test "the page goes on working if the browser can't save" {
-  tab = open_with(four_boxes)
-  tab.set_storage_full(true)
-  enter(tab, "Drawer width", "400")
-  enter(tab, "Drawer depth", "500")
-  expect tab.value("Drawer width") == "400" and tab.value("Drawer depth") == "500"
-}
-
-fn stock_fields(tab: BrowserTab) -> List<Text> {
-  ["Board length", "Board width", "Margin", "Kerf"].map(field => tab.value(field))
 }
 
 test "the switch is off in every example, and shows the four fields" {
@@ -203,19 +135,4 @@ test "the board is kept after a reload and while the switch is off, which can be
   tab.click("Millimeters")
   tab.click(role(:tab, "Cut"))
   expect stock_fields(tab) == ["609.6", "304.8", "5", "0.2"]
-}
-
-test "emptying the drawer keeps the board" {
-  tab = open_on_boards(four_boxes)
-  for (field, typed) in [
-    ("Board length", "900"), ("Board width", "80"), ("Margin", "3"), ("Kerf", "1"),
-  ] {
-    enter(tab, field, typed)
-  }
-
-  tab.click("New drawer")
-  tab.click(role(:menuitem, "Empty drawer"))
-  tab.click("Replace")
-  tab.click(role(:tab, "Cut"))
-  expect tab.is_visible("Nothing to make yet") and stock_fields(tab) == ["900", "80", "3", "1"]
 }

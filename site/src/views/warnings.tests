@@ -50,27 +50,6 @@ test "a remedy is offered only if it would work on the liner" {
   expect warnings(tab).is_empty()
 }
 
-test "a click on a remedy that her entry withdraws doesn't apply the one that takes its place" {
-  stack = Thing {
-    id: 2,
-    name: "Tins",
-    length: 900,
-    width: 200,
-    height: 400,
-    count: 3,
-    is_stacked: true,
-  }
-
-  tab = open_with(Design { layout: Layout.group(Group { id: 1, things: [stack] }) })
-  tab.type("Drawer height", "30")
-  tab.point_at("Spread them out", 60.0, 10.0)
-  tab.pointer_down()
-  tab.pointer_up()
-  expect warnings(tab)
-    == ["Too tall: Tins, at 120 mm. The drawer won't close over more than 30 mm."]
-  expect tab.is_visible("Lay it on its side")
-}
-
 test "in inches, a warning shows even the least difference" {
   tab = open_with(Design { layout: box(1, 50, 50) })
   tab.click("Inches")
