@@ -1,7 +1,9 @@
 // The search, as the page runs it. rules/arrange.tests has what it finds.
 import test_tabs { css, wait }
-import ./pages { enter, four_boxes, names, open_on_boards, open_with, warnings }
+import ./pages { compartments, enter, four_boxes, names, open_on_boards, open_with, warnings }
 import ./rules/design { Design, Drawer }
+import ./rules/group { Group }
+import ./rules/layout { Layout }
 import ./rules/samples { beside, box }
 
 with test_tabs
@@ -34,6 +36,14 @@ test "the page says so if nothing fits" {
   tab.click("Arrange for me")
   wait(1s)
   expect tab.is_visible("No arrangement was found that fits. Try again, or take something out.")
+}
+
+test "the page says so if there's no other arrangement" {
+  tab = open_with(Design { layout: Layout.group(Group { id: 1 }) })
+  tab.click("Arrange for me")
+  wait(1s)
+  expect tab.is_visible("No other arrangement was found.")
+  expect compartments(tab) == ["Spare: 399 × 449 mm"]
 }
 
 // The first box is too long for the drawer whichever way it lies, so no arrangement is any closer.

@@ -14,6 +14,12 @@ fn cells(tab: BrowserTab) -> List<Text> {
   tab.texts(css(".cut-list td")).filter(text => not text.is_empty())
 }
 
+// Each strip's letter, its length, and its slots from above and from below.
+fn rows(tab: BrowserTab) -> List<Text> {
+  all = cells(tab)
+  List.filled_by(all.size / 4, i => all[4 * i..4 * i + 4].join(" | ").replace("\n", " "))
+}
+
 test "the cut list has one slot from above and one from below for a crossing" {
   tab = open_at("Cut", four_boxes)
   expect cells(tab)
@@ -21,6 +27,27 @@ test "the cut list has one slot from above and one from below for a crossing" {
   expect tab.texts(css(".stats dd")) == ["2", "566 mm", "50 mm", "3.2 mm"]
   expect tab.attribute(css(".letter", text: "A"), "transform") == "translate(2180 1115)"
   expect tab.attribute(css(".letter", text: "B"), "transform") == "translate(1315 1880)"
+}
+
+test "a frame round one compartment is four strips, each with a slot at both ends" {
+  tab = open_at("Cut", Design { board: Board { has_frame: true }, layout: box(1, 50, 50) })
+  expect warnings(tab).is_empty() and tab.texts(css(".stats dd"))[..2] == ["4", "1696 mm"]
+  expect rows(tab) == [
+    "A | 449 mm | 0–3.1 (B) 445.9–449 (D) | none",
+    "B | 399 mm | 395.9–399 (C) | 0–3.1 (A)",
+    "C | 449 mm | 445.9–449 (D) | 0–3.1 (B)",
+    "D | 399 mm | none | 0–3.1 (A) 395.9–399 (C)",
+  ]
+}
+
+test "the workshop's totals and cut list are given in inches" {
+  tab = open_at("Cut", Design { ..Example.workshop.design(), unit: :inches })
+  expect tab.texts(css(".stats dd")) == ["3", "49.09 in", "1.77 in", "0.24 in"]
+  expect rows(tab) == [
+    "A | 17.68 in | 6.65–6.89 (B) 11.37–11.62 (C) | none",
+    "B | 15.71 in | none | 6.02–6.26 (A)",
+    "C | 15.71 in | none | 6.02–6.26 (A)",
+  ]
 }
 
 // A row of 40 compartments in a frame has the most strips that any drawer can.

@@ -4,6 +4,7 @@ import ../rules/catalog { Example, Kind }
 import ../rules/design { Board, Design }
 import ../rules/group { Group }
 import ../rules/layout { Layout }
+import ../rules/samples { beside, box }
 import ../rules/thing { Thing }
 
 with test_tabs
@@ -45,6 +46,14 @@ test "snug compartments leave the spare space to the others" {
   expect compartments(tab)[0] == "Box 1: 60 × 110 mm"
 }
 
+test "a roomy compartment takes three shares of the spare space to a fair one's one" {
+  tab = open_with(Design { layout: beside(box(1, 50, 50), box(2, 50, 50)) })
+  expect compartments(tab) == ["Box 1: 198 × 449 mm", "Box 2: 198 × 449 mm"]
+  tab.click("Edit Box 1")
+  tab.click("Roomy")
+  expect compartments(tab) == ["Box 1: 266 × 449 mm", "Box 2: 130 × 449 mm"]
+}
+
 test "a stack is flagged once it's too tall" {
   tab = open_with(four_boxes)
   tab.click("Edit Box 1")
@@ -54,6 +63,23 @@ test "a stack is flagged once it's too tall" {
     == ["Too tall: Box 1, at 80 mm. The drawer won't close over more than 70 mm."]
   enter(tab, "Rise of Box 1", "4")
   expect tab.is_visible("The stack is 38 mm tall.") and warnings(tab).is_empty()
+}
+
+test "forks that are made lower still nest, unless each was adding its whole height" {
+  tab = open_with(Example.kitchen.design())
+  tab.click("Edit Forks")
+  expect ["How many", "Height of", "Rise of"].map(field => tab.value("{field} Forks"))
+    == ["8", "20", "4"]
+
+  does_nest = each(true, false)
+  if not does_nest {
+    enter(tab, "Rise of Forks", "20")
+    expect tab.is_visible("The stack is 160 mm tall.")
+  }
+
+  enter(tab, "Height of Forks", "9")
+  (height, rise) = if does_nest { (37, "4") } else { (72, "9") }
+  expect tab.is_visible("The stack is {height} mm tall.") and tab.value("Rise of Forks") == rise
 }
 
 test "a blank name or an impossible count isn't taken" {
@@ -216,4 +242,16 @@ test "a labeled compartment can be removed and brought back" {
   expect compartments(tab)[2] == "Box 4: 170 × 263 mm"
   tab.click("Undo")
   expect names(tab) == ["Box 1", "Box 2", "Odds and ends", "Box 4"]
+}
+
+test "one of two things can be removed and brought back, and a lone one has no such buttons" {
+  tab = open_with(Example.kitchen.design())
+  tab.click("Edit Whisk & Spatula")
+  expect tab.is_visible("Remove Whisk") and tab.is_visible("Move Whisk")
+  tab.click("Remove Spatula")
+  expect tab.is_visible(role(:heading, "Whisk"))
+  expect tab.texts(css(".sizes dd")) == ["112 × 395 mm", "74 × 282 mm"]
+  expect not tab.is_visible("Remove Whisk") and not tab.is_visible("Move Whisk")
+  tab.click("Undo")
+  expect compartments(tab)[8] == "Whisk & Spatula: 170 × 395 mm"
 }

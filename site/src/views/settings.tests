@@ -1,4 +1,4 @@
-import test_tabs { css, role }
+import test_tabs { css, open_tab, role }
 import ../pages {
   enter, four_boxes, lined_kitchen, open_at, open_on_boards, open_with, stock_fields, warnings,
 }
@@ -13,6 +13,19 @@ test "a measurement that can't be used is explained and put back" {
   enter(tab, "Board thickness", typed)
   expect tab.is_visible("Board thickness has to be from 0.5 to 20 mm, so “{typed}” wasn't used.")
   expect tab.value("Board thickness") == "3" and tab.is_disabled("Undo")
+}
+
+test "the arrow keys stop at the ends of a field's range, and say nothing of it" {
+  tab = open_tab("/")
+  for (field, end, key) in [("Drawer width", "1500", "up"), ("Finger room", "0", "down")] {
+    enter(tab, field, end)
+    tab.press_in(field, key)
+  }
+
+  expect tab.value("Drawer width") == "1500" and tab.value("Finger room") == "0"
+  expect not tab.screen().contains("has to be from")
+  enter(tab, "Drawer width", "1501")
+  expect tab.screen().contains("has to be from")
 }
 
 test "inches take fractions, and changing units changes no length" {
