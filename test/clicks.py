@@ -11,9 +11,9 @@ import chromium
 # Each click is noted with the control that it reaches and what's been saved, and goes no further.
 SPY = """
 window.controls = () => [...document.querySelectorAll(
-  'button, [role=switch], label:has([role=switch]), .compartment, .piece'
+  'button, [role=switch], label:has([role=switch]), .compartment, .pile'
 )].filter(it => it.checkVisibility() && !it.closest('.toasts'))
-window.reached = event => event.target.closest('button, input, label, .compartment, .piece')
+window.reached = event => event.target.closest('button, input, label, .compartment, .pile')
 window.spied = new WeakSet()
 window.spy = () => controls().filter(it => !spied.has(it)).forEach(it => {
   spied.add(it)

@@ -5,7 +5,7 @@ with test_tabs
 test "the first visit shows a kitchen drawer" {
   tab = open_tab("/")
   expect tab.count(css(".compartment")) == 9
-  expect tab.count(css(".piece")) == 11
+  expect tab.count(css(".pile")) == 11
 }
 
 test "clicking and typing at random breaks nothing" {

@@ -15,7 +15,7 @@ test "the page finds an arrangement that fits, as one step to undo" {
   expect tab.count(css(".overflow")) == 1
   tab.click(each("Arrange for me", "Find one that fits"))
   wait(1s)
-  expect tab.count(css(".overflow")) == 0 and tab.count(css(".piece")) == 4
+  expect tab.count(css(".overflow")) == 0 and tab.count(css(".pile")) == 4
   tab.click("Undo")
   expect tab.count(css(".overflow")) == 1
 }

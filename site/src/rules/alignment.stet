@@ -1,5 +1,5 @@
 // Two dividers often come at the same board from opposite sides. If they're in line, they can be
-// one strip that crosses it, which is stronger and is one piece fewer to cut. If they're only
+// one strip that crosses it, which is stronger and is one fewer to cut. If they're only
 // nearly in line, their slots would run together. So this file nudges them into line, or else well
 // apart.
 //

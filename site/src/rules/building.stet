@@ -1,5 +1,6 @@
-// Takes a layout to its compartments and its strips. The layout is divided, each divider becomes a
-// piece, pieces in line are merged, crowded strips are butted, and they're all put in order.
+// Takes a layout to its compartments and its strips. The layout is divided, and each divider and
+// each side of a frame becomes a segment. Segments in line are merged into one strip, crowded
+// strips are butted, and they're all put in order.
 import ./alignment { bridge, divide_neatly }
 import ./clearance { all_keep_clear, can_all_be_cleared, can_be_cleared }
 import ./design { Board, Design }
@@ -30,13 +31,13 @@ pub fn built(design: Design, layout: Layout, bounds: Rect) -> (List<Compartment>
   }
 
   partition = divide_neatly(layout, bounds.grown(-design.frame_thickness()), design.spacing())
-  pieces = pieces_of(partition.dividers, bounds, design)
-  strips = strips_from(pieces, bounds, proof_only(design.board))
+  segments = segments_of(partition.dividers, bounds, design)
+  strips = strips_from(segments, bounds, proof_only(design.board))
 
   // Every wall survives merging and butting, whether it's a divider or a side of the frame.
   prove every divider in partition.dividers {
     any strip in strips {
-      stands_for(strip, divider.piece().within(bounds), bounds, thickness)
+      stands_for(strip, divider.segment().within(bounds), bounds, thickness)
     }
   }
 
@@ -54,23 +55,23 @@ pub fn built(design: Design, layout: Layout, bounds: Rect) -> (List<Compartment>
 }
 
 // The dividers, cut off at the drawer's walls, and any frame.
-fn pieces_of(dividers: [Divider], bounds: Rect, design: Design) -> List<Strip> {
+fn segments_of(dividers: [Divider], bounds: Rect, design: Design) -> List<Strip> {
   spec thickness = design.board.thickness
   spec floor = bounds.grown(-design.frame_thickness())
   proved require has_room_for_frame(bounds, thickness)
   proved require floor.has_area()
-  proved require every divider in dividers { divides(divider.piece(), floor, thickness) }
+  proved require every divider in dividers { divides(divider.segment(), floor, thickness) }
   proved require every a in dividers {
-    every b in dividers { can_be_cleared(a.piece(), b.piece(), thickness) }
+    every b in dividers { can_be_cleared(a.segment(), b.segment(), thickness) }
   }
 
   proved require every divider in dividers {
-    reaches_something(divider.piece(), dividers, floor, thickness)
+    reaches_something(divider.segment(), dividers, floor, thickness)
   }
 
   claim all_ends_lie_well(result, bounds, thickness, design.board.has_frame)
-  claim every piece in result {
-    bounds.contains(piece.area) and is_of_board(piece, thickness)
+  claim every segment in result {
+    bounds.contains(segment.area) and is_of_board(segment, thickness)
   }
 
   claim can_all_be_cleared(result, thickness)
@@ -80,32 +81,32 @@ fn pieces_of(dividers: [Divider], bounds: Rect, design: Design) -> List<Strip> {
     }
   }
 
-  var pieces = dividers.map(divider => divider.piece().within(bounds))
-  if design.board.has_frame { pieces += frame(bounds, design.board.thickness) }
-  pieces
+  var segments = dividers.map(divider => divider.segment().within(bounds))
+  if design.board.has_frame { segments += frame(bounds, design.board.thickness) }
+  segments
 }
 
-fn strips_from(pieces: [Strip], bounds: Rect, board: ProofOnly<Board>) -> List<Strip> {
+fn strips_from(segments: [Strip], bounds: Rect, board: ProofOnly<Board>) -> List<Strip> {
   spec thickness = board.thickness
-  proved require every piece in pieces {
-    bounds.contains(piece.area) and is_of_board(piece, thickness)
+  proved require every segment in segments {
+    bounds.contains(segment.area) and is_of_board(segment, thickness)
   }
 
-  proved require can_all_be_cleared(pieces, thickness)
-  proved require all_ends_lie_well(pieces, bounds, thickness, board.has_frame)
+  proved require can_all_be_cleared(segments, thickness)
+  proved require all_ends_lie_well(segments, bounds, thickness, board.has_frame)
   claim all_ends_are_held(result, bounds, board.has_frame)
   claim all_keep_clear(result) and every strip in result { strip.area.has_area() }
   claim every strip in result { bounds.contains(strip.area) }
   claim every floor: Rect {
-    if floor.has_area() and stay_out(pieces, floor) { stay_out(result, floor) }
+    if floor.has_area() and stay_out(segments, floor) { stay_out(result, floor) }
   }
 
   claim every strip in result { strip.edge().to - strip.edge().from == thickness }
-  claim every piece in pieces {
-    any strip in result { stands_for(strip, piece, bounds, thickness) }
+  claim every segment in segments {
+    any strip in result { stands_for(strip, segment, bounds, thickness) }
   }
 
-  whole = merged(pieces, bounds)
+  whole = merged(segments, bounds)
   prove all_ends_lie_well(whole, bounds, thickness, board.has_frame)
   trimmed = uncrowded(whole)
   proof butting_holds_ends(whole, trimmed, bounds, thickness, board.has_frame)

@@ -24,7 +24,7 @@ pub spec fn all_keep_clear(strips: [Strip]) -> Bool {
   }
 }
 
-// These two will keep clear, once pieces in line are merged and crowded ones are butted. So
+// These two will keep clear, once segments in line are merged and crowded ones are butted. So
 // parallel ones may still reach into the same board from opposite sides.
 pub spec fn can_be_cleared(a: Strip, b: Strip, thickness: Int) -> Bool {
   if a.runs == b.runs {
@@ -44,8 +44,8 @@ pub spec fn survives_butting(strip: Strip, other: Strip, thickness: Int) -> Bool
   other.edge().from == strip.span().from or other.edge().from >= strip.span().from + thickness
 }
 
-pub spec fn can_all_be_cleared(pieces: [Strip], thickness: Int) -> Bool {
-  every a in pieces {
-    every b in pieces { can_be_cleared(a, b, thickness) }
+pub spec fn can_all_be_cleared(segments: [Strip], thickness: Int) -> Bool {
+  every a in segments {
+    every b in segments { can_be_cleared(a, b, thickness) }
   }
 }

@@ -46,30 +46,32 @@ pub fn Group.title(self) -> Text {
 pub fn Group.turned(self) -> Group { Group { ..copy self, is_turned: not @is_turned } }
 
 // One thing, or one stack of them, where it lies.
-pub data Piece { thing: Thing, area: Rect }
+pub data Pile { thing: Thing, area: Rect }
 
 // How many places on the floor these things take for `thing`: one for a stack, or else one each.
 pub spec fn places_for(thing: Thing, things: [Thing]) -> Int {
   things.sum(other => if other != thing { 0 } else if other.is_stacked { 1 } else { other.count })
 }
 
-// Each thing, once for every place that it takes on the floor. The longest come first, since that
-// packs best.
-fn Group.piles(self) -> List<Thing> {
+// The thing in each pile. The longest come first, since that packs best.
+fn Group.piled_things(self) -> List<Thing> {
   claim every thing in @things { result.has(thing) }
   claim result.size == @things.sum(thing => thing.pile_count())
   claim every thing: Thing {
-    result.count(pile => pile == thing) == places_for(thing, @things)
+    result.count(other => other == thing) == places_for(thing, @things)
   }
 
-  var piles = List<Thing>()
-  for thing in @things { piles.grow_by(thing.pile_count(), thing) }
-  piles.sort_by(thing => -thing.length)
-  piles
+  var things = List<Thing>()
+  for thing in @things { things.grow_by(thing.pile_count(), thing) }
+  things.sort_by(thing => -thing.length)
+  things
 }
 
 fn Group.pack(self) -> packing.Packing {
-  packing.pack(@piles().map(thing => Extent { width: thing.width, depth: thing.length }), @rows)
+  packing.pack(
+    @piled_things().map(thing => Extent { width: thing.width, depth: thing.length }),
+    @rows,
+  )
 }
 
 // The smallest compartment that holds the group, with `finger_room` on every side.
@@ -86,41 +88,41 @@ pub fn Group.need(self, finger_room: Size) -> Extent {
 }
 
 // Where the things lie, in the middle of this compartment.
-pub fn Group.pieces_in(self, compartment: Rect) -> List<Piece> {
-  claim result.map(piece => piece.thing) == @piles()
+pub fn Group.piles_in(self, compartment: Rect) -> List<Pile> {
+  claim result.map(pile => pile.thing) == @piled_things()
 
   // Three forks and an eraser get floor for just that, and not for a fork and three erasers.
   claim every thing: Thing {
-    result.count(piece => piece.thing == thing) == places_for(thing, @things)
+    result.count(pile => pile.thing == thing) == places_for(thing, @things)
   }
 
-  claim every piece in result {
-    size = Extent { width: piece.thing.width, depth: piece.thing.length }
-    piece.area.size() == if @is_turned { size.flipped() } else { size }
+  claim every pile in result {
+    size = Extent { width: pile.thing.width, depth: pile.thing.length }
+    pile.area.size() == if @is_turned { size.flipped() } else { size }
   }
 
-  claim every i, piece in result {
-    every earlier in 0..i { not piece.area.overlaps(result[earlier].area) }
+  claim every i, pile in result {
+    every earlier in 0..i { not pile.area.overlaps(result[earlier].area) }
   }
 
   // Things in a group are at least 2 mm apart.
-  claim every i, piece in result {
-    every earlier in 0..i { are_apart(piece.area, result[earlier].area, 2 * mm) }
+  claim every i, pile in result {
+    every earlier in 0..i { are_apart(pile.area, result[earlier].area, 2 * mm) }
   }
 
-  // If the compartment is as large as `need` asks, fingers can get round every piece.
+  // If the compartment is as large as `need` asks, fingers can get round every pile.
   claim every finger_room: Size {
     if compartment.can_hold(@need(finger_room)) {
-      every piece in result { compartment.contains(piece.area.grown(finger_room)) }
+      every pile in result { compartment.contains(pile.area.grown(finger_room)) }
     }
   }
 
-  (piles, packed) = (@piles(), @pack())
+  (things, packed) = (@piled_things(), @pack())
   size = if @is_turned { packed.size.flipped() } else { packed.size }
   left = compartment.x.from + (compartment.x.length() - size.width) / 2
   back = compartment.y.from + (compartment.y.length() - size.depth) / 2
-  List.filled_by(piles.size, i => {
+  List.filled_by(things.size, i => {
     area = if @is_turned { packed.areas[i].flipped() } else { packed.areas[i] }
-    Piece { thing: piles[i], area: area.moved(left, back) }
+    Pile { thing: things[i], area: area.moved(left, back) }
   })
 }

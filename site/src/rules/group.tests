@@ -14,24 +14,24 @@ test "a stack takes the floor of one" {
 
 test "each thing gets floor as often as its own count" {
   group = Group { id: 1, things: [Thing { ..eraser, count: 1 }, Thing { ..fork, count: 3 }] }
-  pieces = group.pieces_in(Rect.at(0, 0, group.need(0)))
-  expect pieces.map(piece => (piece.thing.name, piece.area.x.from))
+  piles = group.piles_in(Rect.at(0, 0, group.need(0)))
+  expect piles.map(pile => (pile.thing.name, pile.area.x.from))
     == [("Forks", 0), ("Forks", 270), ("Forks", 540), ("Erasers", 810)]
 }
 
 test "short things lie end to end beside a long one" {
   group = Group { id: 1, things: [eraser, fork] }
   expect group.need(0) == Extent { width: 690, depth: 2000 }
-  corners = group.pieces_in(Rect.at(100, 0, Extent { width: 790, depth: 2200 }))
-    .map(piece => (piece.thing.id, piece.area.x.from, piece.area.y.from))
+  corners = group.piles_in(Rect.at(100, 0, Extent { width: 790, depth: 2200 }))
+    .map(pile => (pile.thing.id, pile.area.x.from, pile.area.y.from))
   expect corners == [(1, 150, 100), (2, 420, 100), (2, 420, 720), (2, 420, 1340), (2, 640, 100)]
 }
 
 test "with more rows, short things lie in line with a long one too" {
   group = Group { id: 1, things: [eraser, fork], rows: 2 }
   expect group.need(0) == Extent { width: 470, depth: 3860 }
-  corners = group.pieces_in(Rect.at(0, 0, group.need(0)))
-    .map(piece => (piece.thing.id, piece.area.x.from, piece.area.y.from))
+  corners = group.piles_in(Rect.at(0, 0, group.need(0)))
+    .map(pile => (pile.thing.id, pile.area.x.from, pile.area.y.from))
   expect corners == [(1, 0, 0), (2, 0, 2020), (2, 0, 2640), (2, 0, 3260), (2, 270, 0)]
 }
 

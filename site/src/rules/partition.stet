@@ -26,7 +26,8 @@ pub data Divider {
 
 pub fn Divider.position(self) -> Int { @area.span(@runs.other()).from }
 
-pub fn Divider.piece(self) -> Strip { Strip { runs: @runs, area: @area } }
+// The strip that this divider would be by itself. Segments that are in line are merged later.
+pub fn Divider.segment(self) -> Strip { Strip { runs: @runs, area: @area } }
 
 pub data Partition { compartments: List<Compartment>, dividers: List<Divider> }
 
@@ -57,11 +58,11 @@ fn joined(a: Extent, b: Extent, axis: Axis, thickness: Int) -> Extent {
   }
 }
 
-// The piece is as thick as the board, and has room for a compartment on each side. Each of its ends
+// The segment is as thick as the board, and has room for a compartment on each side. Each of its ends
 // is one thickness past the area's side, or else leaves room for a compartment there too.
-pub spec fn divides(piece: Strip, area: Rect, thickness: Int) -> Bool {
-  (edge, across) = (piece.edge(), area.span(piece.runs.other()))
-  (span, along) = (piece.span(), area.span(piece.runs))
+pub spec fn divides(segment: Strip, area: Rect, thickness: Int) -> Bool {
+  (edge, across) = (segment.edge(), area.span(segment.runs.other()))
+  (span, along) = (segment.span(), area.span(segment.runs))
   edge.to - edge.from == thickness
     and across.from + narrowest_compartment <= edge.from
     and edge.to + narrowest_compartment <= across.to
@@ -71,17 +72,17 @@ pub spec fn divides(piece: Strip, area: Rect, thickness: Int) -> Bool {
 }
 
 pub spec fn reaches_something(
-  piece: Strip,
+  segment: Strip,
   dividers: [Divider],
   area: Rect,
   thickness: Int,
 ) -> Bool {
   every end: Side {
     past_area = side_of(area, end) + if end.is_first { -thickness } else { thickness }
-    if is_end(end, piece) and side_of(piece.area, end) != past_area {
+    if is_end(end, segment) and side_of(segment.area, end) != past_area {
       any host in dividers {
-        lies_in(piece, end, host.piece())
-          and host.piece().span().from + thickness <= piece.edge().from
+        lies_in(segment, end, host.segment())
+          and host.segment().span().from + thickness <= segment.edge().from
       }
     }
   }
@@ -112,10 +113,10 @@ pub fn divide(layout: Layout, area: Rect, spacing: Spacing, wishes: Map<Int, Int
 
   claim every divider in result.dividers { area.grown(spacing.thickness).contains(divider.area) }
   claim result.dividers.size == result.compartments.size - 1
-  claim every divider in result.dividers { divides(divider.piece(), area, spacing.thickness) }
+  claim every divider in result.dividers { divides(divider.segment(), area, spacing.thickness) }
   claim if spacing.thickness <= narrowest_compartment {
     every a in result.dividers {
-      every b in result.dividers { can_be_cleared(a.piece(), b.piece(), spacing.thickness) }
+      every b in result.dividers { can_be_cleared(a.segment(), b.segment(), spacing.thickness) }
     }
   }
 
@@ -123,14 +124,14 @@ pub fn divide(layout: Layout, area: Rect, spacing: Spacing, wishes: Map<Int, Int
   claim every compartment in result.compartments {
     every side: Side {
       side_of(compartment.area, side) == side_of(area, side) or any divider in result.dividers {
-        borders_amply(divider.piece(), compartment.area, side, spacing.thickness)
+        borders_amply(divider.segment(), compartment.area, side, spacing.thickness)
       }
     }
   }
 
   // Each end of a divider reaches past the area's side, or else lies in another divider.
   claim every divider in result.dividers {
-    reaches_something(divider.piece(), result.dividers, area, spacing.thickness)
+    reaches_something(divider.segment(), result.dividers, area, spacing.thickness)
   }
 
   match layout {

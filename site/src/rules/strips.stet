@@ -48,12 +48,12 @@ pub spec fn is_of_board(strip: Strip, thickness: Int) -> Bool {
 
 pub spec fn share_a_line(a: Strip, b: Strip) -> Bool { a.runs == b.runs and a.edge() == b.edge() }
 
-// The strip has all of the piece, except perhaps for a start that was in another board.
-pub spec fn stands_for(strip: Strip, piece: Strip, bounds: Rect, thickness: Int) -> Bool {
-  is_at_wall = piece.span().from == bounds.span(piece.runs).from
-  share_a_line(strip, piece)
-    and strip.span().from <= piece.span().from + (if is_at_wall { 0 } else { thickness })
-    and strip.span().to >= piece.span().to
+// The strip has all of the segment, except perhaps for a start that was in another board.
+pub spec fn stands_for(strip: Strip, segment: Strip, bounds: Rect, thickness: Int) -> Bool {
+  is_at_wall = segment.span().from == bounds.span(segment.runs).from
+  share_a_line(strip, segment)
+    and strip.span().from <= segment.span().from + (if is_at_wall { 0 } else { thickness })
+    and strip.span().to >= segment.span().to
 }
 
 // Four strips round the inside of `bounds`.
@@ -75,71 +75,71 @@ pub fn Strip.within(self, bounds: Rect) -> Strip {
   }
 }
 
-// Pieces that are in line and meet become one strip.
-pub fn merged(pieces: [Strip], bounds: Rect) -> List<Strip> {
-  proved require every piece in pieces { bounds.contains(piece.area) }
+// Segments that are in line and meet become one strip.
+pub fn merged(segments: [Strip], bounds: Rect) -> List<Strip> {
+  proved require every segment in segments { bounds.contains(segment.area) }
   claim every strip in result { bounds.contains(strip.area) }
   claim every floor: Rect {
-    if floor.has_area() and stay_out(pieces, floor) { stay_out(result, floor) }
+    if floor.has_area() and stay_out(segments, floor) { stay_out(result, floor) }
   }
 
-  claim every piece in pieces {
+  claim every segment in segments {
     any strip in result {
-      share_a_line(strip, piece) and strip.span().contains(piece.span())
+      share_a_line(strip, segment) and strip.span().contains(segment.span())
     }
   }
 
   claim every strip in result {
     every end: Side {
       if is_end(end, strip) {
-        any piece in pieces {
-          share_a_line(strip, piece) and side_of(piece.area, end) == side_of(strip.area, end)
+        any segment in segments {
+          share_a_line(strip, segment) and side_of(segment.area, end) == side_of(strip.area, end)
         }
       }
     }
   }
 
   claim every thickness: Int {
-    if every piece in pieces { is_of_board(piece, thickness) } {
+    if every segment in segments { is_of_board(segment, thickness) } {
       every strip in result { is_of_board(strip, thickness) }
     }
   }
 
   claim every thickness: Int {
-    if (every piece in pieces { is_of_board(piece, thickness) })
-        and can_all_be_cleared(pieces, thickness) {
+    if (every segment in segments { is_of_board(segment, thickness) })
+        and can_all_be_cleared(segments, thickness) {
       can_all_be_cleared(result, thickness)
     }
   }
 
-  claim if every piece in pieces { piece.area.has_area() } { none_in_line(result) }
+  claim if every segment in segments { segment.area.has_area() } { none_in_line(result) }
 
-  sorted = pieces.sorted_by(piece => piece.span().from)
+  sorted = segments.sorted_by(segment => segment.span().from)
   var strips = List<Strip>()
-  for at, piece in sorted {
+  for at, segment in sorted {
     invariant every strip in strips {
       every later in sorted[at..] { strip.span().from <= later.span().from }
     }
 
-    invariant if every it in pieces { it.area.has_area() } {
+    invariant if every it in segments { it.area.has_area() } {
       none_in_line(strips) and every strip in strips { strip.area.has_area() }
     }
 
     invariant every thickness: Int {
-      if (every it in pieces { is_of_board(it, thickness) })
-          and can_all_be_cleared(pieces, thickness) {
+      if (every it in segments { is_of_board(it, thickness) })
+          and can_all_be_cleared(segments, thickness) {
         can_all_be_cleared(strips, thickness) and every strip in strips {
           is_of_board(strip, thickness)
-            and every it in pieces { can_be_cleared(strip, it, thickness) }
+            and every it in segments { can_be_cleared(strip, it, thickness) }
         }
       }
     }
 
-    if strips.find_where(strip => is_in_line(strip, piece)) is some(i) {
+    if strips.find_where(strip => is_in_line(strip, segment)) is some(i) {
       strips[i].area =
-        strips[i].area.with_span(piece.runs, strips[i].span().joined_with(piece.span()))
+        strips[i].area.with_span(segment.runs, strips[i].span().joined_with(segment.span()))
     } else {
-      strips.push(piece)
+      strips.push(segment)
     }
   }
 

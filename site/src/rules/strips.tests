@@ -3,14 +3,14 @@ import ./samples { across }
 
 const bounds = Rect.at(0, 0, Extent { width: 3000, depth: 2000 })
 
-test "pieces in line become one strip, in whatever order they come" {
-  pieces = [across(0, 1030, 500), across(2000, 3000, 500), across(1000, 2030, 500)]
-  expect merged(pieces, bounds) == [across(0, 3000, 500)]
+test "segments in line become one strip, in whatever order they come" {
+  segments = [across(0, 1030, 500), across(2000, 3000, 500), across(1000, 2030, 500)]
+  expect merged(segments, bounds) == [across(0, 3000, 500)]
 }
 
-test "pieces with a compartment between them, or out of line, stay apart" {
-  pieces = [across(0, 1030, 500), across(1000, 2030, 501), across(2000, 3000, 500)]
-  expect merged(pieces, bounds) == pieces
+test "segments with a compartment between them, or out of line, stay apart" {
+  segments = [across(0, 1030, 500), across(1000, 2030, 501), across(2000, 3000, 500)]
+  expect merged(segments, bounds) == segments
 }
 
 test "a strip stops at the drawer's wall" {

@@ -96,13 +96,13 @@
   .tag span { display: none; }
 }
 
-.piece {
+.pile {
   z-index: 1;
   display: grid;
   place-content: center;
 }
 
-.piece :global(svg) {
+.pile :global(svg) {
   position: absolute;
   width: 100%;
   height: 100%;
@@ -159,7 +159,7 @@
 .vacant b { font: 600 1.4rem var(--font-heading); }
 
 .compartment,
-.piece { cursor: grab; }
+.pile { cursor: grab; }
 
 .lifted { opacity: 0.3; }
 

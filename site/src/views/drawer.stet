@@ -2,7 +2,7 @@
 import ../arranging
 import ../carrying
 import ../rules/geometry { Extent, Rect, Span }
-import ../rules/group { Piece }
+import ../rules/group { Pile }
 import ../rules/design { ease }
 import ../rules/partition { Compartment }
 import ../state
@@ -21,8 +21,8 @@ pub view DrawerFromAbove() {
       for i, compartment in state.plan.compartments key compartment.group.id {
         <CompartmentFloor number={i + 1} compartment={compartment}/>
       }
-      for lying in lying_pieces(state.plan.compartments) key (lying.piece.thing.id, lying.nth) {
-        <ThingInPlace piece={lying.piece} group_id={lying.group_id} is_turned={lying.is_turned}/>
+      for lying in lying_piles(state.plan.compartments) key (lying.pile.thing.id, lying.nth) {
+        <ThingInPlace pile={lying.pile} group_id={lying.group_id} is_turned={lying.is_turned}/>
       }
       if state.plan.compartments.is_empty() {
         <p class="vacant">
@@ -70,16 +70,16 @@ view CompartmentFloor(number: Int, compartment: Compartment) {
 }
 
 // `nth` tells alike things apart, so that each slides to its own new place.
-data Lying { piece: Piece, nth: Int, group_id: Int, is_turned: Bool }
+data Lying { pile: Pile, nth: Int, group_id: Int, is_turned: Bool }
 
-fn lying_pieces(compartments: [Compartment]) -> List<Lying> {
+fn lying_piles(compartments: [Compartment]) -> List<Lying> {
   var all = List<Lying>(), seen = Map<Int, Int>()
   for compartment in compartments {
-    for piece in compartment.group.pieces_in(compartment.area) {
-      edit nth = seen.get_or_insert(piece.thing.id, 0)
+    for pile in compartment.group.piles_in(compartment.area) {
+      edit nth = seen.get_or_insert(pile.thing.id, 0)
       nth += 1
       all.push(Lying {
-        piece,
+        pile,
         nth,
         group_id: compartment.group.id,
         is_turned: compartment.group.is_turned,
@@ -88,27 +88,27 @@ fn lying_pieces(compartments: [Compartment]) -> List<Lying> {
   }
 
   // An element that changes its place in the page loses its transition.
-  all.sorted_by(lying => lying.piece.thing.id)
+  all.sorted_by(lying => lying.pile.thing.id)
 }
 
-view ThingInPlace(piece: Piece, group_id: Int, is_turned: Bool) {
-  live is_lifted = carrying.carried is some(group) and group.things.has(piece.thing)
-  live is_too_tall = state.plan.too_tall.has(piece.thing)
+view ThingInPlace(pile: Pile, group_id: Int, is_turned: Bool) {
+  live is_lifted = carrying.carried is some(group) and group.things.has(pile.thing)
+  live is_too_tall = state.plan.too_tall.has(pile.thing)
 
   <Placed
-    class="piece"
+    class="pile"
     class.too-tall={@is_too_tall}
-    area={piece.area}
-    data-thing={piece.thing.name}
+    area={pile.area}
+    data-thing={pile.thing.name}
     class.lifted={@is_lifted}
     on.click={arranging.select(group_id)}
-    on.pointerdown={carrying.press(:thing(piece.thing.id), event)}
+    on.pointerdown={carrying.press(:thing(pile.thing.id), event)}
   >
-    <Picture shape={piece.thing.shape} is_turned={is_turned}/>
+    <Picture shape={pile.thing.shape} is_turned={is_turned}/>
     if @is_too_tall {
       <span class="note">"Too tall"</span>
-    } else if piece.thing.is_stacked and piece.thing.count > 1 {
-      <span class="note">"×{piece.thing.count}"</span>
+    } else if pile.thing.is_stacked and pile.thing.count > 1 {
+      <span class="note">"×{pile.thing.count}"</span>
     }
   </Placed>
 }

@@ -38,7 +38,7 @@ test "compartments, things and strips are drawn to scale" {
   tab = open_with(four_boxes)
   expect measured(tab, css(".compartment"))
     == ["0 0 130 110", "0 113 130 150", "133 0 170 110", "133 113 170 150"]
-  expect measured(tab, css(".piece"))
+  expect measured(tab, css(".pile"))
     == ["40 15 50 80", "40 128 50 120", "173 15 90 80", "173 128 90 120"]
   expect measured(tab, css(".strip")) == ["0 110 303 3", "130 0 3 263"]
 }

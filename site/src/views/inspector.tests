@@ -136,7 +136,7 @@ test "twelve jars need the floor of their rows, and turn as a block" {
   enter(tab, "Rows", "3")
   expect least_needed(tab) == "198 × 331 mm" and warnings(tab).is_empty()
   tab.click("Turn")
-  expect least_needed(tab) == "331 × 198 mm" and tab.count(css(".piece")) == 12
+  expect least_needed(tab) == "331 × 198 mm" and tab.count(css(".pile")) == 12
 }
 
 test "a row that stays empty takes no floor, and a change of rows can be undone" {

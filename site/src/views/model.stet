@@ -73,10 +73,10 @@ view Carcass() {
 view ThingsOnTheFloor() {
   <g class="things" transform="matrix({x_across} {x_down} {y_across} {y_down} 0 0)">
     for compartment in state.plan.compartments key compartment.group.id {
-      for i, piece in compartment.group.pieces_in(compartment.area) key i {
-        area = piece.area
+      for i, pile in compartment.group.piles_in(compartment.area) key i {
+        area = pile.area
         <svg x={area.x.from} y={area.y.from} width={area.x.length()} height={area.y.length()}>
-          <Picture shape={piece.thing.shape} is_turned={compartment.group.is_turned}/>
+          <Picture shape={pile.thing.shape} is_turned={compartment.group.is_turned}/>
         </svg>
       }
     }

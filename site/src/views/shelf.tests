@@ -14,7 +14,7 @@ test "things are added to an empty drawer, each in a compartment of its own" {
   tab.click("Add Pens")
   tab.click("Empty space")
   expect tab.texts(css(".tag span")).sorted() == ["Forks", "Forks", "Pens", "Spare"]
-  expect tab.count(css(".piece")) == 6 and not tab.is_visible("An empty drawer")
+  expect tab.count(css(".pile")) == 6 and not tab.is_visible("An empty drawer")
 }
 
 test "a thing of her own is ready to be named and measured" {
