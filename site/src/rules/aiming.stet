@@ -53,7 +53,7 @@ fn aim_in_compartment(point: Point, id: Int, floor: Rect) -> Aim {
   Aim { target: :into(id), area: floor }
 }
 
-// The floor that a part of the layout covers, from its first compartment to its last.
+// The floor that a branch of the layout covers, from its first compartment to its last.
 fn floor_of(layout: Layout, plan: Plan) -> Rect {
   areas = plan.compartments.filter(it => layout.has(it.group.id)).map(it => it.area)
   (first, last) = (areas[0], areas[areas.size - 1])
@@ -74,11 +74,11 @@ fn nearest_side(point: Point, floor: Rect) -> (Side, Int) {
 
 fn band(floor: Rect, side: Side, breadth: Int) -> Rect {
   span = floor.span(side.axis)
-  part = if side.is_first {
+  along = if side.is_first {
     Span { ..span, to: span.from + breadth }
   } else {
     Span { ..span, from: span.to - breadth }
   }
 
-  floor.with_span(side.axis, part)
+  floor.with_span(side.axis, along)
 }

@@ -7,8 +7,9 @@ const spacing = Spacing { thickness: 30, finger_room: 0 }
 
 // Where the dividers that run from left to right end up, in a drawer this many millimeters deep.
 fn crosswise(layout: Layout, depth: Int) -> List<Int> {
-  parts = divide_neatly(layout, Rect.at(0, 0, Extent { width: 4000, depth: depth * mm }), spacing)
-  parts.dividers.filter(divider => divider.runs == :x).map(divider => divider.position())
+  partition =
+    divide_neatly(layout, Rect.at(0, 0, Extent { width: 4000, depth: depth * mm }), spacing)
+  partition.dividers.filter(divider => divider.runs == :x).map(divider => divider.position())
 }
 
 fn column(id: Int, back: Int, front: Int) -> Layout {

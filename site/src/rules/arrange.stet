@@ -73,9 +73,9 @@ pub fn chosen(before: Design, found: [Design]) -> Design {
 fn rating(design: Design) -> (Int, Int, Int) {
   layout = design.layout else return (0, 0, 0)
   plan = plan_for(design)
-  unheld =
-    plan.parts.count(part => part.slots.is_empty() or plan.is_butted(part)) + plan.sliding().size
-  (edits.excess(design), unheld, cost(layout, design).amount + 40 * plan.parts.size)
+  unheld = plan.slotted_strips.count(slotted => slotted.slots.is_empty() or plan.is_butted(slotted))
+    + plan.sliding().size
+  (edits.excess(design), unheld, cost(layout, design).amount + 40 * plan.slotted_strips.size)
 }
 
 // A near miss can have a lower amount than a layout that fits, but it's never the better answer.

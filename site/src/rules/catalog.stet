@@ -115,10 +115,10 @@ fn of(kinds: [Kind], is_turned: Bool = false) -> Layout {
   :group(Group { id: things[0].id - 1, things, is_turned })
 }
 
-fn row(parts: [Layout]) -> Layout {
-  if parts.size == 1 { parts[0] } else { :split(:x, parts[0], row(parts[1..])) }
+fn row(layouts: [Layout]) -> Layout {
+  if layouts.size == 1 { layouts[0] } else { :split(:x, layouts[0], row(layouts[1..])) }
 }
 
-fn column(parts: [Layout]) -> Layout {
-  if parts.size == 1 { parts[0] } else { :split(:y, parts[0], column(parts[1..])) }
+fn column(layouts: [Layout]) -> Layout {
+  if layouts.size == 1 { layouts[0] } else { :split(:y, layouts[0], column(layouts[1..])) }
 }

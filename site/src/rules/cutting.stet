@@ -2,7 +2,7 @@
 import ./boards { boards_for }
 import ./design { Design, Drawer, Liner }
 import ./geometry { Point }
-import ./joints { Part, has_one_slot_per_joint, slots_match, slotted }
+import ./joints { SlottedStrip, has_one_slot_per_joint, slots_match, with_slots }
 import ./laser { has_room_for_beam, is_left, kerf_faults, line_round }
 import ./plan { plan_for }
 import ./polygons { closed, has_square_edges, is_inside }
@@ -12,12 +12,20 @@ import ./templates { templates_for }
 
 // Whether the plan keeps wood this far along a strip from its start, and this far down from its
 // top. A slot takes `play` more on each side.
-spec fn keeps_wood(part: Part, height: Int, play: Int, along: Int, down: Int) -> Bool {
-  at = part.strip.span().from + along
-  along >= 0 and at < part.strip.span().to and 0 <= down < height and every slot in part.slots {
-    is_that_deep = if slot.opens == :top { down < slot.depth } else { down >= height - slot.depth }
-    not (is_that_deep and slot.span.from - play <= at < slot.span.to + play)
-  }
+spec fn keeps_wood(slotted: SlottedStrip, height: Int, play: Int, along: Int, down: Int) -> Bool {
+  at = slotted.strip.span().from + along
+  along >= 0
+    and at < slotted.strip.span().to
+    and 0 <= down < height
+    and every slot in slotted.slots {
+      is_that_deep = if slot.opens == :top {
+        down < slot.depth
+      } else {
+        down >= height - slot.depth
+      }
+
+      not (is_that_deep and slot.span.from - play <= at < slot.span.to + play)
+    }
 }
 
 // Each strip's outline goes round the wood that the plan keeps, and nothing else.
@@ -29,13 +37,13 @@ pub proof fn outlines_follow_the_plan(design: Design, index: Size, along: Int, d
       and templates[index].outline() returns outline {
     has_square_edges(closed(outline))
       and is_inside(outline, along, down)
-        == keeps_wood(plan.parts[index], plan.strip_height, play, along, down)
+        == keeps_wood(plan.slotted_strips[index], plan.strip_height, play, along, down)
   }
 }
 
 // How far along a strip a point of the floor is.
-spec fn distance_along(part: Part, point: Point) -> Int {
-  (if part.strip.runs == :x { point.x } else { point.y }) - part.strip.span().from
+spec fn distance_along(slotted: SlottedStrip, point: Point) -> Int {
+  (if slotted.strip.runs == :x { point.x } else { point.y }) - slotted.strip.span().from
 }
 
 // The harm would be two strips that are cut as drawn, and won't go together. Above any point of the
@@ -55,7 +63,7 @@ pub proof fn cut_strips_go_together(
       and earlier < later < templates.size
       and templates[earlier].outline() returns under
       and templates[later].outline() returns over {
-    (first, second) = (plan.parts[earlier], plan.parts[later])
+    (first, second) = (plan.slotted_strips[earlier], plan.slotted_strips[later])
     if first.strip.area.has_point(point.x, point.y)
         and second.strip.area.has_point(point.x, point.y)
         and is_inside(under, distance_along(first, point), low)
@@ -64,19 +72,21 @@ pub proof fn cut_strips_go_together(
     }
   }
 
-  if plan_for(design) returns plan and earlier < later < plan.parts.size {
-    (first, second) = (plan.parts[earlier], plan.parts[later])
+  if plan_for(design) returns plan and earlier < later < plan.slotted_strips.size {
+    (first, second) = (plan.slotted_strips[earlier], plan.slotted_strips[later])
     if first.strip.area.has_point(point.x, point.y)
         and second.strip.area.has_point(point.x, point.y) {
       outlines_follow_the_plan(design, earlier, distance_along(first, point), low)
       outlines_follow_the_plan(design, later, distance_along(second, point), high)
-      kept_wood_goes_together(plan.parts, plan.strip_height, play, earlier, later, point, low, high)
+      kept_wood_goes_together(
+        plan.slotted_strips, plan.strip_height, play, earlier, later, point, low, high,
+      )
     }
   }
 }
 
 proof fn kept_wood_goes_together(
-  parts: [Part],
+  slotted_strips: [SlottedStrip],
   height: Int,
   play: Size,
   earlier: Size,
@@ -85,12 +95,12 @@ proof fn kept_wood_goes_together(
   low: Int,
   high: Int,
 ) {
-  require has_one_slot_per_joint(parts)
-    and slots_match(parts, height)
-    and earlier < later < parts.size
+  require has_one_slot_per_joint(slotted_strips)
+    and slots_match(slotted_strips, height)
+    and earlier < later < slotted_strips.size
 
-  spec first = parts[earlier]
-  spec second = parts[later]
+  spec first = slotted_strips[earlier]
+  spec second = slotted_strips[later]
 
   require first.strip.runs != second.strip.runs
   require first.strip.area.has_point(point.x, point.y)
@@ -128,9 +138,11 @@ pub proof fn liner_moves_nothing(design: Design, liner: Liner) {
   }
 
   claim if plan_for(design) returns plan and plan_for(lined) returns other {
-    every i, part in plan.parts {
-      every slot in part.slots {
-        any same in other.parts[i].slots { same.span == slot.span and same.opens == slot.opens }
+    every i, slotted in plan.slotted_strips {
+      every slot in slotted.slots {
+        any same in other.slotted_strips[i].slots {
+          same.span == slot.span and same.opens == slot.opens
+        }
       }
     }
   }
@@ -141,9 +153,10 @@ pub proof fn liner_moves_nothing(design: Design, liner: Liner) {
 }
 
 proof fn slots_ignore_the_height(strips: [Strip], height: Size, other_height: Size) {
-  claim if slotted(strips, height) returns parts and slotted(strips, other_height) returns others {
-    every i, part in parts {
-      every slot in part.slots {
+  claim if with_slots(strips, height) returns slotted_strips
+      and with_slots(strips, other_height) returns others {
+    every i, slotted in slotted_strips {
+      every slot in slotted.slots {
         any same in others[i].slots { same.span == slot.span and same.opens == slot.opens }
       }
     }
@@ -165,7 +178,7 @@ pub proof fn lasered_strips_follow_the_plan(design: Design, index: Size, x: i32,
       (x.floor_div(2) - boards.strips[index].x, y.floor_div(2) - boards.strips[index].y)
     has_square_edges(closed(line))
       and is_left(line, design.stock.kerf, x, y)
-        == keeps_wood(plan.parts[index], plan.strip_height, play, along, down)
+        == keeps_wood(plan.slotted_strips[index], plan.strip_height, play, along, down)
   }
 
   if plan_for(design) returns plan

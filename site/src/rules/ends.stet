@@ -1,7 +1,7 @@
 // What it means for a strip and its ends to be held. Only claims use this file.
 import ./clearance { all_keep_clear }
 import ./geometry { Rect, Side }
-import ./joints { Part }
+import ./joints { SlottedStrip }
 import ./strips { Strip, crowds, is_of_board, is_trimmed }
 import ./walls { borders, side_of }
 
@@ -12,9 +12,9 @@ pub spec fn ends_at_wall(strip: Strip, end: Side, bounds: Rect, has_frame: Bool)
   not has_frame and side_of(strip.area, end) == side_of(bounds, end)
 }
 
-pub spec fn ends_in_slot(part: Part, end: Side) -> Bool {
-  any slot in part.slots {
-    (if end.is_first { slot.span.from } else { slot.span.to }) == side_of(part.strip.area, end)
+pub spec fn ends_in_slot(slotted: SlottedStrip, end: Side) -> Bool {
+  any slot in slotted.slots {
+    (if end.is_first { slot.span.from } else { slot.span.to }) == side_of(slotted.strip.area, end)
   }
 }
 
@@ -98,31 +98,36 @@ pub proof fn order_holds_ends(strips: [Strip], ordered: [Strip], bounds: Rect, h
 
 // Each end is at the drawer's wall or in a slot, or else it has to be glued and isn't at the wall.
 pub spec fn are_ends_accounted_for(
-  part: Part,
+  slotted: SlottedStrip,
   strips: [Strip],
   bounds: Rect,
   has_frame: Bool,
 ) -> Bool {
   every end: Side {
-    if is_end(end, part.strip) {
-      ends_at_wall(part.strip, end, bounds, has_frame)
-        or ends_in_slot(part, end)
-        or (has_to_be_glued(part.strip, end, strips)
-          and side_of(part.strip.area, end) != side_of(bounds, end))
+    if is_end(end, slotted.strip) {
+      ends_at_wall(slotted.strip, end, bounds, has_frame)
+        or ends_in_slot(slotted, end)
+        or (has_to_be_glued(slotted.strip, end, strips)
+          and side_of(slotted.strip.area, end) != side_of(bounds, end))
     }
   }
 }
 
-pub proof fn slots_take_ends(part: Part, strips: [Strip], bounds: Rect, has_frame: Bool) {
-  require strips.has(part.strip) and all_ends_are_held(strips, bounds, has_frame)
+pub proof fn slots_take_ends(
+  slotted: SlottedStrip,
+  strips: [Strip],
+  bounds: Rect,
+  has_frame: Bool,
+) {
+  require strips.has(slotted.strip) and all_ends_are_held(strips, bounds, has_frame)
   require every strip in strips { strip.area.has_area() and bounds.contains(strip.area) }
   require every other in strips {
-    if part.strip.joins(other) {
-      any slot in part.slots { slot.span == other.edge() }
+    if slotted.strip.joins(other) {
+      any slot in slotted.slots { slot.span == other.edge() }
     }
   }
 
-  claim are_ends_accounted_for(part, strips, bounds, has_frame)
+  claim are_ends_accounted_for(slotted, strips, bounds, has_frame)
 }
 
 spec fn crosses(strip: Strip, host: Strip) -> Bool { strip.joins(host) and not strip.ends_in(host) }

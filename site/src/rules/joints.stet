@@ -17,28 +17,30 @@ pub data Slot {
   depth: Int,
 }
 
-pub data Part { strip: Strip, slots: List<Slot> }
+pub data SlottedStrip { strip: Strip, slots: List<Slot> }
 
 // The patch of floor that a slot is above.
-pub fn Part.floor_under(self, slot: Slot) -> Rect { @strip.area.with_span(@strip.runs, slot.span) }
+pub fn SlottedStrip.floor_under(self, slot: Slot) -> Rect {
+  @strip.area.with_span(@strip.runs, slot.span)
+}
 
 // Strips that join have one slot each for the joint, and there are no other slots.
-pub spec fn has_one_slot_per_joint(parts: [Part]) -> Bool {
-  every part in parts {
-    (every slot in part.slots { slot.partner < parts.size })
-      and (every j, other in parts {
-        part.slots.count(slot => slot.partner == j)
-          == (if part.strip.joins(other.strip) { 1 } else { 0 })
+pub spec fn has_one_slot_per_joint(slotted_strips: [SlottedStrip]) -> Bool {
+  every slotted in slotted_strips {
+    (every slot in slotted.slots { slot.partner < slotted_strips.size })
+      and (every j, other in slotted_strips {
+        slotted.slots.count(slot => slot.partner == j)
+          == (if slotted.strip.joins(other.strip) { 1 } else { 0 })
       })
   }
 }
 
 // The two slots of a joint are above the same patch of floor, which is as wide as both strips. The
 // earlier strip's opens upward and the later one's downward, and together they span the height.
-pub spec fn slots_match(parts: [Part], height: Int) -> Bool {
-  every later, upper in parts {
+pub spec fn slots_match(slotted_strips: [SlottedStrip], height: Int) -> Bool {
+  every later, upper in slotted_strips {
     every earlier in 0..later {
-      lower = parts[earlier]
+      lower = slotted_strips[earlier]
       every a in lower.slots {
         every b in upper.slots {
           if a.partner == later and b.partner == earlier {
@@ -62,42 +64,47 @@ pub spec fn slots_are_apart(slots: [Slot], room: Int) -> Bool {
 
 // Every slot is wholly in the strip, a bridge from the others, and goes only part of the way
 // through.
-pub spec fn can_be_slotted(part: Part, height: Int) -> Bool {
-  part.strip.area.has_area() and slots_are_apart(part.slots, bridge) and every slot in part.slots {
-    slot.span.from < slot.span.to
-      and part.strip.span().contains(slot.span)
-      and 0 < slot.depth < height
-  }
+pub spec fn can_be_slotted(slotted: SlottedStrip, height: Int) -> Bool {
+  slotted.strip.area.has_area()
+    and slots_are_apart(slotted.slots, bridge)
+    and every slot in slotted.slots {
+      slot.span.from < slot.span.to
+        and slotted.strip.span().contains(slot.span)
+        and 0 < slot.depth < height
+    }
 }
 
 // `strips` are in the order of assembly.
-pub fn slotted(strips: [Strip], height: Size) -> List<Part> {
-  claim result.size == strips.size and every i, part in result { part.strip == strips[i] }
+pub fn with_slots(strips: [Strip], height: Size) -> List<SlottedStrip> {
+  claim result.size == strips.size and every i, slotted in result { slotted.strip == strips[i] }
   claim has_one_slot_per_joint(result)
   claim slots_match(result, height)
 
   // Each slot is where a strip passes through, and there's one wherever a strip does.
-  claim every part in result {
-    every slot in part.slots {
-      part.strip.joins(strips[slot.partner]) and slot.span == strips[slot.partner].edge()
+  claim every slotted in result {
+    every slot in slotted.slots {
+      slotted.strip.joins(strips[slot.partner]) and slot.span == strips[slot.partner].edge()
     }
   }
 
-  claim every part in result {
+  claim every slotted in result {
     every other in strips {
-      if part.strip.joins(other) {
-        any slot in part.slots { slot.span == other.edge() }
+      if slotted.strip.joins(other) {
+        any slot in slotted.slots { slot.span == other.edge() }
       }
     }
   }
 
   claim if all_keep_clear(strips) {
-    every part in result {
-      if part.strip.area.has_area() { slots_are_apart(part.slots, bridge) }
+    every slotted in result {
+      if slotted.strip.area.has_area() { slots_are_apart(slotted.slots, bridge) }
     }
   }
 
-  List.filled_by(strips.size, i => Part { strip: strips[i], slots: slots_for(strips, i, height) })
+  List.filled_by(strips.size, i => SlottedStrip {
+    strip: strips[i],
+    slots: slots_for(strips, i, height),
+  })
 }
 
 fn slots_for(strips: [Strip], index: Size, height: Size) -> List<Slot> {
@@ -136,18 +143,18 @@ fn slot_for(index: Size, partner: Size, other: Strip, height: Size) -> Slot {
   }
 }
 
-// Whether a part has wood in the smallest cube at this point, where z is up from the floor.
-spec fn is_solid(part: Part, x: Int, y: Int, z: Int, height: Int) -> Bool {
-  part.strip.area.has_point(x, y) and 0 <= z < height and every slot in part.slots {
+// Whether a strip has wood in the smallest cube at this point, where z is up from the floor.
+spec fn is_solid(slotted: SlottedStrip, x: Int, y: Int, z: Int, height: Int) -> Bool {
+  slotted.strip.area.has_point(x, y) and 0 <= z < height and every slot in slotted.slots {
     is_at_that_height = if slot.opens == :top { z >= height - slot.depth } else { z < slot.depth }
-    not (is_at_that_height and part.floor_under(slot).has_point(x, y))
+    not (is_at_that_height and slotted.floor_under(slot).has_point(x, y))
   }
 }
 
 // What would ruin a set is wood in the way. Where two strips join, all of the later one's wood is
 // above all of the earlier one's, so they don't collide, either in place or on the way down.
 pub proof fn nothing_is_in_the_way(
-  parts: [Part],
+  slotted_strips: [SlottedStrip],
   height: Int,
   earlier: Size,
   later: Size,
@@ -156,10 +163,11 @@ pub proof fn nothing_is_in_the_way(
   low: Int,
   high: Int,
 ) {
-  require has_one_slot_per_joint(parts) and slots_match(parts, height)
-  require earlier < later < parts.size and parts[earlier].strip.runs != parts[later].strip.runs
-  claim if is_solid(parts[earlier], x, y, low, height)
-      and is_solid(parts[later], x, y, high, height) {
+  require has_one_slot_per_joint(slotted_strips) and slots_match(slotted_strips, height)
+  require earlier < later < slotted_strips.size
+    and slotted_strips[earlier].strip.runs != slotted_strips[later].strip.runs
+  claim if is_solid(slotted_strips[earlier], x, y, low, height)
+      and is_solid(slotted_strips[later], x, y, high, height) {
     low < high
   }
 }

@@ -9,18 +9,18 @@ const crosser = across(0, 3000, 500)
 const stub = across(1000, 3000, 1500)
 
 test "the earlier strip is slotted from the top, and the later one from the bottom" {
-  parts = slotted([spine, crosser, stub], 401)
-  expect parts[0].slots == [
+  slotted_strips = with_slots([spine, crosser, stub], 401)
+  expect slotted_strips[0].slots == [
     Slot { partner: 1, opens: :top, span: Span { from: 500, to: 530 }, depth: 200 },
     Slot { partner: 2, opens: :top, span: Span { from: 1500, to: 1530 }, depth: 200 },
   ]
-  expect parts[1].slots
+  expect slotted_strips[1].slots
     == [Slot { partner: 0, opens: :bottom, span: Span { from: 1000, to: 1030 }, depth: 201 }]
-  expect parts[2].slots == parts[1].slots
+  expect slotted_strips[2].slots == slotted_strips[1].slots
 }
 
 test "a strip that only touches another gets no slot" {
-  expect slotted([spine, stub.butted()], 400).all(part => part.slots.is_empty())
+  expect with_slots([spine, stub.butted()], 400).all(slotted => slotted.slots.is_empty())
 }
 
 test "a strip goes in after the one that it ends in, even if it's longer" {

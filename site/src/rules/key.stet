@@ -53,7 +53,7 @@ fn placed(plan: Plan, templates: [Template], ems: [Int]) -> List<Label> {
   var labels = List<Label>()
   for i, template in templates {
     choices = places_along(template, disc_radius(ems[i]))
-      .map(along => Label { middle: point_on(plan.parts[i].strip, along), em: ems[i] })
+      .map(along => Label { middle: point_on(plan.slotted_strips[i].strip, along), em: ems[i] })
     free = choices.first_where(choice => not labels.any(other => choice.covers(other)))
     labels.push(free else choices[0])
   }

@@ -10,8 +10,8 @@ test "each letter is on its own strip and no other, and doesn't shrink away" (se
   plan = plan_for(random_design(seed))
   for i, label in labels_for(plan, templates_for(plan, 0)) {
     expect label.em >= 2 * mm
-    for j, part in plan.parts {
-      expect part.strip.area.has_point(label.middle.x, label.middle.y) == (i == j)
+    for j, slotted in plan.slotted_strips {
+      expect slotted.strip.area.has_point(label.middle.x, label.middle.y) == (i == j)
     }
   }
 }
@@ -19,5 +19,5 @@ test "each letter is on its own strip and no other, and doesn't shrink away" (se
 test "an ordinary drawer's letters are all at full size" {
   plan = plan_for(each(Example.all).design())
   expect labels_for(plan, templates_for(plan, 0)).map(label => label.em)
-    == List.filled(plan.parts.size, full_em(plan))
+    == List.filled(plan.slotted_strips.size, full_em(plan))
 }

@@ -62,8 +62,8 @@ test "every place on a board is written exactly" {
 // A line's corners, in hundredths of a millimeter.
 fn in_hundredths(points: Str) -> List<Point> {
   all = points.replace(",", " ").words().list().map(word => {
-    (whole, part) = word.cut('.')
-    "{whole}{(part else "").pad_end(2, fill: '0')}".to_int() else panic("{word} isn't a length")
+    (whole, decimals) = word.cut('.')
+    "{whole}{(decimals else "").pad_end(2, fill: '0')}".to_int() else panic("{word} isn't a length")
   })
 
   List.filled_by(all.size / 2, i => Point { x: all[2 * i], y: all[2 * i + 1] })
@@ -102,7 +102,8 @@ test "what a laser leaves of the boards is every strip, once, just as the plan h
     for group in svg.split_text("<g>").list()[1..] {
       expect group.contains(`fill="none" stroke="red"`)
       name = between(group, `fill="blue">`, "<")
-      index = List.filled_by(plan.parts.size, letter).find(name) else panic("{name} isn't a strip")
+      index = List.filled_by(plan.slotted_strips.size, letter).find(name)
+        else panic("{name} isn't a strip")
       found.push(index)
 
       line = in_hundredths(between(group, `points="`, `"`))
@@ -119,5 +120,5 @@ test "what a laser leaves of the boards is every strip, once, just as the plan h
     }
   }
 
-  expect found.sorted() == List.filled_by(plan.parts.size, i => i)
+  expect found.sorted() == List.filled_by(plan.slotted_strips.size, i => i)
 }

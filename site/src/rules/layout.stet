@@ -1,5 +1,5 @@
 // Which groups are beside which. The drawer is cut in two by a divider, and so is each half, until
-// every group has a part to itself. A layout has no measurements, so any layout can be built.
+// every group has a compartment. A layout has no measurements, so any layout can be built.
 import json { Json }
 import ./geometry { Axis, Side }
 import ./group { Group }
@@ -64,7 +64,7 @@ pub fn Layout.swapping(self, one: Group, other: Group) -> Layout {
   }
 }
 
-// A place for a new compartment: along one side of the smallest part that has all of `neighbors`.
+// A place for a new compartment: along one side of the smallest branch that has all of `neighbors`.
 // With no neighbors, that's the whole drawer.
 pub data Spot { side: Side, neighbors: List<Int> = [] }
 

@@ -28,4 +28,4 @@ test "a neighbor takes the place of a group that's removed" {
   expect sketch(alone(1).without(1)) == "nothing"
 }
 
-test "there's a spot on each side of each part" { expect three.spots().size == 5 * 4 }
+test "there's a spot on each side of each branch" { expect three.spots().size == 5 * 4 }

@@ -18,7 +18,7 @@ pub data Divider {
   // This is the id of the first group beyond the divider, which no other divider shares.
   id: Int,
   runs: Axis,
-  // It reaches one thickness past each end of the part that it divides, into whatever is there.
+  // It reaches one thickness past each end of the area that it divides, into whatever is there.
   area: Rect,
   // The least and the most that `position` could be, with room for the groups on both sides.
   leeway: Span,
@@ -58,8 +58,8 @@ fn joined(a: Extent, b: Extent, axis: Axis, thickness: Int) -> Extent {
   }
 }
 
-// The segment is as thick as the board, and has room for a compartment on each side. Each of its ends
-// is one thickness past the area's side, or else leaves room for a compartment there too.
+// The segment is as thick as the board, and has room for a compartment on each side. Each of its
+// ends is one thickness past the area's side, or else leaves room for a compartment there too.
 pub spec fn divides(segment: Strip, area: Rect, thickness: Int) -> Bool {
   (edge, across) = (segment.edge(), area.span(segment.runs.other()))
   (span, along) = (segment.span(), area.span(segment.runs))
@@ -173,7 +173,7 @@ fn first_id(layout: Layout) -> Int {
   }
 }
 
-// How many shares of the spare space a part takes along this axis.
+// How many shares of the spare space a branch takes along this axis.
 fn appetite(layout: Layout, axis: Axis) -> Int {
   match layout {
     :group(group) => group.appetite.weight

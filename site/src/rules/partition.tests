@@ -37,10 +37,11 @@ test "a wish moves a divider only as far as the things allow" {
 test "all of the floor is either a compartment or a divider" (additions: [Addition], extra: u8) {
   layout = built_from(additions)
   area = Rect.at(0, 0, need(layout, spacing)).grown(extra)
-  parts = divide(layout, area, spacing, Map())
-  open =
-    parts.compartments.sum(compartment => compartment.area.x.length() * compartment.area.y.length())
-  boards = parts.dividers.sum(divider => (divider.area.span(divider.runs).length() - 60) * 30)
+  partition = divide(layout, area, spacing, Map())
+  open = partition.compartments.sum(
+    compartment => compartment.area.x.length() * compartment.area.y.length()
+  )
+  boards = partition.dividers.sum(divider => (divider.area.span(divider.runs).length() - 60) * 30)
   expect open + boards == area.x.length() * area.y.length()
-  expect Set.of(parts.dividers.map(divider => divider.id)).size == parts.dividers.size
+  expect Set.of(partition.dividers.map(divider => divider.id)).size == partition.dividers.size
 }

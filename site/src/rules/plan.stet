@@ -7,7 +7,7 @@ import ./ends {
 }
 import ./geometry { Extent, Rect, Side, Span }
 import ./joints {
-  Part, can_be_slotted, has_one_slot_per_joint, slots_are_apart, slots_match, slotted,
+  SlottedStrip, can_be_slotted, has_one_slot_per_joint, slots_are_apart, slots_match, with_slots,
 }
 import ./partition { Compartment, floor_needed, need }
 import ./strips { Strip }
@@ -21,7 +21,7 @@ pub data Plan {
   shortfall: Extent,
   compartments: List<Compartment>,
   // These are in the order of assembly.
-  parts: List<Part>,
+  slotted_strips: List<SlottedStrip>,
   has_frame: Bool,
   strip_height: Size,
   too_tall: List<Thing>,
@@ -29,7 +29,7 @@ pub data Plan {
 
 pub fn Plan.fits(self) -> Bool { @shortfall.is_nothing() }
 
-pub spec fn Plan.strips(self) -> [Strip] { @parts.map(part => part.strip) }
+pub spec fn Plan.strips(self) -> [Strip] { @slotted_strips.map(slotted => slotted.strip) }
 
 // Strips are lettered in the order of assembly: A to Z, and then AA.
 pub fn letter(index: Int) -> Text {
@@ -37,18 +37,18 @@ pub fn letter(index: Int) -> Text {
   if index < 26 { last } else { letter(index / 26 - 1) + last }
 }
 
-// Whether a part stops against the face of another, with no slot to hold that end.
-pub fn Plan.is_butted(self, part: Part) -> Bool {
-  start = part.strip.span().from
-  start != @bounds.span(part.strip.runs).from
-    and not part.slots.any(slot => slot.span.from == start)
+// Whether a strip stops against the face of another, with no slot to hold that end.
+pub fn Plan.is_butted(self, slotted: SlottedStrip) -> Bool {
+  start = slotted.strip.span().from
+  start != @bounds.span(slotted.strip.runs).from
+    and not slotted.slots.any(slot => slot.span.from == start)
 }
 
 // The strips that the warning about glue names, by their places in the order of assembly.
 pub fn Plan.to_glue(self) -> List<Int> {
-  claim every i, part in @parts { result.has(i) == @is_butted(part) }
+  claim every i, slotted in @slotted_strips { result.has(i) == @is_butted(slotted) }
 
-  @places_where(part => @is_butted(part))
+  @places_where(slotted => @is_butted(slotted))
 }
 
 // A butted strip, and the one whose face it starts against, by their places in the order.
@@ -57,45 +57,45 @@ pub data GluedJoint { strip: Int, host: Int }
 // The joints to glue as this strip goes in. Either strip of a joint may be the later one.
 pub fn Plan.glued_at(self, step: Int) -> List<GluedJoint> {
   @to_glue()
-    .map(strip => GluedJoint { strip, host: @host_of(@parts[strip].strip) })
+    .map(strip => GluedJoint { strip, host: @host_of(@slotted_strips[strip].strip) })
     .filter(joint => max(joint.strip, joint.host) == step)
 }
 
 fn Plan.host_of(self, butted: Strip) -> Int {
-  @parts.find_where(
-    part => part.strip.runs != butted.runs
-      and part.strip.edge().to == butted.span().from
-      and part.strip.span().contains(butted.edge())
+  @slotted_strips.find_where(
+    slotted => slotted.strip.runs != butted.runs
+      and slotted.strip.edge().to == butted.span().from
+      and slotted.strip.span().contains(butted.edge())
   ) else panic("plan_for claims that a butted strip starts against a face")
 }
 
 // The strips that neither a slot nor glue holds upright.
 pub fn Plan.loose(self) -> List<Int> {
-  claim every i, part in @parts {
-    result.has(i) == (part.slots.is_empty() and not @is_butted(part))
+  claim every i, slotted in @slotted_strips {
+    result.has(i) == (slotted.slots.is_empty() and not @is_butted(slotted))
   }
 
-  @places_where(part => part.slots.is_empty() and not @is_butted(part))
+  @places_where(slotted => slotted.slots.is_empty() and not @is_butted(slotted))
 }
 
 // The strips that can be pushed sideways, off those that end in them.
 pub fn Plan.sliding(self) -> List<Int> {
-  claim every i in result { 0 <= i < @parts.size }
-  claim every i, part in @parts { result.has(i) == @is_sliding(part.strip) }
+  claim every i in result { 0 <= i < @slotted_strips.size }
+  claim every i, slotted in @slotted_strips { result.has(i) == @is_sliding(slotted.strip) }
 
-  @places_where(part => @is_sliding(part.strip))
+  @places_where(slotted => @is_sliding(slotted.strip))
 }
 
 fn Plan.is_sliding(self, strip: Strip) -> Bool {
   not @has_frame
     and strip.span() == @bounds.span(strip.runs)
-    and strip.is_met_on_one_face(@parts.map(part => part.strip))
+    and strip.is_met_on_one_face(@slotted_strips.map(slotted => slotted.strip))
 }
 
-fn Plan.places_where(self, is_wanted: fn(Part) -> Bool) -> List<Int> {
+fn Plan.places_where(self, is_wanted: fn(SlottedStrip) -> Bool) -> List<Int> {
   var places = List<Int>()
-  for i, part in @parts {
-    if is_wanted(part) { places.push(i) }
+  for i, slotted in @slotted_strips {
+    if is_wanted(slotted) { places.push(i) }
   }
 
   places
@@ -103,7 +103,8 @@ fn Plan.places_where(self, is_wanted: fn(Part) -> Bool) -> List<Int> {
 
 pub fn plan_for(design: Design) -> Plan {
   // Every crossing has exactly one upper slot and one lower slot, in matching positions.
-  claim has_one_slot_per_joint(result.parts) and slots_match(result.parts, result.strip_height)
+  claim has_one_slot_per_joint(result.slotted_strips)
+    and slots_match(result.slotted_strips, result.strip_height)
 
   // Every group has a compartment that holds it, and no strip takes any of that floor.
   claim result.compartments.map(compartment => compartment.group) == groups_of(design)
@@ -111,8 +112,8 @@ pub fn plan_for(design: Design) -> Plan {
     compartment.area.can_hold(compartment.group.need(design.finger_room))
   }
 
-  claim every part in result.parts {
-    every compartment in result.compartments { not part.strip.area.overlaps(compartment.area) }
+  claim every slotted in result.slotted_strips {
+    every compartment in result.compartments { not slotted.strip.area.overlaps(compartment.area) }
   }
 
   claim every i, compartment in result.compartments {
@@ -122,8 +123,8 @@ pub fn plan_for(design: Design) -> Plan {
   }
 
   // Every strip is as thick as the board, and every compartment is walled in.
-  claim every part in result.parts {
-    part.strip.edge().to - part.strip.edge().from == design.board.thickness
+  claim every slotted in result.slotted_strips {
+    slotted.strip.edge().to - slotted.strip.edge().from == design.board.thickness
   }
 
   claim every compartment in result.compartments {
@@ -131,33 +132,33 @@ pub fn plan_for(design: Design) -> Plan {
   }
 
   // Parallel strips never collide.
-  claim every i, part in result.parts {
+  claim every i, slotted in result.slotted_strips {
     every earlier in 0..i {
-      other = result.parts[earlier].strip
-      other.runs != part.strip.runs or not other.area.overlaps(part.strip.area)
+      other = result.slotted_strips[earlier].strip
+      other.runs != slotted.strip.runs or not other.area.overlaps(slotted.strip.area)
     }
   }
 
   // Each slot is as wide as the board and wholly in its strip, and at least 5 mm from the next.
-  claim every part in result.parts {
-    every slot in part.slots {
+  claim every slotted in result.slotted_strips {
+    every slot in slotted.slots {
       slot.span.to - slot.span.from == design.board.thickness
-        and part.strip.span().contains(slot.span)
+        and slotted.strip.span().contains(slot.span)
     }
   }
 
-  claim every part in result.parts { slots_are_apart(part.slots, 5 * mm) }
-  claim every part in result.parts { can_be_slotted(part, result.strip_height) }
+  claim every slotted in result.slotted_strips { slots_are_apart(slotted.slots, 5 * mm) }
+  claim every slotted in result.slotted_strips { can_be_slotted(slotted, result.strip_height) }
 
   // Every end of a strip is at the drawer's wall or in a slot, unless the strip is to be glued.
   // That's only so where there's a face to glue it to, and another slot in the way of its own.
-  claim every part in result.parts {
+  claim every slotted in result.slotted_strips {
     every end: Side {
-      if is_end(end, part.strip) {
-        is_held = ends_at_wall(part.strip, end, result.bounds, design.board.has_frame)
-          or ends_in_slot(part, end)
-        if end.is_first and result.is_butted(part) {
-          not is_held and has_to_be_glued(part.strip, end, result.strips())
+      if is_end(end, slotted.strip) {
+        is_held = ends_at_wall(slotted.strip, end, result.bounds, design.board.has_frame)
+          or ends_in_slot(slotted, end)
+        if end.is_first and result.is_butted(slotted) {
+          not is_held and has_to_be_glued(slotted.strip, end, result.strips())
         } else {
           is_held
         }
@@ -166,9 +167,9 @@ pub fn plan_for(design: Design) -> Plan {
   }
 
   // Every strip that can slide is listed, and no other is.
-  claim every i, part in result.parts {
+  claim every i, slotted in result.slotted_strips {
     result.sliding().has(i)
-      == can_slide(part.strip, result.strips(), result.bounds, design.board.has_frame)
+      == can_slide(slotted.strip, result.strips(), result.bounds, design.board.has_frame)
   }
 
   // A layout is turned down only if it needs more floor than there is.
@@ -178,7 +179,7 @@ pub fn plan_for(design: Design) -> Plan {
 
   // A plan that's said to fit does go into the drawer.
   claim every compartment in result.compartments { result.bounds.contains(compartment.area) }
-  claim every part in result.parts { result.bounds.contains(part.strip.area) }
+  claim every slotted in result.slotted_strips { result.bounds.contains(slotted.strip.area) }
   claim result.fits()
     == (result.bounds.x.length() + ease <= design.drawer.width
       and result.bounds.y.length() + ease <= design.drawer.depth)
@@ -222,12 +223,12 @@ pub fn plan_for(design: Design) -> Plan {
     ([], [])
   }
 
-  parts = slotted(strips, design.strip_height())
-  prove parts.map(part => part.strip) == strips
-  prove every part in parts {
-    are_ends_accounted_for(part, strips, bounds, design.board.has_frame)
+  slotted_strips = with_slots(strips, design.strip_height())
+  prove slotted_strips.map(slotted => slotted.strip) == strips
+  prove every slotted in slotted_strips {
+    are_ends_accounted_for(slotted, strips, bounds, design.board.has_frame)
   } by {
-    slots_take_ends(part, strips, bounds, design.board.has_frame)
+    slots_take_ends(slotted, strips, bounds, design.board.has_frame)
   }
 
   proof faces_tell_what_slides(strips, bounds, design.board.has_frame)
@@ -236,7 +237,7 @@ pub fn plan_for(design: Design) -> Plan {
     bounds,
     shortfall,
     compartments,
-    parts,
+    slotted_strips,
     has_frame: design.board.has_frame,
     strip_height: design.strip_height(),
     too_tall: too_tall(design),

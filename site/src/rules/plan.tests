@@ -10,10 +10,10 @@ const four =
 const grid = Design { drawer: Drawer { width: 3040, depth: 2640 }, finger_room: 50, layout: four }
 
 fn joint_kinds(plan: Plan) -> List<Text> {
-  plan.parts.flat_map(
-    part => part.slots
+  plan.slotted_strips.flat_map(
+    slotted => slotted.slots
       .filter(slot => slot.opens == :top)
-      .map(slot => Text(joint_kind(part.strip, plan.parts[slot.partner].strip).name))
+      .map(slot => Text(joint_kind(slotted.strip, plan.slotted_strips[slot.partner].strip).name))
   )
 }
 
@@ -22,7 +22,7 @@ test "four compartments need two strips that cross" {
   expect plan.fits()
   expect plan.compartments.map(it => (it.area.x.length(), it.area.y.length()))
     == [(1300, 1300), (1300, 1300), (1700, 1300), (1700, 1300)]
-  expect plan.parts.map(part => part.strip.length()) == [3030, 2630]
+  expect plan.slotted_strips.map(slotted => slotted.strip.length()) == [3030, 2630]
   expect joint_kinds(plan) == ["crossing"]
 }
 
@@ -40,13 +40,13 @@ test "a plan stops fitting when the drawer is a tenth of a millimeter too small"
 test "a strip is butted if there's no room to move its slot clear of another" {
   layout = beside(behind(box(1, 50, 100), box(2, 50, 100)), behind(box(3, 50, 102), box(4, 50, 98)))
   plan = plan_for(Design { drawer: Drawer { depth: 2040 }, finger_room: 0, layout })
-  expect plan.parts.map(part => part.slots.size) == [1, 1, 0]
+  expect plan.slotted_strips.map(slotted => slotted.slots.size) == [1, 1, 0]
   expect plan.to_glue().map(letter) == ["C"] and plan.loose().is_empty()
 }
 
 test "an empty drawer has nothing to cut" {
   plan = plan_for(Design { board: Board { has_frame: true } })
-  expect plan.fits() and plan.parts.is_empty()
+  expect plan.fits() and plan.slotted_strips.is_empty()
 }
 
 expect [0, 25, 26, 27].map(letter) == ["A", "Z", "AA", "AB"]
@@ -59,15 +59,16 @@ fn generated(additions: [Addition], thickness: Thickness, has_frame: Bool, side:
 }
 
 fn expect_to_go_together(plan: Plan, board: Board) {
-  for i, part in plan.parts {
-    expect part.strip.edge().length() == board.thickness
-    for other in plan.parts[..i] {
-      expect other.strip.runs != part.strip.runs or not other.strip.area.overlaps(part.strip.area)
+  for i, slotted in plan.slotted_strips {
+    expect slotted.strip.edge().length() == board.thickness
+    for other in plan.slotted_strips[..i] {
+      expect other.strip.runs != slotted.strip.runs
+        or not other.strip.area.overlaps(slotted.strip.area)
     }
 
-    for j, slot in part.slots {
-      expect part.strip.span().contains(slot.span)
-      expect part.slots[..j].all(other => not other.span.grown(bridge).overlaps(slot.span))
+    for j, slot in slotted.slots {
+      expect slotted.strip.span().contains(slot.span)
+      expect slotted.slots[..j].all(other => not other.span.grown(bridge).overlaps(slot.span))
     }
   }
 }
@@ -79,7 +80,8 @@ fn expect_walls(plan: Plan, board: Board) {
       at = if facing.is_first { span.from - 1 } else { span.to }
       sliver = compartment.area.with_span(facing.axis, Span { from: at, to: at + 1 })
       is_drawer_wall = not board.has_frame and not plan.bounds.contains(sliver)
-      expect is_drawer_wall or plan.parts.any(part => part.strip.area.contains(sliver))
+      expect is_drawer_wall
+        or plan.slotted_strips.any(slotted => slotted.strip.area.contains(sliver))
     }
   }
 }
@@ -109,7 +111,7 @@ test "random designs include full drawers that fit, and have crossings and glued
   full = plans.filter(plan => plan.compartments.size == 40)
   expect plans.size >= 100 and full.size >= 20
   expect full.any(plan => joint_kinds(plan).has("crossing"))
-  expect full.any(plan => plan.parts.count(part => plan.is_butted(part)) >= 2)
+  expect full.any(plan => plan.slotted_strips.count(slotted => plan.is_butted(slotted)) >= 2)
 }
 
 test "strips are cut down to leave 3 mm under the top of the drawer" {

@@ -52,7 +52,7 @@ pub fn encloses(outline: [Point], x: Int, y: Int) -> Bool {
 // Expects an SVG polygon's points to be the line to cut for one strip. The shape is worked out from
 // where the strips stand, and not from their slots.
 pub fn expect_outline(points: Str, index: Int, plan: Plan, design: Design) {
-  (outline, strip) = (corners(points), plan.parts[index].strip)
+  (outline, strip) = (corners(points), plan.slotted_strips[index].strip)
   (start, length) = (strip.span().from, strip.length())
   height = min(design.board.height, design.drawer.height - design.drawer.liner - 30)
   play = match design.board.fit {
@@ -63,7 +63,7 @@ pub fn expect_outline(points: Str, index: Int, plan: Plan, design: Design) {
 
   // A later strip comes down into the top half, and an earlier one takes the rest.
   var holes = List<(Span, Span)>()
-  for i, other in plan.parts {
+  for i, other in plan.slotted_strips {
     if i == index or not other.strip.area.overlaps(strip.area) { continue }
     along = other.strip.area.span(strip.runs).moved(-start).grown(play)
     holes.push(

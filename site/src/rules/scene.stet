@@ -1,22 +1,25 @@
 // The strips as solid blocks, seen from above the drawer's front right corner.
 import ./geometry { Rect, Span }
-import ./joints { Part }
+import ./joints { SlottedStrip }
 import ./plan { Plan }
 
-// A stretch of one strip that has the same height all along. z is up from the floor.
-pub data Block { part: Size, area: Rect, z: Span }
+// A stretch of one strip that has the same height all along. `strip` is that one's place in the
+// order of assembly, and z is up from the floor.
+pub data Block { strip: Size, area: Rect, z: Span }
 
 // They're in the order to paint them in, so that nearer blocks cover further ones. That stays true
 // while a strip is lifted.
 pub fn blocks_of(plan: Plan) -> List<Block> {
   // A strip that runs forward is cut level with each crosswise one, so that the blocks are in rows.
-  rows = plan.parts.filter(part => part.strip.runs == :x).map(part => part.strip.edge())
+  rows = plan.slotted_strips
+    .filter(slotted => slotted.strip.runs == :x)
+    .map(slotted => slotted.strip.edge())
   var blocks = List<Block>()
-  for i, part in plan.parts {
-    cuts = if part.strip.runs == :y { copy rows } else { part.slots.map(slot => slot.span) }
-    for stretch in stretches(part.strip.span(), cuts) {
-      area = part.strip.area.with_span(part.strip.runs, stretch)
-      blocks.push(Block { part: i, area, z: wood_in(part, stretch, plan.strip_height) })
+  for i, slotted in plan.slotted_strips {
+    cuts = if slotted.strip.runs == :y { copy rows } else { slotted.slots.map(slot => slot.span) }
+    for stretch in stretches(slotted.strip.span(), cuts) {
+      area = slotted.strip.area.with_span(slotted.strip.runs, stretch)
+      blocks.push(Block { strip: i, area, z: wood_in(slotted, stretch, plan.strip_height) })
     }
   }
 
@@ -35,8 +38,8 @@ fn stretches(whole: Span, cuts: [Span]) -> List<Span> {
   found
 }
 
-fn wood_in(part: Part, stretch: Span, height: Int) -> Span {
-  slot = part.slots.first_where(it => it.span.contains(stretch))
+fn wood_in(slotted: SlottedStrip, stretch: Span, height: Int) -> Span {
+  slot = slotted.slots.first_where(it => it.span.contains(stretch))
     else return Span { from: 0, to: height }
   match slot.opens {
     :top => Span { from: 0, to: height - slot.depth }

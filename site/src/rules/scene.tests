@@ -6,11 +6,11 @@ fn volume(area: Rect, height: Int) -> Int { area.x.length() * area.y.length() * 
 test "the blocks are each strip less its slots, and no two are in the same place" {
   plan = plan_for(each(Example.all).design())
   blocks = blocks_of(plan)
-  for i, part in plan.parts {
-    wood = volume(part.strip.area, plan.strip_height)
-      - part.slots.sum(slot => volume(part.floor_under(slot), slot.depth))
+  for i, slotted in plan.slotted_strips {
+    wood = volume(slotted.strip.area, plan.strip_height)
+      - slotted.slots.sum(slot => volume(slotted.floor_under(slot), slot.depth))
     expect blocks
-        .filter(block => block.part == i)
+        .filter(block => block.strip == i)
         .sum(block => volume(block.area, block.z.length()))
       == wood
   }

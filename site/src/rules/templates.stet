@@ -2,7 +2,7 @@
 // and y runs down from its top.
 import ./alignment { bridge }
 import ./geometry { Axis, Extent, Point, Span }
-import ./joints { Edge, Part, Slot, can_be_slotted }
+import ./joints { Edge, Slot, SlottedStrip, can_be_slotted }
 import ./plan { Plan, letter }
 import ./polygons {
   closed, has_square_edges, is_inside, is_underside, levels, levels_of_joined, levels_of_underside,
@@ -18,21 +18,24 @@ pub data Template { key letter: Text, runs: Axis, length: Int, height: Int, notc
 
 // There are none for a plan that doesn't fit, since cutting them would only waste a board.
 pub fn templates_for(plan: Plan, play: Size) -> List<Template> {
-  claim result.size == (if plan.fits() { plan.parts.size } else { 0 })
+  claim result.size == (if plan.fits() { plan.slotted_strips.size } else { 0 })
   claim every i, template in result {
-    part = plan.parts[i]
-    template.runs == part.strip.runs
-      and template.length == part.strip.length()
+    slotted = plan.slotted_strips[i]
+    template.runs == slotted.strip.runs
+      and template.length == slotted.strip.length()
       and template.height == plan.strip_height
-      and is_permutation(template.notches, part.slots.map(slot => notch_for(part, slot, play)))
+      and is_permutation(
+        template.notches,
+        slotted.slots.map(slot => notch_for(slotted, slot, play)),
+      )
   }
 
   claim every i, template in result {
-    is_template_of(template, plan.parts[i], plan.strip_height, play)
+    is_template_of(template, plan.slotted_strips[i], plan.strip_height, play)
   }
 
   claim every i, template in result {
-    if can_be_slotted(plan.parts[i], plan.strip_height)
+    if can_be_slotted(plan.slotted_strips[i], plan.strip_height)
         and 2 * play < bridge
         and plan.strip_height > 0 {
       template.can_be_cut()
@@ -40,59 +43,64 @@ pub fn templates_for(plan: Plan, play: Size) -> List<Template> {
   }
 
   if not plan.fits() { return [] }
-  List.filled_by(plan.parts.size, i => Template {
+  List.filled_by(plan.slotted_strips.size, i => Template {
     letter: letter(i),
-    runs: plan.parts[i].strip.runs,
-    length: plan.parts[i].strip.length(),
+    runs: plan.slotted_strips[i].strip.runs,
+    length: plan.slotted_strips[i].strip.length(),
     height: plan.strip_height,
-    notches: notches_for(plan.parts[i], play),
+    notches: notches_for(plan.slotted_strips[i], play),
   })
 }
 
-pub spec fn is_template_of(template: Template, part: Part, height: Int, play: Int) -> Bool {
-  template.length == part.strip.span().to - part.strip.span().from
+pub spec fn is_template_of(
+  template: Template,
+  slotted: SlottedStrip,
+  height: Int,
+  play: Int,
+) -> Bool {
+  template.length == slotted.strip.span().to - slotted.strip.span().from
     and template.height == height
-    and are_notches_of(template.notches, part, play)
+    and are_notches_of(template.notches, slotted, play)
 }
 
-spec fn are_notches_of(notches: [Notch], part: Part, play: Int) -> Bool {
+spec fn are_notches_of(notches: [Notch], slotted: SlottedStrip, play: Int) -> Bool {
   (every notch in notches {
-    any slot in part.slots { is_notch_of(notch, slot, part, play) }
+    any slot in slotted.slots { is_notch_of(notch, slot, slotted, play) }
   })
-    and (every slot in part.slots {
-      any notch in notches { is_notch_of(notch, slot, part, play) }
+    and (every slot in slotted.slots {
+      any notch in notches { is_notch_of(notch, slot, slotted, play) }
     })
 }
 
-spec fn is_notch_of(notch: Notch, slot: Slot, part: Part, play: Int) -> Bool {
-  whole = part.strip.span()
+spec fn is_notch_of(notch: Notch, slot: Slot, slotted: SlottedStrip, play: Int) -> Bool {
+  whole = slotted.strip.span()
   (notch.partner, notch.opens, notch.depth) == (slot.partner, slot.opens, slot.depth)
     and whole.from + notch.span.from == max(slot.span.from - play, whole.from)
     and whole.from + notch.span.to == min(slot.span.to + play, whole.to)
 }
 
-fn notches_for(part: Part, play: Size) -> List<Notch> {
-  claim is_permutation(result, part.slots.map(slot => notch_for(part, slot, play)))
-  claim are_notches_of(result, part, play)
+fn notches_for(slotted: SlottedStrip, play: Size) -> List<Notch> {
+  claim is_permutation(result, slotted.slots.map(slot => notch_for(slotted, slot, play)))
+  claim are_notches_of(result, slotted, play)
   claim every height: Int {
-    if can_be_slotted(part, height) and 2 * play < bridge {
-      are_in_order(result, part.strip.span().to - part.strip.span().from)
+    if can_be_slotted(slotted, height) and 2 * play < bridge {
+      are_in_order(result, slotted.strip.span().to - slotted.strip.span().from)
     }
   }
 
-  part.slots.map(slot => notch_for(part, slot, play)).sorted_by(notch => notch.span.from)
+  slotted.slots.map(slot => notch_for(slotted, slot, play)).sorted_by(notch => notch.span.from)
 }
 
-fn notch_for(part: Part, slot: Slot, play: Size) -> Notch {
+fn notch_for(slotted: SlottedStrip, slot: Slot, play: Size) -> Notch {
   claim (result.partner, result.opens, result.depth) == (slot.partner, slot.opens, slot.depth)
 
   // With the strip in its place, the wood is gone wherever the other passes, and for `play` beyond.
-  claim every x in part.strip.span().from..part.strip.span().to {
-    is_cut = result.span.from <= x - part.strip.span().from < result.span.to
+  claim every x in slotted.strip.span().from..slotted.strip.span().to {
+    is_cut = result.span.from <= x - slotted.strip.span().from < result.span.to
     is_cut == (slot.span.from - play <= x < slot.span.to + play)
   }
 
-  whole = part.strip.span()
+  whole = slotted.strip.span()
   span = slot.span.grown(play).shared_with(whole).moved(-whole.from)
   Notch { partner: slot.partner, opens: slot.opens, span, depth: slot.depth }
 }

@@ -44,11 +44,11 @@ test "at each joint, the outlines leave wood below in the earlier strip and abov
     plan_for(Design { drawer: roomy, board: Board { has_frame }, layout: built_from(additions) })
   expect plan.fits()
   outlines = templates_for(plan, 1).map(template => template.outline())
-  for i, part in plan.parts {
-    for j, other in plan.parts {
-      if not part.strip.joins(other.strip) { continue }
+  for i, slotted in plan.slotted_strips {
+    for j, other in plan.slotted_strips {
+      if not slotted.strip.joins(other.strip) { continue }
       for at in [other.strip.edge().from, other.strip.edge().to - 1] {
-        x = 2 * (at - part.strip.span().from) + 1
+        x = 2 * (at - slotted.strip.span().from) + 1
         expect [1, 499, 501, 999].map(y => encloses(outlines[i], x, y))
           == [i > j, i > j, i < j, i < j]
       }
@@ -77,7 +77,7 @@ test "the file has each strip's line to cut, at full size and clear of the other
   expect numbers(between(svg, `viewBox="`, `"`)) == [0, 0, page.width, page.depth]
 
   groups = svg.split_text("<g ").list()[1..]
-  expect groups.size == plan.parts.size
+  expect groups.size == plan.slotted_strips.size
   var taken = List<Rect>()
   for i, group in groups {
     points = between(group, `points="`, `"`)
@@ -85,8 +85,11 @@ test "the file has each strip's line to cut, at full size and clear of the other
 
     [left, top] =
       numbers(between(group, `transform="`, `"`)) else panic("it's moved by two numbers")
-    area =
-      Rect.at(left, top, Extent { width: plan.parts[i].strip.length(), depth: plan.strip_height })
+    area = Rect.at(left, top, Extent {
+      width: plan.slotted_strips[i].strip.length(),
+      depth: plan.strip_height,
+    })
+
     expect Rect.at(0, 0, page).contains(area.grown(mm))
       and taken.all(it => not it.overlaps(area.grown(mm)))
     taken.push(area)

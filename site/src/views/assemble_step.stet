@@ -12,14 +12,14 @@ pub view AssembleStep() {
     <div class="bench papers"><Warnings/><NothingToMake/></div>
   } else {
     // A different set of strips is begun from the start.
-    <Assembly key={state.plan.parts}/>
+    <Assembly key={state.plan.slotted_strips}/>
   }
 }
 
 view Assembly() {
   var placed = 0
   var is_playing = false
-  live count = state.plan.parts.size
+  live count = state.plan.slotted_strips.size
 
   task play {
     run while @is_playing
@@ -46,7 +46,7 @@ view Assembly() {
       <section class="instructions">
         <h2>"In this order"</h2>
         <ol>
-          for i, _ in state.plan.parts key i {
+          for i, _ in state.plan.slotted_strips key i {
             <li class.done={i < @placed}>
               <button
                 class="plain"
@@ -68,8 +68,8 @@ view Assembly() {
       <Warnings/>
       <div class="bench-top screen-only"><Model placed={@placed}/></div>
       <p class="caption screen-only" role="status">
-        if state.plan.parts.get(@placed) is some(part) {
-          <b>"Strip {letter(@placed)}, {state.unit.show(part.strip.length())}. "</b>
+        if state.plan.slotted_strips.get(@placed) is some(slotted) {
+          <b>"Strip {letter(@placed)}, {state.unit.show(slotted.strip.length())}. "</b>
           {instruction(state.plan, @placed)}
         } else {
           <b>"That's all of them. "</b>
@@ -103,28 +103,28 @@ table joint_words(kind: JointKind) -> Str {
 
 // A strip's slots from below are the joints that it makes as it goes in.
 fn instruction(plan: Plan, step: Int) -> Text {
-  part = plan.parts[step]
+  slotted = plan.slotted_strips[step]
   var joins = List<Text>()
   for kind in JointKind.all {
-    partners = part.slots
+    partners = slotted.slots
       .filter(
         slot => slot.opens == :bottom
-          and joint_kind(part.strip, plan.parts[slot.partner].strip) == kind
+          and joint_kind(slotted.strip, plan.slotted_strips[slot.partner].strip) == kind
       )
       .map(slot => letter(slot.partner))
     if not partners.is_empty() { joins.push("{joint_words(kind)} {listed(partners)}") }
   }
 
-  way = if part.strip.runs == :x { "left to right" } else { "back to front" }
+  way = if slotted.strip.runs == :x { "left to right" } else { "back to front" }
   glue = plan.glued_at(step).map(joint => " {glue_in_words(plan, joint)}").join("")
   if not joins.is_empty() {
     return "It runs {way}. Lower it so that it {joins.join(", and ")}.{glue}"
   }
 
-  "It runs {way}. Stand it in place{if part.slots.is_empty() { "" } else { ", slots up" }}.{glue}"
+  "It runs {way}. Stand it in place{if slotted.slots.is_empty() { "" } else { ", slots up" }}.{glue}"
 }
 
 fn glue_in_words(plan: Plan, joint: GluedJoint) -> Text {
-  end = if plan.parts[joint.strip].strip.runs == :x { "left" } else { "back" }
+  end = if plan.slotted_strips[joint.strip].strip.runs == :x { "left" } else { "back" }
   "Glue the {end} end of {letter(joint.strip)} to {letter(joint.host)}."
 }

@@ -37,12 +37,12 @@ test "a strip isn't glued until the one that it's glued to is in" {
 // another of them, and is inside none. This looks only at where the strips stand.
 fn to_glue_among(plan: Plan, count: Int) -> List<Text> {
   var joints = List<Text>()
-  for i, part in plan.parts[..count] {
-    (strip, span) = (part.strip, part.strip.span())
+  for i, slotted in plan.slotted_strips[..count] {
+    (strip, span) = (slotted.strip, slotted.strip.span())
     (first, last) = if strip.runs == :x { ("left", "right") } else { ("back", "front") }
     for (end, at) in [(first, span.from - 1), (last, span.to)] {
       beyond = strip.area.with_span(strip.runs, Span { from: at, to: at + 1 })
-      for j, other in plan.parts[..count] {
+      for j, other in plan.slotted_strips[..count] {
         if other.strip.runs != strip.runs and other.strip.area.contains(beyond) {
           joints.push("the {end} end of {letter(i)} to {letter(j)}.")
         }
@@ -58,7 +58,7 @@ test "after every step, she has been told to glue just the ends that then touch 
 ) {
   plan = plan_for(random_design(seed))
   var told = List<Text>()
-  for i in 0..plan.parts.size {
+  for i in 0..plan.slotted_strips.size {
     told += instruction(plan, i).split_text(" Glue ").list()[1..].map(it => Text(it))
     expect told.sorted() == to_glue_among(plan, i + 1).sorted()
   }

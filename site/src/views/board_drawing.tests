@@ -75,7 +75,7 @@ test "a large set's strips are each drawn once, on the board that the cut list g
   design = Design { ..random_design(11), stock: Stock { length: 15_000, width: 4000 } }
   (tab, plan) = (open_on_boards(design), plan_for(design))
   column = board_column(tab)
-  expect column.size > 26 and tab.count(css(".board-drawing polygon")) == plan.parts.size
+  expect column.size > 26 and tab.count(css(".board-drawing polygon")) == plan.slotted_strips.size
   for i, number in column {
     board = number.to_int() else panic("it's a number")
     at = letters_on(tab, board).find(letter(i)) else panic("{letter(i)} isn't on board {board}")

@@ -59,7 +59,7 @@ const most_strips = Design {
 
 test "the cut list of a full drawer has every strip, with a slot wherever another passes" {
   design = each(most_strips, random_design(109))
-  strips = plan_for(design).parts.map(part => part.strip)
+  strips = plan_for(design).slotted_strips.map(slotted => slotted.strip)
   (unit, play) = (Unit.millimeters, design.board.fit.play)
   var expected = List<Text>()
   for i, strip in strips {

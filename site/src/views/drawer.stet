@@ -38,7 +38,7 @@ pub view DrawerFromAbove() {
   </div>
 }
 
-// A box that covers this part of the floor.
+// A box that covers this area of the floor.
 pub view Placed(area: Rect, children: view(), ...div) {
   live size = state.plan.bounds.size()
 
@@ -55,7 +55,7 @@ pub view Placed(area: Rect, children: view(), ...div) {
   </div>
 }
 
-fn percent(part: Int, whole: Int) -> F64 { F64(part) * 100.0 / F64(whole) }
+fn percent(length: Int, whole: Int) -> F64 { F64(length) * 100.0 / F64(whole) }
 
 view CompartmentFloor(number: Int, compartment: Compartment) {
   <Placed
@@ -116,7 +116,8 @@ view ThingInPlace(pile: Pile, group_id: Int, is_turned: Bool) {
 // These are kept by direction and position, so that a strip slides sideways and never swings round.
 view Strips() {
   for runs in geometry.Axis.all {
-    strips = state.plan.parts.map(part => part.strip).filter(strip => strip.runs == runs)
+    strips =
+      state.plan.slotted_strips.map(slotted => slotted.strip).filter(strip => strip.runs == runs)
     for i, strip in strips.sorted_by(strip => strip.edge().from) key i {
       <Placed class="strip" area={strip.area}></Placed>
     }

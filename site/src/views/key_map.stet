@@ -16,8 +16,8 @@ pub view KeyMap(current: Int? = none) {
     font-size={@em}
   >
     <rect class="floor" width={@size.width} height={@size.depth}/>
-    for i, part in state.plan.parts key i {
-      area = part.strip.area
+    for i, slotted in state.plan.slotted_strips key i {
+      area = slotted.strip.area
       <rect
         class="strip"
         class.current={current == i}

@@ -26,21 +26,21 @@ pub view Model(placed: Int) {
   <svg
     class="model"
     role="img"
-    aria-label="The dividers, with {placed} of {state.plan.parts.size} strips in"
+    aria-label="The dividers, with {placed} of {state.plan.slotted_strips.size} strips in"
     viewBox="{@left} {@top} {@width} {@height}"
     style.--lift="{F64(@lift) * z_down}px"
   >
     <Carcass/>
-    if placed == state.plan.parts.size { <ThingsOnTheFloor/> }
-    if state.plan.parts.get(placed) is some(part) {
-      <polygon class="shadow" points={faces_of(part.strip.area, Span { from: 0, to: 0 }).top}/>
+    if placed == state.plan.slotted_strips.size { <ThingsOnTheFloor/> }
+    if state.plan.slotted_strips.get(placed) is some(slotted) {
+      <polygon class="shadow" points={faces_of(slotted.strip.area, Span { from: 0, to: 0 }).top}/>
     }
     for i, block in @blocks key i {
       <g
         class="block"
-        class.next={block.part == placed}
-        class.waiting={block.part > placed}
-        data-strip={letter(block.part)}
+        class.next={block.strip == placed}
+        class.waiting={block.strip > placed}
+        data-strip={letter(block.strip)}
       >
         <Solid area={block.area} z={block.z}/>
       </g>

@@ -75,18 +75,18 @@ fn read_sheet(tab: BrowserTab, number: Int, height: Int) -> List<Drawn> {
 
 fn expect_sheets(design: Design) {
   (plan, tab) = (plan_for(design), open_at("Cut", design))
-  expect plan.fits() and not plan.parts.is_empty()
+  expect plan.fits() and not plan.slotted_strips.is_empty()
   var drawn = List<Drawn>()
   for number in 1..=tab.count(css(".sheet")) { drawn += read_sheet(tab, number, plan.strip_height) }
-  expect Set.of(drawn.map(it => it.letter)).size == plan.parts.size
+  expect Set.of(drawn.map(it => it.letter)).size == plan.slotted_strips.size
 
-  for index, part in plan.parts {
+  for index, slotted in plan.slotted_strips {
     pieces = drawn.filter(it => it.letter == letter(index)).sorted_by(it => it.window.from)
     expect_outline(pieces[0].points, index, plan, design)
 
     // Taped together at their dashed lines, the pieces show the strip from end to end. Each
     // goes on for 8 mm past its lines.
-    expect pieces[0].window.from < 0 and pieces[pieces.size - 1].window.to > part.strip.length()
+    expect pieces[0].window.from < 0 and pieces[pieces.size - 1].window.to > slotted.strip.length()
     lines = pieces[1..].map(piece => piece.joins[0])
     for i, piece in pieces {
       expect piece.points == pieces[0].points
@@ -97,10 +97,10 @@ fn expect_sheets(design: Design) {
     }
 
     // Each slot's letter is within 3 mm of its middle, on the half of the strip that it leaves.
-    slots = part.slots.sorted_by(it => it.span.from)
+    slots = slotted.slots.sorted_by(it => it.span.from)
     expect pieces[0].marks.map(it => it.letter) == slots.map(it => letter(it.partner))
     for i, mark in pieces[0].marks {
-      expect (part.strip.span().from + mark.x - slots[i].span.middle()).abs() <= 30
+      expect (slotted.strip.span().from + mark.x - slots[i].span.middle()).abs() <= 30
       expect 0 < mark.y < plan.strip_height
         and (2 * mark.y > plan.strip_height) == (slots[i].opens == :top)
     }
@@ -162,12 +162,12 @@ test "in print, every outline is as long and as high as its strip" {
   tab.set_printing(true)
   letters = tab.texts(css(".tile .heading"))
   boxes = tab.bounding_boxes(css(".sheet polygon"))
-  expect boxes.size == letters.size and boxes.size >= plan.parts.size
-  for i, part in plan.parts {
+  expect boxes.size == letters.size and boxes.size >= plan.slotted_strips.size
+  for i, slotted in plan.slotted_strips {
     for nth, box in boxes {
       if letters[nth] != letter(i) { continue }
       expect [box.width, box.height].map(pixels => (pixels * 254.0 / 96.0).to_fixed(0))
-        == ["{part.strip.length()}", "{plan.strip_height}"]
+        == ["{slotted.strip.length()}", "{plan.strip_height}"]
     }
   }
 }

@@ -115,16 +115,16 @@ fn too_narrow_in_words() -> Text {
 }
 
 pub fn excess_in_words(shortfall: Extent) -> Text {
-  var parts = List<Text>()
+  var phrases = List<Text>()
   if shortfall.width > 0 {
-    parts.push("{state.unit.show_gap(shortfall.width)} too wide")
+    phrases.push("{state.unit.show_gap(shortfall.width)} too wide")
   }
 
   if shortfall.depth > 0 {
-    parts.push("{state.unit.show_gap(shortfall.depth)} too deep")
+    phrases.push("{state.unit.show_gap(shortfall.depth)} too deep")
   }
 
-  parts.join(" and ")
+  phrases.join(" and ")
 }
 
 fn strips_in_words(letters: [Text]) -> Text {

@@ -149,7 +149,8 @@ fn space(id: Int) -> Layout { :group(Group { id }) }
 
 test "each strip that's met from just one side is named" {
   layout = beside(behind(space(1), space(2)), beside(space(3), behind(space(4), space(5))))
-  expect plan_for(Design { layout }).parts.map(part => part.strip.runs) == [:y, :x, :y, :x]
+  expect plan_for(Design { layout }).slotted_strips.map(slotted => slotted.strip.runs)
+    == [:y, :x, :y, :x]
   expect warnings(open_with(Design { layout }))
     == ["Only glue or a frame will stop strips A and C from sliding off."]
 }
@@ -184,16 +185,17 @@ test "a set that doesn't fit isn't warned of sliding" {
 // looks only at what's in the way, and knows nothing of frames or kinds of joint.
 fn pushed_off(plan: Plan) -> List<Text> {
   var letters = List<Text>()
-  for i, part in plan.parts {
-    (strip, edge) = (part.strip, part.strip.edge())
+  for i, slotted in plan.slotted_strips {
+    (strip, edge) = (slotted.strip, slotted.strip.edge())
     free_ways = [edge.from - 1, edge.to].count(at => {
       ahead = strip.area.with_span(strip.runs.other(), Span { from: at, to: at + 1 })
-      plan.bounds.contains(ahead) and not plan.parts.any(other => other.strip.area.overlaps(ahead))
+      plan.bounds.contains(ahead)
+        and not plan.slotted_strips.any(other => other.strip.area.overlaps(ahead))
     })
 
     // A strip that's glued by its own end stays put, and one that's free both ways rests on
     // nothing.
-    if free_ways == 1 and not plan.is_butted(part) { letters.push(letter(i)) }
+    if free_ways == 1 and not plan.is_butted(slotted) { letters.push(letter(i)) }
   }
 
   letters
@@ -229,12 +231,12 @@ test "an end that has no room for a slot is pointed out" {
 // only at where the strips stand, and not at their slots.
 fn with_a_free_end(plan: Plan, has_frame: Bool) -> List<Text> {
   var letters = List<Text>()
-  for i, part in plan.parts {
-    (strip, walls) = (part.strip, plan.bounds.span(part.strip.runs))
+  for i, slotted in plan.slotted_strips {
+    (strip, walls) = (slotted.strip, plan.bounds.span(slotted.strip.runs))
     has_free_end = [strip.span().from, strip.span().to - 1].any(at => {
       tip = strip.area.with_span(strip.runs, Span { from: at, to: at + 1 })
       is_at_wall = not has_frame and (at == walls.from or at == walls.to - 1)
-      not is_at_wall and plan.parts.count(other => other.strip.area.contains(tip)) == 1
+      not is_at_wall and plan.slotted_strips.count(other => other.strip.area.contains(tip)) == 1
     })
 
     if has_free_end { letters.push(letter(i)) }
@@ -256,7 +258,7 @@ test "every strip with a free end is named for glue, at each step and in the ins
   }
 
   (letters, steps) = (tab.texts(css(".instructions li b")), tab.texts(css(".instructions li span")))
-  expect letters.size == plan_for(design).parts.size
+  expect letters.size == plan_for(design).slotted_strips.size
   for strip in letters {
     expect steps.count(step => step.contains(" end of {strip} to "))
       == if free.has(strip) { 1 } else { 0 }
