@@ -125,8 +125,8 @@ view Sheets() {
       </p>
     </div>
     <div class="sheets">
-      for i, tiles in @sheets key i {
-        <Sheet tiles={tiles} number={i + 1} count={@sheets.size}/>
+      for i, parts in @sheets key i {
+        <Sheet parts={parts} number={i + 1} count={@sheets.size}/>
       }
     </div>
   </section>

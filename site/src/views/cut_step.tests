@@ -89,7 +89,7 @@ test "the templates follow the board's thickness and the fit" {
   enter(tab, "Board thickness", "9")
   tab.type("Slots", "Exact, for foam or card")
   expect cells(tab)[2] == "127–136 (B)"
-  expect tab.attribute(css(".sheet:first-child .tile:nth-of-type(3) polygon"), "points")
+  expect tab.attribute(css(".sheet:first-child .part:nth-of-type(3) polygon"), "points")
     == "0,0 127,0 127,25 136,25 136,0 303,0 303,50 0,50"
   tab.click("SVG for a laser cutter")
   expect tab.downloads()[0].text().contains(`"0,0 263,0 263,50 116,50 116,25 107,25 107,50 0,50"`)
@@ -136,7 +136,7 @@ test "the templates follow the height that a liner leaves" {
 
 test "each slot is marked with the strip that goes in it" {
   tab = open_at("Cut", four_boxes)
-  marks = [1, 3].map(tile => tab.texts(css(".tile:nth-of-type({tile + 2}) .partner")).join(""))
+  marks = [1, 3].map(part => tab.texts(css(".part:nth-of-type({part + 2}) .partner")).join(""))
   expect marks == ["B", "A"]
 }
 
@@ -244,7 +244,7 @@ test "each board has a download, with its own strips" {
 
 test "the kerf moves the laser's lines, and not the cut list or the paper templates" {
   tab = open_at("Cut", Example.workshop.design())
-  on_paper = tab.attribute(css(".sheet:first-child .tile:nth-of-type(3) polygon"), "points")
+  on_paper = tab.attribute(css(".sheet:first-child .part:nth-of-type(3) polygon"), "points")
   tab.click("Lay out on boards")
   (kerf, start) = each(("0.2", "4.9,4.9 174,4.9 "), ("0.1", "4.95,4.95 173.95,4.95 "))
   enter(tab, "Kerf", kerf)
@@ -253,7 +253,7 @@ test "the kerf moves the laser's lines, and not the cut list or the paper templa
   svg = tab.downloads()[0].text()
   expect svg.contains(`width="600mm" height="300mm"`) and svg.contains("points=\"{start}")
   expect cells(tab)[3].starts_with("168.9–175.1")
-  expect tab.attribute(css(".sheet:first-child .tile:nth-of-type(3) polygon"), "points") == on_paper
+  expect tab.attribute(css(".sheet:first-child .part:nth-of-type(3) polygon"), "points") == on_paper
 }
 
 const too_wide_for_slots = "For a laser, the kerf has to be under the slot width."

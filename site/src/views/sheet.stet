@@ -1,11 +1,11 @@
 // One sheet of templates. It's measured in millimeters, so it prints at full size.
 import ../rules/plan { letter }
-import ../rules/sheets { Tile, paper }
+import ../rules/sheets { TemplatePart, paper }
 import ../rules/templates { Notch, Template, in_mm }
 import ../rules/units { mm }
 import ../state
 
-pub view Sheet(tiles: List<Tile>, number: Int, count: Int) {
+pub view Sheet(parts: List<TemplatePart>, number: Int, count: Int) {
   live drawer = state.design.drawer
 
   <svg
@@ -25,9 +25,9 @@ pub view Sheet(tiles: List<Tile>, number: Int, count: Int) {
     </text>
     <Ruler y={5} length={100 * mm} marks={10} caption="100 mm"/>
     <Ruler y={11} length={1016} marks={4} caption="4 in"/>
-    for i, tile in tiles key i {
-      if state.templates.get(tile.template) is some(template) {
-        <Piece tile={tile} template={template}/>
+    for i, part in parts key i {
+      if state.templates.get(part.template) is some(template) {
+        <PartDrawing part={part} template={template}/>
       }
     }
   </svg>
@@ -43,36 +43,36 @@ view Ruler(y: Int, length: Int, marks: Int, caption: Str) {
   </g>
 }
 
-view Piece(tile: Tile, template: Template) {
+view PartDrawing(part: TemplatePart, template: Template) {
   live height = in_mm(template.height)
 
-  <g class="tile" transform="translate({in_mm(tile.x)} {in_mm(tile.y)})">
+  <g class="part" transform="translate({in_mm(part.x)} {in_mm(part.y)})">
     <text class="caption" y="-1.5">
-      <tspan class="heading">{template.letter}</tspan>" {caption(tile, template)}"
+      <tspan class="heading">{template.letter}</tspan>" {caption(part, template)}"
     </text>
-    // The inner picture shows only this piece's stretch, and half a millimeter more for the line.
+    // The inner picture shows only this part's stretch, and half a millimeter more for the line.
     <svg
       x="-0.5"
       y="-0.5"
-      width={in_mm(tile.shown.length() + mm)}
+      width={in_mm(part.shown.length() + mm)}
       height={in_mm(template.height + mm)}
-      viewBox="0 0 {in_mm(tile.shown.length() + mm)} {in_mm(template.height + mm)}"
+      viewBox="0 0 {in_mm(part.shown.length() + mm)} {in_mm(template.height + mm)}"
     >
-      <g transform="translate({0.5 - F64(tile.shown.from) / 10.0} 0.5)">
+      <g transform="translate({0.5 - F64(part.shown.from) / 10.0} 0.5)">
         <polygon points={template.points()}/>
         for notch in template.notches key notch.partner {
           <NotchLabel notch={notch} template={template}/>
         }
-        if tile.number > 1 { <path class="join" d="M{in_mm(tile.own.from)} 0v{@height}"/> }
-        if tile.number < tile.count { <path class="join" d="M{in_mm(tile.own.to)} 0v{@height}"/> }
+        if part.number > 1 { <path class="join" d="M{in_mm(part.own.from)} 0v{@height}"/> }
+        if part.number < part.count { <path class="join" d="M{in_mm(part.own.to)} 0v{@height}"/> }
       </g>
     </svg>
   </g>
 }
 
-fn caption(tile: Tile, template: Template) -> Text {
+fn caption(part: TemplatePart, template: Template) -> Text {
   size = state.unit.show_pair(template.length, template.height)
-  if tile.count == 1 { size } else { "{size}, part {tile.number} of {tile.count}" }
+  if part.count == 1 { size } else { "{size}, part {part.number} of {part.count}" }
 }
 
 // This is the size that sheet.css gives all of the small print.

@@ -11,8 +11,8 @@ with test_tabs
 // The letter that says which strip goes in a slot.
 data Mark { letter: Text, x: Int, y: Int }
 
-// One piece of a template, as the page draws it. `window` and `joins` are measured along the strip.
-data Drawn {
+// One part of a template, as the page draws it. `window` and `joins` are measured along the strip.
+data DrawnPart {
   letter: Text,
   caption: Text,
   points: Text,
@@ -25,20 +25,20 @@ fn read(tab: BrowserTab, selector: Str, name: Str) -> Text {
   tab.attribute(css(selector), name) else panic("{selector} has no {name}")
 }
 
-// Also expects each piece to be at full size, on its sheet and clear of the others.
-fn read_sheet(tab: BrowserTab, number: Int, height: Int) -> List<Drawn> {
+// Also expects each part to be at full size, on its sheet and clear of the others.
+fn read_sheet(tab: BrowserTab, number: Int, height: Int) -> List<DrawnPart> {
   sheet = ".sheet:nth-child({number})"
   expect ["width", "height", "viewBox"].map(name => read(tab, sheet, name))
     == ["256mm", "188mm", "0 0 256 188"]
 
-  var drawn = List<Drawn>(), taken = List<Rect>()
-  for i in 0..tab.count(css("{sheet} .tile")) {
-    tile = "{sheet} > g:nth-of-type({i + 3})"  // The first two are the rulers.
-    frame = ["x", "y", "width", "height"].map(name => tenths(read(tab, "{tile} > svg", name)))
-    expect numbers(read(tab, "{tile} > svg", "viewBox")) == [0, 0, frame[2], frame[3]]
+  var drawn = List<DrawnPart>(), taken = List<Rect>()
+  for i in 0..tab.count(css("{sheet} .part")) {
+    part = "{sheet} > g:nth-of-type({i + 3})"  // The first two are the rulers.
+    frame = ["x", "y", "width", "height"].map(name => tenths(read(tab, "{part} > svg", name)))
+    expect numbers(read(tab, "{part} > svg", "viewBox")) == [0, 0, frame[2], frame[3]]
 
     (place, shift) =
-      (numbers(read(tab, tile, "transform")), numbers(read(tab, "{tile} > svg > g", "transform")))
+      (numbers(read(tab, part, "transform")), numbers(read(tab, "{part} > svg > g", "transform")))
     expect 0 < shift[1] and shift[1] + height < frame[3]
     area =
       Rect.at(place[0] + frame[0], place[1] + frame[1], Extent { width: frame[2], depth: frame[3] })
@@ -46,13 +46,13 @@ fn read_sheet(tab: BrowserTab, number: Int, height: Int) -> List<Drawn> {
       and taken.all(it => not it.overlaps(area))
     taken.push(area)
 
-    joins = List.filled_by(tab.count(css("{tile} .join")), nth => {
-      tenths(read(tab, "{tile} path:nth-of-type({nth + 1})", "d")[1..].cut(' ').0)
+    joins = List.filled_by(tab.count(css("{part} .join")), nth => {
+      tenths(read(tab, "{part} path:nth-of-type({nth + 1})", "d")[1..].cut(' ').0)
     })
 
-    letters = tab.texts(css("{tile} .partner"))
+    letters = tab.texts(css("{part} .partner"))
     marks = List.filled_by(letters.size, nth => {
-      mark = "{tile} .partner:nth-of-type({nth + 1})"
+      mark = "{part} .partner:nth-of-type({nth + 1})"
       Mark {
         letter: letters[nth],
         x: tenths(read(tab, mark, "x")),
@@ -60,10 +60,10 @@ fn read_sheet(tab: BrowserTab, number: Int, height: Int) -> List<Drawn> {
       }
     })
 
-    drawn.push(Drawn {
-      letter: tab.texts(css("{tile} .heading"))[0],
-      caption: tab.texts(css("{tile} .caption"))[0],
-      points: read(tab, "{tile} polygon", "points"),
+    drawn.push(DrawnPart {
+      letter: tab.texts(css("{part} .heading"))[0],
+      caption: tab.texts(css("{part} .caption"))[0],
+      points: read(tab, "{part} polygon", "points"),
       window: Span { from: -shift[0], to: frame[2] - shift[0] },
       joins,
       marks,
@@ -76,30 +76,30 @@ fn read_sheet(tab: BrowserTab, number: Int, height: Int) -> List<Drawn> {
 fn expect_sheets(design: Design) {
   (plan, tab) = (plan_for(design), open_at("Cut", design))
   expect plan.fits() and not plan.slotted_strips.is_empty()
-  var drawn = List<Drawn>()
+  var drawn = List<DrawnPart>()
   for number in 1..=tab.count(css(".sheet")) { drawn += read_sheet(tab, number, plan.strip_height) }
   expect Set.of(drawn.map(it => it.letter)).size == plan.slotted_strips.size
 
   for index, slotted in plan.slotted_strips {
-    pieces = drawn.filter(it => it.letter == letter(index)).sorted_by(it => it.window.from)
-    expect_outline(pieces[0].points, index, plan, design)
+    parts = drawn.filter(it => it.letter == letter(index)).sorted_by(it => it.window.from)
+    expect_outline(parts[0].points, index, plan, design)
 
-    // Taped together at their dashed lines, the pieces show the strip from end to end. Each
+    // Taped together at their dashed lines, the parts show the strip from end to end. Each
     // goes on for 8 mm past its lines.
-    expect pieces[0].window.from < 0 and pieces[pieces.size - 1].window.to > slotted.strip.length()
-    lines = pieces[1..].map(piece => piece.joins[0])
-    for i, piece in pieces {
-      expect piece.points == pieces[0].points
-      expect piece.joins == lines[max(i - 1, 0)..min(i + 1, lines.size)]
-      expect piece.joins.all(line => piece.window.from + 80 < line < piece.window.to - 80)
-      expect pieces.size == 1 or piece.caption.ends_with("part {i + 1} of {pieces.size}")
-      expect piece.marks == pieces[0].marks
+    expect parts[0].window.from < 0 and parts[parts.size - 1].window.to > slotted.strip.length()
+    lines = parts[1..].map(part => part.joins[0])
+    for i, part in parts {
+      expect part.points == parts[0].points
+      expect part.joins == lines[max(i - 1, 0)..min(i + 1, lines.size)]
+      expect part.joins.all(line => part.window.from + 80 < line < part.window.to - 80)
+      expect parts.size == 1 or part.caption.ends_with("part {i + 1} of {parts.size}")
+      expect part.marks == parts[0].marks
     }
 
     // Each slot's letter is within 3 mm of its middle, on the half of the strip that it leaves.
     slots = slotted.slots.sorted_by(it => it.span.from)
-    expect pieces[0].marks.map(it => it.letter) == slots.map(it => letter(it.partner))
-    for i, mark in pieces[0].marks {
+    expect parts[0].marks.map(it => it.letter) == slots.map(it => letter(it.partner))
+    for i, mark in parts[0].marks {
       expect (slotted.strip.span().from + mark.x - slots[i].span.middle()).abs() <= 30
       expect 0 < mark.y < plan.strip_height
         and (2 * mark.y > plan.strip_height) == (slots[i].opens == :top)
@@ -144,7 +144,7 @@ test "all of a slot's letter is on the wood beyond it, and it's smaller only und
   tab = open_at("Cut", low_strips(height))
 
   // B has a slot from below for A, and others from above.
-  first_of_b = ".sheet:first-child .tile:nth-of-type(5)"
+  first_of_b = ".sheet:first-child .part:nth-of-type(5)"
   expect tab.texts(css("{first_of_b} .heading")) == ["B"]
   letters = tab.texts(css("{first_of_b} .partner"))
   expect letters.size == 3 and letters.has("A")
@@ -160,7 +160,7 @@ test "in print, every outline is as long and as high as its strip" {
   design = random_design(231)
   (plan, tab) = (plan_for(design), open_at("Cut", design))
   tab.set_printing(true)
-  letters = tab.texts(css(".tile .heading"))
+  letters = tab.texts(css(".part .heading"))
   boxes = tab.bounding_boxes(css(".sheet polygon"))
   expect boxes.size == letters.size and boxes.size >= plan.slotted_strips.size
   for i, slotted in plan.slotted_strips {
