@@ -1,7 +1,7 @@
 // Helpers for the page's tests.
 import test_tabs { BrowserTab, css, open_tab, role }
 import ./rules/catalog { Example }
-import ./rules/design { Board, Design, Drawer, Liner }
+import ./rules/design { Design, DividerSettings, Drawer, Liner }
 import ./rules/samples { behind, beside, box }
 import ./rules/saving
 
@@ -19,7 +19,7 @@ pub fn lined_kitchen(liner: Liner) -> Design {
   Design {
     ..kitchen,
     drawer: Drawer { ..kitchen.drawer, liner },
-    board: Board { ..kitchen.board, height: 700 },
+    dividers: DividerSettings { ..kitchen.dividers, height: 700 },
   }
 }
 

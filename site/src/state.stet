@@ -30,7 +30,7 @@ live saved = storage.slot(
 pub live design = @saved.value
 pub live is_unreadable = @saved.is_unreadable
 pub live plan = plan_for(@design)
-pub live templates = templates_for(@plan, @design.board.fit.play)
+pub live templates = templates_for(@plan, @design.dividers.fit.play)
 pub live boards = boards_for(@templates, @design.stock)
 pub live unit = @design.unit
 pub live can_undo = @history.can_undo()

@@ -27,16 +27,16 @@ fn aim_within(point: Point, layout: Layout, plan: Plan, slack: Int) -> Aim {
   match layout {
     :group(group) => aim_in_compartment(point, group.id, floor)
     :split(axis, first, second) => {
-      board = Span {
+      divider = Span {
         from: floor_of(first, plan).span(axis).to,
         to: floor_of(second, plan).span(axis).from,
       }
 
       at = if axis == :x { point.x } else { point.y }
-      if at < board.from - slack { return aim_within(point, first, plan, slack) }
-      if at >= board.to + slack { return aim_within(point, second, plan, slack) }
+      if at < divider.from - slack { return aim_within(point, first, plan, slack) }
+      if at >= divider.to + slack { return aim_within(point, second, plan, slack) }
       spot = Spot { side: if axis == :x { :right } else { :front }, neighbors: first.ids() }
-      Aim { target: :beside(spot), area: floor.with_span(axis, board.grown(2 * slack)) }
+      Aim { target: :beside(spot), area: floor.with_span(axis, divider.grown(2 * slack)) }
     }
   }
 }

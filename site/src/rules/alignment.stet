@@ -1,4 +1,4 @@
-// Two dividers often come at the same board from opposite sides. If they're in line, they can be
+// Two dividers often come at the same divider from opposite sides. If they're in line, they can be
 // one strip that crosses it, which is stronger and is one fewer to cut. If they're only
 // nearly in line, their slots would run together. So this file nudges them into line, or else well
 // apart.
@@ -41,7 +41,7 @@ fn neat_positions(layout: Layout, area: Rect, spacing: Spacing) -> Map<Int, Int>
   }
 }
 
-// The pairs that reach into the same board from opposite sides, and are near each other.
+// The pairs that reach into the same divider from opposite sides, and are near each other.
 fn facing_pairs(dividers: [Divider]) -> List<(Divider, Divider)> {
   dividers.flat_map(a => dividers.filter(b => faces(a, b)).map(b => (a, b)))
 }

@@ -1,5 +1,5 @@
 import ./catalog { Example, Kind }
-import ./design { Board, Drawer, drawer_sides, ease }
+import ./design { DividerSettings, Drawer, drawer_sides, ease }
 import ./samples { Addition, behind, beside, box, built_from, row_of_boxes }
 import ./thing { Count, Thing }
 import ./units { mm }
@@ -29,7 +29,7 @@ test "if the Move menu has a place where a new compartment fits, it's put where 
   spare_side: Side,
 ) {
   layout = built_from(additions)
-  var design = Design { board: Board { has_frame }, layout }
+  var design = Design { dividers: DividerSettings { has_frame }, layout }
   fresh = kind?.group() else Group { id: 0 }
   group = edits.numbered(design, fresh)
   spots = spots_in_menu(design)
@@ -125,7 +125,11 @@ test "a search keeps every group and its things" {
 test "a set that holds together is chosen over a neater one with a strip that can slide" {
   (a, b, c, d) = (box(1, 50, 50), box(2, 50, 50), box(3, 50, 50), box(4, 150, 50))
   sliding = Design { layout: behind(d, beside(a, beside(b, c))) }
-  crossed = Design { board: Board { thickness: 200 }, layout: behind(beside(a, b), beside(c, d)) }
+  crossed = Design {
+    dividers: DividerSettings { thickness: 200 },
+    layout: behind(beside(a, b), beside(c, d)),
+  }
+
   expect rating(sliding).2 < rating(crossed).2
   expect chosen(Design {}, [sliding, crossed]) == crossed
 }

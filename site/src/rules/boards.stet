@@ -1,6 +1,6 @@
 // Lays the strips out on the boards that she buys. x runs along a board from its left edge, with
 // the grain, and y runs down from its top.
-import ./stock { Stock }
+import ./stock { StockBoard }
 import ./templates { Template }
 import ./units { mm }
 
@@ -26,7 +26,7 @@ pub fn Boards.number_for(self, letter: Str) -> Int? {
   @strips[at].board + 1
 }
 
-pub spec fn Placed.is_within_margins(self, stock: Stock) -> Bool {
+pub spec fn Placed.is_within_margins(self, stock: StockBoard) -> Bool {
   stock.margin <= @x
     and @x + @template.length <= stock.length - stock.margin
     and stock.margin <= @y
@@ -41,7 +41,7 @@ pub spec fn Placed.is_apart_from(self, other: Placed, room: Int) -> Bool {
     or other.y + other.template.height + room <= @y
 }
 
-pub fn boards_for(templates: [Template], stock: Stock) -> Boards {
+pub fn boards_for(templates: [Template], stock: StockBoard) -> Boards {
   // Every strip is on exactly one board, whole, within the margins, and at least the kerf plus 1 mm
   // from every other. No board is empty.
   claim result.strips.map(strip => strip.template) == if result.count > 0 { templates } else { [] }
@@ -82,12 +82,12 @@ pub fn boards_for(templates: [Template], stock: Stock) -> Boards {
 // `x` is where the lane's next strip would go.
 data Lane { board: Size, x: Int, y: Int }
 
-spec fn Lane.is_past(self, strip: Placed, stock: Stock) -> Bool {
+spec fn Lane.is_past(self, strip: Placed, stock: StockBoard) -> Bool {
   (strip.board, strip.y) == (@board, @y) and strip.x + strip.template.length + stock.gap() <= @x
 }
 
 // Each lane is inside the margins, and below any earlier one on its board.
-spec fn are_in_order(lanes: [Lane], height: Int, stock: Stock) -> Bool {
+spec fn are_in_order(lanes: [Lane], height: Int, stock: StockBoard) -> Bool {
   every i, lane in lanes {
     stock.margin <= lane.x
       and stock.margin <= lane.y <= stock.width - stock.margin - height
@@ -100,7 +100,7 @@ spec fn are_in_order(lanes: [Lane], height: Int, stock: Stock) -> Bool {
 }
 
 // The longest go first, each in the first lane that has room.
-fn laid_out(templates: [Template], height: Int, stock: Stock) -> Boards {
+fn laid_out(templates: [Template], height: Int, stock: StockBoard) -> Boards {
   spec is_room = height <= stock.width - 2 * stock.margin and every template in templates {
     0 < template.length <= stock.length - 2 * stock.margin and 0 < template.height <= height
   }
@@ -170,7 +170,7 @@ fn laid_out(templates: [Template], height: Int, stock: Stock) -> Boards {
   Boards { count: lanes[lanes.size - 1].board + 1, strips }
 }
 
-fn lane_after(last: Lane, height: Int, stock: Stock) -> Lane {
+fn lane_after(last: Lane, height: Int, stock: StockBoard) -> Lane {
   y = last.y + height + stock.gap()
   if y + height <= stock.width - stock.margin {
     Lane { board: last.board, x: stock.margin, y }

@@ -5,10 +5,12 @@ import ./samples { boards_of, random_design }
 import ./stock { Kerf, Margin }
 import ./templates { templates_for }
 
-const usual = Stock { is_used: true }
-const laths = Stock { ..usual, length: 10_000, width: 500, margin: 0, kerf: 20 }
+const usual = StockBoard { is_used: true }
+const laths = StockBoard { ..usual, length: 10_000, width: 500, margin: 0, kerf: 20 }
 
-fn kitchen_on(stock: Stock) -> Boards { boards_of(Design { ..Example.kitchen.design(), stock }) }
+fn kitchen_on(stock: StockBoard) -> Boards {
+  boards_of(Design { ..Example.kitchen.design(), stock })
+}
 
 // Each board's letters, lane by lane from the top left.
 fn letters(boards: Boards) -> List<Text> {
@@ -22,27 +24,28 @@ fn letters(boards: Boards) -> List<Text> {
 }
 
 test "the kitchen takes two boards, down to a width that five lanes fit exactly" {
-  boards = kitchen_on(Stock { ..usual, width: each(3000, 2648) })
+  boards = kitchen_on(StockBoard { ..usual, width: each(3000, 2648) })
   expect letters(boards) == ["ACEBD", "FGHIJ"]
   expect boards.strips.all(strip => strip.x == 50)
   expect boards.strips.map(strip => strip.y)
     == [50, 1586, 562, 2098, 1074, 50, 562, 1074, 1586, 2098]
-  expect letters(kitchen_on(Stock { ..usual, width: 2647 })) == ["ACEB", "DFGH", "IJ"]
+  expect letters(kitchen_on(StockBoard { ..usual, width: 2647 })) == ["ACEB", "DFGH", "IJ"]
 }
 
 test "a strip goes back to the first lath that has room, and an exact fit counts" {
-  boards = kitchen_on(Stock { ..laths, length: each(10_000, 9630) })
+  boards = kitchen_on(StockBoard { ..laths, length: each(10_000, 9630) })
   expect letters(boards) == ["AF", "CG", "EH", "BD", "IJ"] and boards.strips[5].x == 5620
-  expect letters(kitchen_on(Stock { ..laths, length: 9629 })) == ["AJ", "C", "E", "BD", "FG", "HI"]
+  expect letters(kitchen_on(StockBoard { ..laths, length: 9629 }))
+    == ["AJ", "C", "E", "BD", "FG", "HI"]
 }
 
 test "a board that's a tenth of a millimeter too small takes no strips" {
-  short = kitchen_on(Stock { ..usual, length: 5689 })
+  short = kitchen_on(StockBoard { ..usual, length: 5689 })
   expect short.too_long.map(it => it.letter) == ["A", "C", "E"] and not short.is_too_narrow
   expect short.count == 0 and short.strips.is_empty()
-  expect kitchen_on(Stock { ..usual, length: 5690 }).count == 2
-  expect kitchen_on(Stock { ..usual, width: 599 }) == Boards { is_too_narrow: true }
-  expect kitchen_on(Stock { ..usual, width: 600 }).count == 10
+  expect kitchen_on(StockBoard { ..usual, length: 5690 }).count == 2
+  expect kitchen_on(StockBoard { ..usual, width: 599 }) == Boards { is_too_narrow: true }
+  expect kitchen_on(StockBoard { ..usual, width: 600 }).count == 10
 }
 
 test "lanes are as high as the strips are, once they're cut down" {
@@ -52,14 +55,14 @@ test "lanes are as high as the strips are, once they're cut down" {
 }
 
 test "there's nothing to lay out or warn of with the switch off, or with no strips" {
-  stock = each(usual, Stock { ..usual, length: 1000, width: 100, margin: 500 })
-  expect kitchen_on(Stock { ..stock, is_used: false }) == Boards {}
+  stock = each(usual, StockBoard { ..usual, length: 1000, width: 100, margin: 500 })
+  expect kitchen_on(StockBoard { ..stock, is_used: false }) == Boards {}
   expect boards_for([], stock) == Boards {}
 }
 
 // README.md's rule for lanes, as plainly as it can be followed. It gives each strip's board, x and
 // y.
-fn slowly_laid_out(lengths: [Int], height: Int, stock: Stock) -> List<(Int, Int, Int)> {
+fn slowly_laid_out(lengths: [Int], height: Int, stock: StockBoard) -> List<(Int, Int, Int)> {
   apart = stock.kerf + 10
   (along, across) = (stock.length - 2 * stock.margin, stock.width - 2 * stock.margin)
   if height > across or lengths.any(length => length > along) { return [] }
@@ -83,7 +86,7 @@ fn slowly_laid_out(lengths: [Int], height: Int, stock: Stock) -> List<(Int, Int,
   places
 }
 
-fn expect_as_the_model(templates: [Template], height: Int, stock: Stock) {
+fn expect_as_the_model(templates: [Template], height: Int, stock: StockBoard) {
   boards = boards_for(templates, stock)
   expected = slowly_laid_out(templates.map(it => it.length), height, stock)
   expect boards.strips.map(it => (Int(it.board), Int(it.x), Int(it.y))) == expected
@@ -112,17 +115,24 @@ test "ties and near misses are laid out as the model does it" (
   for missing in [0, 1] {
     length = (along + 4) * 500 - apart + 2 * margin - missing
     width = across * (200 + apart) - apart + 2 * margin - missing
-    expect_as_the_model(templates, 200, Stock { is_used: true, length, width, margin, kerf })
+    expect_as_the_model(templates, 200, StockBoard { is_used: true, length, width, margin, kerf })
   }
 }
 
 // Many of these go on past Z, where AA has to come after B.
-test "whole designs are laid out as the model does it" (seed: u32, stock: Stock) {
+test "whole designs are laid out as the model does it" (seed: u32, stock: StockBoard) {
   plan = plan_for(random_design(seed))
   for tried in [
     stock,
-    Stock { ..stock, length: 16_000 + stock.length % 14_000, width: 2500 + stock.width % 5000 },
+    StockBoard {
+      ..stock,
+      length: 16_000 + stock.length % 14_000,
+      width: 2500 + stock.width % 5000,
+    },
   ] {
-    expect_as_the_model(templates_for(plan, 1), plan.strip_height, Stock { ..tried, is_used: true })
+    expect_as_the_model(templates_for(plan, 1), plan.strip_height, StockBoard {
+      ..tried,
+      is_used: true,
+    })
   }
 }

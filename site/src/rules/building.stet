@@ -3,7 +3,7 @@
 // strips are butted, and they're all put in order.
 import ./alignment { bridge, divide_neatly }
 import ./clearance { all_keep_clear, can_all_be_cleared, can_be_cleared }
-import ./design { Board, Design }
+import ./design { Design, DividerSettings }
 import ./ends { all_ends_are_held, all_ends_lie_well, butting_holds_ends, order_holds_ends }
 import ./geometry { Rect, Side }
 import ./joints { in_assembly_order }
@@ -18,21 +18,21 @@ spec fn has_room_for_frame(bounds: Rect, thickness: Int) -> Bool {
 
 pub fn built(design: Design, layout: Layout, bounds: Rect) -> (List<Compartment>, List<Strip>) {
   spec floor = bounds.grown(-design.frame_thickness())
-  spec thickness = design.board.thickness
+  spec thickness = design.dividers.thickness
   proved require floor.has_area() and floor.can_hold(floor_needed(layout, design.spacing()))
   proved require has_room_for_frame(bounds, thickness)
   claim result.0.map(compartment => compartment.group) == groups_in(layout)
   claim every compartment in result.0 { stay_out(result.1, compartment.area) }
-  claim all_ends_are_held(result.1, bounds, design.board.has_frame)
+  claim all_ends_are_held(result.1, bounds, design.dividers.has_frame)
   claim all_keep_clear(result.1) and every strip in result.1 { strip.area.has_area() }
   claim every strip in result.1 { strip.edge().to - strip.edge().from == thickness }
   claim every compartment in result.0 {
-    is_walled_in(compartment.area, result.1, bounds, design.board.has_frame)
+    is_walled_in(compartment.area, result.1, bounds, design.dividers.has_frame)
   }
 
   partition = divide_neatly(layout, bounds.grown(-design.frame_thickness()), design.spacing())
   segments = segments_of(partition.dividers, bounds, design)
-  strips = strips_from(segments, bounds, proof_only(design.board))
+  strips = strips_from(segments, bounds, proof_only(design.dividers))
 
   // Every wall survives merging and butting, whether it's a divider or a side of the frame.
   prove every divider in partition.dividers {
@@ -41,14 +41,14 @@ pub fn built(design: Design, layout: Layout, bounds: Rect) -> (List<Compartment>
     }
   }
 
-  prove if design.board.has_frame {
+  prove if design.dividers.has_frame {
     every side: Side {
       any strip in strips { lines(strip, bounds, side, thickness) }
     }
   }
 
   prove every compartment in partition.compartments {
-    is_walled_in(compartment.area, strips, bounds, design.board.has_frame)
+    is_walled_in(compartment.area, strips, bounds, design.dividers.has_frame)
   }
 
   (partition.compartments, strips)
@@ -56,7 +56,7 @@ pub fn built(design: Design, layout: Layout, bounds: Rect) -> (List<Compartment>
 
 // The dividers, cut off at the drawer's walls, and any frame.
 fn segments_of(dividers: [Divider], bounds: Rect, design: Design) -> List<Strip> {
-  spec thickness = design.board.thickness
+  spec thickness = design.dividers.thickness
   spec floor = bounds.grown(-design.frame_thickness())
   proved require has_room_for_frame(bounds, thickness)
   proved require floor.has_area()
@@ -69,7 +69,7 @@ fn segments_of(dividers: [Divider], bounds: Rect, design: Design) -> List<Strip>
     reaches_something(divider.segment(), dividers, floor, thickness)
   }
 
-  claim all_ends_lie_well(result, bounds, thickness, design.board.has_frame)
+  claim all_ends_lie_well(result, bounds, thickness, design.dividers.has_frame)
   claim every segment in result {
     bounds.contains(segment.area) and is_of_board(segment, thickness)
   }
@@ -82,19 +82,23 @@ fn segments_of(dividers: [Divider], bounds: Rect, design: Design) -> List<Strip>
   }
 
   var segments = dividers.map(divider => divider.segment().within(bounds))
-  if design.board.has_frame { segments += frame(bounds, design.board.thickness) }
+  if design.dividers.has_frame { segments += frame(bounds, design.dividers.thickness) }
   segments
 }
 
-fn strips_from(segments: [Strip], bounds: Rect, board: ProofOnly<Board>) -> List<Strip> {
-  spec thickness = board.thickness
+fn strips_from(
+  segments: [Strip],
+  bounds: Rect,
+  settings: ProofOnly<DividerSettings>,
+) -> List<Strip> {
+  spec thickness = settings.thickness
   proved require every segment in segments {
     bounds.contains(segment.area) and is_of_board(segment, thickness)
   }
 
   proved require can_all_be_cleared(segments, thickness)
-  proved require all_ends_lie_well(segments, bounds, thickness, board.has_frame)
-  claim all_ends_are_held(result, bounds, board.has_frame)
+  proved require all_ends_lie_well(segments, bounds, thickness, settings.has_frame)
+  claim all_ends_are_held(result, bounds, settings.has_frame)
   claim all_keep_clear(result) and every strip in result { strip.area.has_area() }
   claim every strip in result { bounds.contains(strip.area) }
   claim every floor: Rect {
@@ -107,10 +111,10 @@ fn strips_from(segments: [Strip], bounds: Rect, board: ProofOnly<Board>) -> List
   }
 
   whole = merged(segments, bounds)
-  prove all_ends_lie_well(whole, bounds, thickness, board.has_frame)
+  prove all_ends_lie_well(whole, bounds, thickness, settings.has_frame)
   trimmed = uncrowded(whole)
-  proof butting_holds_ends(whole, trimmed, bounds, thickness, board.has_frame)
+  proof butting_holds_ends(whole, trimmed, bounds, thickness, settings.has_frame)
   ordered = in_assembly_order(trimmed)
-  proof order_holds_ends(trimmed, ordered, bounds, board.has_frame)
+  proof order_holds_ends(trimmed, ordered, bounds, settings.has_frame)
   ordered
 }

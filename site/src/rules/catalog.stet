@@ -1,5 +1,5 @@
 // Common things at typical sizes, to start from, and some drawers that are made of them.
-import ./design { Board, Design, Drawer }
+import ./design { Design, DividerSettings, Drawer }
 import ./group { Group }
 import ./layout { Layout }
 import ./thing { Shape, Thing }
@@ -67,7 +67,7 @@ pub fn Example.design(self) -> Design {
   match self {
     :kitchen => Design {
       drawer: Drawer { width: 560 * mm, depth: 480 * mm, height: 75 * mm },
-      board: Board { has_frame: true },
+      dividers: DividerSettings { has_frame: true },
       layout: column([
         of([:rolling_pin], is_turned: true),
         row([
@@ -81,7 +81,7 @@ pub fn Example.design(self) -> Design {
     }
     :desk => Design {
       drawer: Drawer { width: 380 * mm, depth: 380 * mm, height: 60 * mm },
-      board: Board { height: 40 * mm, has_frame: true },
+      dividers: DividerSettings { height: 40 * mm, has_frame: true },
       layout: column([
         of([:ruler], is_turned: true),
         row([
@@ -93,7 +93,7 @@ pub fn Example.design(self) -> Design {
     }
     :workshop => Design {
       drawer: Drawer { width: 450 * mm, depth: 400 * mm, height: 65 * mm },
-      board: Board { thickness: 6 * mm, height: 45 * mm },
+      dividers: DividerSettings { thickness: 6 * mm, height: 45 * mm },
       layout: row([
         column([of([:duct_tape]), of([:screwdrivers])]),
         column([of([:screws]), of([:pliers])]),

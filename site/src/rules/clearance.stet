@@ -25,7 +25,7 @@ pub spec fn all_keep_clear(strips: [Strip]) -> Bool {
 }
 
 // These two will keep clear, once segments in line are merged and crowded ones are butted. So
-// parallel ones may still reach into the same board from opposite sides.
+// parallel ones may still reach into the same strip from opposite sides.
 pub spec fn can_be_cleared(a: Strip, b: Strip, thickness: Int) -> Bool {
   if a.runs == b.runs {
     keep_clear(a, b)

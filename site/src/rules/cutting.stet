@@ -6,7 +6,7 @@ import ./joints { SlottedStrip, has_one_slot_per_joint, slots_match, with_slots 
 import ./laser { has_room_for_beam, is_left, kerf_faults, line_round }
 import ./plan { plan_for }
 import ./polygons { closed, has_square_edges, is_inside }
-import ./stock { Stock }
+import ./stock { StockBoard }
 import ./strips { Strip }
 import ./templates { templates_for }
 
@@ -30,7 +30,7 @@ spec fn keeps_wood(slotted: SlottedStrip, height: Int, play: Int, along: Int, do
 
 // Each strip's outline goes round the wood that the plan keeps, and nothing else.
 pub proof fn outlines_follow_the_plan(design: Design, index: Size, along: Int, down: Int) {
-  spec play = design.board.fit.play
+  spec play = design.dividers.fit.play
   claim if plan_for(design) returns plan
       and templates_for(plan, play) returns templates
       and index < templates.size
@@ -57,7 +57,7 @@ pub proof fn cut_strips_go_together(
   low: Int,
   high: Int,
 ) {
-  spec play = design.board.fit.play
+  spec play = design.dividers.fit.play
   claim if plan_for(design) returns plan
       and templates_for(plan, play) returns templates
       and earlier < later < templates.size
@@ -115,13 +115,13 @@ proof fn kept_wood_goes_together(
 // The claims on `boards_for` are about strips that have some length and height, which all do.
 pub proof fn every_strip_has_a_size(design: Design) {
   claim if plan_for(design) returns plan
-      and templates_for(plan, design.board.fit.play) returns templates {
+      and templates_for(plan, design.dividers.fit.play) returns templates {
     every template in templates { template.length > 0 and template.height > 0 }
   }
 }
 
 // Her boards change no compartment and no strip, and the templates are made from those alone.
-pub proof fn boards_change_no_plan(design: Design, stock: Stock) {
+pub proof fn boards_change_no_plan(design: Design, stock: StockBoard) {
   claim if plan_for(design) returns plan and plan_for(Design { ..design, stock }) returns other {
     other == plan
   }
@@ -166,7 +166,7 @@ proof fn slots_ignore_the_height(strips: [Strip], height: Size, other_height: Si
 // While the downloads are offered, a laser leaves just the wood that the plan keeps for each strip,
 // where that lies on its board. x and y are in twentieths of a millimeter.
 pub proof fn lasered_strips_follow_the_plan(design: Design, index: Size, x: i32, y: i32) {
-  spec play = design.board.fit.play
+  spec play = design.dividers.fit.play
   claim if plan_for(design) returns plan
       and templates_for(plan, play) returns templates
       and boards_for(templates, design.stock) returns boards
@@ -195,7 +195,7 @@ pub proof fn lasered_strips_follow_the_plan(design: Design, index: Size, x: i32,
 pub proof fn lines_harm_nothing_else(design: Design, index: Size, x: i32, y: i32) {
   spec stock = design.stock
   claim if plan_for(design) returns plan
-      and templates_for(plan, design.board.fit.play) returns templates
+      and templates_for(plan, design.dividers.fit.play) returns templates
       and boards_for(templates, stock) returns boards
       and kerf_faults(design) returns faults
       and faults.is_empty()

@@ -5,7 +5,7 @@ import ./geometry { Extent, Span }
 import ./group { Group }
 import ./layout { Layout, groups_in }
 import ./partition { Spacing }
-import ./stock { Stock }
+import ./stock { StockBoard }
 import ./thing { Thing, safe_headroom }
 import ./units { Unit, mm }
 
@@ -64,7 +64,7 @@ pub table Fit | label: Str                    | play: Size {
 // No fit widens a slot by more than 0.4 mm, so at least 4.6 mm of board is left between two.
 claim every fit: Fit { 2 * fit.play <= 4 }
 
-pub data Board {
+pub data DividerSettings {
   thickness: Thickness = 3 * mm,
   height: StripHeight = 50 * mm,
   fit: Fit = :easy,
@@ -75,13 +75,14 @@ pub data Board {
 pub data Design {
   unit: Unit = :millimeters,
   drawer: Drawer = Drawer {},
-  board: Board = Board {},
+  dividers: DividerSettings = DividerSettings {},
   finger_room: FingerRoom = 6 * mm,
   layout: Layout? = none,
-  stock: Stock = Stock {},
+  stock: StockBoard = StockBoard {},
 }
 
-pub Design is Json
+// Saved drawers have always called the dividers' settings "board".
+pub Design is Json { dividers as "board" }
 
 pub spec fn groups_of(design: Design) -> [Group] {
   if design.layout is some(layout) { groups_in(layout) } else { [] }
@@ -101,14 +102,14 @@ pub fn Design.ids(self) -> List<Int> {
 }
 
 pub fn Design.spacing(self) -> Spacing {
-  Spacing { thickness: @board.thickness, finger_room: @finger_room }
+  Spacing { thickness: @dividers.thickness, finger_room: @finger_room }
 }
 
 pub fn Design.frame_thickness(self) -> Size {
-  if @board.has_frame { @board.thickness } else { 0 }
+  if @dividers.has_frame { @dividers.thickness } else { 0 }
 }
 
-pub fn Design.slot_width(self) -> Size { @board.thickness + 2 * @board.fit.play }
+pub fn Design.slot_width(self) -> Size { @dividers.thickness + 2 * @dividers.fit.play }
 
 // The floor that's left for compartments and the dividers between them.
 pub fn Design.floor(self) -> Extent {
@@ -118,8 +119,8 @@ pub fn Design.floor(self) -> Extent {
 
 // The strips are cut down if they would stop the drawer themselves.
 pub fn Design.strip_height(self) -> Size {
-  claim result == @board.height or result == @drawer.height - @drawer.liner - safe_headroom
-  claim result <= @board.height and @drawer.liner + result + 3 * mm <= @drawer.height
+  claim result == @dividers.height or result == @drawer.height - @drawer.liner - safe_headroom
+  claim result <= @dividers.height and @drawer.liner + result + 3 * mm <= @drawer.height
 
-  min(@board.height, @drawer.clear_height() - safe_headroom)
+  min(@dividers.height, @drawer.clear_height() - safe_headroom)
 }

@@ -73,7 +73,7 @@ pub spec fn all_ends_are_held(strips: [Strip], bounds: Rect, has_frame: Bool) ->
   }
 }
 
-// A butted strip is left against the board that it began in, and no other end loses its hold.
+// A butted strip is left against the strip that it began in, and no other end loses its hold.
 pub proof fn butting_holds_ends(
   whole: [Strip],
   trimmed: [Strip],

@@ -5,7 +5,7 @@ import ./boards { Placed }
 import ./design { Design }
 import ./geometry { Extent, Point, Span }
 import ./polygons { closed, has_square_edges, is_inside, is_moved, levels_of_moved }
-import ./stock { Kerf, Stock }
+import ./stock { Kerf, StockBoard }
 import ./templates { Notch, Template, in_mm, line_to_cut, svg_page }
 
 part proofs/laser
@@ -14,7 +14,7 @@ part proofs/laser
 pub type KerfFault = fills_the_slots | leaves_the_board
 
 pub fn kerf_faults(design: Design) -> List<KerfFault> {
-  spec slot_width = design.board.thickness + 2 * design.board.fit.play
+  spec slot_width = design.dividers.thickness + 2 * design.dividers.fit.play
   claim result.has(:fills_the_slots) == not (design.stock.kerf < slot_width)
   claim result.has(:leaves_the_board) == not (design.stock.kerf <= 2 * design.stock.margin)
 
@@ -114,7 +114,7 @@ fn narrowed(notch: Notch, length: Int, kerf: Kerf) -> Notch {
   Notch { ..notch, span: Span { from: 2 * from, to: 2 * to }, depth: 2 * notch.depth }
 }
 
-pub fn board_as_svg(strips: [Placed], stock: Stock) -> Text {
+pub fn board_as_svg(strips: [Placed], stock: StockBoard) -> Text {
   var shapes = ""
   for strip in strips {
     corners =

@@ -1,12 +1,12 @@
 import ./catalog { Example }
-import ./design { Board, Drawer, Fit }
+import ./design { DividerSettings, Drawer, Fit }
 import ./plan { letter, plan_for }
 import ./reading { between, corners, encloses, expect_outline, numbers, outlines_in, tenths }
 import ./samples { boards_of, random_design }
 import ./stock { Margin }
 
 fn first_file(example: Example, kerf: Kerf) -> Text {
-  design = Design { ..example.design(), stock: Stock { is_used: true, kerf } }
+  design = Design { ..example.design(), stock: StockBoard { is_used: true, kerf } }
   board_as_svg(boards_of(design).strips_on(0), design.stock)
 }
 
@@ -30,7 +30,7 @@ test "a slot at a strip's end stays open there" {
 test "strips of 2 mm are cut at that height, and each is engraved with its own letter" {
   kitchen = Example.kitchen.design()
   drawer = Drawer { ..kitchen.drawer, height: 150, liner: 100 }
-  design = Design { ..kitchen, drawer, stock: Stock { is_used: true } }
+  design = Design { ..kitchen, drawer, stock: StockBoard { is_used: true } }
   svg = board_as_svg(boards_of(design).strips_on(0), design.stock)
   expect outlines_in(svg)[0] == "4.9,5.9 8,5.9 8,4.9 561,4.9 561,5.9 564.1,5.9 564.1,7.1 4.9,7.1"
   expect svg.contains(`<text x="284.5" y="6.4" font-size="1.2" fill="blue">A</text>`)
@@ -48,7 +48,10 @@ test "the kerf has to be under the slot width, and at most twice the margin" {
     (:easy, 50, 0, [:fills_the_slots, :leaves_the_board]),
   )
 
-  expect kerf_faults(Design { board: Board { fit }, stock: Stock { kerf, margin } }) == faults
+  expect kerf_faults(Design {
+    dividers: DividerSettings { fit },
+    stock: StockBoard { kerf, margin },
+  }) == faults
 }
 
 test "every place on a board is written exactly" {
@@ -82,13 +85,13 @@ fn burned(line: [Point], burn: Int) -> List<Point> {
 
 test "what a laser leaves of the boards is every strip, once, just as the plan has it" (
   seed: u32,
-  stock: Stock,
+  stock: StockBoard,
 ) {
   drawn = random_design(seed)
   kerf = stock.kerf % drawn.slot_width()
   margin = max(stock.margin, kerf.ceil_div(2))
   (length, width) = (16_000 + stock.length % 14_000, 2500 + stock.width % 5000)
-  design = Design { ..drawn, stock: Stock { is_used: true, length, width, margin, kerf } }
+  design = Design { ..drawn, stock: StockBoard { is_used: true, length, width, margin, kerf } }
   (plan, boards) = (plan_for(design), boards_of(design))
   if not plan.fits() { return }
   expect kerf_faults(design).is_empty()

@@ -100,7 +100,7 @@ pub fn divide(layout: Layout, area: Rect, spacing: Spacing, wishes: Map<Int, Int
 
   claim every compartment in result.compartments { compartment.area.has_area() }
 
-  // There's room for a board between any two compartments, and no board stands in one.
+  // There's room for a divider between any two compartments, and none stands in one.
   claim every i, compartment in result.compartments {
     every earlier in 0..i {
       not compartment.area.grown(spacing.thickness).overlaps(result.compartments[earlier].area)
@@ -147,17 +147,16 @@ pub fn divide(layout: Layout, area: Rect, spacing: Spacing, wishes: Map<Int, Int
       wish =
         wishes.get(id) else fair_position(leeway, appetite(first, axis), appetite(second, axis))
       position = wish.clamp(leeway.from, leeway.to)
-      board = Span { from: position, to: position + spacing.thickness }
+      edge = Span { from: position, to: position + spacing.thickness }
       divider = Divider {
         id,
         runs: axis.other(),
-        area: area.grown(spacing.thickness).with_span(axis, board),
+        area: area.grown(spacing.thickness).with_span(axis, edge),
         leeway,
       }
 
-      before = divide(first, area.with_span(axis, Span { ..span, to: board.from }), spacing, wishes)
-      beyond =
-        divide(second, area.with_span(axis, Span { ..span, from: board.to }), spacing, wishes)
+      before = divide(first, area.with_span(axis, Span { ..span, to: edge.from }), spacing, wishes)
+      beyond = divide(second, area.with_span(axis, Span { ..span, from: edge.to }), spacing, wishes)
       Partition {
         compartments: before.compartments + beyond.compartments,
         dividers: [divider] + before.dividers + beyond.dividers,

@@ -41,7 +41,7 @@ test "all of the floor is either a compartment or a divider" (additions: [Additi
   open = partition.compartments.sum(
     compartment => compartment.area.x.length() * compartment.area.y.length()
   )
-  boards = partition.dividers.sum(divider => (divider.area.span(divider.runs).length() - 60) * 30)
-  expect open + boards == area.x.length() * area.y.length()
+  covered = partition.dividers.sum(divider => (divider.area.span(divider.runs).length() - 60) * 30)
+  expect open + covered == area.x.length() * area.y.length()
   expect Set.of(partition.dividers.map(divider => divider.id)).size == partition.dividers.size
 }

@@ -118,17 +118,18 @@ pub fn plan_for(design: Design) -> Plan {
 
   claim every i, compartment in result.compartments {
     every earlier in 0..i {
-      not compartment.area.grown(design.board.thickness).overlaps(result.compartments[earlier].area)
+      not compartment.area.grown(design.dividers.thickness)
+        .overlaps(result.compartments[earlier].area)
     }
   }
 
   // Every strip is as thick as the board, and every compartment is walled in.
   claim every slotted in result.slotted_strips {
-    slotted.strip.edge().to - slotted.strip.edge().from == design.board.thickness
+    slotted.strip.edge().to - slotted.strip.edge().from == design.dividers.thickness
   }
 
   claim every compartment in result.compartments {
-    is_walled_in(compartment.area, result.strips(), result.bounds, design.board.has_frame)
+    is_walled_in(compartment.area, result.strips(), result.bounds, design.dividers.has_frame)
   }
 
   // Parallel strips never collide.
@@ -142,7 +143,7 @@ pub fn plan_for(design: Design) -> Plan {
   // Each slot is as wide as the board and wholly in its strip, and at least 5 mm from the next.
   claim every slotted in result.slotted_strips {
     every slot in slotted.slots {
-      slot.span.to - slot.span.from == design.board.thickness
+      slot.span.to - slot.span.from == design.dividers.thickness
         and slotted.strip.span().contains(slot.span)
     }
   }
@@ -155,7 +156,7 @@ pub fn plan_for(design: Design) -> Plan {
   claim every slotted in result.slotted_strips {
     every end: Side {
       if is_end(end, slotted.strip) {
-        is_held = ends_at_wall(slotted.strip, end, result.bounds, design.board.has_frame)
+        is_held = ends_at_wall(slotted.strip, end, result.bounds, design.dividers.has_frame)
           or ends_in_slot(slotted, end)
         if end.is_first and result.is_butted(slotted) {
           not is_held and has_to_be_glued(slotted.strip, end, result.strips())
@@ -169,7 +170,7 @@ pub fn plan_for(design: Design) -> Plan {
   // Every strip that can slide is listed, and no other is.
   claim every i, slotted in result.slotted_strips {
     result.sliding().has(i)
-      == can_slide(slotted.strip, result.strips(), result.bounds, design.board.has_frame)
+      == can_slide(slotted.strip, result.strips(), result.bounds, design.dividers.has_frame)
   }
 
   // A layout is turned down only if it needs more floor than there is.
@@ -192,7 +193,7 @@ pub fn plan_for(design: Design) -> Plan {
   }
 
   claim result.strip_height
-    == min(design.board.height, design.drawer.height - design.drawer.liner - 3 * mm)
+    == min(design.dividers.height, design.drawer.height - design.drawer.liner - 3 * mm)
 
   // The harm would be strips that stand on the liner and catch, or that are cut down to nothing.
   claim design.drawer.liner + result.strip_height + 3 * mm <= design.drawer.height
@@ -226,19 +227,19 @@ pub fn plan_for(design: Design) -> Plan {
   slotted_strips = with_slots(strips, design.strip_height())
   prove slotted_strips.map(slotted => slotted.strip) == strips
   prove every slotted in slotted_strips {
-    are_ends_accounted_for(slotted, strips, bounds, design.board.has_frame)
+    are_ends_accounted_for(slotted, strips, bounds, design.dividers.has_frame)
   } by {
-    slots_take_ends(slotted, strips, bounds, design.board.has_frame)
+    slots_take_ends(slotted, strips, bounds, design.dividers.has_frame)
   }
 
-  proof faces_tell_what_slides(strips, bounds, design.board.has_frame)
+  proof faces_tell_what_slides(strips, bounds, design.dividers.has_frame)
 
   Plan {
     bounds,
     shortfall,
     compartments,
     slotted_strips,
-    has_frame: design.board.has_frame,
+    has_frame: design.dividers.has_frame,
     strip_height: design.strip_height(),
     too_tall: too_tall(design),
   }

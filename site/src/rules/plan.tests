@@ -1,5 +1,5 @@
 import ./alignment { bridge }
-import ./design { Board, Drawer, Thickness }
+import ./design { DividerSettings, Drawer, Thickness }
 import ./geometry { Side, Span }
 import ./joints { joint_kind }
 import ./samples { Addition, behind, beside, box, built_from, random_design }
@@ -27,7 +27,7 @@ test "four compartments need two strips that cross" {
 }
 
 test "a frame adds four corners, and a tee for each end" {
-  kinds = joint_kinds(plan_for(Design { ..grid, board: Board { has_frame: true } }))
+  kinds = joint_kinds(plan_for(Design { ..grid, dividers: DividerSettings { has_frame: true } }))
   expect ["corner", "tee", "crossing"].map(kind => kinds.count(it => it == kind)) == [4, 4, 1]
 }
 
@@ -45,7 +45,7 @@ test "a strip is butted if there's no room to move its slot clear of another" {
 }
 
 test "an empty drawer has nothing to cut" {
-  plan = plan_for(Design { board: Board { has_frame: true } })
+  plan = plan_for(Design { dividers: DividerSettings { has_frame: true } })
   expect plan.fits() and plan.slotted_strips.is_empty()
 }
 
@@ -55,12 +55,16 @@ expect Set.of(List.filled_by(100, letter)).size == 100
 // Small drawers are often full or overfull, which is when dividers crowd each other.
 fn generated(additions: [Addition], thickness: Thickness, has_frame: Bool, side: u8) -> Design {
   drawer = Drawer { width: 500 + Int(side) * 20, depth: 500 + Int(side) * 15 }
-  Design { drawer, board: Board { thickness, has_frame }, layout: built_from(additions) }
+  Design {
+    drawer,
+    dividers: DividerSettings { thickness, has_frame },
+    layout: built_from(additions),
+  }
 }
 
-fn expect_to_go_together(plan: Plan, board: Board) {
+fn expect_to_go_together(plan: Plan, dividers: DividerSettings) {
   for i, slotted in plan.slotted_strips {
-    expect slotted.strip.edge().length() == board.thickness
+    expect slotted.strip.edge().length() == dividers.thickness
     for other in plan.slotted_strips[..i] {
       expect other.strip.runs != slotted.strip.runs
         or not other.strip.area.overlaps(slotted.strip.area)
@@ -73,13 +77,13 @@ fn expect_to_go_together(plan: Plan, board: Board) {
   }
 }
 
-fn expect_walls(plan: Plan, board: Board) {
+fn expect_walls(plan: Plan, dividers: DividerSettings) {
   for compartment in plan.compartments {
     for facing in Side.all {
       span = compartment.area.span(facing.axis)
       at = if facing.is_first { span.from - 1 } else { span.to }
       sliver = compartment.area.with_span(facing.axis, Span { from: at, to: at + 1 })
-      is_drawer_wall = not board.has_frame and not plan.bounds.contains(sliver)
+      is_drawer_wall = not dividers.has_frame and not plan.bounds.contains(sliver)
       expect is_drawer_wall
         or plan.slotted_strips.any(slotted => slotted.strip.area.contains(sliver))
     }
@@ -94,15 +98,15 @@ test "every set can be cut and put together, and walls in every compartment" (
 ) {
   design = generated(additions, thickness, has_frame, side)
   plan = plan_for(design)
-  expect_to_go_together(plan, design.board)
-  expect_walls(plan, design.board)
+  expect_to_go_together(plan, design.dividers)
+  expect_walls(plan, design.dividers)
 }
 
 test "so can a set for up to 40 compartments of mixed things" (seed: u32) {
   design = random_design(seed)
   plan = plan_for(design)
-  expect_to_go_together(plan, design.board)
-  expect_walls(plan, design.board)
+  expect_to_go_together(plan, design.dividers)
+  expect_walls(plan, design.dividers)
 }
 
 // The tests on random designs would show little if these never came up.
@@ -119,7 +123,7 @@ test "strips are cut down to leave 3 mm under the top of the drawer" {
     height => plan_for(Design {
       ..grid,
       drawer: Drawer { height: 700 },
-      board: Board { height },
+      dividers: DividerSettings { height },
     }).strip_height
   )
   expect heights == [669, 670, 670, 670]

@@ -54,8 +54,8 @@ pub fn encloses(outline: [Point], x: Int, y: Int) -> Bool {
 pub fn expect_outline(points: Str, index: Int, plan: Plan, design: Design) {
   (outline, strip) = (corners(points), plan.slotted_strips[index].strip)
   (start, length) = (strip.span().from, strip.length())
-  height = min(design.board.height, design.drawer.height - design.drawer.liner - 30)
-  play = match design.board.fit {
+  height = min(design.dividers.height, design.drawer.height - design.drawer.liner - 30)
+  play = match design.dividers.fit {
     :exact => 0
     :easy => 1
     :loose => 2

@@ -2,7 +2,7 @@
 import random
 import ./boards { Boards, boards_for }
 import ./design {
-  Board, Design, Drawer, DrawerSide, Fit, drawer_heights, drawer_sides, ease, liners,
+  Design, DividerSettings, Drawer, DrawerSide, Fit, drawer_heights, drawer_sides, ease, liners,
   most_compartments, strip_heights, thicknesses,
 }
 import ./geometry { Axis, Extent, Rect }
@@ -51,7 +51,7 @@ pub fn across(from: Int, to: Int, y: Int) -> Strip {
 }
 
 pub fn boards_of(design: Design) -> Boards {
-  boards_for(templates_for(plan_for(design), design.board.fit.play), design.stock)
+  boards_for(templates_for(plan_for(design), design.dividers.fit.play), design.stock)
 }
 
 type SmallSide = Int where 1 <= it <= 90
@@ -75,7 +75,7 @@ pub fn built_from(additions: [Addition]) -> Layout {
 pub fn random_design(seed: u32) -> Design {
   var rng = random.new(Int(seed))
   count = if rng.below(4) == 0 { most_compartments } else { 1 + rng.below(most_compartments) }
-  board = Board {
+  dividers = DividerSettings {
     thickness: one_of([thicknesses.from, 3 * mm, 32, 6 * mm, thicknesses.to], edit rng),
     height: strip_heights.from + rng.below(strip_heights.length() + 1),
     fit: one_of(Fit.all, edit rng),
@@ -85,7 +85,7 @@ pub fn random_design(seed: u32) -> Design {
   // Things that are nearly alike give dividers that are nearly in line.
   variety = one_of([3, 8 * mm, 40 * mm], edit rng)
   layout = random_layout(0, count, one_of(Axis.all, edit rng), variety, edit rng)
-  design = Design { board, finger_room: one_of([0, 1, 6 * mm], edit rng), layout }
+  design = Design { dividers, finger_room: one_of([0, 1, 6 * mm], edit rng), layout }
   needed = need(layout, design.spacing())
   lost = ease + 2 * design.frame_thickness()
   drawer = Drawer {

@@ -1,10 +1,12 @@
 import ./arrange
 import ./catalog { Example, Kind }
+import ./design { DividerSettings }
 import ./edits
 import ./geometry { Side }
 import ./group { Group }
 import ./layout { Layout, Spot }
 import ./samples { beside, box, row_of_boxes }
+import ./stock { StockBoard }
 import ./thing { Thing }
 
 test "a design reads back as it was written" {
@@ -15,6 +17,22 @@ test "a design reads back as it was written" {
     Design { layout: row_of_boxes(most_compartments, 10, 10) },
   )
   expect read(write(design)) == design
+}
+
+test "a saved drawer keeps its own words for the dividers' settings and the boards" {
+  text = [
+    `{"unit":"millimeters","drawer":{"width":4000,"depth":4500,"height":700,"liner":20},`,
+    `"board":{"thickness":60,"height":450,"fit":"loose","has_frame":true},"finger_room":60,`,
+    `"stock":{"is_used":true,"length":9000,"width":800,"margin":30,"kerf":10}}`,
+  ].join("")
+
+  design = Design {
+    drawer: Drawer { liner: 20 },
+    dividers: DividerSettings { thickness: 60, height: 450, fit: :loose, has_frame: true },
+    stock: StockBoard { is_used: true, length: 9000, width: 800, margin: 30, kerf: 10 },
+  }
+
+  expect read(text) == design and write(design) == text
 }
 
 type Edit = add(Kind) | drop_in(Kind) | drop_beside(Kind, Side) | take_out(Side) | remove

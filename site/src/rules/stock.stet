@@ -12,7 +12,7 @@ pub type BoardWidth = Int where board_widths.from <= it <= board_widths.to
 pub type Margin = Int where margins.from <= it <= margins.to
 pub type Kerf = Int where kerfs.from <= it <= kerfs.to
 
-pub data Stock {
+pub data StockBoard {
   // Whether the strips are laid out on boards. The lengths are kept either way.
   is_used: Bool = false,
   // The grain runs along this.
@@ -25,8 +25,8 @@ pub data Stock {
 }
 
 // What's left inside the margins, along the board and across it.
-pub fn Stock.room_along(self) -> Size { max(@length - 2 * @margin, 0) }
-pub fn Stock.room_across(self) -> Size { max(@width - 2 * @margin, 0) }
+pub fn StockBoard.room_along(self) -> Size { max(@length - 2 * @margin, 0) }
+pub fn StockBoard.room_across(self) -> Size { max(@width - 2 * @margin, 0) }
 
 // How far apart neighboring strips lie.
-pub fn Stock.gap(self) -> Size { @kerf + mm }
+pub fn StockBoard.gap(self) -> Size { @kerf + mm }

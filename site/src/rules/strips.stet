@@ -48,7 +48,7 @@ pub spec fn is_of_board(strip: Strip, thickness: Int) -> Bool {
 
 pub spec fn share_a_line(a: Strip, b: Strip) -> Bool { a.runs == b.runs and a.edge() == b.edge() }
 
-// The strip has all of the segment, except perhaps for a start that was in another board.
+// The strip has all of the segment, except perhaps for a start that was in another strip.
 pub spec fn stands_for(strip: Strip, segment: Strip, bounds: Rect, thickness: Int) -> Bool {
   is_at_wall = segment.span().from == bounds.span(segment.runs).from
   share_a_line(strip, segment)
@@ -192,7 +192,7 @@ pub fn uncrowded(strips: [Strip]) -> List<Strip> {
   strips.map(strip => if strip.is_crowded(strips) { strip.butted() } else { strip })
 }
 
-// Whether this strip begins in the same board that another ends in, and so near it that their slots
+// Whether this one begins in the same strip that another ends in, and so near it that their slots
 // would run together. That happens where alignment.stet found no way to part them.
 pub fn Strip.is_crowded(self, strips: [Strip]) -> Bool {
   strips.any(
@@ -202,7 +202,7 @@ pub fn Strip.is_crowded(self, strips: [Strip]) -> Bool {
   )
 }
 
-// The strip, stopping at the face of the board that it would have begun in.
+// The strip, stopping at the face of the one that it would have begun in.
 pub fn Strip.butted(self) -> Strip {
   thickness = max(@edge().length(), 0)
   Strip {

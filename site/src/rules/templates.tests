@@ -1,4 +1,4 @@
-import ./design { Board, Design, Drawer }
+import ./design { Design, DividerSettings, Drawer }
 import ./geometry { Extent, Rect }
 import ./plan { plan_for }
 import ./reading { between, corners, encloses, expect_outline, numbers, tenths }
@@ -40,8 +40,12 @@ test "at each joint, the outlines leave wood below in the earlier strip and abov
   has_frame: Bool,
 ) {
   roomy = Drawer { width: 15_000, depth: 15_000, height: 600 }
-  plan =
-    plan_for(Design { drawer: roomy, board: Board { has_frame }, layout: built_from(additions) })
+  plan = plan_for(Design {
+    drawer: roomy,
+    dividers: DividerSettings { has_frame },
+    layout: built_from(additions),
+  })
+
   expect plan.fits()
   outlines = templates_for(plan, 1).map(template => template.outline())
   for i, slotted in plan.slotted_strips {
@@ -68,7 +72,7 @@ test "the file has each strip's line to cut, at full size and clear of the other
   design = random_design(seed)
   plan = plan_for(design)
   if not plan.fits() { return }
-  svg = as_svg(templates_for(plan, design.board.fit.play))
+  svg = as_svg(templates_for(plan, design.dividers.fit.play))
   page = Extent {
     width: tenths(between(svg, ` width="`, `mm"`)),
     depth: tenths(between(svg, ` height="`, `mm"`)),

@@ -6,7 +6,7 @@ import ../state
 import ./carried { CarriedCard }
 import ./drawer { DrawerFromAbove }
 import ./inspector { Inspector }
-import ./settings { DividerSettings, DrawerSettings }
+import ./settings { DividerForm, DrawerForm }
 import ./shelf { ThingShelf }
 import ./warnings { Warnings }
 
@@ -14,7 +14,7 @@ pub view ArrangeStep() {
   // A finger that has lifted something mustn't scroll the page too.
   <div class="arrange" on.touchmove={if carrying.cargo is not none { event.prevent_default() }}>
     <aside class="panel" aria-label="Measurements and things">
-      <DrawerSettings/><DividerSettings/><ThingShelf/>
+      <DrawerForm/><DividerForm/><ThingShelf/>
     </aside>
     <div class="bench">
       <Warnings/>

@@ -1,6 +1,6 @@
 import test_tabs { BrowserTab, css, open_tab, role, wait }
 import ../pages { enter, four_boxes, open_at, open_with }
-import ../rules/design { Board, Design, Drawer }
+import ../rules/design { Design, DividerSettings, Drawer }
 import ../rules/geometry { Span }
 import ../rules/plan { plan_for }
 import ../rules/samples { behind, beside, box, random_design }
@@ -10,7 +10,7 @@ with test_tabs
 fn caption(tab: BrowserTab) -> Text { tab.texts(css(".caption")).join("") }
 
 test "the instructions name each joint as it's made" {
-  tab = open_at("Assemble", Design { ..four_boxes, board: Board { has_frame: true } })
+  tab = open_at("Assemble", Design { ..four_boxes, dividers: DividerSettings { has_frame: true } })
   expect tab.texts(css(".instructions li span")) == [
     "It runs left to right. Stand it in place, slots up.",
     "It runs back to front. Lower it so that it makes a corner with A.",

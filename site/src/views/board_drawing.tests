@@ -5,7 +5,7 @@ import ../rules/design { Design, Drawer }
 import ../rules/plan { letter, plan_for }
 import ../rules/reading { expect_outline }
 import ../rules/samples { random_design }
-import ../rules/stock { Stock }
+import ../rules/stock { StockBoard }
 
 with test_tabs
 
@@ -72,7 +72,7 @@ test "there's no total, column or drawing with the switch off, or a board that's
 }
 
 test "a large set's strips are each drawn once, on the board that the cut list gives" {
-  design = Design { ..random_design(11), stock: Stock { length: 15_000, width: 4000 } }
+  design = Design { ..random_design(11), stock: StockBoard { length: 15_000, width: 4000 } }
   (tab, plan) = (open_on_boards(design), plan_for(design))
   column = board_column(tab)
   expect column.size > 26 and tab.count(css(".board-drawing polygon")) == plan.slotted_strips.size
@@ -97,12 +97,12 @@ test "the desk's cut-down strips take one board, which is printed with the warni
 
 test "the strips that a liner cuts down take fewer boards, or narrower ones" {
   (bare, lined) = (lined_kitchen(0), lined_kitchen(50))
-  tab = open_on_boards(Design { ..bare, stock: Stock { width: 2850 } })
+  tab = open_on_boards(Design { ..bare, stock: StockBoard { width: 2850 } })
   expect tab.count(css(".board-drawing")) == 4
   enter(tab, "Board width", "77")
   expect warnings(tab) == ["The board has room for 67 mm across, and the strips are 70 mm high."]
 
-  other = open_on_boards(Design { ..lined, stock: Stock { width: 2850 } })
+  other = open_on_boards(Design { ..lined, stock: StockBoard { width: 2850 } })
   expect other.texts(css(".board-drawing small"))
     == ["A, C, E and B", "D, F, G and H", "I and J"].map(letters => "From the top left: {letters}")
   enter(other, "Board width", "77")
@@ -111,7 +111,7 @@ test "the strips that a liner cuts down take fewer boards, or narrower ones" {
 
 test "a board of any shape is drawn to scale, and fits a phone" {
   (length, width) = each((6000, 3000), (30_000, 600), (6000, 15_000))
-  tab = open_on_boards(Design { ..Example.kitchen.design(), stock: Stock { length, width } })
+  tab = open_on_boards(Design { ..Example.kitchen.design(), stock: StockBoard { length, width } })
   tab.resize(360, 740)
   expect not tab.overflows_horizontally(css("html"))
   drawn = tab.bounding_box(css(inside(1, "rect")))
@@ -121,7 +121,7 @@ test "a board of any shape is drawn to scale, and fits a phone" {
 // Turned sideways with margins of 10 mm, Letter has 259 mm across and A4 has 190 mm down.
 test "on paper, a board of any shape fits a page with its heading" {
   (length, width) = each((6000, 3000), (30_000, 600), (6000, 15_000), (30_000, 15_000))
-  tab = open_on_boards(Design { ..Example.kitchen.design(), stock: Stock { length, width } })
+  tab = open_on_boards(Design { ..Example.kitchen.design(), stock: StockBoard { length, width } })
   tab.resize(980, 740)
   tab.set_printing(true)
   (whole, drawn) = (tab.bounding_box(css(inside(1, ""))), tab.bounding_box(css(inside(1, "rect"))))

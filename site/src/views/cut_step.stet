@@ -9,7 +9,7 @@ import ../state
 import ./board_drawing { BoardDrawing }
 import ./cut_list { CutList }
 import ./key_map { KeyMap }
-import ./settings { DividerSettings, StockSettings }
+import ./settings { DividerForm, StockForm }
 import ./sheet { Sheet }
 import ./warnings { NothingToMake, Warnings }
 
@@ -18,8 +18,8 @@ pub view CutStep() {
 
   <div class="making">
     <aside class="panel" aria-label="The board">
-      <DividerSettings/>
-      <StockSettings/>
+      <DividerForm/>
+      <StockForm/>
       <section>
         <FitChoice/>
         <button class="primary" disabled={not @has_strips} on.click={Window.print()}>
@@ -57,7 +57,10 @@ pub view CutStep() {
 view FitChoice() {
   <label>
     "Slots"
-    <select value={state.design.board.fit} on.change={state.change(it => it.board.fit = value)}>
+    <select
+      value={state.design.dividers.fit}
+      on.change={state.change(it => it.dividers.fit = value)}
+    >
       for fit in Fit.all { <option value={fit.name}>{fit.label}</option> }
     </select>
   </label>

@@ -1,11 +1,11 @@
 import test_tabs { BrowserTab, css, role }
 import ../pages { enter, four_boxes, lined_kitchen, open_at, open_on_boards, open_with, warnings }
 import ../rules/catalog { Example }
-import ../rules/design { Board, Design, Drawer }
+import ../rules/design { Design, DividerSettings, Drawer }
 import ../rules/plan { letter, plan_for }
 import ../rules/reading { outlines_in }
 import ../rules/samples { box, random_design, row_of_boxes }
-import ../rules/stock { Stock }
+import ../rules/stock { StockBoard }
 import ../rules/units { Unit }
 
 with test_tabs
@@ -30,7 +30,11 @@ test "the cut list has one slot from above and one from below for a crossing" {
 }
 
 test "a frame round one compartment is four strips, each with a slot at both ends" {
-  tab = open_at("Cut", Design { board: Board { has_frame: true }, layout: box(1, 50, 50) })
+  tab = open_at("Cut", Design {
+    dividers: DividerSettings { has_frame: true },
+    layout: box(1, 50, 50),
+  })
+
   expect warnings(tab).is_empty() and tab.texts(css(".stats dd"))[..2] == ["4", "1696 mm"]
   expect rows(tab) == [
     "A | 449 mm | 0–3.1 (B) 445.9–449 (D) | none",
@@ -53,21 +57,21 @@ test "the workshop's totals and cut list are given in inches" {
 // A row of 40 compartments in a frame has the most strips that any drawer can.
 const most_strips = Design {
   drawer: Drawer { width: 12_000 },
-  board: Board { has_frame: true },
+  dividers: DividerSettings { has_frame: true },
   layout: row_of_boxes(40, 5, 5),
 }
 
 test "the cut list of a full drawer has every strip, with a slot wherever another passes" {
   design = each(most_strips, random_design(109))
   strips = plan_for(design).slotted_strips.map(slotted => slotted.strip)
-  (unit, play) = (Unit.millimeters, design.board.fit.play)
+  (unit, play) = (Unit.millimeters, design.dividers.fit.play)
   var expected = List<Text>()
   for i, strip in strips {
     var above = List<(Int, Text)>(), below = List<(Int, Text)>()
     for j, other in strips {
       if j == i or not other.area.overlaps(strip.area) { continue }
       at = other.area.span(strip.runs).from - strip.span().from
-      (from, to) = (max(at - play, 0), min(at + design.board.thickness + play, strip.length()))
+      (from, to) = (max(at - play, 0), min(at + design.dividers.thickness + play, strip.length()))
       edit slots = if j > i { above } else { below }
       slots.push((at, "{unit.number(from)}–{unit.number(to)} ({letter(j)})"))
     }
@@ -260,10 +264,10 @@ const too_wide_for_slots = "For a laser, the kerf has to be under the slot width
 const too_wide_for_margin = "For a laser, the kerf has to be at most twice the margin."
 
 test "a kerf that a laser can't follow disables the downloads, and the boards stay" {
-  (stock, count, reasons) = each<(Stock, Int, List<Text>)>(
-    (Stock { kerf: 32 }, 2, [too_wide_for_slots]),
-    (Stock { length: 10_000, width: 500, margin: 0, kerf: 20 }, 5, [too_wide_for_margin]),
-    (Stock { margin: 10, kerf: 50 }, 2, [too_wide_for_slots, too_wide_for_margin]),
+  (stock, count, reasons) = each<(StockBoard, Int, List<Text>)>(
+    (StockBoard { kerf: 32 }, 2, [too_wide_for_slots]),
+    (StockBoard { length: 10_000, width: 500, margin: 0, kerf: 20 }, 5, [too_wide_for_margin]),
+    (StockBoard { margin: 10, kerf: 50 }, 2, [too_wide_for_slots, too_wide_for_margin]),
   )
 
   tab = open_on_boards(Design { ..Example.kitchen.design(), stock })
@@ -273,17 +277,17 @@ test "a kerf that a laser can't follow disables the downloads, and the boards st
 }
 
 test "what's wrong with the kerf isn't printed" {
-  tab = open_on_boards(Design { ..Example.kitchen.design(), stock: Stock { kerf: 32 } })
+  tab = open_on_boards(Design { ..Example.kitchen.design(), stock: StockBoard { kerf: 32 } })
   expect tab.is_visible(too_wide_for_slots)
   tab.set_printing(true)
   expect not tab.is_visible(too_wide_for_slots) and tab.is_visible("Board 2 of 2")
 }
 
 test "with no boards there's nothing to download, and nothing said of the kerf" {
-  kitchen = Design { ..Example.kitchen.design(), stock: Stock { kerf: 32 } }
+  kitchen = Design { ..Example.kitchen.design(), stock: StockBoard { kerf: 32 } }
   tab = open_on_boards(
     each(
-      Design { ..kitchen, stock: Stock { ..kitchen.stock, length: 5000 } },
+      Design { ..kitchen, stock: StockBoard { ..kitchen.stock, length: 5000 } },
       Design { ..kitchen, drawer: Drawer { ..kitchen.drawer, depth: 4000 } },
       Design { ..kitchen, layout: none },
     )

@@ -1,7 +1,7 @@
 import test_tabs { BrowserTab, css, role, wait }
 import ../pages { compartments, enter, four_boxes, names, open_with, warnings }
 import ../rules/catalog { Example, Kind }
-import ../rules/design { Board, Design }
+import ../rules/design { Design, DividerSettings }
 import ../rules/group { Group }
 import ../rules/layout { Layout }
 import ../rules/samples { beside, box }
@@ -206,7 +206,7 @@ test "a rolling pin lies along an empty space at the front, whether it's moved o
 }
 
 test "twelve jars keep their three rows in an empty space" {
-  tab = open_with(Design { board: Board { has_frame: true } })
+  tab = open_with(Design { dividers: DividerSettings { has_frame: true } })
   tab.click("Add Spice jars")
   enter(tab, "How many Spice jars", "12")
   enter(tab, "Rows", "3")

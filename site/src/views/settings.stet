@@ -1,4 +1,4 @@
-// The measurements of the drawer, and of the board that its dividers are cut from.
+// The measurements of the drawer, of its dividers, and of the boards that they're cut from.
 import ../rules/design {
   drawer_heights, drawer_sides, finger_rooms, liners, strip_heights, thicknesses,
 }
@@ -7,7 +7,7 @@ import ../rules/units { Unit }
 import ../state { change }
 import ./length_field { LengthField }
 
-pub view DrawerSettings() {
+pub view DrawerForm() {
   live drawer = state.design.drawer
 
   <section>
@@ -62,8 +62,8 @@ pub view DrawerSettings() {
   </section>
 }
 
-pub view DividerSettings() {
-  live board = state.design.board
+pub view DividerForm() {
+  live dividers = state.design.dividers
 
   <section>
     <h2>"Dividers"</h2>
@@ -71,16 +71,16 @@ pub view DividerSettings() {
       <LengthField
         label="Thickness"
         full_label="Board thickness"
-        length={@board.thickness}
+        length={@dividers.thickness}
         limits={thicknesses}
-        on.change={change(it => it.board.thickness = value)}
+        on.change={change(it => it.dividers.thickness = value)}
       />
       <LengthField
         label="Height"
         full_label="Divider height"
-        length={@board.height}
+        length={@dividers.height}
         limits={strip_heights}
-        on.change={change(it => it.board.height = value)}
+        on.change={change(it => it.dividers.height = value)}
       />
       <LengthField
         label="Finger room"
@@ -90,7 +90,7 @@ pub view DividerSettings() {
         on.change={change(it => it.finger_room = value)}
       />
     </div>
-    if state.plan.strip_height < @board.height {
+    if state.plan.strip_height < @dividers.height {
       <small class="warning">
         "They're cut down to {state.unit.show(state.plan.strip_height)}, so that the drawer closes."
       </small>
@@ -99,15 +99,15 @@ pub view DividerSettings() {
       <input
         type="checkbox"
         role="switch"
-        checked={@board.has_frame}
-        on.change={change(it => it.board.has_frame = checked)}
+        checked={@dividers.has_frame}
+        on.change={change(it => it.dividers.has_frame = checked)}
       />
       "Frame round the outside"
     </label>
   </section>
 }
 
-pub view StockSettings() {
+pub view StockForm() {
   live stock = state.design.stock
 
   <section>

@@ -18,7 +18,7 @@ pub view Sheet(parts: List<TemplatePart>, number: Int, count: Int) {
   >
     <text class="heading" x="1" y="5">"Sheet {number} of {count}"</text>
     <text x="42" y="5">
-      "For a drawer of {state.unit.show_pair(@drawer.width, @drawer.depth)}, in {state.unit.show(state.design.board.thickness)} board"
+      "For a drawer of {state.unit.show_pair(@drawer.width, @drawer.depth)}, in {state.unit.show(state.design.dividers.thickness)} board"
     </text>
     <text x="1" y="10.5">
       "Print at 100%, and check a ruler against these lines before you cut."

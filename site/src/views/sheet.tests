@@ -1,6 +1,6 @@
 import test_tabs { BrowserTab, css }
 import ../pages { four_boxes, open_at }
-import ../rules/design { Board, Design, Drawer, Fit }
+import ../rules/design { Design, DividerSettings, Drawer, Fit }
 import ../rules/geometry { Extent, Rect, Span }
 import ../rules/plan { plan_for }
 import ../rules/reading { expect_outline, numbers, outlines_in, tenths }
@@ -113,7 +113,11 @@ test "the sheets show all of every strip's line to cut" {
 }
 
 test "each fit gives its own slots, on the sheets and in the file" {
-  design = Design { ..four_boxes, board: Board { fit: each(Fit.exact, Fit.easy, Fit.loose) } }
+  design = Design {
+    ..four_boxes,
+    dividers: DividerSettings { fit: each(Fit.exact, Fit.easy, Fit.loose) },
+  }
+
   expect_sheets(design)
 
   tab = open_at("Cut", design)
@@ -126,12 +130,16 @@ test "each fit gives its own slots, on the sheets and in the file" {
 test "the sheets show all of the longest strips too, however the rows fill a sheet" {
   height = each(100, 170, 270, 795, 1500)
   drawer = Drawer { width: 15_000, depth: 2450, height: 2000 }
-  expect_sheets(Design { ..four_boxes, drawer, board: Board { height, has_frame: true } })
+  expect_sheets(Design {
+    ..four_boxes,
+    drawer,
+    dividers: DividerSettings { height, has_frame: true },
+  })
 }
 
 fn low_strips(height: Int) -> Design {
   drawer = Drawer { ..four_boxes.drawer, height: height + 130, liner: 100 }
-  Design { ..four_boxes, drawer, board: Board { has_frame: true } }
+  Design { ..four_boxes, drawer, dividers: DividerSettings { has_frame: true } }
 }
 
 test "the sheets show all of the lowest strips that a liner can leave" {

@@ -5,10 +5,10 @@ import ../pages {
   replace_question, stock_fields,
 }
 import ../rules/catalog { Example }
-import ../rules/design { Board, Design, Drawer }
+import ../rules/design { Design, DividerSettings, Drawer }
 import ../rules/edits
 import ../rules/saving
-import ../rules/stock { Stock }
+import ../rules/stock { StockBoard }
 
 with test_tabs
 
@@ -135,9 +135,9 @@ fn reworked_desks() -> List<Design> {
   [
     Design { ..desk, drawer: Drawer { ..desk.drawer, height: 601 } },
     Design { ..desk, drawer: Drawer { ..desk.drawer, liner: 1 } },
-    Design { ..desk, board: Board { ..desk.board, fit: :loose } },
+    Design { ..desk, dividers: DividerSettings { ..desk.dividers, fit: :loose } },
     Design { ..desk, finger_room: 59 },
-    Design { ..desk, stock: Stock { kerf: 3 } },
+    Design { ..desk, stock: StockBoard { kerf: 3 } },
     edits.with_group_changed(desk, group, it => it.name = "Mine"),
     edits.with_group_changed(desk, group, it => it.rows = 2),
     edits.with_thing_changed(desk, thing, it => it.length = 3000),

@@ -74,7 +74,7 @@ view Warning(text: Str, is_serious: Bool = false, children: view()) {
 }
 
 view FrameButton() {
-  <button class="small" on.click={state.change(it => it.board.has_frame = true)}>
+  <button class="small" on.click={state.change(it => it.dividers.has_frame = true)}>
     "Add a frame"
   </button>
 }

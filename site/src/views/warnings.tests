@@ -1,7 +1,7 @@
 import test_tabs { css, open_tab, role }
 import ../pages { enter, four_boxes, open_at, open_on_boards, open_with, warnings }
 import ../rules/catalog { Example }
-import ../rules/design { Board, Design, Drawer, Liner }
+import ../rules/design { Design, DividerSettings, Drawer, Liner }
 import ../rules/geometry { Span }
 import ../rules/group { Group }
 import ../rules/layout { Layout }
@@ -119,7 +119,7 @@ test "strips that lock into nothing are pointed out, until there's a frame" {
 
 fn unframed(example: Example) -> Design {
   design = example.design()
-  Design { ..design, board: Board { ..design.board, has_frame: false } }
+  Design { ..design, dividers: DividerSettings { ..design.dividers, has_frame: false } }
 }
 
 const a_slides = "Only glue or a frame will stop strip A from sliding off."
@@ -208,7 +208,7 @@ test "the warning names just the strips that can be pushed off the others" (
   set_time_limit(120s)
   design = Design {
     drawer: Drawer { width: 15_000, depth: 15_000 },
-    board: Board { has_frame },
+    dividers: DividerSettings { has_frame },
     layout: built_from(additions),
   }
 
@@ -248,7 +248,7 @@ fn with_a_free_end(plan: Plan, has_frame: Bool) -> List<Text> {
 // Each of these designs has from two to four such strips. Two have a frame, and some go on past Z.
 test "every strip with a free end is named for glue, at each step and in the instructions" {
   design = random_design(each(6, 63, 109, 251))
-  free = with_a_free_end(plan_for(design), design.board.has_frame)
+  free = with_a_free_end(plan_for(design), design.dividers.has_frame)
   expect free.size >= 2
   tab = open_with(design)
   for step in ["Arrange", "Cut", "Assemble"] {
