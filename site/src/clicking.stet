@@ -2,7 +2,7 @@
 // and that can shift the page, so that the release lands on something else.
 import browser
 
-const controls = "button, input, select, label, [data-placed]"
+const controls = "button, input, select, label, [data-floor-box]"
 
 // How many pixels a pointer that's held still may drift.
 const drift_pixels = 6.0

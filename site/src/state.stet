@@ -1,6 +1,6 @@
 // The design that's open, which is saved in the browser, and what follows from it.
 import storage
-import ./rules/boards { boards_for }
+import ./rules/boards { board_layout_for }
 import ./rules/catalog { Example }
 import ./rules/design { Design }
 import ./rules/history { History }
@@ -31,7 +31,7 @@ pub live design = @saved.value
 pub live is_unreadable = @saved.is_unreadable
 pub live plan = plan_for(@design)
 pub live templates = templates_for(@plan, @design.dividers.fit.play)
-pub live boards = boards_for(@templates, @design.stock)
+pub live board_layout = board_layout_for(@templates, @design.stock)
 pub live unit = @design.unit
 pub live can_undo = @history.can_undo()
 pub live can_redo = @history.can_redo()

@@ -5,35 +5,36 @@ import ./templates { Template }
 import ./units { mm }
 
 // A strip lies just as its template is drawn, with the top left corner here. Boards count from 0.
-pub data Placed { template: Template, board: Size, x: Size, y: Size }
+pub data StripOnBoard { template: Template, board: Size, x: Size, y: Size }
 
-pub data Boards {
-  count: Size = 0,
+// How many boards to buy, and what to cut from each.
+pub data BoardLayout {
+  board_count: Size = 0,
   // These are in letter order.
-  strips: List<Placed> = [],
+  strips: List<StripOnBoard> = [],
   // There are no boards if they're too small in either of these ways.
   too_long: List<Template> = [],
   is_too_narrow: Bool = false,
 }
 
-pub fn Boards.strips_on(self, board: Int) -> List<Placed> {
+pub fn BoardLayout.strips_on(self, board: Int) -> List<StripOnBoard> {
   @strips.filter(strip => strip.board == board)
 }
 
 // The number of the board that a strip is on, counting from 1 as she does.
-pub fn Boards.number_for(self, letter: Str) -> Int? {
+pub fn BoardLayout.number_for(self, letter: Str) -> Int? {
   at = try @strips.find_where(strip => strip.template.letter == letter)
   @strips[at].board + 1
 }
 
-pub spec fn Placed.is_within_margins(self, stock: StockBoard) -> Bool {
+pub spec fn StripOnBoard.is_within_margins(self, stock: StockBoard) -> Bool {
   stock.margin <= @x
     and @x + @template.length <= stock.length - stock.margin
     and stock.margin <= @y
     and @y + @template.height <= stock.width - stock.margin
 }
 
-pub spec fn Placed.is_apart_from(self, other: Placed, room: Int) -> Bool {
+pub spec fn StripOnBoard.is_apart_from(self, other: StripOnBoard, room: Int) -> Bool {
   @board != other.board
     or @x + @template.length + room <= other.x
     or other.x + other.template.length + room <= @x
@@ -41,11 +42,12 @@ pub spec fn Placed.is_apart_from(self, other: Placed, room: Int) -> Bool {
     or other.y + other.template.height + room <= @y
 }
 
-pub fn boards_for(templates: [Template], stock: StockBoard) -> Boards {
+pub fn board_layout_for(templates: [Template], stock: StockBoard) -> BoardLayout {
   // Every strip is on exactly one board, whole, within the margins, and at least the kerf plus 1 mm
   // from every other. No board is empty.
-  claim result.strips.map(strip => strip.template) == if result.count > 0 { templates } else { [] }
-  claim every strip in result.strips { strip.board < result.count }
+  claim result.strips.map(strip => strip.template)
+    == if result.board_count > 0 { templates } else { [] }
+  claim every strip in result.strips { strip.board < result.board_count }
   claim if every template in templates { template.length > 0 and template.height > 0 } {
     every i, strip in result.strips {
       strip.is_within_margins(stock) and every j, other in result.strips {
@@ -55,7 +57,7 @@ pub fn boards_for(templates: [Template], stock: StockBoard) -> Boards {
   }
 
   claim if every template in templates { template.length > 0 and template.height > 0 } {
-    every board in 0..result.count {
+    every board in 0..result.board_count {
       any strip in result.strips { strip.board == board }
     }
   }
@@ -65,24 +67,24 @@ pub fn boards_for(templates: [Template], stock: StockBoard) -> Boards {
     result.too_long == templates.filter(it => it.length > max(stock.length - 2 * stock.margin, 0))
       and result.is_too_narrow
         == templates.any(it => it.height > max(stock.width - 2 * stock.margin, 0))
-      and (result.count > 0)
+      and (result.board_count > 0)
         == (templates.size > 0 and result.too_long.is_empty() and not result.is_too_narrow)
   } else {
-    result == Boards {}
+    result == BoardLayout {}
   }
 
-  if not stock.is_used { return Boards {} }
-  height = templates.map(template => template.height).max() else return Boards {}
+  if not stock.is_used { return BoardLayout {} }
+  height = templates.map(template => template.height).max() else return BoardLayout {}
   too_long = templates.filter(template => template.length > stock.room_along())
   is_too_narrow = height > stock.room_across()
-  if is_too_narrow or not too_long.is_empty() { return Boards { too_long, is_too_narrow } }
+  if is_too_narrow or not too_long.is_empty() { return BoardLayout { too_long, is_too_narrow } }
   laid_out(templates, height, stock)
 }
 
 // `x` is where the lane's next strip would go.
 data Lane { board: Size, x: Int, y: Int }
 
-spec fn Lane.is_past(self, strip: Placed, stock: StockBoard) -> Bool {
+spec fn Lane.is_past(self, strip: StripOnBoard, stock: StockBoard) -> Bool {
   (strip.board, strip.y) == (@board, @y) and strip.x + strip.template.length + stock.gap() <= @x
 }
 
@@ -100,18 +102,18 @@ spec fn are_in_order(lanes: [Lane], height: Int, stock: StockBoard) -> Bool {
 }
 
 // The longest go first, each in the first lane that has room.
-fn laid_out(templates: [Template], height: Int, stock: StockBoard) -> Boards {
+fn laid_out(templates: [Template], height: Int, stock: StockBoard) -> BoardLayout {
   spec is_room = height <= stock.width - 2 * stock.margin and every template in templates {
     0 < template.length <= stock.length - 2 * stock.margin and 0 < template.height <= height
   }
 
-  claim result.count > 0 and result.too_long.is_empty() and not result.is_too_narrow
+  claim result.board_count > 0 and result.too_long.is_empty() and not result.is_too_narrow
   claim result.strips.size == templates.size and every i, strip in result.strips {
-    strip.template == templates[i] and strip.board < result.count
+    strip.template == templates[i] and strip.board < result.board_count
   }
 
   claim if is_room and templates.size > 0 {
-    every board in 0..result.count {
+    every board in 0..result.board_count {
       any strip in result.strips { strip.board == board }
     }
   }
@@ -125,7 +127,7 @@ fn laid_out(templates: [Template], height: Int, stock: StockBoard) -> Boards {
 
   order = List.filled_by(templates.size, i => i).sorted_by(i => -templates[i].length)
   var lanes: List<Lane> = [Lane { board: 0, x: stock.margin, y: stock.margin }]
-  var strips = templates.map(template => Placed { template, board: 0, x: 0, y: 0 })
+  var strips = templates.map(template => StripOnBoard { template, board: 0, x: 0, y: 0 })
   prove every i in 0..templates.size { order.has(i) }
   prove every i, index in order {
     every earlier in 0..i { order[earlier] != index }
@@ -158,7 +160,7 @@ fn laid_out(templates: [Template], height: Int, stock: StockBoard) -> Boards {
     at = lanes.find_where(lane => lane.x + template.length <= stock.length - stock.margin)
       else lanes.size
     if at == lanes.size { lanes.push(lane_after(lanes[at - 1], height, stock)) }
-    placed = Placed { template, board: lanes[at].board, x: lanes[at].x, y: lanes[at].y }
+    placed = StripOnBoard { template, board: lanes[at].board, x: lanes[at].x, y: lanes[at].y }
     prove if is_room {
       every i in 0..step { placed.is_apart_from(strips[order[i]], stock.gap()) }
     }
@@ -167,7 +169,7 @@ fn laid_out(templates: [Template], height: Int, stock: StockBoard) -> Boards {
     lanes[at].x += template.length + stock.gap()
   }
 
-  Boards { count: lanes[lanes.size - 1].board + 1, strips }
+  BoardLayout { board_count: lanes[lanes.size - 1].board + 1, strips }
 }
 
 fn lane_after(last: Lane, height: Int, stock: StockBoard) -> Lane {

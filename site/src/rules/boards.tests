@@ -1,22 +1,22 @@
 import ./catalog { Example }
 import ./design { Design, Drawer }
 import ./plan { letter, plan_for }
-import ./samples { boards_of, random_design }
+import ./samples { board_layout_of, random_design }
 import ./stock { Kerf, Margin }
 import ./templates { templates_for }
 
 const usual = StockBoard { is_used: true }
 const laths = StockBoard { ..usual, length: 10_000, width: 500, margin: 0, kerf: 20 }
 
-fn kitchen_on(stock: StockBoard) -> Boards {
-  boards_of(Design { ..Example.kitchen.design(), stock })
+fn kitchen_on(stock: StockBoard) -> BoardLayout {
+  board_layout_of(Design { ..Example.kitchen.design(), stock })
 }
 
 // Each board's letters, lane by lane from the top left.
-fn letters(boards: Boards) -> List<Text> {
+fn letters(board_layout: BoardLayout) -> List<Text> {
   List.filled_by(
-    boards.count,
-    board => boards.strips_on(board)
+    board_layout.board_count,
+    board => board_layout.strips_on(board)
       .sorted_by(it => (it.y, it.x))
       .map(it => it.template.letter)
       .join(""),
@@ -24,17 +24,18 @@ fn letters(boards: Boards) -> List<Text> {
 }
 
 test "the kitchen takes two boards, down to a width that five lanes fit exactly" {
-  boards = kitchen_on(StockBoard { ..usual, width: each(3000, 2648) })
-  expect letters(boards) == ["ACEBD", "FGHIJ"]
-  expect boards.strips.all(strip => strip.x == 50)
-  expect boards.strips.map(strip => strip.y)
+  board_layout = kitchen_on(StockBoard { ..usual, width: each(3000, 2648) })
+  expect letters(board_layout) == ["ACEBD", "FGHIJ"]
+  expect board_layout.strips.all(strip => strip.x == 50)
+  expect board_layout.strips.map(strip => strip.y)
     == [50, 1586, 562, 2098, 1074, 50, 562, 1074, 1586, 2098]
   expect letters(kitchen_on(StockBoard { ..usual, width: 2647 })) == ["ACEB", "DFGH", "IJ"]
 }
 
 test "a strip goes back to the first lath that has room, and an exact fit counts" {
-  boards = kitchen_on(StockBoard { ..laths, length: each(10_000, 9630) })
-  expect letters(boards) == ["AF", "CG", "EH", "BD", "IJ"] and boards.strips[5].x == 5620
+  board_layout = kitchen_on(StockBoard { ..laths, length: each(10_000, 9630) })
+  expect letters(board_layout) == ["AF", "CG", "EH", "BD", "IJ"]
+    and board_layout.strips[5].x == 5620
   expect letters(kitchen_on(StockBoard { ..laths, length: 9629 }))
     == ["AJ", "C", "E", "BD", "FG", "HI"]
 }
@@ -42,22 +43,25 @@ test "a strip goes back to the first lath that has room, and an exact fit counts
 test "a board that's a tenth of a millimeter too small takes no strips" {
   short = kitchen_on(StockBoard { ..usual, length: 5689 })
   expect short.too_long.map(it => it.letter) == ["A", "C", "E"] and not short.is_too_narrow
-  expect short.count == 0 and short.strips.is_empty()
-  expect kitchen_on(StockBoard { ..usual, length: 5690 }).count == 2
-  expect kitchen_on(StockBoard { ..usual, width: 599 }) == Boards { is_too_narrow: true }
-  expect kitchen_on(StockBoard { ..usual, width: 600 }).count == 10
+  expect short.board_count == 0 and short.strips.is_empty()
+  expect kitchen_on(StockBoard { ..usual, length: 5690 }).board_count == 2
+  expect kitchen_on(StockBoard { ..usual, width: 599 }) == BoardLayout { is_too_narrow: true }
+  expect kitchen_on(StockBoard { ..usual, width: 600 }).board_count == 10
 }
 
 test "lanes are as high as the strips are, once they're cut down" {
   desk = Design { ..Example.desk.design(), stock: usual }
-  expect letters(boards_of(desk))[1..] == ["H"]
-  expect boards_of(Design { ..desk, drawer: Drawer { ..desk.drawer, height: 380 } }).count == 1
+  expect letters(board_layout_of(desk))[1..] == ["H"]
+  expect board_layout_of(Design {
+    ..desk,
+    drawer: Drawer { ..desk.drawer, height: 380 },
+  }).board_count == 1
 }
 
 test "there's nothing to lay out or warn of with the switch off, or with no strips" {
   stock = each(usual, StockBoard { ..usual, length: 1000, width: 100, margin: 500 })
-  expect kitchen_on(StockBoard { ..stock, is_used: false }) == Boards {}
-  expect boards_for([], stock) == Boards {}
+  expect kitchen_on(StockBoard { ..stock, is_used: false }) == BoardLayout {}
+  expect board_layout_for([], stock) == BoardLayout {}
 }
 
 // README.md's rule for lanes, as plainly as it can be followed. It gives each strip's board, x and
@@ -87,10 +91,10 @@ fn slowly_laid_out(lengths: [Int], height: Int, stock: StockBoard) -> List<(Int,
 }
 
 fn expect_as_the_model(templates: [Template], height: Int, stock: StockBoard) {
-  boards = boards_for(templates, stock)
+  board_layout = board_layout_for(templates, stock)
   expected = slowly_laid_out(templates.map(it => it.length), height, stock)
-  expect boards.strips.map(it => (Int(it.board), Int(it.x), Int(it.y))) == expected
-  expect boards.count == Set.of(expected.map(place => place.0)).size
+  expect board_layout.strips.map(it => (Int(it.board), Int(it.x), Int(it.y))) == expected
+  expect board_layout.board_count == Set.of(expected.map(place => place.0)).size
 }
 
 type Few = Int where 1 <= it <= 5

@@ -1,5 +1,5 @@
 // What she cuts along is the outline, so these proofs carry the plan's promises all the way to it.
-import ./boards { boards_for }
+import ./boards { board_layout_for }
 import ./design { Design, Drawer, Liner }
 import ./geometry { Point }
 import ./joints { SlottedStrip, has_one_slot_per_joint, slots_match, with_slots }
@@ -112,7 +112,7 @@ proof fn kept_wood_goes_together(
   }
 }
 
-// The claims on `boards_for` are about strips that have some length and height, which all do.
+// The claims on `board_layout_for` are about strips that have some length and height, which all do.
 pub proof fn every_strip_has_a_size(design: Design) {
   claim if plan_for(design) returns plan
       and templates_for(plan, design.dividers.fit.play) returns templates {
@@ -169,13 +169,13 @@ pub proof fn lasered_strips_follow_the_plan(design: Design, index: Size, x: i32,
   spec play = design.dividers.fit.play
   claim if plan_for(design) returns plan
       and templates_for(plan, play) returns templates
-      and boards_for(templates, design.stock) returns boards
+      and board_layout_for(templates, design.stock) returns board_layout
       and kerf_faults(design) returns faults
       and faults.is_empty()
-      and index < boards.strips.size
-      and line_round(boards.strips[index], design.stock.kerf) returns line {
+      and index < board_layout.strips.size
+      and line_round(board_layout.strips[index], design.stock.kerf) returns line {
     (along, down) =
-      (x.floor_div(2) - boards.strips[index].x, y.floor_div(2) - boards.strips[index].y)
+      (x.floor_div(2) - board_layout.strips[index].x, y.floor_div(2) - board_layout.strips[index].y)
     has_square_edges(closed(line))
       and is_left(line, design.stock.kerf, x, y)
         == keeps_wood(plan.slotted_strips[index], plan.strip_height, play, along, down)
@@ -196,17 +196,19 @@ pub proof fn lines_harm_nothing_else(design: Design, index: Size, x: i32, y: i32
   spec stock = design.stock
   claim if plan_for(design) returns plan
       and templates_for(plan, design.dividers.fit.play) returns templates
-      and boards_for(templates, stock) returns boards
+      and board_layout_for(templates, stock) returns board_layout
       and kerf_faults(design) returns faults
       and faults.is_empty()
-      and index < boards.strips.size
-      and line_round(boards.strips[index], stock.kerf) returns line
+      and index < board_layout.strips.size
+      and line_round(board_layout.strips[index], stock.kerf) returns line
       and is_inside(line, x, y) {
-    0 <= x < 2 * stock.length and 0 <= y < 2 * stock.width and every j, other in boards.strips {
-      j == index
-        or other.board != boards.strips[index].board
-        or not 2 * other.x - stock.kerf <= x < 2 * (other.x + other.template.length) + stock.kerf
-        or not 2 * other.y - stock.kerf <= y < 2 * (other.y + other.template.height) + stock.kerf
-    }
+    0 <= x < 2 * stock.length
+      and 0 <= y < 2 * stock.width
+      and every j, other in board_layout.strips {
+        j == index
+          or other.board != board_layout.strips[index].board
+          or not 2 * other.x - stock.kerf <= x < 2 * (other.x + other.template.length) + stock.kerf
+          or not 2 * other.y - stock.kerf <= y < 2 * (other.y + other.template.height) + stock.kerf
+      }
   }
 }

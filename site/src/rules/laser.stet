@@ -1,7 +1,7 @@
 // The file that a laser cuts one board from. Its beam burns half the kerf on each side of a line,
 // so each line runs that far outside the wood. Half a kerf may be half a tenth, so lines here are
 // measured in twentieths of a millimeter. In those, half the kerf is the same number as `kerf`.
-import ./boards { Placed }
+import ./boards { StripOnBoard }
 import ./design { Design }
 import ./geometry { Extent, Point, Span }
 import ./polygons { closed, has_square_edges, is_inside, is_moved, levels_of_moved }
@@ -42,7 +42,7 @@ pub spec fn is_left(line: [Point], kerf: Int, x: Int, y: Int) -> Bool {
 }
 
 // The corners of the line round a strip, from the top left corner of its board.
-pub fn line_round(strip: Placed, kerf: Kerf) -> List<Point> {
+pub fn line_round(strip: StripOnBoard, kerf: Kerf) -> List<Point> {
   spec template = strip.template
 
   // Once the laser has burned half the kerf on each side of it, what's left is just the template.
@@ -114,7 +114,7 @@ fn narrowed(notch: Notch, length: Int, kerf: Kerf) -> Notch {
   Notch { ..notch, span: Span { from: 2 * from, to: 2 * to }, depth: 2 * notch.depth }
 }
 
-pub fn board_as_svg(strips: [Placed], stock: StockBoard) -> Text {
+pub fn board_as_svg(strips: [StripOnBoard], stock: StockBoard) -> Text {
   var shapes = ""
   for strip in strips {
     corners =

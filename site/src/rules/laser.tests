@@ -2,12 +2,12 @@ import ./catalog { Example }
 import ./design { DividerSettings, Drawer, Fit }
 import ./plan { letter, plan_for }
 import ./reading { between, corners, encloses, expect_outline, numbers, outlines_in, tenths }
-import ./samples { boards_of, random_design }
+import ./samples { board_layout_of, random_design }
 import ./stock { Margin }
 
 fn first_file(example: Example, kerf: Kerf) -> Text {
   design = Design { ..example.design(), stock: StockBoard { is_used: true, kerf } }
-  board_as_svg(boards_of(design).strips_on(0), design.stock)
+  board_as_svg(board_layout_of(design).strips_on(0), design.stock)
 }
 
 test "the workshop's lines run half the kerf outside the wood" {
@@ -31,7 +31,7 @@ test "strips of 2 mm are cut at that height, and each is engraved with its own l
   kitchen = Example.kitchen.design()
   drawer = Drawer { ..kitchen.drawer, height: 150, liner: 100 }
   design = Design { ..kitchen, drawer, stock: StockBoard { is_used: true } }
-  svg = board_as_svg(boards_of(design).strips_on(0), design.stock)
+  svg = board_as_svg(board_layout_of(design).strips_on(0), design.stock)
   expect outlines_in(svg)[0] == "4.9,5.9 8,5.9 8,4.9 561,4.9 561,5.9 564.1,5.9 564.1,7.1 4.9,7.1"
   expect svg.contains(`<text x="284.5" y="6.4" font-size="1.2" fill="blue">A</text>`)
 }
@@ -92,13 +92,13 @@ test "what a laser leaves of the boards is every strip, once, just as the plan h
   margin = max(stock.margin, kerf.ceil_div(2))
   (length, width) = (16_000 + stock.length % 14_000, 2500 + stock.width % 5000)
   design = Design { ..drawn, stock: StockBoard { is_used: true, length, width, margin, kerf } }
-  (plan, boards) = (plan_for(design), boards_of(design))
+  (plan, board_layout) = (plan_for(design), board_layout_of(design))
   if not plan.fits() { return }
   expect kerf_faults(design).is_empty()
 
   var found = List<Int>()
-  for board in 0..boards.count {
-    svg = board_as_svg(boards.strips_on(board), design.stock)
+  for board in 0..board_layout.board_count {
+    svg = board_as_svg(board_layout.strips_on(board), design.stock)
     expect [` width="`, ` height="`].map(name => tenths(between(svg, name, `mm"`)))
       == [length, width]
     expect numbers(between(svg, `viewBox="`, `"`)) == [0, 0, length, width]
@@ -111,7 +111,7 @@ test "what a laser leaves of the boards is every strip, once, just as the plan h
 
       line = in_hundredths(between(group, `points="`, `"`))
       expect line.all(it => 0 <= it.x <= 10 * length and 0 <= it.y <= 10 * width)
-      (x, y) = (boards.strips[index].x, boards.strips[index].y)
+      (x, y) = (board_layout.strips[index].x, board_layout.strips[index].y)
       left = burned(line, 5 * kerf)
         .map(it => "{F64(it.x - 10 * x) / 100.0},{F64(it.y - 10 * y) / 100.0}")
         .join(" ")

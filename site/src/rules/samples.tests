@@ -1,6 +1,6 @@
 // Layouts, designs and strips for the other tests.
 import random
-import ./boards { Boards, boards_for }
+import ./boards { BoardLayout, board_layout_for }
 import ./design {
   Design, DividerSettings, Drawer, DrawerSide, Fit, drawer_heights, drawer_sides, ease, liners,
   most_compartments, strip_heights, thicknesses,
@@ -50,8 +50,8 @@ pub fn across(from: Int, to: Int, y: Int) -> Strip {
   Strip { runs: :x, area: Rect.at(from, y, Extent { width: to - from, depth: 30 }) }
 }
 
-pub fn boards_of(design: Design) -> Boards {
-  boards_for(templates_for(plan_for(design), design.dividers.fit.play), design.stock)
+pub fn board_layout_of(design: Design) -> BoardLayout {
+  board_layout_for(templates_for(plan_for(design), design.dividers.fit.play), design.stock)
 }
 
 type SmallSide = Int where 1 <= it <= 90

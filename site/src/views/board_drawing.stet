@@ -1,13 +1,13 @@
 // One of her boards, to scale, with the strips that are cut from it.
-import ../rules/boards { Placed }
+import ../rules/boards { StripOnBoard }
 import ../rules/templates { in_mm }
 import ../state
 import ./warnings { listed }
 
 pub view BoardDrawing(board: Int) {
   live stock = state.design.stock
-  live title = "Board {board + 1} of {state.boards.count}"
-  live strips = state.boards.strips_on(board)
+  live title = "Board {board + 1} of {state.board_layout.board_count}"
+  live strips = state.board_layout.strips_on(board)
   live letters = @strips.sorted_by(strip => (strip.y, strip.x)).map(strip => strip.template.letter)
 
   <section class="board-drawing">
@@ -24,7 +24,7 @@ pub view BoardDrawing(board: Int) {
     >
       <rect width={in_mm(@stock.length)} height={in_mm(@stock.width)}/>
       for strip in @strips key strip.template.letter {
-        <Strip strip={strip}/>
+        <StripDrawing strip={strip}/>
       }
     </svg>
     // Low strips on a large board have letters that are too small to read.
@@ -32,7 +32,7 @@ pub view BoardDrawing(board: Int) {
   </section>
 }
 
-view Strip(strip: Placed) {
+view StripDrawing(strip: StripOnBoard) {
   template = strip.template
 
   // The letter is as large as the wood allows, since a long board is drawn small.

@@ -12,7 +12,7 @@ pub view CutList() {
   live rows = state.templates.map(template => Row {
     strip: template.letter,
     length: template.length,
-    board: state.boards.number_for(template.letter),
+    board: state.board_layout.number_for(template.letter),
     above: in_words(template.notches_in(:top)),
     below: in_words(template.notches_in(:bottom)),
   })
@@ -21,7 +21,12 @@ pub view CutList() {
     data_table.column("strip", "Strip", sortable: false),
     data_table.column("shape", "Shape", has_data: false),
     data_table.column("length", "Length", sortable: false),
-    data_table.column("board", "Board", sortable: false, hidden: state.boards.count == 0),
+    data_table.column(
+      "board",
+      "Board",
+      sortable: false,
+      hidden: state.board_layout.board_count == 0,
+    ),
     data_table.column("above", "Slots from above", sortable: false),
     data_table.column("below", "Slots from below", sortable: false),
   ]

@@ -32,7 +32,7 @@ pub view CutStep() {
           >
             <Icon name={icons.download}/>"SVG for a laser cutter"
           </button>
-        } else if state.boards.count > 0 {
+        } else if state.board_layout.board_count > 0 {
           <BoardDownloads/>
         }
         <small>
@@ -44,8 +44,8 @@ pub view CutStep() {
     <div class="bench papers">
       <Warnings/>
       if @has_strips {
-        <Strips/>
-        for board in 0..state.boards.count { <BoardDrawing board={board}/> }
+        <CutListWithTotals/>
+        for board in 0..state.board_layout.board_count { <BoardDrawing board={board}/> }
         <Sheets/>
       } else {
         <NothingToMake/>
@@ -75,7 +75,7 @@ view BoardDownloads() {
   live faults = kerf_faults(state.design)
 
   fn download(board: Int) {
-    svg = board_as_svg(state.boards.strips_on(board), state.design.stock)
+    svg = board_as_svg(state.board_layout.strips_on(board), state.design.stock)
     Files.download(File([svg], "board-{board + 1}.svg"))
   }
 
@@ -83,7 +83,7 @@ view BoardDownloads() {
     for fault in @faults {
       <small class="warning" role="status">{fault_in_words(fault)}</small>
     }
-    for board in 0..state.boards.count {
+    for board in 0..state.board_layout.board_count {
       <button disabled={not @faults.is_empty()} on.click={download(board)}>
         <Icon name={icons.download}/>"Board {board + 1} SVG"
       </button>
@@ -91,7 +91,7 @@ view BoardDownloads() {
   </div>
 }
 
-view Strips() {
+view CutListWithTotals() {
   live height = state.plan.strip_height
 
   <section>
@@ -105,7 +105,9 @@ view Strips() {
       <div>
         <dt>"Slot width"</dt><dd>{state.unit.show(state.design.slot_width())}</dd>
       </div>
-      if state.boards.count > 0 { <div><dt>"Boards"</dt><dd>"{state.boards.count}"</dd></div> }
+      if state.board_layout.board_count > 0 {
+        <div><dt>"Boards"</dt><dd>"{state.board_layout.board_count}"</dd></div>
+      }
       if state.design.drawer.liner_size() is some(size) {
         <div class="liner"><dt>"Liner"</dt><dd>{state.unit.show_extent(size)}</dd></div>
       }

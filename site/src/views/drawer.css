@@ -13,7 +13,7 @@
   isolation: isolate;
 }
 
-[data-placed] {
+[data-floor-box] {
   position: absolute;
   transition-property: left, top, width, height;
   transition-duration: 350ms;
@@ -21,7 +21,7 @@
 }
 
 @media (prefers-reduced-motion: reduce) {
-  [data-placed] { transition: none; }
+  [data-floor-box] { transition: none; }
 }
 
 .carcass {

@@ -17,7 +17,7 @@ pub view DrawerFromAbove() {
 
   <div class="stage" style.--ratio={F64(@bounds.x.length()) / F64(@bounds.y.length())}>
     <div id="floor" role="group" aria-label="The drawer from above">
-      <Placed class="carcass" area={@inside}><span class="drawer-front"></span></Placed>
+      <FloorBox class="carcass" area={@inside}><span class="drawer-front"></span></FloorBox>
       for i, compartment in state.plan.compartments key compartment.group.id {
         <CompartmentFloor number={i + 1} compartment={compartment}/>
       }
@@ -29,21 +29,21 @@ pub view DrawerFromAbove() {
           <b>"An empty drawer"</b>"Add things, and compartments will grow round them."
         </p>
       }
-      <Strips/>
+      <StripsFromAbove/>
       <Overflow inside={@inside}/>
       if carrying.aim is some(aim) and carrying.outcome != state.design {
-        <Placed class="landing" area={aim.area}></Placed>
+        <FloorBox class="landing" area={aim.area}></FloorBox>
       }
     </div>
   </div>
 }
 
 // A box that covers this area of the floor.
-pub view Placed(area: Rect, children: view(), ...div) {
+pub view FloorBox(area: Rect, children: view(), ...div) {
   live size = state.plan.bounds.size()
 
   <div
-    data-placed
+    data-floor-box
     role="presentation"
     style.left="{percent(area.x.from, @size.width)}%"
     style.top="{percent(area.y.from, @size.depth)}%"
@@ -58,7 +58,7 @@ pub view Placed(area: Rect, children: view(), ...div) {
 fn percent(length: Int, whole: Int) -> F64 { F64(length) * 100.0 / F64(whole) }
 
 view CompartmentFloor(number: Int, compartment: Compartment) {
-  <Placed
+  <FloorBox
     class="compartment"
     class.selected={arranging.selected?.group.id == compartment.group.id}
     area={compartment.area}
@@ -66,7 +66,7 @@ view CompartmentFloor(number: Int, compartment: Compartment) {
     on.pointerdown={carrying.press(:group(compartment.group.id), event)}
   >
     <span class="tag"><b>"{number}"</b><span>{compartment.group.title()}</span></span>
-  </Placed>
+  </FloorBox>
 }
 
 // `nth` tells alike things apart, so that each slides to its own new place.
@@ -95,7 +95,7 @@ view ThingInPlace(pile: Pile, group_id: Int, is_turned: Bool) {
   live is_lifted = carrying.carried is some(group) and group.things.has(pile.thing)
   live is_too_tall = state.plan.too_tall.has(pile.thing)
 
-  <Placed
+  <FloorBox
     class="pile"
     class.too-tall={@is_too_tall}
     area={pile.area}
@@ -110,16 +110,16 @@ view ThingInPlace(pile: Pile, group_id: Int, is_turned: Bool) {
     } else if pile.thing.is_stacked and pile.thing.count > 1 {
       <span class="note">"×{pile.thing.count}"</span>
     }
-  </Placed>
+  </FloorBox>
 }
 
 // These are kept by direction and position, so that a strip slides sideways and never swings round.
-view Strips() {
+view StripsFromAbove() {
   for runs in geometry.Axis.all {
     strips =
       state.plan.slotted_strips.map(slotted => slotted.strip).filter(strip => strip.runs == runs)
     for i, strip in strips.sorted_by(strip => strip.edge().from) key i {
-      <Placed class="strip" area={strip.area}></Placed>
+      <FloorBox class="strip" area={strip.area}></FloorBox>
     }
   }
 }
@@ -129,15 +129,15 @@ view Overflow(inside: Rect) {
   live bounds = state.plan.bounds
 
   if state.plan.shortfall.width > 0 {
-    <Placed
+    <FloorBox
       class="overflow"
       area={Rect { x: Span { from: inside.x.to, to: @bounds.x.to }, y: @bounds.y }}
-    ></Placed>
+    ></FloorBox>
   }
   if state.plan.shortfall.depth > 0 {
-    <Placed
+    <FloorBox
       class="overflow"
       area={Rect { x: inside.x, y: Span { from: inside.y.to, to: @bounds.y.to } }}
-    ></Placed>
+    ></FloorBox>
   }
 }

@@ -40,10 +40,10 @@ pub view Warnings() {
         </button>
       </Warning>
     }
-    if not state.boards.too_long.is_empty() {
-      <Warning is_serious={true} text={too_long_in_words(state.boards.too_long)}></Warning>
+    if not state.board_layout.too_long.is_empty() {
+      <Warning is_serious={true} text={too_long_in_words(state.board_layout.too_long)}></Warning>
     }
-    if state.boards.is_too_narrow {
+    if state.board_layout.is_too_narrow {
       <Warning is_serious={true} text={too_narrow_in_words()}></Warning>
     }
     for thing in @tight {

@@ -18,7 +18,7 @@ spec fn is_grown(larger: Template, template: Template, kerf: Int) -> Bool {
 }
 
 proof fn burning_undoes_growing(
-  strip: Placed,
+  strip: StripOnBoard,
   larger: Template,
   line: [Point],
   kerf: Kerf,
