@@ -3,6 +3,7 @@
 import random
 import ./design { Design }
 import ./edits
+import ./fitting { Shortfall, fits, is_closer_to_fitting, shortfall_of }
 import ./geometry { Side }
 import ./group { Group, most_rows }
 import ./layout { Layout, Spot }
@@ -18,10 +19,10 @@ pub fn with_group_added(design: Design, fresh: Group) -> Design {
   claim every way in [added, added.turned()] {
     if design.layout is some(layout) {
       every spot in layout.spots() {
-        if fits(layout.with_group(way, spot), design) { edits.excess(result) == 0 }
+        if has_floor_for(layout.with_group(way, spot), design) { fits(result) }
       }
     } else {
-      if fits(:group(way), design) { edits.excess(result) == 0 }
+      if has_floor_for(:group(way), design) { fits(result) }
     }
   }
 
@@ -32,10 +33,10 @@ pub fn with_group_added(design: Design, fresh: Group) -> Design {
     none => ways.map(way => Layout.group(way))
   }
 
-  Design { ..design, layout: options.min_by(option => cost(option, design)) }
+  Design { ..design, layout: options.min_by(option => cost(option, design).rank()) }
 }
 
-spec fn fits(layout: Layout, design: Design) -> Bool {
+spec fn has_floor_for(layout: Layout, design: Design) -> Bool {
   design.floor().can_hold(floor_needed(layout, design.spacing()))
 }
 
@@ -43,13 +44,16 @@ spec fn fits(layout: Layout, design: Design) -> Bool {
 pub fn searched(design: Design, seed: Int) -> Design {
   var current = design.layout else return design
   var rng = random.new(seed), current_cost = cost(current, design).amount
-  var best = current, best_cost = Cost { is_too_large: true, amount: Int.max_value() }
+
+  // The layout that it begins with isn't in the running, since she has asked for another.
+  var best = current, best_cost: Cost? = none
   for step in 0..steps_per_search {
     // Early on, a worse layout is often taken, so that the search leaves where it began.
     tolerance = 300 * (steps_per_search - step) / steps_per_search
     tried = varied(current, edit rng)
     tried_cost = cost(tried, design)
-    if tried_cost < best_cost { (best, best_cost) = (copy tried, tried_cost) }
+    is_best = if best_cost is some(least) { tried_cost.rank() < least.rank() } else { true }
+    if is_best { (best, best_cost) = (copy tried, tried_cost) }
     if tried_cost.amount > current_cost + rng.below(tolerance + 1) { continue }
     (current, current_cost) = (tried, tried_cost.amount)
   }
@@ -60,12 +64,13 @@ pub fn searched(design: Design, seed: Int) -> Design {
 // What to have in the drawer once the searches are over.
 pub fn chosen(before: Design, found: [Design]) -> Design {
   // Her arrangement gives way only to one that fits, or that's closer to fitting.
-  claim result == before or edits.excess(result) == 0 or edits.excess(result) < edits.excess(before)
+  claim result == before
+    or fits(result)
+    or shortfall_of(result).total() < shortfall_of(before).total()
 
   best =
     found.filter(design => design != before).min_by(design => rating(design)) else return before
-  excess = edits.excess(best)
-  if excess == 0 or excess < edits.excess(before) { best } else { before }
+  if fits(best) or is_closer_to_fitting(best, before) { best } else { before }
 }
 
 // Less is better. Fitting comes first, then strips that hold without glue, and then the cost, to
@@ -75,27 +80,29 @@ fn rating(design: Design) -> (Int, Int, Int) {
   plan = plan_for(design)
   unheld = plan.slotted_strips.count(slotted => slotted.slots.is_empty() or plan.is_butted(slotted))
     + plan.sliding().size
-  (edits.excess(design), unheld, cost(layout, design).amount + 40 * plan.slotted_strips.size)
+  (plan.shortfall.total(), unheld, cost(layout, design).amount + 40 * plan.slotted_strips.size)
 }
 
-// A near miss can have a lower amount than a layout that fits, but it's never the better answer.
-data Cost { is_too_large: Bool, amount: Int }
-Cost is Ordered
+data Cost { shortfall: Shortfall, amount: Int }
+
+// Less is better. A near miss can have a lower amount than a layout that fits, but it's never the
+// better answer.
+fn Cost.rank(self) -> (Bool, Int) { (not @shortfall.is_nothing(), @amount) }
 
 // Less is better. It's low when a layout is compact and has the drawer's proportions, since the
 // spare space then spreads evenly. Lengths are in thousandths of the floor's.
 fn cost(layout: Layout, design: Design) -> Cost {
-  claim result.is_too_large == not fits(layout, design)
+  claim result.shortfall.is_nothing() == has_floor_for(layout, design)
 
   (needed, floor) = (need(layout, design.spacing()), design.floor())
   (width, depth) = (1000 * needed.width / floor.width, 1000 * needed.depth / floor.depth)
   overflow = max(width - 1000, 0) + max(depth - 1000, 0)
-  is_too_large = not floor.can_hold(needed)
-  penalty = if is_too_large { 100 + 4 * overflow } else { 0 }
+  shortfall = Shortfall.between(needed, floor)
+  penalty = if shortfall.is_nothing() { 0 } else { 100 + 4 * overflow }
 
   // Things lie unturned and in one row, unless there's something to gain.
   fuss = layout.count(group => group.is_turned) + layout.count(group => group.rows > 1)
-  Cost { is_too_large, amount: (width * width + depth * depth) / 1000 + penalty + 15 * fuss }
+  Cost { shortfall, amount: (width * width + depth * depth) / 1000 + penalty + 15 * fuss }
 }
 
 fn varied(layout: Layout, edit rng: random.Rng) -> Layout {

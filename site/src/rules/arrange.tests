@@ -7,7 +7,7 @@ import ./units { mm }
 test "a thing that's too long to lie straight is added crosswise" {
   shallow = Design { drawer: Drawer { width: 5000, depth: 3000 } }
   design = with_group_added(with_group_added(shallow, Kind.forks.group()), Kind.rolling_pin.group())
-  expect edits.excess(design) == 0
+  expect fits(design)
   expect edits.holder_of(design, 4)?.is_turned == true
 }
 
@@ -45,7 +45,7 @@ test "if the Move menu has a place where a new compartment fits, it's put where 
   design.drawer = Drawer { width: sides[0], depth: sides[1] }
 
   added = with_group_added(design, fresh)
-  expect edits.excess(added) == 0 or edits.excess(Design { ..design, layout: by_hand }) > 0
+  expect fits(added) or not fits(Design { ..design, layout: by_hand })
 
   // The others keep their order, turn and rows.
   expect edits.without_group(added, group.id) == design
@@ -55,8 +55,8 @@ test "if the Move menu has a place where a new compartment fits, it's put where 
 test "a search fits six boxes into a drawer that's exactly large enough" {
   layout = row_of_boxes(6, 100, 150)
   design = Design { drawer: Drawer { width: 3070, depth: 3040 }, finger_room: 0, layout }
-  expect edits.excess(design) > 0
-  expect any seed in 0..4 { edits.excess(searched(design, seed)) == 0 }
+  expect not fits(design)
+  expect any seed in 0..4 { fits(searched(design, seed)) }
 }
 
 type ThingSide = Int where 8 * mm <= it <= 55 * mm
@@ -80,7 +80,7 @@ test "things that are alike are found room for, in any drawer that takes them in
   }
 
   found = chosen(design, List.filled_by(6, seed => searched(design, seed)))
-  expect edits.excess(found) == 0 and found.things() == things
+  expect fits(found) and found.things() == things
 }
 
 // One row is 1 mm too wide and leaves half of the depth free, while two rows fill all of it.
@@ -93,7 +93,7 @@ test "rows that fit are found, even if a near miss is more compact" {
     layout: Layout.group(Group { id: 1, things }),
   }
 
-  expect edits.excess(design) == 1 * mm
+  expect shortfall_of(design).total() == 1 * mm
   expect searched(design, each(0..6)).groups().map(group => group.rows) == [2]
 }
 
@@ -109,7 +109,7 @@ test "twelve jars get rows among other things too, and a stack's rows are left a
   }
 
   found = searched(design, each(0..6))
-  expect edits.excess(design) > 0 and edits.excess(found) == 0
+  expect not fits(design) and fits(found)
   expect found.groups().first_where(group => group.title() == "Forks")?.rows == 5
 }
 

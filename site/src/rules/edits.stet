@@ -1,9 +1,9 @@
 // The changes that someone can make to what's in the drawer. Each gives a new design, so a change
 // can be tried out before it's made. One that names something that has gone changes nothing.
 import ./design { Design }
+import ./fitting { is_closer_to_fitting }
 import ./group { Group }
 import ./layout { Layout, Spot }
-import ./plan { shortfall_of }
 import ./thing { Thing }
 
 // What's being put somewhere. A fresh group isn't in the drawer yet.
@@ -124,10 +124,5 @@ fn placed_beside(design: Design, group: Group, spot: Spot) -> Design? {
 // A rolling pin that's dropped along the front of the drawer is meant to lie across it.
 fn turned_if_it_helps(take design: Design, id: Int) -> Design {
   turned = with_group_changed(design, id, group => group.is_turned = not group.is_turned)
-  if excess(turned) < excess(design) { turned } else { design }
-}
-
-pub fn excess(design: Design) -> Int {
-  shortfall = shortfall_of(design)
-  shortfall.width + shortfall.depth
+  if is_closer_to_fitting(turned, design) { turned } else { design }
 }

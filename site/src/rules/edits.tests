@@ -1,4 +1,5 @@
 import ./design { Drawer }
+import ./fitting { shortfall_of }
 import ./geometry { Side }
 import ./samples { beside, box, random_design }
 
@@ -152,7 +153,8 @@ test "whatever gets a compartment to itself keeps its rows, and turns only to fi
       as_it_was = with_group_changed(after, id, it => it.is_turned = from.is_turned)
       swung = with_group_changed(after, id, it => it.is_turned = not from.is_turned)
       expect landed.rows == if leaves_others { 1 } else { from.rows }
-      expect (landed.is_turned != from.is_turned) == (excess(swung) < excess(as_it_was))
+      expect (landed.is_turned != from.is_turned)
+        == (shortfall_of(swung).total() < shortfall_of(as_it_was).total())
     }
 
     expect groups.all(group => group == from or group == host or after.groups().has(group))

@@ -30,13 +30,6 @@ pub fn Extent.can_hold(self, other: Extent) -> Bool {
   other.width <= @width and other.depth <= @depth
 }
 
-pub fn Extent.is_nothing(self) -> Bool { @width == 0 and @depth == 0 }
-
-// How far this sticks out past `limit`, each way.
-pub fn Extent.beyond(self, limit: Extent) -> Extent {
-  Extent { width: max(@width - limit.width, 0), depth: max(@depth - limit.depth, 0) }
-}
-
 pub data Span { from: Int, to: Int }
 
 pub fn Span.length(self) -> Int { @to - @from }

@@ -5,11 +5,12 @@ import ./ends {
   are_ends_accounted_for, can_slide, ends_at_wall, ends_in_slot, faces_tell_what_slides,
   has_to_be_glued, is_end, slots_take_ends,
 }
+import ./fitting { Shortfall, shortfall_of }
 import ./geometry { Extent, Rect, Side, Span }
 import ./joints {
   SlottedStrip, can_be_slotted, has_one_slot_per_joint, slots_are_apart, slots_match, with_slots,
 }
-import ./partition { Compartment, floor_needed, need }
+import ./partition { Compartment, floor_needed }
 import ./strips { Strip }
 import ./thing { Thing }
 import ./units { mm }
@@ -18,7 +19,7 @@ import ./walls { is_walled_in }
 pub data Plan {
   // The outside of the whole set. It's larger than the drawer if there's a shortfall.
   bounds: Rect,
-  shortfall: Extent,
+  shortfall: Shortfall,
   compartments: List<Compartment>,
   // These are in the order of assembly.
   slotted_strips: List<SlottedStrip>,
@@ -243,12 +244,6 @@ pub fn plan_for(design: Design) -> Plan {
     strip_height: design.strip_height(),
     too_tall: too_tall(design),
   }
-}
-
-// How much wider and deeper the drawer would have to be.
-pub fn shortfall_of(design: Design) -> Extent {
-  layout = design.layout else return Extent { width: 0, depth: 0 }
-  need(layout, design.spacing()).beyond(design.floor())
 }
 
 fn too_tall(design: Design) -> List<Thing> {

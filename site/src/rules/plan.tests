@@ -34,7 +34,7 @@ test "a frame adds four corners, and a tee for each end" {
 test "a plan stops fitting when the drawer is a tenth of a millimeter too small" {
   expect plan_for(Design { ..grid, drawer: Drawer { width: 1640, depth: 2240 } }).fits()
   tight = plan_for(Design { ..grid, drawer: Drawer { width: 1639, depth: 2200 } })
-  expect tight.shortfall == Extent { width: 1, depth: 40 }
+  expect tight.shortfall == Shortfall { width: 1, depth: 40 }
 }
 
 test "a strip is butted if there's no room to move its slot clear of another" {

@@ -1,11 +1,11 @@
 // The card that follows the pointer during a drag, and says what dropping would do.
 import ../carrying
 import ../rules/edits { Target }
-import ../rules/plan { shortfall_of }
+import ../rules/fitting { shortfall_of }
 import ../state
 import ./move_menu { beside_words }
 import ./shelf { Thumbnail }
-import ./warnings { excess_in_words }
+import ./warnings { shortfall_in_words }
 
 pub view CarriedCard() {
   live shortfall = shortfall_of(carrying.outcome)
@@ -19,7 +19,7 @@ pub view CarriedCard() {
       if carrying.aim is some(aim) and carrying.outcome != state.design {
         <span>{in_words(aim.target)}</span>
         if not @shortfall.is_nothing() {
-          <span class="problem">{excess_in_words(@shortfall)}</span>
+          <span class="problem">{shortfall_in_words(@shortfall)}</span>
         }
       } else {
         <span>"Let go to leave it"</span>

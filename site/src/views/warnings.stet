@@ -1,7 +1,7 @@
 // What's wrong with the plan, and a way to mend each thing where there is one.
 import icons { Icon }
 import ../arranging
-import ../rules/geometry { Extent }
+import ../rules/fitting { Shortfall }
 import ../rules/plan { letter }
 import ../rules/templates { Template }
 import ../rules/thing { Thing }
@@ -29,7 +29,7 @@ pub view Warnings() {
     if not state.plan.fits() {
       <Warning
         is_serious={true}
-        text="This arrangement is {excess_in_words(state.plan.shortfall)} for the drawer."
+        text="This arrangement is {shortfall_in_words(state.plan.shortfall)} for the drawer."
       >
         <button
           class="small"
@@ -114,7 +114,7 @@ fn too_narrow_in_words() -> Text {
     + "and the strips are {state.unit.show_against(height, room)} high."
 }
 
-pub fn excess_in_words(shortfall: Extent) -> Text {
+pub fn shortfall_in_words(shortfall: Shortfall) -> Text {
   var phrases = List<Text>()
   if shortfall.width > 0 {
     phrases.push("{state.unit.show_gap(shortfall.width)} too wide")
