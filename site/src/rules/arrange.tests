@@ -130,7 +130,7 @@ test "a set that holds together is chosen over a neater one with a strip that ca
     layout: behind(beside(a, b), beside(c, d)),
   }
 
-  expect rating(sliding).2 < rating(crossed).2
+  expect rating(sliding).cost < rating(crossed).cost
   expect chosen(Design {}, [sliding, crossed]) == crossed
 }
 
