@@ -37,7 +37,12 @@ pub fn holder_of(design: Design, thing_id: Int) -> Group? {
 pub fn with_group_changed(design: Design, id: Int, change: fn(edit Group)) -> Design {
   var group = find_group(design, id) else return design
   change(edit group)
-  Design { ..design, layout: design.layout.map(layout => layout.replacing(id, group)) }
+  with_group_replaced(design, group)
+}
+
+// Puts the group in the place of the one that has its id.
+fn with_group_replaced(design: Design, group: Group) -> Design {
+  Design { ..design, layout: design.layout.map(layout => layout.replacing(group.id, group)) }
 }
 
 pub fn with_thing_changed(design: Design, id: Int, change: fn(edit Thing)) -> Design {
@@ -98,19 +103,19 @@ pub fn numbered(design: Design, group: Group) -> Group {
 
 fn placed(design: Design, group: Group, target: Target) -> Design? {
   match target {
-    :into(id) => {
-      was_empty = (try find_group(design, id)).things.is_empty()
-      joined = with_group_changed(design, id, host => {
-        host.things += group.things
-        if host.name.is_blank() { host.name = group.name }
-
-        // An empty space has nothing that lies one way or another, so what goes in decides.
-        if was_empty { (host.is_turned, host.rows) = (group.is_turned, group.rows) }
-      })
-
-      if was_empty { turned_if_it_helps(joined, id) } else { joined }
-    }
+    :into(id) => placed_into(design, group, try find_group(design, id))
     :beside(spot) => turned_if_it_helps(try placed_beside(design, group, spot), group.id)
+  }
+}
+
+fn placed_into(design: Design, group: Group, host: Group) -> Design {
+  name = if host.name.is_blank() { group.name } else { host.name }
+  if host.things.is_empty() {
+    // The group takes the empty space over, and lies as it would in a compartment of its own.
+    taken_over = Group { ..group, id: host.id, name, appetite: host.appetite }
+    turned_if_it_helps(with_group_replaced(design, taken_over), host.id)
+  } else {
+    with_group_replaced(design, Group { ..host, name, things: host.things + group.things })
   }
 }
 
