@@ -60,8 +60,7 @@ pub fn remove_group(id: Int) { state.adopt(edits.without_group(state.design, id)
 
 pub fn remove_thing(id: Int) { state.adopt(edits.without_thing(state.design, id)) }
 
-// The page stays alive between searches. If it's changed meanwhile, the answer is out of date,
-// unless only the boards were, which a search doesn't look at.
+// The page stays alive between searches, so she may change the design meanwhile.
 pub action arrange_for_me() {
   skip if running
 
@@ -69,17 +68,18 @@ pub action arrange_for_me() {
   var found = List<Design>()
   for _ in 0..searches {
     await sleep(1ms)
-    if (Design { ..state.design, stock: before.stock }) != before { return }
+    if arrange.is_out_of_date(before, state.design) { return }
     found.push(arrange.searched(before, Random.below(1_000_000)))
   }
 
-  state.adopt(Design { ..arrange.chosen(before, found), stock: state.design.stock })
+  layout = arrange.chosen(before, found).layout
+  state.change(it => it.layout = layout)
   if not state.plan.fits() {
     toasts.show(
       "No arrangement was found that fits. Try again, or take something out.",
       kind: :warning,
     )
-  } else if state.design.layout == before.layout {
+  } else if layout == before.layout {
     toasts.show("No other arrangement was found.")
   }
 }

@@ -78,6 +78,12 @@ pub fn searched(design: Design, seed: Int) -> Design {
   Design { ..design, layout: best }
 }
 
+// Whether a search that began with `before` has to be given up. Any change ends it, except one to
+// the boards that she buys, which a search doesn't look at.
+pub fn is_out_of_date(before: Design, now: Design) -> Bool {
+  now != Design { ..before, stock: now.stock }
+}
+
 // What to have in the drawer once the searches are over.
 pub fn chosen(before: Design, found: [Design]) -> Design {
   // Her arrangement gives way only to one that fits, or that's closer to fitting.
