@@ -1,12 +1,12 @@
-// The file that a laser cuts one board from. Its beam burns half the kerf on each side of a line,
+// The lines that a laser follows on a board. Its beam burns half the kerf on each side of a line,
 // so each line runs that far outside the wood. Half a kerf may be half a tenth, so lines here are
 // measured in twentieths of a millimeter. In those, half the kerf is the same number as `kerf`.
 import ./boards { StripOnBoard }
 import ./design { Design }
-import ./geometry { Extent, Point, Span }
-import ./polygons { closed, has_square_edges, is_inside, is_moved, levels_of_moved }
-import ./stock { Kerf, StockBoard }
-import ./templates { Notch, Template, in_mm, line_to_cut, svg_page }
+import ./geometry { Point, Span }
+import ./polygons { closed, has_square_edges, is_inside, levels_of_moved }
+import ./stock { Kerf }
+import ./templates { Notch, Template }
 
 part proofs/laser
 
@@ -112,25 +112,4 @@ fn narrowed(notch: Notch, length: Int, kerf: Kerf) -> Notch {
   from = if notch.span.from == 0 { 0 } else { notch.span.from + kerf }
   to = if notch.span.to == length { length + kerf } else { notch.span.to }
   Notch { ..notch, span: Span { from: 2 * from, to: 2 * to }, depth: 2 * notch.depth }
-}
-
-pub fn board_as_svg(strips: [StripOnBoard], stock: StockBoard) -> Text {
-  var shapes = ""
-  for strip in strips {
-    corners =
-      line_round(strip, stock.kerf).map(it => "{twentieths_in_mm(it.x)},{twentieths_in_mm(it.y)}")
-    shapes.add("""
-        <g>
-          {line_to_cut(corners.join(" "))}
-          {strip.template.letter_to_engrave(strip.x, strip.y)}
-        </g>
-
-      """)
-  }
-
-  svg_page(Extent { width: stock.length, depth: stock.width }, shapes)
-}
-
-fn twentieths_in_mm(length: Int) -> Text {
-  if length % 2 == 0 { in_mm(length / 2) } else { (F64(length) / 20.0).to_fixed(2) }
 }

@@ -1,13 +1,13 @@
 // The shape to cut for each strip, as seen from its side. x runs from the strip's left or back end,
 // and y runs down from its top.
 import ./alignment { bridge }
-import ./geometry { Axis, Extent, Point, Span }
+import ./geometry { Axis, Point, Span }
 import ./joints { Edge, Slot, SlottedStrip, can_be_slotted }
 import ./plan { Plan, letter }
 import ./polygons {
   closed, has_square_edges, is_inside, is_underside, levels, levels_of_joined, levels_of_underside,
 }
-import ./units { Unit, mm }
+import ./units { in_mm }
 
 part proofs/templates
 
@@ -188,55 +188,6 @@ fn Template.profile(self, edge: Edge) -> List<Point> {
 // The outline for an SVG polygon, in millimeters.
 pub fn Template.points(self) -> Text {
   @outline().map(point => "{in_mm(point.x)},{in_mm(point.y)}").join(" ")
-}
-
-pub fn in_mm(length: Int) -> Text { Unit.millimeters.number(length) }
-
-// All the strips at full size, for a laser cutter.
-pub fn as_svg(templates: [Template]) -> Text {
-  margin = 4 * mm
-  var shapes = "", y = margin
-  for template in templates {
-    shapes.add("""
-        <g transform="translate({in_mm(margin)} {in_mm(y)})">
-          {line_to_cut(template.points())}
-          {template.letter_to_engrave(0, 0)}
-        </g>
-
-      """)
-    y += template.height + margin
-  }
-
-  svg_page(
-    Extent { width: (templates.map(it => it.length).max() else 0) + 2 * margin, depth: y },
-    shapes,
-  )
-}
-
-// Red lines are cut, and blue letters are engraved.
-pub fn line_to_cut(points: Str) -> Text {
-  "<polygon points=\"{points}\" fill=\"none\" stroke=\"red\" stroke-width=\"0.1\"/>"
-}
-
-const usual_letter_size = 6 * mm
-
-// `left` and `top` are where the strip's corner is. Under 10 mm, the letter shrinks with the strip,
-// or it would be engraved on the next one.
-pub fn Template.letter_to_engrave(self, left: Int, top: Int) -> Text {
-  em = min(@height * 3 / 5, usual_letter_size)
-  (x, y) = (left + @label_x(), top + @height / 2 + em / 3)
-  size = if em == usual_letter_size { "" } else { " font-size=\"{in_mm(em)}\"" }
-  "<text x=\"{in_mm(x)}\" y=\"{in_mm(y)}\"{size} fill=\"blue\">{@letter}</text>"
-}
-
-pub fn svg_page(size: Extent, shapes: Str) -> Text {
-  (width, height) = (in_mm(size.width), in_mm(size.depth))
-  """
-    <svg xmlns="http://www.w3.org/2000/svg" width="{width}mm" height="{height}mm" viewBox="0 0 {width} {height}"
-      font-family="sans-serif" font-size="{in_mm(usual_letter_size)}" text-anchor="middle">
-    {shapes}</svg>
-
-    """
 }
 
 // The middle of the longest stretch that has no notch, where there's room to write.

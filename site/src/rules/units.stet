@@ -28,6 +28,9 @@ pub fn Unit.number(self, length: Int, inch_decimals: InchDecimals = 2) -> Text {
   }
 }
 
+// A length for a drawing, which is in millimeters whichever unit she has chosen.
+pub fn in_mm(length: Int) -> Text { Unit.millimeters.number(length) }
+
 pub fn Unit.show(self, length: Int) -> Text { "{@number(length)} {@symbol}" }
 
 // A length that's set against another. It gets a third decimal if two would hide the difference.

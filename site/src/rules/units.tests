@@ -38,3 +38,11 @@ test "a range is shown by lengths that are inside it" {
 test "with three decimals, a field shows inches exactly" (length: u16) {
   expect Unit.inches.read(Unit.inches.entry(length, inch_decimals: 3)) == Int(length)
 }
+
+// The longest file has 43 strips of 150 mm, and its margins.
+test "every length that a drawing can have is written exactly" {
+  for length in 0..=70_000 {
+    expect in_mm(length)
+      == if length % 10 == 0 { "{length / 10}" } else { "{length / 10}.{length % 10}" }
+  }
+}

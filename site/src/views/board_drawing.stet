@@ -1,6 +1,6 @@
 // One of her boards, to scale, with the strips that are cut from it.
 import ../rules/boards { StripOnBoard }
-import ../rules/templates { in_mm }
+import ../rules/units { in_mm }
 import ../state
 import ./warnings { listed }
 

@@ -2,7 +2,8 @@
 import fields
 import extra/data_table
 import ../rules/plan { letter }
-import ../rules/templates { Notch, in_mm }
+import ../rules/templates { Notch }
+import ../rules/units { in_mm }
 import ../state
 
 data Row { strip: Text, length: Int, board: Int?, above: Text, below: Text }

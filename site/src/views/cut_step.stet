@@ -2,9 +2,9 @@
 import browser
 import icons { Icon }
 import ../rules/design { Fit }
-import ../rules/laser { KerfFault, board_as_svg, kerf_faults }
+import ../rules/laser { KerfFault, kerf_faults }
+import ../rules/laser_files { board_svg, single_svg }
 import ../rules/sheets { sheets_for }
-import ../rules/templates { as_svg }
 import ../state
 import ./board_drawing { BoardDrawing }
 import ./cut_list { CutList }
@@ -28,7 +28,7 @@ pub view CutStep() {
         if not state.design.stock.is_used {
           <button
             disabled={not @has_strips}
-            on.click={Files.download(File([as_svg(state.templates)], "dividers.svg"))}
+            on.click={Files.download(File([single_svg(state.templates)], "dividers.svg"))}
           >
             <Icon name={icons.download}/>"SVG for a laser cutter"
           </button>
@@ -75,7 +75,7 @@ view BoardDownloads() {
   live faults = kerf_faults(state.design)
 
   fn download(board: Int) {
-    svg = board_as_svg(state.board_layout.strips_on(board), state.design.stock)
+    svg = board_svg(state.board_layout.strips_on(board), state.design.stock)
     Files.download(File([svg], "board-{board + 1}.svg"))
   }
 

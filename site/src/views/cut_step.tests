@@ -296,7 +296,7 @@ test "with no boards there's nothing to download, and nothing said of the kerf" 
 }
 
 // The page wrote this before it knew of boards.
-const single_svg = """
+const single_file = """
   <svg xmlns="http://www.w3.org/2000/svg" width="311mm" height="112mm" viewBox="0 0 311 112"
     font-family="sans-serif" font-size="6" text-anchor="middle">
     <g transform="translate(4 4)">
@@ -317,5 +317,5 @@ test "with the switch off again, the single SVG takes no notice of the board" {
   tab.click("Lay out on boards")
   expect downloads_offered(tab) == ["SVG for a laser cutter"]
   tab.click("SVG for a laser cutter")
-  expect tab.downloads()[0].name == "dividers.svg" and tab.downloads()[0].text() == single_svg
+  expect tab.downloads()[0].name == "dividers.svg" and tab.downloads()[0].text() == single_file
 }

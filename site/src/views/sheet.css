@@ -1,7 +1,6 @@
 .sheet {
   display: block;
   background: #fff;
-  font-size: 3.2px;
 }
 
 text { fill: #222; }

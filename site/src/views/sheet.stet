@@ -1,9 +1,12 @@
 // One sheet of templates. It's measured in millimeters, so it prints at full size.
 import ../rules/plan { letter }
 import ../rules/sheets { TemplatePart, paper }
-import ../rules/templates { Notch, Template, in_mm }
-import ../rules/units { mm }
+import ../rules/templates { Notch, Template }
+import ../rules/units { in_mm, mm }
 import ../state
+
+// All of the text but the headings is 3.2 mm high, unless it has to shrink.
+const small_print_size = 32
 
 pub view Sheet(parts: List<TemplatePart>, number: Int, count: Int) {
   live drawer = state.design.drawer
@@ -15,6 +18,7 @@ pub view Sheet(parts: List<TemplatePart>, number: Int, count: Int) {
     width="{in_mm(paper.width)}mm"
     height="{in_mm(paper.depth)}mm"
     viewBox="0 0 {in_mm(paper.width)} {in_mm(paper.depth)}"
+    font-size={in_mm(small_print_size)}
   >
     <text class="heading" x="1" y="5">"Sheet {number} of {count}"</text>
     <text x="42" y="5">
@@ -75,9 +79,6 @@ fn caption(part: TemplatePart, template: Template) -> Text {
   if part.count == 1 { size } else { "{size}, part {part.number} of {part.count}" }
 }
 
-// This is the size that sheet.css gives all of the small print.
-const usual_letter_size = 32
-
 // The letter of the strip that goes in a slot, on the wood that's left beyond its end. It
 // takes 5 mm of that with its margins, and shrinks if there's less.
 view NotchLabel(notch: Notch, template: Template) {
@@ -86,7 +87,7 @@ view NotchLabel(notch: Notch, template: Template) {
   room = min(wood, 5 * mm)
   baseline = room * 4 / 5
   y = baseline + if notch.opens == :top { notch.depth } else { wood - room }
-  em = min(baseline, usual_letter_size)
+  em = min(baseline, small_print_size)
 
   <text class="partner" x={in_mm(x)} y={in_mm(y)} font-size={in_mm(em)} text-anchor="middle">
     {letter(notch.partner)}

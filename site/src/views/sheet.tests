@@ -28,8 +28,8 @@ fn read(tab: BrowserTab, selector: Str, name: Str) -> Text {
 // Also expects each part to be at full size, on its sheet and clear of the others.
 fn read_sheet(tab: BrowserTab, number: Int, height: Int) -> List<DrawnPart> {
   sheet = ".sheet:nth-child({number})"
-  expect ["width", "height", "viewBox"].map(name => read(tab, sheet, name))
-    == ["256mm", "188mm", "0 0 256 188"]
+  expect ["width", "height", "viewBox", "font-size"].map(name => read(tab, sheet, name))
+    == ["256mm", "188mm", "0 0 256 188", "3.2"]
 
   var drawn = List<DrawnPart>(), taken = List<Rect>()
   for i in 0..tab.count(css("{sheet} .part")) {
