@@ -1,11 +1,13 @@
 // The last step: putting the strips together, one at a time.
 import icons { Icon }
 import ../rules/joints { JointKind, joint_kind }
+import ../rules/phrases { listed }
 import ../rules/plan { GluedJoint, Plan, letter }
 import ../state
 import ./key_map { KeyMap }
 import ./model { Model }
-import ./warnings { NothingToMake, Warnings, listed }
+import ./nothing_to_make { NothingToMake }
+import ./warnings { Warnings }
 
 pub view AssembleStep() {
   if state.templates.is_empty() {

@@ -1,8 +1,8 @@
 // One of her boards, to scale, with the strips that are cut from it.
 import ../rules/boards { StripOnBoard }
+import ../rules/phrases { listed }
 import ../rules/units { in_mm }
 import ../state
-import ./warnings { listed }
 
 pub view BoardDrawing(board: Int) {
   live stock = state.design.stock

@@ -2,10 +2,10 @@
 import ../carrying
 import ../rules/edits { Target }
 import ../rules/fitting { shortfall_of }
+import ../rules/phrases { shortfall_in_words }
 import ../state
 import ./move_menu { beside_words }
 import ./shelf { Thumbnail }
-import ./warnings { shortfall_in_words }
 
 pub view CarriedCard() {
   live shortfall = shortfall_of(carrying.outcome)
@@ -19,7 +19,7 @@ pub view CarriedCard() {
       if carrying.aim is some(aim) and carrying.outcome != state.design {
         <span>{in_words(aim.target)}</span>
         if not @shortfall.is_nothing() {
-          <span class="problem">{shortfall_in_words(@shortfall)}</span>
+          <span class="problem">{shortfall_in_words(@shortfall, state.unit)}</span>
         }
       } else {
         <span>"Let go to leave it"</span>

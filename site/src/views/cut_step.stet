@@ -9,9 +9,10 @@ import ../state
 import ./board_drawing { BoardDrawing }
 import ./cut_list { CutList }
 import ./key_map { KeyMap }
+import ./nothing_to_make { NothingToMake }
 import ./settings { DividerForm, StockForm }
 import ./sheet { Sheet }
-import ./warnings { NothingToMake, Warnings }
+import ./warnings { Warnings }
 
 pub view CutStep() {
   live has_strips = not state.templates.is_empty()

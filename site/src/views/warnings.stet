@@ -1,7 +1,7 @@
 // What's wrong with the plan, and a way to mend each thing where there is one.
 import icons { Icon }
 import ../arranging
-import ../rules/fitting { Shortfall }
+import ../rules/phrases { shortfall_in_words, strips_in_words }
 import ../rules/plan { letter }
 import ../rules/templates { Template }
 import ../rules/thing { Thing }
@@ -29,7 +29,7 @@ pub view Warnings() {
     if not state.plan.fits() {
       <Warning
         is_serious={true}
-        text="This arrangement is {shortfall_in_words(state.plan.shortfall)} for the drawer."
+        text="This arrangement is {shortfall_in_words(state.plan.shortfall, state.unit)} for the drawer."
       >
         <button
           class="small"
@@ -112,40 +112,4 @@ fn too_narrow_in_words() -> Text {
   (room, height) = (state.design.stock.room_across(), state.plan.strip_height)
   "The board has room for {state.unit.show_against(room, height)} across, "
     + "and the strips are {state.unit.show_against(height, room)} high."
-}
-
-pub fn shortfall_in_words(shortfall: Shortfall) -> Text {
-  var phrases = List<Text>()
-  if shortfall.width > 0 {
-    phrases.push("{state.unit.show_gap(shortfall.width)} too wide")
-  }
-
-  if shortfall.depth > 0 {
-    phrases.push("{state.unit.show_gap(shortfall.depth)} too deep")
-  }
-
-  phrases.join(" and ")
-}
-
-fn strips_in_words(letters: [Text]) -> Text {
-  "{if letters.size == 1 { "strip" } else { "strips" }} {listed(letters)}"
-}
-
-// As in "A, B and C".
-pub fn listed(words: [Text]) -> Text {
-  if words.size < 2 { return words.join("") }
-  "{words[..words.size - 1].join(", ")} and {words[words.size - 1]}"
-}
-
-// Stands in for the templates and the instructions, while there are none.
-pub view NothingToMake() {
-  <div class="empty">
-    <h2>"Nothing to make yet"</h2>
-    if state.plan.fits() {
-      <p>"Dividers go between compartments, so the drawer needs at least two."</p>
-    } else {
-      <p>"The templates are held back until everything fits in the drawer."</p>
-    }
-    <button on.click={state.go_to(:arrange)}>"Back to arranging"</button>
-  </div>
 }

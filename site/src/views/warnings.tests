@@ -5,6 +5,7 @@ import ../rules/design { Design, DividerSettings, Drawer, Liner }
 import ../rules/geometry { Span }
 import ../rules/group { Group }
 import ../rules/layout { Layout }
+import ../rules/phrases { listed }
 import ../rules/plan { Plan, plan_for }
 import ../rules/samples { Addition, behind, beside, box, built_from, random_design }
 import ../rules/thing { Thing }
@@ -313,5 +314,3 @@ test "in inches, the board's warnings show even the least difference" {
     "The board has room for 1.969 in across, and the strips are 1.972 in high.",
   ]
 }
-
-expect listed(["A", "K", "AB"]) == "A, K and AB"
