@@ -17,9 +17,7 @@ pub fn strips_in_words(letters: [Text]) -> Text {
 pub fn shortfall_in_words(shortfall: Shortfall, unit: Unit) -> Text {
   var ways = List<Text>()
   if shortfall.width > 0 { ways.push("{unit.show_gap(shortfall.width)} too wide") }
-
   if shortfall.depth > 0 { ways.push("{unit.show_gap(shortfall.depth)} too deep") }
-
   ways.join(" and ")
 }
 

@@ -26,7 +26,11 @@ pub data Plan {
   has_frame: Bool,
   strip_height: Size,
   too_tall: List<Thing>,
+  close_shaves: List<CloseShave>,
 }
+
+// A thing that the drawer only just closes over.
+pub data CloseShave { thing: Thing, spare_height: Int }
 
 pub fn Plan.fits(self) -> Bool { @shortfall.is_nothing() }
 
@@ -243,6 +247,7 @@ pub fn plan_for(design: Design) -> Plan {
     has_frame: design.dividers.has_frame,
     strip_height: design.strip_height(),
     too_tall: too_tall(design),
+    close_shaves: close_shaves(design),
   }
 }
 
@@ -258,4 +263,11 @@ fn too_tall(design: Design) -> List<Thing> {
   }
 
   design.things().filter(thing => thing.headroom(design.drawer.clear_height()) == :too_tall)
+}
+
+fn close_shaves(design: Design) -> List<CloseShave> {
+  clear_height = design.drawer.clear_height()
+  design.things()
+    .filter(thing => thing.headroom(clear_height) == :tight)
+    .map(thing => CloseShave { thing, spare_height: thing.spare_height(clear_height) })
 }

@@ -76,7 +76,9 @@ pub fn Thing.pile_height(self) -> Int {
 
 pub type Headroom = clear | tight | too_tall
 
-// `clear_height` is measured from what the thing lies on.
+// `clear_height` is measured from what the thing lies on. This is negative if it's too tall.
+pub fn Thing.spare_height(self, clear_height: Int) -> Int { clear_height - @pile_height() }
+
 pub fn Thing.headroom(self, clear_height: Int) -> Headroom {
   claim (result == :too_tall) == (@pile_height() > clear_height)
 
@@ -86,7 +88,7 @@ pub fn Thing.headroom(self, clear_height: Int) -> Headroom {
   // However it's stacked, nothing is called clear unless the drawer passes well over it.
   claim if result == :clear { @height + safe_headroom <= clear_height }
 
-  spare = clear_height - @pile_height()
+  spare = @spare_height(clear_height)
   if spare < 0 { :too_tall } else if spare < safe_headroom { :tight } else { :clear }
 }
 

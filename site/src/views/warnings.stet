@@ -2,14 +2,12 @@
 import icons { Icon }
 import ../arranging
 import ../rules/phrases { shortfall_in_words, strips_in_words }
-import ../rules/plan { letter }
+import ../rules/plan { CloseShave, letter }
 import ../rules/templates { Template }
 import ../rules/thing { Thing }
 import ../state
 
 pub view Warnings() {
-  live tight = state.design.things()
-    .filter(thing => thing.headroom(state.design.drawer.clear_height()) == :tight)
   live loose = state.plan.loose().map(letter)
   live sliding = state.plan.sliding().map(letter)
   live butted = state.plan.to_glue().map(letter)
@@ -46,9 +44,9 @@ pub view Warnings() {
     if state.board_layout.is_too_narrow {
       <Warning is_serious={true} text={too_narrow_in_words()}></Warning>
     }
-    for thing in @tight {
-      <Warning text="A close shave: {thing.name}, with {state.unit.show_gap(state.design.drawer.clear_height() - thing.pile_height())} to spare overhead.">
-        <RemedyButton thing={thing}/>
+    for shave in state.plan.close_shaves key shave.thing.id {
+      <Warning text={close_shave_in_words(shave)}>
+        <RemedyButton thing={shave.thing}/>
       </Warning>
     }
     if state.plan.fits() and not @loose.is_empty() {
@@ -99,6 +97,11 @@ fn too_tall_in_words(thing: Thing) -> Text {
   (height, limit) = (thing.pile_height(), state.design.drawer.clear_height())
   "Too tall: {thing.name}, at {state.unit.show_against(height, limit)}. "
     + "The drawer won't close over more than {state.unit.show_against(limit, height)}."
+}
+
+fn close_shave_in_words(shave: CloseShave) -> Text {
+  spare = state.unit.show_gap(shave.spare_height)
+  "A close shave: {shave.thing.name}, with {spare} to spare overhead."
 }
 
 fn too_long_in_words(strips: [Template]) -> Text {
