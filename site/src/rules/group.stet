@@ -101,10 +101,6 @@ pub fn Group.piles_in(self, compartment: Rect) -> List<Pile> {
     pile.area.size() == if @is_turned { size.flipped() } else { size }
   }
 
-  claim every i, pile in result {
-    every earlier in 0..i { not pile.area.overlaps(result[earlier].area) }
-  }
-
   // Things in a group are at least 2 mm apart.
   claim every i, pile in result {
     every earlier in 0..i { are_apart(pile.area, result[earlier].area, 2 * mm) }

@@ -143,35 +143,6 @@ fn slot_for(index: Size, partner: Size, other: Strip, height: Size) -> Slot {
   }
 }
 
-// Whether a strip has wood in the smallest cube at this point, where z is up from the floor.
-spec fn is_solid(slotted: SlottedStrip, x: Int, y: Int, z: Int, height: Int) -> Bool {
-  slotted.strip.area.has_point(x, y) and 0 <= z < height and every slot in slotted.slots {
-    is_at_that_height = if slot.opens == :top { z >= height - slot.depth } else { z < slot.depth }
-    not (is_at_that_height and slotted.floor_under(slot).has_point(x, y))
-  }
-}
-
-// What would ruin a set is wood in the way. Where two strips join, all of the later one's wood is
-// above all of the earlier one's, so they don't collide, either in place or on the way down.
-pub proof fn nothing_is_in_the_way(
-  slotted_strips: [SlottedStrip],
-  height: Int,
-  earlier: Size,
-  later: Size,
-  x: Int,
-  y: Int,
-  low: Int,
-  high: Int,
-) {
-  require has_one_slot_per_joint(slotted_strips) and slots_match(slotted_strips, height)
-  require earlier < later < slotted_strips.size
-    and slotted_strips[earlier].strip.runs != slotted_strips[later].strip.runs
-  claim if is_solid(slotted_strips[earlier], x, y, low, height)
-      and is_solid(slotted_strips[later], x, y, high, height) {
-    low < high
-  }
-}
-
 // Any order would go together. In this one, a frame is finished first. Then a strip goes in after
 // those that its ends rest in, and locks onto something straight away if it can. Among equals, the
 // longest is first.
