@@ -4,7 +4,7 @@ import ./design { Design, Drawer, Liner }
 import ./geometry { Point }
 import ./joints { SlottedStrip, has_one_slot_per_joint, slots_match, with_slots }
 import ./laser { has_room_for_beam, is_left, kerf_faults, line_round }
-import ./plan { plan_for }
+import ./plan { Plan, plan_for }
 import ./polygons { closed, has_square_edges, is_inside }
 import ./stock { StockBoard }
 import ./strips { Strip }
@@ -28,6 +28,13 @@ spec fn keeps_wood(slotted: SlottedStrip, height: Int, play: Int, along: Int, do
     }
 }
 
+proof fn templates_keep_the_wood(plan: Plan, play: Size, index: Size, along: Int, down: Int) {
+  claim if templates_for(plan, play) returns templates and index < templates.size {
+    templates[index].has_wood(along, down)
+      == keeps_wood(plan.slotted_strips[index], plan.strip_height, play, along, down)
+  }
+}
+
 // Each strip's outline goes round the wood that the plan keeps, and nothing else.
 pub proof fn outlines_follow_the_plan(design: Design, index: Size, along: Int, down: Int) {
   spec play = design.dividers.fit.play
@@ -39,6 +46,8 @@ pub proof fn outlines_follow_the_plan(design: Design, index: Size, along: Int, d
       and is_inside(outline, along, down)
         == keeps_wood(plan.slotted_strips[index], plan.strip_height, play, along, down)
   }
+
+  if plan_for(design) returns plan { templates_keep_the_wood(plan, play, index, along, down) }
 }
 
 // How far along a strip a point of the floor is.
@@ -181,11 +190,22 @@ pub proof fn lasered_strips_follow_the_plan(design: Design, index: Size, x: i32,
         == keeps_wood(plan.slotted_strips[index], plan.strip_height, play, along, down)
   }
 
+  beam_fits_the_slots(design, index)
   if plan_for(design) returns plan
       and templates_for(plan, play) returns templates
+      and board_layout_for(templates, design.stock) returns board_layout
+      and index < board_layout.strips.size {
+    strip = board_layout.strips[index]
+    templates_keep_the_wood(plan, play, index, x.floor_div(2) - strip.x, y.floor_div(2) - strip.y)
+  }
+}
+
+proof fn beam_fits_the_slots(design: Design, index: Size) {
+  claim if plan_for(design) returns plan
+      and templates_for(plan, design.dividers.fit.play) returns templates
       and design.stock.kerf < design.slot_width()
       and index < templates.size {
-    prove has_room_for_beam(templates[index], design.stock.kerf)
+    has_room_for_beam(templates[index], design.stock.kerf)
   }
 }
 
@@ -211,4 +231,6 @@ pub proof fn lines_harm_nothing_else(design: Design, index: Size, x: i32, y: i32
           or not 2 * other.y - stock.kerf <= y < 2 * (other.y + other.template.height) + stock.kerf
       }
   }
+
+  beam_fits_the_slots(design, index)
 }

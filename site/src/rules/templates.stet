@@ -31,10 +31,6 @@ pub fn templates_for(plan: Plan, play: Size) -> List<Template> {
   }
 
   claim every i, template in result {
-    is_template_of(template, plan.slotted_strips[i], plan.strip_height, play)
-  }
-
-  claim every i, template in result {
     if can_be_slotted(plan.slotted_strips[i], plan.strip_height)
         and 2 * play < bridge
         and plan.strip_height > 0 {
@@ -52,26 +48,6 @@ pub fn templates_for(plan: Plan, play: Size) -> List<Template> {
   })
 }
 
-pub spec fn is_template_of(
-  template: Template,
-  slotted: SlottedStrip,
-  height: Int,
-  play: Int,
-) -> Bool {
-  template.length == slotted.strip.span().to - slotted.strip.span().from
-    and template.height == height
-    and are_notches_of(template.notches, slotted, play)
-}
-
-spec fn are_notches_of(notches: [Notch], slotted: SlottedStrip, play: Int) -> Bool {
-  (every notch in notches {
-    any slot in slotted.slots { is_notch_of(notch, slot, slotted, play) }
-  })
-    and (every slot in slotted.slots {
-      any notch in notches { is_notch_of(notch, slot, slotted, play) }
-    })
-}
-
 spec fn is_notch_of(notch: Notch, slot: Slot, slotted: SlottedStrip, play: Int) -> Bool {
   whole = slotted.strip.span()
   (notch.partner, notch.opens, notch.depth) == (slot.partner, slot.opens, slot.depth)
@@ -81,7 +57,6 @@ spec fn is_notch_of(notch: Notch, slot: Slot, slotted: SlottedStrip, play: Int) 
 
 fn notches_for(slotted: SlottedStrip, play: Size) -> List<Notch> {
   claim is_permutation(result, slotted.slots.map(slot => notch_for(slotted, slot, play)))
-  claim are_notches_of(result, slotted, play)
   claim every height: Int {
     if can_be_slotted(slotted, height) and 2 * play < bridge {
       are_in_order(result, slotted.strip.span().to - slotted.strip.span().from)
@@ -92,7 +67,7 @@ fn notches_for(slotted: SlottedStrip, play: Size) -> List<Notch> {
 }
 
 fn notch_for(slotted: SlottedStrip, slot: Slot, play: Size) -> Notch {
-  claim (result.partner, result.opens, result.depth) == (slot.partner, slot.opens, slot.depth)
+  claim is_notch_of(result, slot, slotted, play)
 
   // With the strip in its place, the wood is gone wherever the other passes, and for `play` beyond.
   claim every x in slotted.strip.span().from..slotted.strip.span().to {
