@@ -1,14 +1,12 @@
 // What she cuts along is the outline, so these proofs carry the plan's promises all the way to it.
-import ./boards { board_layout_for }
-import ./design { Design, Drawer, Liner }
-import ./geometry { Point }
-import ./joints { SlottedStrip, has_one_slot_per_joint, slots_match, with_slots }
-import ./laser { has_room_for_beam, is_left, kerf_faults, line_round }
-import ./plan { Plan, plan_for }
-import ./polygons { closed, has_square_edges, is_inside }
-import ./stock { StockBoard }
-import ./strips { Strip }
-import ./templates { templates_for }
+import ../boards { board_layout_for }
+import ../design { Design }
+import ../geometry { Point }
+import ../joints { SlottedStrip, has_one_slot_per_joint, slots_match }
+import ../laser { has_room_for_beam, is_left, kerf_faults, line_round }
+import ../plan { Plan, plan_for }
+import ../polygons { closed, has_square_edges, is_inside }
+import ../templates { templates_for }
 
 // Whether the plan keeps wood this far along a strip from its start, and this far down from its
 // top. A slot takes `play` more on each side.
@@ -118,57 +116,6 @@ proof fn kept_wood_goes_together(
   claim if keeps_wood(first, height, play, distance_along(first, point), low)
       and keeps_wood(second, height, play, distance_along(second, point), high) {
     high < low
-  }
-}
-
-// The claims on `board_layout_for` are about strips that have some length and height, which all do.
-pub proof fn every_strip_has_a_size(design: Design) {
-  claim if plan_for(design) returns plan
-      and templates_for(plan, design.dividers.fit.play) returns templates {
-    every template in templates { template.length > 0 and template.height > 0 }
-  }
-}
-
-// Her boards change no compartment and no strip, and the templates are made from those alone.
-pub proof fn boards_change_no_plan(design: Design, stock: StockBoard) {
-  claim if plan_for(design) returns plan and plan_for(Design { ..design, stock }) returns other {
-    other == plan
-  }
-}
-
-// A liner changes no compartment, and each strip stands where it did, with its slots in the same
-// places along it.
-pub proof fn liner_moves_nothing(design: Design, liner: Liner) {
-  spec lined = Design { ..design, drawer: Drawer { ..design.drawer, liner } }
-  claim if plan_for(design) returns plan and plan_for(lined) returns other {
-    other.compartments == plan.compartments
-      and other.fits() == plan.fits()
-      and other.strips() == plan.strips()
-  }
-
-  claim if plan_for(design) returns plan and plan_for(lined) returns other {
-    every i, slotted in plan.slotted_strips {
-      every slot in slotted.slots {
-        any same in other.slotted_strips[i].slots {
-          same.span == slot.span and same.opens == slot.opens
-        }
-      }
-    }
-  }
-
-  if plan_for(design) returns plan and plan_for(lined) returns other {
-    slots_ignore_the_height(plan.strips(), plan.strip_height, other.strip_height)
-  }
-}
-
-proof fn slots_ignore_the_height(strips: [Strip], height: Size, other_height: Size) {
-  claim if with_slots(strips, height) returns slotted_strips
-      and with_slots(strips, other_height) returns others {
-    every i, slotted in slotted_strips {
-      every slot in slotted.slots {
-        any same in others[i].slots { same.span == slot.span and same.opens == slot.opens }
-      }
-    }
   }
 }
 
